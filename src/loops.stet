@@ -1,0 +1,39 @@
+// The loops of yarn that a scarf is made of.
+
+// What the pattern can ask for. Each stitch takes some loops off the needle, and makes one.
+pub table Stitch | takes: Size {
+  plain          | 1
+  increase       | 0
+  decrease       | 2
+}
+
+// A loop's position among its scarf's loops, which are in the order that they were made.
+pub type LoopId = Size
+
+// How a loop was made, with the loops of the row beneath that it holds.
+pub type Origin =
+  | cast_on
+  | plain(LoopId)
+  | increase
+  | decrease(LoopId, LoopId)
+  | carried(LoopId)  // A loop or a gap that the needles passed over without knitting it.
+
+pub type State =
+  | knitted
+  | loose  // The running end of a ladder.
+  | undone
+
+pub const max_points = 4
+pub type Points = Int where 0 <= it <= max_points
+
+pub data Loop { origin: Origin, row: Size, points: Points = 0, state: State = :knitted }
+
+pub fn Loop.is_knitted(self) -> Bool { @state is :knitted }
+
+pub fn Loop.holds(self, id: Int) -> Bool {
+  match @origin {
+    :cast_on | :increase => false
+    :plain(held) | :carried(held) => id == held
+    :decrease(first, second) => id == first or id == second
+  }
+}
