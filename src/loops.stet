@@ -37,3 +37,12 @@ pub fn Loop.holds(self, id: Int) -> Bool {
     :decrease(first, second) => id == first or id == second
   }
 }
+
+// Returns the loops that this one holds.
+pub fn Loop.held(self) -> List<LoopId> {
+  match @origin {
+    :cast_on | :increase => []
+    :plain(held) | :carried(held) => [held]
+    :decrease(first, second) => [first, second]
+  }
+}

@@ -12,6 +12,8 @@ pub type Scarf {
   claim @next <= @loops.size
   claim holds_only_earlier(@loops, @next)
   claim has_no_shared_loop(@loops)
+  // A ladder never jumps, so a stitch can't come undone while a knitted one still holds it.
+  claim holds_firm(@loops)
 
 // A loop holds only older loops, which have left the needles.
 spec fn holds_only_earlier(all: [Loop], next: Int) -> Bool {
@@ -28,6 +30,14 @@ spec fn has_no_shared_loop(all: [Loop]) -> Bool {
   every a in 0..all.size {
     every b in 0..all.size {
       every id in 0..all.size { a == b or not (all[a].holds(id) and all[b].holds(id)) }
+    }
+  }
+}
+
+spec fn holds_firm(all: [Loop]) -> Bool {
+  every above in 0..all.size {
+    every id in 0..all.size {
+      if all[above].is_knitted() and all[above].holds(id) { all[id].is_knitted() }
     }
   }
 }
@@ -113,4 +123,61 @@ fn Scarf.carry(edit self) {
   })
 
   @next += 1
+}
+
+// Lets the next loop fall off the needle, which starts a ladder.
+pub fn Scarf.drop_loop(edit self) {
+  require @stitch_count() >= 1
+
+  claim @stitch_count() == old @stitch_count() - 1
+
+  @pass_gaps()
+  @loops[@next].state = :loose
+}
+
+// Each loose loop before `end` has come undone, and all that it held are loose in its place.
+// Nothing else has changed.
+spec fn has_run(was: [Loop], now: [Loop], end: Int) -> Bool {
+  end <= was.size and now.size == was.size and every id in 0..was.size {
+    if any above in 0..end { was[above].state is :loose and was[above].holds(id) } {
+      now[id] == Loop { ..was[id], state: :loose }
+    } else if id < end and was[id].state is :loose {
+      now[id] == Loop { ..was[id], state: :undone }
+    } else {
+      now[id] == was[id]
+    }
+  }
+}
+
+// Runs every ladder down by one row.
+pub fn Scarf.run_ladders(edit self) {
+  claim has_run(old @loops, @loops, @loops.size)
+  claim @stitch_count() == old @stitch_count()
+
+  // A loop comes after those that it holds, so going forward moves no ladder twice.
+  for id in 0..@loops.size {
+    invariant has_run(old @loops, @loops, id)
+    invariant @stitch_count() == old @stitch_count()
+
+    if @loops[id].state is :loose { @undo(id) }
+  }
+}
+
+fn Scarf.undo(edit self, id: LoopId) {
+  require id < @loops.size and @loops[id].state is :loose
+
+  claim @stitch_count() == old @stitch_count() and @loops.size == old @loops.size
+  claim every other, was in old @loops {
+    @loops[other]
+      == if other == id {
+        Loop { ..was, state: :undone }
+      } else if (old @loops)[id].holds(other) {
+        Loop { ..was, state: :loose }
+      } else {
+        was
+      }
+  }
+
+  @loops[id].state = :undone
+  for held in @loops[id].held() { @loops[held].state = :loose }
 }

@@ -39,3 +39,59 @@ test "a decrease at a row's last loop slips it, and begins the next row" {
   expect scarf.origins(2) == [:decrease(3, 4)]
   expect scarf.stitch_count() == 2
 }
+
+// Returns a word for each row, in which # is a knitted loop, ! a loose one and . an undone one.
+fn Scarf.picture(self) -> Text {
+  var picture = ""
+  for id, each in @loops {
+    if id > 0 and each.row != @loops[id - 1].row { picture.add(" ") }
+    picture.add(match each.state {
+      :knitted => "#"
+      :loose => "!"
+      :undone => "."
+    })
+  }
+
+  picture
+}
+
+fn Scarf.picture_after_runs(edit self, runs: Size) -> Text {
+  for _ in 0..runs { @run_ladders() }
+  @picture()
+}
+
+test "a dropped loop runs down its own column, a row at a time" {
+  var scarf = knitted(3, "vvv vvv v")
+  scarf.drop_loop()
+  expect scarf.picture() == "### ### #!# #" and scarf.stitch_count() == 2
+  expect scarf.picture_after_runs(1) == "### #!# #.# #"
+  expect scarf.picture_after_runs(1) == "#!# #.# #.# #"
+  expect scarf.picture_after_runs(9) == "#.# #.# #.# #" and scarf.stitch_count() == 2
+}
+
+test "a ladder branches at each decrease" {
+  var scarf = knitted(5, "AAv Av")
+  scarf.drop_loop()
+  expect scarf.picture_after_runs(1) == "##### !!# .#"
+  expect scarf.picture_after_runs(1) == "!!!!# ..# .#"
+}
+
+test "a ladder ends at an increase, which holds nothing" {
+  var scarf = knitted(2, "vov vvv v")
+  scarf.drop_loop()
+  expect scarf.picture_after_runs(9) == "## #.# #.# #"
+}
+
+test "later rows have a gap where the loop was dropped" {
+  var scarf = knitted(3, "v")
+  scarf.drop_loop()
+  scarf.follow("v vv")
+  expect scarf.picture_after_runs(1) == "#.# #.# #.#"
+}
+
+test "a decrease reaches across a gap, and doesn't hold it" {
+  var scarf = knitted(3, "v")
+  scarf.drop_loop()
+  scarf.follow("v A")
+  expect scarf.origins(2) == [:carried(4), :decrease(3, 5)] and scarf.stitch_count() == 1
+}
