@@ -181,3 +181,21 @@ fn Scarf.undo(edit self, id: LoopId) {
   @loops[id].state = :undone
   for held in @loops[id].held() { @loops[held].state = :loose }
 }
+
+// A loop can only be knitted again once all that it held are whole.
+pub fn Scarf.can_mend(self, id: LoopId) -> Bool {
+  not @loops[id].is_knitted() and @loops[id].held().all(held => @loops[held].is_knitted())
+}
+
+// Knits one rung of a ladder again. Mending the top one puts its loop back on the needle.
+pub fn Scarf.mend(edit self, id: LoopId) {
+  require id < @loops.size and @can_mend(id)
+
+  claim @stitch_count() == old @stitch_count() + if id >= @next { 1 } else { 0 }
+  claim @loops.size == old @loops.size
+  claim every other, was in old @loops {
+    @loops[other] == if other == id { Loop { ..was, state: :knitted } } else { was }
+  }
+
+  @loops[id].state = :knitted
+}

@@ -95,3 +95,23 @@ test "a decrease reaches across a gap, and doesn't hold it" {
   scarf.follow("v A")
   expect scarf.origins(2) == [:carried(4), :decrease(3, 5)] and scarf.stitch_count() == 1
 }
+
+test "mending a loose loop stops its ladder" {
+  var scarf = knitted(1, "v v v")
+  scarf.drop_loop()
+  scarf.run_ladders()
+  scarf.mend(2)
+  expect scarf.picture_after_runs(9) == "# # # ." and scarf.stitch_count() == 0
+}
+
+test "a decrease is mended only after both of its branches, and then it counts again" {
+  var scarf = knitted(2, "A")
+  scarf.drop_loop()
+  scarf.run_ladders()
+  scarf.mend(0)
+  expect not scarf.can_mend(2)
+
+  scarf.mend(1)
+  scarf.mend(2)
+  expect scarf == knitted(2, "A") and scarf.stitch_count() == 1
+}
