@@ -46,3 +46,7 @@ pub fn Loop.held(self) -> List<LoopId> {
     :decrease(first, second) => [first, second]
   }
 }
+
+pub fn score(all: [Loop]) -> Int {
+  all.sum(each => if each.is_knitted() { each.points } else { 0 })
+}

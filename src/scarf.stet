@@ -2,18 +2,32 @@
 //
 // Every row is worked in the same direction, so the needles are a queue at the end of `loops`: a
 // stitch takes loops from the front of the queue, and adds its own at the back.
-import ./loops { Loop, LoopId, Origin, Points, Stitch }
+import ./loops { Loop, LoopId, Origin, Points, State, Stitch }
+
+// The rows that fit between the needles and the front door.
+pub const floor_rows = 14
 
 pub type Scarf {
   pub readonly loops: List<Loop>,
   // The loops from here on are at the needles. One that isn't knitted is a gap there.
   pub readonly next: LoopId = 0,
+  // The loops before this one are beyond the doorstep.
+  pub readonly doorstep: LoopId = 0,
+  // How far the scarf has run since it left the needles.
+  pub readonly rows_slid: Size = 0,
 }
-  claim @next <= @loops.size
+  claim @next <= @loops.size and @doorstep <= @loops.size
+  claim @rows_slid > 0 or @doorstep <= @next
   claim holds_only_earlier(@loops, @next)
   claim has_no_shared_loop(@loops)
   // A ladder never jumps, so a stitch can't come undone while a knitted one still holds it.
   claim holds_firm(@loops)
+  claim every method { keeps_outside(old self, self) }
+
+// What was beyond the doorstep is still there, just as it was.
+pub spec fn keeps_outside(was: Scarf, now: Scarf) -> Bool {
+  was.doorstep <= now.doorstep and every id in 0..was.doorstep { now.loops[id] == was.loops[id] }
+}
 
 // A loop holds only older loops, which have left the needles.
 spec fn holds_only_earlier(all: [Loop], next: Int) -> Bool {
@@ -62,7 +76,7 @@ pub fn Scarf.stitch_count(self) -> Size { @loops[@next..].count(each => each.is_
 
 // Works one stitch, whose loop is worth `points`.
 pub fn Scarf.knit(edit self, stitch: Stitch, points: Points) {
-  require @stitch_count() >= max(stitch.takes, 1)
+  require @rows_slid == 0 and @stitch_count() >= max(stitch.takes, 1)
 
   claim @stitch_count() - old @stitch_count() == match stitch {
     :plain => 0
@@ -85,6 +99,7 @@ pub fn Scarf.knit(edit self, stitch: Stitch, points: Points) {
   }
 
   @loops.push(Loop { origin, row, points })
+  @pass_doorstep()
 }
 
 fn Scarf.stitches_left_in_row(self) -> Size {
@@ -110,36 +125,38 @@ fn Scarf.pass_gaps(edit self) {
   while not @loops[@next].is_knitted() { @carry() }
 }
 
-// Moves the next loop or gap up a row without knitting it.
+// Moves the next loop or gap up a row without knitting it. A gap that's past saving closes instead.
 fn Scarf.carry(edit self) {
   claim @stitch_count() == old @stitch_count()
   claim has_only_grown(old self, self)
 
   passed = @loops[@next]
-  @loops.push(Loop {
-    origin: :carried(@next),
-    row: passed.row + 1,
-    state: if passed.is_knitted() { :knitted } else { :undone },
-  })
+  if not @is_past_saving(@next) {
+    state: State = if passed.is_knitted() { :knitted } else { :undone }
+    @loops.push(Loop { origin: :carried(@next), row: passed.row + 1, state })
+  }
 
   @next += 1
 }
 
 // Lets the next loop fall off the needle, which starts a ladder.
 pub fn Scarf.drop_loop(edit self) {
-  require @stitch_count() >= 1
+  require @rows_slid == 0 and @stitch_count() >= 1
 
   claim @stitch_count() == old @stitch_count() - 1
 
   @pass_gaps()
   @loops[@next].state = :loose
+  @pass_doorstep()
 }
 
-// Each loose loop before `end` has come undone, and all that it held are loose in its place.
-// Nothing else has changed.
-spec fn has_run(was: [Loop], now: [Loop], end: Int) -> Bool {
+// Each loose loop from the doorstep up to `end` has come undone, and those that it held indoors are
+// loose in its place. Nothing else has changed.
+spec fn has_run(was: [Loop], now: [Loop], doorstep: Int, end: Int) -> Bool {
   end <= was.size and now.size == was.size and every id in 0..was.size {
-    if any above in 0..end { was[above].state is :loose and was[above].holds(id) } {
+    if id < doorstep {
+      now[id] == was[id]
+    } else if any above in 0..end { was[above].state is :loose and was[above].holds(id) } {
       now[id] == Loop { ..was[id], state: :loose }
     } else if id < end and was[id].state is :loose {
       now[id] == Loop { ..was[id], state: :undone }
@@ -151,12 +168,12 @@ spec fn has_run(was: [Loop], now: [Loop], end: Int) -> Bool {
 
 // Runs every ladder down by one row.
 pub fn Scarf.run_ladders(edit self) {
-  claim has_run(old @loops, @loops, @loops.size)
+  claim has_run(old @loops, @loops, @doorstep, @loops.size)
   claim @stitch_count() == old @stitch_count()
 
   // A loop comes after those that it holds, so going forward moves no ladder twice.
-  for id in 0..@loops.size {
-    invariant has_run(old @loops, @loops, id)
+  for id in @doorstep..@loops.size {
+    invariant has_run(old @loops, @loops, @doorstep, id)
     invariant @stitch_count() == old @stitch_count()
 
     if @loops[id].state is :loose { @undo(id) }
@@ -164,14 +181,14 @@ pub fn Scarf.run_ladders(edit self) {
 }
 
 fn Scarf.undo(edit self, id: LoopId) {
-  require id < @loops.size and @loops[id].state is :loose
+  require @doorstep <= id < @loops.size and @loops[id].state is :loose
 
   claim @stitch_count() == old @stitch_count() and @loops.size == old @loops.size
   claim every other, was in old @loops {
     @loops[other]
       == if other == id {
         Loop { ..was, state: :undone }
-      } else if (old @loops)[id].holds(other) {
+      } else if other >= @doorstep and (old @loops)[id].holds(other) {
         Loop { ..was, state: :loose }
       } else {
         was
@@ -179,12 +196,16 @@ fn Scarf.undo(edit self, id: LoopId) {
   }
 
   @loops[id].state = :undone
-  for held in @loops[id].held() { @loops[held].state = :loose }
+  for held in @loops[id].held() {
+    if held >= @doorstep { @loops[held].state = :loose }
+  }
 }
 
 // A loop can only be knitted again once all that it held are whole.
 pub fn Scarf.can_mend(self, id: LoopId) -> Bool {
-  not @loops[id].is_knitted() and @loops[id].held().all(held => @loops[held].is_knitted())
+  id >= @doorstep
+    and not @loops[id].is_knitted()
+    and @loops[id].held().all(held => @loops[held].is_knitted())
 }
 
 // Knits one rung of a ladder again. Mending the top one puts its loop back on the needle.
@@ -198,4 +219,50 @@ pub fn Scarf.mend(edit self, id: LoopId) {
   }
 
   @loops[id].state = :knitted
+}
+
+// A ladder is mended from the bottom up, so a hole beyond the doorstep dooms all that's above it.
+pub fn Scarf.is_past_saving(self, id: LoopId) -> Bool {
+  claim if result { not @loops[id].is_knitted() }
+
+  if @loops[id].is_knitted() { return false }
+  id < @doorstep or @loops[id].held().any(held => @is_past_saving(held))
+}
+
+// Returns how many rows lie between the needles and this loop.
+pub fn Scarf.distance(self, id: LoopId) -> Int {
+  @loops[@loops.size - 1].row - @loops[id].row + @rows_slid
+}
+
+// Moves the whole scarf a row toward the door. It has then left the needles for good.
+pub fn Scarf.slide(edit self) {
+  claim @loops == old @loops and @stitch_count() == old @stitch_count()
+
+  @rows_slid += 1
+  @pass_doorstep()
+}
+
+fn Scarf.pass_doorstep(edit self) {
+  end = if @rows_slid == 0 { @next } else { @loops.size }
+  while @doorstep < end and @distance(@doorstep) >= floor_rows { @doorstep += 1 }
+}
+
+pub fn Scarf.outside(self) -> [Loop] { @loops[..@doorstep] }
+
+pub fn Scarf.is_all_outside(self) -> Bool { @doorstep == @loops.size }
+
+pub fn Scarf.score(self) -> Int {
+  claim result
+    == @loops[..@doorstep].sum(each => if each.state is :knitted { each.points } else { 0 })
+
+  loops.score(@outside())
+}
+
+pub proof fn score_never_falls(was: Scarf, now: Scarf) {
+  require keeps_outside(was, now)
+
+  claim now.score() >= was.score()
+
+  prove now.loops[..now.doorstep]
+    == was.loops[..was.doorstep] + now.loops[was.doorstep..now.doorstep]
 }

@@ -115,3 +115,36 @@ test "a decrease is mended only after both of its branches, and then it counts a
   scarf.mend(2)
   expect scarf == knitted(2, "A") and scarf.stitch_count() == 1
 }
+
+test "a row is scored when it passes the doorstep, and no sooner" {
+  var scarf = knitted(2, "vv".repeat(floor_rows))
+  expect scarf.outside().size == 2 and scarf.score() == 0  // Casting on earns nothing.
+  scarf.follow("v")
+  expect scarf.outside().size == 4 and scarf.score() == 2
+}
+
+test "a ladder stops at the doorstep, and can be mended from there" {
+  var scarf = knitted(1, "v".repeat(floor_rows + 2))
+  scarf.drop_loop()
+  expect scarf.picture_after_runs(99) == "# # #" + " .".repeat(floor_rows)
+  expect scarf.score() == 2 and scarf.can_mend(3)
+}
+
+test "once a ladder's foot is outside it can't be mended, and its gap closes" {
+  var scarf = knitted(2, "vv".repeat(floor_rows))
+  scarf.drop_loop()
+  for _ in 0..floor_rows { scarf.run_ladders() }
+  scarf.follow("v v")
+  expect scarf.picture() == "##" + " .#".repeat(floor_rows + 1) + " #"
+  for id in 0..scarf.loops.size { expect not scarf.can_mend(id) }
+}
+
+test "a scarf that slides away is scored without its holes" {
+  var scarf = knitted(2, "vv vv")
+  scarf.drop_loop()
+  for _ in 1..floor_rows { scarf.slide() }
+  expect not scarf.is_all_outside()
+  scarf.slide()
+  expect scarf.is_all_outside() and scarf.score() == 3
+  expect scarf.picture_after_runs(1) == "## ## !#"
+}
