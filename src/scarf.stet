@@ -84,9 +84,11 @@ pub fn Scarf.knit(edit self, stitch: Stitch, points: Points) {
     :decrease => -1
   }
 
+  claim has_only_grown(old self, self)
+
   // A decrease can't reach around the edge, so the last loop of a row is slipped.
   while @stitches_left_in_row() < stitch.takes {
-    invariant @stitch_count() == old @stitch_count()
+    invariant @stitch_count() == old @stitch_count() and has_only_grown(old self, self)
 
     @carry()
   }
@@ -144,6 +146,8 @@ pub fn Scarf.drop_loop(edit self) {
   require @rows_slid == 0 and @stitch_count() >= 1
 
   claim @stitch_count() == old @stitch_count() - 1
+  claim @loops[@next].state is :loose
+  claim every id, was in old @loops { id == @next or @loops[id] == was }
 
   @pass_gaps()
   @loops[@next].state = :loose

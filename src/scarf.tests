@@ -148,3 +148,30 @@ test "a scarf that slides away is scored without its holes" {
   expect scarf.is_all_outside() and scarf.score() == 3
   expect scarf.picture_after_runs(1) == "## ## !#"
 }
+
+type Step = knit(Stitch) | knit_row | drop | run | mend
+
+fn Scarf.try_step(edit self, step: Step) {
+  count = @stitch_count()
+  match step {
+    :knit(stitch) => if count >= max(stitch.takes, 1) { @knit(stitch, 1) }
+    :knit_row => @follow("v".repeat(count))
+    :drop => if count >= 1 { @drop_loop() }
+    :run => @run_ladders()
+    :mend => for id in reverse 0..@loops.size {
+      if @can_mend(id) { @mend(id) }
+    }
+  }
+}
+
+test "loops hold only the row beneath, and go out in whole rows" (steps: List<Step>) {
+  var scarf = knitted(4, "voAv Avov".repeat(5))
+  for step in steps {
+    scarf.try_step(step)
+    expect scarf.loops.map(each => each.row).is_sorted()
+    for id, each in scarf.loops {
+      expect each.held().all(held => scarf.loops[held].row == each.row - 1)
+      expect (id < scarf.doorstep) == (scarf.distance(id) >= floor_rows)
+    }
+  }
+}
