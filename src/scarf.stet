@@ -74,6 +74,9 @@ pub fn Scarf.cast_on(width: Size) -> Scarf {
 
 pub fn Scarf.stitch_count(self) -> Size { @loops[@next..].count(each => each.is_knitted()) }
 
+// Counts the gaps at the needles as well as the loops.
+pub fn Scarf.width(self) -> Size { @loops.size - @next }
+
 // Works one stitch, whose loop is worth `points`.
 pub fn Scarf.knit(edit self, stitch: Stitch, points: Points) {
   require @rows_slid == 0 and @stitch_count() >= max(stitch.takes, 1)

@@ -1,0 +1,70 @@
+// The stream of stitches to knit. It's written a few beats ahead of the player, so that it can
+// steer the scarf back to a good width after drops and unplayed beats.
+import random
+import ./loops { Stitch }
+import ./scarf { Scarf }
+
+pub const total_beats = 400
+
+// The most loops and gaps in one row, which is what fits in the doorway.
+pub const max_width = 11
+
+const beats_ahead = 9
+const plain_opening = 6
+
+// The scarf's edges ripple through these widths.
+const widths = [7, 8, 9, 8, 7, 6]
+const beats_per_width = 24
+
+pub type Pattern {
+  rng: random.Rng,
+  // The stitches for this beat and the next few.
+  pub readonly upcoming: List<Stitch> = [],
+  // How many beats are over.
+  pub readonly beat: Size = 0,
+}
+
+pub fn Pattern.new(seed: Int, fabric: Scarf) -> Pattern {
+  var pattern = Pattern { rng: random.new(seed) }
+  pattern.write_ahead(fabric)
+  pattern
+}
+
+pub fn Pattern.is_finished(self) -> Bool { @upcoming.is_empty() }
+
+// Moves on by a beat, whether or not it was played.
+pub fn Pattern.advance(edit self, fabric: Scarf) {
+  require not @is_finished()
+
+  _ = @upcoming.remove(0)
+  @beat += 1
+  @replace_impossible_decreases(fabric.stitch_count())
+  @write_ahead(fabric)
+}
+
+// Drops or unplayed beats may have left too few loops for a decrease that's already on its way.
+fn Pattern.replace_impossible_decreases(edit self, stitch_count: Size) {
+  var count: Int = stitch_count
+  for edit stitch in @upcoming {
+    if stitch is :decrease and count < stitch.takes { stitch = :plain }
+    count += 1 - stitch.takes
+  }
+}
+
+fn Pattern.write_ahead(edit self, fabric: Scarf) {
+  while @upcoming.size < min(beats_ahead, total_beats - @beat) { @upcoming.push(@choose(fabric)) }
+}
+
+fn Pattern.choose(edit self, fabric: Scarf) -> Stitch {
+  beat = @beat + @upcoming.size
+  shaping_percent = 25 + 25 * beat / total_beats
+  if beat < plain_opening or @rng.below(100) >= shaping_percent { return :plain }
+
+  expected = fabric.stitch_count() + @upcoming.sum(stitch => 1 - stitch.takes)
+  wanted = widths[beat / beats_per_width % widths.size]
+  if expected > wanted or (expected == wanted and @rng.chance(0.5)) { return :decrease }
+
+  // The decreases on their way may go unplayed, so they don't count as making room.
+  widest = fabric.width() + @upcoming.count(stitch => stitch is :increase)
+  if widest < max_width { :increase } else { :plain }
+}
