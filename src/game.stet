@@ -1,0 +1,145 @@
+// One game: the beat, and what each key does to the scarf. Time passes only by calls of `tick`.
+import ./loops { Points, Stitch, max_points }
+import ./pattern { Pattern, total_beats }
+import ./scarf { Scarf, keeps_outside }
+
+// A key counts from `first_open_tick` to `last_open_tick`. One before that is a miss, so holding a
+// key down doesn't work. One after that is ignored, since its beat has already been missed.
+pub const ticks_per_beat = 8
+pub const first_open_tick = 1
+pub const due_tick = 3
+pub const last_open_tick = 5
+
+const first_tempo = 76
+const last_tempo = 210
+const count_in_beats = 4
+
+pub const starting_stitches = 7
+const starting_rows = 7
+
+// Knitting this many stitches without leaving the needles adds a point to each one after them.
+pub const stitches_per_level = 12
+
+type Tick = Int where 0 <= it < ticks_per_beat
+
+pub type Phase = counting_in(Size) | knitting | running_away | over
+
+pub type Miss = early | wrong_key | late
+pub type Outcome = knitted | missed(Miss)
+
+pub data Tally { increases: Size = 0, decreases: Size = 0, drops: Size = 0 }
+
+pub type Game {
+  pub readonly scarf: Scarf,
+  pub readonly pattern: Pattern,
+  pub readonly phase: Phase = :counting_in(count_in_beats),
+  pub readonly tick_in_beat: Tick = 0,
+  // Whether this beat has had its outcome.
+  pub readonly is_settled: Bool = false,
+  pub readonly last_outcome: Outcome? = none,
+  pub readonly streak: Size = 0,
+  pub readonly tally: Tally = Tally {},
+}
+  claim @scarf.stitch_count()
+    == starting_stitches + @tally.increases - @tally.decreases - @tally.drops
+  claim every method { keeps_outside(old @scarf, @scarf) }
+  // A beat costs at most one loop: a drop settles it, and it stays settled until the next one.
+  claim every pub method {
+    @tally.drops == old @tally.drops
+      or (@tally.drops == old @tally.drops + 1 and not old @is_settled and @is_settled)
+  }
+  claim every pub method {
+    if old @is_settled and @pattern.beat == old @pattern.beat { @is_settled }
+  }
+
+// The game begins with a few rows that are worth nothing, so that the first ladder has room to run.
+pub fn Game.new(seed: Int) -> Game {
+  var scarf = Scarf.cast_on(starting_stitches)
+  for _ in 0..starting_stitches * starting_rows {
+    invariant scarf.stitch_count() == starting_stitches
+
+    scarf.knit(:plain, 0)
+  }
+
+  Game { pattern: Pattern.new(seed, scarf), scarf }
+}
+
+// In beats a minute.
+pub fn Game.tempo(self) -> Int {
+  first_tempo + (last_tempo - first_tempo) * @pattern.beat / total_beats
+}
+
+pub fn Game.tick_length(self) -> Duration { 1m / (@tempo() * ticks_per_beat) }
+
+// Returns what the next stitch will be worth.
+pub fn Game.flow(self) -> Points { min(1 + @streak / stitches_per_level, max_points) }
+
+pub fn Game.press(edit self, stitch: Stitch) {
+  // The right key on the beat is always knitted.
+  claim if old (@awaits_key() and @is_on_beat() and @pattern.upcoming.first() == some(stitch)) {
+    @streak == old @streak + 1 and @tally.drops == old @tally.drops
+  }
+
+  if not @awaits_key() { return }
+  if not @is_on_beat() {
+    @miss(:early)
+  } else if stitch != @pattern.upcoming[0] {
+    @miss(:wrong_key)
+  } else {
+    @knit(stitch)
+  }
+}
+
+pub fn Game.awaits_key(self) -> Bool { @phase is :knitting and not @is_settled }
+
+pub fn Game.is_on_beat(self) -> Bool { first_open_tick <= @tick_in_beat <= last_open_tick }
+
+fn Game.knit(edit self, stitch: Stitch) {
+  @scarf.knit(stitch, @flow())
+  match stitch {
+    :plain => {}
+    :increase => @tally.increases += 1
+    :decrease => @tally.decreases += 1
+  }
+
+  @streak += 1
+  @settle(:knitted)
+}
+
+fn Game.miss(edit self, miss: Miss) {
+  @scarf.drop_loop()
+  @tally.drops += 1
+  @settle(:missed(miss))
+}
+
+fn Game.settle(edit self, outcome: Outcome) {
+  @is_settled = true
+  @last_outcome = outcome
+}
+
+pub fn Game.tick(edit self) {
+  @tick_in_beat = (@tick_in_beat + 1) % ticks_per_beat
+  if @tick_in_beat == 0 {
+    @begin_beat()
+  } else if @tick_in_beat == due_tick {
+    @scarf.run_ladders()
+  } else if @tick_in_beat > last_open_tick and @awaits_key() {
+    @miss(:late)
+  }
+}
+
+fn Game.begin_beat(edit self) {
+  match @phase {
+    :counting_in(left) => @phase = if left > 1 { :counting_in(left - 1) } else { :knitting }
+    :knitting => {
+      @pattern.advance(@scarf)
+      @is_settled = false
+      if @pattern.is_finished() or @scarf.stitch_count() == 0 { @phase = :running_away }
+    }
+    :running_away => {
+      @scarf.slide()
+      if @scarf.is_all_outside() { @phase = :over }
+    }
+    :over => {}
+  }
+}

@@ -1,0 +1,21 @@
+// Ways to play a game, which several files of tests share.
+import ./game { Game, due_tick, ticks_per_beat }
+
+pub fn wait_beats(edit game: Game, beats: Size) {
+  for _ in 0..beats * ticks_per_beat { game.tick() }
+}
+
+// Returns a game that's at the first tick of its first beat.
+pub fn started(seed: Int = 1) -> Game {
+  var game = Game.new(seed)
+  while game.phase is :counting_in(_) { game.tick() }
+  game
+}
+
+// Plays these beats perfectly, from the first tick of one.
+pub fn play_beats(edit game: Game, beats: Size) {
+  for _ in 0..beats * ticks_per_beat {
+    game.tick()
+    if game.tick_in_beat == due_tick { game.press(game.pattern.upcoming[0]) }
+  }
+}
