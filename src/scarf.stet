@@ -77,6 +77,10 @@ pub fn Scarf.stitch_count(self) -> Size { @loops[@next..].count(each => each.is_
 // Counts the gaps at the needles as well as the loops.
 pub fn Scarf.width(self) -> Size { @loops.size - @next }
 
+pub fn Scarf.holder(self, id: LoopId) -> LoopId? {
+  id + try @loops[id..].find_where(above => above.held().has(id))
+}
+
 // Works one stitch, whose loop is worth `points`.
 pub fn Scarf.knit(edit self, stitch: Stitch, points: Points) {
   require @rows_slid == 0 and @stitch_count() >= max(stitch.takes, 1)
