@@ -1,5 +1,6 @@
 // One game: the beat, and what each key does to the scarf. Time passes only by calls of `tick`.
-import ./loops { Points, Stitch, max_points }
+import ./hook { Direction }
+import ./loops { LoopId, Points, Stitch, max_points }
 import ./pattern { Pattern, total_beats }
 import ./scarf { Scarf, keeps_outside }
 
@@ -14,6 +15,9 @@ const first_tempo = 76
 const last_tempo = 210
 const count_in_beats = 4
 
+// After a rescue, these beats may be played, but drop nothing if they aren't.
+const grace_beats = 2
+
 pub const starting_stitches = 7
 const starting_rows = 7
 
@@ -25,9 +29,9 @@ type Tick = Int where 0 <= it < ticks_per_beat
 pub type Phase = counting_in(Size) | knitting | running_away | over
 
 pub type Miss = early | wrong_key | late
-pub type Outcome = knitted | missed(Miss)
+pub type Outcome = knitted | missed(Miss) | unplayed
 
-pub data Tally { increases: Size = 0, decreases: Size = 0, drops: Size = 0 }
+pub data Tally { increases: Size = 0, decreases: Size = 0, drops: Size = 0, rescues: Size = 0 }
 
 pub type Game {
   pub readonly scarf: Scarf,
@@ -39,9 +43,12 @@ pub type Game {
   pub readonly last_outcome: Outcome? = none,
   pub readonly streak: Size = 0,
   pub readonly tally: Tally = Tally {},
+  // Where the hook is, while the player is away from the needles.
+  pub readonly hook: LoopId? = none,
+  grace_ends_at_beat: Size = 0,
 }
   claim @scarf.stitch_count()
-    == starting_stitches + @tally.increases - @tally.decreases - @tally.drops
+    == starting_stitches + @tally.increases - @tally.decreases - @tally.drops + @tally.rescues
   claim every method { keeps_outside(old @scarf, @scarf) }
   // A beat costs at most one loop: a drop settles it, and it stays settled until the next one.
   claim every pub method {
@@ -50,6 +57,12 @@ pub type Game {
   }
   claim every pub method {
     if old @is_settled and @pattern.beat == old @pattern.beat { @is_settled }
+  }
+  // Nothing is knitted or dropped while the player holds the hook.
+  claim every pub method {
+    if old @hook is not none {
+      @scarf.loops.size == old @scarf.loops.size and @tally.drops == old @tally.drops
+    }
   }
 
 // The game begins with a few rows that are worth nothing, so that the first ladder has room to run.
@@ -90,7 +103,9 @@ pub fn Game.press(edit self, stitch: Stitch) {
   }
 }
 
-pub fn Game.awaits_key(self) -> Bool { @phase is :knitting and not @is_settled }
+pub fn Game.awaits_key(self) -> Bool { @has_open_beat() and @hook is none }
+
+fn Game.has_open_beat(self) -> Bool { @phase is :knitting and not @is_settled }
 
 pub fn Game.is_on_beat(self) -> Bool { first_open_tick <= @tick_in_beat <= last_open_tick }
 
@@ -123,8 +138,10 @@ pub fn Game.tick(edit self) {
     @begin_beat()
   } else if @tick_in_beat == due_tick {
     @scarf.run_ladders()
-  } else if @tick_in_beat > last_open_tick and @awaits_key() {
-    @miss(:late)
+    @mend_under_hook()
+  } else if @tick_in_beat > last_open_tick and @has_open_beat() {
+    is_away = @hook is not none or @pattern.beat < @grace_ends_at_beat
+    if is_away { @settle(:unplayed) } else { @miss(:late) }
   }
 }
 
@@ -138,8 +155,38 @@ fn Game.begin_beat(edit self) {
     }
     :running_away => {
       @scarf.slide()
+      if @hook is some(id) and id < @scarf.doorstep { @hook = none }
       if @scarf.is_all_outside() { @phase = :over }
     }
     :over => {}
   }
+}
+
+// Leaves the needles, which ends the streak. It does nothing if there's nothing to save.
+pub fn Game.take_hook(edit self) {
+  if @hook is not none { return }
+  top = hook.start(@scarf) else return
+  @hook = top
+  @streak = 0
+  @mend_under_hook()
+}
+
+pub fn Game.take_needles(edit self) {
+  if @hook is none { return }
+  @hook = none
+  @grace_ends_at_beat = @pattern.beat + 1 + grace_beats
+}
+
+pub fn Game.move_hook(edit self, direction: Direction) {
+  from = @hook else return
+  to = hook.step(@scarf, from, direction) else return
+  @hook = to
+  @mend_under_hook()
+}
+
+fn Game.mend_under_hook(edit self) {
+  id = @hook else return
+  if not @scarf.can_mend(id) { return }
+  @scarf.mend(id)
+  if id >= @scarf.next { @tally.rescues += 1 }
 }

@@ -60,3 +60,77 @@ test "the scarf runs away when its last loop is dropped" {
   wait_beats(edit game, floor_rows)
   expect game.phase is :over and game.scarf.score() == 0
 }
+
+test "a ladder can be chased and worked back onto the needle, at the cost of the flow" {
+  var game = started()
+  wait_beats(edit game, 1)
+  play_beats(edit game, 3)
+  game.take_hook()
+  expect game.streak == 0
+
+  for _ in 0..4 { game.move_hook(:to_door) }
+  expect game.scarf.stitch_count() == 6
+  for _ in 0..4 { game.move_hook(:to_needles) }
+  expect game.scarf.stitch_count() == 7 and game.tally == Tally { drops: 1, rescues: 1 }
+  expect game.scarf.loops.all(each => each.is_knitted())
+}
+
+test "beats go unplayed during a rescue and just after it, and the ladder keeps running" {
+  var game = started()
+  wait_beats(edit game, 1)
+  play_beats(edit game, 1)
+  game.take_hook()
+  play_beats(edit game, 20)
+  expect game.pattern.beat == 22 and game.last_outcome == :unplayed
+  expect game.scarf.loops[0].state is :undone
+
+  game.take_needles()
+  wait_beats(edit game, 3)
+  expect game.tally == Tally { drops: 1 }
+  wait_beats(edit game, 1)
+  expect game.tally == Tally { drops: 2 }
+}
+
+test "a hook that waits in a ladder's path catches it" {
+  var game = started()
+  wait_beats(edit game, 1)
+  play_beats(edit game, 1)
+  game.take_hook()
+  game.move_hook(:down)
+  for _ in 0..5 { game.move_hook(:to_door) }
+  game.move_hook(:up)
+  wait_beats(edit game, 20)
+  expect game.scarf.loops.filter(each => not each.is_knitted()).map(each => each.row)
+    == [4, 5, 6, 7, 8]
+}
+
+test "reaching for the hook costs nothing when there's no ladder" {
+  var game = started()
+  play_beats(edit game, 5)
+  game.take_hook()
+  expect game.hook is none and game.streak == 5
+}
+
+type Move = play(u8) | wait(Tick) | press(Stitch) | hook | needles | steer(Direction)
+
+test "any game keeps its rules, and comes to an end" (seed: u8, moves: List<Move>) {
+  var game = started(seed)
+  for move in moves {
+    was = copy game.scarf
+    match move {
+      :play(beats) => play_beats(edit game, beats)
+      :wait(ticks) => for _ in 0..=ticks { game.tick() }
+      :press(stitch) => game.press(stitch)
+      :hook => game.take_hook()
+      :needles => game.take_needles()
+      :steer(direction) => game.move_hook(direction)
+    }
+
+    expect game.scarf.outside()[..was.doorstep] == was.outside()
+    expect game.scarf.width() <= pattern.max_width
+  }
+
+  game.take_needles()
+  wait_beats(edit game, 1 + grace_beats + pattern.max_width + floor_rows)
+  expect game.phase is :over
+}

@@ -16,6 +16,8 @@ pub fn started(seed: Int = 1) -> Game {
 pub fn play_beats(edit game: Game, beats: Size) {
   for _ in 0..beats * ticks_per_beat {
     game.tick()
-    if game.tick_in_beat == due_tick { game.press(game.pattern.upcoming[0]) }
+    if game.tick_in_beat == due_tick and game.pattern.upcoming.first() is some(stitch) {
+      game.press(stitch)
+    }
   }
 }
