@@ -122,7 +122,7 @@ fn Game.knit(edit self, stitch: Stitch) {
 }
 
 fn Game.miss(edit self, miss: Miss) {
-  @scarf.drop_loop()
+  @scarf.drop_loop()  // allow(slow-guard): it counts only the few loops on the needles.
   @tally.drops += 1
   @settle(:missed(miss))
 }

@@ -1,0 +1,59 @@
+// How knitting looks. A scarf lies on its side, so each of its rows is a column on the screen.
+import extra/tui { Color, Frame, Style }
+import ./loops { Loop, Origin }
+
+// How many cells wide a loop is drawn.
+pub const loop_columns = 3
+
+// The more a stitch is worth, the more of these colors its stripes take turns in.
+const dyes: [(u8, u8, u8); 5] = [
+  (80, 135, 215),
+  (70, 190, 180),
+  (165, 125, 225),
+  (235, 195, 90),
+  (240, 230, 210),
+]
+
+const undyed: (u8, u8, u8) = (160, 155, 145)
+const rows_per_stripe = 2
+
+pub const danger: Color = :rgb(255, 95, 85)
+
+// A decrease's fork opens toward the two loops that it holds.
+pub table glyph(origin: Origin) -> Str {
+  :cast_on        => "╞══"
+  :plain(_)       => ">>>"
+  :increase       => "(o)"
+  :decrease(_, _) => "──<"
+  :carried(_)     => "───"
+}
+
+pub fn style(knitted: Loop) -> Style {
+  (red, green, blue) = if knitted.points == 0 {
+    undyed
+  } else {
+    dyes[knitted.row / rows_per_stripe % (knitted.points + 1)]
+  }
+
+  is_shaping = knitted.origin is :increase | :decrease(_, _)
+  shade: u8 = if is_shaping { 6 } else { 2 }
+  Style {
+    color: :rgb(red / shade, green / shade, blue / shade),
+    background: :rgb(red, green, blue),
+    bold: is_shaping,
+  }
+}
+
+// The ground shows through the rungs of a ladder.
+pub fn draw_loop(edit frame: Frame, x: Int, y: Int, drawn: Loop, ground: Color) {
+  if drawn.is_knitted() {
+    frame.put(x, y, glyph(drawn.origin), style(drawn))
+  } else {
+    frame.put(x, y, rungs, Style { color: :rgb(130, 120, 110), background: ground })
+  }
+}
+
+pub const rungs = "│││"
+
+// Returns where a row of this many loops begins, if it's centered on `middle`.
+pub fn row_top(middle: Int, width: Size) -> Int { middle - width / 2 }
