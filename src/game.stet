@@ -15,7 +15,7 @@ const first_tempo = 76
 const last_tempo = 210
 const count_in_beats = 4
 
-// After a rescue, these beats may be played, but drop nothing if they aren't.
+// After a rescue or a pause, these beats may be played, but drop nothing if they aren't.
 const grace_beats = 2
 
 pub const starting_stitches = 7
@@ -174,8 +174,11 @@ pub fn Game.take_hook(edit self) {
 pub fn Game.take_needles(edit self) {
   if @hook is none { return }
   @hook = none
-  @grace_ends_at_beat = @pattern.beat + 1 + grace_beats
+  @give_grace()
 }
+
+// Gives the player a moment to find the beat.
+pub fn Game.give_grace(edit self) { @grace_ends_at_beat = @pattern.beat + 1 + grace_beats }
 
 pub fn Game.move_hook(edit self, direction: Direction) {
   from = @hook else return

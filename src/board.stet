@@ -1,0 +1,69 @@
+// Lays out a game: the score, the pattern, the room, and what the player should know right now.
+import extra/term_ui as ui
+import extra/tui { Style }
+import ./game { Game, starting_stitches, stitches_per_level }
+import ./ladders
+import ./loops { LoopId, max_points }
+import ./pattern { total_beats }
+import ./room
+import ./scarf { Scarf }
+import ./track
+
+pub fn show(game: Game) {
+  beats_left = (total_beats - game.pattern.beat).with_noun("beat", "beats")
+  status_line("Score {game.scarf.score()}", "{game.tempo()} bpm   {beats_left} left")
+  ui.separator()
+  ui.canvas(height: :fixed(track.height), (edit frame) => track.draw(edit frame, game))
+  ui.separator()
+  ui.canvas(height: :fixed(room.height), (edit frame) => room.draw(edit frame, game))
+  status_line(stitch_sum(game), flow_meter(game))
+}
+
+fn status_line(left: Str, right: Str) {
+  ui.row(height: :fixed(1), padding: (1, 0), () => {
+    ui.label(left, style: Style { bold: true })
+    ui.spacer()
+    ui.label(right)
+  })
+}
+
+fn stitch_sum(game: Game) -> Text {
+  tally = game.tally
+  "Stitches {game.scarf.stitch_count()} = {starting_stitches} +{tally.increases} inc "
+    + "-{tally.decreases} dec -{tally.drops} dropped +{tally.rescues} rescued"
+}
+
+fn flow_meter(game: Game) -> Text {
+  is_full = game.flow() == max_points
+  filled = if is_full { stitches_per_level } else { game.streak % stitches_per_level }
+  "Flow x{game.flow()} {"■".repeat(filled)}{"·".repeat(stitches_per_level - filled)}"
+}
+
+pub fn advice(game: Game) -> Text {
+  at_stake = ladders.at_stake(game.scarf)
+  if game.hook is some(id) { return hook_advice(game.scarf, id, at_stake) }
+  if not at_stake.is_empty() {
+    points = ladders.points(game.scarf, at_stake).with_noun("point", "points")
+    has_flow = game.phase is :knitting and game.flow() > 1
+    cost = if has_flow { ", and ends your x{game.flow()} flow" } else { "" }
+    return "Ladder! {points} at stake. Space takes the hook{cost}."
+  }
+
+  match game.phase {
+    :counting_in(_) => "Press each key when it's between the bars."
+    :running_away => "Off the needles, and there it goes!"
+    :knitting | :over => ""
+  }
+}
+
+fn hook_advice(scarf: Scarf, hook: LoopId, at_stake: [LoopId]) -> Text {
+  if at_stake.is_empty() {
+    "Nothing more to mend. Space takes you back to the needles."
+  } else if not ladders.at_stake_under(scarf, hook).is_empty() {
+    "→ Chase the ladder to its foot."
+  } else if scarf.holder(hook) is some(above) and at_stake.has(above) {
+    "← Work it back up to the needles."
+  } else {
+    "There's a ladder elsewhere. Press Space twice to go to it, or once to knit."
+  }
+}
