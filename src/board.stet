@@ -11,7 +11,11 @@ import ./track
 
 pub fn show(game: Game) {
   beats_left = (total_beats - game.pattern.beat).with_noun("beat", "beats")
-  status_line("Score {game.scarf.score()}", "{game.tempo()} bpm   {beats_left} left")
+  indoors = loops.score(game.scarf.loops[game.scarf.doorstep..])
+  status_line(
+    "Score {game.scarf.score()}   (+{indoors} on the floor)",
+    "{game.tempo()} bpm   {beats_left} left",
+  )
   ui.separator()
   ui.canvas(height: :fixed(track.height), (edit frame) => track.draw(edit frame, game))
   ui.separator()

@@ -69,7 +69,7 @@ fn draw_doorway(edit frame: Frame) {
     }
   }
 
-  frame.put(door_x + 4, 0, "doorstep", Style { color: :rgb(150, 190, 150), background: grass })
+  frame.put(door_x + 4, 0, "doorstep ", Style { color: :rgb(150, 190, 150), background: grass })
 }
 
 fn draw_ball(edit frame: Frame, beats_left: Int) {
@@ -83,8 +83,9 @@ fn draw_ball(edit frame: Frame, beats_left: Int) {
 fn draw_needles(edit frame: Frame, scarf: Scarf) {
   steel = Style { color: :rgb(215, 220, 230), background: floor }
   (next_x, next_y) = position(scarf, min(scarf.next, scarf.loops.size - 1))
-  for y in 1..middle { frame.put(needles_x + 1, y, "┃", steel) }
-  for y in middle..height - 1 { frame.put(next_x + 1, y, "┃", steel) }
+  (_, newest_y) = position(scarf, scarf.loops.size - 1)
+  for y in 1..newest_y { frame.put(needles_x + 1, y, "┃", steel) }
+  for y in next_y..height - 1 { frame.put(next_x + 1, y, "┃", steel) }
   frame.put(needles_x + 1, 0, "●", steel)
   frame.put(next_x + 1, height - 1, "●", steel)
   draw_thread(edit frame, next_x, next_y)
