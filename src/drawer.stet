@@ -1,0 +1,66 @@
+// The saved scarves. Each has a file of its own, so that two games never write the same one.
+import bytes { Bytes }
+import io
+import ./loops { Loop }
+
+const extension = ".scarf"
+
+// The part of a scarf that has passed the doorstep.
+pub data Keepsake { started: Moment, loops: List<Loop> }
+pub Keepsake is Bytes { is_saved = true }
+
+pub fn Keepsake.score(self) -> Int { loops.score(@loops) }
+
+pub data Entry { name: Text, score: Int, scarf: Frozen<Keepsake>, is_saved: Bool }
+
+pub type Drawer {
+  // The best comes first.
+  pub readonly entries: List<Entry> = [],
+  // Files that couldn't be read, and are left alone.
+  pub readonly unreadable: List<Text> = [],
+}
+
+pub fn Drawer.new() -> Drawer { Drawer {} }
+
+pub fn Drawer.load(folder: Path) -> Drawer {
+  var drawer = Drawer {}
+  for file in io.list_names(folder) {
+    name = file.strip_suffix(extension) else continue
+    found = bytes.try_decode<Keepsake>(io.read("{folder}/{file}")) catch _ { none }
+    if found is some(scarf) {
+      drawer.entries.push(Entry.new(name, scarf, is_saved: true))
+    } else {
+      drawer.unreadable.push(file)
+    }
+  }
+
+  drawer.rank()
+  drawer
+}
+
+fn Entry.new(name: Str, take scarf: Keepsake, is_saved: Bool) -> Entry {
+  Entry { name, score: scarf.score(), scarf: Frozen.of(scarf), is_saved }
+}
+
+// Of two scarves with the same score, the older keeps its place.
+fn Drawer.rank(edit self) {
+  @entries.sort_by(entry => (-entry.score, entry.scarf.started))
+}
+
+// Adds a scarf, or replaces it with a longer version, for the next `save` to write.
+pub fn Drawer.put(edit self, name: Str, take scarf: Keepsake) {
+  @entries.retain(entry => entry.name != name)
+  @entries.push(Entry.new(name, scarf, is_saved: false))
+  @rank()
+}
+
+pub fn Drawer.is_saved(self) -> Bool { @entries.all(entry => entry.is_saved) }
+
+// If this fails, the next call tries the same scarves again.
+pub fn Drawer.save(edit self, folder: Path) {
+  for edit entry in @entries {
+    if entry.is_saved { continue }
+    io.save("{folder}/{entry.name}{extension}", bytes.encode(entry.scarf.value))
+    entry.is_saved = true
+  }
+}

@@ -1,0 +1,60 @@
+import sim
+import system { FakeDisk }
+
+with Fs, Disk, FileInfo, FileControl = FakeDisk.new()
+
+fn worth(points: Size) -> Keepsake {
+  loops = List.filled(points, Loop { origin: :increase, row: 0, points: 1 })
+  Keepsake { started: Moment.epoch(), loops }
+}
+
+fn saved_drawer() -> Drawer {
+  io.make_folders("drawer")
+  var drawer = Drawer.new()
+  drawer.put("a", worth(2))
+  drawer.put("b", worth(9))
+  drawer.save("drawer")
+  drawer
+}
+
+fn scores_on_disk() -> List<Int> { Drawer.load("drawer").entries.map(entry => entry.score) }
+
+test "scarves read back as they were saved, with the best first" {
+  drawer = saved_drawer()
+  expect Drawer.load("drawer") == drawer and scores_on_disk() == [9, 2]
+}
+
+test "a damaged file is reported and left alone" {
+  _ = saved_drawer()
+  io.save("drawer/a.scarf", "moths")
+  var drawer = Drawer.load("drawer")
+  drawer.put("c", worth(1))
+  drawer.save("drawer")
+  expect drawer.unreadable == ["a.scarf"] and scores_on_disk() == [9, 1]
+  expect io.read_text("drawer/a.scarf") == "moths"
+}
+
+test "a save that fails is made good by the next" {
+  var drawer = saved_drawer()
+  drawer.put("a", worth(3))
+  Fs.free_bytes = 0
+  expect drawer.save("drawer") fails io.Error { reason: :full, .. }
+  expect not drawer.is_saved() and scores_on_disk() == [9, 2]
+
+  Fs.free_bytes = 1_000_000
+  drawer.save("drawer")
+  expect drawer.is_saved() and scores_on_disk() == [9, 3]
+}
+
+test "no crash or power cut loses a row that was saved" {
+  before = saved_drawer()
+  confirmed = simulate(() => sim.with_crashes(() => {
+    var drawer = copy before
+    drawer.put("a", worth(3))
+    drawer.save("drawer") catch _ { return 2 }
+    3
+  }))
+
+  Disk.restart(Sim.below(9))
+  expect scores_on_disk() is [9, score] and confirmed <= score <= 3
+}
