@@ -1,5 +1,6 @@
 // The program's state: which screen is showing, and how the clock drives the game. There are no
 // ports here, so the caller says what time it is.
+import ./drawer { Drawer, Keepsake }
 import ./game { Game }
 import ./hook { Direction }
 import ./loops { Stitch }
@@ -12,14 +13,22 @@ pub type Screen = title | playing | paused | finished
 pub type App {
   pub readonly screen: Screen = :title,
   pub readonly game: Game,
+  pub drawer: Drawer,
+  pub save_problem: Text? = none,
+  // What the drawer calls this game's scarf.
+  pub readonly scarf_name: Text = "",
+  started: Moment = Moment.epoch(),
   // The time up to which the game has been played.
   ticked_at: MonotonicTime = MonotonicTime.distant_past(),
 }
 
-pub fn App.new() -> App { App { game: Game.new(0) } }
+pub fn App.new(take drawer: Drawer) -> App { App { game: Game.new(0), drawer } }
 
-pub fn App.start(edit self, seed: Int, now: MonotonicTime) {
+// The seed also names the scarf, so each game needs its own.
+pub fn App.start(edit self, seed: Int, started: Moment, now: MonotonicTime) {
   @game = Game.new(seed)
+  @scarf_name = seed.hex(16)
+  @started = started
   @screen = :playing
   @ticked_at = now
 }
@@ -38,7 +47,9 @@ pub fn App.catch_up(edit self, now: MonotonicTime) {
   if now - @ticked_at > longest_stall { @pause() }
   while @screen is :playing and now - @ticked_at >= @game.tick_length() {
     @ticked_at += @game.tick_length()
+    was_outside = @game.scarf.doorstep
     @game.tick()
+    @keep_new_rows(was_outside)
     if @game.phase is :over { @screen = :finished }
   }
 }
@@ -49,9 +60,20 @@ pub type Action = knit(Stitch) | switch_tool | steer(Direction)
 pub fn App.act(edit self, action: Action, now: MonotonicTime) {
   @catch_up(now)
   if @screen is not :playing { return }
+  was_outside = @game.scarf.doorstep
   match action {
     :knit(stitch) => @game.press(stitch)
     :switch_tool => if @game.hook is none { @game.take_hook() } else { @game.take_needles() }
     :steer(direction) => @game.move_hook(direction)
   }
+
+  @keep_new_rows(was_outside)
 }
+
+fn App.keep_new_rows(edit self, was_outside: Size) {
+  if @game.scarf.doorstep == was_outside { return }
+  @drawer.put(@scarf_name, Keepsake { started: @started, loops: @game.scarf.outside() })
+}
+
+// Leaves out of the game some time in which the program couldn't read keys.
+pub fn App.skip(edit self, time: Duration) { @ticked_at += time }

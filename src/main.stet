@@ -2,9 +2,11 @@
 import cli
 import io
 import screen_io { ScreenIo }
+import settings
 import terminal
 import extra/term_ui as ui
 import ./app { App }
+import ./drawer { Drawer }
 import ./view
 
 // Knit to a quickening beat while dropped stitches run down the scarf.
@@ -13,12 +15,16 @@ data Options is cli.Cli {}
 // How long the program has to finish after a signal such as SIGTERM.
 const time_to_stop = 5s
 
+// How long to wait after a save has failed.
+const retry_time = 2s
+
 // Takes over the terminal, runs the view until it ends, and then puts the terminal back.
-fn run_on_screen(edit app: App) -> ui.Ending {
+fn run_on_screen(edit app: App, folder: Path) -> ui.Ending {
   (ending, received) = terminal.full_screen(time_to_stop, screen => with ScreenIo = screen.io() {
     options = ui.Options { uses_mouse: false, uses_alt: false }
     ui.run(edit app, options, (edit draft, edit provider) => with ui.View = edit provider {
       view.show(edit draft, Clock.monotonic())
+      autosave(edit draft, folder)
     })
   })
 
@@ -27,15 +33,49 @@ fn run_on_screen(edit app: App) -> ui.Ending {
   ending
 }
 
-fn main() -> u8 {
-  _ = cli.read<Options>("scarf") catch e { return cli.report(e) }
-  var app = App.new()
-  ending = run_on_screen(edit app) catch e {
-    return io.report(1, "scarf: can't use the terminal: {e}")
+fn drawer_folder() -> Path {
+  folder = settings.path("XDG_DATA_HOME/runaway-scarf")
+    else settings.path("LOCALAPPDATA/runaway-scarf")
+    else settings.path("HOME/.local/share/runaway-scarf")
+    else fail settings.invalid("HOME", "it isn't set")
+  io.make_private_folders(folder)
+  folder
+}
+
+// Play goes on after a failure, and the save is tried again.
+fn autosave(edit app: App, folder: Path) {
+  if app.drawer.is_saved() { return }
+  is_due = if app.save_problem is none {
+    ui.every("save", 1ms)
+  } else {
+    ui.every("retry", retry_time)
   }
 
+  if is_due {
+    began = Clock.monotonic()
+    app.save_problem = none
+    app.drawer.save(folder) catch e { app.save_problem = "{e.reason}" }
+    app.skip(Clock.monotonic() - began)  // A slow disk mustn't drop the player's loops.
+  }
+}
+
+pub fn main() -> u8 {
+  _ = cli.read<Options>("scarf") catch e { return cli.report(e) }
+  folder = drawer_folder() catch e { return io.report(1, "scarf: nowhere to save scarves: {e}") }
+  drawer = Drawer.load(folder) catch e {
+    return io.report(1, "scarf: can't list your scarves: {e}")
+  }
+
+  var app = App.new(drawer)
+  ending = run_on_screen(edit app, folder) catch e {
+    Log.line("scarf: can't use the terminal: {e}")
+    none
+  }
+
+  app.drawer.save(folder) catch e { return io.report(1, "scarf: some rows weren't saved: {e}") }
   match ending {
-    :quit => 0
-    :interrupted => 130  // as a shell reports Ctrl-C
+    some(:quit) => 0
+    some(:interrupted) => 130  // as a shell reports Ctrl-C
+    none => 1
   }
 }

@@ -1,9 +1,10 @@
 // These tests run the real main on a fake terminal. Time is simulated, so waiting takes no time.
 import sockets { FakeSignals }
-import system { FakeEnv, FakeLog, FakeStdin, FakeStdout }
+import system { FakeDisk, FakeEnv, FakeLog, FakeStdin, FakeStdout }
 import unix { FakeTerminal }
 
-with Env = FakeEnv.new(),
+with Env = FakeEnv { vars: Map.of_pairs([("XDG_DATA_HOME", "/data")]), arguments: [] },
+  Fs, Disk, FileInfo, FileControl = FakeDisk.new(),
   Log = FakeLog.new(),
   Signals = FakeSignals.new(),
   Stdin = FakeStdin { input: [], stays_open: true },
@@ -35,4 +36,19 @@ test "the terminal is put back after SIGTERM" {
 test "it says so if there's no terminal" {
   Terminal.attached = false
   expect main() == 1 and Log.lines.any(line => line.contains("can't use the terminal"))
+}
+
+test "rows that can't be saved are reported, during play and at the end" {
+  run_as_written()
+  _ = drawer_folder()
+  Fs.free_bytes = 0
+  Stdin.after(1s, "\r")
+  Stdin.after(17s, "qq")
+  expect main() == 1 and Stdout.out.contains("Not saved")
+  expect Log.lines.any(line => line.contains("some rows weren't saved"))
+}
+
+test "it says so if there's nowhere to save" {
+  Env.vars.clear()
+  expect main() == 1 and Log.lines.any(line => line.contains("nowhere to save"))
 }

@@ -21,6 +21,12 @@ pub fn show(edit app: App, now: MonotonicTime) {
       :finished => finished_screen(edit app, now)
     }
   })
+
+  if app.save_problem is some(problem) {
+    ui.overlay(:bottom_right, () => {
+      ui.label(" Not saved: {problem} ", style: Style { color: :red, reverse: true })
+    })
+  }
 }
 
 fn too_small(edit app: App) {
@@ -94,7 +100,10 @@ fn banner(message: Str) {
 }
 
 fn menu_keys(edit app: App, now: MonotonicTime) {
-  if ui.is_pressed(:enter, help: "cast on") { app.start(Random.below(Int.max_value()), now) }
+  if ui.is_pressed(:enter, help: "cast on") {
+    app.start(Random.below(Int.max_value()), Clock.now(), now)
+  }
+
   quit_key()
   ui.key_help()
 }

@@ -1,10 +1,11 @@
 // A Session runs the view with no terminal.
+import ./drawer { Drawer }
 import ./game { due_tick }
 
 type Player { app: App, session: ui.Session, now: MonotonicTime }
 
 fn Player.new() -> Player {
-  Player { app: App.new(), session: ui.Session.new((80, 24)), now: Clock.monotonic() }
+  Player { app: App.new(Drawer.new()), session: ui.Session.new((80, 24)), now: Clock.monotonic() }
 }
 
 fn Player.screen(edit self) -> Text {
