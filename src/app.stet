@@ -1,6 +1,7 @@
 // The program's state: which screen is showing, and how the clock drives the game. There are no
 // ports here, so the caller says what time it is.
 import ./drawer { Drawer, Keepsake }
+import ./gallery
 import ./game { Game }
 import ./hook { Direction }
 import ./loops { Stitch }
@@ -15,8 +16,10 @@ pub type App {
   pub readonly game: Game,
   pub drawer: Drawer,
   pub save_problem: Text? = none,
+  // This is set while the drawer is open, in front of the screen.
+  pub browsing: gallery.Position? = none,
   // What the drawer calls this game's scarf.
-  pub readonly scarf_name: Text = "",
+  scarf_name: Text = "",
   started: Moment = Moment.epoch(),
   // The time up to which the game has been played.
   ticked_at: MonotonicTime = MonotonicTime.distant_past(),
@@ -73,6 +76,11 @@ pub fn App.act(edit self, action: Action, now: MonotonicTime) {
 fn App.keep_new_rows(edit self, was_outside: Size) {
   if @game.scarf.doorstep == was_outside { return }
   @drawer.put(@scarf_name, Keepsake { started: @started, loops: @game.scarf.outside() })
+}
+
+// Returns how this game's scarf ranks in the drawer, from 1, once some of it is there.
+pub fn App.place(self) -> Int? {
+  1 + try @drawer.entries.find_where(entry => entry.name == @scarf_name)
 }
 
 // Leaves out of the game some time in which the program couldn't read keys.

@@ -3,6 +3,7 @@ import extra/term_ui as ui
 import extra/tui { Key, Style }
 import ./app { Action, App }
 import ./board
+import ./gallery
 import ./loops { Stitch }
 import ./title
 import ./track
@@ -14,6 +15,7 @@ const frame_time = 16ms
 pub fn show(edit app: App, now: MonotonicTime) {
   ui.with_size((columns, rows) => {
     if columns < min_columns or rows < min_rows { return too_small(edit app) }
+    if app.browsing is not none { return drawer_screen(edit app) }
     match app.screen {
       :title => title_screen(edit app, now)
       :playing => playing_screen(edit app, now)
@@ -39,6 +41,13 @@ fn too_small(edit app: App) {
 fn title_screen(edit app: App, now: MonotonicTime) {
   ui.canvas((edit frame) => title.draw(edit frame))
   menu_keys(edit app, now)
+}
+
+fn drawer_screen(edit app: App) {
+  if edit app.browsing is some(position) { gallery.show(app.drawer, edit position) }
+  if ui.is_pressed(:escape, help: "back") { app.browsing = none }
+  quit_key()
+  ui.key_help()
 }
 
 fn playing_screen(edit app: App, now: MonotonicTime) {
@@ -91,7 +100,11 @@ fn paused_screen(edit app: App, now: MonotonicTime) {
 fn finished_screen(edit app: App, now: MonotonicTime) {
   board.show(app.game)
   ending = if app.game.pattern.is_finished() { "is finished" } else { "got away" }
-  banner("The scarf {ending}, with {app.game.scarf.score().with_noun("point", "points")}.")
+  points = app.game.scarf.score().with_noun("point", "points")
+  place = app.place() else panic("a finished scarf is in the drawer")
+  banner(
+    "The scarf {ending}, with {points}. It's number {place} of {app.drawer.entries.size} in your drawer."
+  )
   menu_keys(edit app, now)
 }
 
@@ -102,6 +115,10 @@ fn banner(message: Str) {
 fn menu_keys(edit app: App, now: MonotonicTime) {
   if ui.is_pressed(:enter, help: "cast on") {
     app.start(Random.below(Int.max_value()), Clock.now(), now)
+  }
+
+  if ui.is_pressed(:char('o'), help: "open the drawer") or ui.is_pressed(:char('O')) {
+    app.browsing = gallery.Position {}
   }
 
   quit_key()

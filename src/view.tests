@@ -93,3 +93,25 @@ test "a game that's left alone ends, and another can begin" {
   expect player.screen().contains("The scarf got away, with 0 points.")
   expect player.press("\r").contains("Stitches 7")
 }
+
+test "a finished scarf is in the drawer, holes and all" {
+  var player = Player.new()
+  expect player.press("o").contains("The drawer is empty")
+  expect player.press("\x1b").contains("R U N A W A Y")
+
+  // The first game is left alone, and the second knits one stitch and later drops it.
+  for stitches in 0..=1 {
+    _ = player.press("\r")
+    player.reach_beat()
+    _ = player.press("j".repeat(stitches))
+    for _ in 0..80 { player.wait(250ms) }
+  }
+
+  expect player.screen().contains("It's number 2 of 2 in your drawer.")
+  expect player.app.drawer.entries[1].scarf.loops == player.app.game.scarf.loops
+  first = player.press("o")
+  expect first.contains("│││") and first.contains("╞══")
+  expect player.press("\x1b[C") != first and player.press("\x1b[D") == first
+  _ = player.press("\x1b[C\x1b[B")
+  expect player.app.browsing == gallery.Position { selected: 1, first_row: 0 }
+}

@@ -1,0 +1,70 @@
+// Shows the drawer: a list of the saved scarves, and the chosen one laid out flat.
+import extra/term_ui as ui
+import extra/tui { Frame, Style }
+import ./drawer { Drawer, Entry }
+import ./loops { Loop }
+import ./pattern { max_width }
+import ./yarn { loop_columns }
+
+const rows_per_scroll = 4
+
+const columns = [
+  ui.TableColumn { title: "Place", width: :fixed(6), align: :right },
+  ui.TableColumn { title: "Score", width: :fixed(8), align: :right },
+  ui.TableColumn { title: "Rows", width: :fixed(8), align: :right },
+  ui.TableColumn { title: "Holes", width: :fixed(8), align: :right },
+]
+
+pub data Position { selected: Size = 0, first_row: Size = 0 }
+
+pub fn show(drawer: Drawer, edit position: Position) {
+  if drawer.entries.is_empty() {
+    ui.text(" The drawer is empty. Whatever passes the doorstep is kept here.")
+    ui.spacer()
+  } else {
+    scarf_list(drawer.entries, edit position)
+    ui.separator()
+    flat_scarf(drawer.entries[position.selected].scarf.loops, edit position.first_row)
+  }
+
+  if not drawer.unreadable.is_empty() {
+    ui.label(" Couldn't read {drawer.unreadable.join(", ")}", style: Style { color: :red })
+  }
+}
+
+fn scarf_list(entries: [Entry], edit position: Position) {
+  selected = ui.table_list("scarves", columns, entries.size, position.selected, (place, column) => {
+    entry = entries[place]
+    number = match column {
+      0 => place + 1
+      1 => entry.score
+      2 => row_count(entry.scarf.loops)
+      else => entry.scarf.loops.count(each => not each.is_knitted())
+    }
+
+    ui.label("{number}", align: :right)
+  })
+
+  if selected != position.selected { position = Position { selected } }
+}
+
+fn flat_scarf(scarf: [Loop], edit first_row: Size) {
+  if ui.is_pressed(:left, help: "newer rows") { first_row = max(first_row - rows_per_scroll, 0) }
+  if ui.is_pressed(:right, help: "older rows") and first_row + rows_per_scroll < row_count(scarf) {
+    first_row += rows_per_scroll
+  }
+
+  ui.canvas(height: :fixed(max_width), (edit frame) => draw_flat(edit frame, scarf, first_row))
+}
+
+// The newest row is on the left, as it was on the floor.
+fn draw_flat(edit frame: Frame, scarf: [Loop], first_row: Size) {
+  var x = (row_count(scarf) - first_row) * loop_columns
+  for row in scarf.chunks_by(each => each.row) {
+    x -= loop_columns
+    top = yarn.row_top(max_width / 2, row.size)
+    for lane, each in row { yarn.draw_loop(edit frame, x, top + lane, each, :usual) }
+  }
+}
+
+fn row_count(scarf: [Loop]) -> Size { scarf.chunks_by(each => each.row).size }
