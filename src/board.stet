@@ -38,9 +38,9 @@ fn stitch_sum(game: Game) -> Text {
 }
 
 fn flow_meter(game: Game) -> Text {
-  is_full = game.flow() == max_points
-  filled = if is_full { stitches_per_level } else { game.streak % stitches_per_level }
-  "Flow x{game.flow()} {"■".repeat(filled)}{"·".repeat(stitches_per_level - filled)}"
+  full = (max_points - 1) * stitches_per_level
+  filled = min(game.streak, full)
+  "Flow x{game.flow()} {"■".repeat(filled)}{"·".repeat(full - filled)}"
 }
 
 pub fn advice(game: Game) -> Text {

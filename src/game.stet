@@ -22,7 +22,8 @@ pub const starting_stitches = 7
 const starting_rows = 7
 
 // Knitting this many stitches without leaving the needles adds a point to each one after them.
-pub const stitches_per_level = 12
+// This sets the price of a rescue. At 12, hardly any ladder was worth chasing.
+pub const stitches_per_level = 3
 
 type Tick = Int where 0 <= it < ticks_per_beat
 

@@ -34,7 +34,7 @@ test "keys do nothing during the count-in" {
 
 test "flow builds with each stitch, and outlasts a miss" {
   var game = started()
-  play_beats(edit game, 11)
+  play_beats(edit game, 2)
   expect game.flow() == 1
   wait_beats(edit game, 1)
   play_beats(edit game, 1)
@@ -48,7 +48,7 @@ test "a perfect game quickens to the end, and every stitch is scored" {
   expect game.phase is :running_away and game.tempo() == 210
 
   wait_beats(edit game, floor_rows)
-  expect game.phase is :over and game.scarf.score() == 12 * (1 + 2 + 3) + 364 * 4
+  expect game.phase is :over and game.scarf.score() == 3 * (1 + 2 + 3) + 391 * 4
 }
 
 test "the scarf runs away when its last loop is dropped" {

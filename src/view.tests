@@ -53,8 +53,8 @@ test "each key of the pattern knits its stitch, with or without Caps Lock" {
   }
 
   screen = player.screen()
-  expect screen.contains("-0 dropped") and screen.contains("Flow x3 ■■·")
-  expect screen.contains("Score 0   (+42 on the floor)")
+  expect screen.contains("-0 dropped") and screen.contains("Flow x4 ■■■■■■■■■")
+  expect screen.contains("Score 0   (+86 on the floor)")
 }
 
 test "the screen talks the player through a rescue" {
