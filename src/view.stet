@@ -102,9 +102,7 @@ fn finished_screen(edit app: App, now: MonotonicTime) {
   ending = if app.game.pattern.is_finished() { "is finished" } else { "got away" }
   points = app.game.scarf.score().with_noun("point", "points")
   place = app.place() else panic("a finished scarf is in the drawer")
-  banner(
-    "The scarf {ending}, with {points}. It's number {place} of {app.drawer.entries.size} in your drawer."
-  )
+  banner("The scarf {ending}, with {points}. It ranks {place} of {app.drawer.entries.size}.")
   menu_keys(edit app, now)
 }
 

@@ -107,7 +107,7 @@ test "a finished scarf is in the drawer, holes and all" {
     for _ in 0..80 { player.wait(250ms) }
   }
 
-  expect player.screen().contains("It's number 2 of 2 in your drawer.")
+  expect player.screen().contains("It ranks 2 of 2.")
   expect player.app.drawer.entries[1].scarf.loops == player.app.game.scarf.loops
   first = player.press("o")
   expect first.contains("│││") and first.contains("╞══")

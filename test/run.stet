@@ -45,6 +45,6 @@ fn run(steps: [(Str, Str)]) {
 }
 
 fn main() {
-  run([("\r", "The scarf got away, with 0 points. It's number 1 of 1")])
+  run([("\r", "The scarf got away, with 0 points. It ranks 1 of 1")])
   run([("o", "│││")])
 }
