@@ -12,3 +12,18 @@
 5. One beat costs me at most one loop, and the right key on the beat never costs me any.
 6. While I hold the hook, nothing is knitted and nothing more is dropped.
 7. What has passed the doorstep is saved, and no game overwrites another's scarf.
+
+## Other rules
+- A pattern has 400 beats, and quickens from 76 to 210 a minute. Each game has a new one, which steers the scarf toward 6 to 9 stitches. A row never has more than 11 loops and gaps.
+- A game starts with a cast-on edge and seven plain rows, which are worth nothing.
+- A key counts within about 30% of a beat either way. A wrong key, one that's just too early, or none at all is a miss. Only a beat's first key counts.
+- Any miss drops the next loop on the needle, even a missed increase or decrease. It doesn't end the flow.
+- Flow rises by a point after every three stitches.
+- A decrease that falls on a row's last loop slips that loop, for no points, and begins the next row. One that would find only one loop on the needles becomes a plain stitch.
+- A dropped loop leaves a gap in the later rows. The hook mends a ladder from its foot, and a decrease only after both of its branches. What's mended stays mended, and the loop counts again once it's back on the needle.
+- Once a hole has passed the doorstep, the ladder above it can't be mended, and its gap closes.
+- Space does nothing if there's nothing to mend. The hook starts on the ladder that's worth most, and still works while the scarf is running out of the door.
+- After a rescue or a pause, that beat and the next two drop nothing if they go unplayed.
+- The game pauses itself if the window is too small, or if the program is held up for 0.4 s. The beat waits while a row is being saved.
+- Quitting abandons the rows that are still on the floor.
+- If a save fails, the screen says so, play goes on, and it's tried again every two seconds and at the end. If that fails too, the exit code is 1. A saved file that can't be read is named in the drawer, and left alone.
