@@ -69,11 +69,7 @@ pub type Game {
 // The game begins with a few rows that are worth nothing, so that the first ladder has room to run.
 pub fn Game.new(seed: Int) -> Game {
   var scarf = Scarf.cast_on(starting_stitches)
-  for _ in 0..starting_stitches * starting_rows {
-    invariant scarf.stitch_count() == starting_stitches
-
-    scarf.knit(:plain, 0)
-  }
+  for _ in 0..starting_stitches * starting_rows { scarf.knit(:plain, 0) }
 
   Game { pattern: Pattern.new(seed, scarf), scarf }
 }

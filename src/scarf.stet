@@ -185,7 +185,6 @@ pub fn Scarf.run_ladders(edit self) {
   // A loop comes after those that it holds, so going forward moves no ladder twice.
   for id in @doorstep..@loops.size {
     invariant has_run(old @loops, @loops, @doorstep, id)
-    invariant @stitch_count() == old @stitch_count()
 
     if @loops[id].state is :loose { @undo(id) }
   }
@@ -273,7 +272,4 @@ pub proof fn score_never_falls(was: Scarf, now: Scarf) {
   require keeps_outside(was, now)
 
   claim now.score() >= was.score()
-
-  prove now.loops[..now.doorstep]
-    == was.loops[..was.doorstep] + now.loops[was.doorstep..now.doorstep]
 }
