@@ -22,6 +22,7 @@ pub type Scarf {
   claim has_no_shared_loop(@loops)
   // A ladder never jumps, so a stitch can't come undone while a knitted one still holds it.
   claim holds_firm(@loops)
+  claim has_rows_in_order(@loops, @next)
   claim every method { keeps_outside(old self, self) }
 
 // What was beyond the doorstep is still there, just as it was.
@@ -56,6 +57,26 @@ spec fn holds_firm(all: [Loop]) -> Bool {
   }
 }
 
+// The rows follow one another, and the needles have loops of only the newest two.
+spec fn has_rows_in_order(all: [Loop], next: Int) -> Bool {
+  every later in 0..all.size {
+    every id in 0..later {
+      all[id].row <= all[later].row and (id < next or all[later].row <= all[id].row + 1)
+    }
+  }
+}
+
+// Returns the first knitted loop at or after `from`, or `all.size` if there's none.
+pub spec fn next_knitted(all: [Loop], from: Int) -> Int {
+  claim min(from, all.size) <= result <= all.size and result >= 0
+  claim result == all.size or all[result].state is :knitted
+  claim every id in 0..result { id < from or all[id].state is not :knitted }
+  decreases all.size - from
+
+  if from >= all.size { return all.size }
+  if from >= 0 and all[from].state is :knitted { from } else { next_knitted(all, from + 1) }
+}
+
 // No loop has changed, and each new one holds only loops that were still at the needles.
 spec fn has_only_grown(was: Scarf, now: Scarf) -> Bool {
   was.next <= now.next
@@ -81,6 +102,32 @@ pub fn Scarf.holder(self, id: LoopId) -> LoopId? {
   id + try @loops[id..].find_where(above => above.held().has(id))
 }
 
+// Returns the first loop that this stitch is to hold. That's the next knitted one on the needles,
+// unless a decrease has to slip it because it's the last of its row.
+spec fn first_to_take(scarf: Scarf, stitch: Stitch) -> Int {
+  all = scarf.loops
+  first = next_knitted(all, scarf.next)
+  second = next_knitted(all, first + 1)
+  slips = stitch is :decrease and second < all.size and all[second].row != all[first].row
+  if slips { second } else { first }
+}
+
+// The newest loop is a stitch of this kind and worth. It holds the next knitted loops from the
+// needles, as many as its kind calls for, and none after those has left the needles.
+pub spec fn has_knitted(was: Scarf, now: Scarf, stitch: Stitch, points: Int) -> Bool {
+  if now.loops.size <= was.loops.size { return false }
+  made = now.loops[now.loops.size - 1]
+  first = first_to_take(was, stitch)
+  made.state is :knitted and made.points == points and match stitch {
+    :increase => made.origin is :increase and now.next == was.next
+    :plain => made.origin is :plain(held) and held == first and now.next == held + 1
+    :decrease => made.origin is :decrease(left, right)
+      and left == first
+      and right == next_knitted(now.loops, left + 1)
+      and now.next == right + 1
+  }
+}
+
 // Works one stitch, whose loop is worth `points`.
 pub fn Scarf.knit(edit self, stitch: Stitch, points: Points) {
   require @rows_slid == 0 and @stitch_count() >= max(stitch.takes, 1)
@@ -92,13 +139,23 @@ pub fn Scarf.knit(edit self, stitch: Stitch, points: Points) {
   }
 
   claim has_only_grown(old self, self)
+  claim has_knitted(old self, self, stitch, points)
+
+  spec first = first_to_take(self, stitch)
+  spec top_row = @loops[@next].row + 1
 
   // A decrease can't reach around the edge, so the last loop of a row is slipped.
   while @stitches_left_in_row() < stitch.takes {
     invariant @stitch_count() == old @stitch_count() and has_only_grown(old self, self)
+    invariant @next <= first < old @loops.size
+    invariant every each in @loops { each.row <= top_row }
 
+    prove @loops[@next].row < top_row
+    prove @next < first
     @carry()
   }
+
+  prove stitch is :increase or next_knitted(@loops, @next) == first
 
   row = @loops[@next].row + 1
   origin: Origin = match stitch {
@@ -112,6 +169,14 @@ pub fn Scarf.knit(edit self, stitch: Stitch, points: Points) {
 }
 
 fn Scarf.stitches_left_in_row(self) -> Size {
+  spec first = next_knitted(@loops, @next)
+  spec second = next_knitted(@loops, first + 1)
+  claim (result >= 1) == (first < @loops.size and @loops[first].row == @loops[@next].row)
+  claim (result >= 2) == (second < @loops.size and @loops[second].row == @loops[@next].row)
+  claim if every id in @next..@loops.size { @loops[id].row == @loops[@next].row } {
+    result == @stitch_count()
+  }
+
   @loops[@next..].count(each => each.is_knitted() and each.row == @loops[@next].row)
 }
 
@@ -120,6 +185,9 @@ fn Scarf.take_loop(edit self) -> LoopId {
   claim @stitch_count() == old @stitch_count() - 1
   claim has_only_grown(old self, self) and holds_only_earlier(@loops, result)
   claim old @next <= result < @next and @loops[result].is_knitted()
+  claim @next == result + 1
+  claim if old @stitch_count() > 0 { result == old next_knitted(@loops, @next) }
+  claim every id in old @loops.size..@loops.size { @loops[id].row <= @loops[result].row + 1 }
 
   @pass_gaps()
   @next += 1
@@ -130,14 +198,21 @@ fn Scarf.pass_gaps(edit self) {
   claim @stitch_count() == old @stitch_count()
   claim has_only_grown(old self, self)
   claim @next < @loops.size and @loops[@next].is_knitted()
+  claim if old @stitch_count() > 0 { @next == old next_knitted(@loops, @next) }
 
-  while not @loops[@next].is_knitted() { @carry() }
+  while not @loops[@next].is_knitted() {
+    invariant has_only_grown(old self, self) and @stitch_count() == old @stitch_count()
+    invariant every id in old @next..@next { not @loops[id].is_knitted() }
+
+    @carry()
+  }
 }
 
 // Moves the next loop or gap up a row without knitting it. A gap that's past saving closes instead.
 fn Scarf.carry(edit self) {
   claim @stitch_count() == old @stitch_count()
-  claim has_only_grown(old self, self)
+  claim has_only_grown(old self, self) and @next == old @next + 1
+  claim every id in old @loops.size..@loops.size { @loops[id].row == @loops[old @next].row + 1 }
 
   passed = @loops[@next]
   if not @is_past_saving(@next) {
