@@ -67,7 +67,7 @@ spec fn has_rows_in_order(all: [Loop], next: Int) -> Bool {
 }
 
 // Returns the first knitted loop at or after `from`, or `all.size` if there's none.
-pub spec fn next_knitted(all: [Loop], from: Int) -> Int {
+spec fn next_knitted(all: [Loop], from: Int) -> Int {
   claim min(from, all.size) <= result <= all.size and result >= 0
   claim result == all.size or all[result].state is :knitted
   claim every id in 0..result { id < from or all[id].state is not :knitted }
@@ -87,13 +87,39 @@ spec fn has_only_grown(was: Scarf, now: Scarf) -> Bool {
     }
 }
 
+// Each new loop before `end` only carries an older loop or gap up a row, and is worth nothing.
+spec fn has_only_carried(was: Scarf, now: Scarf, end: Int) -> Bool {
+  end <= now.loops.size and every id in was.loops.size..end {
+    now.loops[id].origin is :carried(held)
+      and now.loops[id].points == 0
+      and now.loops[id].row == now.loops[held].row + 1
+      and now.loops[id].state == if now.loops[held].state is :knitted { :knitted } else { :undone }
+  }
+}
+
+// No loop falls off unnoticed: each knitted one that has left the needles, up to `end`, is held by
+// a new loop that's knitted too.
+spec fn has_lost_no_loop(was: Scarf, now: Scarf, end: Int) -> Bool {
+  end <= now.loops.size and every id in was.next..end {
+    if now.loops[id].state is :knitted {
+      any above in was.loops.size..now.loops.size {
+        now.loops[above].holds(id) and now.loops[above].state is :knitted
+      }
+    }
+  }
+}
+
 pub fn Scarf.cast_on(width: Size) -> Scarf {
   claim result.stitch_count() == width
 
   Scarf { loops: List.filled(width, Loop { origin: :cast_on, row: 0 }) }
 }
 
-pub fn Scarf.stitch_count(self) -> Size { @loops[@next..].count(each => each.is_knitted()) }
+pub fn Scarf.stitch_count(self) -> Size {
+  claim result == @loops[@next..].count(each => each.state is :knitted)
+
+  @loops[@next..].count(each => each.is_knitted())
+}
 
 // Counts the gaps at the needles as well as the loops.
 pub fn Scarf.width(self) -> Size { @loops.size - @next }
@@ -118,14 +144,18 @@ pub spec fn has_knitted(was: Scarf, now: Scarf, stitch: Stitch, points: Int) -> 
   if now.loops.size <= was.loops.size { return false }
   made = now.loops[now.loops.size - 1]
   first = first_to_take(was, stitch)
-  made.state is :knitted and made.points == points and match stitch {
-    :increase => made.origin is :increase and now.next == was.next
-    :plain => made.origin is :plain(held) and held == first and now.next == held + 1
-    :decrease => made.origin is :decrease(left, right)
-      and left == first
-      and right == next_knitted(now.loops, left + 1)
-      and now.next == right + 1
-  }
+  has_only_grown(was, now)
+    and has_only_carried(was, now, now.loops.size - 1)
+    and made.state is :knitted
+    and made.points == points
+    and match stitch {
+      :increase => made.origin is :increase and now.next == was.next
+      :plain => made.origin is :plain(held) and held == first and now.next == held + 1
+      :decrease => made.origin is :decrease(left, right)
+        and left == first
+        and right == next_knitted(now.loops, left + 1)
+        and now.next == right + 1
+    }
 }
 
 // Works one stitch, whose loop is worth `points`.
@@ -138,8 +168,8 @@ pub fn Scarf.knit(edit self, stitch: Stitch, points: Points) {
     :decrease => -1
   }
 
-  claim has_only_grown(old self, self)
   claim has_knitted(old self, self, stitch, points)
+  claim has_lost_no_loop(old self, self, @next)
 
   spec first = first_to_take(self, stitch)
   spec top_row = @loops[@next].row + 1
@@ -147,7 +177,10 @@ pub fn Scarf.knit(edit self, stitch: Stitch, points: Points) {
   // A decrease can't reach around the edge, so the last loop of a row is slipped.
   while @stitches_left_in_row() < stitch.takes {
     invariant @stitch_count() == old @stitch_count() and has_only_grown(old self, self)
+    invariant has_only_carried(old self, self, @loops.size)
+    invariant has_lost_no_loop(old self, self, @next)
     invariant @next <= first < old @loops.size
+    invariant stitch is not :increase or @next == old @next
     invariant every each in @loops { each.row <= top_row }
 
     prove @loops[@next].row < top_row
@@ -155,7 +188,7 @@ pub fn Scarf.knit(edit self, stitch: Stitch, points: Points) {
     @carry()
   }
 
-  prove stitch is :increase or next_knitted(@loops, @next) == first
+  prove if stitch is :increase { @next == old @next } else { next_knitted(@loops, @next) == first }
 
   row = @loops[@next].row + 1
   origin: Origin = match stitch {
@@ -187,7 +220,7 @@ fn Scarf.take_loop(edit self) -> LoopId {
   claim old @next <= result < @next and @loops[result].is_knitted()
   claim @next == result + 1
   claim if old @stitch_count() > 0 { result == old next_knitted(@loops, @next) }
-  claim every id in old @loops.size..@loops.size { @loops[id].row <= @loops[result].row + 1 }
+  claim has_only_carried(old self, self, @loops.size) and has_lost_no_loop(old self, self, result)
 
   @pass_gaps()
   @next += 1
@@ -199,9 +232,12 @@ fn Scarf.pass_gaps(edit self) {
   claim has_only_grown(old self, self)
   claim @next < @loops.size and @loops[@next].is_knitted()
   claim if old @stitch_count() > 0 { @next == old next_knitted(@loops, @next) }
+  claim has_only_carried(old self, self, @loops.size)
+  claim every id in old @next..@next { not @loops[id].is_knitted() }
 
   while not @loops[@next].is_knitted() {
     invariant has_only_grown(old self, self) and @stitch_count() == old @stitch_count()
+    invariant has_only_carried(old self, self, @loops.size)
     invariant every id in old @next..@next { not @loops[id].is_knitted() }
 
     @carry()
@@ -212,7 +248,7 @@ fn Scarf.pass_gaps(edit self) {
 fn Scarf.carry(edit self) {
   claim @stitch_count() == old @stitch_count()
   claim has_only_grown(old self, self) and @next == old @next + 1
-  claim every id in old @loops.size..@loops.size { @loops[id].row == @loops[old @next].row + 1 }
+  claim has_only_carried(old self, self, @loops.size) and has_lost_no_loop(old self, self, @next)
 
   passed = @loops[@next]
   if not @is_past_saving(@next) {
@@ -223,13 +259,23 @@ fn Scarf.carry(edit self) {
   @next += 1
 }
 
+// The next knitted loop on the needles is loose, and no other has changed. The gaps before it have
+// been passed over.
+pub spec fn has_dropped(was: Scarf, now: Scarf) -> Bool {
+  now.next == next_knitted(was.loops, was.next)
+    and now.next < was.loops.size <= now.loops.size
+    and has_only_carried(was, now, now.loops.size)
+    and every id, each in was.loops {
+      now.loops[id] == if id == now.next { Loop { ..each, state: :loose } } else { each }
+    }
+}
+
 // Lets the next loop fall off the needle, which starts a ladder.
 pub fn Scarf.drop_loop(edit self) {
   require @rows_slid == 0 and @stitch_count() >= 1
 
   claim @stitch_count() == old @stitch_count() - 1
-  claim @loops[@next].state is :loose
-  claim every id, was in old @loops { id == @next or @loops[id] == was }
+  claim has_dropped(old self, self)
 
   @pass_gaps()
   @loops[@next].state = :loose
@@ -328,6 +374,8 @@ pub fn Scarf.slide(edit self) {
 }
 
 fn Scarf.pass_doorstep(edit self) {
+  claim @loops == old @loops and @next == old @next
+
   end = if @rows_slid == 0 { @next } else { @loops.size }
   while @doorstep < end and @distance(@doorstep) >= floor_rows { @doorstep += 1 }
 }
