@@ -2,7 +2,7 @@
 import ./hook { Direction }
 import ./loops { LoopId, Points, Stitch, max_points }
 import ./pattern { Pattern, total_beats }
-import ./scarf { Scarf, keeps_outside }
+import ./scarf { Scarf, has_dropped, has_knitted, keeps_outside }
 
 // A key counts from `first_open_tick` to `last_open_tick`. One before that is a miss, so holding a
 // key down doesn't work. One after that is ignored, since its beat has already been missed.
@@ -84,11 +84,34 @@ pub fn Game.tick_length(self) -> Duration { 1m / (@tempo() * ticks_per_beat) }
 // Returns what the next stitch will be worth.
 pub fn Game.flow(self) -> Points { min(1 + @streak / stitches_per_level, max_points) }
 
+// The beat has made this stitch, at the worth of the flow before it, and has counted it.
+spec fn has_hit(was: Game, now: Game, stitch: Stitch) -> Bool {
+  has_knitted(was.scarf, now.scarf, stitch, min(1 + was.streak / stitches_per_level, max_points))
+    and now.tally.increases == was.tally.increases + Int(stitch is :increase)
+    and now.tally.decreases == was.tally.decreases + Int(stitch is :decrease)
+    and now.tally.drops == was.tally.drops
+    and now.streak == was.streak + 1
+    and now.is_settled
+}
+
+// The beat has dropped the next loop, and has left the flow as it was.
+spec fn has_missed(was: Game, now: Game) -> Bool {
+  has_dropped(was.scarf, now.scarf)
+    and now.tally.drops == was.tally.drops + 1
+    and now.tally == Tally { ..was.tally, drops: now.tally.drops }
+    and now.streak == was.streak
+    and now.is_settled
+}
+
 pub fn Game.press(edit self, stitch: Stitch) {
-  // The right key on the beat is always knitted.
-  claim if old (@awaits_key() and @is_on_beat() and @pattern.upcoming.first() == some(stitch)) {
-    @streak == old @streak + 1 and @tally.drops == old @tally.drops
-  }
+  spec counts = old (@phase is :knitting and not @is_settled and @hook is none)
+  spec is_right = first_open_tick <= old @tick_in_beat <= last_open_tick
+    and old @pattern.upcoming.first() == some(stitch)
+
+  // The right key on the beat is always knitted, and any other first key is a miss.
+  claim if counts and is_right { has_hit(old self, self, stitch) }
+  claim if counts and not is_right { has_missed(old self, self) }
+  claim if not counts { identical(self, old self) }
 
   if not @awaits_key() { return }
   if not @is_on_beat() {
