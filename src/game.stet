@@ -1,8 +1,8 @@
 // One game: the beat, and what each key does to the scarf. Time passes only by calls of `tick`.
 import ./hook { Direction }
-import ./loops { LoopId, Points, Stitch, max_points }
+import ./loops { Loop, LoopId, Points, Stitch, max_points }
 import ./pattern { Pattern, total_beats }
-import ./scarf { Scarf, has_dropped, has_knitted, keeps_outside }
+import ./scarf { Scarf, after_run, has_dropped, has_knitted, keeps_outside }
 
 // A key counts from `first_open_tick` to `last_open_tick`. One before that is a miss, so holding a
 // key down doesn't work. One after that is ignored, since its beat has already been missed.
@@ -65,6 +65,38 @@ pub type Game {
       @scarf.loops.size == old @scarf.loops.size and @tally.drops == old @tally.drops
     }
   }
+  // No key moves the beat on, or runs a ladder.
+  claim every pub method except [tick] {
+    @tick_in_beat == old @tick_in_beat
+      and @phase == old @phase
+      and identical(@pattern, old @pattern)
+  }
+  claim every pub method except [tick] { has_run_no_ladder(old self, self) }
+
+spec fn is_mended_by_hook(was: Game, now: Game, id: Int) -> Bool {
+  now.hook is some(hooked)
+    and hooked == id
+    and was.scarf.loops.get(id) is some(each)
+    and now.scarf.loops.get(id) == Loop { ..each, state: :knitted }
+}
+
+// Every loop is as it was, but for one that the hook has mended, or one at the needles whose drop
+// has been counted.
+spec fn has_run_no_ladder(was: Game, now: Game) -> Bool {
+  if now.tally.drops != was.tally.drops { return has_dropped(was.scarf, now.scarf) }
+  was.scarf.loops.size <= now.scarf.loops.size and every id, each in was.scarf.loops {
+    now.scarf.loops[id] == each or is_mended_by_hook(was, now, id)
+  }
+}
+
+// Every ladder has run by one row, though the hook may have caught or mended one loop.
+spec fn has_run_every_ladder(was: Game, now: Game) -> Bool {
+  before = was.scarf.loops
+  now.scarf.loops.size == before.size and every id in 0..before.size {
+    now.scarf.loops[id] == after_run(before, id, was.scarf.doorstep, before.size)
+      or is_mended_by_hook(was, now, id)
+  }
+}
 
 // The game begins with a few rows that are worth nothing, so that the first ladder has room to run.
 pub fn Game.new(seed: Int) -> Game {
@@ -153,6 +185,12 @@ fn Game.settle(edit self, outcome: Outcome) {
 }
 
 pub fn Game.tick(edit self) {
+  // Ladders run once a beat: its ticks come in turn, and they run at just one of those.
+  claim @tick_in_beat == (old @tick_in_beat + 1) % ticks_per_beat
+  claim @pattern.beat == old @pattern.beat + Int(@tick_in_beat == 0 and old @phase is :knitting)
+  claim if @tick_in_beat == due_tick { has_run_every_ladder(old self, self) }
+  claim if @tick_in_beat != due_tick { has_run_no_ladder(old self, self) }
+
   @tick_in_beat = (@tick_in_beat + 1) % ticks_per_beat
   if @tick_in_beat == 0 {
     @begin_beat()

@@ -282,20 +282,26 @@ pub fn Scarf.drop_loop(edit self) {
   @pass_doorstep()
 }
 
-// Each loose loop from the doorstep up to `end` has come undone, and those that it held indoors are
-// loose in its place. Nothing else has changed.
-spec fn has_run(was: [Loop], now: [Loop], doorstep: Int, end: Int) -> Bool {
-  end <= was.size and now.size == was.size and every id in 0..was.size {
-    if id < doorstep {
-      now[id] == was[id]
-    } else if any above in 0..end { was[above].state is :loose and was[above].holds(id) } {
-      now[id] == Loop { ..was[id], state: :loose }
-    } else if id < end and was[id].state is :loose {
-      now[id] == Loop { ..was[id], state: :undone }
-    } else {
-      now[id] == was[id]
-    }
+// Returns what a loop has become once each loose one from the doorstep up to `end` has come undone,
+// and those that it held indoors are loose in its place.
+pub spec fn after_run(was: [Loop], id: Int, doorstep: Int, end: Int) -> Loop {
+  require 0 <= id < was.size and end <= was.size
+
+  if id < doorstep {
+    was[id]
+  } else if any above in 0..end { was[above].state is :loose and was[above].holds(id) } {
+    Loop { ..was[id], state: :loose }
+  } else if id < end and was[id].state is :loose {
+    Loop { ..was[id], state: :undone }
+  } else {
+    was[id]
   }
+}
+
+spec fn has_run(was: [Loop], now: [Loop], doorstep: Int, end: Int) -> Bool {
+  end <= was.size
+    and now.size == was.size
+    and every id in 0..was.size { now[id] == after_run(was, id, doorstep, end) }
 }
 
 // Runs every ladder down by one row.
