@@ -65,6 +65,12 @@ pub type Game {
       @scarf.loops.size == old @scarf.loops.size and @tally.drops == old @tally.drops
     }
   }
+  // Nor by taking or leaving the hook, or by a pause.
+  claim every pub method except [press, tick] {
+    @scarf.loops.size == old @scarf.loops.size
+      and @tally.drops == old @tally.drops
+      and @is_settled == old @is_settled
+  }
   // No key moves the beat on, or runs a ladder.
   claim every pub method except [tick] {
     @tick_in_beat == old @tick_in_beat
@@ -186,10 +192,22 @@ fn Game.settle(edit self, outcome: Outcome) {
 
 pub fn Game.tick(edit self) {
   // Ladders run once a beat: its ticks come in turn, and they run at just one of those.
-  claim @tick_in_beat == (old @tick_in_beat + 1) % ticks_per_beat
+  spec next_tick = (old @tick_in_beat + 1) % ticks_per_beat
+  claim @tick_in_beat == next_tick
   claim @pattern.beat == old @pattern.beat + Int(@tick_in_beat == 0 and old @phase is :knitting)
   claim if @tick_in_beat == due_tick { has_run_every_ladder(old self, self) }
   claim if @tick_in_beat != due_tick { has_run_no_ladder(old self, self) }
+
+  // Each beat opens, and stays open until its last tick has gone by. Only then does waiting drop a
+  // loop, and not during a rescue or the grace after one.
+  spec is_late = old (@phase is :knitting and not @is_settled) and next_tick > last_open_tick
+  spec is_excused = old (@hook is not none or @pattern.beat < @grace_ends_at_beat)
+  claim @is_settled == (@pattern.beat == old @pattern.beat and (old @is_settled or is_late))
+  claim if is_late and not is_excused {
+    has_missed(old self, self)
+  } else {
+    @tally.drops == old @tally.drops and @scarf.loops.size == old @scarf.loops.size
+  }
 
   @tick_in_beat = (@tick_in_beat + 1) % ticks_per_beat
   if @tick_in_beat == 0 {
