@@ -2,7 +2,7 @@
 import ./hook { Direction }
 import ./loops { Loop, LoopId, Points, Stitch, max_points }
 import ./pattern { Pattern, total_beats }
-import ./scarf { Scarf, after_run, has_dropped, has_knitted, keeps_outside }
+import ./scarf { Scarf, after_run, has_door_in_place, has_dropped, has_knitted, keeps_outside }
 
 // A key counts from `first_open_tick` to `last_open_tick`. One before that is a miss, so holding a
 // key down doesn't work. One after that is ignored, since its beat has already been missed.
@@ -50,6 +50,10 @@ pub type Game {
 }
   claim @scarf.stitch_count()
     == starting_stitches + @tally.increases - @tally.decreases - @tally.drops + @tally.rescues
+  claim has_door_in_place(@scarf)
+  // The scarf only slides once it has left the needles, and then all of it gets to be scored.
+  claim if @phase is :counting_in(_) | :knitting { @scarf.rows_slid == 0 }
+  claim if @phase is :over { @scarf.doorstep == @scarf.loops.size }
   claim every method { keeps_outside(old @scarf, @scarf) }
   // A beat costs at most one loop: a drop settles it, and it stays settled until the next one.
   claim every pub method {
@@ -168,6 +172,8 @@ fn Game.has_open_beat(self) -> Bool { @phase is :knitting and not @is_settled }
 pub fn Game.is_on_beat(self) -> Bool { first_open_tick <= @tick_in_beat <= last_open_tick }
 
 fn Game.knit(edit self, stitch: Stitch) {
+  proved require @has_open_beat()
+
   @scarf.knit(stitch, @flow())
   match stitch {
     :plain => {}
@@ -180,6 +186,8 @@ fn Game.knit(edit self, stitch: Stitch) {
 }
 
 fn Game.miss(edit self, miss: Miss) {
+  proved require @has_open_beat()
+
   @scarf.drop_loop()  // allow(slow-guard): it counts only the few loops on the needles.
   @tally.drops += 1
   @settle(:missed(miss))

@@ -23,11 +23,23 @@ pub type Scarf {
   // A ladder never jumps, so a stitch can't come undone while a knitted one still holds it.
   claim holds_firm(@loops)
   claim has_rows_in_order(@loops, @next)
+  claim every id in 0..@doorstep { is_out_of_reach(@loops, @rows_slid, id) }
   claim every method { keeps_outside(old self, self) }
 
 // What was beyond the doorstep is still there, just as it was.
 pub spec fn keeps_outside(was: Scarf, now: Scarf) -> Bool {
   was.doorstep <= now.doorstep and every id in 0..was.doorstep { now.loops[id] == was.loops[id] }
+}
+
+spec fn is_out_of_reach(all: [Loop], rows_slid: Int, id: Int) -> Bool {
+  0 <= id < all.size and all[all.size - 1].row - all[id].row + rows_slid >= floor_rows
+}
+
+// A loop is beyond the doorstep just if a whole floor of rows lies between it and the needles.
+pub spec fn has_door_in_place(scarf: Scarf) -> Bool {
+  every id in 0..scarf.loops.size {
+    (id < scarf.doorstep) == is_out_of_reach(scarf.loops, scarf.rows_slid, id)
+  }
 }
 
 // A loop holds only older loops, which have left the needles.
@@ -110,7 +122,7 @@ spec fn has_lost_no_loop(was: Scarf, now: Scarf, end: Int) -> Bool {
 }
 
 pub fn Scarf.cast_on(width: Size) -> Scarf {
-  claim result.stitch_count() == width
+  claim result.stitch_count() == width and has_door_in_place(result)
 
   Scarf { loops: List.filled(width, Loop { origin: :cast_on, row: 0 }) }
 }
@@ -170,6 +182,7 @@ pub fn Scarf.knit(edit self, stitch: Stitch, points: Points) {
 
   claim has_knitted(old self, self, stitch, points)
   claim has_lost_no_loop(old self, self, @next)
+  claim has_door_in_place(self)
 
   spec first = first_to_take(self, stitch)
   spec top_row = @loops[@next].row + 1
@@ -276,6 +289,7 @@ pub fn Scarf.drop_loop(edit self) {
 
   claim @stitch_count() == old @stitch_count() - 1
   claim has_dropped(old self, self)
+  claim has_door_in_place(self)
 
   @pass_gaps()
   @loops[@next].state = :loose
@@ -374,6 +388,7 @@ pub fn Scarf.distance(self, id: LoopId) -> Int {
 // Moves the whole scarf a row toward the door. It has then left the needles for good.
 pub fn Scarf.slide(edit self) {
   claim @loops == old @loops and @stitch_count() == old @stitch_count()
+  claim has_door_in_place(self)
 
   @rows_slid += 1
   @pass_doorstep()
@@ -381,6 +396,7 @@ pub fn Scarf.slide(edit self) {
 
 fn Scarf.pass_doorstep(edit self) {
   claim @loops == old @loops and @next == old @next
+  claim has_door_in_place(self)
 
   end = if @rows_slid == 0 { @next } else { @loops.size }
   while @doorstep < end and @distance(@doorstep) >= floor_rows { @doorstep += 1 }
