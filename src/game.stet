@@ -1,7 +1,7 @@
 // One game: the beat, and what each key does to the scarf. Time passes only by calls of `tick`.
 import ./hook { Direction }
 import ./loops { Loop, LoopId, Points, Stitch, max_points }
-import ./pattern { Pattern, total_beats }
+import ./pattern { Pattern, is_playable, is_written_ahead, total_beats }
 import ./scarf { Scarf, after_run, has_door_in_place, has_dropped, has_knitted, keeps_outside }
 
 // A key counts from `first_open_tick` to `last_open_tick`. One before that is a miss, so holding a
@@ -54,6 +54,11 @@ pub type Game {
   // The scarf only slides once it has left the needles, and then all of it gets to be scored.
   claim if @phase is :counting_in(_) | :knitting { @scarf.rows_slid == 0 }
   claim if @phase is :over { @scarf.doorstep == @scarf.loops.size }
+  claim is_written_ahead(@pattern)
+  // The pattern never asks for a stitch that can't be made.
+  claim if @phase is :counting_in(_) or (@phase is :knitting and not @is_settled) {
+    is_playable(@pattern, @scarf.stitch_count())
+  }
   claim every method { keeps_outside(old @scarf, @scarf) }
   // A beat costs at most one loop: a drop settles it, and it stays settled until the next one.
   claim every pub method {
@@ -172,8 +177,9 @@ fn Game.has_open_beat(self) -> Bool { @phase is :knitting and not @is_settled }
 pub fn Game.is_on_beat(self) -> Bool { first_open_tick <= @tick_in_beat <= last_open_tick }
 
 fn Game.knit(edit self, stitch: Stitch) {
-  proved require @has_open_beat()
+  proved require @has_open_beat() and stitch == @pattern.upcoming[0]
 
+  @settle(:knitted)
   @scarf.knit(stitch, @flow())
   match stitch {
     :plain => {}
@@ -182,15 +188,14 @@ fn Game.knit(edit self, stitch: Stitch) {
   }
 
   @streak += 1
-  @settle(:knitted)
 }
 
 fn Game.miss(edit self, miss: Miss) {
   proved require @has_open_beat()
 
+  @settle(:missed(miss))
   @scarf.drop_loop()  // allow(slow-guard): it counts only the few loops on the needles.
   @tally.drops += 1
-  @settle(:missed(miss))
 }
 
 fn Game.settle(edit self, outcome: Outcome) {
@@ -215,6 +220,12 @@ pub fn Game.tick(edit self) {
     has_missed(old self, self)
   } else {
     @tally.drops == old @tally.drops and @scarf.loops.size == old @scarf.loops.size
+  }
+
+  // Knitting ends with the pattern or the last loop, and for no other reason.
+  claim if old @phase is :knitting {
+    (@phase is not :knitting)
+      == (next_tick == 0 and (@pattern.beat == total_beats or @scarf.stitch_count() == 0))
   }
 
   @tick_in_beat = (@tick_in_beat + 1) % ticks_per_beat

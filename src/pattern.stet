@@ -24,7 +24,19 @@ pub type Pattern {
   pub readonly beat: Size = 0,
 }
 
+// The pattern runs out only after its last beat.
+pub spec fn is_written_ahead(pattern: Pattern) -> Bool {
+  pattern.upcoming.size == min(beats_ahead, total_beats - pattern.beat)
+}
+
+// There are loops enough for this beat's stitch, or to drop one.
+pub spec fn is_playable(pattern: Pattern, stitch_count: Int) -> Bool {
+  pattern.upcoming.first() is some(stitch) and stitch_count >= max(stitch.takes, 1)
+}
+
 pub fn Pattern.new(seed: Int, fabric: Scarf) -> Pattern {
+  claim result.beat == 0 and is_written_ahead(result) and result.upcoming[0] is :plain
+
   var pattern = Pattern { rng: random.new(seed) }
   pattern.write_ahead(fabric)
   pattern
@@ -36,6 +48,12 @@ pub fn Pattern.is_finished(self) -> Bool { @upcoming.is_empty() }
 pub fn Pattern.advance(edit self, fabric: Scarf) {
   require not @is_finished()
 
+  claim @beat == old @beat + 1
+  claim if old is_written_ahead(self) { is_written_ahead(self) }
+  claim if old is_written_ahead(self) and @beat < total_beats and fabric.stitch_count() > 0 {
+    is_playable(self, fabric.stitch_count())
+  }
+
   _ = @upcoming.remove(0)
   @beat += 1
   @replace_impossible_decreases(fabric.stitch_count())
@@ -44,14 +62,29 @@ pub fn Pattern.advance(edit self, fabric: Scarf) {
 
 // Drops or unplayed beats may have left too few loops for a decrease that's already on its way.
 fn Pattern.replace_impossible_decreases(edit self, stitch_count: Size) {
+  claim @upcoming.size == old @upcoming.size
+  claim if @upcoming.size > 0 and stitch_count > 0 { is_playable(self, stitch_count) }
+
   var count: Int = stitch_count
-  for edit stitch in @upcoming {
+  for ahead, edit stitch in @upcoming {
+    invariant if ahead == 0 {
+      count == stitch_count
+    } else {
+      stitch_count >= 2 or @upcoming[0] is not :decrease
+    }
+
     if stitch is :decrease and count < stitch.takes { stitch = :plain }
     count += 1 - stitch.takes
   }
 }
 
 fn Pattern.write_ahead(edit self, fabric: Scarf) {
+  claim (old @upcoming).is_prefix_of(@upcoming)
+  claim @upcoming.size == max(old @upcoming.size, min(beats_ahead, total_beats - @beat))
+  claim every ahead in old @upcoming.size..@upcoming.size {
+    @beat + ahead >= plain_opening or @upcoming[ahead] is :plain
+  }
+
   while @upcoming.size < min(beats_ahead, total_beats - @beat) { @upcoming.push(@choose(fabric)) }
 }
 

@@ -173,6 +173,7 @@ pub spec fn has_knitted(was: Scarf, now: Scarf, stitch: Stitch, points: Int) -> 
 // Works one stitch, whose loop is worth `points`.
 pub fn Scarf.knit(edit self, stitch: Stitch, points: Points) {
   require @rows_slid == 0 and @stitch_count() >= max(stitch.takes, 1)
+  proved require @rows_slid == 0 and @stitch_count() >= max(stitch.takes, 1)
 
   claim @stitch_count() - old @stitch_count() == match stitch {
     :plain => 0
@@ -286,6 +287,7 @@ pub spec fn has_dropped(was: Scarf, now: Scarf) -> Bool {
 // Lets the next loop fall off the needle, which starts a ladder.
 pub fn Scarf.drop_loop(edit self) {
   require @rows_slid == 0 and @stitch_count() >= 1
+  proved require @rows_slid == 0 and @stitch_count() >= 1
 
   claim @stitch_count() == old @stitch_count() - 1
   claim has_dropped(old self, self)
