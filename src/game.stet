@@ -2,7 +2,9 @@
 import ./hook { Direction }
 import ./loops { Loop, LoopId, Points, Stitch, max_points }
 import ./pattern { Pattern, is_playable, is_written_ahead, total_beats }
-import ./scarf { Scarf, after_run, has_door_in_place, has_dropped, has_knitted, keeps_outside }
+import ./scarf {
+  Scarf, after_run, has_door_in_place, has_dropped, has_knitted, is_mendable, keeps_outside,
+}
 
 // A key counts from `first_open_tick` to `last_open_tick`. One before that is a miss, so holding a
 // key down doesn't work. One after that is ignored, since its beat has already been missed.
@@ -79,6 +81,10 @@ pub type Game {
     @scarf.loops.size == old @scarf.loops.size
       and @tally.drops == old @tally.drops
       and @is_settled == old @is_settled
+  }
+  // Only a key adds an increase or a decrease to the tally.
+  claim every pub method except [press] {
+    @tally.increases == old @tally.increases and @tally.decreases == old @tally.decreases
   }
   // No key moves the beat on, or runs a ladder.
   claim every pub method except [tick] {
@@ -257,8 +263,23 @@ fn Game.begin_beat(edit self) {
   }
 }
 
+// If the loop under the hook could be mended, it has been, and otherwise the scarf is as it was.
+spec fn has_worked_hook(was: Scarf, now: Game) -> Bool {
+  if now.hook is some(id) and is_mendable(was, id) {
+    now.scarf.loops == was.loops.with_item_at(id, Loop { ..was.loops[id], state: :knitted })
+  } else {
+    now.scarf.loops == was.loops
+  }
+}
+
 // Leaves the needles, which ends the streak. It does nothing if there's nothing to save.
 pub fn Game.take_hook(edit self) {
+  claim if @hook == old @hook {
+    identical(self, old self)
+  } else {
+    @streak == 0 and has_worked_hook(old @scarf, self)
+  }
+
   if @hook is not none { return }
   top = hook.start(@scarf) else return
   @hook = top
@@ -267,6 +288,9 @@ pub fn Game.take_hook(edit self) {
 }
 
 pub fn Game.take_needles(edit self) {
+  claim @hook is none
+  claim if old @hook is not none { @grace_ends_at_beat == @pattern.beat + 1 + grace_beats }
+
   if @hook is none { return }
   @hook = none
   @give_grace()
@@ -276,6 +300,9 @@ pub fn Game.take_needles(edit self) {
 pub fn Game.give_grace(edit self) { @grace_ends_at_beat = @pattern.beat + 1 + grace_beats }
 
 pub fn Game.move_hook(edit self, direction: Direction) {
+  claim (@hook is none) == (old @hook is none)
+  claim if @hook != old @hook { has_worked_hook(old @scarf, self) }
+
   from = @hook else return
   to = hook.step(@scarf, from, direction) else return
   @hook = to

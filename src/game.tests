@@ -111,6 +111,24 @@ test "reaching for the hook costs nothing when there's no ladder" {
   expect game.hook is none and game.streak == 5
 }
 
+test "the hook still mends while the scarf runs away, and is let go at the doorstep" {
+  var game = started()
+  play_beats(edit game, 1)
+  wait_beats(edit game, 7)
+  expect game.phase is :running_away
+
+  // The one stitch that was worth a point was the last to drop.
+  game.take_hook()
+  expect game.tally == Tally { drops: 7, rescues: 1 }
+  game.move_hook(:to_door)
+  wait_beats(edit game, floor_rows - 2)
+  expect game.hook is not none
+  wait_beats(edit game, 1)
+  expect game.hook is none and game.scarf.score() == 0
+  wait_beats(edit game, 1)
+  expect game.phase is :over and game.scarf.score() == 1
+}
+
 type Move = play(u8) | wait(Tick) | press(Stitch) | hook | needles | steer(Direction)
 
 test "any game keeps its rules, and comes to an end" (seed: u8, moves: List<Move>) {

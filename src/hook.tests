@@ -28,3 +28,10 @@ test "the hook starts on the ladder that's worth most" {
   for _ in 0..3 { scarf.drop_loop() }
   expect start(scarf) == scarf.holder(4)
 }
+
+test "the hook stops at the doorstep" {
+  var fabric = Scarf.cast_on(1)
+  for _ in 0..scarf.floor_rows { fabric.knit(:plain, 1) }
+  expect fabric.doorstep == 1
+  expect step(fabric, 2, :to_door) == 1 and step(fabric, 1, :to_door) is none
+}

@@ -40,6 +40,8 @@ pub fn Loop.holds(self, id: Int) -> Bool {
 
 // Returns the loops that this one holds.
 pub fn Loop.held(self) -> List<LoopId> {
+  claim every id: LoopId { result.has(id) == @holds(id) }
+
   match @origin {
     :cast_on | :increase => []
     :plain(held) | :carried(held) => [held]

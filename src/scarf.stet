@@ -355,7 +355,16 @@ fn Scarf.undo(edit self, id: LoopId) {
 }
 
 // A loop can only be knitted again once all that it held are whole.
+pub spec fn is_mendable(scarf: Scarf, id: Int) -> Bool {
+  all = scarf.loops
+  scarf.doorstep <= id < all.size and all[id].state is not :knitted and every held in 0..id {
+    if all[id].holds(held) { all[held].state is :knitted }
+  }
+}
+
 pub fn Scarf.can_mend(self, id: LoopId) -> Bool {
+  claim result == is_mendable(self, id)
+
   id >= @doorstep
     and not @loops[id].is_knitted()
     and @loops[id].held().all(held => @loops[held].is_knitted())
