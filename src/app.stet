@@ -80,7 +80,9 @@ fn App.keep_new_rows(edit self, was_outside: Size) {
 
 // Returns how this game's scarf ranks in the drawer, from 1, once some of it is there.
 pub fn App.place(self) -> Int? {
-  1 + try @drawer.entries.find_where(entry => entry.name == @scarf_name)
+  1 + try @drawer.entries.find_where(entry => {
+    entry.name == @scarf_name and entry.scarf.started == @started
+  })
 }
 
 // Leaves out of the game some time in which the program couldn't read keys.

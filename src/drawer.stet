@@ -11,6 +11,17 @@ pub Keepsake is Bytes { is_saved = true }
 
 pub fn Keepsake.score(self) -> Int { loops.score(@loops) }
 
+// These are the same scarf, and all that had passed the doorstep is still there, just as it was.
+pub spec fn has_grown_into(was: Keepsake, now: Keepsake) -> Bool {
+  was.started == now.started and was.loops.is_prefix_of(now.loops)
+}
+
+fn Keepsake.continues(self, earlier: Keepsake) -> Bool {
+  claim result == has_grown_into(earlier, self)
+
+  @started == earlier.started and @loops.first_items(earlier.loops.size) == earlier.loops
+}
+
 pub data Entry { name: Text, score: Int, scarf: Frozen<Keepsake>, is_saved: Bool }
 
 pub type Drawer {
@@ -18,6 +29,15 @@ pub type Drawer {
   pub readonly entries: List<Entry> = [],
   // Files that couldn't be read, and are left alone.
   pub readonly unreadable: List<Text> = [],
+}
+  claim every method { loses_nothing(old @entries, @entries) }
+
+pub spec fn loses_nothing(was: [Entry], now: [Entry]) -> Bool {
+  every earlier in was {
+    any entry in now {
+      entry.name == earlier.name and has_grown_into(earlier.scarf, entry.scarf)
+    }
+  }
 }
 
 pub fn Drawer.new() -> Drawer { Drawer {} }
@@ -47,9 +67,18 @@ fn Drawer.rank(edit self) {
   @entries.sort_by(entry => (-entry.score, entry.scarf.started))
 }
 
-// Adds a scarf, or replaces it with a longer version, for the next `save` to write.
+// Adds a scarf for the next `save` to write. It takes the place of its own shorter version, but not
+// of another scarf that has the same name.
 pub fn Drawer.put(edit self, name: Str, take scarf: Keepsake) {
-  @entries.retain(entry => entry.name != name)
+  claim any entry in @entries {
+    entry.name == name and entry.scarf.value == old scarf and not entry.is_saved
+  }
+
+  claim every entry in old @entries {
+    @entries.has(entry) or (entry.name == name and has_grown_into(entry.scarf, old scarf))
+  }
+
+  @entries.retain(entry => not (entry.name == name and scarf.continues(entry.scarf)))
   @entries.push(Entry.new(name, scarf, is_saved: false))
   @rank()
 }

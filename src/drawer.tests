@@ -24,6 +24,25 @@ test "scarves read back as they were saved, with the best first" {
   expect Drawer.load("drawer") == drawer and scores_on_disk() == [9, 2]
 }
 
+// Returns each kind of scarf that isn't `worth(2)` with more rows.
+fn each_other_scarf() -> Keepsake {
+  var other = worth(3)
+  match each("shorter", "changed", "later") {
+    "shorter" => other = worth(1)
+    "changed" => other.loops[1].points = 4
+    else => other.started += 1s
+  }
+
+  other
+}
+
+test "a scarf is replaced only by a longer version of itself" {
+  var drawer = saved_drawer()
+  other = each_other_scarf()
+  drawer.put("a", other)
+  expect drawer.entries.map(entry => entry.score).sorted() == [2, 9, other.score()].sorted()
+}
+
 test "a damaged file is reported and left alone" {
   _ = saved_drawer()
   io.save("drawer/a.scarf", "moths")
