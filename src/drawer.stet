@@ -1,5 +1,6 @@
 // The saved scarves. Each has a file of its own, so that two games never write the same one.
 import bytes { Bytes }
+import file_changes
 import io
 import ./loops { Loop }
 
@@ -87,9 +88,53 @@ pub fn Drawer.is_saved(self) -> Bool { @entries.all(entry => entry.is_saved) }
 
 // If this fails, the next call tries the same scarves again.
 pub fn Drawer.save(edit self, folder: Path) {
+  claim if succeeds { @is_saved() }
+
+  // A scarf counts as saved only once it has been written, and nothing else about it changes.
+  claim @entries.size == old @entries.size
+  claim every at, was in old @entries {
+    @entries[at] == was
+      or (@entries[at] == Entry { ..was, is_saved: true } and is_written(was.scarf))
+  }
+
   for edit entry in @entries {
     if entry.is_saved { continue }
-    io.save("{folder}/{entry.name}{extension}", bytes.encode(entry.scarf.value))
+    write(folder, entry.name, entry.scarf)
     entry.is_saved = true
   }
+}
+
+spec fn is_written(scarf: Keepsake) -> Bool {
+  any write(_, _, written) returned _ { written == scarf }
+}
+
+// Saves to the first of NAME, NAME-2, NAME-3 and so on that holds nothing but this scarf.
+fn write(folder: Path, name: Str, scarf: Keepsake) {
+  claim if succeeds {
+    any file_changes.Snapshot.replace_if_unchanged(_, _, contents, _) returned _ {
+      bytes.try_decode<Keepsake>(contents) == scarf
+    }
+  }
+
+  var number = 1
+  loop {
+    suffix = if number == 1 { "" } else { "-{number}" }
+    path: Path = "{folder}/{name}{suffix}{extension}"
+    seen = file_changes.snapshot(path)
+    if seen.bytes is some(saved) and not scarf.may_replace(saved) {
+      number += 1
+      continue
+    }
+
+    // If another run has written there meanwhile, look at it again.
+    seen.replace_if_unchanged(path, bytes.encode(scarf)) catch io.Error { reason: :changed, .. } {
+      continue
+    }
+
+    return
+  }
+}
+
+fn Keepsake.may_replace(self, saved: [u8]) -> Bool {
+  bytes.try_decode<Keepsake>(saved) is some(earlier) and @continues(earlier)
 }

@@ -1,5 +1,6 @@
 import sim
 import system { FakeDisk }
+import tasks
 
 with Fs, Disk, FileInfo, FileControl = FakeDisk.new()
 
@@ -53,6 +54,43 @@ test "a damaged file is reported and left alone" {
   expect io.read_text("drawer/a.scarf") == "moths"
 }
 
+test "a scarf whose file name is taken is saved beside it, and grows there" {
+  _ = saved_drawer()
+  if each(false, true) { io.save("drawer/a.scarf", "moths") }
+  before = io.read("drawer/a.scarf")
+
+  // This run began before that file was there.
+  var drawer = Drawer.new(), other = each_other_scarf()
+  for _ in 0..2 {
+    other.loops.push(Loop { origin: :increase, row: 1 })
+    drawer.put("a", other)
+    drawer.save("drawer")
+  }
+
+  expect io.read("drawer/a.scarf") == before
+  expect io.list_names("drawer") == ["a-2.scarf", "a.scarf", "b.scarf"]
+  expect Drawer.load("drawer").entries.any(entry => entry.scarf.value == other)
+}
+
+test "runs that save under one name at the same time each keep their scarf" {
+  io.make_folders("drawer")
+  _ = simulate(only: [], () => tasks.map([1, 2, 3], points => {
+    var drawer = Drawer.new()
+    for rows in 1..=2 {
+      drawer.put("a", Keepsake { ..worth(rows * points), started: Moment.from_seconds(points) })
+      drawer.save("drawer")
+    }
+  }))
+
+  expect scores_on_disk() == [6, 4, 2]
+}
+
+test "a file that can't be opened doesn't hide the others" {
+  _ = saved_drawer()
+  Fs.denied.push("drawer/a.scarf")
+  expect Drawer.load("drawer").unreadable == ["a.scarf"] and scores_on_disk() == [9]
+}
+
 test "a save that fails is made good by the next" {
   var drawer = saved_drawer()
   drawer.put("a", worth(3))
@@ -76,4 +114,5 @@ test "no crash or power cut loses a row that was saved" {
 
   Disk.restart(Sim.below(9))
   expect scores_on_disk() is [9, score] and confirmed <= score <= 3
+  expect Drawer.load("drawer").unreadable.is_empty()
 }

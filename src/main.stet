@@ -1,13 +1,30 @@
 // The Runaway Scarf, a game of knitting to a beat.
+import bytes
 import cli
+import file_changes
 import io
 import screen_io { ScreenIo }
 import settings
 import terminal
 import extra/term_ui as ui
 import ./app { App }
-import ./drawer { Drawer }
+import ./drawer { Drawer, Keepsake, has_grown_into }
 import ./view
+
+// A file is only ever replaced by its own scarf, with every loop that was saved in it.
+claim before file_changes.Snapshot.replace_if_unchanged(seen, _, contents, _) {
+  if seen.bytes is some(saved) {
+    bytes.try_decode<Keepsake>(saved) is some(was)
+      and bytes.try_decode<Keepsake>(contents) is some(now)
+      and has_grown_into(was, now)
+  }
+}
+
+claim never uses files except [
+  files.read,
+  io.make_private_folders,
+  file_changes.Snapshot.replace_if_unchanged,
+]
 
 // Knit to a quickening beat while dropped stitches run down the scarf.
 data Options is cli.Cli {}
