@@ -1,10 +1,11 @@
-// The program's state: which screen is showing, and how the clock drives the game. There are no
-// ports here, so the caller says what time it is.
-import ./drawer { Drawer, Keepsake }
+// The program's state: which screen is showing, and how the clock drives the game. Only `save`
+// uses ports, so the caller says what time it is.
+import ./drawer { Drawer, Keepsake, loses_nothing }
 import ./gallery
 import ./game { Game }
 import ./hook { Direction }
 import ./loops { Stitch }
+import ./scarf { Scarf, keeps_outside }
 
 // If the program is held up for longer than this, the game pauses instead of dropping loops.
 const longest_stall = 400ms
@@ -14,7 +15,7 @@ pub type Screen = title | playing | paused | finished
 pub type App {
   pub readonly screen: Screen = :title,
   pub readonly game: Game,
-  pub drawer: Drawer,
+  pub readonly drawer: Drawer,
   pub save_problem: Text? = none,
   // This is set while the drawer is open, in front of the screen.
   pub browsing: gallery.Position? = none,
@@ -24,6 +25,18 @@ pub type App {
   // The time up to which the game has been played.
   ticked_at: MonotonicTime = MonotonicTime.distant_past(),
 }
+  // All that has passed the doorstep is in the drawer.
+  claim @game.scarf.doorstep == 0 or any entry in @drawer.entries {
+    entry.name == @scarf_name
+      and entry.scarf.started == @started
+      and entry.scarf.loops == @game.scarf.loops[..@game.scarf.doorstep]
+  }
+  claim every method { loses_nothing(old @drawer.entries, @drawer.entries) }
+  claim every method except [start] { keeps_outside(old @game.scarf, @game.scarf) }
+  // A pause stops the game.
+  claim every method except [start, resume] {
+    if old @screen is not :playing { @screen == old @screen and identical(@game, old @game) }
+  }
 
 pub fn App.new(take drawer: Drawer) -> App { App { game: Game.new(0), drawer } }
 
@@ -41,6 +54,8 @@ pub fn App.pause(edit self) {
 }
 
 pub fn App.resume(edit self, now: MonotonicTime) {
+  claim @game.scarf == old @game.scarf
+
   @screen = :playing
   @ticked_at = now
   @game.give_grace()
@@ -52,7 +67,7 @@ pub fn App.catch_up(edit self, now: MonotonicTime) {
     @ticked_at += @game.tick_length()
     was_outside = @game.scarf.doorstep
     @game.tick()
-    @keep_new_rows(was_outside)
+    keep_new_rows(edit @drawer, @scarf_name, @started, @game.scarf, was_outside)
     if @game.phase is :over { @screen = :finished }
   }
 }
@@ -70,12 +85,24 @@ pub fn App.act(edit self, action: Action, now: MonotonicTime) {
     :steer(direction) => @game.move_hook(direction)
   }
 
-  @keep_new_rows(was_outside)
+  keep_new_rows(edit @drawer, @scarf_name, @started, @game.scarf, was_outside)
 }
 
-fn App.keep_new_rows(edit self, was_outside: Size) {
-  if @game.scarf.doorstep == was_outside { return }
-  @drawer.put(@scarf_name, Keepsake { started: @started, loops: @game.scarf.outside() })
+fn keep_new_rows(
+  edit drawer: Drawer,
+  name: Str,
+  started: Moment,
+  fabric: Scarf,
+  was_outside: Size,
+) {
+  if fabric.doorstep == was_outside { return }
+  drawer.put(name, Keepsake { started, loops: fabric.outside() })
+}
+
+pub fn App.save(edit self, folder: Path) {
+  claim if succeeds { @drawer.is_saved() }
+
+  @drawer.save(folder)
 }
 
 // Returns how this game's scarf ranks in the drawer, from 1, once some of it is there.

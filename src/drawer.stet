@@ -10,7 +10,11 @@ const extension = ".scarf"
 pub data Keepsake { started: Moment, loops: List<Loop> }
 pub Keepsake is Bytes { is_saved = true }
 
-pub fn Keepsake.score(self) -> Int { loops.score(@loops) }
+pub fn Keepsake.score(self) -> Int {
+  claim result == @loops.sum(each => if each.state is :knitted { each.points } else { 0 })
+
+  loops.score(@loops)
+}
 
 // These are the same scarf, and all that had passed the doorstep is still there, just as it was.
 pub spec fn has_grown_into(was: Keepsake, now: Keepsake) -> Bool {
@@ -31,6 +35,7 @@ pub type Drawer {
   // Files that couldn't be read, and are left alone.
   pub readonly unreadable: List<Text> = [],
 }
+  claim every entry in @entries { entry.score == entry.scarf.score() }
   claim every method { loses_nothing(old @entries, @entries) }
 
 pub spec fn loses_nothing(was: [Entry], now: [Entry]) -> Bool {

@@ -120,11 +120,20 @@ spec fn has_run_every_ladder(was: Game, now: Game) -> Bool {
 }
 
 // The game begins with a few rows that are worth nothing, so that the first ladder has room to run.
-pub fn Game.new(seed: Int) -> Game {
+const starting_scarf = knit_starting_rows()
+
+fn knit_starting_rows() -> Scarf {
+  claim result.stitch_count() == starting_stitches and has_door_in_place(result)
+
   var scarf = Scarf.cast_on(starting_stitches)
   for _ in 0..starting_stitches * starting_rows { scarf.knit(:plain, 0) }
+  scarf
+}
 
-  Game { pattern: Pattern.new(seed, scarf), scarf }
+pub fn Game.new(seed: Int) -> Game {
+  claim result.scarf.doorstep == 0
+
+  Game { pattern: Pattern.new(seed, starting_scarf), scarf: starting_scarf }
 }
 
 // In beats a minute.

@@ -71,12 +71,16 @@ fn autosave(edit app: App, folder: Path) {
   if is_due {
     began = Clock.monotonic()
     app.save_problem = none
-    app.drawer.save(folder) catch e { app.save_problem = "{e.reason}" }
+    app.save(folder) catch e { app.save_problem = "{e.reason}" }
     app.skip(Clock.monotonic() - began)  // A slow disk mustn't drop the player's loops.
   }
 }
 
 pub fn main() -> u8 {
+  // However play ends, the drawer is saved after it, or else the exit code is 1.
+  claim after run_on_screen returned _ { App.save returned _ or result == 1 }
+  claim after run_on_screen failed _ { App.save called }
+
   _ = cli.read<Options>("scarf") catch e { return cli.report(e) }
   folder = drawer_folder() catch e { return io.report(1, "scarf: nowhere to save scarves: {e}") }
   drawer = Drawer.load(folder) catch e {
@@ -89,7 +93,7 @@ pub fn main() -> u8 {
     none
   }
 
-  app.drawer.save(folder) catch e { return io.report(1, "scarf: some rows weren't saved: {e}") }
+  app.save(folder) catch e { return io.report(1, "scarf: some rows weren't saved: {e}") }
   match ending {
     some(:quit) => 0
     some(:interrupted) => 130  // as a shell reports Ctrl-C
