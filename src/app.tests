@@ -1,4 +1,8 @@
+import io
+import system { FakeDisk }
 import ./game { due_tick }
+
+with Fs, Disk, FileInfo, FileControl = FakeDisk.new()
 
 test "at every moment of a game, the drawer holds just what has passed the doorstep" {
   var app = App.new(Drawer.new()), now = Clock.monotonic()
@@ -25,4 +29,113 @@ test "the time that a slow save takes is left out of the game" {
   app.skip(3s)
   app.catch_up(now + 3s)
   expect app.screen is :playing and app.game.tick_in_beat == 0
+}
+
+type Move = hit | miss | chase | pause | stall | key(Action)
+
+// A run of the program that checks the drawer after every tick and key.
+type Sitting { app: App, now: MonotonicTime, earlier_scarves: List<Keepsake> = [] }
+
+fn Sitting.new(seed: Int) -> Sitting {
+  io.make_folders("drawer")
+  var app = App.new(Drawer.new())
+  now = Clock.monotonic()
+  app.start(seed, Moment.epoch(), now)
+  Sitting { app, now }
+}
+
+fn Sitting.scarves(self) -> List<Keepsake> {
+  latest = Keepsake { started: @app.started, loops: @app.game.scarf.outside() }
+  (@earlier_scarves + [latest]).filter(scarf => not scarf.loops.is_empty())
+}
+
+fn Sitting.expect_scarves_in(self, drawer: Drawer) {
+  found = drawer.entries.map(entry => copy entry.scarf.value)
+  expect found.sorted_by(scarf => scarf.started) == @scarves()
+}
+
+fn Sitting.save(edit self) {
+  @app.save("drawer")
+  @expect_scarves_in(Drawer.load("drawer"))
+}
+
+fn Sitting.start_again(edit self, seed: Int) {
+  @earlier_scarves = @scarves()
+  @app.start(seed, @app.started + 1s, @now)
+}
+
+fn Sitting.wait(edit self, time: Duration) {
+  @now += time
+  @app.catch_up(@now)
+  @expect_scarves_in(@app.drawer)
+}
+
+fn Sitting.press(edit self, action: Action) {
+  @app.act(action, @now)
+  @expect_scarves_in(@app.drawer)
+}
+
+fn Sitting.reach_next_beat(edit self) {
+  while @app.screen is :playing {
+    @wait(@app.game.tick_length())
+    if @app.game.tick_in_beat == due_tick { return }
+  }
+}
+
+fn Sitting.make(edit self, move: Move) {
+  if @app.screen is :finished { return }
+  match move {
+    :hit => {
+      @reach_next_beat()
+      @press(:knit(@app.game.pattern.upcoming.first() else :plain))
+    }
+    :miss => @reach_next_beat()
+    :chase => {
+      @press(:switch_tool)
+      for _ in 0..5 { @press(:steer(:to_door)) }
+      @reach_next_beat()
+      for _ in 0..5 { @press(:steer(:to_needles)) }
+      @press(:switch_tool)
+    }
+    :pause | :stall => {
+      before = copy @app.game
+      if move is :pause { @app.pause() }
+      @wait(1m)
+      for action in [Action.knit(:plain), :switch_tool, :steer(:to_door)] { @press(action) }
+      expect @app.screen is :paused and @app.game.scarf == before.scarf
+      expect @app.game.hook == before.hook and @app.game.tick_in_beat == before.tick_in_beat
+      @app.resume(@now)
+    }
+    :key(action) => @press(action)
+  }
+}
+
+test "the drawer and the disk follow the doorstep through a game with rescues and pauses" {
+  var sitting = Sitting.new(1)
+  rescue: List<Move> = [:miss, :hit, :pause, :chase]
+  half_a_rescue: List<Move> = [:miss, :hit, :key(:switch_tool), :stall, :key(:switch_tool)]
+  while sitting.app.screen is :playing {
+    for moves in [rescue, rescue, half_a_rescue] {
+      for _ in 0..12 { sitting.make(:hit) }
+      for move in moves { sitting.make(move) }
+      sitting.save()
+    }
+  }
+
+  game = sitting.app.game
+  expect game.pattern.is_finished() and 10 <= game.tally.rescues < game.tally.drops
+  expect Drawer.load("drawer").entries.map(entry => entry.score) == [game.scarf.score()]
+}
+
+test "any play keeps each game's rows, even if two games get one name" (moves: List<Move>) {
+  var sitting = Sitting.new(1)
+  for _ in 0..2 {
+    while sitting.app.game.scarf.doorstep == 0 { sitting.make(:hit) }
+    for move in moves { sitting.make(move) }
+    sitting.save()
+
+    // The games are alike, and of two with the same score, the older comes first.
+    expect sitting.app.place() == sitting.earlier_scarves.size + 1
+    sitting.start_again(1)
+  }
 }
