@@ -139,6 +139,17 @@ test "once a ladder's foot is outside it can't be mended, and its gap closes" {
   for id in 0..scarf.loops.size { expect not scarf.can_mend(id) }
 }
 
+test "one lost branch puts a decrease past saving" {
+  var scarf = knitted(3, "Av")
+  scarf.drop_loop()
+  scarf.run_ladders()
+  scarf.mend(each(0, 1))
+  scarf.follow("v".repeat(floor_rows - 2))
+  expect not scarf.is_past_saving(3) and scarf.width() == 2
+  scarf.follow("v v")
+  expect scarf.is_past_saving(3) and scarf.width() == 1
+}
+
 test "a scarf that slides away is scored without its holes" {
   var scarf = knitted(2, "vv vv")
   scarf.drop_loop()
@@ -172,6 +183,27 @@ test "loops hold only the row beneath, and go out in whole rows" (steps: List<St
     for id, each in scarf.loops {
       expect each.held().all(held => scarf.loops[held].row == each.row - 1)
       expect (id < scarf.doorstep) == (scarf.distance(id) >= floor_rows)
+    }
+  }
+}
+
+test "a gap closes only if no mending could bring its loop back" (steps: List<Step>) {
+  // A ladder has run down both branches of a decrease, and its feet are about to go out of the
+  // door.
+  var scarf = knitted(4, "Avv")
+  scarf.drop_loop()
+  scarf.run_ladders()
+  scarf.follow("vv".repeat(floor_rows - 2))
+  for step in steps {
+    scarf.try_step(step)
+    var mended = copy scarf
+    for id in 0..mended.loops.size {
+      if mended.can_mend(id) { mended.mend(id) }
+    }
+
+    for id, each in mended.loops {
+      expect scarf.is_past_saving(id) == not each.is_knitted()
+      expect not each.is_knitted() or (mended.holder(id) is none) == (id >= mended.next)
     }
   }
 }
