@@ -1,7 +1,13 @@
 // These tests run several copies of the program on one simulated machine.
-import server/scenarios { start_command, wait }
+import server/scenarios { HostProcess, becomes_true, set_disk_fault, start_command, wait }
 import ./drawer { Drawer }
 import ./main as program
+
+const folder = "/data/runaway-scarf"
+
+fn saved_sizes() -> List<Int> {
+  Drawer.load(folder).entries.map(entry => entry.scarf.loops.size).sorted()
+}
 
 test "two games at once each save their rows as they pass, even if one is killed" with scenarios {
   scenarios.run(program.main, autostart: false, settings: ["XDG_DATA_HOME=/data"], () => {
@@ -15,7 +21,54 @@ test "two games at once each save their rows as they pass, even if one is killed
     expect second.wait_for_exit(1s) == 0
 
     // Five rows had passed by the kill, and the other game ran to its end.
-    sizes = Drawer.load("/data/runaway-scarf").entries.map(entry => entry.scarf.loops.size)
-    expect sizes.sorted() == [5 * 7, 8 * 7 + 6]
+    expect saved_sizes() == [5 * 7, 8 * 7 + 6]
+  })
+}
+
+fn start_game() -> HostProcess {
+  player = start_command("", has_terminal: true)
+  player.type_text("\r")
+  wait(1s)
+  player
+}
+
+test "rows that a full disk refused are saved by a retry, or however play ends" with scenarios {
+  ending = each("retry", "quit", "Ctrl-C", "SIGTERM", "SIGHUP")
+  scenarios.run(program.main, autostart: false, settings: ["XDG_DATA_HOME=/data"], () => {
+    player = start_game()
+    set_disk_fault(:full)
+    wait(16s)
+    player.type_text("q")
+    wait(100ms)
+    set_disk_fault(:ok)
+    wait(100ms)
+    expect saved_sizes().is_empty()
+
+    match ending {
+      "retry" => wait(2s)
+      "quit" => player.type_text("q")
+      "Ctrl-C" => player.type_text("\x03")
+      "SIGTERM" => player.signal(:term)
+      else => player.signal(:hup)
+    }
+
+    wait(50ms)
+    expect saved_sizes() == [5 * 7]
+  })
+}
+
+test "the beat waits for a slow disk, and then goes on by itself" with scenarios {
+  scenarios.run(program.main, autostart: false, settings: ["XDG_DATA_HOME=/data"], () => {
+    _player = start_game()
+    set_disk_fault(:stalled(folder))
+    wait(20s)
+    set_disk_fault(:ok)
+
+    // The fake disk takes a moment to wake. The game then goes on from the first row out.
+    expect becomes_true(2s, () => not saved_sizes().is_empty())
+    wait(300ms)
+    expect saved_sizes() == [7]
+    wait(10s)
+    expect saved_sizes() == [8 * 7 + 6]
   })
 }
