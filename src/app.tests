@@ -31,6 +31,25 @@ test "the time that a slow save takes is left out of the game" {
   expect app.screen is :playing and app.game.tick_in_beat == 0
 }
 
+test "the beat keeps time at any frame rate, until the game falls 0.4 s behind" {
+  var app = App.new(Drawer.new()), now = Clock.monotonic()
+  app.start(1, Moment.epoch(), now)
+  frame_ms = each(1, 16, 250)
+  for _ in 0..4000 / frame_ms {
+    now += Duration.from_ms(frame_ms)
+    app.catch_up(now)
+  }
+
+  // At 76 a minute, four seconds are just over five beats, of which four are the count-in.
+  expect app.screen is :playing and app.game.pattern.beat == 1 and app.game.tick_in_beat == 0
+
+  // As of the last frame this key would be early.
+  app.act(:knit(:plain), now + 100ms)
+  expect app.game.last_outcome == :knitted
+  app.catch_up(now + 501ms)
+  expect app.screen is :paused
+}
+
 type Move = hit | miss | chase | pause | stall | key(Action)
 
 // A run of the program that checks the drawer after every tick and key.

@@ -48,6 +48,14 @@ test "rows that can't be saved are reported, during play and at the end" {
   expect Log.lines.any(line => line.contains("some rows weren't saved"))
 }
 
+test "the drawer names a file that it can't read" {
+  run_as_written()
+  io.save("{drawer_folder()}/old.scarf", "moths")
+  Stdin.after(1s, "o")
+  Stdin.after(2s, "q")
+  expect main() == 0 and Stdout.out.contains("Couldn't read old.scarf")
+}
+
 test "it says so if there's nowhere to save" {
   Env.vars.clear()
   expect main() == 1 and Log.lines.any(line => line.contains("nowhere to save"))

@@ -69,6 +69,29 @@ test "the screen talks the player through a rescue" {
   expect player.press(" ").contains("Stitches 7 = 7 +0 inc -0 dec -1 dropped +1 rescued")
 }
 
+test "the hook moves across the scarf, and a key with no job drops nothing" {
+  var player = at_first_beat()
+  _ = player.press("x\t")
+  expect player.app.game.awaits_key()
+
+  (down, up) = each(("s", "w"), ("\x1b[B", "\x1b[A"))
+  _ = player.press("k")
+  player.reach_beat()
+  expect player.press(" ").contains("→ Chase")
+  expect player.press(down).contains("There's a ladder elsewhere")
+  expect player.press(up).contains("→ Chase")
+}
+
+test "after a pause, that beat and the next two drop nothing" {
+  var player = at_first_beat()
+  _ = player.press("q\r")
+  for drops in [0, 0, 0, 1] {
+    player.wait(player.app.game.tick_length())
+    player.reach_beat()
+    expect player.app.game.tally.drops == drops
+  }
+}
+
 test "a pause, a stall or a small window stops the beat" {
   var player = at_first_beat()
   match each("pause", "stall", "shrink") {
