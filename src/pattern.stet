@@ -66,13 +66,7 @@ fn Pattern.replace_impossible_decreases(edit self, stitch_count: Size) {
   claim if @upcoming.size > 0 and stitch_count > 0 { is_playable(self, stitch_count) }
 
   var count: Int = stitch_count
-  for ahead, edit stitch in @upcoming {
-    invariant if ahead == 0 {
-      count == stitch_count
-    } else {
-      stitch_count >= 2 or @upcoming[0] is not :decrease
-    }
-
+  for edit stitch in @upcoming {
     if stitch is :decrease and count < stitch.takes { stitch = :plain }
     count += 1 - stitch.takes
   }

@@ -249,13 +249,7 @@ fn Scarf.pass_gaps(edit self) {
   claim has_only_carried(old self, self, @loops.size)
   claim every id in old @next..@next { not @loops[id].is_knitted() }
 
-  while not @loops[@next].is_knitted() {
-    invariant has_only_grown(old self, self) and @stitch_count() == old @stitch_count()
-    invariant has_only_carried(old self, self, @loops.size)
-    invariant every id in old @next..@next { not @loops[id].is_knitted() }
-
-    @carry()
-  }
+  while not @loops[@next].is_knitted() { @carry() }
 }
 
 // Moves the next loop or gap up a row without knitting it. A gap that's past saving closes instead.
