@@ -93,7 +93,9 @@ pub fn Drawer.is_saved(self) -> Bool { @entries.all(entry => entry.is_saved) }
 
 // If this fails, the next call tries the same scarves again.
 pub fn Drawer.save(edit self, folder: Path) {
-  claim if succeeds { @is_saved() }
+  claim if succeeds {
+    every entry in @entries { entry.is_saved }
+  }
 
   // A scarf counts as saved only once it has been written, and nothing else about it changes.
   claim @entries.size == old @entries.size

@@ -56,6 +56,7 @@ pub type Game {
   // The scarf only slides once it has left the needles, and then all of it gets to be scored.
   claim if @phase is :counting_in(_) | :knitting { @scarf.rows_slid == 0 }
   claim if @phase is :over { @scarf.doorstep == @scarf.loops.size }
+  claim if @phase is :counting_in(_) { not @is_settled and @pattern.beat == 0 }
   claim is_written_ahead(@pattern)
   // The pattern never asks for a stitch that can't be made.
   claim if @phase is :counting_in(_) or (@phase is :knitting and not @is_settled) {
@@ -82,6 +83,8 @@ pub type Game {
       and @tally.drops == old @tally.drops
       and @is_settled == old @is_settled
   }
+  // The flow changes only with a stitch, or when the hook is taken.
+  claim every pub method except [press, take_hook] { @streak == old @streak }
   // Only a key adds an increase or a decrease to the tally.
   claim every pub method except [press] {
     @tally.increases == old @tally.increases and @tally.decreases == old @tally.decreases
@@ -120,6 +123,7 @@ spec fn has_run_every_ladder(was: Game, now: Game) -> Bool {
 }
 
 // The game begins with a few rows that are worth nothing, so that the first ladder has room to run.
+// As a constant, it lets a proof see that none of them is beyond the doorstep.
 const starting_scarf = knit_starting_rows()
 
 fn knit_starting_rows() -> Scarf {
@@ -214,6 +218,8 @@ fn Game.miss(edit self, miss: Miss) {
 }
 
 fn Game.settle(edit self, outcome: Outcome) {
+  proved require @has_open_beat()
+
   @is_settled = true
   @last_outcome = outcome
 }

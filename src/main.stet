@@ -79,6 +79,7 @@ fn autosave(edit app: App, folder: Path) {
 pub fn main() -> u8 {
   // However play ends, the drawer is saved after it, or else the exit code is 1.
   claim after run_on_screen returned _ { App.save returned _ or result == 1 }
+  claim after run_on_screen failed _ { App.save returned _ or result == 1 }
   claim after run_on_screen failed _ { App.save called }
 
   _ = cli.read<Options>("scarf") catch e { return cli.report(e) }
