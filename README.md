@@ -23,13 +23,31 @@ A stitch is worth from one to four points, by your *flow*, which builds as you k
 Each row is scored and saved as it passes the doorstep. Scarves are kept in a folder called runaway-scarf, under `$XDG_DATA_HOME`, `%LOCALAPPDATA%` or `~/.local/share`.
 
 ## What's proved
-- Each step of a ladder loosens exactly the indoor loops that its loose ends held, which is both of them at a decrease, and touches no other knitted loop. No loop is held twice, and none comes undone while a knitted one holds it.
-- The stitch count is always the seven that were cast on, plus increases and rescues, less decreases and drops.
-- No key or beat changes anything beyond the doorstep. The score is the points of the knitted loops there, and never falls.
-- A beat drops at most one loop, and the right key drops none while its beat is open.
-- While you hold the hook, no loop is added or dropped.
+The proofs are about calls that return. They don't rule out a panic or a hang.
+
+**Stitches**
+- A new stitch holds the next knitted loops on the needles: one for a plain stitch, none for an increase and two for a decrease. A decrease slips a loop just when that's the last of its row. Each knitted loop that leaves the needles is held by a new one, and no loop is held twice.
+- The stitch count is the knitted loops on the needles. It's always the seven that were cast on, plus increases and rescues, less decreases and drops.
+- There are always loops enough for the stitch that's due. Knitting ends just when the pattern's 400 beats or the loops have run out.
+
+**Beats.** A beat has eight ticks, and these proofs count those. That ticks keep time with the clock, and which key does what, are only tested.
+- Each beat stays open until its first key, or until its window has passed. At the needles, the right key in that window makes its stitch, worth the flow of that moment, and drops nothing.
+- A wrong or early key drops the next loop. So does no key, except in a rescue or the grace after one. A beat drops at most one loop, and its later keys do nothing. That a pause gives grace too is only tested.
+- While you hold the hook, no loop is added or dropped. While the game is paused, nothing in it changes.
+
+**Ladders**
+- Every ladder runs by one row, once a beat. That loosens exactly the indoor loops that its loose ends held, which is both of them at a decrease, but for one that the hook catches.
+- No other tick or key undoes a knitted loop, apart from the one that a miss drops. None comes undone while a knitted one holds it.
+- Only the loop under the hook is ever mended. The hook mends a loop that it moves to just if that's indoors, and all that it held are whole. That a waiting hook catches a ladder is only tested.
+
+**The doorstep and the drawer**
+- A row is beyond the doorstep just when it's 14 or more rows from the needles, and all are when a game is over. No key or beat changes anything there. The score is the points of the knitted loops there, and never falls.
+- After every tick and key, the drawer has what has passed the doorstep, with that score. No scarf there is replaced, except by itself with all of its loops. That the shorter version then goes is only tested.
+- A saved file is replaced on the same terms, judged by what was just read from it. The program has no other way to change or remove one.
+- A new version counts as saved only once it has been written, as bytes that read back the same. When play ends the drawer is saved, or else `main` returns 1. These proofs stop at the calls to Stet's file library, which is trusted to replace a file whole, and only if it hasn't changed since it was read.
 
 ## What's only tested
-Which loops a new stitch picks up, when a row reaches the doorstep, when a beat is open, the pattern, the points at stake, the hook's movement and the screens. So is saving, with crashes, power cuts, a full disk and two games at once.
-
-That there are loops enough for each stitch is checked on every call.
+Besides what's named above:
+- The pattern's choice of stitches, the tempo and the scarf's width.
+- When a gap closes, the points at stake, where the hook moves, when the game pauses itself, and the screens.
+- That rows are saved during play, which file they go to, and that the next run finds and ranks them. The tests have rescues, pauses, signals, crashes, power cuts, a full disk, a slow one, and several games at once, even under one name.

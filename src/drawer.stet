@@ -1,4 +1,4 @@
-// The saved scarves. Each has a file of its own, so that two games never write the same one.
+// The saved scarves. Each has a file of its own, even if two games have drawn the same name.
 import bytes { Bytes }
 import file_changes
 import io
