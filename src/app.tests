@@ -1,6 +1,7 @@
 import io
 import system { FakeDisk }
 import ./game { due_tick }
+import ./players { run_frames }
 
 with Fs, Disk, FileInfo, FileControl = FakeDisk.new()
 
@@ -8,8 +9,7 @@ test "at every moment of a game, the drawer holds just what has passed the doors
   var app = App.new(Drawer.new()), now = Clock.monotonic()
   app.start(1, Moment.epoch(), now)
   while app.screen is :playing {
-    now += app.game.tick_length()
-    app.catch_up(now)
+    run_frames(edit app, edit now, app.game.tick_length())
     is_due = app.game.awaits_key() and app.game.tick_in_beat == due_tick
     if is_due and app.game.pattern.beat % 50 != 49 {
       app.act(:knit(app.game.pattern.upcoming[0]), now)
@@ -84,8 +84,7 @@ fn Sitting.start_again(edit self, seed: Int) {
 }
 
 fn Sitting.wait(edit self, time: Duration) {
-  @now += time
-  @app.catch_up(@now)
+  run_frames(edit @app, edit @now, time)
   @expect_scarves_in(@app.drawer)
 }
 
@@ -119,7 +118,8 @@ fn Sitting.make(edit self, move: Move) {
     :pause | :stall => {
       before = copy @app.game
       if move is :pause { @app.pause() }
-      @wait(1m)
+      @now += 1m
+      @wait(16ms)
       for action in [Action.knit(:plain), :switch_tool, :steer(:to_door)] { @press(action) }
       expect @app.screen is :paused and @app.game.scarf == before.scarf
       expect @app.game.hook == before.hook and @app.game.tick_in_beat == before.tick_in_beat

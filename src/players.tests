@@ -1,4 +1,5 @@
 // Ways to play a game, which several files of tests share.
+import ./app { App }
 import ./game { Game, due_tick, ticks_per_beat }
 
 pub fn wait_beats(edit game: Game, beats: Size) {
@@ -19,5 +20,14 @@ pub fn play_beats(edit game: Game, beats: Size) {
     if game.tick_in_beat == due_tick and game.pattern.upcoming.first() is some(stitch) {
       game.press(stitch)
     }
+  }
+}
+
+// Lets time pass a frame at a time, as it does when nothing holds the program up.
+pub fn run_frames(edit app: App, edit now: MonotonicTime, time: Duration) {
+  end = now + time
+  while now < end {
+    now += min(16ms, end - now)
+    app.catch_up(now)
   }
 }

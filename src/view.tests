@@ -18,17 +18,22 @@ fn Player.press(edit self, keys: Str) -> Text {
   @screen()
 }
 
-fn Player.wait(edit self, time: Duration) {
+// The program doesn't run for this long, and then draws a frame.
+fn Player.hold_up(edit self, time: Duration) {
   @session.advance(time)
   @now += time
   _ = @screen()
 }
 
+// Waits at least this long. To be quick, it draws only every other frame.
+fn Player.wait(edit self, time: Duration) {
+  end = @now + time
+  while @now < end { @hold_up(frame_time * 2) }
+}
+
 // Waits until the next beat is due.
 fn Player.reach_beat(edit self) {
-  while not (@app.game.awaits_key() and @app.game.tick_in_beat == due_tick) {
-    @wait(@app.game.tick_length())
-  }
+  while not (@app.game.awaits_key() and @app.game.tick_in_beat == due_tick) { @wait(frame_time) }
 }
 
 fn at_first_beat() -> Player {
@@ -96,7 +101,7 @@ test "a pause, a stall or a small window stops the beat" {
   var player = at_first_beat()
   match each("pause", "stall", "shrink") {
     "pause" => _ = player.press("q")
-    "stall" => player.wait(1m)
+    "stall" => player.hold_up(1m)
     else => {
       player.session.resize((79, 24))
       expect player.screen().contains("80 by 24")
