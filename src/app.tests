@@ -158,3 +158,11 @@ test "any play keeps each game's rows, even if two games get one name" (moves: L
     sitting.start_again(1)
   }
 }
+
+test "a hold-up of a third of a second doesn't pause the game" {
+  var app = App.new(Drawer.new()), now = Clock.monotonic()
+  app.start(1, Moment.epoch(), now)
+  run_frames(edit app, edit now, 90ms)
+  app.catch_up(now + 333ms)
+  expect app.screen is :playing
+}
