@@ -1,6 +1,7 @@
 import io
 import system { FakeDisk }
-import ./game { due_tick }
+import ./game { due_tick, last_open_tick }
+import ./pattern { total_beats }
 import ./players { run_frames }
 
 with Fs, Disk, FileInfo, FileControl = FakeDisk.new()
@@ -165,4 +166,36 @@ test "a hold-up of a third of a second doesn't pause the game" {
   run_frames(edit app, edit now, 90ms)
   app.catch_up(now + 333ms)
   expect app.screen is :playing
+}
+
+// Any moment of a game that has at least ten beats to go.
+data When { beat: Size, ms_later: Size } where beat < total_beats - 12 and ms_later < 800
+
+// Plays perfectly until then.
+fn playing_at(when: When, edit now: MonotonicTime) -> App {
+  var app = App.new(Drawer.new())
+  app.start(1, Moment.epoch(), now)
+  while app.game.phase is not :knitting or app.game.pattern.beat < when.beat {
+    play_for(edit app, edit now, app.game.tick_length())
+  }
+
+  for _ in 0..when.ms_later { play_for(edit app, edit now, 1ms) }
+  app
+}
+
+fn play_for(edit app: App, edit now: MonotonicTime, time: Duration) {
+  run_frames(edit app, edit now, time)
+  if app.game.awaits_key() and app.game.tick_in_beat == last_open_tick {
+    app.act(:knit(app.game.pattern.upcoming[0]), now)
+  }
+}
+
+test "at any moment, a hold-up pauses the game just if it's over 0.4 s" (when: When) {
+  var now = Clock.monotonic()
+  before = playing_at(when, edit now)
+  for time in [100ms, 400ms, 401ms, 24h] {
+    var app = copy before
+    app.catch_up(now + time)
+    expect app.screen == if time > 400ms { :paused } else { :playing }
+  }
 }
