@@ -24,7 +24,7 @@
 - Once a hole has passed the doorstep, the ladder above it can't be mended, and its gap closes.
 - Space does nothing if there's nothing to mend. The hook starts on the ladder that's worth most, and still works while the scarf is running out of the door.
 - After a rescue or a pause, that beat and the next two drop nothing if they go unplayed.
-- The game pauses itself if the window is too small, or if the program is held up until its last tick is over 0.4 s old. The beat waits while a row is being saved.
+- The game pauses itself if the window is too small, or if the program is held up for over 0.4 s. The beat waits while a row is being saved.
 - Quitting abandons the rows that are still on the floor.
 - A scarf whose file name is taken, by another scarf or a damaged file, is saved beside it as NAME-2, NAME-3 and so on.
 - If a save fails, the screen says so, play goes on, and it's tried again every two seconds and at the end. If that fails too, the exit code is 1. A saved file that can't be read is named in the drawer, and left alone.

@@ -24,6 +24,8 @@ pub type App {
   started: Moment = Moment.epoch(),
   // The time up to which the game has been played.
   ticked_at: MonotonicTime = MonotonicTime.distant_past(),
+  // When the last frame or key was handled.
+  caught_up_at: MonotonicTime = MonotonicTime.distant_past(),
 }
   // All that has passed the doorstep is in the drawer.
   claim @game.scarf.doorstep == 0 or any entry in @drawer.entries {
@@ -47,6 +49,7 @@ pub fn App.start(edit self, seed: Int, started: Moment, now: MonotonicTime) {
   @started = started
   @screen = :playing
   @ticked_at = now
+  @caught_up_at = now
 }
 
 pub fn App.pause(edit self) {
@@ -58,11 +61,13 @@ pub fn App.resume(edit self, now: MonotonicTime) {
 
   @screen = :playing
   @ticked_at = now
+  @caught_up_at = now
   @game.give_grace()
 }
 
 pub fn App.catch_up(edit self, now: MonotonicTime) {
-  if now - @ticked_at > longest_stall { @pause() }
+  if now - @caught_up_at > longest_stall { @pause() }
+  @caught_up_at = now
   while @screen is :playing and now - @ticked_at >= @game.tick_length() {
     @ticked_at += @game.tick_length()
     was_outside = @game.scarf.doorstep
@@ -113,4 +118,7 @@ pub fn App.place(self) -> Int? {
 }
 
 // Leaves out of the game some time in which the program couldn't read keys.
-pub fn App.skip(edit self, time: Duration) { @ticked_at += time }
+pub fn App.skip(edit self, time: Duration) {
+  @ticked_at += time
+  @caught_up_at += time
+}
