@@ -199,3 +199,11 @@ test "at any moment, a hold-up pauses the game just if it's over 0.4 s" (when: W
     expect app.screen == if time > 400ms { :paused } else { :playing }
   }
 }
+
+test "the right key drops nothing if it's read a quarter of a second late" {
+  var now = Clock.monotonic()
+  var app = playing_at(When { beat: 370, ms_later: 120 }, edit now)
+  expect app.game.awaits_key() and app.game.tick_in_beat == due_tick
+  app.act(:knit(app.game.pattern.upcoming[0]), now + 250ms)
+  expect app.game.tally.drops == 0
+}
