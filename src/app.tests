@@ -1,6 +1,6 @@
 import io
 import system { FakeDisk }
-import ./game { due_tick, last_open_tick }
+import ./game { due_tick, last_open_tick, ticks_per_beat }
 import ./pattern { total_beats }
 import ./players { run_frames }
 
@@ -206,4 +206,30 @@ test "the right key drops nothing if it's read a quarter of a second late" {
   expect app.game.awaits_key() and app.game.tick_in_beat == due_tick
   app.act(:knit(app.game.pattern.upcoming[0]), now + 250ms)
   expect app.game.tally.drops == 0
+}
+
+// A hold-up that doesn't pause the game. Anything shorter is just a late frame.
+data HoldUp { ms: Size, is_saving: Bool } where 50 < ms <= if is_saving { 60_000 } else { 400 }
+
+test "no hold-up costs a loop, whatever is typed in it" (
+  when: When,
+  hold_up: HoldUp,
+  typed: List<Stitch>,
+) {
+  var now = Clock.monotonic()
+  var app = playing_at(when, edit now)
+  time = Duration.from_ms(hold_up.ms)
+  now += time
+  if hold_up.is_saving { app.skip(time) }
+  for stitch in typed { app.act(:knit(stitch), now) }
+  app.catch_up(now)
+
+  // The player takes a beat to find their place, and can then knit, and miss, as before.
+  beat = app.game.tick_length() * ticks_per_beat
+  run_frames(edit app, edit now, beat)
+  streak = app.game.streak
+  for _ in 0..beat.ms() * 2 { play_for(edit app, edit now, 1ms) }
+  expect app.game.tally.drops == 0 and app.game.streak > streak
+  run_frames(edit app, edit now, beat * 2)
+  expect app.game.tally.drops > 0
 }
