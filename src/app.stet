@@ -7,8 +7,14 @@ import ./hook { Direction }
 import ./loops { Stitch }
 import ./scarf { Scarf, keeps_outside }
 
-// If the program is held up for longer than this, the game pauses instead of dropping loops.
+// A longer wait between frames is a hold-up, which mustn't cost the player a loop.
+const longest_frame = 50ms
+
+// A longer hold-up pauses the game. Even at the fastest tempo, a shorter one ends within its grace.
 const longest_stall = 400ms
+
+// A key that's read this soon after a hold-up was pressed while the screen stood still.
+const reaction_time = 150ms
 
 pub type Screen = title | playing | paused | finished
 
@@ -26,6 +32,8 @@ pub type App {
   ticked_at: MonotonicTime = MonotonicTime.distant_past(),
   // When the last frame or key was handled.
   caught_up_at: MonotonicTime = MonotonicTime.distant_past(),
+  // When the last hold-up ended.
+  woke_at: MonotonicTime? = none,
 }
   // All that has passed the doorstep is in the drawer.
   claim @game.scarf.doorstep == 0 or any entry in @drawer.entries {
@@ -66,8 +74,9 @@ pub fn App.resume(edit self, now: MonotonicTime) {
 }
 
 pub fn App.catch_up(edit self, now: MonotonicTime) {
-  if now - @caught_up_at > longest_stall { @pause() }
-  @caught_up_at = now
+  waited = now - @caught_up_at
+  @wake(waited)
+  if waited > longest_stall { @pause() }
   while @screen is :playing and now - @ticked_at >= @game.tick_length() {
     @ticked_at += @game.tick_length()
     was_outside = @game.scarf.doorstep
@@ -75,6 +84,18 @@ pub fn App.catch_up(edit self, now: MonotonicTime) {
     keep_new_rows(edit @drawer, @scarf_name, @started, @game.scarf, was_outside)
     if @game.phase is :over { @screen = :finished }
   }
+}
+
+// Call this whenever the program runs again, with how long it has been away.
+fn App.wake(edit self, waited: Duration) {
+  @caught_up_at += waited
+  if @screen is not :playing or waited <= longest_frame { return }
+  @woke_at = @caught_up_at
+  @game.give_grace()
+}
+
+fn App.has_just_woken(self, now: MonotonicTime) -> Bool {
+  @woke_at is some(woke_at) and now - woke_at < reaction_time
 }
 
 pub type Action = knit(Stitch) | switch_tool | steer(Direction)
@@ -85,7 +106,8 @@ pub fn App.act(edit self, action: Action, now: MonotonicTime) {
   if @screen is not :playing { return }
   was_outside = @game.scarf.doorstep
   match action {
-    :knit(stitch) => @game.press(stitch)
+    // There's no telling when a key was pressed during a hold-up, so it's never a miss.
+    :knit(stitch) => if @game.is_due(stitch) or not @has_just_woken(now) { @game.press(stitch) }
     :switch_tool => if @game.hook is none { @game.take_hook() } else { @game.take_needles() }
     :steer(direction) => @game.move_hook(direction)
   }
@@ -120,5 +142,5 @@ pub fn App.place(self) -> Int? {
 // Leaves out of the game some time in which the program couldn't read keys.
 pub fn App.skip(edit self, time: Duration) {
   @ticked_at += time
-  @caught_up_at += time
+  @wake(time)
 }

@@ -195,6 +195,10 @@ fn Game.has_open_beat(self) -> Bool { @phase is :knitting and not @is_settled }
 
 pub fn Game.is_on_beat(self) -> Bool { first_open_tick <= @tick_in_beat <= last_open_tick }
 
+pub fn Game.is_due(self, stitch: Stitch) -> Bool {
+  @is_on_beat() and @pattern.upcoming.first() == some(stitch)
+}
+
 fn Game.knit(edit self, stitch: Stitch) {
   proved require @has_open_beat() and stitch == @pattern.upcoming[0]
 
