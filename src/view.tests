@@ -143,3 +143,9 @@ test "a finished scarf is in the drawer, holes and all" {
   _ = player.press("\x1b[C\x1b[B")
   expect player.app.browsing == gallery.Position { selected: 1, first_row: 0 }
 }
+
+test "Q or Esc only pauses, even if the game paused itself before it read the key" {
+  var player = at_first_beat()
+  player.hold_up(1s)
+  expect player.press(each("q", "\x1b")).contains("Paused") and not player.session.has_quit()
+}
