@@ -149,3 +149,46 @@ test "Q or Esc only pauses, even if the game paused itself before it read the ke
   player.hold_up(1s)
   expect player.press(each("q", "\x1b")).contains("Paused") and not player.session.has_quit()
 }
+
+table Typed | keys: Str {
+  q         | "q"
+  capital_q | "Q"
+  escape    | "\x1b"
+  enter     | "\r"
+  stitch    | "j"
+  space     | " "
+}
+
+test "keys that are typed in a hold-up quit, pause and resume as they would have" (
+  typed: List<Typed>,
+  is_long: Bool,
+  then_saves_slowly: Bool,
+) {
+  var prompt = Player.new(), held_up = Player.new()
+  _ = prompt.press("\r")
+  _ = held_up.press("\r")
+  held_up.hold_up(if is_long { 1s } else { 200ms })
+  if then_saves_slowly {
+    held_up.app.skip(1s)
+    held_up.hold_up(1s)
+  }
+
+  var is_still_paused = is_long
+  for key in typed {
+    _ = prompt.press(key.keys)
+    _ = held_up.press(key.keys)
+    if key is not :stitch | :space { is_still_paused = false }
+    expect held_up.app.screen == if is_still_paused { :paused } else { prompt.app.screen }
+    expect held_up.session.has_quit() == prompt.session.has_quit()
+    if prompt.session.has_quit() { break }
+  }
+}
+
+test "once the player has seen that the game paused itself, Q quits and Esc resumes" {
+  var player = at_first_beat()
+  player.hold_up(1s)
+  player.wait(200ms)
+  key = each("q", "\x1b")
+  _ = player.press(key)
+  expect if key == "q" { player.session.has_quit() } else { player.app.screen is :playing }
+}
