@@ -24,7 +24,7 @@
 - Once a hole has passed the doorstep, the ladder above it can't be mended, and its gap closes.
 - Space does nothing if there's nothing to mend. The hook starts on the ladder that's worth most, and still works while the scarf is running out of the door.
 - After a rescue, a pause or a hold-up, that beat and the next two drop nothing if they go unplayed.
-- A hold-up is over 50 ms without a frame, as on a busy machine or in a slow save. Its grace counts from the beat in which it began. A key that's read within 150 ms after it can knit, but can't miss.
+- A hold-up is over 50 ms without a frame, as on a busy machine or in a slow save. Its grace counts from the beat in which it began. A key that's read within 150 ms after it can knit, but can't miss, and the first Q or Esc then only pauses.
 - The game pauses itself if the window is too small, or if the program is held up for over 0.4 s. The beat waits while a row is being saved.
 - Quitting abandons the rows that are still on the floor.
 - A scarf whose file name is taken, by another scarf or a damaged file, is saved beside it as NAME-2, NAME-3 and so on.

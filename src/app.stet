@@ -32,7 +32,7 @@ pub type App {
   ticked_at: MonotonicTime = MonotonicTime.distant_past(),
   // When the last frame or key was handled.
   caught_up_at: MonotonicTime = MonotonicTime.distant_past(),
-  // When the last hold-up ended.
+  // When the last hold-up ended, unless the player has paused since.
   woke_at: MonotonicTime? = none,
 }
   // All that has passed the doorstep is in the drawer.
@@ -62,6 +62,7 @@ pub fn App.start(edit self, seed: Int, started: Moment, now: MonotonicTime) {
 
 pub fn App.pause(edit self) {
   if @screen is :playing { @screen = :paused }
+  @woke_at = none
 }
 
 pub fn App.resume(edit self, now: MonotonicTime) {
@@ -76,7 +77,7 @@ pub fn App.resume(edit self, now: MonotonicTime) {
 pub fn App.catch_up(edit self, now: MonotonicTime) {
   waited = now - @caught_up_at
   @wake(waited)
-  if waited > longest_stall { @pause() }
+  if @screen is :playing and waited > longest_stall { @screen = :paused }
   while @screen is :playing and now - @ticked_at >= @game.tick_length() {
     @ticked_at += @game.tick_length()
     was_outside = @game.scarf.doorstep
@@ -94,7 +95,7 @@ fn App.wake(edit self, waited: Duration) {
   @game.give_grace()
 }
 
-fn App.has_just_woken(self, now: MonotonicTime) -> Bool {
+pub fn App.has_just_woken(self, now: MonotonicTime) -> Bool {
   @woke_at is some(woke_at) and now - woke_at < reaction_time
 }
 
@@ -142,5 +143,6 @@ pub fn App.place(self) -> Int? {
 // Leaves out of the game some time in which the program couldn't read keys.
 pub fn App.skip(edit self, time: Duration) {
   @ticked_at += time
+  @woke_at = @woke_at.map(woke_at => woke_at + time)
   @wake(time)
 }

@@ -54,13 +54,7 @@ fn playing_screen(edit app: App, now: MonotonicTime) {
   if ui.every("frame", frame_time) { app.catch_up(now) }
   ui.intercept_keys(event => {
     :key(key, :plain) = event else return false
-
-    // Q is beside the hook's keys, so it takes a second press to quit.
-    if key is :escape | :char('q' | 'Q') {
-      app.pause()
-    } else if action_for(key) is some(action) {
-      app.act(action, now)
-    }
+    if pauses(key) { app.pause() } else if action_for(key) is some(action) { app.act(action, now) }
 
     true
   })
@@ -76,6 +70,9 @@ fn playing_screen(edit app: App, now: MonotonicTime) {
   ui.label(" {keys}   Esc pause", style: Style { dim: true })
 }
 
+// Q is beside the hook's keys, so it takes a second press to quit.
+fn pauses(key: Key) -> Bool { key is :escape | :char('q' | 'Q') }
+
 fn action_for(key: Key) -> Action? {
   lower: Key = if key is :char(letter) { :char(letter.lower_ascii()) } else { key }
   match lower {
@@ -90,6 +87,13 @@ fn action_for(key: Key) -> Action? {
 }
 
 fn paused_screen(edit app: App, now: MonotonicTime) {
+  // If a hold-up has paused the game, a key that was meant to pause it mustn't quit or resume.
+  ui.intercept_keys(event => {
+    meant_pause = event is :key(key, :plain) and pauses(key) and app.has_just_woken(now)
+    if meant_pause { app.pause() }
+    meant_pause
+  })
+
   board.show(app.game)
   banner("Paused. If you quit, only what's past the doorstep counts.")
   if ui.is_pressed(:enter, help: "carry on") or ui.is_pressed(:escape) { app.resume(now) }
