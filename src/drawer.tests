@@ -116,3 +116,12 @@ test "no crash or power cut loses a row that was saved" {
   expect scores_on_disk() is [9, score] and confirmed <= score <= 3
   expect Drawer.load("drawer").unreadable.is_empty()
 }
+
+test "a file that can no longer be opened doesn't stop the next game from being saved" {
+  var drawer = saved_drawer()
+  Fs.denied.push("drawer/b.scarf")
+  drawer.put("b", worth(10))
+  drawer.put("c", worth(5))
+  drawer.save("drawer") catch _ {}
+  expect scores_on_disk() == [10, 5, 2]
+}
