@@ -1,3 +1,4 @@
+import file_details
 import sim
 import system { FakeDisk }
 import tasks
@@ -124,4 +125,40 @@ test "a file that can no longer be opened doesn't stop the next game from being 
   drawer.put("c", worth(5))
   drawer.save("drawer") catch _ {}
   expect scores_on_disk() == [10, 5, 2]
+}
+
+type Obstacle = other_scarf | damaged | denied | folder
+type Obstacles = List<Obstacle> where it.size <= 4
+
+test "every scarf is saved, whatever has its file names" (obstacles: Obstacles) {
+  io.make_folders("drawer")
+  for at, obstacle in obstacles {
+    file = if at == 0 { "a.scarf" } else { "a-{at + 1}.scarf" }
+    match obstacle {
+      :other_scarf | :denied => io.save("drawer/{file}", bytes.encode(worth(9)))
+      :damaged => io.save("drawer/{file}", "moths")
+      :folder => io.make_folders("drawer/{file}")
+    }
+
+    if obstacle is :denied { Fs.denied.push("drawer/{file}") }
+  }
+
+  var drawer = Drawer.new()
+  for rows in 1..=2 {
+    drawer.put("a", worth(2 * rows))
+    drawer.put("b", worth(rows))
+    drawer.save("drawer")
+  }
+
+  Fs.denied.clear()
+  others = obstacles.count(obstacle => obstacle is :other_scarf | :denied)
+  expect scores_on_disk() == List.filled(others, 9) + [4, 2]
+  expect io.list_names("drawer").size == obstacles.size + 2
+}
+
+test "a save gives up if the whole folder can't be opened" {
+  var drawer = saved_drawer()
+  drawer.put("a", worth(3))
+  file_details.chmod("drawer", each(0o000, 0o600))
+  expect drawer.save("drawer") fails io.Error { reason: :denied, .. }
 }
