@@ -27,5 +27,5 @@
 - A hold-up is over 50 ms without a frame, as on a busy machine or in a slow save. Its grace counts from the beat in which it began. A key that's read within 150 ms after it can knit, but can't miss, and the first Q or Esc then only pauses.
 - The game pauses itself if the window is too small, or if the program is held up for over 0.4 s. The beat waits while a row is being saved.
 - Quitting abandons the rows that are still on the floor.
-- A scarf whose file name is taken, by another scarf or a damaged file, is saved beside it as NAME-2, NAME-3 and so on.
+- A scarf whose file name is taken, by another scarf, a damaged file or something that can't be opened, is saved beside it as NAME-2, NAME-3 and so on.
 - If a save fails, the screen says so, play goes on, and it's tried again every two seconds and at the end. If that fails too, the exit code is 1. A saved file that can't be read is named in the drawer, and left alone.

@@ -126,8 +126,16 @@ fn write(folder: Path, name: Str, scarf: Keepsake) {
   var number = 1
   loop {
     suffix = if number == 1 { "" } else { "-{number}" }
-    path: Path = "{folder}/{name}{suffix}{extension}"
-    seen = file_changes.snapshot(path)
+    file = "{name}{suffix}{extension}"
+    path: Path = "{folder}/{file}"
+    seen = file_changes.snapshot(path) catch e {
+      // If the fault may pass, or is the whole folder's, another name is no better.
+      is_lasting = e.reason is :denied | :is_folder | :not_file | :link | :invalid
+      if not (is_lasting and io.list_names(folder).has(file)) { fail e }
+      number += 1
+      continue
+    }
+
     if seen.bytes is some(saved) and not scarf.may_replace(saved) {
       number += 1
       continue
