@@ -11,7 +11,7 @@ pub const height = max_width + 4
 
 const middle = height / 2
 const needles_x = 13
-const door_x = needles_x + floor_rows * loop_columns
+pub const door_x = needles_x + floor_rows * loop_columns
 
 const floor: Color = :rgb(48, 36, 30)
 const grass: Color = :rgb(20, 48, 32)
