@@ -31,3 +31,27 @@ test "an unfinished last row lies at the scarf's edge, as it did on the floor" {
   expect game.phase is :over
   expect_same_shape(game)
 }
+
+test "whenever a game stops, the drawer shows the shape that left the door" (
+  seed: u8,
+  streaks: List<u8>,
+) {
+  var game = started(seed)
+  for streak in streaks {
+    if game.phase is not :knitting { break }
+    play_beats(edit game, streak)
+    wait_beats(edit game, 1)
+    expect_same_shape(game)
+  }
+
+  while game.phase is not :over {
+    wait_beats(edit game, 1)
+    expect_same_shape(game)
+  }
+}
+
+test "the loops of a damaged file can be drawn, whatever they hold" (scarf: List<Loop>) {
+  var frame = Frame.new((80, max_width))
+  draw_flat(edit frame, scarf, 0)
+  expect frame.text().is_blank() == scarf.is_empty()
+}
