@@ -59,10 +59,11 @@ fn flat_scarf(scarf: [Loop], edit first_row: Size) {
 
 // The newest row is on the left, as it was on the floor.
 fn draw_flat(edit frame: Frame, scarf: [Loop], first_row: Size) {
-  var x = (row_count(scarf) - first_row) * loop_columns
+  var x = (row_count(scarf) - first_row) * loop_columns, first = 0
   for row in scarf.chunks_by(each => each.row) {
     x -= loop_columns
-    top = yarn.row_top(max_width / 2, row.size)
+    top = yarn.row_top(max_width / 2, scarf, first, first + row.size)
+    first += row.size
     for lane, each in row { yarn.draw_loop(edit frame, x, top + lane, each, :usual) }
   }
 }

@@ -134,8 +134,6 @@ fn position(scarf: Scarf, id: LoopId) -> (Int, Int) {
   row = scarf.loops[id].row
   first = scarf.loops.partition_point(each => each.row < row)
   end = scarf.loops.partition_point(each => each.row <= row)
-
-  // The newest row is placed by the width that it will have when it's finished.
-  width = if end == scarf.loops.size { max(scarf.width(), end - first) } else { end - first }
-  (needles_x + scarf.distance(id) * loop_columns, yarn.row_top(middle, width) + id - first)
+  top = yarn.row_top(middle, scarf.loops, first, end)
+  (needles_x + scarf.distance(id) * loop_columns, top + id - first)
 }

@@ -1,6 +1,7 @@
 // How knitting looks. A scarf lies on its side, so each of its rows is a column on the screen.
 import extra/tui { Color, Frame, Style }
 import ./loops { Loop, Origin }
+import ./pattern { max_width }
 
 // How many cells wide a loop is drawn.
 pub const loop_columns = 3
@@ -55,5 +56,12 @@ pub fn draw_loop(edit frame: Frame, x: Int, y: Int, drawn: Loop, ground: Color) 
 
 pub const rungs = "│││"
 
-// Returns where a row of this many loops begins, if it's centered on `middle`.
-pub fn row_top(middle: Int, width: Size) -> Int { middle - width / 2 }
+// Returns where the row `all[first..end]` begins, in a scarf that's centered on `middle`. The row
+// leaves room for the loops beneath it that come after the last one held, since it may be
+// unfinished.
+pub fn row_top(middle: Int, all: [Loop], first: Size, end: Size) -> Int {
+  last_holder = all[..end].last_where(each => not each.held().is_empty())
+  last_held: Int = last_holder?.held().last() else -1
+  unworked = max(first - 1 - last_held, 0)
+  middle - min(end - first + unworked, max_width) / 2
+}
