@@ -26,7 +26,7 @@ Each row is scored and saved as it passes the doorstep. Scarves are kept in a fo
 The proofs are about calls that return. They don't rule out a panic or a hang.
 
 **Stitches**
-- A new stitch holds the next knitted loops on the needles: one for a plain stitch, none for an increase and two for a decrease. A decrease slips a loop just when that's the last of its row. Each knitted loop that leaves the needles is held by a new one, and no loop is held twice.
+- A new stitch lies one row up, and holds the next knitted loops on the needles: one for a plain stitch, none for an increase and two for a decrease. A decrease slips a loop just when that's the last of its row. Each knitted loop that leaves the needles is held by a new one, and no loop is held twice.
 - The stitch count is the knitted loops on the needles. It's always the seven that were cast on, plus increases and rescues, less decreases and drops.
 - There are always loops enough for the stitch that's due. Knitting ends just when the pattern's 400 beats or the loops have run out.
 

@@ -150,16 +150,18 @@ spec fn first_to_take(scarf: Scarf, stitch: Stitch) -> Int {
   if slips { second } else { first }
 }
 
-// The newest loop is a stitch of this kind and worth. It holds the next knitted loops from the
-// needles, as many as its kind calls for, and none after those has left the needles.
+// The newest loop is a stitch of this kind and worth, one row up. It holds the next knitted loops
+// from the needles, as many as its kind calls for, and none after those has left the needles.
 pub spec fn has_knitted(was: Scarf, now: Scarf, stitch: Stitch, points: Int) -> Bool {
   if now.loops.size <= was.loops.size { return false }
   made = now.loops[now.loops.size - 1]
   first = first_to_take(was, stitch)
+  beneath = was.loops.get(if stitch is :increase { was.next } else { first }) else return false
   has_only_grown(was, now)
     and has_only_carried(was, now, now.loops.size - 1)
     and made.state is :knitted
     and made.points == points
+    and made.row == beneath.row + 1
     and match stitch {
       :increase => made.origin is :increase and now.next == was.next
       :plain => made.origin is :plain(held) and held == first and now.next == held + 1
