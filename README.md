@@ -32,7 +32,8 @@ The proofs are about calls that return. They don't rule out a panic or a hang.
 
 **Beats.** A beat has eight ticks, and these proofs count those. That ticks keep time with the clock, and which key does what, are only tested.
 - Each beat stays open until its first key, or until its window has passed. At the needles, the right key in that window makes its stitch, worth the flow of that moment, and drops nothing.
-- A wrong or early key drops the next loop. So does no key, except in a rescue or the grace after one. A beat drops at most one loop, and its later keys do nothing. That a pause gives grace too is only tested.
+- A wrong or early key drops the next loop. So does no key, except in a rescue or a grace of at most three beats. A beat drops at most one loop, and its later keys do nothing.
+- Leaving the hook gives grace, and no stitch, miss or tick does. That a pause or a hold-up gives it too, and that a key typed in a hold-up can't miss, are only tested.
 - While you hold the hook, no loop is added or dropped. While the game is paused, nothing in it changes.
 
 **Ladders**

@@ -83,6 +83,14 @@ pub type Game {
       and @tally.drops == old @tally.drops
       and @is_settled == old @is_settled
   }
+  // Nothing else excuses a beat that goes unplayed.
+  claim every pub method except [take_hook] {
+    if old @hook is none { @hook is none }
+  }
+  claim every pub method except [take_needles, give_grace] {
+    @grace_ends_at_beat == old @grace_ends_at_beat
+  }
+  claim @grace_ends_at_beat <= @pattern.beat + 1 + grace_beats
   // The flow changes only with a stitch, or when the hook is taken.
   claim every pub method except [press, take_hook] { @streak == old @streak }
   // Only a key adds an increase or a decrease to the tally.
@@ -136,6 +144,7 @@ fn knit_starting_rows() -> Scarf {
 
 pub fn Game.new(seed: Int) -> Game {
   claim result.scarf.doorstep == 0
+  claim result.hook is none and result.grace_ends_at_beat == 0 and result.tally == Tally {}
 
   Game { pattern: Pattern.new(seed, starting_scarf), scarf: starting_scarf }
 }
@@ -308,6 +317,7 @@ pub fn Game.take_hook(edit self) {
 
 pub fn Game.take_needles(edit self) {
   claim @hook is none
+  claim if old @hook is none { identical(self, old self) }
   claim if old @hook is not none { @grace_ends_at_beat == @pattern.beat + 1 + grace_beats }
 
   if @hook is none { return }
