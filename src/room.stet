@@ -82,7 +82,7 @@ fn draw_ball(edit frame: Frame, beats_left: Int) {
 // One needle holds the row that's being knitted, and the other what's left of the row beneath.
 fn draw_needles(edit frame: Frame, scarf: Scarf) {
   steel = Style { color: :rgb(215, 220, 230), background: floor }
-  (next_x, next_y) = position(scarf, min(scarf.next, scarf.loops.size - 1))
+  (next_x, next_y) = position(scarf, scarf.next)
   (_, newest_y) = position(scarf, scarf.loops.size - 1)
   for y in 1..newest_y { frame.put(needles_x + 1, y, "┃", steel) }
   for y in next_y..height - 1 { frame.put(next_x + 1, y, "┃", steel) }
