@@ -3,6 +3,8 @@
 ## Open questions
 - **Does a beat that goes unplayed during a rescue drop a loop?** Here it doesn't, or each rescue would start more ladders than it mends. The beat is gone for good and knits nothing, and the tempo goes on rising.
 - **How does a game end?** SPEC.md doesn't say. Here it ends when the pattern does, or when the last loop is dropped. The rest of the scarf then runs out of the door, and is scored as it passes.
+- **Should a pause cost anything?** Here it's free and gives grace, so a player who pauses every third beat can let any stitch go by, and keep the flow. It could end the flow, or resume with a count-in and no grace.
+- **Should the points at stake leave out rows that will get out of the door first?** Here they count all that's in a ladder's path and indoors now, so they're the most that it can cost. As the scarf runs away, the real loss is about 60% of that. They could be a forecast instead.
 
 ## Rules that must always hold
 1. A ladder undoes only the loops that the dropped stitch really held, and takes both branches where two were knitted together.
@@ -28,4 +30,4 @@
 - The game pauses itself if the window is too small, or if the program is held up for over 0.4 s. The beat waits while a row is being saved.
 - Quitting abandons the rows that are still on the floor.
 - A scarf whose file name is taken, by another scarf, a damaged file or something that can't be opened, is saved beside it as NAME-2, NAME-3 and so on.
-- If a save fails, the screen says so, play goes on, and it's tried again every two seconds and at the end. If that fails too, the exit code is 1. A saved file that can't be read is named in the drawer, and left alone.
+- If a save fails, the screen says so, play goes on, and it's tried again every two seconds and at the end. If that fails too, the exit code is 1. A saved file that can't be read is left alone, and the drawer names as many of those as fit on a line.

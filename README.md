@@ -14,7 +14,7 @@ A game for the terminal. Knit to a quickening beat while dropped stitches run do
 | Arrows, or W A S D | Move the hook. → chases a ladder to its foot, and ← works it back up |
 | Esc | Pauses |
 | O | Opens the drawer of saved scarves, between games |
-| Q | Quits. During a game, press it twice |
+| Q | Quits. If a game is running, the first press pauses it |
 
 A miss drops a loop. Its ladder runs a row at each beat, branches at decreases and ends at increases. The loops in its path turn red, and you're told how many points they're worth.
 
@@ -45,10 +45,10 @@ The proofs are about calls that return. They don't rule out a panic or a hang.
 - A row is beyond the doorstep just when it's 14 or more rows from the needles, and all are when a game is over. No key or beat changes anything there. The score is the points of the knitted loops there, and never falls.
 - After every tick and key, the drawer has what has passed the doorstep, with that score. No scarf there is replaced, except by itself with all of its loops. That the shorter version then goes is only tested.
 - A saved file is replaced on the same terms, judged by what was just read from it. The program has no other way to change or remove one.
-- A new version counts as saved only once it has been written, as bytes that read back the same. When play ends the drawer is saved, or else `main` returns 1. These proofs stop at the calls to Stet's file library, which is trusted to replace a file whole, and only if it hasn't changed since it was read.
+- A new version counts as saved only once it has been written, as bytes that read back the same. When play ends the drawer is saved, or else `main` returns 1. That a save succeeds on a working disk is only tested. These proofs stop at the calls to Stet's file library, which is trusted to replace a file whole, and only if it hasn't changed since it was read.
 
 ## What's only tested
 Besides what's named above:
 - The pattern's choice of stitches, the tempo and the scarf's width.
-- When a gap closes, the points at stake, where the hook moves, when the game pauses itself, and the screens.
+- When a gap closes, the points at stake, where the hook moves, when the game pauses itself, what keys do after a hold-up, and the screens. That following the screen's advice mends all that can be, and that a scarf keeps its shape in the drawer.
 - That rows are saved during play, which file they go to, and that the next run finds and ranks them. The tests have rescues, pauses, signals, crashes, power cuts, a full disk, a slow one, and several games at once, even under one name.

@@ -83,7 +83,7 @@ pub type Game {
       and @tally.drops == old @tally.drops
       and @is_settled == old @is_settled
   }
-  // Nothing else excuses a beat that goes unplayed.
+  // The hook and grace excuse an unplayed beat, so neither comes unasked, and grace is short.
   claim every pub method except [take_hook] {
     if old @hook is none { @hook is none }
   }
