@@ -192,3 +192,35 @@ test "once the player has seen that the game paused itself, Q quits and Esc resu
   _ = player.press(key)
   expect if key == "q" { player.session.has_quit() } else { player.app.screen is :playing }
 }
+
+fn Player.expect_seven_misses(edit self) {
+  screen = @screen()
+  expect screen.contains("The scarf got away, with 0 points") and screen.contains("-7 dropped")
+  expect screen.contains("393 beats left")
+}
+
+test "a game that's left alone gets away after seven beats, though the machine stutters" {
+  var player = Player.new()
+  _ = player.press("\r")
+  between_stutters = each(930ms, 0s)
+  end = player.now + 25s
+  while player.now < end {
+    player.hold_up(70ms)
+    player.wait(between_stutters)
+  }
+
+  player.expect_seven_misses()
+}
+
+test "a wrong key and then the right one drop a loop, though every frame is slow" {
+  var player = Player.new()
+  _ = player.press("\r")
+  while not (player.app.game.awaits_key() and player.app.game.tick_in_beat == due_tick) {
+    player.hold_up(70ms)
+  }
+
+  player.session.send_keys("kj")
+  player.hold_up(70ms)
+  expect player.screen().contains("Stitches 6 = 7 +0 inc -0 dec -1 dropped")
+  expect player.app.game.streak == 0
+}
