@@ -1,0 +1,115 @@
+// These tests type by a timetable of their own, whatever the game has made of the time.
+import ./app { App }
+import ./loops { Stitch }
+import ./players { run_frames }
+import ./drawer { Drawer }
+
+// Times within a beat are in hundredths of a tick.
+type InWindow = Int where 100 <= it < 600
+type AfterWindow = Int where 600 <= it < 800
+
+fn tick_length(beat: Int) -> Duration { 1m / (8 * (76 + 134 * beat / 400)) }
+
+// Keys are usually read just after the frame that ends their wait, but the next wait can begin
+// first.
+data Wait { ms: Size, keeps_keys: Bool = false } where 1 <= ms <= 150
+
+data Typed { at: MonotonicTime, stitch: Stitch }
+
+type Machine { app: App, now: MonotonicTime, began: MonotonicTime, unread: List<Typed> = [] }
+
+fn Machine.time_of(self, beat: Int, hundredths: Int) -> MonotonicTime {
+  var time = @began + tick_length(0) * 32
+  for earlier in 0..beat { time += tick_length(earlier) * 8 }
+  time + tick_length(beat) * hundredths / 100
+}
+
+fn Machine.run_smoothly_to(edit self, beat: Int, hundredths: Int) {
+  run_frames(edit @app, edit @now, @time_of(beat, hundredths) - @now)
+}
+
+fn Machine.stitch_of(self, beat: Int) -> Stitch {
+  @app.game.pattern.upcoming[beat - @app.game.pattern.beat]
+}
+
+// Plays perfectly until this beat begins.
+fn at_beat(beat: Int) -> Machine {
+  now = Clock.monotonic()
+  var machine = Machine { app: App.new(Drawer.new()), now, began: now }
+  machine.app.start(1, Moment.epoch(), now)
+  for earlier in 0..beat {
+    machine.run_smoothly_to(earlier, 350)
+    machine.app.act(:knit(machine.stitch_of(earlier)), machine.now)
+  }
+
+  machine.run_smoothly_to(beat, 0)
+  machine
+}
+
+type Play = right(InWindow) | wrong_then_right(InWindow) | late(AfterWindow) | rest
+
+fn Machine.plan(edit self, beat: Int, play: Play) {
+  right = @stitch_of(beat)
+  wrong = Stitch.all[(Int(right) + 1) % Stitch.all.size]
+  match play {
+    :right(time) => @unread.push(Typed { at: @time_of(beat, time), stitch: right })
+    :late(time) => @unread.push(Typed { at: @time_of(beat, time), stitch: right })
+    :wrong_then_right(time) => for stitch in [wrong, right] {
+      @unread.push(Typed { at: @time_of(beat, time), stitch })
+    }
+    :rest => {}
+  }
+}
+
+fn Machine.read_keys(edit self, typed_by: MonotonicTime) {
+  while @unread.first() is some(key) and key.at <= typed_by {
+    @app.act(:knit(@unread.remove(0).stitch), @now)
+  }
+}
+
+fn Machine.stutter(edit self, wait: Wait) {
+  last_frame = @now
+  @now += Duration.from_ms(wait.ms)
+  @read_keys(last_frame)
+  @app.catch_up(@now)
+  if not wait.keeps_keys { @read_keys(@now) }
+}
+
+type Beat = Int where 0 <= it <= 390
+type Waits = List<Wait> where it.size > 0
+
+test "short waits excuse no miss and cost no hit" (first: Beat, plays: [Play; 4], waits: Waits) {
+  var machine = at_beat(first)
+  end = first + plays.size + 2
+  for beat in first..end { machine.plan(beat, plays.get(beat - first) else :right(350)) }
+  var turn = 0
+  while machine.now < machine.time_of(end, 0) or not machine.unread.is_empty() {
+    machine.stutter(waits[turn % waits.size])
+    turn += 1
+  }
+
+  machine.stutter(Wait { ms: 1 })
+  game = machine.app.game
+  misses = plays.count(play => play is not :right(_))
+  expect machine.app.screen is :playing and game.pattern.beat == end
+  expect game.streak + game.tally.drops == end + Int(game.is_settled)
+  expect game.tally.drops <= misses
+
+  // A miss can only be lucky if its key waited from one window into the next.
+  longest = waits.map(wait => Duration.from_ms(wait.ms)).max() else panic("there's a wait")
+  key_delay = if waits.any(wait => wait.keeps_keys) { longest * 2 } else { longest }
+  if key_delay <= tick_length(end) * 3 and not plays.any(play => play is :late(_)) {
+    expect game.tally.drops == misses
+  }
+}
+
+test "every stitch is knitted at the end of its window, though every frame is slow" {
+  var machine = at_beat(0)
+  for beat in 0..400 {
+    at = machine.time_of(beat, 600) - 10ms
+    machine.unread.push(Typed { at, stitch: machine.stitch_of(beat) })
+    while not machine.unread.is_empty() { machine.stutter(Wait { ms: 70 }) }
+  }
+
+  expect machine.app.game.streak == 400 and machine.app.game.tally.drops == 0
+}
