@@ -11,7 +11,7 @@
 2. The stitch count always reflects every increase, decrease, drop and rescue.
 3. Nothing beyond the doorstep ever changes.
 4. My score is just what has passed the doorstep, and it never goes down.
-5. One beat costs me at most one loop, and the right key on the beat never costs me any.
+5. One beat costs me at most one loop, and the right key on the beat never costs me any, however the machine stutters.
 6. While I hold the hook, nothing is knitted and nothing more is dropped.
 7. What has passed the doorstep is saved, and no game overwrites another's scarf.
 
@@ -26,8 +26,10 @@
 - Once a hole has passed the doorstep, the ladder above it can't be mended, and its gap closes.
 - Space does nothing if there's nothing to mend. The hook starts on the ladder that's worth most, and still works while the scarf is running out of the door.
 - After a rescue, a pause or a hold-up, that beat and the next two drop nothing if they go unplayed.
-- A hold-up is over 50 ms without a frame, as on a busy machine or in a slow save. Its grace counts from the beat in which it began. A key that's read within 150 ms after it can knit, but can't miss, and the first Q or Esc then only pauses.
-- The game pauses itself if the window is too small, or if the program is held up for over 0.4 s. The beat waits while a row is being saved.
+- A wait of up to 0.15 s between frames gives no grace. The right key is knitted if its window was open at any moment of the wait in which it was typed.
+- A hold-up is a wait of over 0.15 s. Its grace counts from the beat in which it began. A key that's read within 150 ms after it can knit, but can't miss, and the first Q or Esc then only pauses.
+- The game pauses itself if the window is too small, or if the program is held up for over 0.4 s.
+- The beat waits while a row is being saved. A save of over 0.15 s protects me as a hold-up does, and no save pauses the game.
 - Quitting abandons the rows that are still on the floor.
 - A scarf whose file name is taken, by another scarf, a damaged file or something that can't be opened, is saved beside it as NAME-2, NAME-3 and so on.
 - If a save fails, the screen says so, play goes on, and it's tried again every two seconds and at the end. If that fails too, the exit code is 1. A saved file that can't be read is left alone, and the drawer names as many of those as fit on a line.

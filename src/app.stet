@@ -2,13 +2,13 @@
 // uses ports, so the caller says what time it is.
 import ./drawer { Drawer, Keepsake, loses_nothing }
 import ./gallery
-import ./game { Game }
+import ./game { Game, last_open_tick }
 import ./hook { Direction }
 import ./loops { Stitch }
 import ./scarf { Scarf, keeps_outside }
 
-// A longer wait between frames is a hold-up, which mustn't cost the player a loop.
-const longest_frame = 50ms
+// A longer wait between frames is a hold-up, which gives grace. So does a longer save.
+const longest_frame = 150ms
 
 // A longer hold-up pauses the game. Even at the fastest tempo, a shorter one ends within its grace.
 const longest_stall = 400ms
@@ -17,6 +17,19 @@ const longest_stall = 400ms
 const reaction_time = 150ms
 
 pub type Screen = title | playing | paused | finished
+
+// When things happened, in time played since the game began. Saves and pauses are left out.
+data Timeline {
+  now: Duration = 0s,
+  last_tick: Duration = 0s,
+  last_frame: Duration = 0s,
+  // The keys of a wait are read after the frame that ends it. So one that's read now may have been
+  // typed at any time since the frame before that, which is this.
+  wait_began: Duration = 0s,
+  window_closed: Duration = 0s,
+  // The last hold-up or slow save.
+  grace_began: Duration = 0s,
+}
 
 pub type App {
   pub readonly screen: Screen = :title,
@@ -28,8 +41,9 @@ pub type App {
   // What the drawer calls this game's scarf.
   scarf_name: Text = "",
   started: Moment = Moment.epoch(),
-  // The time up to which the game has been played.
-  ticked_at: MonotonicTime = MonotonicTime.distant_past(),
+  time: Timeline = Timeline {},
+  // The stitch whose window closed last.
+  last_stitch: Stitch? = none,
   // When the last frame or key was handled.
   caught_up_at: MonotonicTime = MonotonicTime.distant_past(),
   // When the last hold-up ended, unless the player has paused since.
@@ -56,7 +70,7 @@ pub fn App.start(edit self, seed: Int, started: Moment, now: MonotonicTime) {
   @scarf_name = seed.hex(16)
   @started = started
   @screen = :playing
-  @ticked_at = now
+  @time = Timeline {}
   @caught_up_at = now
 }
 
@@ -69,30 +83,71 @@ pub fn App.resume(edit self, now: MonotonicTime) {
   claim @game.scarf == old @game.scarf
 
   @screen = :playing
-  @ticked_at = now
+  @time.now = @time.last_tick
   @caught_up_at = now
   @game.give_grace()
 }
 
+// Call this once for each frame.
 pub fn App.catch_up(edit self, now: MonotonicTime) {
-  waited = now - @caught_up_at
-  @wake(waited)
-  if @screen is :playing and waited > longest_stall { @screen = :paused }
-  while @screen is :playing and now - @ticked_at >= @game.tick_length() {
-    @ticked_at += @game.tick_length()
-    was_outside = @game.scarf.doorstep
-    @game.tick()
-    keep_new_rows(edit @drawer, @scarf_name, @started, @game.scarf, was_outside)
-    if @game.phase is :over { @screen = :finished }
+  @pass_time(now)
+  @time.wait_began = replace(edit @time.last_frame, @time.now)
+  @play_on()
+}
+
+fn App.pass_time(edit self, now: MonotonicTime) {
+  waited = now - replace(edit @caught_up_at, now)
+  if @screen is not :playing { return }
+  if waited > longest_frame { @wake() }
+  if waited > longest_stall { @screen = :paused } else { @time.now += waited }
+}
+
+// Protects the player from a hold-up or a slow save. Its grace begins where the clock stands, so a
+// game that's behind gets it only once it has ticked that far.
+fn App.wake(edit self) {
+  @woke_at = @caught_up_at
+  @time.grace_began = @time.now
+  if not @is_behind() { @game.give_grace() }
+}
+
+// Ticks as far as the clock, but keeps a window open while its key may still be waiting to be read.
+fn App.play_on(edit self) {
+  while @is_behind() {
+    is_last_chance = @game.awaits_key() and @game.tick_in_beat == last_open_tick
+    if is_last_chance and @next_tick() > @time.wait_began { return }
+    @tick()
   }
 }
 
-// Call this whenever the program runs again, with how long it has been away.
-fn App.wake(edit self, waited: Duration) {
-  @caught_up_at += waited
-  if @screen is not :playing or waited <= longest_frame { return }
-  @woke_at = @caught_up_at
-  @game.give_grace()
+fn App.next_tick(self) -> Duration { @time.last_tick + @game.tick_length() }
+
+pub fn App.is_behind(self) -> Bool { @screen is :playing and @next_tick() <= @time.now }
+
+fn App.tick(edit self) {
+  require @screen is :playing
+
+  @time.last_tick = @next_tick()
+  if @game.tick_in_beat == last_open_tick {
+    @time.window_closed = @time.last_tick
+    @last_stitch = @game.pattern.upcoming.first()
+  }
+
+  was_outside = @game.scarf.doorstep
+  @game.tick()
+  if @time.last_tick <= @time.grace_began { @game.give_grace() }
+  keep_new_rows(edit @drawer, @scarf_name, @started, @game.scarf, was_outside)
+  if @game.phase is :over { @screen = :finished }
+}
+
+// Returns the game as it is, and as it will be after each tick that it's behind by.
+fn App.look_ahead(self) -> List<Game> {
+  var games = List<Game>(), game = copy @game, time = @time.last_tick
+  loop {
+    games.push(game)
+    time += game.tick_length()
+    if time > @time.now { return games }
+    game.tick()
+  }
 }
 
 pub fn App.has_just_woken(self, now: MonotonicTime) -> Bool {
@@ -101,19 +156,56 @@ pub fn App.has_just_woken(self, now: MonotonicTime) -> Bool {
 
 pub type Action = knit(Stitch) | switch_tool | steer(Direction)
 
-// A key is judged at the time that it arrives, and not as of the last frame.
 pub fn App.act(edit self, action: Action, now: MonotonicTime) {
-  @catch_up(now)
+  @pass_time(now)
+  @play_on()
   if @screen is not :playing { return }
-  was_outside = @game.scarf.doorstep
   match action {
-    // There's no telling when a key was pressed during a hold-up, so it's never a miss.
-    :knit(stitch) => if @game.is_due(stitch) or not @has_just_woken(now) { @game.press(stitch) }
-    :switch_tool => if @game.hook is none { @game.take_hook() } else { @game.take_needles() }
+    :knit(stitch) => @judge(stitch, now)
+    :switch_tool => if @game.hook is none { @take_hook() } else { @game.take_needles() }
     :steer(direction) => @game.move_hook(direction)
   }
+}
 
+// A key knits if it was right at any moment of its wait. Otherwise it's a miss, unless it may have
+// been meant for the last beat, or was typed in a hold-up.
+fn App.judge(edit self, stitch: Stitch, now: MonotonicTime) {
+  if @ticks_until_due(stitch) is some(ticks) {
+    for _ in 0..ticks { @tick() }
+    @press(stitch)
+  } else if not @may_be_for_last_beat(stitch) and not @has_just_woken(now) {
+    @press(stitch)
+  }
+}
+
+// A key that's right for two beats counts for the earlier, unless only the later could drop a loop.
+fn App.ticks_until_due(self, stitch: Stitch) -> Size? {
+  games = @look_ahead()
+  games.find_where(game => game.is_due(stitch) and not game.has_grace())
+    else games.find_where(game => game.is_due(stitch))
+}
+
+// It may have been a second key in that beat's window, or its own key, too late.
+fn App.may_be_for_last_beat(self, stitch: Stitch) -> Bool {
+  beat_began = @time.last_tick - @game.tick_length() * @game.tick_in_beat
+  is_overdue = @last_stitch == stitch and @game.last_outcome != :knitted
+  @time.wait_began < if is_overdue { beat_began } else { @time.window_closed }
+}
+
+fn App.press(edit self, stitch: Stitch) {
+  require @screen is :playing
+
+  was_outside = @game.scarf.doorstep
+  @game.press(stitch)
   keep_new_rows(edit @drawer, @scarf_name, @started, @game.scarf, was_outside)
+}
+
+fn App.take_hook(edit self) {
+  if hook.start(@game.scarf) is none { return }
+
+  // The hook mustn't excuse a beat whose window is only open because of a wait.
+  while @is_behind() { @tick() }
+  @game.take_hook()
 }
 
 fn keep_new_rows(
@@ -142,7 +234,7 @@ pub fn App.place(self) -> Int? {
 
 // Leaves out of the game some time in which the program couldn't read keys.
 pub fn App.skip(edit self, time: Duration) {
-  @ticked_at += time
+  @caught_up_at += time
   @woke_at = @woke_at.map(woke_at => woke_at + time)
-  @wake(time)
+  if @screen is :playing and time > longest_frame { @wake() }
 }

@@ -209,7 +209,7 @@ test "the right key drops nothing if it's read a quarter of a second late" {
 }
 
 // A hold-up that doesn't pause the game. Anything shorter is just a late frame.
-data HoldUp { ms: Size, is_saving: Bool } where 50 < ms <= if is_saving { 60_000 } else { 400 }
+data HoldUp { ms: Size, is_saving: Bool } where 150 < ms <= if is_saving { 60_000 } else { 400 }
 
 test "no hold-up costs a loop, whatever is typed in it" (
   when: When,

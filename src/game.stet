@@ -205,7 +205,7 @@ fn Game.has_open_beat(self) -> Bool { @phase is :knitting and not @is_settled }
 pub fn Game.is_on_beat(self) -> Bool { first_open_tick <= @tick_in_beat <= last_open_tick }
 
 pub fn Game.is_due(self, stitch: Stitch) -> Bool {
-  @is_on_beat() and @pattern.upcoming.first() == some(stitch)
+  @awaits_key() and @is_on_beat() and @pattern.upcoming.first() == some(stitch)
 }
 
 fn Game.knit(edit self, stitch: Stitch) {
@@ -269,7 +269,7 @@ pub fn Game.tick(edit self) {
     @scarf.run_ladders()
     @mend_under_hook()
   } else if @tick_in_beat > last_open_tick and @has_open_beat() {
-    is_away = @hook is not none or @pattern.beat < @grace_ends_at_beat
+    is_away = @hook is not none or @has_grace()
     if is_away { @settle(:unplayed) } else { @miss(:late) }
   }
 }
@@ -327,6 +327,8 @@ pub fn Game.take_needles(edit self) {
 
 // Gives the player a moment to find the beat.
 pub fn Game.give_grace(edit self) { @grace_ends_at_beat = @pattern.beat + 1 + grace_beats }
+
+pub fn Game.has_grace(self) -> Bool { @pattern.beat < @grace_ends_at_beat }
 
 pub fn Game.move_hook(edit self, direction: Direction) {
   claim (@hook is none) == (old @hook is none)

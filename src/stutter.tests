@@ -113,3 +113,95 @@ test "every stitch is knitted at the end of its window, though every frame is sl
 
   expect machine.app.game.streak == 400 and machine.app.game.tally.drops == 0
 }
+
+test "the right key is late if its wait began after its window closed" {
+  var machine = at_beat(0)
+  machine.run_smoothly_to(0, 590)
+  machine.stutter(Wait { ms: 70 })
+  machine.plan(0, :late(700))
+  machine.stutter(Wait { ms: 70 })
+  expect machine.app.game.last_outcome == :missed(:late) and machine.app.game.streak == 0
+}
+
+// Plays perfectly until a beat that's so fast that one short wait can reach the next one's window.
+fn at_fast_beat(is_next_alike: Bool) -> (Machine, Int) {
+  var machine = at_beat(380), beat = 380
+  while (machine.stitch_of(beat) == machine.stitch_of(beat + 1)) != is_next_alike {
+    beat += 1
+    machine = at_beat(beat)
+  }
+
+  (machine, beat)
+}
+
+test "a late key doesn't cost the next beat's loop too" {
+  var (machine, beat) = at_fast_beat(is_next_alike: false)
+  machine.run_smoothly_to(beat, 750)
+  machine.plan(beat, :late(760))
+  machine.stutter(Wait { ms: each(30, 150) })
+  expect machine.app.game.tally.drops == 1 and machine.app.game.awaits_key()
+}
+
+test "a key that's right for two beats of its wait counts for the earlier" {
+  var (machine, beat) = at_fast_beat(is_next_alike: true)
+  machine.run_smoothly_to(beat, 590)
+  machine.plan(beat + 1, :right(150))
+  machine.stutter(Wait { ms: 150 })
+  machine.stutter(Wait { ms: 16 })
+  expect machine.app.game.streak == beat + 1 and machine.app.game.tally.drops == 0
+  expect machine.app.game.pattern.beat == beat + 1 and machine.app.game.awaits_key()
+}
+
+test "the first key after a grace isn't spent on the beat before it" {
+  first = each(380..388)
+  var machine = at_beat(first)
+  machine.now += 200ms
+  machine.run_smoothly_to(first + 2, 590)
+  machine.plan(first + 3, :right(150))
+  for _ in 0..3 { machine.stutter(Wait { ms: 150 }) }
+  expect machine.app.game.pattern.beat == first + 4 and machine.app.game.tally.drops == 0
+}
+
+test "a key that does nothing doesn't make the right one late" {
+  var machine = at_beat(0)
+  machine.run_smoothly_to(0, 590)
+  now = machine.now + 70ms
+  machine.app.catch_up(now)
+  machine.app.act(each(:switch_tool, :steer(:up)), now)
+  machine.app.act(:knit(:plain), now)
+  expect machine.app.game.streak == 1 and machine.app.game.tally.drops == 0
+}
+
+test "the hook doesn't excuse a beat that went by in a wait" {
+  var machine = at_beat(0)
+  machine.run_smoothly_to(1, 590)
+  machine.stutter(Wait { ms: 70 })
+  machine.app.act(:switch_tool, machine.now)
+  expect machine.app.game.hook is not none and machine.app.game.tally.drops == 2
+}
+
+test "grace that comes straight after a short wait counts from the end of that wait" {
+  var machine = at_beat(380)
+  machine.run_smoothly_to(380, 590)
+  machine.stutter(Wait { ms: 150 })
+  machine.now += 200ms
+  if each("hold-up", "save") == "save" {
+    machine.app.skip(200ms)
+    machine.began += 200ms
+  }
+
+  for (beat, drops) in [(383, 1), (384, 1), (385, 2)] {
+    machine.run_smoothly_to(beat, 0)
+    expect machine.app.game.tally.drops == drops
+  }
+}
+
+test "a save gives grace only if it takes over 0.15 s" {
+  var machine = at_beat(0)
+  (time, drops) = each((150ms, 3), (151ms, 0))
+  machine.app.skip(time)
+  machine.now += time
+  machine.began += time
+  machine.run_smoothly_to(3, 0)
+  expect machine.app.game.tally.drops == drops
+}

@@ -12,6 +12,9 @@ const min_columns = 80
 const min_rows = 24
 const frame_time = 16ms
 
+// A window that has closed during a wait stays open this much longer, for its key to be read.
+const key_time = 4ms
+
 pub fn show(edit app: App, now: MonotonicTime) {
   ui.with_size((columns, rows) => {
     if columns < min_columns or rows < min_rows { return too_small(edit app) }
@@ -51,7 +54,7 @@ fn drawer_screen(edit app: App) {
 }
 
 fn playing_screen(edit app: App, now: MonotonicTime) {
-  if ui.every("frame", frame_time) { app.catch_up(now) }
+  if ui.every("frame", if app.is_behind() { key_time } else { frame_time }) { app.catch_up(now) }
   ui.intercept_keys(event => {
     :key(key, :plain) = event else return false
     if pauses(key) { app.pause() } else if action_for(key) is some(action) { app.act(action, now) }

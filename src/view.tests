@@ -224,3 +224,15 @@ test "a wrong key and then the right one drop a loop, though every frame is slow
   expect player.screen().contains("Stitches 6 = 7 +0 inc -0 dec -1 dropped")
   expect player.app.game.streak == 0
 }
+
+test "on a smooth machine, a window isn't kept open for much more than a frame" {
+  var player = at_first_beat()
+  player.hold_up(each(0..16) * 1ms)
+  while player.app.game.awaits_key() {
+    was_behind = player.app.is_behind()
+    timeout = player.session.next_timeout() else panic("a frame is due")
+    expect timeout <= if was_behind { 4ms } else { 16ms }
+    player.hold_up(timeout)
+    expect player.app.game.awaits_key() != was_behind
+  }
+}
