@@ -236,3 +236,24 @@ test "on a smooth machine, a window isn't kept open for much more than a frame" 
     expect player.app.game.awaits_key() != was_behind
   }
 }
+
+test "a hold-up in the grace of another pauses the game, which says why" {
+  var player = at_first_beat()
+  player.hold_up(300ms)
+  player.wait(500ms)
+  player.hold_up(300ms)
+  screen = player.screen()
+  expect screen.contains("Paused") and screen.contains("held up") and screen.contains("Stitches 7")
+}
+
+test "a lone hold-up doesn't pause the game, and the next two beats drop nothing" {
+  var player = at_first_beat()
+  player.session.send_keys("j")
+  player.hold_up(230ms)
+  while player.app.game.pattern.beat < 3 {
+    expect player.app.screen is :playing
+    player.wait(frame_time)
+  }
+
+  expect player.app.game.streak == 1 and player.app.game.tally.drops == 0
+}
