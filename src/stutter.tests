@@ -205,3 +205,47 @@ test "a save gives grace only if it takes over 0.15 s" {
   machine.run_smoothly_to(3, 0)
   expect machine.app.game.tally.drops == drops
 }
+
+fn Machine.beat_now(self) -> Int {
+  var beat = @app.game.pattern.beat
+  while @time_of(beat + 1, 0) <= @now { beat += 1 }
+  beat
+}
+
+data Delay { after_ms: Size, ms: Size, is_saving: Bool } where after_ms <= 1000 and ms <= 450
+
+test "only a slow save or a lone hold-up excuses a beat" (first: Beat, delays: List<Delay>) {
+  var machine = at_beat(first), excused = Set<Int>(), after_hold_up = Set<Int>()
+  for delay in delays {
+    run_frames(edit machine.app, edit machine.now, Duration.from_ms(delay.after_ms))
+    if machine.app.game.scarf.stitch_count() < 3 or machine.beat_now() > 395 { return }
+
+    beat = machine.beat_now()
+    first_open = beat + Int(machine.time_of(beat, 600) <= machine.now)
+    time = Duration.from_ms(delay.ms)
+    machine.now += time
+    if delay.is_saving {
+      machine.app.skip(time)
+      machine.began += time
+    }
+
+    machine.app.catch_up(machine.now)
+    is_hold_up = delay.ms > 150 and not delay.is_saving
+    pauses = is_hold_up and (delay.ms > 400 or after_hold_up.has(beat))
+    expect (machine.app.screen is :paused) == pauses
+    if pauses { return }
+    if delay.ms > 150 {
+      for spared in first_open..=beat + 2 { excused.add(spared) }
+    }
+
+    if is_hold_up { after_hold_up.extend([beat, beat + 1, beat + 2]) }
+
+    var drops = 0, next_frame = copy machine.app
+    for past in first..=machine.beat_now() {
+      if machine.time_of(past, 600) <= machine.now and not excused.has(past) { drops += 1 }
+    }
+
+    next_frame.catch_up(machine.now)
+    expect next_frame.game.tally.drops == drops
+  }
+}
