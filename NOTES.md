@@ -1,6 +1,7 @@
 # Notes
 
 ## Open questions
+- **Does a hold-up pause the game if it begins in the grace of a slow save?** Here it doesn't, since a save never pauses the game. Only another hold-up's grace counts.
 - **Does a beat that goes unplayed during a rescue drop a loop?** Here it doesn't, or each rescue would start more ladders than it mends. The beat is gone for good and knits nothing, and the tempo goes on rising.
 - **How does a game end?** SPEC.md doesn't say. Here it ends when the pattern does, or when the last loop is dropped. The rest of the scarf then runs out of the door, and is scored as it passes.
 - **Should a pause cost anything?** Here it's free and gives grace, so a player who pauses every third beat can let any stitch go by, and keep the flow. It could end the flow, or resume with a count-in and no grace.
@@ -28,7 +29,7 @@
 - After a rescue, a pause or a hold-up, that beat and the next two drop nothing if they go unplayed.
 - A wait of up to 0.15 s between frames gives no grace. The right key is knitted if its window was open at any moment of the wait in which it was typed.
 - A hold-up is a wait of over 0.15 s. Its grace counts from the beat in which it began. A key that's read within 150 ms after it can knit, but can't miss, and the first Q or Esc then only pauses.
-- The game pauses itself if the window is too small, or if the program is held up for over 0.4 s.
+- The game pauses itself if the window is too small, or if a hold-up is over 0.4 s. So it does if I'm knitting, and a hold-up begins in the grace of another. If a hold-up paused it, the screen says so.
 - The beat waits while a row is being saved. A save of over 0.15 s protects me as a hold-up does, and no save pauses the game.
 - Quitting abandons the rows that are still on the floor.
 - A scarf whose file name is taken, by another scarf, a damaged file or something that can't be opened, is saved beside it as NAME-2, NAME-3 and so on.

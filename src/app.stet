@@ -2,7 +2,7 @@
 // uses ports, so the caller says what time it is.
 import ./drawer { Drawer, Keepsake, loses_nothing }
 import ./gallery
-import ./game { Game, last_open_tick }
+import ./game { Game, grace_beats, last_open_tick }
 import ./hook { Direction }
 import ./loops { Stitch }
 import ./scarf { Scarf, keeps_outside }
@@ -33,6 +33,8 @@ data Timeline {
 
 pub type App {
   pub readonly screen: Screen = :title,
+  // Whether it was a hold-up that paused the game.
+  pub readonly was_held_up: Bool = false,
   pub readonly game: Game,
   pub readonly drawer: Drawer,
   pub save_problem: Text? = none,
@@ -44,6 +46,8 @@ pub type App {
   time: Timeline = Timeline {},
   // The stitch whose window closed last.
   last_stitch: Stitch? = none,
+  // The beat at which the last hold-up's grace ends. A rescue's or a save's doesn't count.
+  hold_up_grace_end: Size = 0,
   // When the last frame or key was handled.
   caught_up_at: MonotonicTime = MonotonicTime.distant_past(),
   // When the last hold-up ended, unless the player has paused since.
@@ -71,6 +75,7 @@ pub fn App.start(edit self, seed: Int, started: Moment, now: MonotonicTime) {
   @started = started
   @screen = :playing
   @time = Timeline {}
+  @hold_up_grace_end = 0
   @caught_up_at = now
 }
 
@@ -83,6 +88,7 @@ pub fn App.resume(edit self, now: MonotonicTime) {
   claim @game.scarf == old @game.scarf
 
   @screen = :playing
+  @was_held_up = false
   @time.now = @time.last_tick
   @caught_up_at = now
   @game.give_grace()
@@ -98,14 +104,26 @@ pub fn App.catch_up(edit self, now: MonotonicTime) {
 fn App.pass_time(edit self, now: MonotonicTime) {
   waited = now - replace(edit @caught_up_at, now)
   if @screen is not :playing { return }
-  if waited > longest_frame { @wake() }
-  if waited > longest_stall { @screen = :paused } else { @time.now += waited }
+  if waited > longest_frame { @wake_from_hold_up(waited) }
+  if @screen is :playing { @time.now += waited }
 }
 
-// Protects the player from a hold-up or a slow save. Its grace begins where the clock stands, so a
-// game that's behind gets it only once it has ticked that far.
-fn App.wake(edit self) {
+fn App.wake_from_hold_up(edit self, waited: Duration) {
   @woke_at = @caught_up_at
+  games = @look_ahead()
+  at_start = games[games.size - 1]
+  is_repeat = at_start.is_knitting() and at_start.pattern.beat < @hold_up_grace_end
+  if waited > longest_stall or is_repeat {
+    @screen = :paused
+    @was_held_up = true
+  } else {
+    @hold_up_grace_end = at_start.pattern.beat + 1 + grace_beats
+    @give_grace()
+  }
+}
+
+// Grace begins where the clock stands, so a game that's behind gets it once it has ticked that far.
+fn App.give_grace(edit self) {
   @time.grace_began = @time.now
   if not @is_behind() { @game.give_grace() }
 }
@@ -236,5 +254,8 @@ pub fn App.place(self) -> Int? {
 pub fn App.skip(edit self, time: Duration) {
   @caught_up_at += time
   @woke_at = @woke_at.map(woke_at => woke_at + time)
-  if @screen is :playing and time > longest_frame { @wake() }
+  if @screen is :playing and time > longest_frame {
+    @woke_at = @caught_up_at
+    @give_grace()
+  }
 }

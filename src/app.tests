@@ -35,7 +35,7 @@ test "the time that a slow save takes is left out of the game" {
 test "the beat keeps time at any frame rate, until the game falls 0.4 s behind" {
   var app = App.new(Drawer.new()), now = Clock.monotonic()
   app.start(1, Moment.epoch(), now)
-  frame_ms = each(1, 16, 250)
+  frame_ms = each(1, 16, 125)
   for _ in 0..4000 / frame_ms {
     now += Duration.from_ms(frame_ms)
     app.catch_up(now)

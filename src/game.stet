@@ -18,7 +18,7 @@ const last_tempo = 210
 const count_in_beats = 4
 
 // After a rescue or a pause, these beats may be played, but drop nothing if they aren't.
-const grace_beats = 2
+pub const grace_beats = 2
 
 pub const starting_stitches = 7
 const starting_rows = 7
@@ -198,7 +198,9 @@ pub fn Game.press(edit self, stitch: Stitch) {
   }
 }
 
-pub fn Game.awaits_key(self) -> Bool { @has_open_beat() and @hook is none }
+pub fn Game.is_knitting(self) -> Bool { @phase is :knitting and @hook is none }
+
+pub fn Game.awaits_key(self) -> Bool { @is_knitting() and not @is_settled }
 
 fn Game.has_open_beat(self) -> Bool { @phase is :knitting and not @is_settled }
 

@@ -249,3 +249,40 @@ test "only a slow save or a lone hold-up excuses a beat" (first: Beat, delays: L
     expect next_frame.game.tally.drops == drops
   }
 }
+
+test "hold-ups in a row don't pause the game in the count-in, a rescue or the run to the door" {
+  var machine = at_beat(0)
+  match each("count-in", "rescue", "run") {
+    "count-in" => machine.app.start(2, Moment.epoch(), machine.now)
+    "rescue" => {
+      machine.run_smoothly_to(1, 0)
+      machine.app.act(:switch_tool, machine.now)
+    }
+    else => machine.run_smoothly_to(7, 0)
+  }
+
+  for _ in 0..8 {
+    machine.now += 250ms
+    machine.app.catch_up(machine.now)
+  }
+
+  // The beat has kept time: two seconds are two and a half beats.
+  expect machine.app.screen is :playing and machine.app.game.tick_in_beat == 4
+}
+
+test "a hold-up doesn't pause the game in a rescue's grace, or in that of an earlier game" {
+  var machine = at_beat(0)
+  if each("rescue", "earlier game") == "rescue" {
+    machine.run_smoothly_to(1, 0)
+    for _ in 0..2 { machine.app.act(:switch_tool, machine.now) }
+  } else {
+    machine.now += 200ms
+    machine.app.catch_up(machine.now)
+    machine.app.start(2, Moment.epoch(), machine.now)
+    machine.began = machine.now
+    machine.run_smoothly_to(0, 0)
+  }
+
+  machine.app.catch_up(machine.now + 200ms)
+  expect machine.app.screen is :playing
+}

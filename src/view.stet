@@ -98,7 +98,8 @@ fn paused_screen(edit app: App, now: MonotonicTime) {
   })
 
   board.show(app.game)
-  banner("Paused. If you quit, only what's past the doorstep counts.")
+  reason = if app.was_held_up { ": play was held up" } else { "" }
+  banner("Paused{reason}. If you quit, only what's past the doorstep counts.")
   if ui.is_pressed(:enter, help: "carry on") or ui.is_pressed(:escape) { app.resume(now) }
   quit_key()
   ui.key_help()

@@ -99,7 +99,8 @@ test "after a pause, that beat and the next two drop nothing" {
 
 test "a pause, a stall or a small window stops the beat" {
   var player = at_first_beat()
-  match each("pause", "stall", "shrink") {
+  cause = each("pause", "stall", "shrink")
+  match cause {
     "pause" => _ = player.press("q")
     "stall" => player.hold_up(1m)
     else => {
@@ -111,8 +112,11 @@ test "a pause, a stall or a small window stops the beat" {
   for _ in 0..20 { player.wait(200ms) }
   player.session.resize((80, 24))
   expect player.press("k").contains("Paused") and not player.session.has_quit()
+  expect player.screen().contains("held up") == (cause == "stall")
+  expect player.screen().contains("only what's past the doorstep counts.")
   expect not player.press("\rj").contains("Paused")
   expect player.app.game.streak == 1 and player.app.game.tally.drops == 0
+  expect player.press("q").contains("Paused. ")
 }
 
 test "a game that's left alone ends, and another can begin" {
