@@ -261,3 +261,22 @@ test "a lone hold-up doesn't pause the game, and the next two beats drop nothing
 
   expect player.app.game.streak == 1 and player.app.game.tally.drops == 0
 }
+
+// Carries on from a pause, and waits until play has begun again.
+fn Player.carry_on(edit self) {
+  _ = @press("\r")
+  while @app.screen is not :playing { @wait(frame_time) }
+}
+
+test "a game that's left alone gets away after seven beats, however often it's paused" {
+  var player = Player.new()
+  _ = player.press("\r")
+  for _ in 0..20 {
+    player.wait(1.2s)
+    if player.app.screen is :finished { break }
+    _ = player.press("q")
+    player.carry_on()
+  }
+
+  player.expect_seven_misses()
+}
