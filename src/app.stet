@@ -65,6 +65,11 @@ pub type App {
   claim every method except [start, resume] {
     if old @screen is not :playing { @screen == old @screen and identical(@game, old @game) }
   }
+  // Pausing and carrying on neither give grace nor take it away.
+  claim every pub method except [start, catch_up, act, skip] {
+    @game.grace_ends_at_beat == old @game.grace_ends_at_beat
+      and @time.grace_began == old @time.grace_began
+  }
 
 pub fn App.new(take drawer: Drawer) -> App { App { game: Game.new(0), drawer } }
 

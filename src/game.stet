@@ -48,7 +48,7 @@ pub type Game {
   pub readonly tally: Tally = Tally {},
   // Where the hook is, while the player is away from the needles.
   pub readonly hook: LoopId? = none,
-  grace_ends_at_beat: Size = 0,
+  pub readonly grace_ends_at_beat: Size = 0,
 }
   claim @scarf.stitch_count()
     == starting_stitches + @tally.increases - @tally.decreases - @tally.drops + @tally.rescues
