@@ -12,7 +12,7 @@ A game for the terminal. Knit to a quickening beat while dropped stitches run do
 | J, K, L | Knit a plain stitch, an increase or a decrease. Press each when it's between the bars |
 | Space | Takes the hook, or goes back to the needles |
 | Arrows, or W A S D | Move the hook. → chases a ladder to its foot, and ← works it back up |
-| Esc | Pauses |
+| Esc | Pauses, which is free. Carrying on counts 3, 2, 1, and then play goes on from where it stopped |
 | O | Opens the drawer of saved scarves, between games |
 | Q | Quits. If a game is running, the first press pauses it |
 

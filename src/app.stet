@@ -2,7 +2,7 @@
 // uses ports, so the caller says what time it is.
 import ./drawer { Drawer, Keepsake, loses_nothing }
 import ./gallery
-import ./game { Game, grace_beats, last_open_tick }
+import ./game { Game, grace_beats, last_open_tick, ticks_per_beat }
 import ./hook { Direction }
 import ./loops { Stitch }
 import ./scarf { Scarf, keeps_outside }
@@ -16,7 +16,14 @@ const longest_stall = 400ms
 // A key that's read this soon after a hold-up was pressed while the screen stood still.
 const reaction_time = 150ms
 
-pub type Screen = title | playing | paused | finished
+const count_beats = 3
+
+pub type Screen =
+  | title
+  | playing
+  | paused
+  | counting(Duration)  // The time that's left until play goes on, after a pause.
+  | finished
 
 // When things happened, in time played since the game began. Saves and pauses are left out.
 data Timeline {
@@ -63,7 +70,9 @@ pub type App {
   claim every method except [start] { keeps_outside(old @game.scarf, @game.scarf) }
   // A pause stops the game.
   claim every method except [start, resume] {
-    if old @screen is not :playing { @screen == old @screen and identical(@game, old @game) }
+    if old @screen is :title | :paused | :finished {
+      @screen == old @screen and identical(@game, old @game)
+    }
   }
   // Pausing and carrying on neither give grace nor take it away.
   claim every pub method except [start, catch_up, act, skip] {
@@ -85,18 +94,29 @@ pub fn App.start(edit self, seed: Int, started: Moment, now: MonotonicTime) {
 }
 
 pub fn App.pause(edit self) {
-  if @screen is :playing { @screen = :paused }
+  if @is_running() { @screen = :paused }
   @woke_at = none
 }
 
 pub fn App.resume(edit self, now: MonotonicTime) {
-  claim @game.scarf == old @game.scarf
+  claim identical(@game, old @game)
 
-  @screen = :playing
+  @screen = :counting(@beat_length() * count_beats)
   @was_held_up = false
-  @time.now = @time.last_tick
   @caught_up_at = now
-  @game.give_grace()
+
+  // If the game was behind the clock, it goes on from what the screen showed, without a jump.
+  if @next_tick() <= @time.now { @time.now = @time.last_tick }
+}
+
+fn App.is_running(self) -> Bool { @screen is :playing | :counting(_) }
+
+fn App.beat_length(self) -> Duration { @game.tick_length() * ticks_per_beat }
+
+// Returns the number that's showing, during the count.
+pub fn App.count(self) -> Int? {
+  :counting(left) = @screen else return none
+  left.micros().ceil_div(@beat_length().micros())
 }
 
 // Call this once for each frame.
@@ -108,13 +128,16 @@ pub fn App.catch_up(edit self, now: MonotonicTime) {
 
 fn App.pass_time(edit self, now: MonotonicTime) {
   waited = now - replace(edit @caught_up_at, now)
-  if @screen is not :playing { return }
+  if not @is_running() { return }
+  count_left = if @screen is :counting(left) { left } else { 0s }
+  @screen = if waited < count_left { :counting(count_left - waited) } else { :playing }
   if waited > longest_frame { @wake_from_hold_up(waited) }
-  if @screen is :playing { @time.now += waited }
+  if @screen is :playing { @time.now += waited - count_left }
 }
 
 fn App.wake_from_hold_up(edit self, waited: Duration) {
   @woke_at = @caught_up_at
+  if @screen is :counting(_) and waited <= longest_stall { return }  // It held up no play.
   games = @look_ahead()
   at_start = games[games.size - 1]
   is_repeat = at_start.is_knitting() and at_start.pattern.beat < @hold_up_grace_end

@@ -125,6 +125,7 @@ fn Sitting.make(edit self, move: Move) {
       expect @app.screen is :paused and @app.game.scarf == before.scarf
       expect @app.game.hook == before.hook and @app.game.tick_in_beat == before.tick_in_beat
       @app.resume(@now)
+      while @app.screen is :counting(_) { @wait(@app.game.tick_length()) }
     }
     :key(action) => @press(action)
   }
@@ -232,4 +233,56 @@ test "no hold-up costs a loop, whatever is typed in it" (
   expect app.game.tally.drops == 0 and app.game.streak > streak
   run_frames(edit app, edit now, beat * 2)
   expect app.game.tally.drops > 0
+}
+
+fn expect_same_game(a: Game, b: Game) {
+  expect a.pattern.beat == b.pattern.beat and a.tick_in_beat == b.tick_in_beat
+  expect a.scarf == b.scarf and a.hook == b.hook and a.streak == b.streak
+  expect a.grace_ends_at_beat == b.grace_ends_at_beat
+}
+
+test "after a count of three beats, play goes on as if there had been no pause" (
+  when: When,
+  before_pause: List<Action>,
+) {
+  var now = Clock.monotonic()
+  var app = playing_at(when, edit now)
+  for action in before_pause { app.act(action, now) }
+  var unpaused = copy app, unpaused_now = now
+  app.pause()
+  now += 1m
+  app.resume(now)
+
+  beat = app.game.tick_length() * 8
+  for number in [3, 2, 1] {
+    for time in [beat - 1us, 1us] {
+      expect app.count() == number
+      run_frames(edit app, edit now, time)
+      expect_same_game(app.game, unpaused.game)
+    }
+  }
+
+  expect app.screen is :playing
+  for _ in 0..beat * 4 / 16ms {
+    run_frames(edit app, edit now, 16ms)
+    run_frames(edit unpaused, edit unpaused_now, 16ms)
+    expect_same_game(app.game, unpaused.game)
+  }
+}
+
+test "a hold-up in the count gives grace only if it runs into play, and a save there gives none" {
+  var now = Clock.monotonic()
+  var app = playing_at(When { beat: 0, ms_later: 300 }, edit now)
+  app.pause()
+  app.resume(now)
+  app.skip(1s)
+  now += 1s
+  for _ in 0..5 {
+    now += 400ms
+    app.catch_up(now)
+  }
+
+  expect app.count() == 1 and not app.game.has_grace()
+  app.catch_up(now + 400ms)
+  expect app.screen is :playing and app.game.has_grace()
 }

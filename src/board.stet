@@ -9,7 +9,8 @@ import ./room
 import ./scarf { Scarf }
 import ./track
 
-pub fn show(game: Game) {
+// `count` is the number to show while the player gets ready after a pause.
+pub fn show(game: Game, count: Int? = none) {
   beats_left = (total_beats - game.pattern.beat).with_noun("beat", "beats")
   indoors = loops.score(game.scarf.loops[game.scarf.doorstep..])
   status_line(
@@ -17,7 +18,7 @@ pub fn show(game: Game) {
     "{game.tempo()} bpm   {beats_left} left",
   )
   ui.separator()
-  ui.canvas(height: :fixed(track.height), (edit frame) => track.draw(edit frame, game))
+  ui.canvas(height: :fixed(track.height), (edit frame) => track.draw(edit frame, game, count))
   ui.separator()
   ui.canvas(height: :fixed(room.height), (edit frame) => room.draw(edit frame, game))
   status_line(stitch_sum(game), flow_meter(game))

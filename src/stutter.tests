@@ -286,3 +286,13 @@ test "a hold-up doesn't pause the game in a rescue's grace, or in that of an ear
   machine.app.catch_up(machine.now + 200ms)
   expect machine.app.screen is :playing
 }
+
+test "a game that's paused while it's behind the clock goes on without a jump" {
+  var machine = at_beat(380)
+  machine.run_smoothly_to(380, 590)
+  machine.stutter(Wait { ms: 150 })
+  machine.app.pause()
+  machine.app.resume(machine.now)
+  run_frames(edit machine.app, edit machine.now, tick_length(380) * 26)
+  expect machine.app.game.tick_in_beat == 7 and machine.app.game.tally.drops == 1
+}

@@ -28,7 +28,7 @@ table mark(outcome: Outcome) -> (Str, Color) {
   :unplayed           => ("  -  ", :usual)
 }
 
-pub fn draw(edit frame: Frame, game: Game) {
+pub fn draw(edit frame: Frame, game: Game, count: Int? = none) {
   for stitch in Stitch.all { draw_lane(edit frame, game, stitch) }
   match game.phase {
     :counting_in(left) => {
@@ -37,6 +37,12 @@ pub fn draw(edit frame: Frame, game: Game) {
     }
     :knitting => draw_keys(edit frame, game, beats_to_wait: 0)
     :running_away | :over => {}
+  }
+
+  if count is some(number) {
+    // It mustn't hide this beat's key.
+    y = if game.pattern.upcoming.first() == :increase { 0 } else { height / 2 }
+    frame.put(due_x, y, "{number}", Style { bold: true })
   }
 }
 

@@ -21,7 +21,7 @@ pub fn show(edit app: App, now: MonotonicTime) {
     if app.browsing is not none { return drawer_screen(edit app) }
     match app.screen {
       :title => title_screen(edit app, now)
-      :playing => playing_screen(edit app, now)
+      :playing | :counting(_) => playing_screen(edit app, now)
       :paused => paused_screen(edit app, now)
       :finished => finished_screen(edit app, now)
     }
@@ -62,9 +62,11 @@ fn playing_screen(edit app: App, now: MonotonicTime) {
     true
   })
 
-  board.show(app.game)
+  board.show(app.game, app.count())
   ui.label(" {board.advice(app.game)}", style: Style { color: :yellow })
-  keys = if app.game.hook is none {
+  keys = if app.screen is :counting(_) {
+    "Get ready"
+  } else if app.game.hook is none {
     "J K L knit   Space hook"
   } else {
     "Arrows or W A S D move the hook   Space needles"

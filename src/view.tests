@@ -87,14 +87,18 @@ test "the hook moves across the scarf, and a key with no job drops nothing" {
   expect player.press(up).contains("→ Chase")
 }
 
-test "after a pause, that beat and the next two drop nothing" {
+test "carrying on counts 3, 2, 1 between the bars, and then that beat can drop a loop" {
   var player = at_first_beat()
   _ = player.press("q\r")
-  for drops in [0, 0, 0, 1] {
-    player.wait(player.app.game.tick_length())
-    player.reach_beat()
-    expect player.app.game.tally.drops == drops
+  for number in [3, 2, 1] {
+    screen = player.screen()
+    expect screen.contains("┃   J   ┃") and screen.contains("┃   {number}   ┃")
+    player.wait(790ms)
   }
+
+  expect player.screen().contains("J K L knit") and player.app.game.tally.drops == 0
+  player.wait(300ms)
+  expect player.app.game.tally.drops == 1
 }
 
 test "a pause, a stall or a small window stops the beat" {
@@ -114,7 +118,8 @@ test "a pause, a stall or a small window stops the beat" {
   expect player.press("k").contains("Paused") and not player.session.has_quit()
   expect player.screen().contains("held up") == (cause == "stall")
   expect player.screen().contains("only what's past the doorstep counts.")
-  expect not player.press("\rj").contains("Paused")
+  player.carry_on()
+  expect not player.press("j").contains("Paused")
   expect player.app.game.streak == 1 and player.app.game.tally.drops == 0
   expect player.press("q").contains("Paused. ")
 }
@@ -194,7 +199,7 @@ test "once the player has seen that the game paused itself, Q quits and Esc resu
   player.wait(200ms)
   key = each("q", "\x1b")
   _ = player.press(key)
-  expect if key == "q" { player.session.has_quit() } else { player.app.screen is :playing }
+  expect if key == "q" { player.session.has_quit() } else { player.app.count() == 3 }
 }
 
 fn Player.expect_seven_misses(edit self) {
@@ -279,4 +284,36 @@ test "a game that's left alone gets away after seven beats, however often it's p
   }
 
   player.expect_seven_misses()
+}
+
+test "the hook and the ladders stand still in the count, which starts again after another pause" {
+  var player = at_first_beat()
+  _ = player.press("k")
+  player.reach_beat()
+  _ = player.press(" q")
+  before = copy player.app.game
+  _ = player.press("\r")
+  player.wait(1s)
+  expect player.press("\x1b[C \r").contains("┃   2   ┃")
+  expect player.press(each("\x1b", "q")).contains("Paused") and not player.session.has_quit()
+  expect player.press("\r").contains("┃   3   ┃")
+  while player.app.screen is :counting(_) { player.hold_up(frame_time) }
+  expect before.hook is not none and player.app.game.hook == before.hook
+  expect player.app.screen is :playing and player.app.game.scarf == before.scarf
+}
+
+test "a long hold-up or a small window pauses the count" {
+  var player = at_first_beat()
+  _ = player.press("q\r")
+  player.wait(1s)
+  if each("stall", "shrink") == "stall" {
+    player.hold_up(401ms)
+    expect player.press("q").contains("held up") and not player.session.has_quit()
+  } else {
+    player.session.resize((79, 24))
+    player.wait(100ms)
+    player.session.resize((80, 24))
+  }
+
+  expect player.screen().contains("Paused") and player.press("\r").contains("┃   3   ┃")
 }
