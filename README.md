@@ -24,7 +24,7 @@ On a machine that stutters, a wait of up to 0.15 s excuses nothing, and the righ
 
 There's no telling when in a wait a key was typed, so:
 - A key that's right for two beats of its wait knits the earlier, unless only the later could drop a loop. So if you skip a stitch and play the next, the game may take it the other way round, for the same one loop. A wait of 0.15 s can only reach two windows above 150 beats a minute.
-- A key that's right for none is a miss, unless it may have been a second key in the last beat's window, or that beat's own key, too late. Then it does nothing.
+- A key that's right for none is a miss, unless it may have been a second key in the last beat's window, that beat's own key come too late, or typed in the count after a pause. Then it does nothing.
 - Space counts from when it's read.
 
 Each row is scored and saved as it passes the doorstep. Scarves are kept in a folder called runaway-scarf, under `$XDG_DATA_HOME`, `%LOCALAPPDATA%` or `~/.local/share`.

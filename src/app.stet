@@ -34,6 +34,7 @@ data Timeline {
   // typed at any time since the frame before that, which is this.
   wait_began: Duration = 0s,
   window_closed: Duration = 0s,
+  count_ended: Duration = 0s,
   // The last hold-up or slow save.
   grace_began: Duration = 0s,
 }
@@ -107,6 +108,7 @@ pub fn App.resume(edit self, now: MonotonicTime) {
 
   // If the game was behind the clock, it goes on from what the screen showed, without a jump.
   if @next_tick() <= @time.now { @time.now = @time.last_tick }
+  @time.count_ended = @time.now
 }
 
 fn App.is_running(self) -> Bool { @screen is :playing | :counting(_) }
@@ -205,6 +207,7 @@ pub type Action = knit(Stitch) | switch_tool | steer(Direction)
 pub fn App.act(edit self, action: Action, now: MonotonicTime) {
   @pass_time(now)
   @play_on()
+  if @screen is :counting(_) and action is :knit(stitch) and @game.is_due(stitch) { @press(stitch) }
   if @screen is not :playing { return }
   match action {
     :knit(stitch) => @judge(stitch, now)
@@ -214,12 +217,13 @@ pub fn App.act(edit self, action: Action, now: MonotonicTime) {
 }
 
 // A key knits if it was right at any moment of its wait. Otherwise it's a miss, unless it may have
-// been meant for the last beat, or was typed in a hold-up.
+// been meant for the last beat, or typed in a count or a hold-up.
 fn App.judge(edit self, stitch: Stitch, now: MonotonicTime) {
+  may_be_from_count = @time.wait_began <= @time.count_ended
   if @ticks_until_due(stitch) is some(ticks) {
     for _ in 0..ticks { @tick() }
     @press(stitch)
-  } else if not @may_be_for_last_beat(stitch) and not @has_just_woken(now) {
+  } else if not (@may_be_for_last_beat(stitch) or may_be_from_count or @has_just_woken(now)) {
     @press(stitch)
   }
 }
@@ -239,7 +243,7 @@ fn App.may_be_for_last_beat(self, stitch: Stitch) -> Bool {
 }
 
 fn App.press(edit self, stitch: Stitch) {
-  require @screen is :playing
+  require @is_running()
 
   was_outside = @game.scarf.doorstep
   @game.press(stitch)

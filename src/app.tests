@@ -244,6 +244,7 @@ fn expect_same_game(a: Game, b: Game) {
 test "after a count of three beats, play goes on as if there had been no pause" (
   when: When,
   before_pause: List<Action>,
+  in_count: List<Action>,
 ) {
   var now = Clock.monotonic()
   var app = playing_at(when, edit now)
@@ -252,6 +253,13 @@ test "after a count of three beats, play goes on as if there had been no pause" 
   app.pause()
   now += 1m
   app.resume(now)
+
+  // Of all the keys in the count, only the right one in an open window does anything.
+  for action in in_count { app.act(action, now) }
+  right = Action.knit(unpaused.game.pattern.upcoming[0])
+  if in_count.has(right) and 1 <= unpaused.game.tick_in_beat <= 5 {
+    unpaused.act(right, unpaused_now)
+  }
 
   beat = app.game.tick_length() * 8
   for number in [3, 2, 1] {

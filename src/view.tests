@@ -317,3 +317,33 @@ test "a long hold-up or a small window pauses the count" {
 
   expect player.screen().contains("Paused") and player.press("\r").contains("┃   3   ┃")
 }
+
+test "in the count, only the right key for the open beat does anything" {
+  var player = at_first_beat()
+  while player.app.game.flow() < 4 or player.app.game.pattern.upcoming[0] is not :plain {
+    _ = player.press("{track.key(player.app.game.pattern.upcoming[0])}")
+    player.reach_beat()
+  }
+
+  before = copy player.app.game
+  _ = player.press("q\rkjj")
+  while player.app.screen is :counting(_) {
+    expect player.screen().contains("{400 - before.pattern.beat} beats left")
+    player.wait(frame_time)
+  }
+
+  game = player.app.game
+  expect game.streak == before.streak + 1 and game.tally.drops == 0
+  expect loops.score(game.scarf.loops) == loops.score(before.scarf.loops) + 4
+}
+
+test "a key from the count's last wait is judged as the count would have" {
+  var player = at_first_beat()
+  player.wait(200ms)
+  _ = player.press("q\r")
+  player.wait(2.35s)
+  expect player.app.count() == 1
+  player.session.send_keys("kj")
+  player.hold_up(150ms)
+  expect player.app.game.streak == 1 and player.app.game.tally.drops == 0
+}
