@@ -34,7 +34,8 @@
 - The beat waits while a row is being saved. A save of over 0.15 s protects me as a hold-up does, and no save pauses the game.
 - A pause is free and keeps the flow. It gives no grace, and grace that I had is neither lost nor lengthened.
 - Carrying on from any pause counts 3, 2, 1 between the bars, one number a beat at the current tempo. Then play goes on from just where the screen stopped.
-- If the game stopped in an unplayed beat's window, with me at the needles, its right key knits it during the count. Esc or Q pauses again, and the next count starts from 3. No other key does anything then.
+- If the game stopped in an unplayed beat's window, with me at the needles, its right key knits it during the count. So does one that I typed in the hold-up that paused the game.
+- In the count, Esc or Q pauses again, and the next count starts from 3. No other key does anything then.
 - The count waits for a save, and a hold-up of over 0.4 s pauses it. A shorter one counts as a hold-up only if it lasts beyond the count.
 - Quitting abandons the rows that are still on the floor.
 - A scarf whose file name is taken, by another scarf, a damaged file or something that can't be opened, is saved beside it as NAME-2, NAME-3 and so on.

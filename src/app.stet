@@ -54,6 +54,8 @@ pub type App {
   time: Timeline = Timeline {},
   // The stitch whose window closed last.
   last_stitch: Stitch? = none,
+  // The right key, if it was typed in the hold-up that paused the game.
+  kept_key: Stitch? = none,
   // The beat at which the last hold-up's grace ends. A rescue's or a save's doesn't count.
   hold_up_grace_end: Size = 0,
   // When the last frame or key was handled.
@@ -100,7 +102,7 @@ pub fn App.pause(edit self) {
 }
 
 pub fn App.resume(edit self, now: MonotonicTime) {
-  claim identical(@game, old @game)
+  claim if old @kept_key is none { identical(@game, old @game) }
 
   @screen = :counting(@beat_length() * count_beats)
   @was_held_up = false
@@ -109,6 +111,7 @@ pub fn App.resume(edit self, now: MonotonicTime) {
   // If the game was behind the clock, it goes on from what the screen showed, without a jump.
   if @next_tick() <= @time.now { @time.now = @time.last_tick }
   @time.count_ended = @time.now
+  if @kept_key.take() is some(stitch) { @press_if_due(stitch) }
 }
 
 fn App.is_running(self) -> Bool { @screen is :playing | :counting(_) }
@@ -207,12 +210,13 @@ pub type Action = knit(Stitch) | switch_tool | steer(Direction)
 pub fn App.act(edit self, action: Action, now: MonotonicTime) {
   @pass_time(now)
   @play_on()
-  if @screen is :counting(_) and action is :knit(stitch) and @game.is_due(stitch) { @press(stitch) }
-  if @screen is not :playing { return }
-  match action {
-    :knit(stitch) => @judge(stitch, now)
-    :switch_tool => if @game.hook is none { @take_hook() } else { @game.take_needles() }
-    :steer(direction) => @game.move_hook(direction)
+  match (@screen, action) {
+    (:playing, :knit(stitch)) => @judge(stitch, now)
+    (:playing, :switch_tool) => if @game.hook is none { @take_hook() } else { @game.take_needles() }
+    (:playing, :steer(direction)) => @game.move_hook(direction)
+    (:counting(_), :knit(stitch)) => @press_if_due(stitch)
+    (:paused, :knit(stitch)) if @has_just_woken(now) and @game.is_due(stitch) => @kept_key = stitch
+    else => {}
   }
 }
 
@@ -248,6 +252,10 @@ fn App.press(edit self, stitch: Stitch) {
   was_outside = @game.scarf.doorstep
   @game.press(stitch)
   keep_new_rows(edit @drawer, @scarf_name, @started, @game.scarf, was_outside)
+}
+
+fn App.press_if_due(edit self, stitch: Stitch) {
+  if @game.is_due(stitch) { @press(stitch) }
 }
 
 fn App.take_hook(edit self) {

@@ -92,9 +92,12 @@ fn action_for(key: Key) -> Action? {
 }
 
 fn paused_screen(edit app: App, now: MonotonicTime) {
-  // If a hold-up has paused the game, a key that was meant to pause it mustn't quit or resume.
+  // If a hold-up has paused the game, the keys that were typed in it were meant for play. So a
+  // stitch is kept, and a key that was meant to pause the game mustn't quit or resume.
   ui.intercept_keys(event => {
-    meant_pause = event is :key(key, :plain) and pauses(key) and app.has_just_woken(now)
+    :key(key, :plain) = event else return false
+    if action_for(key) is some(action) { app.act(action, now) }
+    meant_pause = pauses(key) and app.has_just_woken(now)
     if meant_pause { app.pause() }
     meant_pause
   })

@@ -347,3 +347,14 @@ test "a key from the count's last wait is judged as the count would have" {
   player.hold_up(150ms)
   expect player.app.game.streak == 1 and player.app.game.tally.drops == 0
 }
+
+test "the right key is kept if a hold-up pauses the game before it's read, but not if it's later" {
+  var player = at_first_beat()
+  player.hold_up(1s)
+  (delay, knitted) = each((0s, 1), (200ms, 0))
+  player.wait(delay)
+  expect player.press("jk").contains("Paused") and player.app.game.streak == 0
+  player.carry_on()
+  player.wait(400ms)
+  expect player.app.game.streak == knitted and player.app.game.tally.drops == 1 - knitted
+}
