@@ -4,7 +4,6 @@
 - **Does a hold-up pause the game if it begins in the grace of a slow save?** Here it doesn't, since a save never pauses the game. Only another hold-up's grace counts.
 - **Does a beat that goes unplayed during a rescue drop a loop?** Here it doesn't, or each rescue would start more ladders than it mends. The beat is gone for good and knits nothing, and the tempo goes on rising.
 - **How does a game end?** SPEC.md doesn't say. Here it ends when the pattern does, or when the last loop is dropped. The rest of the scarf then runs out of the door, and is scored as it passes.
-- **Should the points at stake leave out rows that will get out of the door first?** Here they count all that's in a ladder's path and indoors now, so they're the most that it can cost. As the scarf runs away, the real loss is about 60% of that. They could be a forecast instead.
 
 ## Rules that must always hold
 1. A ladder undoes only the loops that the dropped stitch really held, and takes both branches where two were knitted together.
@@ -26,6 +25,7 @@
 - A decrease that falls on a row's last loop slips that loop, for no points, and begins the next row. One that would find only one loop on the needles becomes a plain stitch.
 - A dropped loop leaves a gap in the later rows. The hook mends a ladder from its foot, and a decrease only after both of its branches. What's mended stays mended, and the loop counts again once it's back on the needle.
 - Once a hole has passed the doorstep, the ladder above it can't be mended, and its gap closes.
+- The points at stake are the most that the ladders can cost: all that's in their path and indoors now. The screen says "Up to 12 points", or "No points", and the whole advice fits in 80 columns.
 - Space does nothing if there's nothing to mend. The hook starts on the ladder that's worth most, and still works while the scarf is running out of the door.
 - After a rescue or a hold-up, that beat and the next two drop nothing if they go unplayed.
 - A wait of up to 0.15 s between frames gives no grace. The right key is knitted if its window was open at any moment of the wait in which it was typed.

@@ -16,7 +16,7 @@ A game for the terminal. Knit to a quickening beat while dropped stitches run do
 | O | Opens the drawer of saved scarves, between games |
 | Q | Quits. If a game is running, the first press pauses it |
 
-A miss drops a loop. Its ladder runs a row at each beat, branches at decreases and ends at increases. The loops in its path turn red, and you're told how many points they're worth.
+A miss drops a loop. Its ladder runs a row at each beat, branches at decreases and ends at increases. The loops in its path turn red, and you're told the most that they can cost.
 
 A stitch is worth from one to four points, by your *flow*, which builds as you knit. Taking the hook ends the flow, and the beats that pass meanwhile are lost, so a small ladder may be best left alone. But if you drop every loop, the scarf runs away.
 

@@ -48,10 +48,8 @@ pub fn advice(game: Game) -> Text {
   at_stake = ladders.at_stake(game.scarf)
   if game.hook is some(id) { return hook_advice(game.scarf, id, at_stake) }
   if not at_stake.is_empty() {
-    points = ladders.points(game.scarf, at_stake).with_noun("point", "points")
-    has_flow = game.phase is :knitting and game.flow() > 1
-    cost = if has_flow { ", and ends your x{game.flow()} flow" } else { "" }
-    return "Ladder! {points} at stake. Space takes the hook{cost}."
+    flow = if game.phase is :knitting { game.flow() } else { 1 }
+    return ladder_advice(ladders.points(game.scarf, at_stake), flow)
   }
 
   match game.phase {
@@ -59,6 +57,12 @@ pub fn advice(game: Game) -> Text {
     :running_away => "Off the needles, and there it goes!"
     :knitting | :over => ""
   }
+}
+
+fn ladder_advice(points: Int, flow: Int) -> Text {
+  stake = if points == 0 { "No points" } else { "Up to {points.with_noun("point", "points")}" }
+  cost = if flow > 1 { ", and ends your x{flow} flow" } else { "" }
+  "Ladder! {stake} at stake. Space takes the hook{cost}."
 }
 
 fn hook_advice(scarf: Scarf, hook: LoopId, at_stake: [LoopId]) -> Text {

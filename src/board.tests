@@ -52,3 +52,17 @@ test "any game can be drawn, and its advice mends all that can be" (seed: u8, mo
 
   expect game.scarf == mended
 }
+
+test "the advice gives the most that the ladders can cost" {
+  var game = started()
+  (stitches, stake) = each((0, "No points"), (1, "Up to 1 point"), (2, "Up to 2 points"))
+  play_beats(edit game, stitches)
+  wait_beats(edit game, 7)
+  expect advice(game) == "Ladder! {stake} at stake. Space takes the hook."
+}
+
+test "the advice fits in 80 columns, with its margin, if the whole floor is at stake" {
+  text = ladder_advice(max_width * scarf.floor_rows * max_points, max_points)
+  expect text == "Ladder! Up to 616 points at stake. Space takes the hook, and ends your x4 flow."
+  expect 1 + text.size <= 80
+}
