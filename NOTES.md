@@ -2,8 +2,6 @@
 
 ## Open questions
 - **Does a hold-up pause the game if it begins in the grace of a slow save?** Here it doesn't, since a save never pauses the game. Only another hold-up's grace counts.
-- **Does a beat that goes unplayed during a rescue drop a loop?** Here it doesn't, or each rescue would start more ladders than it mends. The beat is gone for good and knits nothing, and the tempo goes on rising.
-- **How does a game end?** SPEC.md doesn't say. Here it ends when the pattern does, or when the last loop is dropped. The rest of the scarf then runs out of the door, and is scored as it passes.
 
 ## Rules that must always hold
 1. A ladder undoes only the loops that the dropped stitch really held, and takes both branches where two were knitted together.
@@ -27,6 +25,7 @@
 - Once a hole has passed the doorstep, the ladder above it can't be mended, and its gap closes.
 - The points at stake are the most that the ladders can cost: all that's in their path and indoors now. The screen says "Up to 12 points", or "No points", and the whole advice fits in 80 columns.
 - Space does nothing if there's nothing to mend. The hook starts on the ladder that's worth most, and still works while the scarf is running out of the door.
+- A beat that goes unplayed during a rescue drops nothing. It's gone for good and knits nothing, and the tempo goes on rising.
 - After a rescue or a hold-up, that beat and the next two drop nothing if they go unplayed.
 - A wait of up to 0.15 s between frames gives no grace. The right key is knitted if its window was open at any moment of the wait in which it was typed.
 - A hold-up is a wait of over 0.15 s. Its grace counts from the beat in which it began. A key that's read within 150 ms after it can knit, but can't miss, and the first Q or Esc then only pauses.
@@ -37,6 +36,7 @@
 - If the game stopped in an unplayed beat's window, with me at the needles, its right key knits it during the count. So does one that I typed in the hold-up that paused the game.
 - In the count, Esc or Q pauses again, and the next count starts from 3. No other key does anything then.
 - The count waits for a save, and a hold-up of over 0.4 s pauses it. A shorter one counts as a hold-up only if it lasts beyond the count.
+- A game ends with its pattern or its last loop. The rest of the scarf then runs out of the door, and is scored as it passes.
 - Quitting abandons the rows that are still on the floor.
 - A scarf whose file name is taken, by another scarf, a damaged file or something that can't be opened, is saved beside it as NAME-2, NAME-3 and so on.
 - If a save fails, the screen says so, play goes on, and it's tried again every two seconds and at the end. If that fails too, the exit code is 1. A saved file that can't be read is left alone, and the drawer names as many of those as fit on a line.
