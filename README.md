@@ -26,6 +26,7 @@ There's no telling when in a wait a key was typed, so:
 - A key that's right for two beats of its wait knits the earlier, unless only the later could drop a loop. So if you skip a stitch and play the next, the game may take it the other way round, for the same one loop. A wait of 0.15 s can only reach two windows above 150 beats a minute.
 - A key that's right for none is a miss, unless it may have been a second key in the last beat's window, that beat's own key come too late, or typed in the count after a pause. Then it does nothing.
 - Space counts from when it's read.
+- A key's wait is taken to begin at the frame before last. If the terminal holds a key back for longer, as a slow connection may, it's judged as if you had typed it later.
 
 Each row is scored and saved as it passes the doorstep. Scarves are kept in a folder called runaway-scarf, under `$XDG_DATA_HOME`, `%LOCALAPPDATA%` or `~/.local/share`.
 
@@ -37,11 +38,16 @@ The proofs are about calls that return. They don't rule out a panic or a hang.
 - The stitch count is the knitted loops on the needles. It's always the seven that were cast on, plus increases and rescues, less decreases and drops.
 - There are always loops enough for the stitch that's due. Knitting ends just when the pattern's 400 beats or the loops have run out.
 
-**Beats.** A beat has eight ticks, and these proofs count those. That ticks keep time with the clock, and which key does what, are only tested.
+**Beats.** A beat has eight ticks, and these proofs count those. That ticks keep time with the clock, which key does what, and at which tick a key is judged, if at any, are only tested. So it's only tested that no stutter makes the right key cost a loop.
 - Each beat stays open until its first key, or until its window has passed. At the needles, the right key in that window makes its stitch, worth the flow of that moment, and drops nothing.
 - A wrong or early key drops the next loop. So does no key, except in a rescue or a grace of at most three beats. A beat drops at most one loop, and its later keys do nothing.
-- Leaving the hook gives grace, and no stitch, miss or tick does. That a pause or a hold-up gives it too, and that a key typed in a hold-up can't miss, are only tested.
-- While you hold the hook, no loop is added or dropped. While the game is paused, nothing in it changes.
+- Leaving the hook gives grace, and no stitch, miss or tick does. Nor does a wait or a save of 0.15 s or less, once the game has caught up with the last longer one. That a hold-up or a slow save gives it, and that a key typed in one can't miss, are only tested.
+- While you hold the hook, no loop is added or dropped.
+
+**Pauses**
+- While the game is paused, nothing in it changes. No save pauses it.
+- Carrying on starts a count of three beats. While that lasts, no beat passes, no loop drops or changes, the hook and any grace stay as they were, and the flow is kept.
+- That the count runs down in time with the clock, that the right key knits in it, and that play goes on from the same instant, are only tested.
 
 **Ladders**
 - Every ladder runs by one row, once a beat. That loosens exactly the indoor loops that its loose ends held, which is both of them at a decrease, but for one that the hook catches.
@@ -57,5 +63,5 @@ The proofs are about calls that return. They don't rule out a panic or a hang.
 ## What's only tested
 Besides what's named above:
 - The pattern's choice of stitches, the tempo and the scarf's width.
-- When a gap closes, the points at stake, where the hook moves, when the game pauses itself, what keys do after a hold-up, and the screens. That following the screen's advice mends all that can be, and that a scarf keeps its shape in the drawer.
+- When a gap closes, the points at stake, where the hook moves, when the game pauses itself, what keys do after a wait or a hold-up, and the screens. That following the screen's advice mends all that can be, and that a scarf keeps its shape in the drawer.
 - That rows are saved during play, which file they go to, and that the next run finds and ranks them. The tests have rescues, pauses, signals, crashes, power cuts, a full disk, a slow one, and several games at once, even under one name.

@@ -35,8 +35,8 @@ data Timeline {
   wait_began: Duration = 0s,
   window_closed: Duration = 0s,
   count_ended: Duration = 0s,
-  // The last hold-up or slow save.
-  grace_began: Duration = 0s,
+  // A hold-up or slow save that the game has yet to tick past.
+  grace_owed: Duration? = none,
 }
 
 pub type App {
@@ -80,8 +80,43 @@ pub type App {
   // Pausing and carrying on neither give grace nor take it away.
   claim every pub method except [start, catch_up, act, skip] {
     @game.grace_ends_at_beat == old @game.grace_ends_at_beat
-      and @time.grace_began == old @time.grace_began
+      and @time.grace_owed == old @time.grace_owed
   }
+  claim every pub method except [start] {
+    if old is_stopped(@screen) and is_stopped(@screen) { has_stood_still(old @game, @game) }
+  }
+  // Only time ends a count.
+  claim every pub method except [start, catch_up, act] {
+    if old is_stopped(@screen) { is_stopped(@screen) }
+  }
+
+spec fn is_stopped(screen: Screen) -> Bool { screen is :paused | :counting(_) }
+
+spec fn is_counting_at(app: App, now: MonotonicTime) -> Bool {
+  app.screen is :counting(left) and now - app.caught_up_at < left
+}
+
+// No beat has passed, no loop has dropped or changed, and the flow is kept. A stitch may be added.
+spec fn has_stood_still(was: Game, now: Game) -> Bool {
+  now.tick_in_beat == was.tick_in_beat
+    and now.phase == was.phase
+    and now.pattern.beat == was.pattern.beat
+    and now.tally.drops == was.tally.drops
+    and was.scarf.loops.is_prefix_of(now.scarf.loops)
+    and now.hook == was.hook
+    and now.streak >= was.streak
+    and now.grace_ends_at_beat == was.grace_ends_at_beat
+}
+
+// That's apart from any that was still owed for an earlier hold-up.
+spec fn has_given_no_grace(was: App, now: App) -> Bool {
+  if was.time.grace_owed is not none { return true }
+  now.time.grace_owed is none and now.game.grace_ends_at_beat == was.game.grace_ends_at_beat
+}
+
+spec fn has_only_played(was: App, now: App) -> Bool {
+  not is_stopped(now.screen) and has_given_no_grace(was, now)
+}
 
 pub fn App.new(take drawer: Drawer) -> App { App { game: Game.new(0), drawer } }
 
@@ -103,6 +138,7 @@ pub fn App.pause(edit self) {
 
 pub fn App.resume(edit self, now: MonotonicTime) {
   claim if old @kept_key is none { identical(@game, old @game) }
+  claim @screen == :counting(@game.tick_length() * 24)
 
   @screen = :counting(@beat_length() * count_beats)
   @was_held_up = false
@@ -126,6 +162,9 @@ pub fn App.count(self) -> Int? {
 
 // Call this once for each frame.
 pub fn App.catch_up(edit self, now: MonotonicTime) {
+  claim if old is_counting_at(self, now) { is_stopped(@screen) }
+  claim if now - old @caught_up_at <= 150ms { has_given_no_grace(old self, self) }
+
   @pass_time(now)
   @time.wait_began = replace(edit @time.last_frame, @time.now)
   @play_on()
@@ -141,6 +180,8 @@ fn App.pass_time(edit self, now: MonotonicTime) {
 }
 
 fn App.wake_from_hold_up(edit self, waited: Duration) {
+  require @is_running()
+
   @woke_at = @caught_up_at
   if @screen is :counting(_) and waited <= longest_stall { return }  // It held up no play.
   games = @look_ahead()
@@ -157,12 +198,21 @@ fn App.wake_from_hold_up(edit self, waited: Duration) {
 
 // Grace begins where the clock stands, so a game that's behind gets it once it has ticked that far.
 fn App.give_grace(edit self) {
-  @time.grace_began = @time.now
-  if not @is_behind() { @game.give_grace() }
+  require @screen is :playing
+
+  if @is_behind() { @time.grace_owed = @time.now } else { @game.give_grace() }
 }
 
 // Ticks as far as the clock, but keeps a window open while its key may still be waiting to be read.
 fn App.play_on(edit self) {
+  claim if old @screen is :playing {
+    has_only_played(old self, self)
+  } else {
+    identical(self, old self)
+  }
+
+  claim if old @game.hook is none { @game.hook is none }
+
   while @is_behind() {
     is_last_chance = @game.awaits_key() and @game.tick_in_beat == last_open_tick
     if is_last_chance and @next_tick() > @time.wait_began { return }
@@ -177,6 +227,8 @@ pub fn App.is_behind(self) -> Bool { @screen is :playing and @next_tick() <= @ti
 fn App.tick(edit self) {
   require @screen is :playing
 
+  claim has_only_played(old self, self)
+
   @time.last_tick = @next_tick()
   if @game.tick_in_beat == last_open_tick {
     @time.window_closed = @time.last_tick
@@ -185,7 +237,10 @@ fn App.tick(edit self) {
 
   was_outside = @game.scarf.doorstep
   @game.tick()
-  if @time.last_tick <= @time.grace_began { @game.give_grace() }
+  if @time.grace_owed is some(owed_at) {
+    if @time.last_tick <= owed_at { @game.give_grace() } else { @time.grace_owed = none }
+  }
+
   keep_new_rows(edit @drawer, @scarf_name, @started, @game.scarf, was_outside)
   if @game.phase is :over { @screen = :finished }
 }
@@ -208,6 +263,11 @@ pub fn App.has_just_woken(self, now: MonotonicTime) -> Bool {
 pub type Action = knit(Stitch) | switch_tool | steer(Direction)
 
 pub fn App.act(edit self, action: Action, now: MonotonicTime) {
+  claim if old is_counting_at(self, now) { is_stopped(@screen) }
+  claim if now - old @caught_up_at <= 150ms and old @game.hook is none {
+    has_given_no_grace(old self, self)
+  }
+
   @pass_time(now)
   @play_on()
   match (@screen, action) {
@@ -223,6 +283,10 @@ pub fn App.act(edit self, action: Action, now: MonotonicTime) {
 // A key knits if it was right at any moment of its wait. Otherwise it's a miss, unless it may have
 // been meant for the last beat, or typed in a count or a hold-up.
 fn App.judge(edit self, stitch: Stitch, now: MonotonicTime) {
+  require @screen is :playing
+
+  claim has_only_played(old self, self)
+
   may_be_from_count = @time.wait_began <= @time.count_ended
   if @ticks_until_due(stitch) is some(ticks) {
     for _ in 0..ticks { @tick() }
@@ -259,6 +323,10 @@ fn App.press_if_due(edit self, stitch: Stitch) {
 }
 
 fn App.take_hook(edit self) {
+  require @screen is :playing
+
+  claim has_only_played(old self, self)
+
   if hook.start(@game.scarf) is none { return }
 
   // The hook mustn't excuse a beat whose window is only open because of a wait.
@@ -292,6 +360,9 @@ pub fn App.place(self) -> Int? {
 
 // Leaves out of the game some time in which the program couldn't read keys.
 pub fn App.skip(edit self, time: Duration) {
+  claim @screen == old @screen
+  claim if time <= 150ms { has_given_no_grace(old self, self) }
+
   @caught_up_at += time
   @woke_at = @woke_at.map(woke_at => woke_at + time)
   if @screen is :playing and time > longest_frame {
