@@ -264,7 +264,8 @@ pub type Action = knit(Stitch) | switch_tool | steer(Direction)
 
 pub fn App.act(edit self, action: Action, now: MonotonicTime) {
   claim if old is_counting_at(self, now) { is_stopped(@screen) }
-  claim if now - old @caught_up_at <= 150ms and old @game.hook is none {
+  spec leaves_hook = action is :switch_tool and old @game.hook is not none
+  claim if now - old @caught_up_at <= 150ms and not leaves_hook {
     has_given_no_grace(old self, self)
   }
 

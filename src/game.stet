@@ -17,7 +17,7 @@ const first_tempo = 76
 const last_tempo = 210
 const count_in_beats = 4
 
-// After a rescue or a pause, these beats may be played, but drop nothing if they aren't.
+// After a rescue or a hold-up, these beats may be played, but drop nothing if they aren't.
 pub const grace_beats = 2
 
 pub const starting_stitches = 7
@@ -77,7 +77,7 @@ pub type Game {
       @scarf.loops.size == old @scarf.loops.size and @tally.drops == old @tally.drops
     }
   }
-  // Nor by taking or leaving the hook, or by a pause.
+  // Nor by taking or leaving the hook, or by grace.
   claim every pub method except [press, tick] {
     @scarf.loops.size == old @scarf.loops.size
       and @tally.drops == old @tally.drops
