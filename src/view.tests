@@ -187,7 +187,14 @@ test "keys that are typed in a hold-up quit, pause and resume as they would have
     _ = prompt.press(key.keys)
     _ = held_up.press(key.keys)
     if key is not :stitch | :space { is_still_paused = false }
-    expect held_up.app.screen == if is_still_paused { :paused } else { prompt.app.screen }
+    if is_still_paused {
+      expect held_up.app.screen is :paused
+    } else if is_long and prompt.app.screen is :playing {
+      expect held_up.app.count() == 3
+    } else {
+      expect held_up.app.screen == prompt.app.screen
+    }
+
     expect held_up.session.has_quit() == prompt.session.has_quit()
     if prompt.session.has_quit() { break }
   }
