@@ -14,7 +14,9 @@ fn tick_length(beat: Int) -> Duration { 1m / (8 * (76 + 134 * beat / 400)) }
 // first.
 data Wait { ms: Size, keeps_keys: Bool = false } where 1 <= ms <= 150
 
-data Typed { at: MonotonicTime, stitch: Stitch }
+data Typed { at: MonotonicTime, beat: Int, right: Stitch, is_wrong: Bool }
+
+fn Typed.stitch(self) -> Stitch { Stitch.all[(Int(@right) + Int(@is_wrong)) % Stitch.all.size] }
 
 type Machine { app: App, now: MonotonicTime, began: MonotonicTime, unread: List<Typed> = [] }
 
@@ -48,22 +50,37 @@ fn at_beat(beat: Int) -> Machine {
 
 type Play = right(InWindow) | wrong_then_right(InWindow) | late(AfterWindow) | rest
 
+fn Machine.plan_key(edit self, beat: Int, at: MonotonicTime, is_wrong: Bool = false) {
+  @unread.push(Typed { at, beat, right: @stitch_of(beat), is_wrong })
+}
+
 fn Machine.plan(edit self, beat: Int, play: Play) {
-  right = @stitch_of(beat)
-  wrong = Stitch.all[(Int(right) + 1) % Stitch.all.size]
   match play {
-    :right(time) => @unread.push(Typed { at: @time_of(beat, time), stitch: right })
-    :late(time) => @unread.push(Typed { at: @time_of(beat, time), stitch: right })
-    :wrong_then_right(time) => for stitch in [wrong, right] {
-      @unread.push(Typed { at: @time_of(beat, time), stitch })
+    :right(time) => @plan_key(beat, @time_of(beat, time))
+    :late(time) => @plan_key(beat, @time_of(beat, time))
+    :wrong_then_right(time) => for is_wrong in [true, false] {
+      @plan_key(beat, @time_of(beat, time), is_wrong)
     }
     :rest => {}
   }
 }
 
+// Drops can turn a decrease that's on its way into a plain stitch, until its beat begins.
+fn Machine.reread_pattern(edit self) {
+  for edit key in @unread {
+    if key.at > @now or key.beat < @app.game.pattern.beat { continue }
+    var game = copy @app.game
+    while game.pattern.beat < key.beat { game.tick() }
+    key.right = game.pattern.upcoming[0]
+  }
+}
+
 fn Machine.read_keys(edit self, typed_by: MonotonicTime) {
-  while @unread.first() is some(key) and key.at <= typed_by {
-    @app.act(:knit(@unread.remove(0).stitch), @now)
+  @reread_pattern()
+  while @unread.first() is some(next) and next.at <= typed_by {
+    key = @unread.remove(0)
+    @app.act(:knit(key.stitch()), @now)
+    @reread_pattern()
   }
 }
 
@@ -82,6 +99,13 @@ test "short waits excuse no miss and cost no hit" (first: Beat, plays: [Play; 4]
   var machine = at_beat(first)
   end = first + plays.size + 2
   for beat in first..end { machine.plan(beat, plays.get(beat - first) else :right(350)) }
+  looks_late = plays.any(play => play is :late(_)) or machine.unread.any(key => {
+    key.is_wrong
+      and key.beat > first
+      and plays[key.beat - first - 1] is not :right(_)
+      and key.stitch() == machine.stitch_of(key.beat - 1)
+  })
+
   var turn = 0
   while machine.now < machine.time_of(end, 0) or not machine.unread.is_empty() {
     machine.stutter(waits[turn % waits.size])
@@ -95,19 +119,17 @@ test "short waits excuse no miss and cost no hit" (first: Beat, plays: [Play; 4]
   expect game.streak + game.tally.drops == end + Int(game.is_settled)
   expect game.tally.drops <= misses
 
-  // A miss can only be lucky if its key waited from one window into the next.
+  // A miss can only be lucky if its key waited from one window into the next, or if it was late,
+  // or was a wrong key that can't be told from a late one.
   longest = waits.map(wait => Duration.from_ms(wait.ms)).max() else panic("there's a wait")
   key_delay = if waits.any(wait => wait.keeps_keys) { longest * 2 } else { longest }
-  if key_delay <= tick_length(end) * 3 and not plays.any(play => play is :late(_)) {
-    expect game.tally.drops == misses
-  }
+  if key_delay <= tick_length(end) * 3 and not looks_late { expect game.tally.drops == misses }
 }
 
 test "every stitch is knitted at the end of its window, though every frame is slow" {
   var machine = at_beat(0)
   for beat in 0..400 {
-    at = machine.time_of(beat, 600) - 10ms
-    machine.unread.push(Typed { at, stitch: machine.stitch_of(beat) })
+    machine.plan_key(beat, machine.time_of(beat, 600) - 10ms)
     while not machine.unread.is_empty() { machine.stutter(Wait { ms: 70 }) }
   }
 
