@@ -1,7 +1,8 @@
 # Notes
 
 ## Open questions
-- **Does a hold-up pause the game if it begins in the grace of a slow save?** Here it doesn't, since a save never pauses the game. Only another hold-up's grace counts.
+- **What of Freehand is "spread over the pace's beats"?** Here it's the share of increases and decreases, which rises from a quarter to a half over the whole game. The width that it steers toward still changes every 24 beats, so a longer scarf has more ripples, and not longer ones.
+- **Is a scarf my "best saved score" while its save is failing?** Here it is, since the drawer lists and ranks it, and the screen says "Not saved".
 
 ## Rules that must always hold
 1. A ladder undoes only the loops that the dropped stitch really held, and takes both branches where two were knitted together.
@@ -13,9 +14,24 @@
 7. What has passed the doorstep is saved, and no game overwrites another's scarf.
 8. No pause, and no wait of 0.15 s or less, ever excuses an unplayed beat.
 9. From a pause to the end of its count, no beat passes, no loop drops and no ladder runs.
+10. If I knit every beat, I'm asked for exactly the chart, at any pace, every time.
+11. A scarf keeps its pattern and pace for good, and is ranked only against scarves that share both.
+12. With any pattern and pace, however I play, the stitch that's due can be knitted, and no row has more than 11 loops and gaps.
 
 ## Other rules
-- A pattern has 400 beats, and quickens from 76 to 210 a minute. Each game has a new one, which steers the scarf toward 6 to 9 stitches. A row never has more than 11 loops and gaps.
+- A game has a pattern and a pace, which are its *pair*. Gentle has 200 beats at 60 to 120 a minute, Brisk 400 at 76 to 210, and Wild 600 at 140 to 210. The tempo rises evenly, rounded down.
+- Eyelet, Zigzag, Leaf and Lace have charts. A chart gives one key a beat, and repeats. A missed or unplayed beat uses up its key.
+- A chart's stitch is chosen when the beat eight before its own begins, by the count that there would be if all before it on the track were knitted. These apply in order:
+  1. If that count is under 6, the stitch becomes an increase.
+  2. A decrease that would leave fewer than 7 becomes plain.
+  3. An increase becomes plain if the loops and gaps on the needles, plus the increases on the track, make 11 or more.
+- A stitch that differs from its chart, for whatever reason, shows as a small letter. It plays and scores as usual.
+- Freehand is random and new each game, and steers the scarf toward 6 to 9 stitches. It has no chart, so it has no small letters.
+- P opens the book on the current pair, from the title or a finished game. Its arrows stop at the ends, and only casting on changes the current pair. It shows the chart, a swatch, the pace's beats and tempos, and my best score for the pair, or "Not knitted yet". Freehand has a line of description in place of a chart and swatch.
+- The title and every screen of a game name the current pair. At the start that's the pair of the most recently started scarf in the drawer, or else Eyelet at Gentle.
+- The drawer is ordered by pattern, pace and place. Places start from 1 for each pair, and of two equal scores the older comes first. It opens on the current pair's best scarf, or else on the first.
+- A scarf that was saved before there was a book counts as Freehand at Brisk, and its file stays untouched.
+- Every screen fits 80 by 24.
 - A game starts with a cast-on edge and seven plain rows, which are worth nothing.
 - A key counts within about 30% of a beat either way. A wrong key, one that's just too early, or none at all is a miss. Only a beat's first key counts.
 - Any miss drops the next loop on the needle, even a missed increase or decrease. It doesn't end the flow.
@@ -29,7 +45,7 @@
 - After a rescue or a hold-up, that beat and the next two drop nothing if they go unplayed.
 - A wait of up to 0.15 s between frames gives no grace. The right key is knitted if its window was open at any moment of the wait in which it was typed.
 - A hold-up is a wait of over 0.15 s. Its grace counts from the beat in which it began. A key that's read within 150 ms after it can knit, but can't miss, and the first Q or Esc then only pauses.
-- The game pauses itself if the window is too small, or if a hold-up is over 0.4 s. So it does if I'm knitting, and a hold-up begins in the grace of another. If a hold-up paused it, the screen says so.
+- The game pauses itself if the window is too small, or if a hold-up is over 0.4 s. So it does if I'm knitting, and a hold-up begins in the grace of another hold-up, but not that of a slow save or a rescue. If a hold-up paused it, the screen says so.
 - The beat waits while a row is being saved. A save of over 0.15 s protects me as a hold-up does, and no save pauses the game.
 - A pause is free and keeps the flow. It gives no grace, and grace that I had is neither lost nor lengthened.
 - Carrying on from any pause counts 3, 2, 1 between the bars, one number a beat at the current tempo. Then play goes on from just where the screen stopped.
