@@ -118,11 +118,11 @@ spec fn has_only_played(was: App, now: App) -> Bool {
   not is_stopped(now.screen) and has_given_no_grace(was, now)
 }
 
-pub fn App.new(take drawer: Drawer) -> App { App { game: Game.new(0), drawer } }
+pub fn App.new(take drawer: Drawer) -> App { App { game: Game.new(0, :brisk), drawer } }
 
 // The seed also names the scarf, so each game needs its own.
 pub fn App.start(edit self, seed: Int, started: Moment, now: MonotonicTime) {
-  @game = Game.new(seed)
+  @game = Game.new(seed, :brisk)
   @scarf_name = seed.hex(16)
   @started = started
   @screen = :playing

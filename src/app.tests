@@ -1,7 +1,6 @@
 import io
 import system { FakeDisk }
 import ./game { due_tick, last_open_tick, ticks_per_beat }
-import ./pattern { total_beats }
 import ./players { run_frames }
 
 with Fs, Disk, FileInfo, FileControl = FakeDisk.new()
@@ -170,7 +169,7 @@ test "a hold-up of a third of a second doesn't pause the game" {
 }
 
 // Any moment of a game that has at least ten beats to go.
-data When { beat: Size, ms_later: Size } where beat < total_beats - 12 and ms_later < 800
+data When { beat: Size, ms_later: Size } where beat < 400 - 12 and ms_later < 800
 
 // Plays perfectly until then.
 fn playing_at(when: When, edit now: MonotonicTime) -> App {

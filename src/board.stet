@@ -4,14 +4,13 @@ import extra/tui { Style }
 import ./game { Game, starting_stitches, stitches_per_level }
 import ./ladders
 import ./loops { LoopId, max_points }
-import ./pattern { total_beats }
 import ./room
 import ./scarf { Scarf }
 import ./track
 
 // `count` is the number to show while the player gets ready after a pause.
 pub fn show(game: Game, count: Int? = none) {
-  beats_left = (total_beats - game.pattern.beat).with_noun("beat", "beats")
+  beats_left = game.pattern.beats_left().with_noun("beat", "beats")
   indoors = loops.score(game.scarf.loops[game.scarf.doorstep..])
   status_line(
     "Score {game.scarf.score()}   (+{indoors} on the floor)",

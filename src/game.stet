@@ -1,7 +1,8 @@
 // One game: the beat, and what each key does to the scarf. Time passes only by calls of `tick`.
+import ./book { Pace }
 import ./hook { Direction }
 import ./loops { Loop, LoopId, Points, Stitch, max_points }
-import ./pattern { Pattern, is_playable, is_written_ahead, total_beats }
+import ./pattern { Pattern, is_playable, is_written_ahead }
 import ./scarf {
   Scarf, after_run, has_door_in_place, has_dropped, has_knitted, is_mendable, keeps_outside,
 }
@@ -13,8 +14,6 @@ pub const first_open_tick = 1
 pub const due_tick = 3
 pub const last_open_tick = 5
 
-const first_tempo = 76
-const last_tempo = 210
 const count_in_beats = 4
 
 // After a rescue or a hold-up, these beats may be played, but drop nothing if they aren't.
@@ -142,16 +141,17 @@ fn knit_starting_rows() -> Scarf {
   scarf
 }
 
-pub fn Game.new(seed: Int) -> Game {
+pub fn Game.new(seed: Int, pace: Pace) -> Game {
   claim result.scarf.doorstep == 0
   claim result.hook is none and result.grace_ends_at_beat == 0 and result.tally == Tally {}
 
-  Game { pattern: Pattern.new(seed, starting_scarf), scarf: starting_scarf }
+  Game { pattern: Pattern.new(seed, pace, starting_scarf), scarf: starting_scarf }
 }
 
 // In beats a minute.
 pub fn Game.tempo(self) -> Int {
-  first_tempo + (last_tempo - first_tempo) * @pattern.beat / total_beats
+  pace = @pattern.pace
+  pace.first_tempo + (pace.last_tempo - pace.first_tempo) * @pattern.beat / pace.beats
 }
 
 pub fn Game.tick_length(self) -> Duration { 1m / (@tempo() * ticks_per_beat) }
@@ -261,7 +261,7 @@ pub fn Game.tick(edit self) {
   // Knitting ends with the pattern or the last loop, and for no other reason.
   claim if old @phase is :knitting {
     (@phase is not :knitting)
-      == (next_tick == 0 and (@pattern.beat == total_beats or @scarf.stitch_count() == 0))
+      == (next_tick == 0 and (@pattern.beat == @pattern.pace.beats or @scarf.stitch_count() == 0))
   }
 
   @tick_in_beat = (@tick_in_beat + 1) % ticks_per_beat

@@ -27,9 +27,9 @@ test "only the first key of a beat counts" {
 }
 
 test "keys do nothing during the count-in" {
-  var game = Game.new(1)
+  var game = Game.new(1, :brisk)
   game.press(:decrease)
-  expect game.scarf == Game.new(1).scarf
+  expect game.scarf == Game.new(1, :brisk).scarf
 }
 
 test "flow builds with each stitch, and outlasts a miss" {
@@ -42,13 +42,18 @@ test "flow builds with each stitch, and outlasts a miss" {
 }
 
 test "a perfect game quickens to the end, and every stitch is scored" {
-  var game = started(each(1..4))
-  expect game.tempo() == 76
-  play_beats(edit game, total_beats)
-  expect game.phase is :running_away and game.tempo() == 210
+  (pace, beats, first, last) =
+    each((Pace.gentle, 200, 60, 120), (:brisk, 400, 76, 210), (:wild, 600, 140, 210))
+  var game = started(each(1..4), pace)
+  for beat in 0..beats {
+    expect game.phase is :knitting and game.tempo() == first + (last - first) * beat / beats
+    play_beats(edit game, 1)
+  }
+
+  expect game.phase is :running_away and game.tempo() == last
 
   wait_beats(edit game, floor_rows)
-  expect game.phase is :over and game.scarf.score() == 3 * (1 + 2 + 3) + 391 * 4
+  expect game.phase is :over and game.scarf.score() == 3 * (1 + 2 + 3) + (beats - 9) * 4
 }
 
 test "the scarf runs away when its last loop is dropped" {
@@ -131,8 +136,8 @@ test "the hook still mends while the scarf runs away, and is let go at the doors
 
 type Move = play(u8) | wait(Tick) | press(Stitch) | hook | needles | steer(Direction)
 
-test "any game keeps its rules, and comes to an end" (seed: u8, moves: List<Move>) {
-  var game = started(seed)
+test "any game keeps its rules, and comes to an end" (seed: u8, pace: Pace, moves: List<Move>) {
+  var game = started(seed, pace)
   for move in moves {
     was = copy game.scarf
     match move {

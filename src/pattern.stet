@@ -1,10 +1,9 @@
 // The stream of stitches to knit. It's written a few beats ahead of the player, so that it can
 // steer the scarf back to a good width after drops and unplayed beats.
 import random
+import ./book { Pace }
 import ./loops { Stitch }
 import ./scarf { Scarf }
-
-pub const total_beats = 400
 
 // The most loops and gaps in one row, which is what fits in the doorway.
 pub const max_width = 11
@@ -17,6 +16,7 @@ const widths = [7, 8, 9, 8, 7, 6]
 const beats_per_width = 24
 
 pub type Pattern {
+  pub readonly pace: Pace,
   rng: random.Rng,
   // The stitches for this beat and the next few.
   pub readonly upcoming: List<Stitch> = [],
@@ -26,7 +26,7 @@ pub type Pattern {
 
 // The pattern runs out only after its last beat.
 pub spec fn is_written_ahead(pattern: Pattern) -> Bool {
-  pattern.upcoming.size == min(beats_ahead, total_beats - pattern.beat)
+  pattern.upcoming.size == min(beats_ahead, pattern.pace.beats - pattern.beat)
 }
 
 // There are loops enough for this beat's stitch, or to drop one.
@@ -34,13 +34,15 @@ pub spec fn is_playable(pattern: Pattern, stitch_count: Int) -> Bool {
   pattern.upcoming.first() is some(stitch) and stitch_count >= max(stitch.takes, 1)
 }
 
-pub fn Pattern.new(seed: Int, fabric: Scarf) -> Pattern {
+pub fn Pattern.new(seed: Int, pace: Pace, fabric: Scarf) -> Pattern {
   claim result.beat == 0 and is_written_ahead(result) and result.upcoming[0] is :plain
 
-  var pattern = Pattern { rng: random.new(seed) }
+  var pattern = Pattern { pace, rng: random.new(seed) }
   pattern.write_ahead(fabric)
   pattern
 }
+
+pub fn Pattern.beats_left(self) -> Int { @pace.beats - @beat }
 
 pub fn Pattern.is_finished(self) -> Bool { @upcoming.is_empty() }
 
@@ -50,7 +52,7 @@ pub fn Pattern.advance(edit self, fabric: Scarf) {
 
   claim @beat == old @beat + 1
   claim if old is_written_ahead(self) { is_written_ahead(self) }
-  claim if old is_written_ahead(self) and @beat < total_beats and fabric.stitch_count() > 0 {
+  claim if old is_written_ahead(self) and @beat < @pace.beats and fabric.stitch_count() > 0 {
     is_playable(self, fabric.stitch_count())
   }
 
@@ -74,17 +76,17 @@ fn Pattern.replace_impossible_decreases(edit self, stitch_count: Size) {
 
 fn Pattern.write_ahead(edit self, fabric: Scarf) {
   claim (old @upcoming).is_prefix_of(@upcoming)
-  claim @upcoming.size == max(old @upcoming.size, min(beats_ahead, total_beats - @beat))
+  claim @upcoming.size == max(old @upcoming.size, min(beats_ahead, @beats_left()))
   claim every ahead in old @upcoming.size..@upcoming.size {
     @beat + ahead >= plain_opening or @upcoming[ahead] is :plain
   }
 
-  while @upcoming.size < min(beats_ahead, total_beats - @beat) { @upcoming.push(@choose(fabric)) }
+  while @upcoming.size < min(beats_ahead, @beats_left()) { @upcoming.push(@choose(fabric)) }
 }
 
 fn Pattern.choose(edit self, fabric: Scarf) -> Stitch {
   beat = @beat + @upcoming.size
-  shaping_percent = 25 + 25 * beat / total_beats
+  shaping_percent = 25 + 25 * beat / @pace.beats
   if beat < plain_opening or @rng.below(100) >= shaping_percent { return :plain }
 
   expected = fabric.stitch_count() + @upcoming.sum(stitch => 1 - stitch.takes)

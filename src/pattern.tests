@@ -1,6 +1,6 @@
 // Knits the stitches that `plays` accepts, lets the others go by, and returns the whole stream.
-fn follow(seed: Int, edit fabric: Scarf, plays: fn(Stitch) -> Bool) -> List<Stitch> {
-  var pattern = Pattern.new(seed, fabric), stream = List<Stitch>()
+fn follow(seed: Int, pace: Pace, edit fabric: Scarf, plays: fn(Stitch) -> Bool) -> List<Stitch> {
+  var pattern = Pattern.new(seed, pace, fabric), stream = List<Stitch>()
   while pattern.upcoming.first() is some(stitch) {
     if plays(stitch) { fabric.knit(stitch, 1) }
     expect fabric.width() <= max_width
@@ -19,20 +19,43 @@ fn follow(seed: Int, edit fabric: Scarf, plays: fn(Stitch) -> Bool) -> List<Stit
 
 test "a pattern has every kind of stitch, and keeps the scarf a sensible width" {
   var fabric = Scarf.cast_on(7)
-  stream = follow(each(0..10), edit fabric, _ => true)
-  expect stream.size == total_beats and 5 <= fabric.stitch_count() <= 10
-  for kind in Stitch.all { expect stream.count(stitch => stitch == kind) >= 40 }
+  pace = each(Pace.all)
+  stream = follow(each(0..10), pace, edit fabric, _ => true)
+  expect stream.size == pace.beats and 5 <= fabric.stitch_count() <= 10
+  for kind in Stitch.all {
+    expect stream.count(stitch => stitch == kind) >= pace.beats / 10
+  }
 }
 
 test "playing only one kind of stitch neither bursts the doorway nor ends the scarf" {
   var fabric = Scarf.cast_on(7)
   kind = each(Stitch.all)
-  _ = follow(each(0..5), edit fabric, stitch => stitch == kind)
+  _ = follow(each(0..5), each(Pace.all), edit fabric, stitch => stitch == kind)
   expect fabric.stitch_count() >= 1
 }
 
 test "a decrease becomes a plain stitch if only one loop will be left for it" {
-  var pattern = Pattern { rng: random.new(0), upcoming: [:plain, :decrease, :increase, :decrease] }
+  var pattern = Pattern {
+    pace: :brisk,
+    rng: random.new(0),
+    upcoming: [:plain, :decrease, :increase, :decrease],
+  }
+
   pattern.advance(Scarf.cast_on(1))
   expect pattern.upcoming[..3] == [:plain, :increase, :decrease]
+}
+
+test "the shaping thickens from a quarter to a half over the whole game, at any pace" {
+  pace = each(Pace.all)
+  quarter = pace.beats / 4
+  var early = 0, late = 0
+  for seed in 0..20 {
+    var fabric = Scarf.cast_on(7)
+    stream = follow(seed, pace, edit fabric, _ => true)
+    early += stream.first_items(quarter).count(stitch => stitch is not :plain)
+    late += stream.last_items(quarter).count(stitch => stitch is not :plain)
+  }
+
+  // The first quarter should average 28% after its plain opening, and the last 47%.
+  expect 22 <= 100 * early / (20 * quarter) <= 31 and 42 <= 100 * late / (20 * quarter) <= 50
 }

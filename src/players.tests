@@ -1,5 +1,6 @@
 // Ways to play a game, which several files of tests share.
 import ./app { App }
+import ./book { Pace }
 import ./game { Game, due_tick, ticks_per_beat }
 
 pub fn wait_beats(edit game: Game, beats: Size) {
@@ -7,8 +8,8 @@ pub fn wait_beats(edit game: Game, beats: Size) {
 }
 
 // Returns a game that's at the first tick of its first beat.
-pub fn started(seed: Int = 1) -> Game {
-  var game = Game.new(seed)
+pub fn started(seed: Int = 1, pace: Pace = :brisk) -> Game {
+  var game = Game.new(seed, pace)
   while game.phase is :counting_in(_) { game.tick() }
   game
 }

@@ -3,7 +3,7 @@ import extra/tui { Color, Frame, Style }
 import ./game { Game }
 import ./ladders
 import ./loops { LoopId }
-import ./pattern { max_width, total_beats }
+import ./pattern { max_width }
 import ./scarf { Scarf, floor_rows }
 import ./yarn { loop_columns }
 
@@ -25,7 +25,7 @@ const balls = [
 pub fn draw(edit frame: Frame, game: Game) {
   draw_ground(edit frame)
   draw_doorway(edit frame)
-  draw_ball(edit frame, total_beats - game.pattern.beat)
+  draw_ball(edit frame, game.pattern.beats_left(), game.pattern.pace.beats)
   if game.scarf.rows_slid == 0 { draw_needles(edit frame, game.scarf) }
   draw_scarf(edit frame, game.scarf)
   if game.hook is some(id) {
@@ -72,7 +72,7 @@ fn draw_doorway(edit frame: Frame) {
   frame.put(door_x + 4, 0, "doorstep ", Style { color: :rgb(150, 190, 150), background: grass })
 }
 
-fn draw_ball(edit frame: Frame, beats_left: Int) {
+fn draw_ball(edit frame: Frame, beats_left: Int, total_beats: Int) {
   if beats_left == 0 { return }
   for line, text in balls[(beats_left - 1) * balls.size / total_beats] {
     frame.put(1, middle - 1 + line, text, Style { color: :rgb(235, 195, 90), background: floor })

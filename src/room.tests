@@ -1,3 +1,4 @@
+import ./book { Pace }
 import ./players { play_beats, started, wait_beats }
 
 fn lines_of(game: Game) -> List<Text> {
@@ -28,5 +29,13 @@ test "a loop is drawn beyond the door just when it's final, and no two overlap" 
       expect (y - middle).abs() <= max_width / 2 and not used.has((x, y))
       used.add((x, y))
     }
+  }
+}
+
+test "the ball of yarn shrinks by thirds, at any pace" {
+  var game = started(pace: each(Pace.all))
+  for ball in [`(//\\/)`, "(///)", "@"] {
+    expect lines_of(game)[middle].contains(ball)
+    play_beats(edit game, game.pattern.pace.beats / 3 + 1)
   }
 }
