@@ -1,5 +1,6 @@
 // The program's state: which screen is showing, and how the clock drives the game. Only `save`
 // uses ports, so the caller says what time it is.
+import ./book { Pair }
 import ./drawer { Drawer, Keepsake, loses_nothing }
 import ./gallery
 import ./game { Game, grace_beats, last_open_tick, ticks_per_beat }
@@ -118,11 +119,13 @@ spec fn has_only_played(was: App, now: App) -> Bool {
   not is_stopped(now.screen) and has_given_no_grace(was, now)
 }
 
-pub fn App.new(take drawer: Drawer) -> App { App { game: Game.new(0, :brisk), drawer } }
+pub fn App.new(take drawer: Drawer) -> App {
+  App { game: Game.new(0, Pair { design: :freehand, pace: :brisk }), drawer }
+}
 
 // The seed also names the scarf, so each game needs its own.
 pub fn App.start(edit self, seed: Int, started: Moment, now: MonotonicTime) {
-  @game = Game.new(seed, :brisk)
+  @game = Game.new(seed, Pair { design: :freehand, pace: :brisk })
   @scarf_name = seed.hex(16)
   @started = started
   @screen = :playing

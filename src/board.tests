@@ -1,3 +1,4 @@
+import ./book { Pair }
 import ./hook { Direction }
 import ./loops { Stitch }
 import ./pattern { max_width }
@@ -22,8 +23,12 @@ fn follow_advice(edit game: Game) -> Bool {
   true
 }
 
-test "any game can be drawn, and its advice mends all that can be" (seed: u8, moves: List<Move>) {
-  var game = started(seed), session = ui.Session.new((80, 24))
+test "any game can be drawn, and its advice mends all that can be" (
+  seed: u8,
+  pair: Pair,
+  moves: List<Move>,
+) {
+  var game = started(seed, pair), session = ui.Session.new((80, 24))
   for move in moves {
     match move {
       :play(beats) => play_beats(edit game, beats)

@@ -1,5 +1,5 @@
 // One game: the beat, and what each key does to the scarf. Time passes only by calls of `tick`.
-import ./book { Pace }
+import ./book { Pair }
 import ./hook { Direction }
 import ./loops { Loop, LoopId, Points, Stitch, max_points }
 import ./pattern { Pattern, is_playable, is_written_ahead }
@@ -141,16 +141,16 @@ fn knit_starting_rows() -> Scarf {
   scarf
 }
 
-pub fn Game.new(seed: Int, pace: Pace) -> Game {
+pub fn Game.new(seed: Int, pair: Pair) -> Game {
   claim result.scarf.doorstep == 0
   claim result.hook is none and result.grace_ends_at_beat == 0 and result.tally == Tally {}
 
-  Game { pattern: Pattern.new(seed, pace, starting_scarf), scarf: starting_scarf }
+  Game { pattern: Pattern.new(seed, pair, starting_scarf), scarf: starting_scarf }
 }
 
 // In beats a minute.
 pub fn Game.tempo(self) -> Int {
-  pace = @pattern.pace
+  pace = @pattern.pair.pace
   pace.first_tempo + (pace.last_tempo - pace.first_tempo) * @pattern.beat / pace.beats
 }
 
@@ -261,7 +261,8 @@ pub fn Game.tick(edit self) {
   // Knitting ends with the pattern or the last loop, and for no other reason.
   claim if old @phase is :knitting {
     (@phase is not :knitting)
-      == (next_tick == 0 and (@pattern.beat == @pattern.pace.beats or @scarf.stitch_count() == 0))
+      == (next_tick == 0
+        and (@pattern.beat == @pattern.pair.pace.beats or @scarf.stitch_count() == 0))
   }
 
   @tick_in_beat = (@tick_in_beat + 1) % ticks_per_beat

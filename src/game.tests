@@ -1,4 +1,5 @@
-import ./players { play_beats, started, wait_beats }
+import ./book { Pace }
+import ./players { brisk_freehand, play_beats, started, wait_beats }
 import ./scarf { floor_rows }
 
 test "the right key counts only near the beat, and a miss drops just one loop" {
@@ -27,9 +28,9 @@ test "only the first key of a beat counts" {
 }
 
 test "keys do nothing during the count-in" {
-  var game = Game.new(1, :brisk)
+  var game = Game.new(1, brisk_freehand)
   game.press(:decrease)
-  expect game.scarf == Game.new(1, :brisk).scarf
+  expect game.scarf == Game.new(1, brisk_freehand).scarf
 }
 
 test "flow builds with each stitch, and outlasts a miss" {
@@ -44,7 +45,7 @@ test "flow builds with each stitch, and outlasts a miss" {
 test "a perfect game quickens to the end, and every stitch is scored" {
   (pace, beats, first, last) =
     each((Pace.gentle, 200, 60, 120), (:brisk, 400, 76, 210), (:wild, 600, 140, 210))
-  var game = started(each(1..4), pace)
+  var game = started(each(1..4), Pair { design: :freehand, pace })
   for beat in 0..beats {
     expect game.phase is :knitting and game.tempo() == first + (last - first) * beat / beats
     play_beats(edit game, 1)
@@ -136,8 +137,8 @@ test "the hook still mends while the scarf runs away, and is let go at the doors
 
 type Move = play(u8) | wait(Tick) | press(Stitch) | hook | needles | steer(Direction)
 
-test "any game keeps its rules, and comes to an end" (seed: u8, pace: Pace, moves: List<Move>) {
-  var game = started(seed, pace)
+test "any game keeps its rules, and comes to an end" (seed: u8, pair: Pair, moves: List<Move>) {
+  var game = started(seed, pair)
   for move in moves {
     was = copy game.scarf
     match move {
@@ -151,6 +152,7 @@ test "any game keeps its rules, and comes to an end" (seed: u8, pace: Pace, move
 
     expect game.scarf.outside()[..was.doorstep] == was.outside()
     expect game.scarf.width() <= pattern.max_width
+    expect game.scarf.loops.chunks_by(each => each.row).all(row => row.size <= 11)
   }
 
   game.take_needles()

@@ -1,10 +1,14 @@
 // The loops of yarn that a scarf is made of.
 
 // What the pattern can ask for. Each stitch takes some loops off the needle, and makes one.
-pub table Stitch | takes: Size {
-  plain          | 1
-  increase       | 0
-  decrease       | 2
+pub table Stitch | takes: Size | key: Char {
+  plain          | 1           | 'j'
+  increase       | 0           | 'k'
+  decrease       | 2           | 'l'
+}
+
+pub fn Stitch.for_key(letter: Char) -> Stitch? {
+  Stitch.all.first_where(stitch => stitch.key == letter.lower_ascii())
 }
 
 // A loop's position among its scarf's loops, which are in the order that they were made.

@@ -1,6 +1,9 @@
+import ./book { Design, Pace }
+import ./players { brisk_freehand }
+
 // Knits the stitches that `plays` accepts, lets the others go by, and returns the whole stream.
-fn follow(seed: Int, pace: Pace, edit fabric: Scarf, plays: fn(Stitch) -> Bool) -> List<Stitch> {
-  var pattern = Pattern.new(seed, pace, fabric), stream = List<Stitch>()
+fn follow(seed: Int, pair: Pair, edit fabric: Scarf, plays: fn(Stitch) -> Bool) -> List<Stitch> {
+  var pattern = Pattern.new(seed, pair, fabric), stream = List<Stitch>()
   while pattern.upcoming.first() is some(stitch) {
     if plays(stitch) { fabric.knit(stitch, 1) }
     expect fabric.width() <= max_width
@@ -20,7 +23,7 @@ fn follow(seed: Int, pace: Pace, edit fabric: Scarf, plays: fn(Stitch) -> Bool) 
 test "a pattern has every kind of stitch, and keeps the scarf a sensible width" {
   var fabric = Scarf.cast_on(7)
   pace = each(Pace.all)
-  stream = follow(each(0..10), pace, edit fabric, _ => true)
+  stream = follow(each(0..10), Pair { design: :freehand, pace }, edit fabric, _ => true)
   expect stream.size == pace.beats and 5 <= fabric.stitch_count() <= 10
   for kind in Stitch.all {
     expect stream.count(stitch => stitch == kind) >= pace.beats / 10
@@ -30,13 +33,14 @@ test "a pattern has every kind of stitch, and keeps the scarf a sensible width" 
 test "playing only one kind of stitch neither bursts the doorway nor ends the scarf" {
   var fabric = Scarf.cast_on(7)
   kind = each(Stitch.all)
-  _ = follow(each(0..5), each(Pace.all), edit fabric, stitch => stitch == kind)
+  pair = Pair { design: each(Design.all), pace: each(Pace.all) }
+  _ = follow(each(0..5), pair, edit fabric, stitch => stitch == kind)
   expect fabric.stitch_count() >= 1
 }
 
 test "a decrease becomes a plain stitch if only one loop will be left for it" {
   var pattern = Pattern {
-    pace: :brisk,
+    pair: brisk_freehand,
     rng: random.new(0),
     upcoming: [:plain, :decrease, :increase, :decrease],
   }
@@ -51,11 +55,37 @@ test "the shaping thickens from a quarter to a half over the whole game, at any 
   var early = 0, late = 0
   for seed in 0..20 {
     var fabric = Scarf.cast_on(7)
-    stream = follow(seed, pace, edit fabric, _ => true)
+    stream = follow(seed, Pair { design: :freehand, pace }, edit fabric, _ => true)
     early += stream.first_items(quarter).count(stitch => stitch is not :plain)
     late += stream.last_items(quarter).count(stitch => stitch is not :plain)
   }
 
   // The first quarter should average 28% after its plain opening, and the last 47%.
   expect 22 <= 100 * early / (20 * quarter) <= 31 and 42 <= 100 * late / (20 * quarter) <= 50
+}
+
+test "a chart's stitch is altered by the first rule that fits, and then needs room" {
+  // Beats 9, 10 and 11 of Eyelet are J, K and L.
+  (beat, count, width, stitch) = each(
+    (9, 5, 7, Stitch.increase),
+    (9, 6, 7, :plain),
+    (11, 5, 7, :increase),
+    (11, 6, 7, :plain),
+    (11, 7, 7, :plain),
+    (11, 8, 11, :decrease),
+    (10, 7, 10, :increase),
+    (10, 7, 11, :plain),
+    (11, 5, 10, :increase),
+    (11, 5, 11, :plain),
+  )
+
+  var fabric = Scarf.cast_on(width)
+  for _ in count..width { fabric.drop_loop() }
+  var pattern = Pattern {
+    pair: Pair { design: :eyelet, pace: :gentle },
+    rng: random.new(0),
+    beat: beat - 1,
+  }
+
+  expect fabric.width() == width and pattern.choose(fabric) == stitch
 }

@@ -1,15 +1,17 @@
 // Ways to play a game, which several files of tests share.
 import ./app { App }
-import ./book { Pace }
+import ./book { Pair }
 import ./game { Game, due_tick, ticks_per_beat }
+
+pub const brisk_freehand = Pair { design: :freehand, pace: :brisk }
 
 pub fn wait_beats(edit game: Game, beats: Size) {
   for _ in 0..beats * ticks_per_beat { game.tick() }
 }
 
 // Returns a game that's at the first tick of its first beat.
-pub fn started(seed: Int = 1, pace: Pace = :brisk) -> Game {
-  var game = Game.new(seed, pace)
+pub fn started(seed: Int = 1, pair: Pair = brisk_freehand) -> Game {
+  var game = Game.new(seed, pair)
   while game.phase is :counting_in(_) { game.tick() }
   game
 }

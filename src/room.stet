@@ -25,7 +25,7 @@ const balls = [
 pub fn draw(edit frame: Frame, game: Game) {
   draw_ground(edit frame)
   draw_doorway(edit frame)
-  draw_ball(edit frame, game.pattern.beats_left(), game.pattern.pace.beats)
+  draw_ball(edit frame, game.pattern.beats_left(), game.pattern.pair.pace.beats)
   if game.scarf.rows_slid == 0 { draw_needles(edit frame, game.scarf) }
   draw_scarf(edit frame, game.scarf)
   if game.hook is some(id) {

@@ -1,4 +1,4 @@
-import ./book { Pace }
+import ./book { Pace, Pair }
 import ./players { play_beats, started, wait_beats }
 
 fn lines_of(game: Game) -> List<Text> {
@@ -33,9 +33,9 @@ test "a loop is drawn beyond the door just when it's final, and no two overlap" 
 }
 
 test "the ball of yarn shrinks by thirds, at any pace" {
-  var game = started(pace: each(Pace.all))
+  var game = started(pair: Pair { design: :eyelet, pace: each(Pace.all) })
   for ball in [`(//\\/)`, "(///)", "@"] {
     expect lines_of(game)[middle].contains(ball)
-    play_beats(edit game, game.pattern.pace.beats / 3 + 1)
+    play_beats(edit game, game.pattern.pair.pace.beats / 3 + 1)
   }
 }

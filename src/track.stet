@@ -8,12 +8,6 @@ pub const height = 3
 // Where a key is when it's due. It moves one column at each tick.
 const due_x = 15
 
-pub table key(stitch: Stitch) -> Char {
-  :plain    => 'j'
-  :increase => 'k'
-  :decrease => 'l'
-}
-
 table lane_color(stitch: Stitch) -> Color {
   :plain    => :cyan
   :increase => :yellow
@@ -71,7 +65,13 @@ fn draw_keys(edit frame: Frame, game: Game, beats_to_wait: Size) {
         dim: is_away,
       }
 
-      frame.put(x - 1, Int(stitch), " {key(stitch)} ".upper_ascii(), style)
+      key = " {stitch.key} "
+      frame.put(
+        x - 1,
+        Int(stitch),
+        if game.pattern.is_altered(ahead) { key } else { key.upper_ascii() },
+        style,
+      )
     }
   }
 }

@@ -1,4 +1,5 @@
-import ./players { play_beats, started }
+import ./book { Pair }
+import ./players { play_beats, started, wait_beats }
 
 test "a key is wholly inside the target just while it can be played" {
   var game = started(), frame = Frame.new((80, height))
@@ -20,5 +21,18 @@ test "the count hides no key" {
   for _ in 0..due_tick { game.tick() }
   draw(edit frame, game, count: 3)
   expect frame.text().contains("┃   3   ┃")
-  expect frame.text().contains("┃   {key(stitch)}   ┃".upper_ascii())
+  expect frame.text().contains("┃   {stitch.key}   ┃".upper_ascii())
+}
+
+test "a stitch that differs from its chart is a small letter" {
+  var game = started(pair: Pair { design: :eyelet, pace: :gentle }), frame = Frame.new((80, height))
+  wait_beats(edit game, 3)
+  play_beats(edit game, 5)
+  draw(edit frame, game)
+
+  // These are beats 9 to 16.
+  letters = frame.text()
+    .lines()
+    .map(line => line[10..].char_list().filter(c => Stitch.for_key(c) is not none))
+  expect letters == [['J', 'j', 'J', 'J', 'J', 'J'], ['K', 'k'], []]
 }

@@ -6,7 +6,6 @@ import ./board
 import ./gallery
 import ./loops { Stitch }
 import ./title
-import ./track
 
 const min_columns = 80
 const min_rows = 24
@@ -86,7 +85,7 @@ fn action_for(key: Key) -> Action? {
     :left | :char('a') => :steer(:to_needles)
     :up | :char('w') => :steer(:up)
     :down | :char('s') => :steer(:down)
-    :char(letter) => :knit(try Stitch.all.first_where(stitch => track.key(stitch) == letter))
+    :char(letter) => :knit(try Stitch.for_key(letter))
     else => none
   }
 }

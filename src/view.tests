@@ -328,7 +328,7 @@ test "a long hold-up or a small window pauses the count" {
 test "in the count, only the right key for the open beat does anything" {
   var player = at_first_beat()
   while player.app.game.flow() < 4 or player.app.game.pattern.upcoming[0] is not :plain {
-    _ = player.press("{track.key(player.app.game.pattern.upcoming[0])}")
+    _ = player.press("{player.app.game.pattern.upcoming[0].key}")
     player.reach_beat()
   }
 
