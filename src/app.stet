@@ -6,7 +6,7 @@ import ./gallery
 import ./game { Game, grace_beats, last_open_tick, ticks_per_beat }
 import ./hook { Direction }
 import ./loops { Stitch }
-import ./scarf { Scarf, keeps_outside }
+import ./scarf { keeps_outside }
 
 // A longer wait between frames is a hold-up, which gives grace. So does a longer save.
 const longest_frame = 150ms
@@ -68,6 +68,7 @@ pub type App {
   claim @game.scarf.doorstep == 0 or any entry in @drawer.entries {
     entry.name == @scarf_name
       and entry.scarf.started == @started
+      and entry.scarf.pair == @game.pattern.pair
       and entry.scarf.loops == @game.scarf.loops[..@game.scarf.doorstep]
   }
   claim every method { loses_nothing(old @drawer.entries, @drawer.entries) }
@@ -123,9 +124,12 @@ pub fn App.new(take drawer: Drawer) -> App {
   App { game: Game.new(0, Pair { design: :freehand, pace: :brisk }), drawer }
 }
 
+// The current pair, which Enter casts on.
+pub fn App.pair(self) -> Pair { @game.pattern.pair }
+
 // The seed also names the scarf, so each game needs its own.
-pub fn App.start(edit self, seed: Int, started: Moment, now: MonotonicTime) {
-  @game = Game.new(seed, Pair { design: :freehand, pace: :brisk })
+pub fn App.start(edit self, seed: Int, pair: Pair, started: Moment, now: MonotonicTime) {
+  @game = Game.new(seed, pair)
   @scarf_name = seed.hex(16)
   @started = started
   @screen = :playing
@@ -244,7 +248,7 @@ fn App.tick(edit self) {
     if @time.last_tick <= owed_at { @game.give_grace() } else { @time.grace_owed = none }
   }
 
-  keep_new_rows(edit @drawer, @scarf_name, @started, @game.scarf, was_outside)
+  keep_new_rows(edit @drawer, @scarf_name, @started, @game, was_outside)
   if @game.phase is :over { @screen = :finished }
 }
 
@@ -319,7 +323,7 @@ fn App.press(edit self, stitch: Stitch) {
 
   was_outside = @game.scarf.doorstep
   @game.press(stitch)
-  keep_new_rows(edit @drawer, @scarf_name, @started, @game.scarf, was_outside)
+  keep_new_rows(edit @drawer, @scarf_name, @started, @game, was_outside)
 }
 
 fn App.press_if_due(edit self, stitch: Stitch) {
@@ -338,15 +342,9 @@ fn App.take_hook(edit self) {
   @game.take_hook()
 }
 
-fn keep_new_rows(
-  edit drawer: Drawer,
-  name: Str,
-  started: Moment,
-  fabric: Scarf,
-  was_outside: Size,
-) {
-  if fabric.doorstep == was_outside { return }
-  drawer.put(name, Keepsake { started, loops: fabric.outside() })
+fn keep_new_rows(edit drawer: Drawer, name: Str, started: Moment, game: Game, was_outside: Size) {
+  if game.scarf.doorstep == was_outside { return }
+  drawer.put(name, Keepsake { started, loops: game.scarf.outside(), pair: game.pattern.pair })
 }
 
 pub fn App.save(edit self, folder: Path) {
@@ -355,11 +353,14 @@ pub fn App.save(edit self, folder: Path) {
   @drawer.save(folder)
 }
 
-// Returns how this game's scarf ranks in the drawer, from 1, once some of it is there.
+// Returns how this game's scarf ranks among those of its pair, from 1, once some of it is in the
+// drawer.
 pub fn App.place(self) -> Int? {
-  1 + try @drawer.entries.find_where(entry => {
-    entry.name == @scarf_name and entry.scarf.started == @started
+  at = try @drawer.entries.find_where(entry => {
+    entry.name == @scarf_name and entry.scarf.started == @started and entry.scarf.pair == @pair()
   })
+
+  @drawer.place(at)
 }
 
 // Leaves out of the game some time in which the program couldn't read keys.

@@ -1,13 +1,13 @@
 import io
 import system { FakeDisk }
 import ./game { due_tick, last_open_tick, ticks_per_beat }
-import ./players { run_frames }
+import ./players { brisk_freehand, run_frames }
 
 with Fs, Disk, FileInfo, FileControl = FakeDisk.new()
 
 test "at every moment of a game, the drawer holds just what has passed the doorstep" {
   var app = App.new(Drawer.new()), now = Clock.monotonic()
-  app.start(1, Moment.epoch(), now)
+  app.start(1, brisk_freehand, Moment.epoch(), now)
   while app.screen is :playing {
     run_frames(edit app, edit now, app.game.tick_length())
     is_due = app.game.awaits_key() and app.game.tick_in_beat == due_tick
@@ -25,7 +25,7 @@ test "at every moment of a game, the drawer holds just what has passed the doors
 test "the time that a slow save takes is left out of the game" {
   var app = App.new(Drawer.new())
   now = Clock.monotonic()
-  app.start(1, Moment.epoch(), now)
+  app.start(1, brisk_freehand, Moment.epoch(), now)
   app.skip(3s)
   app.catch_up(now + 3s)
   expect app.screen is :playing and app.game.tick_in_beat == 0
@@ -33,7 +33,7 @@ test "the time that a slow save takes is left out of the game" {
 
 test "the beat keeps time at any frame rate, until the game falls 0.4 s behind" {
   var app = App.new(Drawer.new()), now = Clock.monotonic()
-  app.start(1, Moment.epoch(), now)
+  app.start(1, brisk_freehand, Moment.epoch(), now)
   frame_ms = each(1, 16, 125)
   for _ in 0..4000 / frame_ms {
     now += Duration.from_ms(frame_ms)
@@ -55,16 +55,16 @@ type Move = hit | miss | chase | pause | stall | key(Action)
 // A run of the program that checks the drawer after every tick and key.
 type Sitting { app: App, now: MonotonicTime, earlier_scarves: List<Keepsake> = [] }
 
-fn Sitting.new(seed: Int) -> Sitting {
+fn Sitting.new(seed: Int, pair: Pair = brisk_freehand) -> Sitting {
   io.make_folders("drawer")
   var app = App.new(Drawer.new())
   now = Clock.monotonic()
-  app.start(seed, Moment.epoch(), now)
+  app.start(seed, pair, Moment.epoch(), now)
   Sitting { app, now }
 }
 
 fn Sitting.scarves(self) -> List<Keepsake> {
-  latest = Keepsake { started: @app.started, loops: @app.game.scarf.outside() }
+  latest = Keepsake { started: @app.started, loops: @app.game.scarf.outside(), pair: @app.pair() }
   (@earlier_scarves + [latest]).filter(scarf => not scarf.loops.is_empty())
 }
 
@@ -78,9 +78,9 @@ fn Sitting.save(edit self) {
   @expect_scarves_in(Drawer.load("drawer"))
 }
 
-fn Sitting.start_again(edit self, seed: Int) {
+fn Sitting.start_again(edit self, seed: Int, pair: Pair = brisk_freehand) {
   @earlier_scarves = @scarves()
-  @app.start(seed, @app.started + 1s, @now)
+  @app.start(seed, pair, @app.started + 1s, @now)
 }
 
 fn Sitting.wait(edit self, time: Duration) {
@@ -160,9 +160,26 @@ test "any play keeps each game's rows, even if two games get one name" (moves: L
   }
 }
 
+test "each scarf keeps its pair, and is ranked only against those that share it" (
+  pairs: [Pair; 3],
+) {
+  var sitting = Sitting.new(1, pairs[0])
+  for at, pair in pairs {
+    if at > 0 { sitting.start_again(1, pair) }
+    while sitting.app.game.scarf.doorstep == 0 { sitting.make(:miss) }
+    sitting.save()
+
+    // None of them scores, so the newest comes last.
+    expect sitting.app.place() == pairs[..at + 1].count(other => other == pair)
+  }
+
+  saved = Drawer.load("drawer").entries.sorted_by(entry => entry.scarf.started)
+  expect saved.map(entry => entry.scarf.pair) == pairs
+}
+
 test "a hold-up of a third of a second doesn't pause the game" {
   var app = App.new(Drawer.new()), now = Clock.monotonic()
-  app.start(1, Moment.epoch(), now)
+  app.start(1, brisk_freehand, Moment.epoch(), now)
   run_frames(edit app, edit now, 90ms)
   app.catch_up(now + 333ms)
   expect app.screen is :playing
@@ -174,7 +191,7 @@ data When { beat: Size, ms_later: Size } where beat < 400 - 12 and ms_later < 80
 // Plays perfectly until then.
 fn playing_at(when: When, edit now: MonotonicTime) -> App {
   var app = App.new(Drawer.new())
-  app.start(1, Moment.epoch(), now)
+  app.start(1, brisk_freehand, Moment.epoch(), now)
   while app.game.phase is not :knitting or app.game.pattern.beat < when.beat {
     play_for(edit app, edit now, app.game.tick_length())
   }

@@ -2,12 +2,19 @@
 import bytes { Bytes }
 import file_changes
 import io
+import ./book { Pair }
 import ./loops { Loop }
 
 const extension = ".scarf"
 
 // The part of a scarf that has passed the doorstep.
-pub data Keepsake { started: Moment, loops: List<Loop> }
+pub data Keepsake {
+  started: Moment,
+  loops: List<Loop>,
+  // The default is for scarves that were saved before there was a choice.
+  pair: Pair = Pair { design: :freehand, pace: :brisk },
+}
+
 pub Keepsake is Bytes { is_saved = true }
 
 pub fn Keepsake.score(self) -> Int {
@@ -18,19 +25,21 @@ pub fn Keepsake.score(self) -> Int {
 
 // These are the same scarf, and all that had passed the doorstep is still there, just as it was.
 pub spec fn has_grown_into(was: Keepsake, now: Keepsake) -> Bool {
-  was.started == now.started and was.loops.is_prefix_of(now.loops)
+  was.started == now.started and was.pair == now.pair and was.loops.is_prefix_of(now.loops)
 }
 
 fn Keepsake.continues(self, earlier: Keepsake) -> Bool {
   claim result == has_grown_into(earlier, self)
 
-  @started == earlier.started and @loops.first_items(earlier.loops.size) == earlier.loops
+  @started == earlier.started
+    and @pair == earlier.pair
+    and @loops.first_items(earlier.loops.size) == earlier.loops
 }
 
 pub data Entry { name: Text, score: Int, scarf: Frozen<Keepsake>, is_saved: Bool }
 
 pub type Drawer {
-  // The best comes first.
+  // By pattern and pace, and then with the best first.
   pub readonly entries: List<Entry> = [],
   // Files that couldn't be read, and are left alone.
   pub readonly unreadable: List<Text> = [],
@@ -70,7 +79,22 @@ fn Entry.new(name: Str, take scarf: Keepsake, is_saved: Bool) -> Entry {
 
 // Of two scarves with the same score, the older keeps its place.
 fn Drawer.rank(edit self) {
-  @entries.sort_by(entry => (-entry.score, entry.scarf.started))
+  @entries.sort_by(entry => {
+    pair = entry.scarf.pair
+    (Int(pair.design), Int(pair.pace), -entry.score, entry.scarf.started)
+  })
+}
+
+// Returns how `entries[at]` ranks among the scarves of its pair, from 1.
+pub fn Drawer.place(self, at: Size) -> Int {
+  1 + @entries[..at].count(entry => entry.scarf.pair == @entries[at].scarf.pair)
+}
+
+pub fn Drawer.count(self, pair: Pair) -> Size { @entries.count(entry => entry.scarf.pair == pair) }
+
+// Returns where this pair's best scarf is in `entries`, if it has any.
+pub fn Drawer.find_best(self, pair: Pair) -> Size? {
+  @entries.find_where(entry => entry.scarf.pair == pair)
 }
 
 // Adds a scarf for the next `save` to write. It takes the place of its own shorter version, but not

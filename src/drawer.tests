@@ -1,7 +1,9 @@
+import codec
 import file_details
 import sim
 import system { FakeDisk }
 import tasks
+import ./book { Design, Pace }
 
 with Fs, Disk, FileInfo, FileControl = FakeDisk.new()
 
@@ -29,9 +31,11 @@ test "scarves read back as they were saved, with the best first" {
 // Returns each kind of scarf that isn't `worth(2)` with more rows.
 fn each_other_scarf() -> Keepsake {
   var other = worth(3)
-  match each("shorter", "changed", "later") {
+  match each("shorter", "changed", "pattern", "pace", "later") {
     "shorter" => other = worth(1)
     "changed" => other.loops[1].points = 4
+    "pattern" => other.pair.design = :lace
+    "pace" => other.pair.pace = :wild
     else => other.started += 1s
   }
 
@@ -161,4 +165,47 @@ test "a save gives up if the whole folder can't be opened" {
   drawer.put("a", worth(3))
   file_details.chmod("drawer", each(0o000, 0o600))
   expect drawer.save("drawer") fails io.Error { reason: :denied, .. }
+}
+
+data Knitted { pair: Pair, points: Size, second: u8 } where points <= 2
+
+test "places count from 1 for each pair, and the older scarf wins a tie" (scarves: List<Knitted>) {
+  var drawer = Drawer.new()
+  for knitted in scarves {
+    started = Moment.from_seconds(knitted.second)
+    drawer.put("{knitted}", Keepsake { ..worth(knitted.points), started, pair: knitted.pair })
+  }
+
+  var at = 0
+  for design in [Design.eyelet, :zigzag, :leaf, :lace, :freehand] {
+    for pace in [Pace.gentle, :brisk, :wild] {
+      pair = Pair { design, pace }
+      var rivals =
+        scarves.filter(each => each.pair == pair).sorted_by(each => (-each.points, each.second))
+      rivals.dedup()
+      expect drawer.count(pair) == rivals.size
+      expect drawer.find_best(pair) == if rivals.is_empty() { none } else { at }
+      for ahead, rival in rivals {
+        expect drawer.entries[at].name == "{rival}" and drawer.place(at) == ahead + 1
+        at += 1
+      }
+    }
+  }
+}
+
+test "a file from before the book reads as Freehand at Brisk, and is left as it is" {
+  written_then = "82660ac7dba3043043c74a755953dbc06957c0b3010000c1d9ec00"
+    + "c0b3010104c1d9ec01c0200702031e00401e18240a06"
+  contents = codec.from_hex(written_then) else panic("it's hex")
+  io.make_folders("drawer")
+  io.save("drawer/a.scarf", contents)
+  var drawer = Drawer.load("drawer"), scarf = copy drawer.entries[0].scarf.value
+  expect scarf.pair == Pair { design: :freehand, pace: :brisk }
+  expect scarf.started == Moment.from_seconds(1_700_000_000)
+  expect scarf.loops.size == 3 and scarf.score() == 4
+
+  scarf.pair.pace = :wild
+  drawer.put("a", scarf)
+  drawer.save("drawer")
+  expect io.read("drawer/a.scarf") == contents and scores_on_disk() == [4, 4]
 }

@@ -1,7 +1,7 @@
 // Shows the drawer: a list of the saved scarves, and the chosen one laid out flat.
 import extra/term_ui as ui
 import extra/tui { Frame, Style }
-import ./drawer { Drawer, Entry }
+import ./drawer { Drawer }
 import ./loops { Loop }
 import ./pattern { max_width }
 import ./yarn { loop_columns }
@@ -9,6 +9,8 @@ import ./yarn { loop_columns }
 const rows_per_scroll = 4
 
 const columns = [
+  ui.TableColumn { title: "Pattern", width: :fixed(10) },
+  ui.TableColumn { title: "Pace", width: :fixed(8) },
   ui.TableColumn { title: "Place", width: :fixed(6), align: :right },
   ui.TableColumn { title: "Score", width: :fixed(8), align: :right },
   ui.TableColumn { title: "Rows", width: :fixed(8), align: :right },
@@ -22,7 +24,7 @@ pub fn show(drawer: Drawer, edit position: Position) {
     ui.text(" The drawer is empty. Whatever passes the doorstep is kept here.")
     ui.spacer()
   } else {
-    scarf_list(drawer.entries, edit position)
+    scarf_list(drawer, edit position)
     ui.separator()
     flat_scarf(drawer.entries[position.selected].scarf.loops, edit position.first_row)
   }
@@ -32,17 +34,20 @@ pub fn show(drawer: Drawer, edit position: Position) {
   }
 }
 
-fn scarf_list(entries: [Entry], edit position: Position) {
-  selected = ui.table_list("scarves", columns, entries.size, position.selected, (place, column) => {
-    entry = entries[place]
-    number = match column {
-      0 => place + 1
-      1 => entry.score
-      2 => row_count(entry.scarf.loops)
-      else => entry.scarf.loops.count(each => not each.is_knitted())
+fn scarf_list(drawer: Drawer, edit position: Position) {
+  entries = drawer.entries
+  selected = ui.table_list("scarves", columns, entries.size, position.selected, (at, column) => {
+    entry = entries[at]
+    text: Text = match column {
+      0 => entry.scarf.pair.design.title
+      1 => entry.scarf.pair.pace.title
+      2 => "{drawer.place(at)}"
+      3 => "{entry.score}"
+      4 => "{row_count(entry.scarf.loops)}"
+      else => "{entry.scarf.loops.count(each => not each.is_knitted())}"
     }
 
-    ui.label("{number}", align: :right)
+    ui.label(text, align: columns[column].align)
   })
 
   if selected != position.selected { position = Position { selected } }

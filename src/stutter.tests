@@ -1,7 +1,7 @@
 // These tests type by a timetable of their own, whatever the game has made of the time.
 import ./app { App }
 import ./loops { Stitch }
-import ./players { run_frames }
+import ./players { brisk_freehand, run_frames }
 import ./drawer { Drawer }
 
 // Times within a beat are in hundredths of a tick.
@@ -38,7 +38,7 @@ fn Machine.stitch_of(self, beat: Int) -> Stitch {
 fn at_beat(beat: Int) -> Machine {
   now = Clock.monotonic()
   var machine = Machine { app: App.new(Drawer.new()), now, began: now }
-  machine.app.start(1, Moment.epoch(), now)
+  machine.app.start(1, brisk_freehand, Moment.epoch(), now)
   for earlier in 0..beat {
     machine.run_smoothly_to(earlier, 350)
     machine.app.act(:knit(machine.stitch_of(earlier)), machine.now)
@@ -275,7 +275,7 @@ test "only a slow save or a lone hold-up excuses a beat" (first: Beat, delays: L
 test "hold-ups in a row don't pause the game in the count-in, a rescue or the run to the door" {
   var machine = at_beat(0)
   match each("count-in", "rescue", "run") {
-    "count-in" => machine.app.start(2, Moment.epoch(), machine.now)
+    "count-in" => machine.app.start(2, brisk_freehand, Moment.epoch(), machine.now)
     "rescue" => {
       machine.run_smoothly_to(1, 0)
       machine.app.act(:switch_tool, machine.now)
@@ -300,7 +300,7 @@ test "a hold-up doesn't pause the game in a rescue's grace, or in that of an ear
   } else {
     machine.now += 200ms
     machine.app.catch_up(machine.now)
-    machine.app.start(2, Moment.epoch(), machine.now)
+    machine.app.start(2, brisk_freehand, Moment.epoch(), machine.now)
     machine.began = machine.now
     machine.run_smoothly_to(0, 0)
   }

@@ -114,7 +114,7 @@ fn finished_screen(edit app: App, now: MonotonicTime) {
   ending = if app.game.pattern.is_finished() { "is finished" } else { "got away" }
   points = app.game.scarf.score().with_noun("point", "points")
   place = app.place() else panic("a finished scarf is in the drawer")
-  banner("The scarf {ending}, with {points}. It ranks {place} of {app.drawer.entries.size}.")
+  banner("The scarf {ending}, with {points}. It ranks {place} of {app.drawer.count(app.pair())}.")
   menu_keys(edit app, now)
 }
 
@@ -124,11 +124,11 @@ fn banner(message: Str) {
 
 fn menu_keys(edit app: App, now: MonotonicTime) {
   if ui.is_pressed(:enter, help: "cast on") {
-    app.start(Random.below(Int.max_value()), Clock.now(), now)
+    app.start(Random.below(Int.max_value()), app.pair(), Clock.now(), now)
   }
 
   if ui.is_pressed(:char('o'), help: "open the drawer") or ui.is_pressed(:char('O')) {
-    app.browsing = gallery.Position {}
+    app.browsing = gallery.Position { selected: app.drawer.find_best(app.pair()) else 0 }
   }
 
   quit_key()

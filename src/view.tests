@@ -1,11 +1,13 @@
 // A Session runs the view with no terminal.
-import ./drawer { Drawer }
+import ./book { Design, Pace, Pair }
+import ./drawer { Drawer, Keepsake }
 import ./game { due_tick }
+import ./loops { Loop }
 
 type Player { app: App, session: ui.Session, now: MonotonicTime }
 
-fn Player.new() -> Player {
-  Player { app: App.new(Drawer.new()), session: ui.Session.new((80, 24)), now: Clock.monotonic() }
+fn Player.new(take drawer: Drawer = Drawer.new()) -> Player {
+  Player { app: App.new(drawer), session: ui.Session.new((80, 24)), now: Clock.monotonic() }
 }
 
 fn Player.screen(edit self) -> Text {
@@ -151,6 +153,36 @@ test "a finished scarf is in the drawer, holes and all" {
   expect player.press("\x1b[C") != first and player.press("\x1b[D") == first
   _ = player.press("\x1b[C\x1b[B")
   expect player.app.browsing == gallery.Position { selected: 1, first_row: 0 }
+}
+
+// Adds a scarf that's started after all the others.
+fn add_scarf(edit drawer: Drawer, design: Design, pace: Pace, points: Size) {
+  number = drawer.entries.size
+  drawer.put("{number}", Keepsake {
+    started: Moment.from_seconds(number),
+    loops: List.filled_by(points, row => Loop { origin: :increase, row, points: 1 }),
+    pair: Pair { design, pace },
+  })
+}
+
+// Leaves out the padding and the scroll bar.
+fn words(line: Str) -> Text { line.words().filter(word => word.is_ascii()).join(" ") }
+
+test "the drawer lists each pair's scarves from place 1, and opens on the current pair's best" {
+  var drawer = Drawer.new()
+  for points in 1..=30 { add_scarf(edit drawer, :eyelet, :wild, points) }
+  add_scarf(edit drawer, :eyelet, :gentle, 5)
+  for points in [9, 8] { add_scarf(edit drawer, :freehand, :brisk, points) }
+
+  var player = Player.new(drawer)
+  expect player.press("o").lines().map(line => words(line)).has("Freehand Brisk 1 9 9 0")
+  expect player.app.browsing == gallery.Position { selected: 31 }
+  expect player.press("\x1b[A".repeat(31)).lines()[..4].map(line => words(line)) == [
+    "Pattern Pace Place Score Rows Holes",
+    "Eyelet Gentle 1 5 5 0",
+    "Eyelet Wild 1 30 30 0",
+    "Eyelet Wild 2 29 29 0",
+  ]
 }
 
 test "Q or Esc only pauses, even if the game paused itself before it read the key" {
