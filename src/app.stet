@@ -49,6 +49,8 @@ pub type App {
   pub save_problem: Text? = none,
   // This is set while the drawer is open, in front of the screen.
   pub browsing: gallery.Position? = none,
+  // The pair that the book is open at, while it's in front of the screen.
+  pub choosing: Pair? = none,
   // What the drawer calls this game's scarf.
   scarf_name: Text = "",
   started: Moment = Moment.epoch(),

@@ -14,7 +14,7 @@ pub fn show(game: Game, count: Int? = none) {
   indoors = loops.score(game.scarf.loops[game.scarf.doorstep..])
   status_line(
     "Score {game.scarf.score()}   (+{indoors} on the floor)",
-    "{game.tempo()} bpm   {beats_left} left",
+    "{game.pattern.pair.title()}   {game.tempo()} bpm   {beats_left} left",
   )
   ui.separator()
   ui.canvas(height: :fixed(track.height), (edit frame) => track.draw(edit frame, game, count))

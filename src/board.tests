@@ -1,4 +1,4 @@
-import ./book { Pair }
+import ./book { Design, Pace, Pair }
 import ./hook { Direction }
 import ./loops { Stitch }
 import ./pattern { max_width }
@@ -70,4 +70,15 @@ test "the advice fits in 80 columns, with its margin, if the whole floor is at s
   text = ladder_advice(max_width * scarf.floor_rows * max_points, max_points)
   expect text == "Ladder! Up to 616 points at stake. Space takes the hook, and ends your x4 flow."
   expect 1 + text.size <= 80
+}
+
+test "the status lines fit in 80 columns, however long the game" {
+  pair = Pair { design: each(Design.lace, :freehand), pace: each(Pace.all) }
+  var game = started(pair: pair), session = ui.Session.new((80, 22))
+  while game.phase is :knitting {
+    play_beats(edit game, 20)
+    screen = session.render((edit provider) => with ui.View = edit provider { show(game) }).text()
+    expect screen.contains("on the floor)  ") and screen.contains(pair.title())
+    expect not screen.contains("…")
+  }
 }

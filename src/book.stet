@@ -19,6 +19,8 @@ pub table Pace | title: Str | beats: Size | first_tempo: Size | last_tempo: Size
 
 pub data Pair { design: Design, pace: Pace }
 
+pub fn Pair.title(self) -> Text { "{@design.title} at {@pace.title}" }
+
 // Returns the chart's stitch for a beat, counted from 0, or none if there's no chart.
 pub fn Design.charted(self, beat: Size) -> Stitch? {
   stitches = (try @chart).char_list().filter_map(letter => Stitch.for_key(letter))

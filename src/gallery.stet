@@ -63,7 +63,7 @@ fn flat_scarf(scarf: [Loop], edit first_row: Size) {
 }
 
 // The newest row is on the left, as it was on the floor.
-fn draw_flat(edit frame: Frame, scarf: [Loop], first_row: Size) {
+pub fn draw_flat(edit frame: Frame, scarf: [Loop], first_row: Size) {
   var x = (row_count(scarf) - first_row) * loop_columns, first = 0
   for row in scarf.chunks_by(each => each.row) {
     x -= loop_columns

@@ -1,5 +1,6 @@
 // Draws the title screen, which teaches the game.
 import extra/tui { Frame, Style }
+import ./book { Pair }
 import ./loops { Loop, Origin, max_points }
 import ./yarn { loop_columns }
 
@@ -22,11 +23,17 @@ const instructions = """
   Drop every loop, and the scarf runs away.
   """
 
-pub fn draw(edit frame: Frame) {
+pub fn draw(edit frame: Frame, pair: Pair) {
   draw_banner(edit frame)
+  next_scarf = "Next scarf: {pair.title()}"
+  frame.put((frame.columns - next_scarf.size) / 2, 7, next_scarf, Style {
+    color: :yellow,
+    bold: true,
+  })
+
   for line, (origin, text) in lessons {
-    yarn.draw_loop(edit frame, margin, 8 + line, Loop { origin, row: 0, points: 1 }, :usual)
-    frame.put(margin + loop_columns + 2, 8 + line, text, Style {})
+    yarn.draw_loop(edit frame, margin, 9 + line, Loop { origin, row: 0, points: 1 }, :usual)
+    frame.put(margin + loop_columns + 2, 9 + line, text, Style {})
   }
 
   for line, text in instructions.lines() { frame.put(margin, 13 + line, text, Style {}) }

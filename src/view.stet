@@ -3,8 +3,10 @@ import extra/term_ui as ui
 import extra/tui { Key, Style }
 import ./app { Action, App }
 import ./board
+import ./book { Pair }
 import ./gallery
 import ./loops { Stitch }
+import ./page
 import ./title
 
 const min_columns = 80
@@ -18,6 +20,7 @@ pub fn show(edit app: App, now: MonotonicTime) {
   ui.with_size((columns, rows) => {
     if columns < min_columns or rows < min_rows { return too_small(edit app) }
     if app.browsing is not none { return drawer_screen(edit app) }
+    if app.choosing is not none { return book_screen(edit app, now) }
     match app.screen {
       :title => title_screen(edit app, now)
       :playing | :counting(_) => playing_screen(edit app, now)
@@ -41,13 +44,24 @@ fn too_small(edit app: App) {
 }
 
 fn title_screen(edit app: App, now: MonotonicTime) {
-  ui.canvas((edit frame) => title.draw(edit frame))
+  ui.canvas((edit frame) => title.draw(edit frame, app.pair()))
   menu_keys(edit app, now)
 }
 
 fn drawer_screen(edit app: App) {
   if edit app.browsing is some(position) { gallery.show(app.drawer, edit position) }
   if ui.is_pressed(:escape, help: "back") { app.browsing = none }
+  quit_key()
+  ui.key_help()
+}
+
+fn book_screen(edit app: App, now: MonotonicTime) {
+  if edit app.choosing is some(pair) { page.show(app.drawer, edit pair) }
+  if ui.is_pressed(:enter, help: "cast on") and app.choosing.take() is some(chosen) {
+    cast_on(edit app, chosen, now)
+  }
+
+  if ui.is_pressed(:escape, help: "back") { app.choosing = none }
   quit_key()
   ui.key_help()
 }
@@ -123,8 +137,9 @@ fn banner(message: Str) {
 }
 
 fn menu_keys(edit app: App, now: MonotonicTime) {
-  if ui.is_pressed(:enter, help: "cast on") {
-    app.start(Random.below(Int.max_value()), app.pair(), Clock.now(), now)
+  if ui.is_pressed(:enter, help: "cast on") { cast_on(edit app, app.pair(), now) }
+  if ui.is_pressed(:char('p'), help: "pattern book") or ui.is_pressed(:char('P')) {
+    app.choosing = app.pair()
   }
 
   if ui.is_pressed(:char('o'), help: "open the drawer") or ui.is_pressed(:char('O')) {
@@ -133,6 +148,10 @@ fn menu_keys(edit app: App, now: MonotonicTime) {
 
   quit_key()
   ui.key_help()
+}
+
+fn cast_on(edit app: App, pair: Pair, now: MonotonicTime) {
+  app.start(Random.below(Int.max_value()), pair, Clock.now(), now)
 }
 
 fn quit_key() {

@@ -185,6 +185,55 @@ test "the drawer lists each pair's scarves from place 1, and opens on the curren
   ]
 }
 
+table Arrow | keys: Str | rows: Int | columns: Int {
+  up        | "\x1b[A"  | -1        | 0
+  down      | "\x1b[B"  | 1         | 0
+  left      | "\x1b[D"  | 0         | -1
+  right     | "\x1b[C"  | 0         | 1
+}
+
+test "the book's arrows stop at the ends, Esc changes nothing and Enter casts on" (
+  arrows: List<Arrow>,
+  casts_on: Bool,
+) {
+  var player = Player.new()
+  title_screen = player.screen()
+  var row = Int(player.app.pair().design), column = Int(player.app.pair().pace)
+  book_screen = player.press("p")
+  for arrow in arrows {
+    _ = player.press(arrow.keys)
+    row = (row + arrow.rows).clamp(0, 4)
+    column = (column + arrow.columns).clamp(0, 2)
+  }
+
+  design = ["Eyelet", "Zigzag", "Leaf", "Lace", "Freehand"][row]
+  name = "{design} at {["Gentle", "Brisk", "Wild"][column]}"
+  expect player.screen().contains(name)
+  if casts_on {
+    screen = player.press("\r")
+    expect screen.contains(name) and screen.contains("{200 * (column + 1)} beats left")
+  } else {
+    expect player.press("\x1b") == title_screen and player.press("P") == book_screen
+    _ = player.press("q")
+    expect player.session.has_quit()
+  }
+}
+
+test "P opens the book only once a game is over, and every screen of a game names its pair" {
+  var player = at_first_beat()
+  for keys in ["", "q", "\r"] {
+    screen = player.press(keys)
+    expect screen.contains("Freehand at Brisk") and player.press("pP") == screen
+  }
+
+  for _ in 0..100 { player.wait(250ms) }
+  finished = player.screen()
+  expect finished.contains("Freehand at Brisk") and finished.contains("ranks 1 of 1")
+  expect player.press("p").contains("Freehand at Brisk: Your best is 0 points")
+  expect player.press("\x1b[C").contains("Freehand at Wild: Not knitted yet")
+  expect player.press("\x1b") == finished and player.press("\r").contains("Freehand at Brisk")
+}
+
 test "Q or Esc only pauses, even if the game paused itself before it read the key" {
   var player = at_first_beat()
   player.hold_up(1s)
