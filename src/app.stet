@@ -19,6 +19,8 @@ const reaction_time = 150ms
 
 const count_beats = 3
 
+const beginners_pair = Pair { design: :eyelet, pace: :gentle }
+
 pub type Screen =
   | title
   | playing
@@ -123,7 +125,7 @@ spec fn has_only_played(was: App, now: App) -> Bool {
 }
 
 pub fn App.new(take drawer: Drawer) -> App {
-  App { game: Game.new(0, Pair { design: :freehand, pace: :brisk }), drawer }
+  App { game: Game.new(0, drawer.latest_pair() else beginners_pair), drawer }
 }
 
 // The current pair, which Enter casts on.

@@ -97,6 +97,11 @@ pub fn Drawer.find_best(self, pair: Pair) -> Size? {
   @entries.find_where(entry => entry.scarf.pair == pair)
 }
 
+// Returns the pair of the scarf that was started most recently.
+pub fn Drawer.latest_pair(self) -> Pair? {
+  @entries.max_by(entry => entry.scarf.started)?.scarf.pair
+}
+
 // Adds a scarf for the next `save` to write. It takes the place of its own shorter version, but not
 // of another scarf that has the same name.
 pub fn Drawer.put(edit self, name: Str, take scarf: Keepsake) {

@@ -2,6 +2,7 @@
 import sockets { FakeSignals }
 import system { FakeDisk, FakeEnv, FakeLog, FakeStdin, FakeStdout }
 import unix { FakeTerminal }
+import ./players { brisk_freehand_keys }
 
 with Env = FakeEnv { vars: Map.of_pairs([("XDG_DATA_HOME", "/data")]), arguments: [] },
   Fs, Disk, FileInfo, FileControl = FakeDisk.new(),
@@ -42,7 +43,7 @@ test "rows that can't be saved are reported, during play and at the end" {
   run_as_written()
   _ = drawer_folder()
   Fs.free_bytes = 0
-  Stdin.after(1s, "\r")
+  Stdin.after(1s, brisk_freehand_keys)
   Stdin.after(17s, "qq")
   expect main() == 1 and Stdout.out.contains("Not saved")
   expect Log.lines.any(line => line.contains("some rows weren't saved"))

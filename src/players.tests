@@ -5,6 +5,9 @@ import ./game { Game, due_tick, ticks_per_beat }
 
 pub const brisk_freehand = Pair { design: :freehand, pace: :brisk }
 
+// These keys cast that on, from the title, when the drawer is empty.
+pub const brisk_freehand_keys = "p\x1b[B\x1b[B\x1b[B\x1b[B\x1b[C\r"
+
 pub fn wait_beats(edit game: Game, beats: Size) {
   for _ in 0..beats * ticks_per_beat { game.tick() }
 }

@@ -1,7 +1,9 @@
 // These tests run several copies of the program on one simulated machine.
+import extra/tui
 import server/scenarios { HostProcess, becomes_true, set_disk_fault, start_command, wait }
 import ./drawer { Drawer }
 import ./main as program
+import ./players { brisk_freehand_keys }
 
 const folder = "/data/runaway-scarf"
 
@@ -13,7 +15,7 @@ test "two games at once each save their rows as they pass, even if one is killed
   scenarios.run(program.main, autostart: false, settings: ["XDG_DATA_HOME=/data"], () => {
     first = start_command("", has_terminal: true)
     second = start_command("", has_terminal: true)
-    for player in [first, second] { player.type_text("\r") }
+    for player in [first, second] { player.type_text(brisk_freehand_keys) }
     wait(17s)
     first.signal(:kill)
     wait(10s)
@@ -27,7 +29,7 @@ test "two games at once each save their rows as they pass, even if one is killed
 
 fn start_game() -> HostProcess {
   player = start_command("", has_terminal: true)
-  player.type_text("\r")
+  player.type_text(brisk_freehand_keys)
   wait(1s)
   player
 }
@@ -70,5 +72,29 @@ test "the beat waits for a slow disk, and then goes on by itself" with scenarios
     expect saved_sizes() == [7]
     wait(10s)
     expect saved_sizes() == [8 * 7 + 6]
+  })
+}
+
+// Types the keys, and returns the screen that follows.
+fn press(player: HostProcess, keys: Str) -> Text {
+  player.type_text(keys)
+  wait(200ms)
+  var pane = tui.Pane.new(80, 24, 0)
+  _ = pane.push(player.terminal_output().bytes)
+  pane.frame(0).text()
+}
+
+test "the next run starts with the pair of a game that was quit part way" with scenarios {
+  scenarios.run(program.main, autostart: false, settings: ["XDG_DATA_HOME=/data"], () => {
+    first = start_command("", has_terminal: true)
+    expect press(first, "p\x1b[B\x1b[C\x1b[C\r").contains("Zigzag at Wild")
+    wait(9s)
+    expect press(first, "q").contains("Paused")
+    first.type_text("q")
+    expect first.wait_for_exit(1s) == 0
+
+    second = start_command("", has_terminal: true)
+    expect press(second, "").contains("Next scarf: Zigzag at Wild")
+    expect press(second, "o").contains("Zigzag")
   })
 }

@@ -3,6 +3,7 @@ import ./book { Design, Pace, Pair }
 import ./drawer { Drawer, Keepsake }
 import ./game { due_tick }
 import ./loops { Loop }
+import ./players { brisk_freehand_keys }
 
 type Player { app: App, session: ui.Session, now: MonotonicTime }
 
@@ -40,7 +41,7 @@ fn Player.reach_beat(edit self) {
 
 fn at_first_beat() -> Player {
   var player = Player.new()
-  _ = player.press("\r")
+  _ = player.press(brisk_freehand_keys)
   player.reach_beat()
   player
 }
@@ -140,7 +141,7 @@ test "a finished scarf is in the drawer, holes and all" {
 
   // The first game is left alone, and the second knits one stitch and later drops it.
   for stitches in 0..=1 {
-    _ = player.press("\r")
+    _ = player.press(if stitches == 0 { brisk_freehand_keys } else { "\r" })
     player.reach_beat()
     _ = player.press("j".repeat(stitches))
     for _ in 0..80 { player.wait(250ms) }
@@ -183,6 +184,18 @@ test "the drawer lists each pair's scarves from place 1, and opens on the curren
     "Eyelet Wild 1 30 30 0",
     "Eyelet Wild 2 29 29 0",
   ]
+}
+
+test "the program starts with the latest scarf's pair, or else with Eyelet at Gentle" {
+  var drawer = Drawer.new(), player = Player.new()
+  expect player.screen().contains("Eyelet at Gentle")
+
+  // The latest is neither the best, nor at an end of the list.
+  add_scarf(edit drawer, :zigzag, :brisk, 9)
+  add_scarf(edit drawer, :lace, :gentle, 9)
+  add_scarf(edit drawer, :leaf, :wild, 1)
+  player = Player.new(drawer)
+  expect player.screen().contains("Leaf at Wild") and player.press("\r").contains("Leaf at Wild")
 }
 
 table Arrow | keys: Str | rows: Int | columns: Int {
@@ -298,7 +311,7 @@ fn Player.expect_seven_misses(edit self) {
 
 test "a game that's left alone gets away after seven beats, though the machine stutters" {
   var player = Player.new()
-  _ = player.press("\r")
+  _ = player.press(brisk_freehand_keys)
   between_stutters = each(930ms, 0s)
   end = player.now + 25s
   while player.now < end {
@@ -311,7 +324,7 @@ test "a game that's left alone gets away after seven beats, though the machine s
 
 test "a wrong key and then the right one drop a loop, though every frame is slow" {
   var player = Player.new()
-  _ = player.press("\r")
+  _ = player.press(brisk_freehand_keys)
   while not (player.app.game.awaits_key() and player.app.game.tick_in_beat == due_tick) {
     player.hold_up(70ms)
   }
@@ -363,7 +376,7 @@ fn Player.carry_on(edit self) {
 
 test "a game that's left alone gets away after seven beats, however often it's paused" {
   var player = Player.new()
-  _ = player.press("\r")
+  _ = player.press(brisk_freehand_keys)
   for _ in 0..20 {
     player.wait(1.2s)
     if player.app.screen is :finished { break }

@@ -1,5 +1,5 @@
 // Plays a short game in the built program, PROGRAM, on a terminal of its own, and then checks that
-// a second run finds its scarf.
+// a second run finds its scarf, and starts with its pair.
 import exec
 import net
 import settings
@@ -45,6 +45,10 @@ fn run(steps: [(Str, Str)]) {
 }
 
 fn main() {
-  run([("\r", "The scarf got away, with 0 points. It ranks 1 of 1")])
-  run([("o", "│││")])
+  run([
+    ("p", "Eyelet at Gentle: Not knitted yet"),
+    ("\x1b[B\x1b[C\x1b[C", "Zigzag at Wild"),
+    ("\r", "The scarf got away, with 0 points. It ranks 1 of 1"),
+  ])
+  run([("p", "Zigzag at Wild: Your best is 0 points"), ("\x1b", "Next scarf"), ("o", "│││")])
 }
