@@ -1,9 +1,14 @@
 // A Session runs the view with no terminal.
+import bytes { Bytes }
+import io
+import system { FakeDisk }
 import ./book { Design, Pace, Pair }
 import ./drawer { Drawer, Keepsake }
 import ./game { due_tick }
 import ./loops { Loop }
-import ./players { brisk_freehand_keys }
+import ./players { brisk_freehand_keys, run_frames }
+
+with Fs, Disk, FileInfo, FileControl = FakeDisk.new()
 
 type Player { app: App, session: ui.Session, now: MonotonicTime }
 
@@ -458,4 +463,101 @@ test "the right key is kept if a hold-up pauses the game before it's read, but n
   player.carry_on()
   player.wait(400ms)
   expect player.app.game.streak == knitted and player.app.game.tally.drops == 1 - knitted
+}
+
+// Lets ticks pass without drawing them, until the game has ended or the next beat is due.
+fn Player.hurry_to_beat(edit self) {
+  while @app.screen is :playing {
+    run_frames(edit @app, edit @now, @app.game.tick_length() / 2)
+    if @app.game.awaits_key() and @app.game.tick_in_beat == due_tick { return }
+  }
+}
+
+// Types the letter that's between the bars, after missing the first few, until this many beats are
+// left or the game is over. Returns all the letters that were seen there.
+fn Player.knit_from_screen(edit self, misses: Size = 0, beats_left: Size = 0) -> Text {
+  var seen = ""
+  loop {
+    @hurry_to_beat()
+    if @app.screen is :finished or @app.game.pattern.beats_left() == beats_left { return seen }
+    letter = @screen().lines()[2..5].map(line => "{line.char_list()[15]}").join("").trim()
+    seen.add(letter)
+    if seen.size > misses { _ = @press(letter) } else { @wait(@app.game.tick_length() * 2) }
+  }
+}
+
+fn Player.expect_on_screen(edit self, texts: [Str]) {
+  screen = @screen()
+  for text in texts { expect screen.contains(text) }
+}
+
+test "a first game is Eyelet at Gentle, which rises from 60 to 90 bpm by halfway" {
+  var player = Player.new()
+  expect player.press("\r").contains("Eyelet at Gentle   60 bpm   200 beats left")
+  var seen = player.knit_from_screen(beats_left: 100)
+  expect player.screen().contains("90 bpm   100 beats left")
+  seen += player.knit_from_screen()
+  expect seen == "JJJJJJJJJKLJJJ".repeat(15)[..200]
+  player.expect_on_screen(["with 782 points", "Stitches 7 = 7 +14 inc -14 dec"])
+}
+
+test "Leaf at Brisk and Lace at Wild have no small letter, and each ranks 1 of 1" {
+  var player = Player.new()
+  for (arrows, points, stitches) in [
+    ("\x1b[B\x1b[B\x1b[C", "1,582", "Stitches 9 = 7 +26 inc -24 dec"),
+    ("\x1b[B\x1b[C", "2,382", "Stitches 8 = 7 +128 inc -127 dec"),
+  ] {
+    _ = player.press("p{arrows}\r")
+    seen = player.knit_from_screen()
+    expect seen == seen.upper_ascii()
+    player.expect_on_screen(["with {points} points. It ranks 1 of 1.", stitches])
+  }
+}
+
+// A scarf as it was saved before there was a book.
+data OldKeepsake { started: Moment, loops: List<Loop> }
+OldKeepsake is Bytes
+
+test "an old scarf is ranked apart from two new ones, whose pair the next run starts with" {
+  old_file = bytes.encode(OldKeepsake {
+    started: Clock.now() - 24h,
+    loops: List.filled_by(271, at => Loop { origin: :increase, row: at / 7, points: 4 }),
+  })
+
+  io.make_folders("drawer")
+  io.save("drawer/old.scarf", old_file)
+  var player = Player.new(Drawer.load("drawer"))
+  expect player.screen().contains("Freehand at Brisk")
+  expect player.press("p{"\x1b[A".repeat(4)}\x1b[D").contains("Eyelet at Gentle: Not knitted yet")
+  _ = player.press("\r")
+  chart = player.knit_from_screen()
+  expect player.screen().contains("with 782 points. It ranks 1 of 1.")
+
+  _ = player.press("\r")
+  expect player.knit_from_screen(misses: 3) == "{chart[..10]}jk{chart[12..24]}j{chart[25..]}"
+  player.expect_on_screen([
+    "with 770 points. It ranks 2 of 2.",
+    "Stitches 7 = 7 +15 inc -12 dec -3 dropped",
+  ])
+
+  listed = player.press("o").lines()[1..4].map(line => line.words().list()[..4].join(" "))
+  expect listed == ["Eyelet Gentle 1 782", "Eyelet Gentle 2 770", "Freehand Brisk 1 1084"]
+  player.app.save("drawer")
+  expect io.read("drawer/old.scarf") == old_file
+
+  player = Player.new(Drawer.load("drawer"))
+  expect player.screen().contains("Next scarf: Eyelet at Gentle")
+  book_screen = player.press("p")
+  expect book_screen.contains("Your best is 782 points")
+  expect player.press("\x1b[A\x1b[D") == book_screen
+  expect player.press("\x1b[B\x1b[C").contains("Zigzag at Brisk")
+  expect player.press("\x1b").contains("Next scarf: Eyelet at Gentle")
+}
+
+test "Freehand at Wild gets away after seven beats, if it's left alone" {
+  var player = Player.new()
+  screen = player.press("p{"\x1b[B".repeat(4)}\x1b[C\x1b[C\r")
+  expect screen.contains("Freehand at Wild   140 bpm   600 beats left")
+  player.wait(12s)
+  player.expect_on_screen(["The scarf got away, with 0 points", "593 beats left"])
 }
