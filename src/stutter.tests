@@ -1,5 +1,6 @@
 // These tests type by a timetable of their own, whatever the game has made of the time.
 import ./app { App }
+import ./book { Pace, Pair }
 import ./loops { Stitch }
 import ./players { brisk_freehand, run_frames }
 import ./drawer { Drawer }
@@ -8,7 +9,11 @@ import ./drawer { Drawer }
 type InWindow = Int where 100 <= it < 600
 type AfterWindow = Int where 600 <= it < 800
 
-fn tick_length(beat: Int) -> Duration { 1m / (8 * (76 + 134 * beat / 400)) }
+table tempo(pace: Pace, beat: Int) -> Int {
+  :gentle | _ => 60 + 60 * beat / 200
+  :brisk  | _ => 76 + 134 * beat / 400
+  :wild   | _ => 140 + 70 * beat / 600
+}
 
 // Keys are usually read just after the frame that ends their wait, but the next wait can begin
 // first.
@@ -20,10 +25,12 @@ fn Typed.stitch(self) -> Stitch { Stitch.all[(Int(@right) + Int(@is_wrong)) % St
 
 type Machine { app: App, now: MonotonicTime, began: MonotonicTime, unread: List<Typed> = [] }
 
+fn Machine.tick_length(self, beat: Int) -> Duration { 1m / (8 * tempo(@app.pair().pace, beat)) }
+
 fn Machine.time_of(self, beat: Int, hundredths: Int) -> MonotonicTime {
-  var time = @began + tick_length(0) * 32
-  for earlier in 0..beat { time += tick_length(earlier) * 8 }
-  time + tick_length(beat) * hundredths / 100
+  var time = @began + @tick_length(0) * 32
+  for earlier in 0..beat { time += @tick_length(earlier) * 8 }
+  time + @tick_length(beat) * hundredths / 100
 }
 
 fn Machine.run_smoothly_to(edit self, beat: Int, hundredths: Int) {
@@ -35,10 +42,10 @@ fn Machine.stitch_of(self, beat: Int) -> Stitch {
 }
 
 // Plays perfectly until this beat begins.
-fn at_beat(beat: Int) -> Machine {
+fn at_beat(beat: Int, pair: Pair = brisk_freehand) -> Machine {
   now = Clock.monotonic()
   var machine = Machine { app: App.new(Drawer.new()), now, began: now }
-  machine.app.start(1, brisk_freehand, Moment.epoch(), now)
+  machine.app.start(1, pair, Moment.epoch(), now)
   for earlier in 0..beat {
     machine.run_smoothly_to(earlier, 350)
     machine.app.act(:knit(machine.stitch_of(earlier)), machine.now)
@@ -92,11 +99,14 @@ fn Machine.stutter(edit self, wait: Wait) {
   if not wait.keeps_keys { @read_keys(@now) }
 }
 
-type Beat = Int where 0 <= it <= 390
+// A beat that has at least ten to go.
+data Start { pair: Pair, beat: Size } where beat <= pair.pace.beats - 10
+
 type Waits = List<Wait> where it.size > 0
 
-test "short waits excuse no miss and cost no hit" (first: Beat, plays: [Play; 4], waits: Waits) {
-  var machine = at_beat(first)
+test "short waits excuse no miss and cost no hit" (start: Start, plays: [Play; 4], waits: Waits) {
+  first = start.beat
+  var machine = at_beat(first, start.pair)
   end = first + plays.size + 2
   for beat in first..end { machine.plan(beat, plays.get(beat - first) else :right(350)) }
   looks_late = plays.any(play => play is :late(_)) or machine.unread.any(key => {
@@ -123,7 +133,9 @@ test "short waits excuse no miss and cost no hit" (first: Beat, plays: [Play; 4]
   // or was a wrong key that can't be told from a late one.
   longest = waits.map(wait => Duration.from_ms(wait.ms)).max() else panic("there's a wait")
   key_delay = if waits.any(wait => wait.keeps_keys) { longest * 2 } else { longest }
-  if key_delay <= tick_length(end) * 3 and not looks_late { expect game.tally.drops == misses }
+  if key_delay <= machine.tick_length(end) * 3 and not looks_late {
+    expect game.tally.drops == misses
+  }
 }
 
 test "every stitch is knitted at the end of its window, though every frame is slow" {
@@ -236,11 +248,14 @@ fn Machine.beat_now(self) -> Int {
 
 data Delay { after_ms: Size, ms: Size, is_saving: Bool } where after_ms <= 1000 and ms <= 450
 
-test "only a slow save or a lone hold-up excuses a beat" (first: Beat, delays: List<Delay>) {
-  var machine = at_beat(first), excused = Set<Int>(), after_hold_up = Set<Int>()
+test "only a slow save or a lone hold-up excuses a beat" (start: Start, delays: List<Delay>) {
+  first = start.beat
+  var machine = at_beat(first, start.pair), excused = Set<Int>(), after_hold_up = Set<Int>()
   for delay in delays {
     run_frames(edit machine.app, edit machine.now, Duration.from_ms(delay.after_ms))
-    if machine.app.game.scarf.stitch_count() < 3 or machine.beat_now() > 395 { return }
+    if machine.app.game.scarf.stitch_count() < 3 or machine.beat_now() > start.pair.pace.beats - 5 {
+      return
+    }
 
     beat = machine.beat_now()
     first_open = beat + Int(machine.time_of(beat, 600) <= machine.now)
@@ -315,6 +330,6 @@ test "a game that's paused while it's behind the clock goes on without a jump" {
   machine.stutter(Wait { ms: 150 })
   machine.app.pause()
   machine.app.resume(machine.now)
-  run_frames(edit machine.app, edit machine.now, tick_length(380) * 26)
+  run_frames(edit machine.app, edit machine.now, machine.tick_length(380) * 26)
   expect machine.app.game.tick_in_beat == 7 and machine.app.game.tally.drops == 1
 }
