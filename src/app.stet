@@ -77,6 +77,8 @@ pub type App {
   }
   claim every method { loses_nothing(old @drawer.entries, @drawer.entries) }
   claim every method except [start] { keeps_outside(old @game.scarf, @game.scarf) }
+  // Only casting on changes the current pair.
+  claim every method except [start] { @game.pattern.pair == old @game.pattern.pair }
   // A pause stops the game.
   claim every method except [start, resume] {
     if old @screen is :title | :paused | :finished {
@@ -133,6 +135,8 @@ pub fn App.pair(self) -> Pair { @game.pattern.pair }
 
 // The seed also names the scarf, so each game needs its own.
 pub fn App.start(edit self, seed: Int, pair: Pair, started: Moment, now: MonotonicTime) {
+  claim @game.pattern.pair == pair
+
   @game = Game.new(seed, pair)
   @scarf_name = seed.hex(16)
   @started = started

@@ -45,7 +45,20 @@ pub type Drawer {
   pub readonly unreadable: List<Text> = [],
 }
   claim every entry in @entries { entry.score == entry.scarf.score() }
+  claim is_ranked(@entries)
   claim every method { loses_nothing(old @entries, @entries) }
+
+// They share a pair, and `a` has the better score, or the same score and an earlier start.
+spec fn beats(a: Entry, b: Entry) -> Bool {
+  a.scarf.pair == b.scarf.pair
+    and (a.score > b.score or (a.score == b.score and a.scarf.started < b.scarf.started))
+}
+
+spec fn is_ranked(entries: [Entry]) -> Bool {
+  every later in 0..entries.size {
+    every earlier in 0..later { not beats(entries[later], entries[earlier]) }
+  }
+}
 
 pub spec fn loses_nothing(was: [Entry], now: [Entry]) -> Bool {
   every earlier in was {
@@ -69,7 +82,7 @@ pub fn Drawer.load(folder: Path) -> Drawer {
     }
   }
 
-  drawer.rank()
+  rank(edit drawer.entries)
   drawer
 }
 
@@ -78,8 +91,8 @@ fn Entry.new(name: Str, take scarf: Keepsake, is_saved: Bool) -> Entry {
 }
 
 // Of two scarves with the same score, the older keeps its place.
-fn Drawer.rank(edit self) {
-  @entries.sort_by(entry => {
+fn rank(edit entries: List<Entry>) {
+  entries.sort_by(entry => {
     pair = entry.scarf.pair
     (Int(pair.design), Int(pair.pace), -entry.score, entry.scarf.started)
   })
@@ -87,6 +100,14 @@ fn Drawer.rank(edit self) {
 
 // Returns how `entries[at]` ranks among the scarves of its pair, from 1.
 pub fn Drawer.place(self, at: Size) -> Int {
+  require at < @entries.size
+
+  // It comes after all that beat it, and before all that it beats. No other pair's scarves count.
+  spec own = @entries[at]
+  claim result > @entries.count(other => beats(other, own))
+  claim result
+    <= @entries.count(other => other.scarf.pair == own.scarf.pair and not beats(own, other))
+
   1 + @entries[..at].count(entry => entry.scarf.pair == @entries[at].scarf.pair)
 }
 
@@ -94,6 +115,11 @@ pub fn Drawer.count(self, pair: Pair) -> Size { @entries.count(entry => entry.sc
 
 // Returns where this pair's best scarf is in `entries`, if it has any.
 pub fn Drawer.find_best(self, pair: Pair) -> Size? {
+  claim (result is none) == @entries.all(entry => entry.scarf.pair != pair)
+  claim if result is some(at) {
+    @entries[at].scarf.pair == pair and every other in @entries { not beats(other, @entries[at]) }
+  }
+
   @entries.find_where(entry => entry.scarf.pair == pair)
 }
 
@@ -115,7 +141,7 @@ pub fn Drawer.put(edit self, name: Str, take scarf: Keepsake) {
 
   @entries.retain(entry => not (entry.name == name and scarf.continues(entry.scarf)))
   @entries.push(Entry.new(name, scarf, is_saved: false))
-  @rank()
+  rank(edit @entries)
 }
 
 pub fn Drawer.is_saved(self) -> Bool { @entries.all(entry => entry.is_saved) }

@@ -61,6 +61,7 @@ pub type Game {
   claim if @phase is :counting_in(_) or (@phase is :knitting and not @is_settled) {
     is_playable(@pattern, @scarf.stitch_count())
   }
+  claim every method { @pattern.pair == old @pattern.pair }
   claim every method { keeps_outside(old @scarf, @scarf) }
   // A beat costs at most one loop: a drop settles it, and it stays settled until the next one.
   claim every pub method {
@@ -142,7 +143,7 @@ fn knit_starting_rows() -> Scarf {
 }
 
 pub fn Game.new(seed: Int, pair: Pair) -> Game {
-  claim result.scarf.doorstep == 0
+  claim result.scarf.doorstep == 0 and result.pattern.pair == pair
   claim result.hook is none and result.grace_ends_at_beat == 0 and result.tally == Tally {}
 
   Game { pattern: Pattern.new(seed, pair, starting_scarf), scarf: starting_scarf }

@@ -82,6 +82,7 @@ fn best_score(drawer: Drawer, pair: Pair) -> Text {
 fn swatch(design: Design) -> Scarf {
   var scarf = Scarf.cast_on(starting_stitches), beat = 0
   while scarf.loops[scarf.next].row < swatch_rows {
+    if scarf.stitch_count() < starting_stitches { panic("no chart narrows the scarf") }
     scarf.knit(design.charted(beat) else panic("only a chart has a swatch"), max_points)
     beat += 1
   }

@@ -34,8 +34,47 @@ pub spec fn is_playable(pattern: Pattern, stitch_count: Int) -> Bool {
   pattern.upcoming.first() is some(stitch) and stitch_count >= max(stitch.takes, 1)
 }
 
+// The stitch count that there would be, if all of these were knitted.
+spec fn count_after(stitch_count: Int, stitches: [Stitch]) -> Int {
+  stitch_count + stitches.sum(stitch => 1 - stitch.takes)
+}
+
+// The most loops and gaps that there can be on the needles, whichever of these are knitted.
+pub spec fn widest_after(fabric: Scarf, stitches: [Stitch]) -> Int {
+  fabric.width() + stitches.count(stitch => stitch is :increase)
+}
+
+// The three rules for altering a chart, in order.
+spec fn as_altered(charted: Stitch, count: Int, widest: Int) -> Stitch {
+  first: Stitch = if count < 6 { :increase } else { charted }
+  second: Stitch = if first is :decrease and count - 1 < 7 { :plain } else { first }
+  if second is :increase and widest >= 11 { :plain } else { second }
+}
+
+// This stitch follows its chart by those rules. With or without a chart, it can be made.
+spec fn is_well_chosen(pattern: Pattern, ahead: Int, fabric: Scarf) -> Bool {
+  stitch = pattern.upcoming.get(ahead) else return false
+  count = count_after(fabric.stitch_count(), pattern.upcoming[..ahead])
+  widest = widest_after(fabric, pattern.upcoming[..ahead])
+  (stitch is not :decrease or count >= 2)
+    and (stitch is not :increase or widest < 11)
+    and if pattern.pair.design.charted(pattern.beat + ahead) is some(charted) {
+      stitch == as_altered(charted, count, widest)
+    }
+}
+
+// Each stitch is as it was, unless it was a decrease that would find one loop.
+spec fn has_kept_stitches(was: [Stitch], now: [Stitch], stitch_count: Int) -> Bool {
+  was.size <= now.size and every ahead, stitch in was {
+    finds_one = stitch is :decrease and count_after(stitch_count, now[..ahead]) < 2
+    now[ahead] == if finds_one { :plain } else { stitch }
+  }
+}
+
 pub fn Pattern.new(seed: Int, pair: Pair, fabric: Scarf) -> Pattern {
-  claim result.beat == 0 and is_written_ahead(result) and result.upcoming[0] is :plain
+  claim result.pair == pair and result.beat == 0 and is_written_ahead(result)
+  claim every ahead in 0..result.upcoming.size { is_well_chosen(result, ahead, fabric) }
+  claim if fabric.stitch_count() > 0 { is_playable(result, fabric.stitch_count()) }
 
   var pattern = Pattern { pair, rng: random.new(seed) }
   pattern.write_ahead(fabric)
@@ -56,6 +95,11 @@ pub fn Pattern.advance(edit self, fabric: Scarf) {
   require not @is_finished()
 
   claim @beat == old @beat + 1
+  claim has_kept_stitches((old @upcoming)[1..], @upcoming, fabric.stitch_count())
+  claim every ahead in old @upcoming.size - 1..@upcoming.size {
+    is_well_chosen(self, ahead, fabric)
+  }
+
   claim if old is_written_ahead(self) { is_written_ahead(self) }
   claim if old is_written_ahead(self) and @beat < @pair.pace.beats and fabric.stitch_count() > 0 {
     is_playable(self, fabric.stitch_count())
@@ -70,10 +114,14 @@ pub fn Pattern.advance(edit self, fabric: Scarf) {
 // Drops or unplayed beats may have left too few loops for a decrease that's already on its way.
 fn Pattern.replace_impossible_decreases(edit self, stitch_count: Size) {
   claim @upcoming.size == old @upcoming.size
+  claim has_kept_stitches(old @upcoming, @upcoming, stitch_count)
   claim if @upcoming.size > 0 and stitch_count > 0 { is_playable(self, stitch_count) }
 
   var count: Int = stitch_count
-  for edit stitch in @upcoming {
+  for ahead, edit stitch in @upcoming {
+    invariant count == count_after(stitch_count, @upcoming[..ahead])
+    invariant has_kept_stitches((old @upcoming)[..ahead], @upcoming, stitch_count)
+
     if stitch is :decrease and count < stitch.takes { stitch = :plain }
     count += 1 - stitch.takes
   }
@@ -82,9 +130,7 @@ fn Pattern.replace_impossible_decreases(edit self, stitch_count: Size) {
 fn Pattern.write_ahead(edit self, fabric: Scarf) {
   claim (old @upcoming).is_prefix_of(@upcoming)
   claim @upcoming.size == max(old @upcoming.size, min(beats_ahead, @beats_left()))
-  claim every ahead in old @upcoming.size..@upcoming.size {
-    @beat + ahead >= plain_opening or @upcoming[ahead] is :plain
-  }
+  claim every ahead in old @upcoming.size..@upcoming.size { is_well_chosen(self, ahead, fabric) }
 
   while @upcoming.size < min(beats_ahead, @beats_left()) { @upcoming.push(@choose(fabric)) }
 }
