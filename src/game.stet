@@ -2,9 +2,10 @@
 import ./book { Pair }
 import ./hook { Direction }
 import ./loops { Loop, LoopId, Points, Stitch, max_points }
-import ./pattern { Pattern, is_playable, is_written_ahead }
+import ./pattern { Pattern, is_playable, is_written_ahead, widest_after }
 import ./scarf {
-  Scarf, after_run, has_door_in_place, has_dropped, has_knitted, is_mendable, keeps_outside,
+  Scarf, after_run, has_door_in_place, has_dropped, has_knitted, has_rows_within, is_mendable,
+  keeps_outside,
 }
 
 // A key counts from `first_open_tick` to `last_open_tick`. One before that is a miss, so holding a
@@ -61,6 +62,11 @@ pub type Game {
   claim if @phase is :counting_in(_) or (@phase is :knitting and not @is_settled) {
     is_playable(@pattern, @scarf.stitch_count())
   }
+  // No row is wider than the doorway, and there's room for every increase that's still to come.
+  claim has_rows_within(@scarf.loops, 11)
+  claim widest_after(@scarf, @pattern.upcoming)
+      - Int(@is_settled and @pattern.upcoming.first() == :increase)
+    <= 11
   claim every method { @pattern.pair == old @pattern.pair }
   claim every method { keeps_outside(old @scarf, @scarf) }
   // A beat costs at most one loop: a drop settles it, and it stays settled until the next one.

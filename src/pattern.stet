@@ -73,6 +73,7 @@ spec fn has_kept_stitches(was: [Stitch], now: [Stitch], stitch_count: Int) -> Bo
 
 pub fn Pattern.new(seed: Int, pair: Pair, fabric: Scarf) -> Pattern {
   claim result.pair == pair and result.beat == 0 and is_written_ahead(result)
+  claim widest_after(fabric, result.upcoming) <= max(fabric.width(), 11)
   claim every ahead in 0..result.upcoming.size { is_well_chosen(result, ahead, fabric) }
   claim if fabric.stitch_count() > 0 { is_playable(result, fabric.stitch_count()) }
 
@@ -95,6 +96,7 @@ pub fn Pattern.advance(edit self, fabric: Scarf) {
   require not @is_finished()
 
   claim @beat == old @beat + 1
+  claim widest_after(fabric, @upcoming) <= max(widest_after(fabric, (old @upcoming)[1..]), 11)
   claim has_kept_stitches((old @upcoming)[1..], @upcoming, fabric.stitch_count())
   claim every ahead in old @upcoming.size - 1..@upcoming.size {
     is_well_chosen(self, ahead, fabric)
@@ -128,6 +130,7 @@ fn Pattern.replace_impossible_decreases(edit self, stitch_count: Size) {
 }
 
 fn Pattern.write_ahead(edit self, fabric: Scarf) {
+  claim widest_after(fabric, @upcoming) <= max(widest_after(fabric, old @upcoming), 11)
   claim (old @upcoming).is_prefix_of(@upcoming)
   claim @upcoming.size == max(old @upcoming.size, min(beats_ahead, @beats_left()))
   claim every ahead in old @upcoming.size..@upcoming.size { is_well_chosen(self, ahead, fabric) }

@@ -172,6 +172,22 @@ pub spec fn has_knitted(was: Scarf, now: Scarf, stitch: Stitch, points: Int) -> 
     }
 }
 
+// No row has more than this many loops and gaps, since any that are this far apart differ in row.
+pub spec fn has_rows_within(all: [Loop], limit: Int) -> Bool {
+  every later in 0..all.size {
+    every id in 0..later { later - id < limit or all[id].row < all[later].row }
+  }
+}
+
+// Each new loop's row has no more loops and gaps than there's room for on the needles.
+pub spec fn keeps_rows_within(was: Scarf, now: Scarf, width: Int) -> Bool {
+  now.width() <= width and every later in was.loops.size..now.loops.size {
+    every id in 0..later {
+      later - id < width or now.loops[id].row < now.loops[later].row
+    }
+  }
+}
+
 // Works one stitch, whose loop is worth `points`.
 pub fn Scarf.knit(edit self, stitch: Stitch, points: Points) {
   require @rows_slid == 0 and @stitch_count() >= max(stitch.takes, 1)
@@ -184,6 +200,7 @@ pub fn Scarf.knit(edit self, stitch: Stitch, points: Points) {
   }
 
   claim has_knitted(old self, self, stitch, points)
+  claim keeps_rows_within(old self, self, old @width() + Int(stitch is :increase))
   claim has_lost_no_loop(old self, self, @next)
   claim has_door_in_place(self)
 
@@ -195,6 +212,7 @@ pub fn Scarf.knit(edit self, stitch: Stitch, points: Points) {
     invariant @stitch_count() == old @stitch_count() and has_only_grown(old self, self)
     invariant has_only_carried(old self, self, @loops.size)
     invariant has_lost_no_loop(old self, self, @next)
+    invariant keeps_rows_within(old self, self, old @width())
     invariant @next <= first < old @loops.size
     invariant stitch is not :increase or @next == old @next
     invariant every each in @loops { each.row <= top_row }
@@ -235,6 +253,7 @@ fn Scarf.take_loop(edit self) -> LoopId {
   claim has_only_grown(old self, self) and holds_only_earlier(@loops, result)
   claim old @next <= result < @next and @loops[result].is_knitted()
   claim @next == result + 1
+  claim keeps_rows_within(old self, self, old @width()) and @width() < old @width()
   claim if old @stitch_count() > 0 { result == old next_knitted(@loops, @next) }
   claim has_only_carried(old self, self, @loops.size) and has_lost_no_loop(old self, self, result)
 
@@ -249,6 +268,7 @@ fn Scarf.pass_gaps(edit self) {
   claim @next < @loops.size and @loops[@next].is_knitted()
   claim if old @stitch_count() > 0 { @next == old next_knitted(@loops, @next) }
   claim has_only_carried(old self, self, @loops.size)
+  claim keeps_rows_within(old self, self, old @width())
   claim every id in old @next..@next { not @loops[id].is_knitted() }
 
   while not @loops[@next].is_knitted() { @carry() }
@@ -258,6 +278,7 @@ fn Scarf.pass_gaps(edit self) {
 fn Scarf.carry(edit self) {
   claim @stitch_count() == old @stitch_count()
   claim has_only_grown(old self, self) and @next == old @next + 1
+  claim keeps_rows_within(old self, self, old @width())
   claim has_only_carried(old self, self, @loops.size) and has_lost_no_loop(old self, self, @next)
 
   passed = @loops[@next]
@@ -287,6 +308,7 @@ pub fn Scarf.drop_loop(edit self) {
 
   claim @stitch_count() == old @stitch_count() - 1
   claim has_dropped(old self, self)
+  claim keeps_rows_within(old self, self, old @width())
   claim has_door_in_place(self)
 
   @pass_gaps()
