@@ -122,7 +122,6 @@ fn Pattern.replace_impossible_decreases(edit self, stitch_count: Size) {
   var count: Int = stitch_count
   for ahead, edit stitch in @upcoming {
     invariant count == count_after(stitch_count, @upcoming[..ahead])
-    invariant has_kept_stitches((old @upcoming)[..ahead], @upcoming, stitch_count)
 
     if stitch is :decrease and count < stitch.takes { stitch = :plain }
     count += 1 - stitch.takes

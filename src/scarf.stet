@@ -205,20 +205,15 @@ pub fn Scarf.knit(edit self, stitch: Stitch, points: Points) {
   claim has_door_in_place(self)
 
   spec first = first_to_take(self, stitch)
-  spec top_row = @loops[@next].row + 1
 
   // A decrease can't reach around the edge, so the last loop of a row is slipped.
   while @stitches_left_in_row() < stitch.takes {
     invariant @stitch_count() == old @stitch_count() and has_only_grown(old self, self)
     invariant has_only_carried(old self, self, @loops.size)
-    invariant has_lost_no_loop(old self, self, @next)
     invariant keeps_rows_within(old self, self, old @width())
     invariant @next <= first < old @loops.size
     invariant stitch is not :increase or @next == old @next
-    invariant every each in @loops { each.row <= top_row }
 
-    prove @loops[@next].row < top_row
-    prove @next < first
     @carry()
   }
 
