@@ -99,14 +99,21 @@ fn Machine.stutter(edit self, wait: Wait) {
   if not wait.keeps_keys { @read_keys(@now) }
 }
 
-// A beat that has at least ten to go.
-data Start { pair: Pair, beat: Size } where beat <= pair.pace.beats - 10
+// How far into a game to start. At Brisk it's a beat, and at any pace it leaves ten or more to go.
+type Progress = Int where 0 <= it <= 390
+
+fn beat_at(progress: Progress, pace: Pace) -> Int { progress * (pace.beats - 10) / 390 }
 
 type Waits = List<Wait> where it.size > 0
 
-test "short waits excuse no miss and cost no hit" (start: Start, plays: [Play; 4], waits: Waits) {
-  first = start.beat
-  var machine = at_beat(first, start.pair)
+test "short waits excuse no miss and cost no hit" (
+  pair: Pair,
+  progress: Progress,
+  plays: [Play; 4],
+  waits: Waits,
+) {
+  first = beat_at(progress, pair.pace)
+  var machine = at_beat(first, pair)
   end = first + plays.size + 2
   for beat in first..end { machine.plan(beat, plays.get(beat - first) else :right(350)) }
   looks_late = plays.any(play => play is :late(_)) or machine.unread.any(key => {
@@ -248,12 +255,16 @@ fn Machine.beat_now(self) -> Int {
 
 data Delay { after_ms: Size, ms: Size, is_saving: Bool } where after_ms <= 1000 and ms <= 450
 
-test "only a slow save or a lone hold-up excuses a beat" (start: Start, delays: List<Delay>) {
-  first = start.beat
-  var machine = at_beat(first, start.pair), excused = Set<Int>(), after_hold_up = Set<Int>()
+test "only a slow save or a lone hold-up excuses a beat" (
+  pair: Pair,
+  progress: Progress,
+  delays: List<Delay>,
+) {
+  first = beat_at(progress, pair.pace)
+  var machine = at_beat(first, pair), excused = Set<Int>(), after_hold_up = Set<Int>()
   for delay in delays {
     run_frames(edit machine.app, edit machine.now, Duration.from_ms(delay.after_ms))
-    if machine.app.game.scarf.stitch_count() < 3 or machine.beat_now() > start.pair.pace.beats - 5 {
+    if machine.app.game.scarf.stitch_count() < 3 or machine.beat_now() > pair.pace.beats - 5 {
       return
     }
 
