@@ -1,6 +1,6 @@
 # The Runaway Scarf
 
-A game for the terminal. Knit to a quickening beat while dropped stitches run down the scarf, and decide when a rescue is worth leaving the needles. A game takes about three minutes, and needs 80 columns and 24 rows.
+A game for the terminal. Knit to a quickening beat while dropped stitches run down the scarf, and decide when a rescue is worth leaving the needles. A game takes two to four minutes, and needs 80 columns and 24 rows.
 
     stet build
     tmp/main
@@ -8,7 +8,8 @@ A game for the terminal. Knit to a quickening beat while dropped stitches run do
 ## Playing
 | Key | What it does |
 |-|-|
-| Enter | Starts a game |
+| Enter | Casts on the pattern and pace that the title names |
+| P | Opens the pattern book, between games. ↑ ↓ choose the pattern, ← → the pace, Enter casts on and Esc goes back |
 | J, K, L | Knit a plain stitch, an increase or a decrease. Press each when it's between the bars |
 | Space | Takes the hook, or goes back to the needles |
 | Arrows, or W A S D | Move the hook. → chases a ladder to its foot, and ← works it back up |
@@ -20,6 +21,16 @@ A miss drops a loop. Its ladder runs a row at each beat, branches at decreases a
 
 A stitch is worth from one to four points, by your *flow*, which builds as you knit. Taking the hook ends the flow, and the beats that pass meanwhile are lost, so a small ladder may be best left alone. But if you drop every loop, the scarf runs away.
 
+The book has four charts to learn, Eyelet, Zigzag, Leaf and Lace, and also Freehand, which is random and new each game. Each can be knitted at three paces:
+
+| Pace | Beats | Beats a minute |
+|-|-|-|
+| Gentle | 200 | 60 to 120 |
+| Brisk | 400 | 76 to 210 |
+| Wild | 600 | 140 to 210 |
+
+Knit every beat, and you're asked for exactly the chart. After a miss or a rescue, some stitches may be altered to keep the scarf's width, and those come as small letters. The program starts with the pattern and pace of your latest scarf, or with Eyelet at Gentle.
+
 On a machine that stutters, a wait of up to 0.15 s excuses nothing, and the right key still knits if its window was open at any moment of the wait. A longer hold-up gives grace: that beat and the next two drop nothing if they go unplayed. The game pauses itself instead if the hold-up is over 0.4 s, or if you're knitting and it begins in the grace of another.
 
 There's no telling when in a wait a key was typed, so:
@@ -28,7 +39,7 @@ There's no telling when in a wait a key was typed, so:
 - Space counts from when it's read.
 - A key's wait is taken to begin at the frame before last. If the terminal holds a key back for longer, as a slow connection may, it's judged as if you had typed it later.
 
-Each row is scored and saved as it passes the doorstep. Scarves are kept in a folder called runaway-scarf, under `$XDG_DATA_HOME`, `%LOCALAPPDATA%` or `~/.local/share`.
+Each row is scored and saved as it passes the doorstep. A scarf is ranked only against those of the same pattern and pace, and one that was saved before there was a book counts as Freehand at Brisk. Scarves are kept in a folder called runaway-scarf, under `$XDG_DATA_HOME`, `%LOCALAPPDATA%` or `~/.local/share`.
 
 ## What's proved
 The proofs are about calls that return. They don't rule out a panic or a hang.
@@ -36,7 +47,12 @@ The proofs are about calls that return. They don't rule out a panic or a hang.
 **Stitches**
 - A new stitch lies one row up, and holds the next knitted loops on the needles: one for a plain stitch, none for an increase and two for a decrease. A decrease slips a loop just when that's the last of its row. Each knitted loop that leaves the needles is held by a new one, and no loop is held twice.
 - The stitch count is the knitted loops on the needles. It's always the seven that were cast on, plus increases and rescues, less decreases and drops.
-- There are always loops enough for the stitch that's due. Knitting ends just when the pattern's 400 beats or the loops have run out.
+- There are always loops enough for the stitch that's due. Knitting ends just when the pace's beats or the loops have run out.
+- No row has more than 11 loops and gaps, with any pattern and pace.
+
+**Charts**
+- A stitch that joins the track is its chart's stitch for that beat, altered by just the three rules in NOTES.md. After that it changes only if it's a decrease that would find one loop.
+- That a chart's letters are read rightly, that knitting every beat alters none, and which letters are small, are only tested. The tests knit every chart at every pace.
 
 **Beats.** A beat has eight ticks, and these proofs count those. That ticks keep time with the clock, which key does what, and at which tick a key is judged, if at any, are only tested. So it's only tested that no stutter makes the right key cost a loop.
 - Each beat stays open until its first key, or until its window has passed. At the needles, the right key in that window makes its stitch, worth the flow of that moment, and drops nothing.
@@ -57,11 +73,14 @@ The proofs are about calls that return. They don't rule out a panic or a hang.
 **The doorstep and the drawer**
 - A row is beyond the doorstep just when it's 14 or more rows from the needles, and all are when a game is over. No key or beat changes anything there. The score is the points of the knitted loops there, and never falls.
 - After every tick and key, the drawer has what has passed the doorstep, with that score. No scarf there is replaced, except by itself with all of its loops. That the shorter version then goes is only tested.
+- Only casting on changes the current pattern and pace. A scarf is put in the drawer with its game's, and is never replaced by one with another's.
+- A scarf's place comes after all of its pattern and pace that beat it, by score and then by age, and before all that it beats. No other scarf counts, and none beats the one that's found as the best. That the screens show those numbers is only tested.
 - A saved file is replaced on the same terms, judged by what was just read from it. The program has no other way to change or remove one.
 - A new version counts as saved only once it has been written, as bytes that read back the same. When play ends the drawer is saved, or else `main` returns 1. That a save succeeds on a working disk is only tested. These proofs stop at the calls to Stet's file library, which is trusted to replace a file whole, and only if it hasn't changed since it was read.
 
 ## What's only tested
 Besides what's named above:
-- The pattern's choice of stitches, the tempo and the scarf's width.
+- Freehand's choice of stitches, and the tempo.
+- The book's keys, which pattern and pace the program starts with, the order of the pairs in the drawer, and reading scarves from before the book.
 - When a gap closes, the points at stake, where the hook moves, when the game pauses itself, what keys do after a wait or a hold-up, and the screens. That following the screen's advice mends all that can be, and that a scarf keeps its shape in the drawer.
-- That rows are saved during play, which file they go to, and that the next run finds and ranks them. The tests have rescues, pauses, signals, crashes, power cuts, a full disk, a slow one, and several games at once, even under one name.
+- That rows are saved during play, which file they go to, and that the next run finds them. The tests have rescues, pauses, signals, crashes, power cuts, a full disk, a slow one, and several games at once, even under one name.
