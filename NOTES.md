@@ -1,8 +1,7 @@
 # Notes
 
 ## Open questions
-- **What of Freehand is "spread over the pace's beats"?** Here it's the share of increases and decreases, which rises from a quarter to a half over the whole game. The width that it steers toward still changes every 24 beats, so a longer scarf has more ripples, and not longer ones.
-- **Is a scarf my "best saved score" while its save is failing?** Here it is, since the drawer lists and ranks it, and the screen says "Not saved".
+- **What does F do if my most recently dropped loop is past saving?** A hole in its ladder has passed the doorstep, so it can never be put back. Here the pin passes over it, and goes to the most recent loop that can be. If there's none, I keep the pin. The other reading is that F does nothing until I drop another.
 
 ## Rules that must always hold
 1. A ladder undoes only the loops that the dropped stitch really held, and takes both branches where two were knitted together.
@@ -17,6 +16,8 @@
 10. If I knit every beat, I'm asked for exactly the chart, at any pace, every time.
 11. A scarf keeps its pattern and pace for good, and is ranked only against scarves that share both.
 12. With any pattern and pace, however I play, the stitch that's due can be knitted, and no row has more than 11 loops and gaps.
+13. The pin is spent at most once a game, and only if it puts a loop back on the needle.
+14. The pin never costs me a loop, a beat or my flow, and never excuses a beat.
 
 ## Other rules
 - A game has a pattern and a pace, which are its *pair*. Gentle has 200 beats at 60 to 120 a minute, Brisk 400 at 76 to 210, and Wild 600 at 140 to 210. The tempo rises evenly, rounded down.
@@ -26,7 +27,7 @@
   2. A decrease that would leave fewer than 7 becomes plain.
   3. An increase becomes plain if the loops and gaps on the needles, plus the increases on the track, make 11 or more.
 - A stitch that differs from its chart, for whatever reason, shows as a small letter. It plays and scores as usual.
-- Freehand is random and new each game, and steers the scarf toward 6 to 9 stitches. It has no chart, so it has no small letters.
+- Freehand is random and new each game, and steers the scarf toward 6 to 9 stitches. It has no chart, so it has no small letters. Its share of increases and decreases rises from a quarter to a half over the whole game, and its width ripples every 24 beats at any pace.
 - P opens the book on the current pair, from the title or a finished game. Its arrows stop at the ends, and only casting on changes the current pair. It shows the chart, a swatch, the pace's beats and tempos, and my best score for the pair, or "Not knitted yet". Freehand has a line of description in place of a chart and swatch.
 - The title and every screen of a game name the current pair. At the start that's the pair of the most recently started scarf in the drawer, or else Eyelet at Gentle.
 - The drawer is ordered by pattern, pace and place. Places start from 1 for each pair, and of two equal scores the older comes first. It opens on the current pair's best scarf, or else on the first.
@@ -41,6 +42,11 @@
 - Once a hole has passed the doorstep, the ladder above it can't be mended, and its gap closes.
 - The points at stake are the most that the ladders can cost: all that's in their path and indoors now. The screen says "Up to 12 points", or "No points", and the whole advice fits in 80 columns.
 - Space does nothing if there's nothing to mend. The hook starts on the ladder that's worth most, and still works while the scarf is running out of the door.
+- Each game starts with one safety pin. An unused one is worth nothing, and isn't carried over.
+- F, small or capital, spends the pin on my most recently dropped loop that's still off the needle and isn't past saving. Its whole ladder is mended at once, with every branch, and has its points back. The loop counts as one rescued, and other ladders run on.
+- F isn't the beat's key. It's never a miss, it gives no grace, and I still have that beat to knit. The stitch that I missed isn't made up, and the stitches on the track stay as they are.
+- F works at any moment of a beat, and while the scarf is running out of the door, though it doesn't bring the scarf back. It does nothing while I hold the hook, in a pause or its count, or when it has nothing to mend, and I then keep the pin.
+- While I'm at the needles, the line of keys shows "F pin" until it's spent, and then "Pin used". In a pause or its count, that line shows neither.
 - A beat that goes unplayed during a rescue drops nothing. It's gone for good and knits nothing, and the tempo goes on rising.
 - After a rescue or a hold-up, that beat and the next two drop nothing if they go unplayed.
 - A wait of up to 0.15 s between frames gives no grace. The right key is knitted if its window was open at any moment of the wait in which it was typed.
@@ -55,4 +61,4 @@
 - A game ends with its pattern or its last loop. The rest of the scarf then runs out of the door, and is scored as it passes.
 - Quitting abandons the rows that are still on the floor.
 - A scarf whose file name is taken, by another scarf, a damaged file or something that can't be opened, is saved beside it as NAME-2, NAME-3 and so on.
-- If a save fails, the screen says so, play goes on, and it's tried again every two seconds and at the end. If that fails too, the exit code is 1. A saved file that can't be read is left alone, and the drawer names as many of those as fit on a line.
+- If a save fails, the screen says so, play goes on, and it's tried again every two seconds and at the end. Meanwhile the scarf is ranked, and can be my best. If the last try fails too, the exit code is 1. A saved file that can't be read is left alone, and the drawer names as many of those as fit on a line.
