@@ -396,6 +396,13 @@ pub fn Scarf.mend(edit self, id: LoopId) {
   @loops[id].state = :knitted
 }
 
+// Mends a whole ladder from its feet up to this loop, which mustn't be past saving.
+pub fn Scarf.mend_ladder(edit self, top: LoopId) {
+  if @loops[top].is_knitted() { return }
+  for held in @loops[top].held() { @mend_ladder(held) }
+  @mend(top)
+}
+
 // A ladder is mended from the bottom up, so a hole beyond the doorstep dooms all that's above it.
 pub fn Scarf.is_past_saving(self, id: LoopId) -> Bool {
   claim if result { not @loops[id].is_knitted() }

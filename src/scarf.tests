@@ -116,6 +116,17 @@ test "a decrease is mended only after both of its branches, and then it counts a
   expect scarf == knitted(2, "A") and scarf.stitch_count() == 1
 }
 
+test "a whole ladder is mended at once, with its branches and gaps, and another runs on" {
+  var scarf = knitted(5, "AAv Av")
+  scarf.drop_loop()
+  scarf.follow("v")
+  scarf.drop_loop()
+  for _ in 0..each(0..4) { scarf.run_ladders() }
+  scarf.mend_ladder(12)
+  expect scarf.stitch_count() == 1
+  expect scarf.picture_after_runs(9) == "####. ##. #. #. #"
+}
+
 test "a row is scored when it passes the doorstep, and no sooner" {
   var scarf = knitted(2, "vv".repeat(floor_rows))
   expect scarf.outside().size == 2 and scarf.score() == 0  // Casting on earns nothing.
