@@ -4,7 +4,7 @@ import ./loops { Stitch }
 import ./pattern { max_width }
 import ./players { play_beats, started, wait_beats }
 
-type Move = play(u8) | wait | press(Stitch) | hook | needles | steer(Direction)
+type Move = play(u8) | wait | press(Stitch) | hook | needles | steer(Direction) | pin
 
 // Does as the screen says, and returns false if it has nothing more to mend.
 fn follow_advice(edit game: Game) -> Bool {
@@ -37,6 +37,7 @@ test "any game can be drawn, and its advice mends all that can be" (
       :hook => game.take_hook()
       :needles => game.take_needles()
       :steer(direction) => game.move_hook(direction)
+      :pin => game.use_pin()
     }
   }
 

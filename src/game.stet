@@ -3,6 +3,7 @@ import ./book { Pair }
 import ./hook { Direction }
 import ./loops { Loop, LoopId, Points, Stitch, max_points }
 import ./pattern { Pattern, is_playable, is_written_ahead, widest_after }
+import ./pin
 import ./scarf {
   Scarf, after_run, has_door_in_place, has_dropped, has_knitted, has_rows_within, is_mendable,
   keeps_outside,
@@ -49,6 +50,9 @@ pub type Game {
   // Where the hook is, while the player is away from the needles.
   pub readonly hook: LoopId? = none,
   pub readonly grace_ends_at_beat: Size = 0,
+  pub readonly has_pin: Bool = true,
+  // Each loop that has been dropped, even if it has been rescued since.
+  dropped: List<LoopId> = [],
 }
   claim @scarf.stitch_count()
     == starting_stitches + @tally.increases - @tally.decreases - @tally.drops + @tally.rescues
@@ -83,7 +87,7 @@ pub type Game {
       @scarf.loops.size == old @scarf.loops.size and @tally.drops == old @tally.drops
     }
   }
-  // Nor by taking or leaving the hook, or by grace.
+  // Nor by taking or leaving the hook, by the pin, or by grace.
   claim every pub method except [press, tick] {
     @scarf.loops.size == old @scarf.loops.size
       and @tally.drops == old @tally.drops
@@ -109,7 +113,7 @@ pub type Game {
       and @phase == old @phase
       and identical(@pattern, old @pattern)
   }
-  claim every pub method except [tick] { has_run_no_ladder(old self, self) }
+  claim every pub method except [tick, use_pin] { has_run_no_ladder(old self, self) }
 
 spec fn is_mended_by_hook(was: Game, now: Game, id: Int) -> Bool {
   now.hook is some(hooked)
@@ -236,6 +240,7 @@ fn Game.miss(edit self, miss: Miss) {
 
   @settle(:missed(miss))
   @scarf.drop_loop()  // allow(slow-guard): it counts only the few loops on the needles.
+  @dropped.push(@scarf.next)
   @tally.drops += 1
 }
 
@@ -355,4 +360,17 @@ fn Game.mend_under_hook(edit self) {
   if not @scarf.can_mend(id) { return }
   @scarf.mend(id)
   if id >= @scarf.next { @tally.rescues += 1 }
+}
+
+// Spends the safety pin, unless it can't put a loop back on the needle.
+pub fn Game.use_pin(edit self) {
+  claim every id, each in old @scarf.loops {
+    @scarf.loops[id] == each or @scarf.loops[id] == Loop { ..each, state: :knitted }
+  }
+
+  if not @has_pin or @hook is not none { return }
+  gap = pin.target(@scarf, @dropped) else return
+  @scarf.mend_ladder(gap)
+  @tally.rescues += 1
+  @has_pin = false
 }
