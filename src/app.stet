@@ -275,7 +275,7 @@ pub fn App.has_just_woken(self, now: MonotonicTime) -> Bool {
   @woke_at is some(woke_at) and now - woke_at < reaction_time
 }
 
-pub type Action = knit(Stitch) | switch_tool | steer(Direction)
+pub type Action = knit(Stitch) | switch_tool | steer(Direction) | pin
 
 pub fn App.act(edit self, action: Action, now: MonotonicTime) {
   claim if old is_counting_at(self, now) { is_stopped(@screen) }
@@ -290,6 +290,7 @@ pub fn App.act(edit self, action: Action, now: MonotonicTime) {
     (:playing, :knit(stitch)) => @judge(stitch, now)
     (:playing, :switch_tool) => if @game.hook is none { @take_hook() } else { @game.take_needles() }
     (:playing, :steer(direction)) => @game.move_hook(direction)
+    (:playing, :pin) => @game.use_pin()
     (:counting(_), :knit(stitch)) => @press_if_due(stitch)
     (:paused, :knit(stitch)) if @has_just_woken(now) and @game.is_due(stitch) => @kept_key = stitch
     else => {}

@@ -18,6 +18,7 @@ const instructions = """
   Space takes the hook. Chase the ladder with →, work it back up with ←,
   and press Space again. But the beat goes on without you, and you lose
   your flow, which makes each stitch worth up to four points.
+  Once a game, F mends your latest ladder for free, with a safety pin.
 
   Only what passes the doorstep is scored, and there it's final.
   Drop every loop, and the scarf runs away.

@@ -80,7 +80,7 @@ fn playing_screen(edit app: App, now: MonotonicTime) {
   keys = if app.screen is :counting(_) {
     "Get ready"
   } else if app.game.hook is none {
-    "J K L knit   Space hook"
+    "J K L knit   Space hook   {if app.game.has_pin { "F pin" } else { "Pin used" }}"
   } else {
     "Arrows or W A S D move the hook   Space needles"
   }
@@ -95,6 +95,7 @@ fn action_for(key: Key) -> Action? {
   lower: Key = if key is :char(letter) { :char(letter.lower_ascii()) } else { key }
   match lower {
     :char(' ') => :switch_tool
+    :char('f') => :pin
     :right | :char('d') => :steer(:to_door)
     :left | :char('a') => :steer(:to_needles)
     :up | :char('w') => :steer(:up)

@@ -55,6 +55,7 @@ test "the title screen teaches the keys" {
   var player = Player.new()
   screen = player.screen()
   expect ["R U N A W A Y", "K  increase", "runs away", "cast on"].all(text => screen.contains(text))
+  expect screen.contains("Once a game, F mends your latest ladder for free, with a safety pin.")
 }
 
 test "each key of the pattern knits its stitch, with or without Caps Lock" {
@@ -473,6 +474,10 @@ fn Player.hurry_to_beat(edit self) {
   }
 }
 
+fn Player.letter_between_bars(edit self) -> Text {
+  @screen().lines()[2..5].map(line => "{line.char_list()[15]}").join("").trim()
+}
+
 // Types the letter that's between the bars, after missing the first few, until this many beats are
 // left or the game is over. Returns all the letters that were seen there.
 fn Player.knit_from_screen(edit self, misses: Size = 0, beats_left: Size = 0) -> Text {
@@ -480,7 +485,7 @@ fn Player.knit_from_screen(edit self, misses: Size = 0, beats_left: Size = 0) ->
   loop {
     @hurry_to_beat()
     if @app.screen is :finished or @app.game.pattern.beats_left() == beats_left { return seen }
-    letter = @screen().lines()[2..5].map(line => "{line.char_list()[15]}").join("").trim()
+    letter = @letter_between_bars()
     seen.add(letter)
     if seen.size > misses { _ = @press(letter) } else { @wait(@app.game.tick_length() * 2) }
   }
@@ -560,4 +565,133 @@ test "Freehand at Wild gets away after seven beats, if it's left alone" {
   expect screen.contains("Freehand at Wild   140 bpm   600 beats left")
   player.wait(12s)
   player.expect_on_screen(["The scarf got away, with 0 points", "593 beats left"])
+}
+
+fn at_gentle(design: Design = :eyelet) -> Player {
+  var player = Player.new()
+  _ = player.press("p{"\x1b[B".repeat(Int(design))}\r")
+  player
+}
+
+// Knits each beat as it falls due, but for the missed ones, and stops once beat `last` is settled.
+// Beats are numbered from 1. Returns the beats whose letters were small.
+fn Player.knit_to(edit self, last: Int, missed: [Int] = []) -> List<Int> {
+  var small = List<Int>()
+  loop {
+    @hurry_to_beat()
+    beat = @app.game.pattern.beat + 1
+    letter = @letter_between_bars()
+    if letter != letter.upper_ascii() { small.push(beat) }
+    if not missed.has(beat) { _ = @press(letter) }
+    while @app.game.awaits_key() { @wait(frame_time) }
+    if beat == last { return small }
+  }
+}
+
+fn Player.expect_ending(edit self, points: Int, holes: Int) {
+  @hurry_to_beat()
+  @expect_on_screen(["The scarf is finished, with {points} points. It ranks 1 of 1."])
+  listed = words(@press("o").lines()[1]).words().list()
+  expect listed[3] == "{points}" and listed[5] == "{holes}"
+  _ = @press("\x1b")
+}
+
+test "F puts a dropped loop back, and the ladder's warning goes" {
+  var player = at_gentle()
+  expect player.knit_to(2, missed: [1]).is_empty()
+  player.expect_on_screen(["Ladder!", "J K L knit   Space hook   F pin   Esc pause"])
+  screen = player.press("f")
+  expect screen.contains("Stitches 7 = 7 +0 inc -0 dec -1 dropped +1 rescued")
+  expect screen.contains("Pin used") and not screen.contains("F pin")
+  expect not screen.contains("Ladder!")
+  expect player.knit_to(200).is_empty()
+  player.expect_ending(points: 778, holes: 0)
+}
+
+test "F gives a ladder's points back, and leaves the flow and the track as they were" {
+  var player = at_gentle()
+  _ = player.knit_to(61, missed: [57])
+  player.expect_on_screen(["+202 on the floor"])
+  _ = player.press("f")
+  player.expect_on_screen(["+222 on the floor", "Flow x4"])
+  _ = player.knit_to(66)
+  player.hurry_to_beat()
+  expect player.letter_between_bars() == "j"
+  _ = player.press("j")
+  _ = player.knit_to(200)
+  player.expect_ending(points: 778, holes: 0)
+  player.expect_on_screen(["Stitches 8 = 7 +14 inc -13 dec -1 dropped +1 rescued"])
+}
+
+test "without F, that ladder leaves 15 holes" {
+  var player = at_gentle()
+  _ = player.knit_to(200, missed: [57])
+  player.expect_ending(points: 750, holes: 15)
+}
+
+test "a capital F mends a ladder that has branched twice" {
+  var player = at_gentle(:lace)
+  _ = player.knit_to(48, missed: [45])
+  player.expect_on_screen(["+142 on the floor", "Stitches 5 ="])
+  _ = player.press("F")
+  player.expect_on_screen(["+170 on the floor", "Stitches 6 ="])
+  _ = player.knit_to(200)
+  player.expect_ending(points: 778, holes: 0)
+}
+
+test "of two dropped loops only the later comes back, and a second F does nothing" {
+  var player = at_gentle()
+  _ = player.knit_to(61, missed: [57, 59])
+  player.expect_on_screen(["+194 on the floor"])
+  _ = player.press("f")
+  player.expect_on_screen(["+198 on the floor", "Up to 28 points"])
+  _ = player.knit_to(62)
+  before = player.screen()
+  expect player.press("f") == before
+  _ = player.knit_to(200)
+  player.expect_ending(points: 746, holes: 15)
+  player.expect_on_screen(["Stitches 7 = 7 +14 inc -13 dec -2 dropped +1 rescued"])
+}
+
+test "after F in a beat's window, the right key knits and no key drops a loop" {
+  var player = at_gentle()
+  _ = player.knit_to(1, missed: [1])
+  player.reach_beat()
+  (keys, streak, sum) = each(
+    ("fj", 1, "Stitches 7 = 7 +0 inc -0 dec -1 dropped +1 rescued"),
+    ("f", 0, "Stitches 6 = 7 +0 inc -0 dec -2 dropped +1 rescued"),
+  )
+
+  expect player.press(keys).contains("Stitches 7 = 7 +0 inc -0 dec -1 dropped +1 rescued")
+  player.wait(500ms)
+  expect player.screen().contains(sum) and player.app.game.streak == streak
+}
+
+test "F does nothing before a miss, in a pause, in its count or with the hook in my hand" {
+  var player = at_gentle()
+  expect player.press("f").contains("F pin")
+  player.reach_beat()
+  expect player.press("f").contains("F pin") and player.app.game.awaits_key()
+  while player.app.game.awaits_key() { player.wait(frame_time) }
+  _ = player.knit_to(2)
+  for (keys, text) in [("q", "Paused"), ("\r", "Get ready"), (" ", "move the hook")] {
+    while player.app.screen is :counting(_) { player.wait(frame_time) }
+    before = player.press(keys)
+    expect before.contains(text) and player.press("f") == before and player.app.game.has_pin
+  }
+
+  expect player.press(" ").contains("F pin")
+  _ = player.press("f")
+  player.expect_on_screen(["Stitches 7 = 7 +0 inc -0 dec -1 dropped +1 rescued", "Pin used"])
+}
+
+test "each game has one pin, whether or not the last game's was spent" {
+  var player = at_gentle()
+  _ = player.knit_to(1, missed: [1])
+  _ = player.press(each("f", ""))
+  while player.app.screen is :playing { player.hurry_to_beat() }
+  expect player.screen().contains("The scarf got away") and player.press("\r").contains("F pin")
+  _ = player.knit_to(2, missed: [1, 2])
+  _ = player.press("ff")
+  player.expect_on_screen(["-2 dropped +1 rescued", "Pin used"])
 }
