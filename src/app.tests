@@ -120,7 +120,7 @@ fn Sitting.make(edit self, move: Move) {
       if move is :pause { @app.pause() }
       @now += 1m
       @wait(16ms)
-      for action in [Action.knit(:plain), :switch_tool, :steer(:to_door)] { @press(action) }
+      for action in [Action.knit(:plain), :switch_tool, :steer(:to_door), :pin] { @press(action) }
       expect @app.screen is :paused and @app.game.scarf == before.scarf
       expect @app.game.hook == before.hook and @app.game.tick_in_beat == before.tick_in_beat
       @app.resume(@now)
@@ -253,7 +253,7 @@ test "no hold-up costs a loop, whatever is typed in it" (
 
 fn expect_same_game(a: Game, b: Game) {
   expect a.pattern.beat == b.pattern.beat and a.tick_in_beat == b.tick_in_beat
-  expect a.scarf == b.scarf and a.hook == b.hook and a.streak == b.streak
+  expect a.scarf == b.scarf and a.hook == b.hook and a.streak == b.streak and a.has_pin == b.has_pin
   expect a.grace_ends_at_beat == b.grace_ends_at_beat
 }
 

@@ -16,8 +16,8 @@ table tempo(pace: Pace, beat: Int) -> Int {
 }
 
 // Keys are usually read just after the frame that ends their wait, but the next wait can begin
-// first.
-data Wait { ms: Size, keeps_keys: Bool = false } where 1 <= ms <= 150
+// first. If F is typed in a wait, it's read before them.
+data Wait { ms: Size, keeps_keys: Bool = false, has_f: Bool = false } where 1 <= ms <= 150
 
 data Typed { at: MonotonicTime, beat: Int, right: Stitch, is_wrong: Bool }
 
@@ -96,6 +96,7 @@ fn Machine.stutter(edit self, wait: Wait) {
   @now += Duration.from_ms(wait.ms)
   @read_keys(last_frame)
   @app.catch_up(@now)
+  if wait.has_f { @app.act(:pin, @now) }
   if not wait.keeps_keys { @read_keys(@now) }
 }
 
@@ -208,7 +209,7 @@ test "a key that does nothing doesn't make the right one late" {
   machine.run_smoothly_to(0, 590)
   now = machine.now + 70ms
   machine.app.catch_up(now)
-  machine.app.act(each(:switch_tool, :steer(:up)), now)
+  machine.app.act(each(:switch_tool, :steer(:up), :pin), now)
   machine.app.act(:knit(:plain), now)
   expect machine.app.game.streak == 1 and machine.app.game.tally.drops == 0
 }
@@ -219,6 +220,28 @@ test "the hook doesn't excuse a beat that went by in a wait" {
   machine.stutter(Wait { ms: 70 })
   machine.app.act(:switch_tool, machine.now)
   expect machine.app.game.hook is not none and machine.app.game.tally.drops == 2
+}
+
+test "the pin neither excuses a beat that went by in a wait, nor makes its key late" {
+  var machine = at_beat(0)
+  machine.run_smoothly_to(1, 590)
+  knits = each(true, false)
+  if knits { machine.plan(1, :right(595)) }
+  machine.stutter(Wait { ms: 70, has_f: true })
+  machine.run_smoothly_to(2, 0)
+  game = machine.app.game
+  expect game.tally.rescues == 1 and not game.has_grace()
+  expect game.streak == Int(knits) and game.tally.drops == 2 - Int(knits)
+}
+
+test "F that's typed in a hold-up spends the pin, unless the hold-up paused the game" {
+  var machine = at_beat(0)
+  machine.run_smoothly_to(1, 300)
+  (ms, rescues) = each((400, 1), (401, 0))
+  machine.now += Duration.from_ms(ms)
+  machine.app.act(:pin, machine.now)
+  if machine.app.screen is :paused { machine.app.resume(machine.now) }
+  expect machine.app.game.tally.rescues == rescues and machine.app.game.has_pin == (rescues == 0)
 }
 
 test "grace that comes straight after a short wait counts from the end of that wait" {

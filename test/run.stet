@@ -9,8 +9,10 @@ import extra/tui
 // Plays the program's output on `screen`, which is a terminal emulator, until that shows `text`.
 fn wait_for(terminal: net.Conn, edit screen: tui.Pane, text: Str) {
   while not screen.frame(0).text().contains(text) {
-    // On a busy machine, the game rightly pauses itself.
-    if screen.frame(0).text().contains("Paused") { terminal.add("\r".bytes) }
+    // On a busy machine, the game rightly pauses itself, so F is typed until it has worked.
+    shown = screen.frame(0).text()
+    if shown.contains("Paused") { terminal.add("\r".bytes) }
+    if shown.contains("Ladder!") and shown.contains("F pin") { terminal.add("f".bytes) }
     output = tasks.limit_waits(10s, () => terminal.next()) catch _ { none }
     _ = screen.push(output else panic("it didn't show {text}, but {screen.frame(0).text()}"))
   }
@@ -48,7 +50,8 @@ fn main() {
   run([
     ("p", "Eyelet at Gentle: Not knitted yet"),
     ("\x1b[B\x1b[C\x1b[C", "Zigzag at Wild"),
-    ("\r", "The scarf got away, with 0 points. It ranks 1 of 1"),
+    ("\r", "+1 rescued"),
+    ("", "The scarf got away, with 0 points. It ranks 1 of 1"),
   ])
   run([("p", "Zigzag at Wild: Your best is 0 points"), ("\x1b", "Next scarf"), ("o", "│││")])
 }
