@@ -79,6 +79,9 @@ pub type App {
   claim every method except [start] { keeps_outside(old @game.scarf, @game.scarf) }
   // Only casting on changes the current pair.
   claim every method except [start] { @game.pattern.pair == old @game.pattern.pair }
+  // Only casting on gives a pin, and only a key spends it.
+  claim every method except [start] { old @game.has_pin or not @game.has_pin }
+  claim every method except [start, act] { @game.has_pin == old @game.has_pin }
   // A pause stops the game.
   claim every method except [start, resume] {
     if old @screen is :title | :paused | :finished {
@@ -112,8 +115,18 @@ spec fn has_stood_still(was: Game, now: Game) -> Bool {
     and now.tally.drops == was.tally.drops
     and was.scarf.loops.is_prefix_of(now.scarf.loops)
     and now.hook == was.hook
+    and now.has_pin == was.has_pin
     and now.streak >= was.streak
     and now.grace_ends_at_beat == was.grace_ends_at_beat
+}
+
+// The same beat is at the same tick, and is open if it was. No loop has been lost.
+spec fn has_kept_beat(was: Game, now: Game) -> Bool {
+  now.pattern.beat == was.pattern.beat
+    and now.tick_in_beat == was.tick_in_beat
+    and now.is_settled == was.is_settled
+    and now.hook == was.hook
+    and now.tally.drops == was.tally.drops
 }
 
 // That's apart from any that was still owed for an earlier hold-up.
@@ -135,7 +148,7 @@ pub fn App.pair(self) -> Pair { @game.pattern.pair }
 
 // The seed also names the scarf, so each game needs its own.
 pub fn App.start(edit self, seed: Int, pair: Pair, started: Moment, now: MonotonicTime) {
-  claim @game.pattern.pair == pair
+  claim @game.pattern.pair == pair and @game.has_pin
 
   @game = Game.new(seed, pair)
   @scarf_name = seed.hex(16)
@@ -227,6 +240,7 @@ fn App.play_on(edit self) {
   }
 
   claim if old @game.hook is none { @game.hook is none }
+  claim if not old @is_behind() { identical(self, old self) }
 
   while @is_behind() {
     is_last_chance = @game.awaits_key() and @game.tick_in_beat == last_open_tick
@@ -283,6 +297,13 @@ pub fn App.act(edit self, action: Action, now: MonotonicTime) {
   claim if now - old @caught_up_at <= 150ms and not leaves_hook {
     has_given_no_grace(old self, self)
   }
+
+  claim if action is not :pin { @game.has_pin == old @game.has_pin }
+
+  // The pin's key isn't the beat's. Only the time that has gone by can pass a beat or drop a loop.
+  spec is_up_to_date = old (@screen is :playing and now == @caught_up_at and not @is_behind())
+  claim if action is :pin { @game.streak == old @game.streak }
+  claim if action is :pin and is_up_to_date { has_kept_beat(old @game, @game) }
 
   @pass_time(now)
   @play_on()

@@ -3,10 +3,10 @@ import ./book { Pair }
 import ./hook { Direction }
 import ./loops { Loop, LoopId, Points, Stitch, max_points }
 import ./pattern { Pattern, is_playable, is_written_ahead, widest_after }
-import ./pin
+import ./pin { is_worth_pinning }
 import ./scarf {
-  Scarf, after_run, has_door_in_place, has_dropped, has_knitted, has_rows_within, is_mendable,
-  keeps_outside,
+  Scarf, after_run, has_door_in_place, has_dropped, has_knitted, has_mended_ladder, has_rows_within,
+  is_mendable, keeps_outside,
 }
 
 // A key counts from `first_open_tick` to `last_open_tick`. One before that is a miss, so holding a
@@ -107,6 +107,9 @@ pub type Game {
   claim every pub method except [press] {
     @tally.increases == old @tally.increases and @tally.decreases == old @tally.decreases
   }
+  // The pin goes only when it's used, and never comes back.
+  claim every pub method except [use_pin] { @has_pin == old @has_pin }
+  claim every method { old @has_pin or not @has_pin }
   // No key moves the beat on, or runs a ladder.
   claim every pub method except [tick] {
     @tick_in_beat == old @tick_in_beat
@@ -155,6 +158,7 @@ fn knit_starting_rows() -> Scarf {
 pub fn Game.new(seed: Int, pair: Pair) -> Game {
   claim result.scarf.doorstep == 0 and result.pattern.pair == pair
   claim result.hook is none and result.grace_ends_at_beat == 0 and result.tally == Tally {}
+  claim result.has_pin
 
   Game { pattern: Pattern.new(seed, pair, starting_scarf), scarf: starting_scarf }
 }
@@ -362,8 +366,26 @@ fn Game.mend_under_hook(edit self) {
   if id >= @scarf.next { @tally.rescues += 1 }
 }
 
+// The pin is gone, and has mended one ladder, whose loop is back on the needle and has been
+// counted.
+spec fn has_pinned(was: Game, now: Game) -> Bool {
+  not now.has_pin
+    and now.scarf.stitch_count() == was.scarf.stitch_count() + 1
+    and now.tally.rescues == was.tally.rescues + 1
+    and any gap in was.scarf.next..was.scarf.loops.size {
+      has_mended_ladder(was.scarf.loops, now.scarf.loops, gap)
+    }
+}
+
 // Spends the safety pin, unless it can't put a loop back on the needle.
 pub fn Game.use_pin(edit self) {
+  spec works = old (@has_pin and @hook is none)
+    and any id in 0..old @scarf.loops.size { is_worth_pinning(old @scarf, id) }
+  claim if works { has_pinned(old self, self) } else { identical(self, old self) }
+
+  // It costs no loop, beat or flow, and excuses no beat.
+  claim @scarf.stitch_count() >= old @scarf.stitch_count() and @flow() == old @flow()
+  claim @awaits_key() == old @awaits_key() and @has_grace() == old @has_grace()
   claim every id, each in old @scarf.loops {
     @scarf.loops[id] == each or @scarf.loops[id] == Loop { ..each, state: :knitted }
   }

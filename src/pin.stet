@@ -2,9 +2,21 @@
 import ./loops { LoopId }
 import ./scarf { Scarf }
 
+// It's a gap on the needles, and its loop can still be put back.
+pub spec fn is_worth_pinning(scarf: Scarf, id: Int) -> Bool {
+  scarf.next <= id < scarf.loops.size
+    and scarf.loops[id].state is not :knitted
+    and not scarf.is_past_saving(id)
+}
+
 // Returns the gap on the needles whose loop was dropped last, of those that can still be saved.
 // `dropped` has each loop that has ever been dropped.
 pub fn target(scarf: Scarf, dropped: [LoopId]) -> LoopId? {
+  claim if result is some(gap) { is_worth_pinning(scarf, gap) }
+  claim if result is none {
+    every id in 0..scarf.loops.size { not is_worth_pinning(scarf, id) }
+  }
+
   var gaps = List<LoopId>()
   for id in scarf.next..scarf.loops.size {
     if not scarf.loops[id].is_knitted() and not scarf.is_past_saving(id) { gaps.push(id) }

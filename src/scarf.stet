@@ -396,8 +396,28 @@ pub fn Scarf.mend(edit self, id: LoopId) {
   @loops[id].state = :knitted
 }
 
+// This loop is knitted, and so by `holds_firm` is all that's beneath it. Any other loop that has
+// changed has been mended, and is held by one that has too, so it belongs to the same ladder.
+pub spec fn has_mended_ladder(was: [Loop], now: [Loop], top: Int) -> Bool {
+  0 <= top < was.size
+    and now.size == was.size
+    and now[top].state is :knitted
+    and every id, each in was {
+      now[id] == each
+        or (id <= top
+          and now[id] == Loop { ..each, state: :knitted }
+          and (id == top
+            or any above in 0..was.size { was[above].holds(id) and now[above] != was[above] }))
+    }
+}
+
 // Mends a whole ladder from its feet up to this loop, which mustn't be past saving.
 pub fn Scarf.mend_ladder(edit self, top: LoopId) {
+  claim has_mended_ladder(old @loops, @loops, top)
+  claim @stitch_count()
+    == old @stitch_count() + Int(top >= @next and not old @loops[top].is_knitted())
+  claim @next == old @next and @doorstep == old @doorstep and @rows_slid == old @rows_slid
+
   if @loops[top].is_knitted() { return }
   for held in @loops[top].held() { @mend_ladder(held) }
   @mend(top)
