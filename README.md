@@ -13,6 +13,7 @@ A game for the terminal. Knit to a quickening beat while dropped stitches run do
 | J, K, L | Knit a plain stitch, an increase or a decrease. Press each when it's between the bars |
 | Space | Takes the hook, or goes back to the needles |
 | Arrows, or W A S D | Move the hook. → chases a ladder to its foot, and ← works it back up |
+| F | Spends your safety pin, once a game |
 | Esc | Pauses, which is free. Carrying on counts 3, 2, 1, and then play goes on from where it stopped |
 | O | Opens the drawer of saved scarves, between games |
 | Q | Quits. If a game is running, the first press pauses it |
@@ -20,6 +21,8 @@ A game for the terminal. Knit to a quickening beat while dropped stitches run do
 A miss drops a loop. Its ladder runs a row at each beat, branches at decreases and ends at increases. The loops in its path turn red, and you're told the most that they can cost.
 
 A stitch is worth from one to four points, by your *flow*, which builds as you knit. Taking the hook ends the flow, and the beats that pass meanwhile are lost, so a small ladder may be best left alone. But if you drop every loop, the scarf runs away.
+
+You have one *safety pin* for each game. F spends it on your most recently dropped loop that's still off the needle. That loop's whole ladder is mended at once, its stitches have their points back, and the loop is back on the needle. You keep your flow, and still have the beat to knit. F works while the scarf runs out of the door too, but not while you hold the hook, or in a pause or its count. A loop whose ladder has a hole beyond the doorstep can't be saved, so the pin passes over it. If there's nothing to mend you keep the pin, though it's worth nothing at the end.
 
 The book has four charts to learn, Eyelet, Zigzag, Leaf and Lace, and also Freehand, which is random and new each game. Each can be knitted at three paces:
 
@@ -36,7 +39,7 @@ On a machine that stutters, a wait of up to 0.15 s excuses nothing, and the righ
 There's no telling when in a wait a key was typed, so:
 - A key that's right for two beats of its wait knits the earlier, unless only the later could drop a loop. So if you skip a stitch and play the next, the game may take it the other way round, for the same one loop. A wait of 0.15 s can only reach two windows above 150 beats a minute.
 - A key that's right for none is a miss, unless it may have been a second key in the last beat's window, that beat's own key come too late, or typed in the count after a pause. Then it does nothing.
-- Space counts from when it's read.
+- Space and F count from when they're read. F doesn't close a window that's being kept open for its key, so it only mends a loop that has already fallen.
 - A key's wait is taken to begin at the frame before last. If the terminal holds a key back for longer, as a slow connection may, it's judged as if you had typed it later.
 
 Each row is scored and saved as it passes the doorstep. A scarf is ranked only against those of the same pattern and pace, and one that was saved before there was a book counts as Freehand at Brisk. Scarves are kept in a folder called runaway-scarf, under `$XDG_DATA_HOME`, `%LOCALAPPDATA%` or `~/.local/share`.
@@ -68,7 +71,14 @@ The proofs are about calls that return. They don't rule out a panic or a hang.
 **Ladders**
 - Every ladder runs by one row, once a beat. That loosens exactly the indoor loops that its loose ends held, which is both of them at a decrease, but for one that the hook catches.
 - No other tick or key undoes a knitted loop, apart from the one that a miss drops. None comes undone while a knitted one holds it.
-- Only the loop under the hook is ever mended. The hook mends a loop that it moves to just if that's indoors, and all that it held are whole. That a waiting hook catches a ladder is only tested.
+- Apart from the pin's ladder, only the loop under the hook is ever mended. The hook mends a loop that it moves to just if that's indoors, and all that it held are whole. That a waiting hook catches a ladder is only tested.
+
+**The pin**
+- A game starts with one pin. Only its own key spends it, never in a pause or its count, and only casting on gives another.
+- Using it spends it just if you have it, you aren't holding the hook, and there's a gap on the needles that isn't past saving. Otherwise nothing changes.
+- Spending it puts one loop back on the needle, and counts one rescue. That loop's whole ladder is mended, with its points, and no other loop changes.
+- It drops no loop, passes no beat, keeps the flow and gives no grace, and a beat that was open stays open.
+- That F is its key, that it goes to the most recent drop, which loops are past saving, and that F doesn't make the beat's key late after a wait, are only tested.
 
 **The doorstep and the drawer**
 - A row is beyond the doorstep just when it's 14 or more rows from the needles, and all are when a game is over. No key or beat changes anything there. The score is the points of the knitted loops there, and never falls.
