@@ -1,0 +1,31 @@
+# Reviews
+
+## 2027-01-08, after the safety pin (d0474ad)
+I found two small bugs, both in timing. I found no wrong score, count or ladder, no panic, and no scarf that was lost without warning.
+
+### Bugs, worst first
+1. **A loop can drop after Esc has been pressed to pause.**
+   - Input: cast on Eyelet at Gentle, and leave beat 1 unplayed. Press Esc about 90 ms after its J reaches the last place in its window (two columns left of the middle), which is about 35 ms before the window closes.
+   - Right answer: the game pauses with 7 stitches, and the beat is still open. README.md says that pausing is free, and rule 9 in NOTES.md that no loop drops from a pause to the end of its count. Q at the same moment does just that, 5 times of 5.
+   - What it did: it played on for about 50 ms, and paused with "Stitches 6 = 7 +0 inc -0 dec -1 dropped", 5 times of 5. That was the built program on a terminal, with no stutter. Esc took 52 ms to pause, and Q took 2 ms. Esc is the key that the screen offers, and at 210 bpm a whole window is only 179 ms.
+2. **A hold-up in the opening count has its grace up to four beats late.**
+   - Input: cast on Eyelet at Gentle. While the count shows 4, stop the process for 0.25 s (SIGSTOP, SIGCONT). Press nothing.
+   - Right answer: beat 1 drops a loop, as it does with no hold-up. NOTES.md says that grace counts from the beat in which the hold-up began, and covers that beat and the next two. Here those are 4, 3 and 2 of the count.
+   - What it did: beats 1 to 3 dropped nothing, and the first drop came at beat 4. In another game I knitted those three, and stopped it for 0.25 s again in beat 3. It paused with "play was held up", though the first hold-up was six beats before.
+
+### For the owner to decide
+README.md or NOTES.md names each of these gaps. I saw each, and each could hurt a player.
+- **F in a count can spend the pin.** I typed F at "Get ready", in a stutter of 0.125 s that ran past the count's end, and got "Pin used". The ticket says that F does nothing in a count. A wrong stitch key from that same wait is ignored.
+- **A save of just under 0.15 s can cost a loop, where a slower one doesn't.** The beat waits for the save, so a player who keeps steady time is early for the next. In a test of Eyelet at Wild, the right key for beat 583, on the steady beat, lost a loop after a save of 100 or 140 ms. It lost none after one of 40, 80 or 200 ms. Rule 5 says that the right key on the beat never costs a loop.
+- **The pin can go to an older ladder than I meant.** In Eyelet at Wild, I missed beats 17 and 19, and pressed F after beat 60. Beat 19's loop was past saving, so the pin went on beat 17's, for 4 points. This is the open question in NOTES.md.
+- **F just after the last loop drops spends the pin, but doesn't save the game.** Once that beat is over, F puts the loop back and mends its ladder, and the game still ends with "Stitches 1" and "The scarf got away". At 210 bpm there are about 70 ms in which to be in time.
+- **If the scarves' folder is removed during play, it isn't made again.** The screen says "Not saved" from then on, and the program exits with 1, so the scarf is lost with a warning.
+- **A key that's delayed on its way is judged as late.** One that reached the program about 65 ms after its window closed dropped a loop, as it would over a slow connection.
+
+### What else I tried, and found right
+All but the last were in the built program, on a terminal of 80 by 24.
+- Play: all 600 beats of Freehand at Wild, twice, once with the last beat missed and F in the run to the door. F with several ladders in Lace. F once and 30 times before the right key, in a stutter that crossed the window's end. A minute of random keys and pastes.
+- Interruptions: Ctrl-Z and `fg`, Ctrl-C, closing the terminal in a game, and windows of 1 by 1, 79 by 24 and 80 by 23.
+- The drawer: 5,000 scarves with one score, two games at once, and a file emptied during its game. Files that were cut short, empty, doubled or oddly named, and a folder, a pipe and links in a file's place. A link to a scarf outside the folder is listed as unreadable.
+- The folder: reached through a link, and with `XDG_DATA_HOME` empty, relative, unset or not ASCII.
+- `stet test --for 2m` passed.
