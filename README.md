@@ -47,46 +47,49 @@ Each row is scored and saved as it passes the doorstep. A scarf is ranked only a
 ## What's proved
 The proofs are about calls that return. They don't rule out a panic or a hang.
 
+The game divides each beat into eight *ticks*. The proofs say what a tick does, and what a key does once the game acts on it. That ticks keep time with the clock, which key does what, and when the game acts on a key, if at all, are only tested. So it's only tested that a stutter never makes the right key cost a loop, and that Esc, Space and F work whenever they should. REVIEWS.md lists the known faults in timing.
+
 **Stitches**
-- A new stitch lies one row up, and holds the next knitted loops on the needles: one for a plain stitch, none for an increase and two for a decrease. A decrease slips a loop just when that's the last of its row. Each knitted loop that leaves the needles is held by a new one, and no loop is held twice.
+- A new stitch lies one row up, and holds the next knitted loops on the needles: one for a plain stitch, none for an increase and two for a decrease. A decrease first passes over a loop if, and only if, that's the last of its row. Each knitted loop that leaves the needles is held by a new one, and no loop is held twice.
 - The stitch count is the knitted loops on the needles. It's always the seven that were cast on, plus increases and rescues, less decreases and drops.
 - There are always loops enough for the stitch that's due. Knitting ends just when the pace's beats or the loops have run out.
 - No row has more than 11 loops and gaps, with any pattern and pace.
 
 **Charts**
-- A stitch that joins the track is its chart's stitch for that beat, altered by just the three rules in NOTES.md. After that it changes only if it's a decrease that would find one loop.
+- A stitch that joins the track is its chart's stitch for that beat, altered only by the three rules in NOTES.md. After that it stays the same, except that a decrease becomes plain if it would find only one loop.
 - That a chart's letters are read rightly, that knitting every beat alters none, and which letters are small, are only tested. The tests knit every chart at every pace.
 
-**Beats.** A beat has eight ticks, and these proofs count those. That ticks keep time with the clock, which key does what, and at which tick a key is judged, if at any, are only tested. So it's only tested that no stutter makes the right key cost a loop.
+**Beats**
 - Each beat stays open until its first key, or until its window has passed. At the needles, the right key in that window makes its stitch, worth the flow of that moment, and drops nothing.
-- A wrong or early key drops the next loop. So does no key, except in a rescue or a grace of at most three beats. A beat drops at most one loop, and its later keys do nothing.
-- Leaving the hook gives grace, and no stitch, miss or tick does. Nor does a wait or a save of 0.15 s or less, once the game has caught up with the last longer one. That a hold-up or a slow save gives it, and that a key typed in one can't miss, are only tested.
+- A wrong or early key drops the next loop. So does a beat that you leave unplayed, unless you hold the hook or have grace. A beat drops at most one loop, and only its first stitch key counts.
+- Leaving the hook gives grace for that beat and the next two. A stitch or a miss gives none. Nor does a wait or a save of 0.15 s or less, unless the game is still catching up after a longer one.
+- That a longer wait or save gives grace, that this grace ever ends, and that a key typed in such a wait can't miss, are only tested.
 - While you hold the hook, no loop is added or dropped.
 
 **Pauses**
-- While the game is paused, nothing in it changes. No save pauses it.
+- While the game is paused, nothing in it changes.
 - Carrying on starts a count of three beats. While that lasts, no beat passes, no loop drops or changes, the hook and any grace stay as they were, and the flow is kept.
-- That the count runs down in time with the clock, that the right key knits in it, and that play goes on from the same instant, are only tested.
+- That the count runs down in time with the clock, that the right key knits in it, that play goes on from the same instant, and that a slow save never pauses the game, are only tested.
 
 **Ladders**
-- Every ladder runs by one row, once a beat. That loosens exactly the indoor loops that its loose ends held, which is both of them at a decrease, but for one that the hook catches.
+- Every ladder runs by one row, once a beat. It runs into exactly the indoor loops that its loose ends held, which is two at a decrease. The only exception is a loop that the hook catches.
 - No other tick or key undoes a knitted loop, apart from the one that a miss drops. None comes undone while a knitted one holds it.
-- Apart from the pin's ladder, only the loop under the hook is ever mended. The hook mends a loop that it moves to just if that's indoors, and all that it held are whole. That a waiting hook catches a ladder is only tested.
+- Apart from the pin's ladder, only the loop under the hook is ever mended. The hook mends a loop that it moves to if, and only if, that loop is indoors and the loops that it held are whole. That a waiting hook catches a ladder is only tested.
 
 **The pin**
-- A game starts with one pin. Only its own key spends it, never in a pause or its count, and only casting on gives another.
-- Using it spends it just if you have it, you aren't holding the hook, and there's a gap on the needles that isn't past saving. Otherwise nothing changes.
+- A game starts with one pin, and only casting on gives another. Only its own key spends it, and never while the game is paused or counting. But an F that's typed at the very end of a count may be read after it, and then does spend it.
+- When the game acts on that key, the pin is spent if you still have it, you aren't holding the hook, and a dropped loop can still be saved. Otherwise nothing changes.
 - Spending it puts one loop back on the needle, and counts one rescue. That loop's whole ladder is mended, with its points, and no other loop changes.
 - It drops no loop, passes no beat, keeps the flow and gives no grace, and a beat that was open stays open.
-- That F is its key, that it goes to the most recent drop, which loops are past saving, and that F doesn't make the beat's key late after a wait, are only tested.
+- That F works at any moment of a beat and in the run to the door, that it goes to the most recent drop, which loops can still be saved, and that F doesn't make the beat's key late after a wait, are only tested.
 
 **The doorstep and the drawer**
-- A row is beyond the doorstep just when it's 14 or more rows from the needles, and all are when a game is over. No key or beat changes anything there. The score is the points of the knitted loops there, and never falls.
-- After every tick and key, the drawer has what has passed the doorstep, with that score. No scarf there is replaced, except by itself with all of its loops. That the shorter version then goes is only tested.
-- Only casting on changes the current pattern and pace. A scarf is put in the drawer with its game's, and is never replaced by one with another's.
-- A scarf's place comes after all of its pattern and pace that beat it, by score and then by age, and before all that it beats. No other scarf counts, and none beats the one that's found as the best. That the screens show those numbers is only tested.
-- A saved file is replaced on the same terms, judged by what was just read from it. The program has no other way to change or remove one.
-- A new version counts as saved only once it has been written, as bytes that read back the same. When play ends the drawer is saved, or else `main` returns 1. That a save succeeds on a working disk is only tested. These proofs stop at the calls to Stet's file library, which is trusted to replace a file whole, and only if it hasn't changed since it was read.
+- The rows beyond the doorstep are exactly those that are 14 or more from the needles. When a game is over, that's all of them. No key or beat changes anything there. The score is the points of the knitted loops there, and never falls.
+- After every tick and key, the drawer in memory has what has passed the doorstep, with that score. A scarf there is only ever replaced by a later version of itself, which has all of its loops. That the earlier version then goes is only tested.
+- Only casting on changes the current pattern and pace. A scarf in the drawer has the pattern and pace of its game, and keeps them.
+- A scarf is ranked only against those of its pattern and pace. The higher score comes first, and in a tie the older scarf. Your best is one that none of them beats. That the screens show those numbers is only tested.
+- A saved file is only ever replaced by a later version of the scarf that was just read from it. The program has no other way to change or remove one.
+- A scarf counts as saved only once it has been written, in a form that gives the same scarf when it's read. When play ends the drawer is saved, or else the exit code is 1, unless a signal stopped the program. That a save succeeds on a working disk is only tested. These proofs stop at the calls to Stet's file library, which is trusted to replace a file whole, and only if it hasn't changed since it was read.
 
 ## What's only tested
 Besides what's named above:
