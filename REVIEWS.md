@@ -29,3 +29,28 @@ All but the last were in the built program, on a terminal of 80 by 24.
 - The drawer: 5,000 scarves with one score, two games at once, and a file emptied during its game. Files that were cut short, empty, doubled or oddly named, and a folder, a pipe and links in a file's place. A link to a scarf outside the folder is listed as unreadable.
 - The folder: reached through a link, and with `XDG_DATA_HOME` empty, relative, unset or not ASCII.
 - `stet test --for 2m` passed.
+
+## 2027-01-08, a second look (9088407)
+I looked where the review above didn't: the hook, terminals with fewer colors, slow and failing disks, and the keys of the book and the drawer. It was all in the built program. I found one small bug, in drawing, and no wrong score, count or ladder, no panic, and no saved row that was lost. I didn't try the two bugs above again, and no code has changed since.
+
+### The bug
+1. **On a terminal of 16 colors, the word "doorstep" can't be seen.**
+   - Input: run with `TERM=xterm` or `TERM=linux`, and no `COLORTERM`. Cast on, and knit a few rows.
+   - Right answer: the word can be read, as it can with 256 colors or with `NO_COLOR`. It's all that names the line where rows become final, and README.md asks only for 80 columns and 24 rows.
+   - What it did: it drew the word in green on the same green. It also drew the teal stripes' `>>>` in cyan on the same cyan, so those stitches are blank blocks. The ladders, the hook and the track kept distinct colors, so the game can still be played.
+
+### For the owner to decide
+README.md or NOTES.md names the rule behind each of the first three. Neither mentions the last three.
+- **A save of over 0.15 s can cost a loop too, even at Gentle.** The review above found that a slower save was safe, but that depends on the tempo. In Eyelet at Gentle, I slowed the save at beat 43 to 250 ms, and pressed J one beat later, in steady time. It was "early" and dropped a loop, 3 times of 3. So it did after saves of 220 and 280 ms, but not of 180, 350 or 400 ms. A hold-up of 250 ms at the same moment dropped none, 3 times of 3. The beat waits for a save, as NOTES.md says, but it also says that such a save "protects me as a hold-up does".
+- **An L can turn into a j too late to react, and that ends the game.** In Eyelet at Wild, I missed beats 3 to 7 and 10, which left one loop. Beat 11 showed L until its own beat began, and turned into j 158 ms before it was due. L was then "wrong", and the scarf got away. A decrease only becomes plain when there's one loop for it, so that miss drops the last.
+- **Space that's typed in time can still drop a loop in a stutter.** In Eyelet at Wild, I missed beat 1, and typed Space at the end of beat 3's window, in a wait of 0.11 s. Beat 3 dropped a loop, 3 times of 3, and the hook started on that loop in place of the ladder that I was after. With no wait, or with J in the same wait, nothing dropped.
+- **A second copy of the game gives a wrong place and a wrong best.** I started two, and knitted 26 points of Eyelet at Wild in one. After it had quit, I scored 0 in the other. That said "It ranks 1 of 1" and "Your best is 0 points". Nothing is lost, and the next run says 26.
+- **In a window that's too small, one Q quits a game with no warning.** I narrowed the window to 79 columns with 302 points on the floor. The screen showed only the size that it needs and "q quit", without the pause's warning that the floor's points are lost. One Q lost them.
+- **A damaged file can read as a sound scarf with another score.** I flipped one bit in each of the 2,190 bytes of a scarf of 298 points, a copy for each. The drawer took 351 copies as sound, and 38 of those scored from 294 to 302.
+
+### What else I tried, and found right
+- The hook: four whole games, in Lace, Leaf, Zigzag and Freehand, with random misses and 57 trips with the hook. I followed the screen's advice, with stray keys and pauses on the way, and it never led in a circle. Each final score matched the drawer's, in that run and the next. One game was in a window of 300 by 80.
+- The ticket's cases 2, 3 and 4, played to the end in real time.
+- The disk: saves of a second each, a full disk, I/O errors, and a folder that was removed and then put back. SIGTERM and Ctrl-C in the middle of a save kept its row. SIGKILL there kept the rows before it, and left a hidden temporary file, which the next run ignored.
+- The drawer and the book: scrolling to each end, stray keys, resizing, and opening on a scarf that's far down the list. File names that have escape codes, or aren't UTF-8.
+- Starting with no terminal, with no `HOME`, with an argument, and with a file in place of the data folder.
