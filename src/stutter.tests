@@ -1,6 +1,6 @@
 // These tests type by a timetable of their own, whatever the game has made of the time.
 import ./app { App }
-import ./book { Pace, Pair }
+import ./book { Design, Pace, Pair }
 import ./loops { Stitch }
 import ./players { brisk_freehand, run_frames }
 import ./drawer { Drawer }
@@ -366,4 +366,76 @@ test "a game that's paused while it's behind the clock goes on without a jump" {
   machine.app.resume(machine.now)
   run_frames(edit machine.app, edit machine.now, machine.tick_length(380) * 26)
   expect machine.app.game.tick_in_beat == 7 and machine.app.game.tally.drops == 1
+}
+
+fn eyelet_at(pace: Pace) -> Pair { Pair { design: :eyelet, pace } }
+
+// No frame is drawn and no key is read while a save lasts.
+fn Machine.save(edit self, time: Duration) {
+  @now += time
+  @app.skip(time)
+}
+
+// Knits the beat just as it falls due, and saves the row that it sends over the doorstep.
+fn after_save_at_beat_43(time: Duration) -> Machine {
+  var machine = at_beat(42, eyelet_at(:gentle))
+  machine.run_smoothly_to(42, 350)
+  expect machine.app.drawer.is_saved()
+  machine.app.act(:knit(:plain), machine.now)
+  expect not machine.app.drawer.is_saved()
+  machine.save(time)
+  machine
+}
+
+test "J knits one beat after a save of a quarter of a second" {
+  var machine = after_save_at_beat_43(250ms)
+  machine.run_smoothly_to(43, 310)
+  machine.app.act(:knit(:plain), machine.now)
+  expect machine.app.game.last_outcome == :knitted and machine.app.game.streak == 44
+}
+
+test "the beat after a save drops a loop if it's unplayed, unless the save took over 0.15 s" {
+  (time, drops) = each((100ms, 1), (250ms, 0))
+  var machine = after_save_at_beat_43(time)
+  machine.run_smoothly_to(44, 300)
+  expect machine.app.game.pattern.beat == 44 and machine.app.game.tally.drops == drops
+}
+
+test "after a save of 0.6 s, a J that's 0.3 s early does nothing, and the next one knits" {
+  is_slow = each(true, false)
+  var machine = after_save_at_beat_43(if is_slow { 600ms } else { 0s })
+  if is_slow { machine.began += 600ms }
+  run_frames(edit machine.app, edit machine.now, machine.time_of(43, 350) - 300ms - machine.now)
+  machine.app.act(:knit(:plain), machine.now)
+  expect machine.app.game.awaits_key() == is_slow
+
+  machine.run_smoothly_to(43, 350)
+  machine.app.act(:knit(:plain), machine.now)
+  expect machine.app.game.last_outcome == if is_slow { :knitted } else { :missed(:early) }
+  expect machine.app.game.tally.drops == Int(not is_slow)
+}
+
+test "a whole game in steady time has its full score, though every save is slow" {
+  (pace, save_time, points) = each(
+    (Pace.gentle, 250ms, 782),
+    (Pace.wild, 100ms, 2382),
+    (Pace.wild, 140ms, 2382),
+    (Pace.wild, 300ms, 2382),
+  )
+
+  var machine = at_beat(0, eyelet_at(pace)), beat = 0, due = machine.time_of(0, 350)
+  while machine.app.screen is :playing {
+    was_outside = machine.app.game.scarf.doorstep
+    machine.stutter(Wait { ms: 16 })
+    while beat < pace.beats and due <= machine.now {
+      machine.app.act(:knit(Design.eyelet.charted(beat) else panic("it has a chart")), machine.now)
+      beat += 1
+      due = machine.time_of(beat, 350)
+    }
+
+    if machine.app.game.scarf.doorstep > was_outside { machine.save(save_time) }
+  }
+
+  expect machine.app.screen is :finished and machine.app.game.tally.drops == 0
+  expect machine.app.game.scarf.score() == points
 }
