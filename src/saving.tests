@@ -75,6 +75,28 @@ test "the beat waits for a slow disk, and then goes on by itself" with scenarios
   })
 }
 
+test "on a slow disk, the program keeps the time of a player who doesn't look" with scenarios {
+  scenarios.run(program.main, autostart: false, settings: ["XDG_DATA_HOME=/data"], () => {
+    player = start_command("", has_terminal: true)
+    expect press(player, "p\x1b[C\x1b[C").contains("Eyelet at Wild")
+
+    // A save has two syncs. The first is at beat 43, and the second at beat 50.
+    set_disk_fault(:slow(150ms))
+    player.type_text("\r")
+    var beat_begins = Clock.monotonic() + 4m / 140
+    for beat, key in "jjjjjjjjjkljjj".repeat(4).char_list() {
+      length = 1m / (140 + 70 * beat / 600)
+      wait(beat_begins + length * 7 / 16 - Clock.monotonic())
+      player.type_text("{key}")
+      beat_begins += length
+    }
+
+    screen = press(player, "")
+    expect screen.contains("Stitches 7 = 7 +4 inc -4 dec -0 dropped")
+    expect screen.contains("(+206 on the floor)") and not saved_sizes().is_empty()
+  })
+}
+
 // Types the keys, and returns the screen that follows.
 fn press(player: HostProcess, keys: Str) -> Text {
   player.type_text(keys)

@@ -439,3 +439,61 @@ test "a whole game in steady time has its full score, though every save is slow"
   expect machine.app.screen is :finished and machine.app.game.tally.drops == 0
   expect machine.app.game.scarf.score() == points
 }
+
+// A retry can come at any moment, and on a narrow scarf one save can follow another.
+data ShortSave { after_ms: Size, ms: Size } where after_ms <= 400 and ms <= 400
+type ShortSaves = List<ShortSave> where it.size > 0
+
+test "no saves of up to 0.4 s move the beat, and every key in steady time knits" (
+  pair: Pair,
+  progress: Progress,
+  in_window: InWindow,
+  saves: ShortSaves,
+) {
+  first = beat_at(progress, pair.pace)
+  var machine = at_beat(first, pair), turn = 0
+  for beat in first..first + 8 { machine.plan(beat, :right(in_window)) }
+  while machine.now < machine.time_of(first + 6, 0) {
+    save = saves[turn % saves.size]
+    for _ in 0..save.after_ms / 16 { machine.stutter(Wait { ms: 16 }) }
+    if machine.now < machine.time_of(first + 6, 0) { machine.save(Duration.from_ms(save.ms)) }
+    machine.stutter(Wait { ms: 1 + save.after_ms % 16 })
+    expect machine.app.screen is :playing
+    turn += 1
+  }
+
+  while not machine.unread.is_empty() { machine.stutter(Wait { ms: 16 }) }
+  machine.run_smoothly_to(first + 8, 350)
+  game = machine.app.game
+  expect game.pattern.beat == first + 8 and game.tick_in_beat == 3
+  expect game.streak == first + 8 and game.tally.drops == 0
+}
+
+data EarlyKey { beats_later: Size, hundredths: Size, is_right: Bool }
+  where 1 <= beats_later <= 4 and hundredths < 100
+
+test "an early key is forgiven just if it's right, in the grace of a save of over 0.4 s" (
+  pair: Pair,
+  progress: Progress,
+  save_ms: u16,
+  early: EarlyKey,
+) {
+  first = beat_at(progress, pair.pace)
+  var machine = at_beat(first, pair)
+  time = each(400ms, 401ms + Duration.from_ms(save_ms))
+  machine.save(time)
+  if time > 400ms { machine.began += time }
+
+  // Any key is safe for 0.15 s after a save, so this one comes later.
+  beat = first + early.beats_later
+  if machine.time_of(beat, early.hundredths) < machine.now + 150ms { return }
+  machine.run_smoothly_to(beat, early.hundredths)
+  for _ in 0..2 { machine.app.catch_up(machine.now) }
+  drops = machine.app.game.tally.drops
+  machine.plan_key(beat, machine.now, is_wrong: not early.is_right)
+  machine.read_keys(machine.now)
+
+  is_forgiven = early.is_right and time > 400ms and early.beats_later <= 2
+  expect machine.app.game.awaits_key() == is_forgiven
+  expect machine.app.game.tally.drops == drops + Int(not is_forgiven)
+}
