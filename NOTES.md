@@ -18,6 +18,7 @@
 12. With any pattern and pace, however I play, the stitch that's due can be knitted, and no row has more than 11 loops and gaps.
 13. The pin is spent at most once a game, and only if it puts a loop back on the needle.
 14. The pin never costs me a loop, a beat or my flow, and never excuses a beat.
+15. No save of up to 0.4 s moves the beat, so the right key in steady time knits.
 
 ## Other rules
 - A game has a pattern and a pace, which are its *pair*. Gentle has 200 beats at 60 to 120 a minute, Brisk 400 at 76 to 210, and Wild 600 at 140 to 210. The tempo rises evenly, rounded down.
@@ -52,7 +53,9 @@
 - A wait of up to 0.15 s between frames gives no grace. The right key is knitted if its window was open at any moment of the wait in which it was typed.
 - A hold-up is a wait of over 0.15 s. Its grace counts from the beat in which it began. A key that's read within 150 ms after it can knit, but can't miss, and the first Q or Esc then only pauses.
 - The game pauses itself if the window is too small, or if a hold-up is over 0.4 s. So it does if I'm knitting, and a hold-up begins in the grace of another hold-up, but not that of a slow save or a rescue. If a hold-up paused it, the screen says so.
-- The beat waits while a row is being saved. A save of over 0.15 s protects me as a hold-up does, and no save pauses the game.
+- The beat goes on through a save of up to 0.4 s, as through any other wait. A save of over 0.15 s protects me as a hold-up does, and no save pauses the game.
+- The beat waits for a save of over 0.4 s. In that save's grace, the right key pressed too early does nothing, and leaves the beat open. Any other key is judged as usual.
+- Rule 5 outranks rule 15. If a key is right for a grace's last beat and for the next, and one short save spans both windows, it knits the later. So a steady player loses a stitch there, though no loop. That takes over 150 beats a minute, and a key that's late in its window.
 - A pause is free and keeps the flow. It gives no grace, and grace that I had is neither lost nor lengthened.
 - Carrying on from any pause counts 3, 2, 1 between the bars, one number a beat at the current tempo. Then play goes on from just where the screen stopped.
 - If the game stopped in an unplayed beat's window, with me at the needles, its right key knits it during the count. So does one that I typed in the hold-up that paused the game.

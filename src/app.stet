@@ -11,7 +11,8 @@ import ./scarf { keeps_outside }
 // A longer wait between frames is a hold-up, which gives grace. So does a longer save.
 const longest_frame = 150ms
 
-// A longer hold-up pauses the game. Even at the fastest tempo, a shorter one ends within its grace.
+// A longer hold-up pauses the game, and the beat waits for a longer save. Even at the fastest
+// tempo, a shorter one ends within its grace.
 const longest_stall = 400ms
 
 // A key that's read this soon after a hold-up was pressed while the screen stood still.
@@ -28,7 +29,8 @@ pub type Screen =
   | counting(Duration)  // The time that's left until play goes on, after a pause.
   | finished
 
-// When things happened, in time played since the game began. Saves and pauses are left out.
+// When things happened, in time played since the game began. Pauses are left out, and so are the
+// saves that the beat waits for.
 data Timeline {
   now: Duration = 0s,
   last_tick: Duration = 0s,
@@ -63,6 +65,8 @@ pub type App {
   kept_key: Stitch? = none,
   // The beat at which the last hold-up's grace ends. A rescue's or a save's doesn't count.
   hold_up_grace_end: Size = 0,
+  // The same, for the last save that the beat waited for.
+  long_save_grace_end: Size = 0,
   // When the last frame or key was handled.
   caught_up_at: MonotonicTime = MonotonicTime.distant_past(),
   // When the last hold-up ended, unless the player has paused since.
@@ -89,7 +93,7 @@ pub type App {
     }
   }
   // Pausing and carrying on neither give grace nor take it away.
-  claim every pub method except [start, catch_up, act, skip] {
+  claim every pub method except [start, catch_up, act, pass_save] {
     @game.grace_ends_at_beat == old @game.grace_ends_at_beat
       and @time.grace_owed == old @time.grace_owed
   }
@@ -156,6 +160,7 @@ pub fn App.start(edit self, seed: Int, pair: Pair, started: Moment, now: Monoton
   @screen = :playing
   @time = Timeline {}
   @hold_up_grace_end = 0
+  @long_save_grace_end = 0
   @caught_up_at = now
 }
 
@@ -212,8 +217,7 @@ fn App.wake_from_hold_up(edit self, waited: Duration) {
 
   @woke_at = @caught_up_at
   if @screen is :counting(_) and waited <= longest_stall { return }  // It held up no play.
-  games = @look_ahead()
-  at_start = games[games.size - 1]
+  at_start = @game_by_clock()
   is_repeat = at_start.is_knitting() and at_start.pattern.beat < @hold_up_grace_end
   if waited > longest_stall or is_repeat {
     @screen = :paused
@@ -285,6 +289,9 @@ fn App.look_ahead(self) -> List<Game> {
   }
 }
 
+// Returns the game as it will be once it has ticked as far as the clock.
+fn App.game_by_clock(self) -> Game { @look_ahead().pop() else panic("it has the game as it is") }
+
 pub fn App.has_just_woken(self, now: MonotonicTime) -> Bool {
   @woke_at is some(woke_at) and now - woke_at < reaction_time
 }
@@ -319,19 +326,23 @@ pub fn App.act(edit self, action: Action, now: MonotonicTime) {
 }
 
 // A key knits if it was right at any moment of its wait. Otherwise it's a miss, unless it may have
-// been meant for the last beat, or typed in a count or a hold-up.
+// been meant for the last beat, or typed in a count or a hold-up, or a long save made it early.
 fn App.judge(edit self, stitch: Stitch, now: MonotonicTime) {
   require @screen is :playing
 
   claim has_only_played(old self, self)
 
-  may_be_from_count = @time.wait_began <= @time.count_ended
   if @ticks_until_due(stitch) is some(ticks) {
     for _ in 0..ticks { @tick() }
     @press(stitch)
-  } else if not (@may_be_for_last_beat(stitch) or may_be_from_count or @has_just_woken(now)) {
-    @press(stitch)
+    return
   }
+
+  is_excused = @may_be_for_last_beat(stitch)
+    or @time.wait_began <= @time.count_ended
+    or @has_just_woken(now)
+    or @is_early_after_long_save(stitch)
+  if not is_excused { @press(stitch) }
 }
 
 // A key that's right for two beats counts for the earlier, unless only the later could drop a loop.
@@ -346,6 +357,12 @@ fn App.may_be_for_last_beat(self, stitch: Stitch) -> Bool {
   beat_began = @time.last_tick - @game.tick_length() * @game.tick_in_beat
   is_overdue = @last_stitch == stitch and @game.last_outcome != :knitted
   @time.wait_began < if is_overdue { beat_began } else { @time.window_closed }
+}
+
+// The beat has waited, so a player who kept steady time is ahead of it.
+fn App.is_early_after_long_save(self, stitch: Stitch) -> Bool {
+  game = @game_by_clock()
+  game.pattern.beat < @long_save_grace_end and game.pattern.upcoming.first() == some(stitch)
 }
 
 fn App.press(edit self, stitch: Stitch) {
@@ -393,15 +410,23 @@ pub fn App.place(self) -> Int? {
   @drawer.place(at)
 }
 
-// Leaves out of the game some time in which the program couldn't read keys.
-pub fn App.skip(edit self, time: Duration) {
+// Call this after a save, with the time that it took. That's never part of a hold-up, so it can't
+// pause the game.
+pub fn App.pass_save(edit self, time: Duration) {
   claim @screen == old @screen
   claim if time <= 150ms { has_given_no_grace(old self, self) }
 
   @caught_up_at += time
   @woke_at = @woke_at.map(woke_at => woke_at + time)
-  if @screen is :playing and time > longest_frame {
+  if @screen is not :playing { return }
+  if time > longest_frame {
     @woke_at = @caught_up_at
     @give_grace()
+  }
+
+  if time > longest_stall {
+    @long_save_grace_end = @game_by_clock().pattern.beat + 1 + grace_beats
+  } else {
+    @time.now += time
   }
 }

@@ -22,11 +22,11 @@ test "at every moment of a game, the drawer holds just what has passed the doors
   expect app.drawer.entries[0].score == app.game.scarf.score() and app.game.scarf.score() > 0
 }
 
-test "the time that a slow save takes is left out of the game" {
+test "the time that a save of over 0.4 s takes is left out of the game" {
   var app = App.new(Drawer.new())
   now = Clock.monotonic()
   app.start(1, brisk_freehand, Moment.epoch(), now)
-  app.skip(3s)
+  app.pass_save(3s)
   app.catch_up(now + 3s)
   expect app.screen is :playing and app.game.tick_in_beat == 0
 }
@@ -237,7 +237,7 @@ test "no hold-up costs a loop, whatever is typed in it" (
   var app = playing_at(when, edit now)
   time = Duration.from_ms(hold_up.ms)
   now += time
-  if hold_up.is_saving { app.skip(time) }
+  if hold_up.is_saving { app.pass_save(time) }
   for stitch in typed { app.act(:knit(stitch), now) }
   app.catch_up(now)
 
@@ -299,7 +299,7 @@ test "a hold-up in the count gives grace only if it runs into play, and a save t
   var app = playing_at(When { beat: 0, ms_later: 300 }, edit now)
   app.pause()
   app.resume(now)
-  app.skip(1s)
+  app.pass_save(1s)
   now += 1s
   for _ in 0..5 {
     now += 400ms

@@ -72,7 +72,7 @@ fn autosave(edit app: App, folder: Path) {
     began = Clock.monotonic()
     app.save_problem = none
     app.save(folder) catch e { app.save_problem = "{e.reason}" }
-    app.skip(Clock.monotonic() - began)  // A slow disk mustn't drop the player's loops.
+    app.pass_save(Clock.monotonic() - began)  // A slow disk mustn't drop the player's loops.
   }
 }
 

@@ -249,11 +249,7 @@ test "grace that comes straight after a short wait counts from the end of that w
   machine.run_smoothly_to(380, 590)
   machine.stutter(Wait { ms: 150 })
   machine.now += 200ms
-  if each("hold-up", "save") == "save" {
-    machine.app.skip(200ms)
-    machine.began += 200ms
-  }
-
+  if each("hold-up", "save") == "save" { machine.app.pass_save(200ms) }
   for (beat, drops) in [(383, 1), (384, 1), (385, 2)] {
     machine.run_smoothly_to(beat, 0)
     expect machine.app.game.tally.drops == drops
@@ -263,9 +259,7 @@ test "grace that comes straight after a short wait counts from the end of that w
 test "a save gives grace only if it takes over 0.15 s" {
   var machine = at_beat(0)
   (time, drops) = each((150ms, 3), (151ms, 0))
-  machine.app.skip(time)
-  machine.now += time
-  machine.began += time
+  machine.save(time)
   machine.run_smoothly_to(3, 0)
   expect machine.app.game.tally.drops == drops
 }
@@ -296,8 +290,8 @@ test "only a slow save or a lone hold-up excuses a beat" (
     time = Duration.from_ms(delay.ms)
     machine.now += time
     if delay.is_saving {
-      machine.app.skip(time)
-      machine.began += time
+      machine.app.pass_save(time)
+      if delay.ms > 400 { machine.began += time }
     }
 
     machine.app.catch_up(machine.now)
@@ -373,7 +367,7 @@ fn eyelet_at(pace: Pace) -> Pair { Pair { design: :eyelet, pace } }
 // No frame is drawn and no key is read while a save lasts.
 fn Machine.save(edit self, time: Duration) {
   @now += time
-  @app.skip(time)
+  @app.pass_save(time)
 }
 
 // Knits the beat just as it falls due, and saves the row that it sends over the doorstep.
@@ -466,7 +460,27 @@ test "no saves of up to 0.4 s move the beat, and every key in steady time knits"
   machine.run_smoothly_to(first + 8, 350)
   game = machine.app.game
   expect game.pattern.beat == first + 8 and game.tick_in_beat == 3
-  expect game.streak == first + 8 and game.tally.drops == 0
+  expect game.tally.drops == 0
+
+  // The next test has the one exception.
+  may_span_end_of_grace = saves.any(save => save.ms > 150) and saves.any(save => {
+    save.ms <= 150
+      and Duration.from_ms(save.ms + 16) >= machine.tick_length(first + 8) * (900 - in_window) / 100
+  })
+
+  if not may_span_end_of_grace { expect game.streak == first + 8 }
+}
+
+// The key might be the later beat's, from a player who rested, and that mustn't cost a loop.
+test "a key in a save that spans a grace's last window and the next one counts for the later" {
+  var machine = at_beat(574, eyelet_at(:wild))
+  machine.save(200ms)
+  machine.run_smoothly_to(576, 570)
+  machine.plan(576, :right(590))
+  machine.save(150ms)
+  machine.stutter(Wait { ms: 1 })
+  game = machine.app.game
+  expect game.pattern.beat == 577 and game.last_outcome == :knitted and game.tally.drops == 0
 }
 
 data EarlyKey { beats_later: Size, hundredths: Size, is_right: Bool }

@@ -278,7 +278,7 @@ test "keys that are typed in a hold-up quit, pause and resume as they would have
   _ = held_up.press("\r")
   held_up.hold_up(if is_long { 1s } else { 200ms })
   if then_saves_slowly {
-    held_up.app.skip(1s)
+    held_up.app.pass_save(1s)
     held_up.hold_up(1s)
   }
 
