@@ -1,9 +1,9 @@
 // These tests run several copies of the program on one simulated machine.
-import extra/tui
 import server/scenarios { HostProcess, becomes_true, set_disk_fault, start_command, wait }
 import ./drawer { Drawer }
 import ./main as program
 import ./players { brisk_freehand_keys }
+import ./terminals { press, wait_until }
 
 const folder = "/data/runaway-scarf"
 
@@ -86,7 +86,7 @@ test "on a slow disk, the program keeps the time of a player who doesn't look" w
     var beat_begins = Clock.monotonic() + 4m / 140
     for beat, key in "jjjjjjjjjkljjj".repeat(4).char_list() {
       length = 1m / (140 + 70 * beat / 600)
-      wait(beat_begins + length * 7 / 16 - Clock.monotonic())
+      wait_until(beat_begins + length * 7 / 16)
       player.type_text("{key}")
       beat_begins += length
     }
@@ -95,15 +95,6 @@ test "on a slow disk, the program keeps the time of a player who doesn't look" w
     expect screen.contains("Stitches 7 = 7 +4 inc -4 dec -0 dropped")
     expect screen.contains("(+206 on the floor)") and not saved_sizes().is_empty()
   })
-}
-
-// Types the keys, and returns the screen that follows.
-fn press(player: HostProcess, keys: Str) -> Text {
-  player.type_text(keys)
-  wait(200ms)
-  var pane = tui.Pane.new(80, 24, 0)
-  _ = pane.push(player.terminal_output().bytes)
-  pane.frame(0).text()
 }
 
 test "the next run starts with the pair of a game that was quit part way" with scenarios {
