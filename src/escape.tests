@@ -1,5 +1,5 @@
 // These tests run the whole program, since a Session doesn't make Esc wait as a terminal does.
-import server/scenarios { HostProcess, start_command, wait }
+import server/scenarios { HostProcess, main_host, start_command, wait }
 import ./book { Pace }
 import ./main as program
 import ./terminals { press, screen_of, wait_until }
@@ -36,5 +36,77 @@ test "J, 50 ms after a window has closed, knits nothing" with scenarios {
     wait_until(closes + 50ms)
     screen = press(player, "j")
     expect screen.contains("(+0 on the floor)") and screen.contains(one_drop)
+  })
+}
+
+// It begins this long after a key is typed, or before that if it's negative.
+data Stall { from_ms: Int, ms: Size } where -100 <= from_ms <= 60 and ms <= 500
+type MsBefore = Int where 2 <= it <= 100
+
+test "no loop drops from a pause key to the end of its count, however the machine stalls" (
+  pace: Pace,
+  before_ms: MsBefore,
+  stall: Stall,
+  is_q: Bool,
+) with scenarios {
+  scenarios.run(program.main, autostart: false, settings: ["XDG_DATA_HOME=/data"], () => {
+    (player, closes) = cast_on(pace)
+    typed_at = closes - Duration.from_ms(before_ms)
+    key = if is_q { "q" } else { "\x1b" }
+    if stall.from_ms >= 0 { type_at(player, typed_at, key) }
+    wait_until(typed_at + Duration.from_ms(stall.from_ms))
+    main_host().pause(Duration.from_ms(stall.ms))
+    if stall.from_ms < 0 { type_at(player, typed_at, key) }
+    wait(1s)
+    expect screen_of(player).contains("Paused")
+
+    player.type_text("\r")
+    wait(beat_length(pace) * 3 - 250ms)
+    screen = press(player, "j")
+    expect screen.contains("Get ready")
+    expect screen.contains(no_drop) and screen.contains("(+1 on the floor)")
+  })
+}
+
+fn type_at(player: HostProcess, time: MonotonicTime, keys: Str) {
+  wait_until(time)
+  player.type_text(keys)
+}
+
+test "no pause reopens a window that has closed" with scenarios {
+  delay = each(25ms, 45ms, 70ms)
+  keys = each("q", "\x1b", "\x1b\r")
+  scenarios.run(program.main, autostart: false, settings: ["XDG_DATA_HOME=/data"], () => {
+    (player, closes) = cast_on(:wild)
+    type_at(player, closes + delay, keys)
+    wait(100ms)
+    screen = press(player, "\rj")
+    expect screen.contains("Get ready")
+    expect screen.contains(one_drop) and screen.contains("(+0 on the floor)")
+  })
+}
+
+test "an arrow in two pieces works, and neither widens a window nor moves the beat" with scenarios {
+  lead = each(0ms, 20ms, 45ms)
+  gap = each(1ms, 25ms, 45ms)
+  scenarios.run(program.main, autostart: false, settings: ["XDG_DATA_HOME=/data"], () => {
+    (player, closes) = cast_on(:wild)
+    type_at(player, closes - lead, "\x1b")
+    type_at(player, closes - lead + gap, "[C")
+    type_at(player, closes + 50ms, "j")
+
+    // The next window has only just opened.
+    type_at(player, closes + beat_length(:wild) * 3 / 8 + 5ms, "j")
+    screen = press(player, " ")
+    expect screen.contains(one_drop) and screen.contains("(+1 on the floor)")
+    expect screen.contains("→ Chase")
+
+    for _ in 0..2 {
+      player.type_text("\x1b")
+      wait(gap)
+      player.type_text("[C")
+    }
+
+    expect press(player, "").contains("← Work it back")
   })
 }
