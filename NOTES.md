@@ -19,6 +19,7 @@
 13. The pin is spent at most once a game, and only if it puts a loop back on the needle.
 14. The pin never costs me a loop, a beat or my flow, and never excuses a beat.
 15. No save of up to 0.4 s moves the beat, so the right key in steady time knits.
+16. From the moment that I press Esc to the end of its count, no open beat drops a loop.
 
 ## Other rules
 - A game has a pattern and a pace, which are its *pair*. Gentle has 200 beats at 60 to 120 a minute, Brisk 400 at 76 to 210, and Wild 600 at 140 to 210. The tempo rises evenly, rounded down.
@@ -56,6 +57,7 @@
 - The beat goes on through a save of up to 0.4 s, as through any other wait. A save of over 0.15 s protects me as a hold-up does, and no save pauses the game.
 - The beat waits for a save of over 0.4 s. In that save's grace, the right key pressed too early does nothing, and leaves the beat open. Any other key is judged as usual.
 - Rule 5 outranks rule 15. If a key is right for a grace's last beat and for the next, and one short save spans both windows, it knits the later. So a steady player loses a stitch there, though no loop. That takes over 150 beats a minute, and a key that's late in its window.
+- Esc takes 50 ms to tell from an arrow key, and the screen stands still meanwhile. If it was an arrow, the game catches up, so no window is wider and the tempo is kept.
 - A pause is free and keeps the flow. It gives no grace, and grace that I had is neither lost nor lengthened.
 - Carrying on from any pause counts 3, 2, 1 between the bars, one number a beat at the current tempo. Then play goes on from just where the screen stopped.
 - If the game stopped in an unplayed beat's window, with me at the needles, its right key knits it during the count. So does one that I typed in the hold-up that paused the game.

@@ -193,14 +193,16 @@ pub fn App.count(self) -> Int? {
   left.micros().ceil_div(@beat_length().micros())
 }
 
-// Call this once for each frame.
-pub fn App.catch_up(edit self, now: MonotonicTime) {
+// Call this once for each frame. While a key that pauses may be on its way, the clock runs but the
+// game stands still. If that turns out to be another key, the game catches up.
+pub fn App.catch_up(edit self, now: MonotonicTime, may_be_pausing: Bool = false) {
+  claim if may_be_pausing { has_kept_beat(old @game, @game) }
   claim if old is_counting_at(self, now) { is_stopped(@screen) }
   claim if now - old @caught_up_at <= 150ms { has_given_no_grace(old self, self) }
 
   @pass_time(now)
   @time.wait_began = replace(edit @time.last_frame, @time.now)
-  @play_on()
+  if not may_be_pausing { @play_on() }
 }
 
 fn App.pass_time(edit self, now: MonotonicTime) {
@@ -252,6 +254,8 @@ fn App.play_on(edit self) {
     @tick()
   }
 }
+
+pub fn App.last_frame(self) -> Duration { @time.last_frame }
 
 fn App.next_tick(self) -> Duration { @time.last_tick + @game.tick_length() }
 

@@ -39,6 +39,17 @@ test "J, 50 ms after a window has closed, knits nothing" with scenarios {
   })
 }
 
+test "a pause key isn't overtaken by a second frame that's due just after a stall" with scenarios {
+  key = each("q", "\x1b")
+  scenarios.run(program.main, autostart: false, settings: ["XDG_DATA_HOME=/data"], () => {
+    (player, closes) = cast_on(:gentle)
+    type_at(player, closes - 5ms, key)
+    main_host().pause(22ms)
+    paused = press(player, "")
+    expect paused.contains("Paused") and paused.contains(no_drop)
+  })
+}
+
 // It begins this long after a key is typed, or before that if it's negative.
 data Stall { from_ms: Int, ms: Size } where -100 <= from_ms <= 60 and ms <= 500
 type MsBefore = Int where 2 <= it <= 100

@@ -5,6 +5,7 @@ import ./app { Action, App }
 import ./board
 import ./book { Pair }
 import ./gallery
+import ./escape { Escape }
 import ./loops { Stitch }
 import ./page
 import ./title
@@ -67,7 +68,7 @@ fn book_screen(edit app: App, now: MonotonicTime) {
 }
 
 fn playing_screen(edit app: App, now: MonotonicTime) {
-  if ui.every("frame", if app.is_behind() { key_time } else { frame_time }) { app.catch_up(now) }
+  if is_frame_due(app) { app.catch_up(now, may_be_pausing: Escape.may_be_coming(now)) }
   ui.intercept_keys(event => {
     :key(key, :plain) = event else return false
     if pauses(key) { app.pause() } else if action_for(key) is some(action) { app.act(action, now) }
@@ -86,6 +87,16 @@ fn playing_screen(edit app: App, now: MonotonicTime) {
   }
 
   ui.label(" {keys}   Esc pause", style: Style { dim: true })
+}
+
+// A timer keeps its own beat, so it may fire again just after a late frame. The time for keys has
+// to be whole, so it has a new timer after each frame.
+fn is_frame_due(app: App) -> Bool {
+  if app.is_behind() {
+    ui.every("keys after {app.last_frame()}", key_time)
+  } else {
+    ui.every("frame", frame_time)
+  }
 }
 
 // Q is beside the hook's keys, so it takes a second press to quit.
