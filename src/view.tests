@@ -695,3 +695,39 @@ test "each game has one pin, whether or not the last game's was spent" {
   _ = player.press("ff")
   player.expect_on_screen(["-2 dropped +1 rescued", "Pin used"])
 }
+
+// Leaves one loop, so that beat 11 turns from L to j as it begins, and waits until that's due.
+fn at_turned_decrease() -> Player {
+  var player = Player.new()
+  _ = player.press("p\x1b[C\x1b[C\r")
+  _ = player.knit_to(10, missed: [3, 4, 5, 6, 7, 10])
+  expect player.screen().lines()[4].starts_with(" decrease  ┃       L ")
+  player.expect_on_screen(["+4 on the floor"])
+  player.hurry_to_beat()
+  expect player.letter_between_bars() == "j"
+  player
+}
+
+test "L or J knits a decrease that has only just turned plain" {
+  var player = at_turned_decrease()
+  _ = player.press(each("l", "j"))
+  player.expect_on_screen(["+5 on the floor", "Stitches 1 = 7 +0 inc -0 dec -6 dropped +0 rescued"])
+
+  _ = player.knit_from_screen()
+  player.expect_on_screen([
+    "The scarf is finished, with 2,356 points",
+    "Stitches 7 = 7 +45 inc -39 dec -6 dropped +0 rescued",
+  ])
+}
+
+test "K is wrong for that beat, and so is L for one that joined the track as a small j" {
+  var player = at_turned_decrease()
+  key = each("k", "l")
+  if key == "l" {
+    expect player.knit_to(24).has(11)
+    player.hurry_to_beat()
+    expect player.letter_between_bars() == "j"
+  }
+
+  expect player.press(key).contains("wrong") and player.app.game.tally.drops == 7
+}
