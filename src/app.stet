@@ -366,7 +366,7 @@ fn App.may_be_for_last_beat(self, stitch: Stitch) -> Bool {
 // The beat has waited, so a player who kept steady time is ahead of it.
 fn App.is_early_after_long_save(self, stitch: Stitch) -> Bool {
   game = @game_by_clock()
-  game.pattern.beat < @long_save_grace_end and game.pattern.upcoming.first() == some(stitch)
+  game.pattern.beat < @long_save_grace_end and game.pattern.accepts(stitch)
 }
 
 fn App.press(edit self, stitch: Stitch) {

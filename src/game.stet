@@ -195,21 +195,21 @@ spec fn has_missed(was: Game, now: Game) -> Bool {
 
 pub fn Game.press(edit self, stitch: Stitch) {
   spec counts = old (@phase is :knitting and not @is_settled and @hook is none)
-  spec is_right = first_open_tick <= old @tick_in_beat <= last_open_tick
-    and old @pattern.upcoming.first() == some(stitch)
+  spec is_right =
+    first_open_tick <= old @tick_in_beat <= last_open_tick and old @pattern.accepts(stitch)
 
   // The right key on the beat is always knitted, and any other first key is a miss.
-  claim if counts and is_right { has_hit(old self, self, stitch) }
+  claim if counts and is_right { has_hit(old self, self, @pattern.upcoming[0]) }
   claim if counts and not is_right { has_missed(old self, self) }
   claim if not counts { identical(self, old self) }
 
   if not @awaits_key() { return }
   if not @is_on_beat() {
     @miss(:early)
-  } else if stitch != @pattern.upcoming[0] {
+  } else if not @pattern.accepts(stitch) {
     @miss(:wrong_key)
   } else {
-    @knit(stitch)
+    @knit(@pattern.upcoming[0])
   }
 }
 
@@ -222,7 +222,7 @@ fn Game.has_open_beat(self) -> Bool { @phase is :knitting and not @is_settled }
 pub fn Game.is_on_beat(self) -> Bool { first_open_tick <= @tick_in_beat <= last_open_tick }
 
 pub fn Game.is_due(self, stitch: Stitch) -> Bool {
-  @awaits_key() and @is_on_beat() and @pattern.upcoming.first() == some(stitch)
+  @awaits_key() and @is_on_beat() and @pattern.accepts(stitch)
 }
 
 fn Game.knit(edit self, stitch: Stitch) {
@@ -272,6 +272,15 @@ pub fn Game.tick(edit self) {
     has_missed(old self, self)
   } else {
     @tally.drops == old @tally.drops and @scarf.loops.size == old @scarf.loops.size
+  }
+
+  // A beat's right keys are the one that the track showed as the beat before it ended, and the one
+  // that it shows now. They stay so all through the beat.
+  claim if @pattern.beat == old @pattern.beat { identical(@pattern, old @pattern) }
+  claim if @pattern.beat != old @pattern.beat and @phase is :knitting {
+    every key: Stitch {
+      @pattern.accepts(key) == (key == (old @pattern.upcoming)[1] or key == @pattern.upcoming[0])
+    }
   }
 
   // Knitting ends with the pattern or the last loop, and for no other reason.

@@ -76,6 +76,9 @@ pub fn Pattern.new(seed: Int, pair: Pair, fabric: Scarf) -> Pattern {
   claim widest_after(fabric, result.upcoming) <= max(fabric.width(), 11)
   claim every ahead in 0..result.upcoming.size { is_well_chosen(result, ahead, fabric) }
   claim if fabric.stitch_count() > 0 { is_playable(result, fabric.stitch_count()) }
+  claim every key: Stitch {
+    result.accepts(key) == (result.upcoming.first() == some(key))
+  }
 
   var pattern = Pattern { pair, rng: random.new(seed) }
   pattern.write_ahead(fabric)
@@ -85,6 +88,9 @@ pub fn Pattern.new(seed: Int, pair: Pair, fabric: Scarf) -> Pattern {
 pub fn Pattern.beats_left(self) -> Int { @pair.pace.beats - @beat }
 
 pub fn Pattern.is_finished(self) -> Bool { @upcoming.is_empty() }
+
+// Returns whether this is a right key for this beat.
+pub fn Pattern.accepts(self, key: Stitch) -> Bool { @upcoming.first() == some(key) }
 
 // Returns whether `upcoming[ahead]` differs from its chart.
 pub fn Pattern.is_altered(self, ahead: Size) -> Bool {
