@@ -20,6 +20,7 @@
 14. The pin never costs me a loop, a beat or my flow, and never excuses a beat.
 15. No save of up to 0.4 s moves the beat, so the right key in steady time knits.
 16. From the moment that I press Esc to the end of its count, no open beat drops a loop.
+17. The key that the track shows for a beat, as the beat before it ends, is never "wrong".
 
 ## Other rules
 - A game has a pattern and a pace, which are its *pair*. Gentle has 200 beats at 60 to 120 a minute, Brisk 400 at 76 to 210, and Wild 600 at 140 to 210. The tempo rises evenly, rounded down.
@@ -40,6 +41,7 @@
 - Any miss drops the next loop on the needle, even a missed increase or decrease. It doesn't end the flow.
 - Flow rises by a point after every three stitches.
 - A decrease that falls on a row's last loop slips that loop, for no points, and begins the next row. One that would find only one loop on the needles becomes a plain stitch.
+- If a decrease turns plain as its own beat begins, both L and J are right keys for that beat, and either knits the plain stitch. One that turned plain any earlier takes only J.
 - A dropped loop leaves a gap in the later rows. The hook mends a ladder from its foot, and a decrease only after both of its branches. What's mended stays mended, and the loop counts again once it's back on the needle.
 - Once a hole has passed the doorstep, the ladder above it can't be mended, and its gap closes.
 - The points at stake are the most that the ladders can cost: all that's in their path and indoors now. The screen says "Up to 12 points", or "No points", and the whole advice fits in 80 columns.

@@ -59,8 +59,8 @@ pub type App {
   scarf_name: Text = "",
   started: Moment = Moment.epoch(),
   time: Timeline = Timeline {},
-  // The stitch whose window closed last.
-  last_stitch: Stitch? = none,
+  // The right keys for the beat whose window closed last.
+  last_keys: List<Stitch> = [],
   // The right key, if it was typed in the hold-up that paused the game.
   kept_key: Stitch? = none,
   // The beat at which the last hold-up's grace ends. A rescue's or a save's doesn't count.
@@ -269,7 +269,7 @@ fn App.tick(edit self) {
   @time.last_tick = @next_tick()
   if @game.tick_in_beat == last_open_tick {
     @time.window_closed = @time.last_tick
-    @last_stitch = @game.pattern.upcoming.first()
+    @last_keys = Stitch.all.filter(key => @game.pattern.accepts(key))
   }
 
   was_outside = @game.scarf.doorstep
@@ -359,7 +359,7 @@ fn App.ticks_until_due(self, stitch: Stitch) -> Size? {
 // It may have been a second key in that beat's window, or its own key, too late.
 fn App.may_be_for_last_beat(self, stitch: Stitch) -> Bool {
   beat_began = @time.last_tick - @game.tick_length() * @game.tick_in_beat
-  is_overdue = @last_stitch == stitch and @game.last_outcome != :knitted
+  is_overdue = @last_keys.has(stitch) and @game.last_outcome != :knitted
   @time.wait_began < if is_overdue { beat_began } else { @time.window_closed }
 }
 

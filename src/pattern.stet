@@ -20,6 +20,8 @@ pub type Pattern {
   rng: random.Rng,
   // The stitches for this beat and the next few.
   pub readonly upcoming: List<Stitch> = [],
+  // What the track showed for this beat, as the last one ended.
+  foretold: Stitch? = none,
   // How many beats are over.
   pub readonly beat: Size = 0,
 }
@@ -89,8 +91,11 @@ pub fn Pattern.beats_left(self) -> Int { @pair.pace.beats - @beat }
 
 pub fn Pattern.is_finished(self) -> Bool { @upcoming.is_empty() }
 
-// Returns whether this is a right key for this beat.
-pub fn Pattern.accepts(self, key: Stitch) -> Bool { @upcoming.first() == some(key) }
+// Returns whether this is a right key for this beat. A stitch that has changed as its own beat
+// began leaves no time to react, so it takes its old key too.
+pub fn Pattern.accepts(self, key: Stitch) -> Bool {
+  @upcoming.first() == some(key) or @foretold == some(key)
+}
 
 // Returns whether `upcoming[ahead]` differs from its chart.
 pub fn Pattern.is_altered(self, ahead: Size) -> Bool {
@@ -101,7 +106,7 @@ pub fn Pattern.is_altered(self, ahead: Size) -> Bool {
 pub fn Pattern.advance(edit self, fabric: Scarf) {
   require not @is_finished()
 
-  claim @beat == old @beat + 1
+  claim @beat == old @beat + 1 and @foretold == (old @upcoming).get(1)
   claim widest_after(fabric, @upcoming) <= max(widest_after(fabric, (old @upcoming)[1..]), 11)
   claim has_kept_stitches((old @upcoming)[1..], @upcoming, fabric.stitch_count())
   claim every ahead in old @upcoming.size - 1..@upcoming.size {
@@ -115,6 +120,7 @@ pub fn Pattern.advance(edit self, fabric: Scarf) {
 
   _ = @upcoming.remove(0)
   @beat += 1
+  @foretold = @upcoming.first()
   @replace_impossible_decreases(fabric.stitch_count())
   @write_ahead(fabric)
 }

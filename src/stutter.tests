@@ -1,6 +1,7 @@
 // These tests type by a timetable of their own, whatever the game has made of the time.
-import ./app { App }
+import ./app { Action, App }
 import ./book { Design, Pace, Pair }
+import ./game { Tally }
 import ./loops { Stitch }
 import ./players { brisk_freehand, run_frames }
 import ./drawer { Drawer }
@@ -510,4 +511,55 @@ test "an early key is forgiven just if it's right, in the grace of a save of ove
   is_forgiven = early.is_right and time > 400ms and early.beats_later <= 2
   expect machine.app.game.awaits_key() == is_forgiven
   expect machine.app.game.tally.drops == drops + Int(not is_forgiven)
+}
+
+// Misses beats 3 to 7, and types J for beat 10's K. That leaves one loop for beat 11's decrease.
+fn before_turned_decrease() -> Machine {
+  var machine = at_beat(2, eyelet_at(:wild))
+  for beat in 7..=9 {
+    machine.run_smoothly_to(beat, 350)
+    machine.app.act(:knit(:plain), machine.now)
+  }
+
+  expect machine.app.game.scarf.stitch_count() == 1 and machine.stitch_of(10) is :decrease
+  machine
+}
+
+test "either key for a decrease that has just turned plain is right, wherever a key can wait" {
+  var machine = before_turned_decrease()
+  key = Action.knit(each(Stitch.plain, :decrease))
+  machine.run_smoothly_to(10, 590)
+  match each("wait", "count", "hold-up") {
+    "wait" => {
+      machine.stutter(Wait { ms: 70 })
+      machine.app.act(key, machine.now)
+    }
+    "count" => {
+      machine.app.pause()
+      machine.app.resume(machine.now)
+      machine.app.act(key, machine.now)
+    }
+    else => {
+      machine.app.act(key, machine.now + 1s)
+      machine.app.resume(machine.now + 2s)
+    }
+  }
+
+  game = machine.app.game
+  expect game.last_outcome == :knitted and game.tally == Tally { drops: 6 }
+}
+
+test "either of those keys does nothing if a long save made it early, or if it comes too late" {
+  var machine = before_turned_decrease()
+  machine.save(500ms)
+  machine.began += 500ms
+  key = Action.knit(each(Stitch.plain, :decrease))
+  machine.run_smoothly_to(10, 90)
+  machine.app.act(key, machine.now)
+  expect machine.app.game.awaits_key()
+
+  machine.run_smoothly_to(10, 790)
+  machine.stutter(Wait { ms: 30 })
+  machine.app.act(key, machine.now)
+  expect machine.app.game.pattern.beat == 11 and machine.app.game.awaits_key()
 }
