@@ -3,7 +3,7 @@ import server/scenarios { HostProcess, becomes_true, set_disk_fault, start_comma
 import ./drawer { Drawer }
 import ./main as program
 import ./players { brisk_freehand_keys }
-import ./terminals { press, wait_until }
+import ./terminals { knit_in_steady_time, press }
 
 const folder = "/data/runaway-scarf"
 
@@ -82,15 +82,7 @@ test "on a slow disk, the program keeps the time of a player who doesn't look" w
 
     // A save has two syncs. The first is at beat 43, and the second at beat 50.
     set_disk_fault(:slow(150ms))
-    player.type_text("\r")
-    var beat_begins = Clock.monotonic() + 4m / 140
-    for beat, key in "jjjjjjjjjkljjj".repeat(4).char_list() {
-      length = 1m / (140 + 70 * beat / 600)
-      wait_until(beat_begins + length * 7 / 16)
-      player.type_text("{key}")
-      beat_begins += length
-    }
-
+    knit_in_steady_time(player, "jjjjjjjjjkljjj".repeat(4))
     screen = press(player, "")
     expect screen.contains("Stitches 7 = 7 +4 inc -4 dec -0 dropped")
     expect screen.contains("(+206 on the floor)") and not saved_sizes().is_empty()

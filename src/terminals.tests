@@ -2,11 +2,14 @@
 import extra/tui
 import server/scenarios { HostProcess, wait }
 
-pub fn screen_of(player: HostProcess) -> Text {
+// Returns what a terminal shows after this output.
+pub fn frame_after(output: Str) -> tui.Frame {
   var pane = tui.Pane.new(80, 24, 0)
-  _ = pane.push(player.terminal_output().bytes)
-  pane.frame(0).text()
+  _ = pane.push(output.bytes)
+  pane.frame(0)
 }
+
+pub fn screen_of(player: HostProcess) -> Text { frame_after(player.terminal_output()).text() }
 
 // Types the keys, and returns the screen that follows.
 pub fn press(player: HostProcess, keys: Str) -> Text {
@@ -16,3 +19,16 @@ pub fn press(player: HostProcess, keys: Str) -> Text {
 }
 
 pub fn wait_until(time: MonotonicTime) { wait(time - Clock.monotonic()) }
+
+// Casts on from the book's page for Eyelet at Wild. Then it types these keys, one as each beat falls
+// due, without a look at the screen.
+pub fn knit_in_steady_time(player: HostProcess, keys: Str) {
+  player.type_text("\r")
+  var beat_begins = Clock.monotonic() + 4m / 140
+  for beat, key in keys.char_list() {
+    length = 1m / (140 + 70 * beat / 600)
+    wait_until(beat_begins + length * 7 / 16)
+    player.type_text("{key}")
+    beat_begins += length
+  }
+}
