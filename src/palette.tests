@@ -1,7 +1,13 @@
+import extra/term_ui as ui
 import extra/tui { Color, Frame, Style }
 import server/scenarios { HostProcess, start_command, wait }
+import ./board
+import ./book { Pair }
+import ./loops { Loop, Origin, Points, State }
 import ./main as program
+import ./players { play_beats, started, wait_beats }
 import ./terminals { frame_after, knit_in_steady_time, press }
+import ./yarn
 
 // Returns which of the 16 colors this is.
 fn number_of(color: Color, usual: Size) -> Size {
@@ -13,8 +19,19 @@ fn number_of(color: Color, usual: Size) -> Size {
   }
 }
 
+// How much light each of the 16 gives, in thousandths.
+const xterm = [0, 130, 437, 566, 62, 174, 481, 783, 212, 213, 715, 928, 171, 285, 787, 1000]
+const linux = [0, 85, 287, 150, 29, 114, 317, 402, 91, 284, 741, 934, 156, 350, 807, 1000]
+
+fn has_contrast(a: Int, b: Int) -> Bool { max(a, b) + 50 >= 2 * (min(a, b) + 50) }
+
+// Bold may brighten the ink, and Linux's console has no bright backgrounds.
 fn is_readable(style: Style) -> Bool {
-  number_of(style.color, usual: 7) != number_of(style.background, usual: 0)
+  ink = number_of(style.color, usual: 7)
+  ground = number_of(style.background, usual: 0)
+  [ink, if style.bold { ink | 8 } else { ink }].all(shown => {
+    has_contrast(xterm[shown], xterm[ground]) and has_contrast(linux[shown], linux[ground % 8])
+  })
 }
 
 // These make up the floor, the grass and the step.
@@ -25,6 +42,40 @@ fn unreadable_in(frame: Frame) -> List<Text> {
     .flat_map(row => row.filter(run => not is_readable(run.style)))
     .filter(run => run.text.char_list().any(mark => not scenery.contains("{mark}")))
     .map(run => copy run.text)
+}
+
+fn in_16_colors(frame: Frame) -> Frame {
+  frame_after(frame.runs().map(row => tui.format_runs(row, :ansi16)).join("\r\n"))
+}
+
+test "with 16 colors, a loop of any kind can be read, in any stripe" {
+  origin = each(Origin.cast_on, :plain(0), :increase, :decrease(0, 1), :carried(0))
+  points: Points = each(0..=loops.max_points)
+  var frame = Frame.new((80, 24))
+  for row in 0..24 {
+    for lane, state in State.all {
+      drawn = Loop { origin, row, points, state }
+      yarn.draw_loop(edit frame, row * yarn.loop_columns, lane, drawn, :usual)
+    }
+  }
+
+  expect unreadable_in(in_16_colors(frame)) == []
+}
+
+type Move = play(u8) | wait | hook
+
+test "with 16 colors, any game can be read" (pair: Pair, moves: List<Move>) {
+  var game = started(pair: pair), session = ui.Session.new((80, 24))
+  for move in moves {
+    match move {
+      :play(beats) => play_beats(edit game, beats)
+      :wait => wait_beats(edit game, 1)
+      :hook => if game.hook is none { game.take_hook() } else { game.take_needles() }
+    }
+  }
+
+  frame = session.render((edit provider) => with ui.View = edit provider { board.show(game) })
+  expect unreadable_in(in_16_colors(frame)) == []
 }
 
 fn expect_readable(player: HostProcess, keys: Str, shown: [Str]) {
