@@ -35,7 +35,7 @@
 - The title and every screen of a game name the current pair. At the start that's the pair of the most recently started scarf in the drawer, or else Eyelet at Gentle.
 - The drawer is ordered by pattern, pace and place. Places start from 1 for each pair, and of two equal scores the older comes first. It opens on the current pair's best scarf, or else on the first.
 - A scarf that was saved before there was a book counts as Freehand at Brisk, and its file stays untouched.
-- Every screen fits 80 by 24.
+- Every screen fits 80 by 24. With 16 colors, every word and stitch can be read: stitches are then black or white on their stripes, and the grass is black.
 - A game starts with a cast-on edge and seven plain rows, which are worth nothing.
 - A key counts within about 30% of a beat either way. A wrong key, one that's just too early, or none at all is a miss. Only a beat's first key counts.
 - Any miss drops the next loop on the needle, even a missed increase or decrease. It doesn't end the flow.

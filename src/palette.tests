@@ -1,5 +1,5 @@
 import extra/term_ui as ui
-import extra/tui { Color, Frame, Style }
+import extra/tui { Color, Frame }
 import server/scenarios { HostProcess, start_command, wait }
 import ./board
 import ./book { Pair }
@@ -8,6 +8,8 @@ import ./main as program
 import ./players { play_beats, started, wait_beats }
 import ./terminals { frame_after, knit_in_steady_time, press }
 import ./yarn
+
+with Palette = Fixed { supported: :ansi16 }
 
 // Returns which of the 16 colors this is.
 fn number_of(color: Color, usual: Size) -> Size {
@@ -114,5 +116,15 @@ test "the title and the doorstep can be read on each terminal of 16 colors" with
     player = start_command("", has_terminal: true)
     expect_readable(player, "", ["R U N A W A Y"])
     expect_readable(player, "\r", ["doorstep"])
+  })
+}
+
+test "with more colors, a stitch is still a darker shade of its stripe" with scenarios {
+  settings = ["XDG_DATA_HOME=/data", "TERM=xterm", "COLORTERM=truecolor"]
+  scenarios.run(program.main, autostart: false, settings: settings, () => {
+    player = start_command("", has_terminal: true)
+    _ = press(player, "")
+    teal = Style { color: :rgb(35, 95, 90), background: :rgb(70, 190, 180) }
+    expect frame_after(player.terminal_output()).runs()[2].any(run => run.style == teal)
   })
 }

@@ -3,6 +3,7 @@ import extra/tui { Color, Frame, Style }
 import ./game { Game }
 import ./ladders
 import ./loops { LoopId }
+import ./palette
 import ./pattern { max_width }
 import ./scarf { Scarf, floor_rows }
 import ./yarn { loop_columns }
@@ -14,7 +15,9 @@ const needles_x = 13
 pub const door_x = needles_x + floor_rows * loop_columns
 
 const floor: Color = :rgb(48, 36, 30)
-const grass: Color = :rgb(20, 48, 32)
+
+// With 16 colors this is black, so that what's green can be seen on it.
+const grass: Color = :rgb(24, 44, 32)
 
 const balls = [
   ["       ", "   @   ", "       "],
@@ -124,8 +127,15 @@ fn draw_scarf(edit frame: Frame, scarf: Scarf) {
         background: yarn.danger,
         bold: true,
       })
-      :knitted =>
-        frame.put(x, y, "~~~", Style { color: yarn.danger, background: :rgb(125, 50, 50) })
+      :knitted => frame.put(
+        x,
+        y,
+        "~~~",
+        palette.pick(
+          Style { color: yarn.danger, background: :rgb(125, 50, 50) },
+          in_16_colors: Style { color: yarn.bright_white, background: :red },
+        ),
+      )
     }
   }
 }

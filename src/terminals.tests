@@ -20,8 +20,8 @@ pub fn press(player: HostProcess, keys: Str) -> Text {
 
 pub fn wait_until(time: MonotonicTime) { wait(time - Clock.monotonic()) }
 
-// Casts on from the book's page for Eyelet at Wild. Then it types these keys, one as each beat falls
-// due, without a look at the screen.
+// Casts on from the book's page for Eyelet at Wild. Then it types these keys, one as each beat
+// falls due, without a look at the screen.
 pub fn knit_in_steady_time(player: HostProcess, keys: Str) {
   player.type_text("\r")
   var beat_begins = Clock.monotonic() + 4m / 140

@@ -1,21 +1,26 @@
 // How knitting looks. A scarf lies on its side, so each of its rows is a column on the screen.
 import extra/tui { Color, Frame, Style }
 import ./loops { Loop, Origin }
+import ./palette
 import ./pattern { max_width }
 
 // How many cells wide a loop is drawn.
 pub const loop_columns = 3
 
-// The more a stitch is worth, the more of these colors its stripes take turns in.
-const dyes: [(u8, u8, u8); 5] = [
-  (80, 135, 215),
-  (70, 190, 180),
-  (165, 125, 225),
-  (235, 195, 90),
-  (240, 230, 210),
-]
+pub const bright_white: Color = :numbered(15)
 
-const undyed: (u8, u8, u8) = (160, 155, 145)
+// The last two columns are for a terminal of 16 colors.
+table Dye | rgb: (u8, u8, u8) | background: Color | ink: Color {
+  undyed  | (160, 155, 145)   | :white            | :black
+  blue    | (80, 135, 215)    | :blue             | bright_white
+  teal    | (70, 190, 180)    | :cyan             | :black
+  violet  | (165, 125, 225)   | :magenta          | bright_white
+  gold    | (235, 195, 90)    | :yellow           | :black
+  cream   | (240, 230, 210)   | bright_white      | :black
+}
+
+// The more a stitch is worth, the more of these its stripes take turns in.
+const stripes = [Dye.blue, :teal, :violet, :gold, :cream]
 const rows_per_stripe = 2
 
 pub const danger: Color = :rgb(255, 95, 85)
@@ -30,19 +35,22 @@ pub table glyph(origin: Origin) -> Str {
 }
 
 pub fn style(knitted: Loop) -> Style {
-  (red, green, blue) = if knitted.points == 0 {
-    undyed
+  dye: Dye = if knitted.points == 0 {
+    :undyed
   } else {
-    dyes[knitted.row / rows_per_stripe % (knitted.points + 1)]
+    stripes[knitted.row / rows_per_stripe % (knitted.points + 1)]
   }
 
+  (red, green, blue) = dye.rgb
   is_shaping = knitted.origin is :increase | :decrease(_, _)
   shade: u8 = if is_shaping { 6 } else { 2 }
-  Style {
+  shaded = Style {
     color: :rgb(red / shade, green / shade, blue / shade),
     background: :rgb(red, green, blue),
     bold: is_shaping,
   }
+
+  palette.pick(shaded, in_16_colors: Style { color: dye.ink, background: dye.background })
 }
 
 // The ground shows through the rungs of a ladder.
