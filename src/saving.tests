@@ -1,9 +1,10 @@
 // These tests run several copies of the program on one simulated machine.
+import io
 import server/scenarios { HostProcess, becomes_true, set_disk_fault, start_command, wait }
 import ./drawer { Drawer }
 import ./main as program
 import ./players { brisk_freehand_keys }
-import ./terminals { knit_in_steady_time, press }
+import ./terminals { knit_in_steady_time, press, screen_of }
 
 const folder = "/data/runaway-scarf"
 
@@ -101,5 +102,34 @@ test "the next run starts with the pair of a game that was quit part way" with s
     second = start_command("", has_terminal: true)
     expect press(second, "").contains("Next scarf: Zigzag at Wild")
     expect press(second, "o").contains("Zigzag")
+  })
+}
+
+test "a folder that's removed in a game is made again, with no warning" with scenarios {
+  scenarios.run(program.main, autostart: false, settings: ["XDG_DATA_HOME=/data"], () => {
+    player = start_game()
+    wait(16s)
+    expect saved_sizes() == [5 * 7]
+    io.remove_tree(folder)
+    wait(10s)
+    player.type_text("q")
+    expect player.wait_for_exit(1s) == 0 and not player.terminal_output().contains("Not saved")
+    expect saved_sizes() == [8 * 7 + 6]
+  })
+}
+
+test "a file in the folder's place is left alone, and the save waits for it to go" with scenarios {
+  scenarios.run(program.main, autostart: false, settings: ["XDG_DATA_HOME=/data"], () => {
+    player = start_game()
+    io.remove_tree(folder)
+    io.save(folder, "socks")
+    wait(14s)
+    expect screen_of(player).contains("Not saved")
+    wait(10s)
+    expect screen_of(player).contains("The scarf got away") and io.read_text(folder) == "socks"
+
+    io.remove(folder)
+    wait(2s)
+    expect not screen_of(player).contains("Not saved") and saved_sizes() == [8 * 7 + 6]
   })
 }

@@ -731,3 +731,24 @@ test "K is wrong for that beat, and so is L for one that joined the track as a s
 
   expect player.press(key).contains("wrong") and player.app.game.tally.drops == 7
 }
+
+test "if the folder is removed, the next run has just the scarf that I was knitting" {
+  io.make_folders("drawer")
+  var drawer = Drawer.new()
+  for points in [5, 9] { add_scarf(edit drawer, :eyelet, :wild, points) }
+  drawer.save("drawer")
+
+  var player = Player.new(Drawer.load("drawer"))
+  is_removed_first = each(false, true)
+  if is_removed_first { io.remove_tree("drawer") }
+  _ = player.press("\r")
+  _ = player.knit_to(60)
+  player.app.save("drawer")
+  if not is_removed_first { io.remove_tree("drawer") }
+  _ = player.knit_from_screen()
+  player.app.save("drawer")
+
+  player = Player.new(Drawer.load("drawer"))
+  expect player.app.drawer.entries.map(entry => entry.score) == [2382]
+  expect words(player.press("o").lines()[1]).starts_with("Eyelet Wild 1 2382")
+}
