@@ -209,3 +209,48 @@ test "a file from before the book reads as Freehand at Brisk, and is left as it 
   drawer.save("drawer")
   expect io.read("drawer/a.scarf") == contents and scores_on_disk() == [4, 4]
 }
+
+type Chore = knit | cast_on | save | remove_files | remove_folder | remove_parent | put_file_there
+
+test "whatever I remove, a save writes just the scarves that have grown" (chores: List<Chore>) {
+  folder: Path = "home/drawer"
+  io.make_private_folders(folder)
+
+  // Each game is known by its number, and these give its size.
+  var drawer = Drawer.new(), game = 0, size = 0
+  var unsaved = Map<Int, Int>(), on_disk = Map<Int, Int>(), is_blocked = false
+  for chore in chores + [:knit, :save] {
+    match chore {
+      :knit => {
+        size += 1
+        drawer.put("{game}", Keepsake { ..worth(size), started: Moment.from_seconds(game) })
+        unsaved[game] = size
+      }
+      :cast_on => (game, size) = (game + 1, 0)
+      :save if is_blocked and unsaved.size > 0 => {
+        expect drawer.save(folder) fails io.Error { .. }
+        expect io.read_text(folder) == "socks" and not drawer.is_saved()
+      }
+      :save => {
+        drawer.save(folder)
+        if unsaved.size == 0 { continue }
+        for number, grown in replace(edit unsaved, Map()) { on_disk[number] = grown }
+        found = Drawer.load(folder).entries
+        expect Map.of(found, entry => (entry.scarf.started.seconds(), entry.score)) == on_disk
+        expect found.size == on_disk.size
+        expect file_details.metadata(folder, follow: true)?.mode == 0o700
+      }
+      :remove_files | :remove_folder | :remove_parent | :put_file_there => {
+        if chore is :remove_parent { io.remove_tree("home") } else { io.remove_tree(folder) }
+        if chore is :remove_files { io.make_private_folders(folder) }
+        is_blocked = chore is :put_file_there
+        if is_blocked {
+          io.make_folders("home")
+          io.save(folder, "socks")
+        }
+
+        on_disk.clear()
+      }
+    }
+  }
+}
