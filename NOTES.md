@@ -68,4 +68,5 @@
 - A game ends with its pattern or its last loop. The rest of the scarf then runs out of the door, and is scored as it passes.
 - Quitting abandons the rows that are still on the floor.
 - A scarf whose file name is taken, by another scarf, a damaged file or something that can't be opened, is saved beside it as NAME-2, NAME-3 and so on.
+- A save that finds the scarves' folder gone makes it again, private to me, and saves the whole of the scarf that it was saving. Other scarves that I removed aren't written back, though the drawer lists them until I quit. If the folder can't be made, the save fails.
 - If a save fails, the screen says so, play goes on, and it's tried again every two seconds and at the end. Meanwhile the scarf is ranked, and can be my best. If the last try fails too, the exit code is 1. A saved file that can't be read is left alone, and the drawer names as many of those as fit on a line.

@@ -161,7 +161,11 @@ pub fn Drawer.save(edit self, folder: Path) {
 
   for edit entry in @entries {
     if entry.is_saved { continue }
-    write(folder, entry.name, entry.scarf)
+    write(folder, entry.name, entry.scarf) catch io.Error { reason: :missing, .. } {
+      io.make_private_folders(folder)
+      write(folder, entry.name, entry.scarf)
+    }
+
     entry.is_saved = true
   }
 }
