@@ -1,7 +1,7 @@
 # Notes
 
 ## Open questions
-- **What does F do if my most recently dropped loop is past saving?** A hole in its ladder has passed the doorstep, so it can never be put back. Here the pin passes over it, and goes to the most recent loop that can be. If there's none, I keep the pin. The other reading is that F does nothing until I drop another.
+- **Which beat gets a key that's right for two, if one short save spans the last window of a grace and the next window?** Rules 5 and 15 clash there, since there's no telling when in the save it was typed. Here rule 5 wins and it knits the later beat, so a steady player loses a stitch, though no loop. Knitting the earlier would cost a loop to a player who rested in the grace. It takes over 150 beats a minute, and a key that's late in its window.
 
 ## Rules that must always hold
 1. A ladder undoes only the loops that the dropped stitch really held, and takes both branches where two were knitted together.
@@ -47,18 +47,17 @@
 - The points at stake are the most that the ladders can cost: all that's in their path and indoors now. The screen says "Up to 12 points", or "No points", and the whole advice fits in 80 columns.
 - Space does nothing if there's nothing to mend. The hook starts on the ladder that's worth most, and still works while the scarf is running out of the door.
 - Each game starts with one safety pin. An unused one is worth nothing, and isn't carried over.
-- F, small or capital, spends the pin on my most recently dropped loop that's still off the needle and isn't past saving. Its whole ladder is mended at once, with every branch, and has its points back. The loop counts as one rescued, and other ladders run on.
+- F, small or capital, spends the pin on my most recently dropped loop that's still off the needle and can be saved. It passes over one that's past saving, because a hole in its ladder has passed the doorstep. The chosen loop's whole ladder is mended at once, with every branch, and has its points back. The loop counts as one rescued, and other ladders run on.
 - F isn't the beat's key. It's never a miss, it gives no grace, and I still have that beat to knit. The stitch that I missed isn't made up, and the stitches on the track stay as they are.
 - F works at any moment of a beat, and while the scarf is running out of the door, though it doesn't bring the scarf back. It does nothing while I hold the hook, in a pause or its count, or when it has nothing to mend, and I then keep the pin.
 - While I'm at the needles, the line of keys shows "F pin" until it's spent, and then "Pin used". In a pause or its count, that line shows neither.
 - A beat that goes unplayed during a rescue drops nothing. It's gone for good and knits nothing, and the tempo goes on rising.
 - After a rescue or a hold-up, that beat and the next two drop nothing if they go unplayed.
 - A wait of up to 0.15 s between frames gives no grace. The right key is knitted if its window was open at any moment of the wait in which it was typed.
-- A hold-up is a wait of over 0.15 s. Its grace counts from the beat in which it began. A key that's read within 150 ms after it can knit, but can't miss, and the first Q or Esc then only pauses.
+- A hold-up is a wait of over 0.15 s. Its grace counts from the beat in which it began, and one in the opening count gives its grace to beats 1 to 3. A key that's read within 150 ms after it can knit, but can't miss, and the first Q or Esc then only pauses.
 - The game pauses itself if the window is too small, or if a hold-up is over 0.4 s. So it does if I'm knitting, and a hold-up begins in the grace of another hold-up, but not that of a slow save or a rescue. If a hold-up paused it, the screen says so.
 - The beat goes on through a save of up to 0.4 s, as through any other wait. A save of over 0.15 s protects me as a hold-up does, and no save pauses the game.
 - The beat waits for a save of over 0.4 s. In that save's grace, the right key pressed too early does nothing, and leaves the beat open. Any other key is judged as usual.
-- Rule 5 outranks rule 15. If a key is right for a grace's last beat and for the next, and one short save spans both windows, it knits the later. So a steady player loses a stitch there, though no loop. That takes over 150 beats a minute, and a key that's late in its window.
 - Esc takes 50 ms to tell from an arrow key, and the screen stands still meanwhile. If it was an arrow, the game catches up, so no window is wider and the tempo is kept.
 - A pause is free and keeps the flow. It gives no grace, and grace that I had is neither lost nor lengthened.
 - Carrying on from any pause counts 3, 2, 1 between the bars, one number a beat at the current tempo. Then play goes on from just where the screen stopped.

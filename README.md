@@ -34,7 +34,7 @@ The book has four charts to learn, Eyelet, Zigzag, Leaf and Lace, and also Freeh
 
 Knit every beat, and you're asked for exactly the chart. After a miss or a rescue, some stitches may be altered to keep the scarf's width, and those come as small letters. The program starts with the pattern and pace of your latest scarf, or with Eyelet at Gentle.
 
-On a machine that stutters, a wait of up to 0.15 s excuses nothing, and the right key still knits if its window was open at any moment of the wait. A longer hold-up gives grace: that beat and the next two drop nothing if they go unplayed. The game pauses itself instead if the hold-up is over 0.4 s, or if you're knitting and it begins in the grace of another.
+On a machine that stutters, a wait of up to 0.15 s excuses nothing, and the right key still knits if its window was open at any moment of the wait. A longer hold-up gives grace: that beat and the next two drop nothing if they go unplayed. In the opening count, those are beats 1 to 3. The game pauses itself instead if the hold-up is over 0.4 s, or if you're knitting and it begins in the grace of another.
 
 There's no telling when in a wait a key was typed, so:
 - A key that's right for two beats of its wait knits the earlier, unless only the later could drop a loop. So if you skip a stitch and play the next, the game may take it the other way round, for the same one loop. A wait of 0.15 s can only reach two windows above 150 beats a minute.

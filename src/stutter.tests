@@ -563,3 +563,15 @@ test "either of those keys does nothing if a long save made it early, or if it c
   machine.app.act(key, machine.now)
   expect machine.app.game.pattern.beat == 11 and machine.app.game.awaits_key()
 }
+
+test "a hold-up anywhere in the opening count gives its grace to beats 1 to 3" {
+  var machine = at_beat(0)
+  machine.app.start(1, eyelet_at(:gentle), Moment.epoch(), machine.now)
+  machine.began = machine.now
+  run_frames(edit machine.app, edit machine.now, each(0..4) * 1s + 500ms)
+  machine.now += 250ms
+  for (beat, drops) in [(3, 0), (4, 1)] {
+    machine.run_smoothly_to(beat, 0)
+    expect machine.app.game.tally.drops == drops
+  }
+}
