@@ -1,4 +1,5 @@
 # Reviews
+Each review is of the program as it was then. These findings have since been mended: the drop after Esc, the loops lost to slow saves, the L that turns into a j too late, the colors that can't be seen, and the removed folder. The owner has settled the opening count's grace and the pin's choice of ladder as they are.
 
 ## 2027-01-08, after the safety pin (d0474ad)
 I found two small bugs, both in timing. I found no wrong score, count or ladder, no panic, and no scarf that was lost without warning.

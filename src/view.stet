@@ -4,8 +4,8 @@ import extra/tui { Key, Style }
 import ./app { Action, App }
 import ./board
 import ./book { Pair }
-import ./gallery
 import ./escape { Escape }
+import ./gallery
 import ./loops { Stitch }
 import ./page
 import ./title
