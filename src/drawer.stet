@@ -182,6 +182,15 @@ fn write(folder: Path, name: Str, scarf: Keepsake) {
     }
   }
 
+  // The proof of the same claim in main.stet rests on this one.
+  claim before file_changes.Snapshot.replace_if_unchanged(target, _, contents, _) {
+    if target.bytes is some(saved) {
+      bytes.try_decode<Keepsake>(saved) is some(was)
+        and bytes.try_decode<Keepsake>(contents) is some(now)
+        and has_grown_into(was, now)
+    }
+  }
+
   var number = 1
   loop {
     suffix = if number == 1 { "" } else { "-{number}" }
