@@ -50,6 +50,18 @@ test "a pause key isn't overtaken by a second frame that's due just after a stal
   })
 }
 
+// The simulated terminal takes 4 ms to draw a frame and read a key, which is when the next is due.
+test "a key that's read just as a frame falls due is still in time" with scenarios {
+  key = each("q", "j", "\x1b")
+  scenarios.run(program.main, autostart: false, settings: ["XDG_DATA_HOME=/data"], () => {
+    (player, closes) = cast_on(:wild)
+    type_at(player, closes - 51ms, key)
+    main_host().pause(52ms)
+    wait(150ms)
+    expect screen_of(player).contains(no_drop)
+  })
+}
+
 // It begins this long after a key is typed, or before that if it's negative.
 data Stall { from_ms: Int, ms: Size } where -100 <= from_ms <= 60 and ms <= 500
 type MsBefore = Int where 2 <= it <= 100
