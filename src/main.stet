@@ -9,7 +9,7 @@ import terminal
 import extra/term_ui as ui
 import ./app { App }
 import ./drawer { Drawer, Keepsake, has_grown_into }
-import ./escape
+import ./keyboard
 import ./palette { Palette }
 import ./view
 
@@ -41,7 +41,7 @@ const retry_time = 2s
 fn run_on_screen(edit app: App, folder: Path) -> ui.Ending {
   (ending, received) = terminal.full_screen(time_to_stop, screen => with ScreenIo = screen.io() {
     options = ui.Options { uses_mouse: false, uses_alt: false }
-    with Palette = palette.Fixed { supported: ScreenIo.palette() }, ScreenIo = escape.Watcher {} {
+    with Palette = palette.Fixed { supported: ScreenIo.palette() }, ScreenIo = keyboard.Watcher {} {
       ui.run(edit app, options, (edit draft, edit provider) => with ui.View = edit provider {
         view.show(edit draft, Clock.monotonic())
         autosave(edit draft, folder)

@@ -4,8 +4,8 @@ import extra/tui { Key, Style }
 import ./app { Action, App }
 import ./board
 import ./book { Pair }
-import ./escape { Escape }
 import ./gallery
+import ./keyboard { Keyboard }
 import ./loops { Stitch }
 import ./page
 import ./title
@@ -68,7 +68,7 @@ fn book_screen(edit app: App, now: MonotonicTime) {
 }
 
 fn playing_screen(edit app: App, now: MonotonicTime) {
-  if is_frame_due(app) { app.catch_up(now, may_be_pausing: Escape.may_be_coming(now)) }
+  if is_frame_due(app) { app.catch_up(now, may_be_pausing: Keyboard.begin_frame(now)) }
   ui.intercept_keys(event => {
     :key(key, :plain) = event else return false
     if pauses(key) { app.pause() } else if action_for(key) is some(action) { app.act(action, now) }
@@ -93,7 +93,7 @@ fn playing_screen(edit app: App, now: MonotonicTime) {
 // to be whole, so it has a new timer after each frame.
 fn is_frame_due(app: App) -> Bool {
   if app.is_behind() {
-    ui.every("keys after {app.last_frame()}", key_time)
+    ui.every("keys after {app.last_frame()}", key_time) and not Keyboard.asks_for_time()
   } else {
     ui.every("frame", frame_time)
   }

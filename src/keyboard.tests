@@ -1,4 +1,4 @@
-// These tests run the whole program, since a Session doesn't make Esc wait as a terminal does.
+// These tests run the whole program, since a Session hands every key over at once.
 import server/scenarios { HostProcess, main_host, start_command, wait }
 import ./book { Pace }
 import ./main as program
@@ -131,5 +131,14 @@ test "an arrow in two pieces works, and neither widens a window nor moves the be
     }
 
     expect press(player, "").contains("← Work it back")
+  })
+}
+
+test "a stream of other keys doesn't hold a window open" with scenarios {
+  scenarios.run(program.main, autostart: false, settings: ["XDG_DATA_HOME=/data"], () => {
+    (player, closes) = cast_on(:wild)
+    for ms in -20..50 { type_at(player, closes + Duration.from_ms(ms), "x") }
+    screen = press(player, "j")
+    expect screen.contains("(+0 on the floor)") and screen.contains(one_drop)
   })
 }
