@@ -1,8 +1,5 @@
 # Notes
 
-## Open questions
-- **Which beat gets a key that's right for two, if one short save spans the last window of a grace and the next window?** Rules 5 and 15 clash there, since there's no telling when in the save it was typed. Here rule 5 wins and it knits the later beat, so a steady player loses a stitch, though no loop. Knitting the earlier would cost a loop to a player who rested in the grace. It takes over 150 beats a minute, and a key that's late in its window.
-
 ## Rules that must always hold
 1. A ladder undoes only the loops that the dropped stitch really held, and takes both branches where two were knitted together.
 2. The stitch count always reflects every increase, decrease, drop and rescue.
@@ -18,7 +15,7 @@
 12. With any pattern and pace, however I play, the stitch that's due can be knitted, and no row has more than 11 loops and gaps.
 13. The pin is spent at most once a game, and only if it puts a loop back on the needle.
 14. The pin never costs me a loop, a beat or my flow, and never excuses a beat.
-15. No save of up to 0.4 s moves the beat, so the right key in steady time knits.
+15. No save of up to 0.4 s moves the beat, so the right key in steady time knits. Where that clashes with rule 5, rule 5 wins: if one short save spans the last window of a grace and the next window, a key that's right for both knits the later beat. I may lose a stitch that way, but never a loop.
 16. From the moment that I press Esc to the end of its count, no open beat drops a loop.
 17. The key that the track shows for a beat, as the beat before it ends, is never "wrong".
 
