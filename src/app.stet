@@ -76,13 +76,13 @@ pub type App {
   claim @game.scarf.doorstep == 0 or any entry in @drawer.entries {
     entry.name == @scarf_name
       and entry.scarf.started == @started
-      and entry.scarf.pair == @game.pattern.pair
+      and entry.scarf.pair == @game.stream.pair
       and entry.scarf.loops == @game.scarf.loops[..@game.scarf.doorstep]
   }
   claim every method { loses_nothing(old @drawer.entries, @drawer.entries) }
   claim every method except [start] { keeps_outside(old @game.scarf, @game.scarf) }
   // Only casting on changes the current pair.
-  claim every method except [start] { @game.pattern.pair == old @game.pattern.pair }
+  claim every method except [start] { @game.stream.pair == old @game.stream.pair }
   // Only casting on gives a pin, and only a key spends it.
   claim every method except [start] { old @game.has_pin or not @game.has_pin }
   claim every method except [start, act] { @game.has_pin == old @game.has_pin }
@@ -115,7 +115,7 @@ spec fn is_counting_at(app: App, now: MonotonicTime) -> Bool {
 spec fn has_stood_still(was: Game, now: Game) -> Bool {
   now.tick_in_beat == was.tick_in_beat
     and now.phase == was.phase
-    and now.pattern.beat == was.pattern.beat
+    and now.stream.beat == was.stream.beat
     and now.tally.drops == was.tally.drops
     and was.scarf.loops.is_prefix_of(now.scarf.loops)
     and now.hook == was.hook
@@ -126,7 +126,7 @@ spec fn has_stood_still(was: Game, now: Game) -> Bool {
 
 // The same beat is at the same tick, and is open if it was. No loop has been lost.
 spec fn has_kept_beat(was: Game, now: Game) -> Bool {
-  now.pattern.beat == was.pattern.beat
+  now.stream.beat == was.stream.beat
     and now.tick_in_beat == was.tick_in_beat
     and now.is_settled == was.is_settled
     and now.hook == was.hook
@@ -148,11 +148,11 @@ pub fn App.new(take drawer: Drawer) -> App {
 }
 
 // The current pair, which Enter casts on.
-pub fn App.pair(self) -> Pair { @game.pattern.pair }
+pub fn App.pair(self) -> Pair { @game.stream.pair }
 
 // The seed also names the scarf, so each game needs its own.
 pub fn App.start(edit self, seed: Int, pair: Pair, started: Moment, now: MonotonicTime) {
-  claim @game.pattern.pair == pair and @game.has_pin
+  claim @game.stream.pair == pair and @game.has_pin
 
   @game = Game.new(seed, pair)
   @scarf_name = seed.hex(16)
@@ -220,12 +220,12 @@ fn App.wake_from_hold_up(edit self, waited: Duration) {
   @woke_at = @caught_up_at
   if @screen is :counting(_) and waited <= longest_stall { return }  // It held up no play.
   at_start = @game_by_clock()
-  is_repeat = at_start.is_knitting() and at_start.pattern.beat < @hold_up_grace_end
+  is_repeat = at_start.is_knitting() and at_start.stream.beat < @hold_up_grace_end
   if waited > longest_stall or is_repeat {
     @screen = :paused
     @was_held_up = true
   } else {
-    @hold_up_grace_end = at_start.pattern.beat + 1 + grace_beats
+    @hold_up_grace_end = at_start.stream.beat + 1 + grace_beats
     @give_grace()
   }
 }
@@ -269,7 +269,7 @@ fn App.tick(edit self) {
   @time.last_tick = @next_tick()
   if @game.tick_in_beat == last_open_tick {
     @time.window_closed = @time.last_tick
-    @last_keys = Stitch.all.filter(key => @game.pattern.accepts(key))
+    @last_keys = Stitch.all.filter(key => @game.stream.accepts(key))
   }
 
   was_outside = @game.scarf.doorstep
@@ -366,7 +366,7 @@ fn App.may_be_for_last_beat(self, stitch: Stitch) -> Bool {
 // The beat has waited, so a player who kept steady time is ahead of it.
 fn App.is_early_after_long_save(self, stitch: Stitch) -> Bool {
   game = @game_by_clock()
-  game.pattern.beat < @long_save_grace_end and game.pattern.accepts(stitch)
+  game.stream.beat < @long_save_grace_end and game.stream.accepts(stitch)
 }
 
 fn App.press(edit self, stitch: Stitch) {
@@ -395,7 +395,7 @@ fn App.take_hook(edit self) {
 
 fn keep_new_rows(edit drawer: Drawer, name: Str, started: Moment, game: Game, was_outside: Size) {
   if game.scarf.doorstep == was_outside { return }
-  drawer.put(name, Keepsake { started, loops: game.scarf.outside(), pair: game.pattern.pair })
+  drawer.put(name, Keepsake { started, loops: game.scarf.outside(), pair: game.stream.pair })
 }
 
 pub fn App.save(edit self, folder: Path) {
@@ -429,7 +429,7 @@ pub fn App.pass_save(edit self, time: Duration) {
   }
 
   if time > longest_stall {
-    @long_save_grace_end = @game_by_clock().pattern.beat + 1 + grace_beats
+    @long_save_grace_end = @game_by_clock().stream.beat + 1 + grace_beats
   } else {
     @time.now += time
   }

@@ -11,8 +11,8 @@ test "at every moment of a game, the drawer holds just what has passed the doors
   while app.screen is :playing {
     run_frames(edit app, edit now, app.game.tick_length())
     is_due = app.game.awaits_key() and app.game.tick_in_beat == due_tick
-    if is_due and app.game.pattern.beat % 50 != 49 {
-      app.act(:knit(app.game.pattern.upcoming[0]), now)
+    if is_due and app.game.stream.beat % 50 != 49 {
+      app.act(:knit(app.game.stream.upcoming[0]), now)
     }
 
     expect app.drawer.entries.flat_map(entry => entry.scarf.loops) == app.game.scarf.outside()
@@ -41,7 +41,7 @@ test "the beat keeps time at any frame rate, until the game falls 0.4 s behind" 
   }
 
   // At 76 a minute, four seconds are just over five beats, of which four are the count-in.
-  expect app.screen is :playing and app.game.pattern.beat == 1 and app.game.tick_in_beat == 0
+  expect app.screen is :playing and app.game.stream.beat == 1 and app.game.tick_in_beat == 0
 
   // As of the last frame this key would be early.
   app.act(:knit(:plain), now + 100ms)
@@ -105,7 +105,7 @@ fn Sitting.make(edit self, move: Move) {
   match move {
     :hit => {
       @reach_next_beat()
-      @press(:knit(@app.game.pattern.upcoming.first() else :plain))
+      @press(:knit(@app.game.stream.upcoming.first() else :plain))
     }
     :miss => @reach_next_beat()
     :chase => {
@@ -143,7 +143,7 @@ test "the drawer and the disk follow the doorstep through a game with rescues an
   }
 
   game = sitting.app.game
-  expect game.pattern.is_finished() and 10 <= game.tally.rescues < game.tally.drops
+  expect game.stream.is_finished() and 10 <= game.tally.rescues < game.tally.drops
   expect Drawer.load("drawer").entries.map(entry => entry.score) == [game.scarf.score()]
 }
 
@@ -192,7 +192,7 @@ data When { beat: Size, ms_later: Size } where beat < 400 - 12 and ms_later < 80
 fn playing_at(when: When, edit now: MonotonicTime) -> App {
   var app = App.new(Drawer.new())
   app.start(1, brisk_freehand, Moment.epoch(), now)
-  while app.game.phase is not :knitting or app.game.pattern.beat < when.beat {
+  while app.game.phase is not :knitting or app.game.stream.beat < when.beat {
     play_for(edit app, edit now, app.game.tick_length())
   }
 
@@ -203,7 +203,7 @@ fn playing_at(when: When, edit now: MonotonicTime) -> App {
 fn play_for(edit app: App, edit now: MonotonicTime, time: Duration) {
   run_frames(edit app, edit now, time)
   if app.game.awaits_key() and app.game.tick_in_beat == last_open_tick {
-    app.act(:knit(app.game.pattern.upcoming[0]), now)
+    app.act(:knit(app.game.stream.upcoming[0]), now)
   }
 }
 
@@ -221,7 +221,7 @@ test "the right key drops nothing if it's read a quarter of a second late" {
   var now = Clock.monotonic()
   var app = playing_at(When { beat: 370, ms_later: 120 }, edit now)
   expect app.game.awaits_key() and app.game.tick_in_beat == due_tick
-  app.act(:knit(app.game.pattern.upcoming[0]), now + 250ms)
+  app.act(:knit(app.game.stream.upcoming[0]), now + 250ms)
   expect app.game.tally.drops == 0
 }
 
@@ -252,7 +252,7 @@ test "no hold-up costs a loop, whatever is typed in it" (
 }
 
 fn expect_same_game(a: Game, b: Game) {
-  expect a.pattern.beat == b.pattern.beat and a.tick_in_beat == b.tick_in_beat
+  expect a.stream.beat == b.stream.beat and a.tick_in_beat == b.tick_in_beat
   expect a.scarf == b.scarf and a.hook == b.hook and a.streak == b.streak and a.has_pin == b.has_pin
   expect a.grace_ends_at_beat == b.grace_ends_at_beat
 }
@@ -272,7 +272,7 @@ test "after a count of three beats, play goes on as if there had been no pause" 
 
   // Of all the keys in the count, only the right one in an open window does anything.
   for action in in_count { app.act(action, now) }
-  right = Action.knit(unpaused.game.pattern.upcoming[0])
+  right = Action.knit(unpaused.game.stream.upcoming[0])
   if in_count.has(right) and 1 <= unpaused.game.tick_in_beat <= 5 {
     unpaused.act(right, unpaused_now)
   }

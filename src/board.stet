@@ -1,4 +1,4 @@
-// Lays out a game: the score, the pattern, the room, and what the player should know right now.
+// Lays out a game: the score, the track, the room, and what the player should know right now.
 import extra/term_ui as ui
 import extra/tui { Style }
 import ./game { Game, starting_stitches, stitches_per_level }
@@ -10,11 +10,11 @@ import ./track
 
 // `count` is the number to show while the player gets ready after a pause.
 pub fn show(game: Game, count: Int? = none) {
-  beats_left = game.pattern.beats_left().with_noun("beat", "beats")
+  beats_left = game.stream.beats_left().with_noun("beat", "beats")
   indoors = loops.score(game.scarf.loops[game.scarf.doorstep..])
   status_line(
     "Score {game.scarf.score()}   (+{indoors} on the floor)",
-    "{game.pattern.pair.title()}   {game.tempo()} bpm   {beats_left} left",
+    "{game.stream.pair.title()}   {game.tempo()} bpm   {beats_left} left",
   )
   ui.separator()
   ui.canvas(height: :fixed(track.height), (edit frame) => track.draw(edit frame, game, count))

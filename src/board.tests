@@ -1,7 +1,7 @@
 import ./book { Design, Pace, Pair }
 import ./hook { Direction }
 import ./loops { Stitch }
-import ./pattern { max_width }
+import ./stream { max_width }
 import ./players { play_beats, started, wait_beats }
 
 type Move = play(u8) | wait | press(Stitch) | hook | needles | steer(Direction) | pin

@@ -16,8 +16,8 @@ table keys_of(design: Design) -> Str {
 fn chart_for(pair: Pair) -> Text { keys_of(pair.design).repeat(50)[..pair.pace.beats] }
 
 fn letter(game: Game, ahead: Size = 0) -> Text {
-  key = "{game.pattern.upcoming[ahead].key}"
-  if game.pattern.is_altered(ahead) { key } else { key.upper_ascii() }
+  key = "{game.stream.upcoming[ahead].key}"
+  if game.stream.is_altered(ahead) { key } else { key.upper_ascii() }
 }
 
 // Plays to the end, and returns each beat's letter. `play` is given the beat's number, from 1.
@@ -81,7 +81,7 @@ fn model_next_track(track: Str, chart: Str, game: Game) -> Text {
     next.push_char(if key == 'L' and finds_one { 'J' } else { key })
   }
 
-  joining = game.pattern.beat + 8
+  joining = game.stream.beat + 8
   if joining < chart.size {
     next.add(model_key(chart[joining..joining + 1], copy next, game))
   }
@@ -102,7 +102,7 @@ fn play_beat(edit game: Game, play: Play) {
     game.take_needles()
   }
 
-  skips = play is :skip or (play is :skip_decreases and game.pattern.upcoming[0] is :decrease)
+  skips = play is :skip or (play is :skip_decreases and game.stream.upcoming[0] is :decrease)
   if skips { game.give_grace() }
   if skips or play is :miss { wait_beats(edit game, 1) } else { play_beats(edit game, 1) }
 }
@@ -112,14 +112,14 @@ test "however a chart is played, its track follows the rules" (pair: Pair, plays
   chart = chart_for(pair)
   var game = started(pair: pair), track = copy chart[..9]
   while game.phase is :knitting {
-    expect game.pattern.upcoming.size == track.size
+    expect game.stream.upcoming.size == track.size
     for ahead, key in track.bytes {
-      is_charted = key == chart[game.pattern.beat + ahead]
+      is_charted = key == chart[game.stream.beat + ahead]
       expect letter(game, ahead)[0] == if is_charted { key } else { key.lower_ascii() }
     }
 
-    expect game.scarf.stitch_count() >= max(game.pattern.upcoming[0].takes, 1)
-    play_beat(edit game, plays[game.pattern.beat % plays.size])
+    expect game.scarf.stitch_count() >= max(game.stream.upcoming[0].takes, 1)
+    play_beat(edit game, plays[game.stream.beat % plays.size])
     track = model_next_track(track, chart, game)
   }
 

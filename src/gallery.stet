@@ -3,7 +3,7 @@ import extra/term_ui as ui
 import extra/tui { Frame, Style }
 import ./drawer { Drawer }
 import ./loops { Loop }
-import ./pattern { max_width }
+import ./stream { max_width }
 import ./yarn { loop_columns }
 
 const rows_per_scroll = 4

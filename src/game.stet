@@ -2,7 +2,7 @@
 import ./book { Pair }
 import ./hook { Direction }
 import ./loops { Loop, LoopId, Points, Stitch, max_points }
-import ./pattern { Pattern, is_playable, is_written_ahead, widest_after }
+import ./stream { Stream, is_playable, is_written_ahead, widest_after }
 import ./pin { is_worth_pinning }
 import ./scarf {
   Scarf, after_run, has_door_in_place, has_dropped, has_knitted, has_mended_ladder, has_rows_within,
@@ -39,7 +39,7 @@ pub data Tally { increases: Size = 0, decreases: Size = 0, drops: Size = 0, resc
 
 pub type Game {
   pub readonly scarf: Scarf,
-  pub readonly pattern: Pattern,
+  pub readonly stream: Stream,
   pub readonly phase: Phase = :counting_in(count_in_beats),
   pub readonly tick_in_beat: Tick = 0,
   // Whether this beat has had its outcome.
@@ -60,18 +60,18 @@ pub type Game {
   // The scarf only slides once it has left the needles, and then all of it gets to be scored.
   claim if @phase is :counting_in(_) | :knitting { @scarf.rows_slid == 0 }
   claim if @phase is :over { @scarf.doorstep == @scarf.loops.size }
-  claim if @phase is :counting_in(_) { not @is_settled and @pattern.beat == 0 }
-  claim is_written_ahead(@pattern)
-  // The pattern never asks for a stitch that can't be made.
+  claim if @phase is :counting_in(_) { not @is_settled and @stream.beat == 0 }
+  claim is_written_ahead(@stream)
+  // The stream never asks for a stitch that can't be made.
   claim if @phase is :counting_in(_) or (@phase is :knitting and not @is_settled) {
-    is_playable(@pattern, @scarf.stitch_count())
+    is_playable(@stream, @scarf.stitch_count())
   }
   // No row is wider than the doorway, and there's room for every increase that's still to come.
   claim has_rows_within(@scarf.loops, 11)
-  claim widest_after(@scarf, @pattern.upcoming)
-      - Int(@is_settled and @pattern.upcoming.first() == :increase)
+  claim widest_after(@scarf, @stream.upcoming)
+      - Int(@is_settled and @stream.upcoming.first() == :increase)
     <= 11
-  claim every method { @pattern.pair == old @pattern.pair }
+  claim every method { @stream.pair == old @stream.pair }
   claim every method { keeps_outside(old @scarf, @scarf) }
   // A beat costs at most one loop: a drop settles it, and it stays settled until the next one.
   claim every pub method {
@@ -79,7 +79,7 @@ pub type Game {
       or (@tally.drops == old @tally.drops + 1 and not old @is_settled and @is_settled)
   }
   claim every pub method {
-    if old @is_settled and @pattern.beat == old @pattern.beat { @is_settled }
+    if old @is_settled and @stream.beat == old @stream.beat { @is_settled }
   }
   // Nothing is knitted or dropped while the player holds the hook.
   claim every pub method {
@@ -100,7 +100,7 @@ pub type Game {
   claim every pub method except [take_needles, give_grace] {
     @grace_ends_at_beat == old @grace_ends_at_beat
   }
-  claim @grace_ends_at_beat <= @pattern.beat + 1 + grace_beats
+  claim @grace_ends_at_beat <= @stream.beat + 1 + grace_beats
   // The flow changes only with a stitch, or when the hook is taken.
   claim every pub method except [press, take_hook] { @streak == old @streak }
   // Only a key adds an increase or a decrease to the tally.
@@ -112,9 +112,7 @@ pub type Game {
   claim every method { old @has_pin or not @has_pin }
   // No key moves the beat on, or runs a ladder.
   claim every pub method except [tick] {
-    @tick_in_beat == old @tick_in_beat
-      and @phase == old @phase
-      and identical(@pattern, old @pattern)
+    @tick_in_beat == old @tick_in_beat and @phase == old @phase and identical(@stream, old @stream)
   }
   claim every pub method except [tick, use_pin] { has_run_no_ladder(old self, self) }
 
@@ -156,17 +154,17 @@ fn knit_starting_rows() -> Scarf {
 }
 
 pub fn Game.new(seed: Int, pair: Pair) -> Game {
-  claim result.scarf.doorstep == 0 and result.pattern.pair == pair
+  claim result.scarf.doorstep == 0 and result.stream.pair == pair
   claim result.hook is none and result.grace_ends_at_beat == 0 and result.tally == Tally {}
   claim result.has_pin
 
-  Game { pattern: Pattern.new(seed, pair, starting_scarf), scarf: starting_scarf }
+  Game { stream: Stream.new(seed, pair, starting_scarf), scarf: starting_scarf }
 }
 
 // In beats a minute.
 pub fn Game.tempo(self) -> Int {
-  pace = @pattern.pair.pace
-  pace.first_tempo + (pace.last_tempo - pace.first_tempo) * @pattern.beat / pace.beats
+  pace = @stream.pair.pace
+  pace.first_tempo + (pace.last_tempo - pace.first_tempo) * @stream.beat / pace.beats
 }
 
 pub fn Game.tick_length(self) -> Duration { 1m / (@tempo() * ticks_per_beat) }
@@ -196,20 +194,20 @@ spec fn has_missed(was: Game, now: Game) -> Bool {
 pub fn Game.press(edit self, stitch: Stitch) {
   spec counts = old (@phase is :knitting and not @is_settled and @hook is none)
   spec is_right =
-    first_open_tick <= old @tick_in_beat <= last_open_tick and old @pattern.accepts(stitch)
+    first_open_tick <= old @tick_in_beat <= last_open_tick and old @stream.accepts(stitch)
 
   // The right key on the beat is always knitted, and any other first key is a miss.
-  claim if counts and is_right { has_hit(old self, self, @pattern.upcoming[0]) }
+  claim if counts and is_right { has_hit(old self, self, @stream.upcoming[0]) }
   claim if counts and not is_right { has_missed(old self, self) }
   claim if not counts { identical(self, old self) }
 
   if not @awaits_key() { return }
   if not @is_on_beat() {
     @miss(:early)
-  } else if not @pattern.accepts(stitch) {
+  } else if not @stream.accepts(stitch) {
     @miss(:wrong_key)
   } else {
-    @knit(@pattern.upcoming[0])
+    @knit(@stream.upcoming[0])
   }
 }
 
@@ -222,11 +220,11 @@ fn Game.has_open_beat(self) -> Bool { @phase is :knitting and not @is_settled }
 pub fn Game.is_on_beat(self) -> Bool { first_open_tick <= @tick_in_beat <= last_open_tick }
 
 pub fn Game.is_due(self, stitch: Stitch) -> Bool {
-  @awaits_key() and @is_on_beat() and @pattern.accepts(stitch)
+  @awaits_key() and @is_on_beat() and @stream.accepts(stitch)
 }
 
 fn Game.knit(edit self, stitch: Stitch) {
-  proved require @has_open_beat() and stitch == @pattern.upcoming[0]
+  proved require @has_open_beat() and stitch == @stream.upcoming[0]
 
   @settle(:knitted)
   @scarf.knit(stitch, @flow())
@@ -259,15 +257,15 @@ pub fn Game.tick(edit self) {
   // Ladders run once a beat: its ticks come in turn, and they run at just one of those.
   spec next_tick = (old @tick_in_beat + 1) % ticks_per_beat
   claim @tick_in_beat == next_tick
-  claim @pattern.beat == old @pattern.beat + Int(@tick_in_beat == 0 and old @phase is :knitting)
+  claim @stream.beat == old @stream.beat + Int(@tick_in_beat == 0 and old @phase is :knitting)
   claim if @tick_in_beat == due_tick { has_run_every_ladder(old self, self) }
   claim if @tick_in_beat != due_tick { has_run_no_ladder(old self, self) }
 
   // Each beat opens, and stays open until its last tick has gone by. Only then does waiting drop a
   // loop, and not during a rescue or the grace after one.
   spec is_late = old (@phase is :knitting and not @is_settled) and next_tick > last_open_tick
-  spec is_excused = old (@hook is not none or @pattern.beat < @grace_ends_at_beat)
-  claim @is_settled == (@pattern.beat == old @pattern.beat and (old @is_settled or is_late))
+  spec is_excused = old (@hook is not none or @stream.beat < @grace_ends_at_beat)
+  claim @is_settled == (@stream.beat == old @stream.beat and (old @is_settled or is_late))
   claim if is_late and not is_excused {
     has_missed(old self, self)
   } else {
@@ -276,18 +274,18 @@ pub fn Game.tick(edit self) {
 
   // A beat's right keys are the one that the track showed as the beat before it ended, and the one
   // that it shows now. They stay so all through the beat.
-  claim if @pattern.beat == old @pattern.beat { identical(@pattern, old @pattern) }
-  claim if @pattern.beat != old @pattern.beat and @phase is :knitting {
+  claim if @stream.beat == old @stream.beat { identical(@stream, old @stream) }
+  claim if @stream.beat != old @stream.beat and @phase is :knitting {
     every key: Stitch {
-      @pattern.accepts(key) == (key == (old @pattern.upcoming)[1] or key == @pattern.upcoming[0])
+      @stream.accepts(key) == (key == (old @stream.upcoming)[1] or key == @stream.upcoming[0])
     }
   }
 
-  // Knitting ends with the pattern or the last loop, and for no other reason.
+  // Knitting ends with the stream or the last loop, and for no other reason.
   claim if old @phase is :knitting {
     (@phase is not :knitting)
       == (next_tick == 0
-        and (@pattern.beat == @pattern.pair.pace.beats or @scarf.stitch_count() == 0))
+        and (@stream.beat == @stream.pair.pace.beats or @scarf.stitch_count() == 0))
   }
 
   @tick_in_beat = (@tick_in_beat + 1) % ticks_per_beat
@@ -306,9 +304,9 @@ fn Game.begin_beat(edit self) {
   match @phase {
     :counting_in(left) => @phase = if left > 1 { :counting_in(left - 1) } else { :knitting }
     :knitting => {
-      @pattern.advance(@scarf)
+      @stream.advance(@scarf)
       @is_settled = false
-      if @pattern.is_finished() or @scarf.stitch_count() == 0 { @phase = :running_away }
+      if @stream.is_finished() or @scarf.stitch_count() == 0 { @phase = :running_away }
     }
     :running_away => {
       @scarf.slide()
@@ -346,7 +344,7 @@ pub fn Game.take_hook(edit self) {
 pub fn Game.take_needles(edit self) {
   claim @hook is none
   claim if old @hook is none { identical(self, old self) }
-  claim if old @hook is not none { @grace_ends_at_beat == @pattern.beat + 1 + grace_beats }
+  claim if old @hook is not none { @grace_ends_at_beat == @stream.beat + 1 + grace_beats }
 
   if @hook is none { return }
   @hook = none
@@ -354,9 +352,9 @@ pub fn Game.take_needles(edit self) {
 }
 
 // Gives the player a moment to find the beat.
-pub fn Game.give_grace(edit self) { @grace_ends_at_beat = @pattern.beat + 1 + grace_beats }
+pub fn Game.give_grace(edit self) { @grace_ends_at_beat = @stream.beat + 1 + grace_beats }
 
-pub fn Game.has_grace(self) -> Bool { @pattern.beat < @grace_ends_at_beat }
+pub fn Game.has_grace(self) -> Bool { @stream.beat < @grace_ends_at_beat }
 
 pub fn Game.move_hook(edit self, direction: Direction) {
   claim (@hook is none) == (old @hook is none)

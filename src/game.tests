@@ -87,7 +87,7 @@ test "beats go unplayed during a rescue and just after it, and the ladder keeps 
   play_beats(edit game, 1)
   game.take_hook()
   play_beats(edit game, 20)
-  expect game.pattern.beat == 22 and game.last_outcome == :unplayed
+  expect game.stream.beat == 22 and game.last_outcome == :unplayed
   expect game.scarf.loops[0].state is :undone
 
   game.take_needles()
@@ -207,11 +207,11 @@ test "any game keeps its rules, and comes to an end" (seed: u8, pair: Pair, move
     }
 
     expect game.scarf.outside()[..was.doorstep] == was.outside()
-    expect game.scarf.width() <= pattern.max_width
+    expect game.scarf.width() <= stream.max_width
     expect game.scarf.loops.chunks_by(each => each.row).all(row => row.size <= 11)
   }
 
   game.take_needles()
-  wait_beats(edit game, 1 + grace_beats + pattern.max_width + floor_rows)
+  wait_beats(edit game, 1 + grace_beats + stream.max_width + floor_rows)
   expect game.phase is :over
 }

@@ -1,6 +1,6 @@
 // The loops of yarn that a scarf is made of.
 
-// What the pattern can ask for. Each stitch takes some loops off the needle, and makes one.
+// What a beat can ask for. Each stitch takes some loops off the needle, and makes one.
 pub table Stitch | takes: Size | key: Char {
   plain          | 1           | 'j'
   increase       | 0           | 'k'

@@ -6,7 +6,7 @@ import ./drawer { Drawer }
 import ./gallery
 import ./game { starting_stitches }
 import ./loops { max_points }
-import ./pattern { max_width }
+import ./stream { max_width }
 import ./scarf { Scarf }
 
 // Each chart repeats a whole number of times in this many rows, and they fit across the screen.

@@ -23,7 +23,7 @@ pub fn started(seed: Int = 1, pair: Pair = brisk_freehand) -> Game {
 pub fn play_beats(edit game: Game, beats: Size) {
   for _ in 0..beats * ticks_per_beat {
     game.tick()
-    if game.tick_in_beat == due_tick and game.pattern.upcoming.first() is some(stitch) {
+    if game.tick_in_beat == due_tick and game.stream.upcoming.first() is some(stitch) {
       game.press(stitch)
     }
   }

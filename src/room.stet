@@ -4,7 +4,7 @@ import ./game { Game }
 import ./ladders
 import ./loops { LoopId }
 import ./palette
-import ./pattern { max_width }
+import ./stream { max_width }
 import ./scarf { Scarf, floor_rows }
 import ./yarn { loop_columns }
 
@@ -28,7 +28,7 @@ const balls = [
 pub fn draw(edit frame: Frame, game: Game) {
   draw_ground(edit frame)
   draw_doorway(edit frame)
-  draw_ball(edit frame, game.pattern.beats_left(), game.pattern.pair.pace.beats)
+  draw_ball(edit frame, game.stream.beats_left(), game.stream.pair.pace.beats)
   if game.scarf.rows_slid == 0 { draw_needles(edit frame, game.scarf) }
   draw_scarf(edit frame, game.scarf)
   if game.hook is some(id) {

@@ -36,6 +36,6 @@ test "the ball of yarn shrinks by thirds, at any pace" {
   var game = started(pair: Pair { design: :eyelet, pace: each(Pace.all) })
   for ball in [`(//\\/)`, "(///)", "@"] {
     expect lines_of(game)[middle].contains(ball)
-    play_beats(edit game, game.pattern.pair.pace.beats / 3 + 1)
+    play_beats(edit game, game.stream.pair.pace.beats / 3 + 1)
   }
 }

@@ -39,7 +39,7 @@ fn Machine.run_smoothly_to(edit self, beat: Int, hundredths: Int) {
 }
 
 fn Machine.stitch_of(self, beat: Int) -> Stitch {
-  @app.game.pattern.upcoming[beat - @app.game.pattern.beat]
+  @app.game.stream.upcoming[beat - @app.game.stream.beat]
 }
 
 // Plays perfectly until this beat begins.
@@ -74,21 +74,21 @@ fn Machine.plan(edit self, beat: Int, play: Play) {
 }
 
 // Drops can turn a decrease that's on its way into a plain stitch, until its beat begins.
-fn Machine.reread_pattern(edit self) {
+fn Machine.reread_track(edit self) {
   for edit key in @unread {
-    if key.at > @now or key.beat < @app.game.pattern.beat { continue }
+    if key.at > @now or key.beat < @app.game.stream.beat { continue }
     var game = copy @app.game
-    while game.pattern.beat < key.beat { game.tick() }
-    key.right = game.pattern.upcoming[0]
+    while game.stream.beat < key.beat { game.tick() }
+    key.right = game.stream.upcoming[0]
   }
 }
 
 fn Machine.read_keys(edit self, typed_by: MonotonicTime) {
-  @reread_pattern()
+  @reread_track()
   while @unread.first() is some(next) and next.at <= typed_by {
     key = @unread.remove(0)
     @app.act(:knit(key.stitch()), @now)
-    @reread_pattern()
+    @reread_track()
   }
 }
 
@@ -134,7 +134,7 @@ test "short waits excuse no miss and cost no hit" (
   machine.stutter(Wait { ms: 1 })
   game = machine.app.game
   misses = plays.count(play => play is not :right(_))
-  expect machine.app.screen is :playing and game.pattern.beat == end
+  expect machine.app.screen is :playing and game.stream.beat == end
   expect game.streak + game.tally.drops == end + Int(game.is_settled)
   expect game.tally.drops <= misses
 
@@ -192,7 +192,7 @@ test "a key that's right for two beats of its wait counts for the earlier" {
   machine.stutter(Wait { ms: 150 })
   machine.stutter(Wait { ms: 16 })
   expect machine.app.game.streak == beat + 1 and machine.app.game.tally.drops == 0
-  expect machine.app.game.pattern.beat == beat + 1 and machine.app.game.awaits_key()
+  expect machine.app.game.stream.beat == beat + 1 and machine.app.game.awaits_key()
 }
 
 test "the first key after a grace isn't spent on the beat before it" {
@@ -202,7 +202,7 @@ test "the first key after a grace isn't spent on the beat before it" {
   machine.run_smoothly_to(first + 2, 590)
   machine.plan(first + 3, :right(150))
   for _ in 0..3 { machine.stutter(Wait { ms: 150 }) }
-  expect machine.app.game.pattern.beat == first + 4 and machine.app.game.tally.drops == 0
+  expect machine.app.game.stream.beat == first + 4 and machine.app.game.tally.drops == 0
 }
 
 test "a key that does nothing doesn't make the right one late" {
@@ -266,7 +266,7 @@ test "a save gives grace only if it takes over 0.15 s" {
 }
 
 fn Machine.beat_now(self) -> Int {
-  var beat = @app.game.pattern.beat
+  var beat = @app.game.stream.beat
   while @time_of(beat + 1, 0) <= @now { beat += 1 }
   beat
 }
@@ -393,7 +393,7 @@ test "the beat after a save drops a loop if it's unplayed, unless the save took 
   (time, drops) = each((100ms, 1), (250ms, 0))
   var machine = after_save_at_beat_43(time)
   machine.run_smoothly_to(44, 300)
-  expect machine.app.game.pattern.beat == 44 and machine.app.game.tally.drops == drops
+  expect machine.app.game.stream.beat == 44 and machine.app.game.tally.drops == drops
 }
 
 test "after a save of 0.6 s, a J that's 0.3 s early does nothing, and the next one knits" {
@@ -460,7 +460,7 @@ test "no saves of up to 0.4 s move the beat, and every key in steady time knits"
   while not machine.unread.is_empty() { machine.stutter(Wait { ms: 16 }) }
   machine.run_smoothly_to(first + 8, 350)
   game = machine.app.game
-  expect game.pattern.beat == first + 8 and game.tick_in_beat == 3
+  expect game.stream.beat == first + 8 and game.tick_in_beat == 3
   expect game.tally.drops == 0
 
   // The next test has the one exception.
@@ -481,7 +481,7 @@ test "a key in a save that spans a grace's last window and the next one counts f
   machine.save(150ms)
   machine.stutter(Wait { ms: 1 })
   game = machine.app.game
-  expect game.pattern.beat == 577 and game.last_outcome == :knitted and game.tally.drops == 0
+  expect game.stream.beat == 577 and game.last_outcome == :knitted and game.tally.drops == 0
 }
 
 data EarlyKey { beats_later: Size, hundredths: Size, is_right: Bool }
@@ -561,7 +561,7 @@ test "either of those keys does nothing if a long save made it early, or if it c
   machine.run_smoothly_to(10, 790)
   machine.stutter(Wait { ms: 30 })
   machine.app.act(key, machine.now)
-  expect machine.app.game.pattern.beat == 11 and machine.app.game.awaits_key()
+  expect machine.app.game.stream.beat == 11 and machine.app.game.awaits_key()
 }
 
 test "a hold-up anywhere in the opening count gives its grace to beats 1 to 3" {

@@ -1,4 +1,4 @@
-// Draws the pattern as keys that slide toward a target, in a lane for each kind of stitch.
+// Draws the stream as keys that slide toward a target, in a lane for each kind of stitch.
 import extra/tui { Color, Frame, Style }
 import ./game { Game, Outcome, due_tick, first_open_tick, last_open_tick, ticks_per_beat }
 import ./loops { Stitch }
@@ -35,7 +35,7 @@ pub fn draw(edit frame: Frame, game: Game, count: Int? = none) {
 
   if count is some(number) {
     // It mustn't hide this beat's key.
-    y = if game.pattern.upcoming.first() == :increase { 0 } else { height / 2 }
+    y = if game.stream.upcoming.first() == :increase { 0 } else { height / 2 }
     frame.put(due_x, y, "{number}", Style { bold: true })
   }
 }
@@ -52,7 +52,7 @@ fn draw_lane(edit frame: Frame, game: Game, stitch: Stitch) {
 
 fn draw_keys(edit frame: Frame, game: Game, beats_to_wait: Size) {
   is_away = game.hook is not none
-  for ahead, stitch in game.pattern.upcoming {
+  for ahead, stitch in game.stream.upcoming {
     if ahead == 0 and game.is_settled and game.last_outcome is some(outcome) {
       (text, color) = mark(outcome)
       frame.put(due_x - 2, Int(stitch), text, Style { color, reverse: outcome is not :unplayed })
@@ -69,7 +69,7 @@ fn draw_keys(edit frame: Frame, game: Game, beats_to_wait: Size) {
       frame.put(
         x - 1,
         Int(stitch),
-        if game.pattern.is_altered(ahead) { key } else { key.upper_ascii() },
+        if game.stream.is_altered(ahead) { key } else { key.upper_ascii() },
         style,
       )
     }

@@ -17,7 +17,7 @@ test "a key is wholly inside the target just while it can be played" {
 test "the count hides no key" {
   var game = started(), frame = Frame.new((80, height))
   stitch = each(Stitch.all)
-  while game.pattern.upcoming[0] != stitch { play_beats(edit game, 1) }
+  while game.stream.upcoming[0] != stitch { play_beats(edit game, 1) }
   for _ in 0..due_tick { game.tick() }
   draw(edit frame, game, count: 3)
   expect frame.text().contains("┃   3   ┃")

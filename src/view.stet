@@ -137,7 +137,7 @@ fn paused_screen(edit app: App, now: MonotonicTime) {
 
 fn finished_screen(edit app: App, now: MonotonicTime) {
   board.show(app.game)
-  ending = if app.game.pattern.is_finished() { "is finished" } else { "got away" }
+  ending = if app.game.stream.is_finished() { "is finished" } else { "got away" }
   points = app.game.scarf.score().with_noun("point", "points")
   place = app.place() else panic("a finished scarf is in the drawer")
   banner("The scarf {ending}, with {points}. It ranks {place} of {app.drawer.count(app.pair())}.")

@@ -63,7 +63,7 @@ test "each key of the pattern knits its stitch, with or without Caps Lock" {
   keys = each(["j", "k", "l"], ["J", "K", "L"])
   for _ in 0..26 {
     player.reach_beat()
-    _ = player.press(keys[Int(player.app.game.pattern.upcoming[0])])
+    _ = player.press(keys[Int(player.app.game.stream.upcoming[0])])
   }
 
   screen = player.screen()
@@ -366,7 +366,7 @@ test "a lone hold-up doesn't pause the game, and the next two beats drop nothing
   var player = at_first_beat()
   player.session.send_keys("j")
   player.hold_up(230ms)
-  while player.app.game.pattern.beat < 3 {
+  while player.app.game.stream.beat < 3 {
     expect player.app.screen is :playing
     player.wait(frame_time)
   }
@@ -427,15 +427,15 @@ test "a long hold-up or a small window pauses the count" {
 
 test "in the count, only the right key for the open beat does anything" {
   var player = at_first_beat()
-  while player.app.game.flow() < 4 or player.app.game.pattern.upcoming[0] is not :plain {
-    _ = player.press("{player.app.game.pattern.upcoming[0].key}")
+  while player.app.game.flow() < 4 or player.app.game.stream.upcoming[0] is not :plain {
+    _ = player.press("{player.app.game.stream.upcoming[0].key}")
     player.reach_beat()
   }
 
   before = copy player.app.game
   _ = player.press("q\rkjj")
   while player.app.screen is :counting(_) {
-    expect player.screen().contains("{400 - before.pattern.beat} beats left")
+    expect player.screen().contains("{400 - before.stream.beat} beats left")
     player.wait(frame_time)
   }
 
@@ -484,7 +484,7 @@ fn Player.knit_from_screen(edit self, misses: Size = 0, beats_left: Size = 0) ->
   var seen = ""
   loop {
     @hurry_to_beat()
-    if @app.screen is :finished or @app.game.pattern.beats_left() == beats_left { return seen }
+    if @app.screen is :finished or @app.game.stream.beats_left() == beats_left { return seen }
     letter = @letter_between_bars()
     seen.add(letter)
     if seen.size > misses { _ = @press(letter) } else { @wait(@app.game.tick_length() * 2) }
@@ -579,7 +579,7 @@ fn Player.knit_to(edit self, last: Int, missed: [Int] = []) -> List<Int> {
   var small = List<Int>()
   loop {
     @hurry_to_beat()
-    beat = @app.game.pattern.beat + 1
+    beat = @app.game.stream.beat + 1
     letter = @letter_between_bars()
     if letter != letter.upper_ascii() { small.push(beat) }
     if not missed.has(beat) { _ = @press(letter) }

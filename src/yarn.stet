@@ -2,7 +2,7 @@
 import extra/tui { Color, Frame, Style }
 import ./loops { Loop, Origin }
 import ./palette
-import ./pattern { max_width }
+import ./stream { max_width }
 
 // How many cells wide a loop is drawn.
 pub const loop_columns = 3

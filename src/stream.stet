@@ -15,7 +15,7 @@ const plain_opening = 6
 const widths = [7, 8, 9, 8, 7, 6]
 const beats_per_width = 24
 
-pub type Pattern {
+pub type Stream {
   pub readonly pair: Pair,
   rng: random.Rng,
   // The stitches for this beat and the next few.
@@ -26,14 +26,14 @@ pub type Pattern {
   pub readonly beat: Size = 0,
 }
 
-// The pattern runs out only after its last beat.
-pub spec fn is_written_ahead(pattern: Pattern) -> Bool {
-  pattern.upcoming.size == min(beats_ahead, pattern.pair.pace.beats - pattern.beat)
+// The stream runs out only after its last beat.
+pub spec fn is_written_ahead(stream: Stream) -> Bool {
+  stream.upcoming.size == min(beats_ahead, stream.pair.pace.beats - stream.beat)
 }
 
 // There are loops enough for this beat's stitch, or to drop one.
-pub spec fn is_playable(pattern: Pattern, stitch_count: Int) -> Bool {
-  pattern.upcoming.first() is some(stitch) and stitch_count >= max(stitch.takes, 1)
+pub spec fn is_playable(stream: Stream, stitch_count: Int) -> Bool {
+  stream.upcoming.first() is some(stitch) and stitch_count >= max(stitch.takes, 1)
 }
 
 // The stitch count that there would be, if all of these were knitted.
@@ -54,13 +54,13 @@ spec fn as_altered(charted: Stitch, count: Int, widest: Int) -> Stitch {
 }
 
 // This stitch follows its chart by those rules. With or without a chart, it can be made.
-spec fn is_well_chosen(pattern: Pattern, ahead: Int, fabric: Scarf) -> Bool {
-  stitch = pattern.upcoming.get(ahead) else return false
-  count = count_after(fabric.stitch_count(), pattern.upcoming[..ahead])
-  widest = widest_after(fabric, pattern.upcoming[..ahead])
+spec fn is_well_chosen(stream: Stream, ahead: Int, fabric: Scarf) -> Bool {
+  stitch = stream.upcoming.get(ahead) else return false
+  count = count_after(fabric.stitch_count(), stream.upcoming[..ahead])
+  widest = widest_after(fabric, stream.upcoming[..ahead])
   (stitch is not :decrease or count >= 2)
     and (stitch is not :increase or widest < 11)
-    and if pattern.pair.design.charted(pattern.beat + ahead) is some(charted) {
+    and if stream.pair.design.charted(stream.beat + ahead) is some(charted) {
       stitch == as_altered(charted, count, widest)
     }
 }
@@ -73,7 +73,7 @@ spec fn has_kept_stitches(was: [Stitch], now: [Stitch], stitch_count: Int) -> Bo
   }
 }
 
-pub fn Pattern.new(seed: Int, pair: Pair, fabric: Scarf) -> Pattern {
+pub fn Stream.new(seed: Int, pair: Pair, fabric: Scarf) -> Stream {
   claim result.pair == pair and result.beat == 0 and is_written_ahead(result)
   claim widest_after(fabric, result.upcoming) <= max(fabric.width(), 11)
   claim every ahead in 0..result.upcoming.size { is_well_chosen(result, ahead, fabric) }
@@ -82,28 +82,28 @@ pub fn Pattern.new(seed: Int, pair: Pair, fabric: Scarf) -> Pattern {
     result.accepts(key) == (result.upcoming.first() == some(key))
   }
 
-  var pattern = Pattern { pair, rng: random.new(seed) }
-  pattern.write_ahead(fabric)
-  pattern
+  var stream = Stream { pair, rng: random.new(seed) }
+  stream.write_ahead(fabric)
+  stream
 }
 
-pub fn Pattern.beats_left(self) -> Int { @pair.pace.beats - @beat }
+pub fn Stream.beats_left(self) -> Int { @pair.pace.beats - @beat }
 
-pub fn Pattern.is_finished(self) -> Bool { @upcoming.is_empty() }
+pub fn Stream.is_finished(self) -> Bool { @upcoming.is_empty() }
 
 // Returns whether this is a right key for this beat. A stitch that has changed as its own beat
 // began leaves no time to react, so it takes its old key too.
-pub fn Pattern.accepts(self, key: Stitch) -> Bool {
+pub fn Stream.accepts(self, key: Stitch) -> Bool {
   @upcoming.first() == some(key) or @foretold == some(key)
 }
 
 // Returns whether `upcoming[ahead]` differs from its chart.
-pub fn Pattern.is_altered(self, ahead: Size) -> Bool {
+pub fn Stream.is_altered(self, ahead: Size) -> Bool {
   @pair.design.charted(@beat + ahead) is some(charted) and charted != @upcoming[ahead]
 }
 
 // Moves on by a beat, whether or not it was played.
-pub fn Pattern.advance(edit self, fabric: Scarf) {
+pub fn Stream.advance(edit self, fabric: Scarf) {
   require not @is_finished()
 
   claim @beat == old @beat + 1 and @foretold == (old @upcoming).get(1)
@@ -126,7 +126,7 @@ pub fn Pattern.advance(edit self, fabric: Scarf) {
 }
 
 // Drops or unplayed beats may have left too few loops for a decrease that's already on its way.
-fn Pattern.replace_impossible_decreases(edit self, stitch_count: Size) {
+fn Stream.replace_impossible_decreases(edit self, stitch_count: Size) {
   claim @upcoming.size == old @upcoming.size
   claim has_kept_stitches(old @upcoming, @upcoming, stitch_count)
   claim if @upcoming.size > 0 and stitch_count > 0 { is_playable(self, stitch_count) }
@@ -140,7 +140,7 @@ fn Pattern.replace_impossible_decreases(edit self, stitch_count: Size) {
   }
 }
 
-fn Pattern.write_ahead(edit self, fabric: Scarf) {
+fn Stream.write_ahead(edit self, fabric: Scarf) {
   claim widest_after(fabric, @upcoming) <= max(widest_after(fabric, old @upcoming), 11)
   claim (old @upcoming).is_prefix_of(@upcoming)
   claim @upcoming.size == max(old @upcoming.size, min(beats_ahead, @beats_left()))
@@ -149,7 +149,7 @@ fn Pattern.write_ahead(edit self, fabric: Scarf) {
   while @upcoming.size < min(beats_ahead, @beats_left()) { @upcoming.push(@choose(fabric)) }
 }
 
-fn Pattern.choose(edit self, fabric: Scarf) -> Stitch {
+fn Stream.choose(edit self, fabric: Scarf) -> Stitch {
   beat = @beat + @upcoming.size
   expected = fabric.stitch_count() + @upcoming.sum(stitch => 1 - stitch.takes)
   wanted = match @pair.design.charted(beat) {
@@ -169,7 +169,7 @@ table keep_width(charted: Stitch, expected: Int) -> Stitch {
   _         | _    => charted
 }
 
-fn Pattern.improvise(edit self, beat: Size, expected: Int) -> Stitch {
+fn Stream.improvise(edit self, beat: Size, expected: Int) -> Stitch {
   shaping_percent = 25 + 25 * beat / @pair.pace.beats
   if beat < plain_opening or @rng.below(100) >= shaping_percent { return :plain }
 

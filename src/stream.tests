@@ -3,30 +3,30 @@ import ./players { brisk_freehand }
 
 // Knits the stitches that `plays` accepts, lets the others go by, and returns the whole stream.
 fn follow(seed: Int, pair: Pair, edit fabric: Scarf, plays: fn(Stitch) -> Bool) -> List<Stitch> {
-  var pattern = Pattern.new(seed, pair, fabric), stream = List<Stitch>()
-  while pattern.upcoming.first() is some(stitch) {
+  var stream = Stream.new(seed, pair, fabric), asked = List<Stitch>()
+  while stream.upcoming.first() is some(stitch) {
     if plays(stitch) { fabric.knit(stitch, 1) }
     expect fabric.width() <= max_width
-    stream.push(stitch)
+    asked.push(stitch)
 
     // A key that the player has seen coming doesn't change while there are loops enough.
-    shown = copy pattern.upcoming[1..]
-    pattern.advance(fabric)
+    shown = copy stream.upcoming[1..]
+    stream.advance(fabric)
     if fabric.stitch_count() > shown.count(each => each is :decrease) {
-      expect pattern.upcoming[..shown.size] == shown
+      expect stream.upcoming[..shown.size] == shown
     }
   }
 
-  stream
+  asked
 }
 
 test "a pattern has every kind of stitch, and keeps the scarf a sensible width" {
   var fabric = Scarf.cast_on(7)
   pace = each(Pace.all)
-  stream = follow(each(0..10), Pair { design: :freehand, pace }, edit fabric, _ => true)
-  expect stream.size == pace.beats and 5 <= fabric.stitch_count() <= 10
+  asked = follow(each(0..10), Pair { design: :freehand, pace }, edit fabric, _ => true)
+  expect asked.size == pace.beats and 5 <= fabric.stitch_count() <= 10
   for kind in Stitch.all {
-    expect stream.count(stitch => stitch == kind) >= pace.beats / 10
+    expect asked.count(stitch => stitch == kind) >= pace.beats / 10
   }
 }
 
@@ -39,14 +39,14 @@ test "playing only one kind of stitch neither bursts the doorway nor ends the sc
 }
 
 test "a decrease becomes a plain stitch if only one loop will be left for it" {
-  var pattern = Pattern {
+  var stream = Stream {
     pair: brisk_freehand,
     rng: random.new(0),
     upcoming: [:plain, :decrease, :increase, :decrease],
   }
 
-  pattern.advance(Scarf.cast_on(1))
-  expect pattern.upcoming[..3] == [:plain, :increase, :decrease]
+  stream.advance(Scarf.cast_on(1))
+  expect stream.upcoming[..3] == [:plain, :increase, :decrease]
 }
 
 test "the shaping thickens from a quarter to a half over the whole game, at any pace" {
@@ -55,9 +55,9 @@ test "the shaping thickens from a quarter to a half over the whole game, at any 
   var early = 0, late = 0
   for seed in 0..20 {
     var fabric = Scarf.cast_on(7)
-    stream = follow(seed, Pair { design: :freehand, pace }, edit fabric, _ => true)
-    early += stream.first_items(quarter).count(stitch => stitch is not :plain)
-    late += stream.last_items(quarter).count(stitch => stitch is not :plain)
+    asked = follow(seed, Pair { design: :freehand, pace }, edit fabric, _ => true)
+    early += asked.first_items(quarter).count(stitch => stitch is not :plain)
+    late += asked.last_items(quarter).count(stitch => stitch is not :plain)
   }
 
   // The first quarter should average 28% after its plain opening, and the last 47%.
@@ -81,11 +81,11 @@ test "a chart's stitch is altered by the first rule that fits, and then needs ro
 
   var fabric = Scarf.cast_on(width)
   for _ in count..width { fabric.drop_loop() }
-  var pattern = Pattern {
+  var stream = Stream {
     pair: Pair { design: :eyelet, pace: :gentle },
     rng: random.new(0),
     beat: beat - 1,
   }
 
-  expect fabric.width() == width and pattern.choose(fabric) == stitch
+  expect fabric.width() == width and stream.choose(fabric) == stitch
 }
