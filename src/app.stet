@@ -20,7 +20,7 @@ const reaction_time = 150ms
 
 const count_beats = 3
 
-const beginners_pair = Pair { design: :eyelet, pace: :gentle }
+const beginners_pair = Pair { pattern: :eyelet, pace: :gentle }
 
 pub type Screen =
   | title

@@ -1,4 +1,4 @@
-import ./book { Design, Pace, Pair }
+import ./book { Pattern, Pace, Pair }
 import ./hook { Direction }
 import ./loops { Stitch }
 import ./stream { max_width }
@@ -74,7 +74,7 @@ test "the advice fits in 80 columns, with its margin, if the whole floor is at s
 }
 
 test "the status lines fit in 80 columns, however long the game" {
-  pair = Pair { design: each(Design.lace, :freehand), pace: each(Pace.all) }
+  pair = Pair { pattern: each(Pattern.lace, :freehand), pace: each(Pace.all) }
   var game = started(pair: pair), session = ui.Session.new((80, 22))
   while game.phase is :knitting {
     play_beats(edit game, 20)

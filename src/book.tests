@@ -5,7 +5,7 @@ import ./players { play_beats, started, wait_beats }
 import ./scarf { floor_rows }
 
 // The charts, written out again from the requirements.
-table keys_of(design: Design) -> Str {
+table keys_of(pattern: Pattern) -> Str {
   :eyelet   => "JJJJJJJJJKLJJJ"
   :zigzag   => "JJJJJJJJKLJJJJJJKLJJJJJJKLJJJJJJKLJJJJKLJJJJKLJJJJKLJJJJ"
   :leaf     => "JJJJJJJJJJKJKJJJJJJJJJJJJJJLJLJJ"
@@ -13,7 +13,7 @@ table keys_of(design: Design) -> Str {
   :freehand => ""
 }
 
-fn chart_for(pair: Pair) -> Text { keys_of(pair.design).repeat(50)[..pair.pace.beats] }
+fn chart_for(pair: Pair) -> Text { keys_of(pair.pattern).repeat(50)[..pair.pace.beats] }
 
 fn letter(game: Game, ahead: Size = 0) -> Text {
   key = "{game.stream.upcoming[ahead].key}"
@@ -33,13 +33,13 @@ fn letters_asked(edit game: Game, play: fn(edit Game, Int)) -> Text {
 }
 
 test "if every beat is knitted, exactly the chart is asked for" {
-  pair = Pair { design: each(:eyelet, :zigzag, :leaf, :lace), pace: each(Pace.all) }
+  pair = Pair { pattern: each(:eyelet, :zigzag, :leaf, :lace), pace: each(Pace.all) }
   var game = started(each(1, 2), pair)
   expect letters_asked(edit game, (edit now, _) => play_beats(edit now, 1)) == chart_for(pair)
   expect game.tally.drops == 0
 }
 
-const gentle_eyelet = Pair { design: :eyelet, pace: :gentle }
+const gentle_eyelet = Pair { pattern: :eyelet, pace: :gentle }
 
 test "after three misses, three stitches are altered to win back the width" {
   var game = started(pair: gentle_eyelet)
@@ -108,7 +108,7 @@ fn play_beat(edit game: Game, play: Play) {
 }
 
 test "however a chart is played, its track follows the rules" (pair: Pair, plays: Plays) {
-  if pair.design is :freehand { return }
+  if pair.pattern is :freehand { return }
   chart = chart_for(pair)
   var game = started(pair: pair), track = copy chart[..9]
   while game.phase is :knitting {

@@ -12,7 +12,7 @@ pub data Keepsake {
   started: Moment,
   loops: List<Loop>,
   // The default is for scarves that were saved before there was a choice.
-  pair: Pair = Pair { design: :freehand, pace: :brisk },
+  pair: Pair = Pair { pattern: :freehand, pace: :brisk },
 }
 
 pub Keepsake is Bytes { is_saved = true }
@@ -94,7 +94,7 @@ fn Entry.new(name: Str, take scarf: Keepsake, is_saved: Bool) -> Entry {
 fn rank(edit entries: List<Entry>) {
   entries.sort_by(entry => {
     pair = entry.scarf.pair
-    (Int(pair.design), Int(pair.pace), -entry.score, entry.scarf.started)
+    (Int(pair.pattern), Int(pair.pace), -entry.score, entry.scarf.started)
   })
 }
 

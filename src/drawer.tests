@@ -3,7 +3,7 @@ import file_details
 import sim
 import system { FakeDisk }
 import tasks
-import ./book { Design, Pace }
+import ./book { Pattern, Pace }
 
 with Fs, Disk, FileInfo, FileControl = FakeDisk.new()
 
@@ -34,7 +34,7 @@ fn each_other_scarf() -> Keepsake {
   match each("shorter", "changed", "pattern", "pace", "later") {
     "shorter" => other = worth(1)
     "changed" => other.loops[1].points = 4
-    "pattern" => other.pair.design = :lace
+    "pattern" => other.pair.pattern = :lace
     "pace" => other.pair.pace = :wild
     else => other.started += 1s
   }
@@ -177,9 +177,9 @@ test "places count from 1 for each pair, and the older scarf wins a tie" (scarve
   }
 
   var at = 0
-  for design in [Design.eyelet, :zigzag, :leaf, :lace, :freehand] {
+  for pattern in [Pattern.eyelet, :zigzag, :leaf, :lace, :freehand] {
     for pace in [Pace.gentle, :brisk, :wild] {
-      pair = Pair { design, pace }
+      pair = Pair { pattern, pace }
       var rivals =
         scarves.filter(each => each.pair == pair).sorted_by(each => (-each.points, each.second))
       rivals.dedup()
@@ -200,7 +200,7 @@ test "a file from before the book reads as Freehand at Brisk, and is left as it 
   io.make_folders("drawer")
   io.save("drawer/a.scarf", contents)
   var drawer = Drawer.load("drawer"), scarf = copy drawer.entries[0].scarf.value
-  expect scarf.pair == Pair { design: :freehand, pace: :brisk }
+  expect scarf.pair == Pair { pattern: :freehand, pace: :brisk }
   expect scarf.started == Moment.from_seconds(1_700_000_000)
   expect scarf.loops.size == 3 and scarf.score() == 4
 
@@ -208,6 +208,17 @@ test "a file from before the book reads as Freehand at Brisk, and is left as it 
   drawer.put("a", scarf)
   drawer.save("drawer")
   expect io.read("drawer/a.scarf") == contents and scores_on_disk() == [4, 4]
+}
+
+test "a file from when a pattern was called a design has the same pair, and the same bytes" {
+  written_then =
+    "83660af526c7dba1043043c74a755953dbc01a37c0b3010103" + "82b922fe3ec0e568c0cc0c1e00401e18240a06"
+  contents = codec.from_hex(written_then) else panic("it's hex")
+  io.make_folders("drawer")
+  io.save("drawer/a.scarf", contents)
+  scarf = copy Drawer.load("drawer").entries[0].scarf.value
+  expect scarf.pair == Pair { pattern: :lace, pace: :wild } and scarf.score() == 3
+  expect bytes.encode(scarf) == contents
 }
 
 type Chore = knit | cast_on | save | remove_files | remove_folder | remove_parent | put_file_there

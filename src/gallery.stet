@@ -39,7 +39,7 @@ fn scarf_list(drawer: Drawer, edit position: Position) {
   selected = ui.table_list("scarves", columns, entries.size, position.selected, (at, column) => {
     entry = entries[at]
     text: Text = match column {
-      0 => entry.scarf.pair.design.title
+      0 => entry.scarf.pair.pattern.title
       1 => entry.scarf.pair.pace.title
       2 => "{drawer.place(at)}"
       3 => "{entry.score}"

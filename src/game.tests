@@ -45,7 +45,7 @@ test "flow builds with each stitch, and outlasts a miss" {
 test "a perfect game quickens to the end, and every stitch is scored" {
   (pace, beats, first, last) =
     each((Pace.gentle, 200, 60, 120), (:brisk, 400, 76, 210), (:wild, 600, 140, 210))
-  var game = started(each(1..4), Pair { design: :freehand, pace })
+  var game = started(each(1..4), Pair { pattern: :freehand, pace })
   for beat in 0..beats {
     expect game.phase is :knitting and game.tempo() == first + (last - first) * beat / beats
     play_beats(edit game, 1)

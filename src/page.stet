@@ -1,7 +1,7 @@
 // Shows the pattern book, open at one pattern and pace.
 import extra/term_ui as ui
 import extra/tui { Frame, Style }
-import ./book { Design, Pace, Pair }
+import ./book { Pattern, Pace, Pair }
 import ./drawer { Drawer }
 import ./gallery
 import ./game { starting_stitches }
@@ -16,8 +16,8 @@ const details_x = 18
 const pace_columns = 10
 
 pub fn show(drawer: Drawer, edit pair: Pair) {
-  if ui.is_pressed(:up) { pair.design = neighbor(Design.all, Int(pair.design), -1) }
-  if ui.is_pressed(:down) { pair.design = neighbor(Design.all, Int(pair.design), 1) }
+  if ui.is_pressed(:up) { pair.pattern = neighbor(Pattern.all, Int(pair.pattern), -1) }
+  if ui.is_pressed(:down) { pair.pattern = neighbor(Pattern.all, Int(pair.pattern), 1) }
   if ui.is_pressed(:left) { pair.pace = neighbor(Pace.all, Int(pair.pace), -1) }
   if ui.is_pressed(:right) { pair.pace = neighbor(Pace.all, Int(pair.pace), 1) }
 
@@ -25,15 +25,15 @@ pub fn show(drawer: Drawer, edit pair: Pair) {
     ui.label("The pattern book", style: Style { bold: true })
     ui.separator()
     ui.canvas(
-      height: :fixed(Design.all.size + 1),
+      height: :fixed(Pattern.all.size + 1),
       (edit frame) => draw_choices(edit frame, drawer, pair),
     )
     ui.separator()
-    if pair.design.chart is some(chart) {
+    if pair.pattern.chart is some(chart) {
       ui.label(chart, style: Style { bold: true })
       ui.canvas(
         height: :fixed(max_width),
-        (edit frame) => gallery.draw_flat(edit frame, swatch(pair.design).loops, 0),
+        (edit frame) => gallery.draw_flat(edit frame, swatch(pair.pattern).loops, 0),
       )
       ui.label(
         "In play, a small letter is a stitch that's altered to keep the width.",
@@ -50,8 +50,8 @@ fn neighbor<T: Copy>(all: [T], at: Size, step: Int) -> T { all.get(at + step) el
 
 fn draw_choices(edit frame: Frame, drawer: Drawer, pair: Pair) {
   frame.put(0, 0, "Pattern ↑ ↓", Style { dim: true })
-  for y, design in Design.all {
-    draw_choice(edit frame, 0, 1 + y, design.title, design == pair.design)
+  for y, pattern in Pattern.all {
+    draw_choice(edit frame, 0, 1 + y, pattern.title, pattern == pair.pattern)
   }
 
   frame.put(details_x, 0, "Pace ← →", Style { dim: true })
@@ -79,11 +79,11 @@ fn best_score(drawer: Drawer, pair: Pair) -> Text {
 }
 
 // It's knitted in full flow, to show all of the colors.
-fn swatch(design: Design) -> Scarf {
+fn swatch(pattern: Pattern) -> Scarf {
   var scarf = Scarf.cast_on(starting_stitches), beat = 0
   while scarf.loops[scarf.next].row < swatch_rows {
     if scarf.stitch_count() < starting_stitches { panic("no chart narrows the scarf") }
-    scarf.knit(design.charted(beat) else panic("only a chart has a swatch"), max_points)
+    scarf.knit(pattern.charted(beat) else panic("only a chart has a swatch"), max_points)
     beat += 1
   }
 

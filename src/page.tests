@@ -12,25 +12,25 @@ test "a page has its pace's beats and tempos, and fits above the line of keys" {
     (:wild, "600 beats, from 140 to 210 bpm"),
   )
 
-  design = each(Design.all)
-  screen = frame_of(Pair { design, pace }).text()
+  pattern = each(Pattern.all)
+  screen = frame_of(Pair { pattern, pace }).text()
   expect screen.contains(text) and screen.contains("Not knitted yet")
-  expect screen.contains("[{design.title}]") and screen.contains("[{pace.title}]")
+  expect screen.contains("[{pattern.title}]") and screen.contains("[{pace.title}]")
   expect screen.count("[") == 2 and not screen.contains("…")
 }
 
 test "a page has its chart, and the whole of a swatch of it" {
-  (design, shapings) = each((Design.eyelet, 12), (:zigzag, 21), (:leaf, 12), (:lace, 36))
-  screen = frame_of(Pair { design, pace: :gentle }).text()
-  expect screen.contains(design.chart else panic("it has a chart"))
+  (pattern, shapings) = each((Pattern.eyelet, 12), (:zigzag, 21), (:leaf, 12), (:lace, 36))
+  screen = frame_of(Pair { pattern, pace: :gentle }).text()
+  expect screen.contains(pattern.chart else panic("it has a chart"))
   expect screen.count(yarn.glyph(:increase)) == shapings
   expect screen.count(yarn.glyph(:decrease(0, 1))) == shapings
   expect screen.count(yarn.glyph(:cast_on)) == 7
-  expect swatch(design).loops[7..].all(each => each.points == max_points)
+  expect swatch(pattern).loops[7..].all(each => each.points == max_points)
 }
 
 test "Freehand has a description in place of a chart and a swatch" {
-  screen = frame_of(Pair { design: :freehand, pace: :gentle }).text()
+  screen = frame_of(Pair { pattern: :freehand, pace: :gentle }).text()
   expect screen.contains("new each game")
     and not screen.contains("JJJ")
     and not screen.contains(">>>")

@@ -3,7 +3,7 @@ import ./app { App }
 import ./book { Pair }
 import ./game { Game, due_tick, ticks_per_beat }
 
-pub const brisk_freehand = Pair { design: :freehand, pace: :brisk }
+pub const brisk_freehand = Pair { pattern: :freehand, pace: :brisk }
 
 // These keys cast that on, from the title, when the drawer is empty.
 pub const brisk_freehand_keys = "p\x1b[B\x1b[B\x1b[B\x1b[B\x1b[C\r"

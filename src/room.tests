@@ -33,7 +33,7 @@ test "a loop is drawn beyond the door just when it's final, and no two overlap" 
 }
 
 test "the ball of yarn shrinks by thirds, at any pace" {
-  var game = started(pair: Pair { design: :eyelet, pace: each(Pace.all) })
+  var game = started(pair: Pair { pattern: :eyelet, pace: each(Pace.all) })
   for ball in [`(//\\/)`, "(///)", "@"] {
     expect lines_of(game)[middle].contains(ball)
     play_beats(edit game, game.stream.pair.pace.beats / 3 + 1)

@@ -60,7 +60,7 @@ spec fn is_well_chosen(stream: Stream, ahead: Int, fabric: Scarf) -> Bool {
   widest = widest_after(fabric, stream.upcoming[..ahead])
   (stitch is not :decrease or count >= 2)
     and (stitch is not :increase or widest < 11)
-    and if stream.pair.design.charted(stream.beat + ahead) is some(charted) {
+    and if stream.pair.pattern.charted(stream.beat + ahead) is some(charted) {
       stitch == as_altered(charted, count, widest)
     }
 }
@@ -99,7 +99,7 @@ pub fn Stream.accepts(self, key: Stitch) -> Bool {
 
 // Returns whether `upcoming[ahead]` differs from its chart.
 pub fn Stream.is_altered(self, ahead: Size) -> Bool {
-  @pair.design.charted(@beat + ahead) is some(charted) and charted != @upcoming[ahead]
+  @pair.pattern.charted(@beat + ahead) is some(charted) and charted != @upcoming[ahead]
 }
 
 // Moves on by a beat, whether or not it was played.
@@ -152,7 +152,7 @@ fn Stream.write_ahead(edit self, fabric: Scarf) {
 fn Stream.choose(edit self, fabric: Scarf) -> Stitch {
   beat = @beat + @upcoming.size
   expected = fabric.stitch_count() + @upcoming.sum(stitch => 1 - stitch.takes)
-  wanted = match @pair.design.charted(beat) {
+  wanted = match @pair.pattern.charted(beat) {
     some(charted) => keep_width(charted, expected)
     none => @improvise(beat, expected)
   }

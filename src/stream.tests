@@ -1,4 +1,4 @@
-import ./book { Design, Pace }
+import ./book { Pattern, Pace }
 import ./players { brisk_freehand }
 
 // Knits the stitches that `plays` accepts, lets the others go by, and returns the whole stream.
@@ -23,7 +23,7 @@ fn follow(seed: Int, pair: Pair, edit fabric: Scarf, plays: fn(Stitch) -> Bool) 
 test "a pattern has every kind of stitch, and keeps the scarf a sensible width" {
   var fabric = Scarf.cast_on(7)
   pace = each(Pace.all)
-  asked = follow(each(0..10), Pair { design: :freehand, pace }, edit fabric, _ => true)
+  asked = follow(each(0..10), Pair { pattern: :freehand, pace }, edit fabric, _ => true)
   expect asked.size == pace.beats and 5 <= fabric.stitch_count() <= 10
   for kind in Stitch.all {
     expect asked.count(stitch => stitch == kind) >= pace.beats / 10
@@ -33,7 +33,7 @@ test "a pattern has every kind of stitch, and keeps the scarf a sensible width" 
 test "playing only one kind of stitch neither bursts the doorway nor ends the scarf" {
   var fabric = Scarf.cast_on(7)
   kind = each(Stitch.all)
-  pair = Pair { design: each(Design.all), pace: each(Pace.all) }
+  pair = Pair { pattern: each(Pattern.all), pace: each(Pace.all) }
   _ = follow(each(0..5), pair, edit fabric, stitch => stitch == kind)
   expect fabric.stitch_count() >= 1
 }
@@ -55,7 +55,7 @@ test "the shaping thickens from a quarter to a half over the whole game, at any 
   var early = 0, late = 0
   for seed in 0..20 {
     var fabric = Scarf.cast_on(7)
-    asked = follow(seed, Pair { design: :freehand, pace }, edit fabric, _ => true)
+    asked = follow(seed, Pair { pattern: :freehand, pace }, edit fabric, _ => true)
     early += asked.first_items(quarter).count(stitch => stitch is not :plain)
     late += asked.last_items(quarter).count(stitch => stitch is not :plain)
   }
@@ -82,7 +82,7 @@ test "a chart's stitch is altered by the first rule that fits, and then needs ro
   var fabric = Scarf.cast_on(width)
   for _ in count..width { fabric.drop_loop() }
   var stream = Stream {
-    pair: Pair { design: :eyelet, pace: :gentle },
+    pair: Pair { pattern: :eyelet, pace: :gentle },
     rng: random.new(0),
     beat: beat - 1,
   }

@@ -1,6 +1,6 @@
 // These tests type by a timetable of their own, whatever the game has made of the time.
 import ./app { Action, App }
-import ./book { Design, Pace, Pair }
+import ./book { Pattern, Pace, Pair }
 import ./game { Tally }
 import ./loops { Stitch }
 import ./players { brisk_freehand, run_frames }
@@ -363,7 +363,7 @@ test "a game that's paused while it's behind the clock goes on without a jump" {
   expect machine.app.game.tick_in_beat == 7 and machine.app.game.tally.drops == 1
 }
 
-fn eyelet_at(pace: Pace) -> Pair { Pair { design: :eyelet, pace } }
+fn eyelet_at(pace: Pace) -> Pair { Pair { pattern: :eyelet, pace } }
 
 // No frame is drawn and no key is read while a save lasts.
 fn Machine.save(edit self, time: Duration) {
@@ -423,7 +423,7 @@ test "a whole game in steady time has its full score, though every save is slow"
     was_outside = machine.app.game.scarf.doorstep
     machine.stutter(Wait { ms: 16 })
     while beat < pace.beats and due <= machine.now {
-      machine.app.act(:knit(Design.eyelet.charted(beat) else panic("it has a chart")), machine.now)
+      machine.app.act(:knit(Pattern.eyelet.charted(beat) else panic("it has a chart")), machine.now)
       beat += 1
       due = machine.time_of(beat, 350)
     }

@@ -25,7 +25,8 @@ test "the count hides no key" {
 }
 
 test "a stitch that differs from its chart is a small letter" {
-  var game = started(pair: Pair { design: :eyelet, pace: :gentle }), frame = Frame.new((80, height))
+  var game = started(pair: Pair { pattern: :eyelet, pace: :gentle })
+  var frame = Frame.new((80, height))
   wait_beats(edit game, 3)
   play_beats(edit game, 5)
   draw(edit frame, game)

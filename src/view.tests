@@ -2,7 +2,7 @@
 import bytes { Bytes }
 import io
 import system { FakeDisk }
-import ./book { Design, Pace, Pair }
+import ./book { Pattern, Pace, Pair }
 import ./drawer { Drawer, Keepsake }
 import ./game { due_tick }
 import ./loops { Loop }
@@ -163,12 +163,12 @@ test "a finished scarf is in the drawer, holes and all" {
 }
 
 // Adds a scarf that's started after all the others.
-fn add_scarf(edit drawer: Drawer, design: Design, pace: Pace, points: Size) {
+fn add_scarf(edit drawer: Drawer, pattern: Pattern, pace: Pace, points: Size) {
   number = drawer.entries.size
   drawer.put("{number}", Keepsake {
     started: Moment.from_seconds(number),
     loops: List.filled_by(points, row => Loop { origin: :increase, row, points: 1 }),
-    pair: Pair { design, pace },
+    pair: Pair { pattern, pace },
   })
 }
 
@@ -217,7 +217,7 @@ test "the book's arrows stop at the ends, Esc changes nothing and Enter casts on
 ) {
   var player = Player.new()
   title_screen = player.screen()
-  var row = Int(player.app.pair().design), column = Int(player.app.pair().pace)
+  var row = Int(player.app.pair().pattern), column = Int(player.app.pair().pace)
   book_screen = player.press("p")
   for arrow in arrows {
     _ = player.press(arrow.keys)
@@ -225,8 +225,8 @@ test "the book's arrows stop at the ends, Esc changes nothing and Enter casts on
     column = (column + arrow.columns).clamp(0, 2)
   }
 
-  design = ["Eyelet", "Zigzag", "Leaf", "Lace", "Freehand"][row]
-  name = "{design} at {["Gentle", "Brisk", "Wild"][column]}"
+  pattern = ["Eyelet", "Zigzag", "Leaf", "Lace", "Freehand"][row]
+  name = "{pattern} at {["Gentle", "Brisk", "Wild"][column]}"
   expect player.screen().contains(name)
   if casts_on {
     screen = player.press("\r")
@@ -567,9 +567,9 @@ test "Freehand at Wild gets away after seven beats, if it's left alone" {
   player.expect_on_screen(["The scarf got away, with 0 points", "593 beats left"])
 }
 
-fn at_gentle(design: Design = :eyelet) -> Player {
+fn at_gentle(pattern: Pattern = :eyelet) -> Player {
   var player = Player.new()
-  _ = player.press("p{"\x1b[B".repeat(Int(design))}\r")
+  _ = player.press("p{"\x1b[B".repeat(Int(pattern))}\r")
   player
 }
 
