@@ -2,7 +2,7 @@
 // uses ports, so the caller says what time it is.
 import ./book { Pair }
 import ./drawer { Drawer, Keepsake, loses_nothing }
-import ./gallery
+import ./drawer_screen
 import ./game { Game, grace_beats, last_open_tick, ticks_per_beat }
 import ./hook { Direction }
 import ./loops { Stitch }
@@ -52,7 +52,7 @@ pub type App {
   pub readonly drawer: Drawer,
   pub save_problem: Text? = none,
   // This is set while the drawer is open, in front of the screen.
-  pub browsing: gallery.Position? = none,
+  pub browsing: drawer_screen.Position? = none,
   // The pair that the book is open at, while it's in front of the screen.
   pub choosing: Pair? = none,
   // What the drawer calls this game's scarf.

@@ -4,11 +4,11 @@ import extra/tui { Key, Style }
 import ./app { Action, App }
 import ./board
 import ./book { Pair }
-import ./gallery
+import ./book_screen
+import ./drawer_screen
 import ./keyboard { Keyboard }
 import ./loops { Stitch }
-import ./page
-import ./title
+import ./title_screen
 
 const min_columns = 80
 const min_rows = 24
@@ -19,14 +19,14 @@ const key_time = 4ms
 
 pub fn show(edit app: App, now: MonotonicTime) {
   ui.with_size((columns, rows) => {
-    if columns < min_columns or rows < min_rows { return too_small(edit app) }
-    if app.browsing is not none { return drawer_screen(edit app) }
-    if app.choosing is not none { return book_screen(edit app, now) }
+    if columns < min_columns or rows < min_rows { return show_too_small(edit app) }
+    if app.browsing is not none { return show_drawer(edit app) }
+    if app.choosing is not none { return show_book(edit app, now) }
     match app.screen {
-      :title => title_screen(edit app, now)
-      :playing | :counting(_) => playing_screen(edit app, now)
-      :paused => paused_screen(edit app, now)
-      :finished => finished_screen(edit app, now)
+      :title => show_title(edit app, now)
+      :playing | :counting(_) => show_playing(edit app, now)
+      :paused => show_paused(edit app, now)
+      :finished => show_finished(edit app, now)
     }
   })
 
@@ -37,27 +37,27 @@ pub fn show(edit app: App, now: MonotonicTime) {
   }
 }
 
-fn too_small(edit app: App) {
+fn show_too_small(edit app: App) {
   ui.text("The scarf needs a terminal of {min_columns} by {min_rows}.")
   if ui.after("pause", frame_time) { app.pause() }
   quit_key()
   ui.key_help()
 }
 
-fn title_screen(edit app: App, now: MonotonicTime) {
-  ui.canvas((edit frame) => title.draw(edit frame, app.pair()))
+fn show_title(edit app: App, now: MonotonicTime) {
+  ui.canvas((edit frame) => title_screen.draw(edit frame, app.pair()))
   menu_keys(edit app, now)
 }
 
-fn drawer_screen(edit app: App) {
-  if edit app.browsing is some(position) { gallery.show(app.drawer, edit position) }
+fn show_drawer(edit app: App) {
+  if edit app.browsing is some(position) { drawer_screen.show(app.drawer, edit position) }
   if ui.is_pressed(:escape, help: "back") { app.browsing = none }
   quit_key()
   ui.key_help()
 }
 
-fn book_screen(edit app: App, now: MonotonicTime) {
-  if edit app.choosing is some(pair) { page.show(app.drawer, edit pair) }
+fn show_book(edit app: App, now: MonotonicTime) {
+  if edit app.choosing is some(pair) { book_screen.show(app.drawer, edit pair) }
   if ui.is_pressed(:enter, help: "cast on") and app.choosing.take() is some(chosen) {
     cast_on(edit app, chosen, now)
   }
@@ -67,7 +67,7 @@ fn book_screen(edit app: App, now: MonotonicTime) {
   ui.key_help()
 }
 
-fn playing_screen(edit app: App, now: MonotonicTime) {
+fn show_playing(edit app: App, now: MonotonicTime) {
   if is_frame_due(app) { app.catch_up(now, may_be_pausing: Keyboard.begin_frame(now)) }
   ui.intercept_keys(event => {
     :key(key, :plain) = event else return false
@@ -116,7 +116,7 @@ fn action_for(key: Key) -> Action? {
   }
 }
 
-fn paused_screen(edit app: App, now: MonotonicTime) {
+fn show_paused(edit app: App, now: MonotonicTime) {
   // If a hold-up has paused the game, the keys that were typed in it were meant for play. So a
   // stitch is kept, and a key that was meant to pause the game mustn't quit or resume.
   ui.intercept_keys(event => {
@@ -135,7 +135,7 @@ fn paused_screen(edit app: App, now: MonotonicTime) {
   ui.key_help()
 }
 
-fn finished_screen(edit app: App, now: MonotonicTime) {
+fn show_finished(edit app: App, now: MonotonicTime) {
   board.show(app.game)
   ending = if app.game.stream.is_finished() { "is finished" } else { "got away" }
   points = app.game.scarf.score().with_noun("point", "points")
@@ -155,7 +155,7 @@ fn menu_keys(edit app: App, now: MonotonicTime) {
   }
 
   if ui.is_pressed(:char('o'), help: "open the drawer") or ui.is_pressed(:char('O')) {
-    app.browsing = gallery.Position { selected: app.drawer.find_best(app.pair()) else 0 }
+    app.browsing = drawer_screen.Position { selected: app.drawer.find_best(app.pair()) else 0 }
   }
 
   quit_key()

@@ -159,7 +159,7 @@ test "a finished scarf is in the drawer, holes and all" {
   expect first.contains("│││") and first.contains("╞══")
   expect player.press("\x1b[C") != first and player.press("\x1b[D") == first
   _ = player.press("\x1b[C\x1b[B")
-  expect player.app.browsing == gallery.Position { selected: 1, first_row: 0 }
+  expect player.app.browsing == drawer_screen.Position { selected: 1, first_row: 0 }
 }
 
 // Adds a scarf that's started after all the others.
@@ -183,7 +183,7 @@ test "the drawer lists each pair's scarves from place 1, and opens on the curren
 
   var player = Player.new(drawer)
   expect player.press("o").lines().map(line => words(line)).has("Freehand Brisk 1 9 9 0")
-  expect player.app.browsing == gallery.Position { selected: 31 }
+  expect player.app.browsing == drawer_screen.Position { selected: 31 }
   expect player.press("\x1b[A".repeat(31)).lines()[..4].map(line => words(line)) == [
     "Pattern Pace Place Score Rows Holes",
     "Eyelet Gentle 1 5 5 0",
@@ -216,9 +216,9 @@ test "the book's arrows stop at the ends, Esc changes nothing and Enter casts on
   casts_on: Bool,
 ) {
   var player = Player.new()
-  title_screen = player.screen()
+  at_title = player.screen()
   var row = Int(player.app.pair().pattern), column = Int(player.app.pair().pace)
-  book_screen = player.press("p")
+  in_book = player.press("p")
   for arrow in arrows {
     _ = player.press(arrow.keys)
     row = (row + arrow.rows).clamp(0, 4)
@@ -232,7 +232,7 @@ test "the book's arrows stop at the ends, Esc changes nothing and Enter casts on
     screen = player.press("\r")
     expect screen.contains(name) and screen.contains("{200 * (column + 1)} beats left")
   } else {
-    expect player.press("\x1b") == title_screen and player.press("P") == book_screen
+    expect player.press("\x1b") == at_title and player.press("P") == in_book
     _ = player.press("q")
     expect player.session.has_quit()
   }
@@ -552,9 +552,9 @@ test "an old scarf is ranked apart from two new ones, whose pair the next run st
 
   player = Player.new(Drawer.load("drawer"))
   expect player.screen().contains("Next scarf: Eyelet at Gentle")
-  book_screen = player.press("p")
-  expect book_screen.contains("Your best is 782 points")
-  expect player.press("\x1b[A\x1b[D") == book_screen
+  in_book = player.press("p")
+  expect in_book.contains("Your best is 782 points")
+  expect player.press("\x1b[A\x1b[D") == in_book
   expect player.press("\x1b[B\x1b[C").contains("Zigzag at Brisk")
   expect player.press("\x1b").contains("Next scarf: Eyelet at Gentle")
 }

@@ -3,7 +3,7 @@ import extra/term_ui as ui
 import extra/tui { Frame, Style }
 import ./book { Pattern, Pace, Pair }
 import ./drawer { Drawer }
-import ./gallery
+import ./drawer_screen
 import ./game { starting_stitches }
 import ./loops { max_points }
 import ./stream { max_width }
@@ -33,7 +33,7 @@ pub fn show(drawer: Drawer, edit pair: Pair) {
       ui.label(chart, style: Style { bold: true })
       ui.canvas(
         height: :fixed(max_width),
-        (edit frame) => gallery.draw_flat(edit frame, swatch(pair.pattern).loops, 0),
+        (edit frame) => drawer_screen.draw_flat(edit frame, swatch(pair.pattern).loops, 0),
       )
       ui.label(
         "In play, a small letter is a stitch that's altered to keep the width.",
