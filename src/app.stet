@@ -18,7 +18,8 @@ const longest_stall = 400ms
 // A key that's read this soon after a hold-up was pressed while the screen stood still.
 const reaction_time = 150ms
 
-const count_beats = 3
+// Carrying on from a pause counts 3, 2, 1.
+const resume_count_beats = 3
 
 const beginners_pair = Pair { pattern: :eyelet, pace: :gentle }
 
@@ -26,7 +27,7 @@ pub type Screen =
   | title
   | playing
   | paused
-  | counting(Duration)  // The time that's left until play goes on, after a pause.
+  | resuming(Duration)  // The time that's left until play goes on, after a pause.
   | finished
 
 // When things happened, in time played since the game began. Pauses are left out, and so are the
@@ -39,7 +40,7 @@ data Timeline {
   // typed at any time since the frame before that, which is this.
   wait_began: Duration = 0s,
   window_closed: Duration = 0s,
-  count_ended: Duration = 0s,
+  resume_count_ended: Duration = 0s,
   // A hold-up or slow save that the game has yet to tick past.
   grace_owed: Duration? = none,
 }
@@ -105,10 +106,10 @@ pub type App {
     if old is_stopped(@screen) { is_stopped(@screen) }
   }
 
-spec fn is_stopped(screen: Screen) -> Bool { screen is :paused | :counting(_) }
+spec fn is_stopped(screen: Screen) -> Bool { screen is :paused | :resuming(_) }
 
-spec fn is_counting_at(app: App, now: MonotonicTime) -> Bool {
-  app.screen is :counting(left) and now - app.caught_up_at < left
+spec fn is_resuming_at(app: App, now: MonotonicTime) -> Bool {
+  app.screen is :resuming(left) and now - app.caught_up_at < left
 }
 
 // No beat has passed, no loop has dropped or changed, and the flow is kept. A stitch may be added.
@@ -171,25 +172,25 @@ pub fn App.pause(edit self) {
 
 pub fn App.resume(edit self, now: MonotonicTime) {
   claim if old @kept_key is none { identical(@game, old @game) }
-  claim @screen == :counting(@game.tick_length() * 24)
+  claim @screen == :resuming(@game.tick_length() * 24)
 
-  @screen = :counting(@beat_length() * count_beats)
+  @screen = :resuming(@beat_length() * resume_count_beats)
   @was_held_up = false
   @caught_up_at = now
 
   // If the game was behind the clock, it goes on from what the screen showed, without a jump.
   if @next_tick() <= @time.now { @time.now = @time.last_tick }
-  @time.count_ended = @time.now
+  @time.resume_count_ended = @time.now
   if @kept_key.take() is some(stitch) { @press_if_due(stitch) }
 }
 
-fn App.is_running(self) -> Bool { @screen is :playing | :counting(_) }
+fn App.is_running(self) -> Bool { @screen is :playing | :resuming(_) }
 
 fn App.beat_length(self) -> Duration { @game.tick_length() * ticks_per_beat }
 
 // Returns the number that's showing, during the count.
-pub fn App.count(self) -> Int? {
-  :counting(left) = @screen else return none
+pub fn App.resume_count(self) -> Int? {
+  :resuming(left) = @screen else return none
   left.micros().ceil_div(@beat_length().micros())
 }
 
@@ -197,7 +198,7 @@ pub fn App.count(self) -> Int? {
 // game stands still. If that turns out to be another key, the game catches up.
 pub fn App.catch_up(edit self, now: MonotonicTime, may_be_pausing: Bool = false) {
   claim if may_be_pausing { has_kept_beat(old @game, @game) }
-  claim if old is_counting_at(self, now) { is_stopped(@screen) }
+  claim if old is_resuming_at(self, now) { is_stopped(@screen) }
   claim if now - old @caught_up_at <= 150ms { has_given_no_grace(old self, self) }
 
   @pass_time(now)
@@ -208,8 +209,8 @@ pub fn App.catch_up(edit self, now: MonotonicTime, may_be_pausing: Bool = false)
 fn App.pass_time(edit self, now: MonotonicTime) {
   waited = now - replace(edit @caught_up_at, now)
   if not @is_running() { return }
-  count_left = if @screen is :counting(left) { left } else { 0s }
-  @screen = if waited < count_left { :counting(count_left - waited) } else { :playing }
+  count_left = if @screen is :resuming(left) { left } else { 0s }
+  @screen = if waited < count_left { :resuming(count_left - waited) } else { :playing }
   if waited > longest_frame { @wake_from_hold_up(waited) }
   if @screen is :playing { @time.now += waited - count_left }
 }
@@ -218,9 +219,9 @@ fn App.wake_from_hold_up(edit self, waited: Duration) {
   require @is_running()
 
   @woke_at = @caught_up_at
-  if @screen is :counting(_) and waited <= longest_stall { return }  // It held up no play.
+  if @screen is :resuming(_) and waited <= longest_stall { return }  // It held up no play.
   at_start = @game_by_clock()
-  is_repeat = at_start.is_knitting() and at_start.stream.beat < @hold_up_grace_end
+  is_repeat = at_start.is_working_needles() and at_start.stream.beat < @hold_up_grace_end
   if waited > longest_stall or is_repeat {
     @screen = :paused
     @was_held_up = true
@@ -303,7 +304,7 @@ pub fn App.has_just_woken(self, now: MonotonicTime) -> Bool {
 pub type Action = knit(Stitch) | switch_tool | steer(Direction) | pin
 
 pub fn App.act(edit self, action: Action, now: MonotonicTime) {
-  claim if old is_counting_at(self, now) { is_stopped(@screen) }
+  claim if old is_resuming_at(self, now) { is_stopped(@screen) }
   spec leaves_hook = action is :switch_tool and old @game.hook is not none
   claim if now - old @caught_up_at <= 150ms and not leaves_hook {
     has_given_no_grace(old self, self)
@@ -323,7 +324,7 @@ pub fn App.act(edit self, action: Action, now: MonotonicTime) {
     (:playing, :switch_tool) => if @game.hook is none { @take_hook() } else { @game.take_needles() }
     (:playing, :steer(direction)) => @game.move_hook(direction)
     (:playing, :pin) => @game.use_pin()
-    (:counting(_), :knit(stitch)) => @press_if_due(stitch)
+    (:resuming(_), :knit(stitch)) => @press_if_due(stitch)
     (:paused, :knit(stitch)) if @has_just_woken(now) and @game.is_due(stitch) => @kept_key = stitch
     else => {}
   }
@@ -343,7 +344,7 @@ fn App.judge(edit self, stitch: Stitch, now: MonotonicTime) {
   }
 
   is_excused = @may_be_for_last_beat(stitch)
-    or @time.wait_began <= @time.count_ended
+    or @time.wait_began <= @time.resume_count_ended
     or @has_just_woken(now)
     or @is_early_after_long_save(stitch)
   if not is_excused { @press(stitch) }

@@ -40,7 +40,7 @@ test "the beat keeps time at any frame rate, until the game falls 0.4 s behind" 
     app.catch_up(now)
   }
 
-  // At 76 a minute, four seconds are just over five beats, of which four are the count-in.
+  // At 76 a minute, four seconds are just over five beats, of which four are the opening count.
   expect app.screen is :playing and app.game.stream.beat == 1 and app.game.tick_in_beat == 0
 
   // As of the last frame this key would be early.
@@ -124,7 +124,7 @@ fn Sitting.make(edit self, move: Move) {
       expect @app.screen is :paused and @app.game.scarf == before.scarf
       expect @app.game.hook == before.hook and @app.game.tick_in_beat == before.tick_in_beat
       @app.resume(@now)
-      while @app.screen is :counting(_) { @wait(@app.game.tick_length()) }
+      while @app.screen is :resuming(_) { @wait(@app.game.tick_length()) }
     }
     :key(action) => @press(action)
   }
@@ -280,7 +280,7 @@ test "after a count of three beats, play goes on as if there had been no pause" 
   beat = app.game.tick_length() * 8
   for number in [3, 2, 1] {
     for time in [beat - 1us, 1us] {
-      expect app.count() == number
+      expect app.resume_count() == number
       run_frames(edit app, edit now, time)
       expect_same_game(app.game, unpaused.game)
     }
@@ -306,7 +306,7 @@ test "a hold-up in the count gives grace only if it runs into play, and a save t
     app.catch_up(now)
   }
 
-  expect app.count() == 1 and not app.game.has_grace()
+  expect app.resume_count() == 1 and not app.game.has_grace()
   app.catch_up(now + 400ms)
   expect app.screen is :playing and app.game.has_grace()
 }

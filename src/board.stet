@@ -8,8 +8,8 @@ import ./room
 import ./scarf { Scarf }
 import ./track
 
-// `count` is the number to show while the player gets ready after a pause.
-pub fn show(game: Game, count: Int? = none) {
+// `resume_count` is the number to show while the player gets ready after a pause.
+pub fn show(game: Game, resume_count: Int? = none) {
   beats_left = game.stream.beats_left().with_noun("beat", "beats")
   indoors = loops.score(game.scarf.loops[game.scarf.doorstep..])
   status_line(
@@ -17,7 +17,10 @@ pub fn show(game: Game, count: Int? = none) {
     "{game.stream.pair.title()}   {game.tempo()} bpm   {beats_left} left",
   )
   ui.separator()
-  ui.canvas(height: :fixed(track.height), (edit frame) => track.draw(edit frame, game, count))
+  ui.canvas(
+    height: :fixed(track.height),
+    (edit frame) => track.draw(edit frame, game, resume_count),
+  )
   ui.separator()
   ui.canvas(height: :fixed(room.height), (edit frame) => room.draw(edit frame, game))
   status_line(stitch_sum(game), flow_meter(game))
@@ -52,7 +55,7 @@ pub fn advice(game: Game) -> Text {
   }
 
   match game.phase {
-    :counting_in(_) => "Press each key when it's between the bars."
+    :opening_count(_) => "Press each key when it's between the bars."
     :running_away => "Off the needles, and there it goes!"
     :knitting | :over => ""
   }

@@ -16,7 +16,7 @@ pub const first_open_tick = 1
 pub const due_tick = 3
 pub const last_open_tick = 5
 
-const count_in_beats = 4
+const opening_count_beats = 4
 
 // After a rescue or a hold-up, these beats may be played, but drop nothing if they aren't.
 pub const grace_beats = 2
@@ -30,7 +30,11 @@ pub const stitches_per_level = 3
 
 type Tick = Int where 0 <= it < ticks_per_beat
 
-pub type Phase = counting_in(Size) | knitting | running_away | over
+pub type Phase =
+  | opening_count(Size)  // The beats that are left before the first stitch.
+  | knitting  // The stream's beats are going by, even if the player is away with the hook.
+  | running_away
+  | over
 
 pub type Miss = early | wrong_key | late
 pub type Outcome = knitted | missed(Miss) | unplayed
@@ -40,7 +44,7 @@ pub data Tally { increases: Size = 0, decreases: Size = 0, drops: Size = 0, resc
 pub type Game {
   pub readonly scarf: Scarf,
   pub readonly stream: Stream,
-  pub readonly phase: Phase = :counting_in(count_in_beats),
+  pub readonly phase: Phase = :opening_count(opening_count_beats),
   pub readonly tick_in_beat: Tick = 0,
   // Whether this beat has had its outcome.
   pub readonly is_settled: Bool = false,
@@ -58,12 +62,12 @@ pub type Game {
     == starting_stitches + @tally.increases - @tally.decreases - @tally.drops + @tally.rescues
   claim has_door_in_place(@scarf)
   // The scarf only slides once it has left the needles, and then all of it gets to be scored.
-  claim if @phase is :counting_in(_) | :knitting { @scarf.rows_slid == 0 }
+  claim if @phase is :opening_count(_) | :knitting { @scarf.rows_slid == 0 }
   claim if @phase is :over { @scarf.doorstep == @scarf.loops.size }
-  claim if @phase is :counting_in(_) { not @is_settled and @stream.beat == 0 }
+  claim if @phase is :opening_count(_) { not @is_settled and @stream.beat == 0 }
   claim is_written_ahead(@stream)
   // The stream never asks for a stitch that can't be made.
-  claim if @phase is :counting_in(_) or (@phase is :knitting and not @is_settled) {
+  claim if @phase is :opening_count(_) or (@phase is :knitting and not @is_settled) {
     is_playable(@stream, @scarf.stitch_count())
   }
   // No row is wider than the doorway, and there's room for every increase that's still to come.
@@ -211,11 +215,14 @@ pub fn Game.press(edit self, stitch: Stitch) {
   }
 }
 
-pub fn Game.is_knitting(self) -> Bool { @phase is :knitting and @hook is none }
+// Beats are going by, and the player isn't away with the hook.
+pub fn Game.is_working_needles(self) -> Bool { @phase is :knitting and @hook is none }
 
-pub fn Game.awaits_key(self) -> Bool { @is_knitting() and not @is_settled }
+// This beat has yet to be knitted, missed or let go, whichever tool the player holds.
+fn Game.has_unsettled_beat(self) -> Bool { @phase is :knitting and not @is_settled }
 
-fn Game.has_open_beat(self) -> Bool { @phase is :knitting and not @is_settled }
+// Both of those hold, so a stitch key would now knit or miss.
+pub fn Game.awaits_key(self) -> Bool { @is_working_needles() and not @is_settled }
 
 pub fn Game.is_on_beat(self) -> Bool { first_open_tick <= @tick_in_beat <= last_open_tick }
 
@@ -224,7 +231,7 @@ pub fn Game.is_due(self, stitch: Stitch) -> Bool {
 }
 
 fn Game.knit(edit self, stitch: Stitch) {
-  proved require @has_open_beat() and stitch == @stream.upcoming[0]
+  proved require @has_unsettled_beat() and stitch == @stream.upcoming[0]
 
   @settle(:knitted)
   @scarf.knit(stitch, @flow())
@@ -238,7 +245,7 @@ fn Game.knit(edit self, stitch: Stitch) {
 }
 
 fn Game.miss(edit self, miss: Miss) {
-  proved require @has_open_beat()
+  proved require @has_unsettled_beat()
 
   @settle(:missed(miss))
   @scarf.drop_loop()  // allow(slow-guard): it counts only the few loops on the needles.
@@ -247,7 +254,7 @@ fn Game.miss(edit self, miss: Miss) {
 }
 
 fn Game.settle(edit self, outcome: Outcome) {
-  proved require @has_open_beat()
+  proved require @has_unsettled_beat()
 
   @is_settled = true
   @last_outcome = outcome
@@ -294,7 +301,7 @@ pub fn Game.tick(edit self) {
   } else if @tick_in_beat == due_tick {
     @scarf.run_ladders()
     @mend_under_hook()
-  } else if @tick_in_beat > last_open_tick and @has_open_beat() {
+  } else if @tick_in_beat > last_open_tick and @has_unsettled_beat() {
     is_away = @hook is not none or @has_grace()
     if is_away { @settle(:unplayed) } else { @miss(:late) }
   }
@@ -302,7 +309,7 @@ pub fn Game.tick(edit self) {
 
 fn Game.begin_beat(edit self) {
   match @phase {
-    :counting_in(left) => @phase = if left > 1 { :counting_in(left - 1) } else { :knitting }
+    :opening_count(left) => @phase = if left > 1 { :opening_count(left - 1) } else { :knitting }
     :knitting => {
       @stream.advance(@scarf)
       @is_settled = false

@@ -27,7 +27,7 @@ test "only the first key of a beat counts" {
   expect game.streak == 0
 }
 
-test "keys do nothing during the count-in" {
+test "keys do nothing during the opening count" {
   var game = Game.new(1, brisk_freehand)
   game.press(:decrease)
   expect game.scarf == Game.new(1, brisk_freehand).scarf

@@ -15,7 +15,7 @@ pub fn wait_beats(edit game: Game, beats: Size) {
 // Returns a game that's at the first tick of its first beat.
 pub fn started(seed: Int = 1, pair: Pair = brisk_freehand) -> Game {
   var game = Game.new(seed, pair)
-  while game.phase is :counting_in(_) { game.tick() }
+  while game.phase is :opening_count(_) { game.tick() }
   game
 }
 

@@ -316,10 +316,10 @@ test "only a slow save or a lone hold-up excuses a beat" (
   }
 }
 
-test "hold-ups in a row don't pause the game in the count-in, a rescue or the run to the door" {
+test "hold-ups in a row don't pause the game in the opening count, a rescue or the run to the door" {
   var machine = at_beat(0)
-  match each("count-in", "rescue", "run") {
-    "count-in" => machine.app.start(2, brisk_freehand, Moment.epoch(), machine.now)
+  match each("opening count", "rescue", "run") {
+    "opening count" => machine.app.start(2, brisk_freehand, Moment.epoch(), machine.now)
     "rescue" => {
       machine.run_smoothly_to(1, 0)
       machine.app.act(:switch_tool, machine.now)

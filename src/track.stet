@@ -22,10 +22,10 @@ table mark(outcome: Outcome) -> (Str, Color) {
   :unplayed           => ("  -  ", :usual)
 }
 
-pub fn draw(edit frame: Frame, game: Game, count: Int? = none) {
+pub fn draw(edit frame: Frame, game: Game, resume_count: Int? = none) {
   for stitch in Stitch.all { draw_lane(edit frame, game, stitch) }
   match game.phase {
-    :counting_in(left) => {
+    :opening_count(left) => {
       frame.put(due_x, height / 2, "{left}", Style { bold: true })
       draw_keys(edit frame, game, beats_to_wait: left)
     }
@@ -33,7 +33,7 @@ pub fn draw(edit frame: Frame, game: Game, count: Int? = none) {
     :running_away | :over => {}
   }
 
-  if count is some(number) {
+  if resume_count is some(number) {
     // It mustn't hide this beat's key.
     y = if game.stream.upcoming.first() == :increase { 0 } else { height / 2 }
     frame.put(due_x, y, "{number}", Style { bold: true })

@@ -19,7 +19,7 @@ test "the count hides no key" {
   stitch = each(Stitch.all)
   while game.stream.upcoming[0] != stitch { play_beats(edit game, 1) }
   for _ in 0..due_tick { game.tick() }
-  draw(edit frame, game, count: 3)
+  draw(edit frame, game, resume_count: 3)
   expect frame.text().contains("┃   3   ┃")
   expect frame.text().contains("┃   {stitch.key}   ┃".upper_ascii())
 }

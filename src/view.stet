@@ -24,7 +24,7 @@ pub fn show(edit app: App, now: MonotonicTime) {
     if app.choosing is not none { return show_book(edit app, now) }
     match app.screen {
       :title => show_title(edit app, now)
-      :playing | :counting(_) => show_playing(edit app, now)
+      :playing | :resuming(_) => show_playing(edit app, now)
       :paused => show_paused(edit app, now)
       :finished => show_finished(edit app, now)
     }
@@ -76,9 +76,9 @@ fn show_playing(edit app: App, now: MonotonicTime) {
     true
   })
 
-  board.show(app.game, app.count())
+  board.show(app.game, app.resume_count())
   ui.label(" {board.advice(app.game)}", style: Style { color: :yellow })
-  keys = if app.screen is :counting(_) {
+  keys = if app.screen is :resuming(_) {
     "Get ready"
   } else if app.game.hook is none {
     "J K L knit   Space hook   {if app.game.has_pin { "F pin" } else { "Pin used" }}"

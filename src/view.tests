@@ -290,7 +290,7 @@ test "keys that are typed in a hold-up quit, pause and resume as they would have
     if is_still_paused {
       expect held_up.app.screen is :paused
     } else if is_long and prompt.app.screen is :playing {
-      expect held_up.app.count() == 3
+      expect held_up.app.resume_count() == 3
     } else {
       expect held_up.app.screen == prompt.app.screen
     }
@@ -306,7 +306,7 @@ test "once the player has seen that the game paused itself, Q quits and Esc resu
   player.wait(200ms)
   key = each("q", "\x1b")
   _ = player.press(key)
-  expect if key == "q" { player.session.has_quit() } else { player.app.count() == 3 }
+  expect if key == "q" { player.session.has_quit() } else { player.app.resume_count() == 3 }
 }
 
 fn Player.expect_seven_misses(edit self) {
@@ -404,7 +404,7 @@ test "the hook and the ladders stand still in the count, which starts again afte
   expect player.press("\x1b[C \r").contains("┃   2   ┃")
   expect player.press(each("\x1b", "q")).contains("Paused") and not player.session.has_quit()
   expect player.press("\r").contains("┃   3   ┃")
-  while player.app.screen is :counting(_) { player.hold_up(frame_time) }
+  while player.app.screen is :resuming(_) { player.hold_up(frame_time) }
   expect before.hook is not none and player.app.game.hook == before.hook
   expect player.app.screen is :playing and player.app.game.scarf == before.scarf
 }
@@ -434,7 +434,7 @@ test "in the count, only the right key for the open beat does anything" {
 
   before = copy player.app.game
   _ = player.press("q\rkjj")
-  while player.app.screen is :counting(_) {
+  while player.app.screen is :resuming(_) {
     expect player.screen().contains("{400 - before.stream.beat} beats left")
     player.wait(frame_time)
   }
@@ -449,7 +449,7 @@ test "a key from the count's last wait is judged as the count would have" {
   player.wait(200ms)
   _ = player.press("q\r")
   player.wait(2.35s)
-  expect player.app.count() == 1
+  expect player.app.resume_count() == 1
   player.session.send_keys("kj")
   player.hold_up(150ms)
   expect player.app.game.streak == 1 and player.app.game.tally.drops == 0
@@ -675,7 +675,7 @@ test "F does nothing before a miss, in a pause, in its count or with the hook in
   while player.app.game.awaits_key() { player.wait(frame_time) }
   _ = player.knit_to(2)
   for (keys, text) in [("q", "Paused"), ("\r", "Get ready"), (" ", "move the hook")] {
-    while player.app.screen is :counting(_) { player.wait(frame_time) }
+    while player.app.screen is :resuming(_) { player.wait(frame_time) }
     before = player.press(keys)
     expect before.contains(text) and player.press("f") == before and player.app.game.has_pin
   }
