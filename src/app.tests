@@ -1,7 +1,7 @@
 import io
 import system { FakeDisk }
-import ./game { due_tick, last_open_tick, ticks_per_beat }
-import ./players { brisk_freehand, run_frames }
+import ./game { due_tick }
+import ./testing/games { brisk_freehand, run_frames }
 
 with Fs, Disk, FileInfo, FileControl = FakeDisk.new()
 

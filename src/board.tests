@@ -1,8 +1,8 @@
-import ./book { Pattern, Pace, Pair }
+import ./book { Pace, Pair, Pattern }
 import ./hook { Direction }
 import ./loops { Stitch }
 import ./stream { max_width }
-import ./players { play_beats, started, wait_beats }
+import ./testing/games { play_beats, started, wait_beats }
 
 type Move = play(u8) | wait | press(Stitch) | hook | needles | steer(Direction) | pin
 

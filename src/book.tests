@@ -1,8 +1,8 @@
 // These tests play the charts, and spell what was asked for as the track does.
 import ./game { Game }
 import ./hook { Direction }
-import ./players { play_beats, started, wait_beats }
 import ./scarf { floor_rows }
+import ./testing/games { gentle_eyelet, play_beats, started, wait_beats }
 
 // The charts, written out again from the requirements.
 table keys_of(pattern: Pattern) -> Str {
@@ -38,8 +38,6 @@ test "if every beat is knitted, exactly the chart is asked for" {
   expect letters_asked(edit game, (edit now, _) => play_beats(edit now, 1)) == chart_for(pair)
   expect game.tally.drops == 0
 }
-
-const gentle_eyelet = Pair { pattern: :eyelet, pace: :gentle }
 
 test "after three misses, three stitches are altered to win back the width" {
   var game = started(pair: gentle_eyelet)

@@ -3,7 +3,7 @@ import file_details
 import sim
 import system { FakeDisk }
 import tasks
-import ./book { Pattern, Pace }
+import ./book { Pace, Pattern }
 
 with Fs, Disk, FileInfo, FileControl = FakeDisk.new()
 

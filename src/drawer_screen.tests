@@ -1,6 +1,6 @@
 import ./game { Game }
-import ./players { play_beats, started, wait_beats }
 import ./room
+import ./testing/games { play_beats, started, wait_beats }
 
 // Returns the lines on which this column has a loop or a hole, counted from the middle one.
 fn lanes(frame: Frame, x: Size) -> List<Int> {

@@ -1,6 +1,6 @@
 import ./book { Pace }
-import ./players { brisk_freehand, play_beats, started, wait_beats }
 import ./scarf { floor_rows }
+import ./testing/games { brisk_freehand, play_beats, started, wait_beats }
 
 test "the right key counts only near the beat, and a miss drops just one loop" {
   var game = started()

@@ -1,8 +1,9 @@
 // These tests run the whole program, since a Session hands every key over at once.
 import server/scenarios { HostProcess, main_host, start_command, wait }
-import ./book { Pace }
+import ./book { Pace, Pair }
 import ./main as program
-import ./terminals { press, screen_of, wait_until }
+import ./testing/keys { escape, keys_to_choose }
+import ./testing/terminals { press, screen_of, wait_until }
 
 const no_drop = "Stitches 7 = 7 +0 inc -0 dec -0 dropped +0 rescued"
 const one_drop = "Stitches 6 = 7 +0 inc -0 dec -1 dropped +0 rescued"
@@ -12,7 +13,8 @@ fn beat_length(pace: Pace) -> Duration { 1m / pace.first_tempo }
 // Casts on Eyelet, and also returns when the first beat's window will close.
 fn cast_on(pace: Pace) -> (HostProcess, MonotonicTime) {
   player = start_command("", has_terminal: true)
-  expect press(player, "p{"\x1b[C".repeat(Int(pace))}").contains("Eyelet at {pace.title}")
+  expect press(player, keys_to_choose(Pair { pattern: :eyelet, pace }))
+    .contains("Eyelet at {pace.title}")
   player.type_text("\r")
   (player, Clock.monotonic() + beat_length(pace) * (4 * 8 + 6) / 8)
 }
@@ -21,7 +23,7 @@ test "Esc, 35 ms before a window closes, pauses with that beat open" with scenar
   scenarios.run(program.main, autostart: false, settings: ["XDG_DATA_HOME=/data"], () => {
     (player, closes) = cast_on(:gentle)
     wait_until(closes - 35ms)
-    paused = press(player, "\x1b")
+    paused = press(player, escape)
     expect paused.contains("Paused") and paused.contains(no_drop)
     expect press(player, "\r").contains("Get ready")
     expect press(player, "j").contains("(+1 on the floor)")
@@ -40,7 +42,7 @@ test "J, 50 ms after a window has closed, knits nothing" with scenarios {
 }
 
 test "a pause key isn't overtaken by a second frame that's due just after a stall" with scenarios {
-  key = each("q", "\x1b")
+  key = each("q", escape)
   scenarios.run(program.main, autostart: false, settings: ["XDG_DATA_HOME=/data"], () => {
     (player, closes) = cast_on(:gentle)
     type_at(player, closes - 5ms, key)
@@ -52,7 +54,7 @@ test "a pause key isn't overtaken by a second frame that's due just after a stal
 
 // The simulated terminal takes 4 ms to draw a frame and read a key, which is when the next is due.
 test "a key that's read just as a frame falls due is still in time" with scenarios {
-  key = each("q", "j", "\x1b")
+  key = each("q", "j", escape)
   scenarios.run(program.main, autostart: false, settings: ["XDG_DATA_HOME=/data"], () => {
     (player, closes) = cast_on(:wild)
     type_at(player, closes - 51ms, key)
@@ -75,7 +77,7 @@ test "no loop drops from a pause key to the end of its count, however the machin
   scenarios.run(program.main, autostart: false, settings: ["XDG_DATA_HOME=/data"], () => {
     (player, closes) = cast_on(pace)
     typed_at = closes - Duration.from_ms(before_ms)
-    key = if is_q { "q" } else { "\x1b" }
+    key = if is_q { "q" } else { escape }
     if stall.from_ms >= 0 { type_at(player, typed_at, key) }
     wait_until(typed_at + Duration.from_ms(stall.from_ms))
     main_host().pause(Duration.from_ms(stall.ms))
@@ -98,7 +100,7 @@ fn type_at(player: HostProcess, time: MonotonicTime, keys: Str) {
 
 test "no pause reopens a window that has closed" with scenarios {
   delay = each(25ms, 45ms, 70ms)
-  keys = each("q", "\x1b", "\x1b\r")
+  keys = each("q", escape, "{escape}\r")
   scenarios.run(program.main, autostart: false, settings: ["XDG_DATA_HOME=/data"], () => {
     (player, closes) = cast_on(:wild)
     type_at(player, closes + delay, keys)
@@ -114,7 +116,7 @@ test "an arrow in two pieces works, and neither widens a window nor moves the be
   gap = each(1ms, 25ms, 45ms)
   scenarios.run(program.main, autostart: false, settings: ["XDG_DATA_HOME=/data"], () => {
     (player, closes) = cast_on(:wild)
-    type_at(player, closes - lead, "\x1b")
+    type_at(player, closes - lead, escape)
     type_at(player, closes - lead + gap, "[C")
     type_at(player, closes + 50ms, "j")
 
@@ -125,7 +127,7 @@ test "an arrow in two pieces works, and neither widens a window nor moves the be
     expect screen.contains("→ Chase")
 
     for _ in 0..2 {
-      player.type_text("\x1b")
+      player.type_text(escape)
       wait(gap)
       player.type_text("[C")
     }

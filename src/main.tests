@@ -2,7 +2,8 @@
 import sockets { FakeSignals }
 import system { FakeDisk, FakeEnv, FakeLog, FakeStdin, FakeStdout }
 import unix { FakeTerminal }
-import ./players { brisk_freehand_keys }
+import ./testing/games { brisk_freehand }
+import ./testing/keys { keys_to_cast_on }
 
 with Env = FakeEnv { vars: Map.of_pairs([("XDG_DATA_HOME", "/data")]), arguments: [] },
   Fs, Disk, FileInfo, FileControl = FakeDisk.new(),
@@ -43,7 +44,7 @@ test "rows that can't be saved are reported, during play and at the end" {
   run_as_written()
   _ = drawer_folder()
   Fs.free_bytes = 0
-  Stdin.after(1s, brisk_freehand_keys)
+  Stdin.after(1s, keys_to_cast_on(brisk_freehand))
   Stdin.after(17s, "qq")
   expect main() == 1 and Stdout.out.contains("Not saved")
   expect Log.lines.any(line => line.contains("some rows weren't saved"))

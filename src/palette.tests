@@ -5,9 +5,10 @@ import ./board
 import ./book { Pair }
 import ./loops { Loop, Origin, Points, State }
 import ./main as program
-import ./players { play_beats, started, wait_beats }
-import ./terminals { frame_after, knit_in_steady_time, press }
 import ./yarn
+import ./testing/games { play_beats, started, wait_beats, wild_eyelet }
+import ./testing/keys { down_arrow, escape, keys_to_choose }
+import ./testing/terminals { frame_after, knit_in_steady_time, press }
 
 with Palette = Fixed { supported: :ansi16 }
 
@@ -93,10 +94,10 @@ test "with 16 colors, every word and stitch of every screen can be read" with sc
     expect_readable(player, "", ["R U N A W A Y"])
     expect_readable(player, "p", ["[Eyelet]"])
     for name in ["Zigzag", "Leaf", "Lace", "Freehand"] {
-      expect_readable(player, "\x1b[B", ["[{name}]"])
+      expect_readable(player, down_arrow, ["[{name}]"])
     }
 
-    expect_readable(player, "\x1b[A".repeat(4) + "\x1b[C\x1b[C", ["Eyelet at Wild"])
+    expect_readable(player, escape + keys_to_choose(wild_eyelet), ["Eyelet at Wild"])
     knit_in_steady_time(player, "jjjjjjjjjkljjjjjjjjjjkjkl")
     expect_readable(player, "", ["doorstep", "Flow x4", "~~~", " @ ", "(o)", "──<"])
     expect_readable(player, " ", ["══J"])

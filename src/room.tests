@@ -1,5 +1,5 @@
 import ./book { Pace, Pair }
-import ./players { play_beats, started, wait_beats }
+import ./testing/games { play_beats, started, wait_beats }
 
 fn lines_of(game: Game) -> List<Text> {
   var frame = Frame.new((80, height))

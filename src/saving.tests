@@ -1,10 +1,12 @@
 // These tests run several copies of the program on one simulated machine.
 import io
 import server/scenarios { HostProcess, becomes_true, set_disk_fault, start_command, wait }
+import ./book { Pair }
 import ./drawer { Drawer }
 import ./main as program
-import ./players { brisk_freehand_keys }
-import ./terminals { knit_in_steady_time, press, screen_of }
+import ./testing/games { brisk_freehand, wild_eyelet }
+import ./testing/keys { keys_to_cast_on, keys_to_choose }
+import ./testing/terminals { knit_in_steady_time, press, screen_of }
 
 const folder = "/data/runaway-scarf"
 
@@ -16,7 +18,7 @@ test "two games at once each save their rows as they pass, even if one is killed
   scenarios.run(program.main, autostart: false, settings: ["XDG_DATA_HOME=/data"], () => {
     first = start_command("", has_terminal: true)
     second = start_command("", has_terminal: true)
-    for player in [first, second] { player.type_text(brisk_freehand_keys) }
+    for player in [first, second] { player.type_text(keys_to_cast_on(brisk_freehand)) }
     wait(17s)
     first.signal(:kill)
     wait(10s)
@@ -30,7 +32,7 @@ test "two games at once each save their rows as they pass, even if one is killed
 
 fn start_game() -> HostProcess {
   player = start_command("", has_terminal: true)
-  player.type_text(brisk_freehand_keys)
+  player.type_text(keys_to_cast_on(brisk_freehand))
   wait(1s)
   player
 }
@@ -79,7 +81,7 @@ test "the beat waits for a slow disk, and then goes on by itself" with scenarios
 test "on a slow disk, the program keeps the time of a player who doesn't look" with scenarios {
   scenarios.run(program.main, autostart: false, settings: ["XDG_DATA_HOME=/data"], () => {
     player = start_command("", has_terminal: true)
-    expect press(player, "p\x1b[C\x1b[C").contains("Eyelet at Wild")
+    expect press(player, keys_to_choose(wild_eyelet)).contains("Eyelet at Wild")
 
     // A save has two syncs. The first is at beat 43, and the second at beat 50.
     set_disk_fault(:slow(150ms))
@@ -93,7 +95,8 @@ test "on a slow disk, the program keeps the time of a player who doesn't look" w
 test "the next run starts with the pair of a game that was quit part way" with scenarios {
   scenarios.run(program.main, autostart: false, settings: ["XDG_DATA_HOME=/data"], () => {
     first = start_command("", has_terminal: true)
-    expect press(first, "p\x1b[B\x1b[C\x1b[C\r").contains("Zigzag at Wild")
+    keys = keys_to_cast_on(Pair { pattern: :zigzag, pace: :wild })
+    expect press(first, keys).contains("Zigzag at Wild")
     wait(9s)
     expect press(first, "q").contains("Paused")
     first.type_text("q")

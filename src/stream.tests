@@ -1,5 +1,5 @@
-import ./book { Pattern, Pace }
-import ./players { brisk_freehand }
+import ./book { Pace, Pattern }
+import ./testing/games { brisk_freehand, gentle_eyelet }
 
 // Knits the stitches that `plays` accepts, lets the others go by, and returns the whole stream.
 fn follow(seed: Int, pair: Pair, edit fabric: Scarf, plays: fn(Stitch) -> Bool) -> List<Stitch> {
@@ -81,11 +81,7 @@ test "a chart's stitch is altered by the first rule that fits, and then needs ro
 
   var fabric = Scarf.cast_on(width)
   for _ in count..width { fabric.drop_loop() }
-  var stream = Stream {
-    pair: Pair { pattern: :eyelet, pace: :gentle },
-    rng: random.new(0),
-    beat: beat - 1,
-  }
+  var stream = Stream { pair: gentle_eyelet, rng: random.new(0), beat: beat - 1 }
 
   expect fabric.width() == width and stream.choose(fabric) == stitch
 }

@@ -1,10 +1,10 @@
 // These tests type by a timetable of their own, whatever the game has made of the time.
 import ./app { Action, App }
-import ./book { Pattern, Pace, Pair }
+import ./book { Pace, Pair, Pattern }
+import ./drawer { Drawer }
 import ./game { Tally }
 import ./loops { Stitch }
-import ./players { brisk_freehand, run_frames }
-import ./drawer { Drawer }
+import ./testing/games { brisk_freehand, gentle_eyelet, run_frames, wild_eyelet }
 
 // Times within a beat are in hundredths of a tick.
 type InWindow = Int where 100 <= it < 600
@@ -363,8 +363,6 @@ test "a game that's paused while it's behind the clock goes on without a jump" {
   expect machine.app.game.tick_in_beat == 7 and machine.app.game.tally.drops == 1
 }
 
-fn eyelet_at(pace: Pace) -> Pair { Pair { pattern: :eyelet, pace } }
-
 // No frame is drawn and no key is read while a save lasts.
 fn Machine.save(edit self, time: Duration) {
   @now += time
@@ -373,7 +371,7 @@ fn Machine.save(edit self, time: Duration) {
 
 // Knits the beat just as it falls due, and saves the row that it sends over the doorstep.
 fn after_save_at_beat_43(time: Duration) -> Machine {
-  var machine = at_beat(42, eyelet_at(:gentle))
+  var machine = at_beat(42, gentle_eyelet)
   machine.run_smoothly_to(42, 350)
   expect machine.app.drawer.is_saved()
   machine.app.act(:knit(:plain), machine.now)
@@ -418,7 +416,7 @@ test "a whole game in steady time has its full score, though every save is slow"
     (Pace.wild, 300ms, 2382),
   )
 
-  var machine = at_beat(0, eyelet_at(pace)), beat = 0, due = machine.time_of(0, 350)
+  var machine = at_beat(0, Pair { pattern: :eyelet, pace }), beat = 0, due = machine.time_of(0, 350)
   while machine.app.screen is :playing {
     was_outside = machine.app.game.scarf.doorstep
     machine.stutter(Wait { ms: 16 })
@@ -474,7 +472,7 @@ test "no saves of up to 0.4 s move the beat, and every key in steady time knits"
 
 // The key might be the later beat's, from a player who rested, and that mustn't cost a loop.
 test "a key in a save that spans a grace's last window and the next one counts for the later" {
-  var machine = at_beat(574, eyelet_at(:wild))
+  var machine = at_beat(574, wild_eyelet)
   machine.save(200ms)
   machine.run_smoothly_to(576, 570)
   machine.plan(576, :right(590))
@@ -515,7 +513,7 @@ test "an early key is forgiven just if it's right, in the grace of a save of ove
 
 // Misses beats 3 to 7, and types J for beat 10's K. That leaves one loop for beat 11's decrease.
 fn before_turned_decrease() -> Machine {
-  var machine = at_beat(2, eyelet_at(:wild))
+  var machine = at_beat(2, wild_eyelet)
   for beat in 7..=9 {
     machine.run_smoothly_to(beat, 350)
     machine.app.act(:knit(:plain), machine.now)
@@ -566,7 +564,7 @@ test "either of those keys does nothing if a long save made it early, or if it c
 
 test "a hold-up anywhere in the opening count gives its grace to beats 1 to 3" {
   var machine = at_beat(0)
-  machine.app.start(1, eyelet_at(:gentle), Moment.epoch(), machine.now)
+  machine.app.start(1, gentle_eyelet, Moment.epoch(), machine.now)
   machine.began = machine.now
   run_frames(edit machine.app, edit machine.now, each(0..4) * 1s + 500ms)
   machine.now += 250ms

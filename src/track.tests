@@ -1,5 +1,4 @@
-import ./book { Pair }
-import ./players { play_beats, started, wait_beats }
+import ./testing/games { gentle_eyelet, play_beats, started, wait_beats }
 
 test "a key is wholly inside the target just while it can be played" {
   var game = started(), frame = Frame.new((80, height))
@@ -25,7 +24,7 @@ test "the count hides no key" {
 }
 
 test "a stitch that differs from its chart is a small letter" {
-  var game = started(pair: Pair { pattern: :eyelet, pace: :gentle })
+  var game = started(pair: gentle_eyelet)
   var frame = Frame.new((80, height))
   wait_beats(edit game, 3)
   play_beats(edit game, 5)

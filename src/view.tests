@@ -2,11 +2,14 @@
 import bytes { Bytes }
 import io
 import system { FakeDisk }
-import ./book { Pattern, Pace, Pair }
+import ./book { Pace, Pattern }
 import ./drawer { Drawer, Keepsake }
 import ./game { due_tick }
 import ./loops { Loop }
-import ./players { brisk_freehand_keys, run_frames }
+import ./testing/games { brisk_freehand, gentle_eyelet, run_frames, wild_eyelet }
+import ./testing/keys {
+  down_arrow, escape, keys_to_cast_on, keys_to_choose, left_arrow, right_arrow, up_arrow,
+}
 
 with Fs, Disk, FileInfo, FileControl = FakeDisk.new()
 
@@ -46,7 +49,7 @@ fn Player.reach_beat(edit self) {
 
 fn at_first_beat() -> Player {
   var player = Player.new()
-  _ = player.press(brisk_freehand_keys)
+  _ = player.press(keys_to_cast_on(brisk_freehand))
   player.reach_beat()
   player
 }
@@ -73,13 +76,13 @@ test "each key of the pattern knits its stitch, with or without Caps Lock" {
 
 test "the screen talks the player through a rescue" {
   var player = at_first_beat()
-  (chase, back) = each(("dd", "aa"), ("\x1b[C\x1b[C", "\x1b[D\x1b[D"))
+  (chase, back) = each(("d", "a"), (right_arrow, left_arrow))
   expect player.press("k").contains("Stitches 6 = 7 +0 inc -0 dec -1 dropped +0 rescued")
   player.reach_beat()
   expect player.press("j").contains("Ladder!")
   expect player.press(" ").contains("→ Chase")
-  expect player.press(chase).contains("← Work it back")
-  expect player.press(back).contains("Nothing more to mend")
+  expect player.press(chase.repeat(2)).contains("← Work it back")
+  expect player.press(back.repeat(2)).contains("Nothing more to mend")
   expect player.press(" ").contains("Stitches 7 = 7 +0 inc -0 dec -1 dropped +1 rescued")
 }
 
@@ -88,7 +91,7 @@ test "the hook moves across the scarf, and a key with no job drops nothing" {
   _ = player.press("x\t")
   expect player.app.game.awaits_key()
 
-  (down, up) = each(("s", "w"), ("\x1b[B", "\x1b[A"))
+  (down, up) = each(("s", "w"), (down_arrow, up_arrow))
   _ = player.press("k")
   player.reach_beat()
   expect player.press(" ").contains("→ Chase")
@@ -143,11 +146,11 @@ test "a game that's left alone ends, and another can begin" {
 test "a finished scarf is in the drawer, holes and all" {
   var player = Player.new()
   expect player.press("o").contains("The drawer is empty")
-  expect player.press("\x1b").contains("R U N A W A Y")
+  expect player.press(escape).contains("R U N A W A Y")
 
   // The first game is left alone, and the second knits one stitch and later drops it.
   for stitches in 0..=1 {
-    _ = player.press(if stitches == 0 { brisk_freehand_keys } else { "\r" })
+    _ = player.press(if stitches == 0 { keys_to_cast_on(brisk_freehand) } else { "\r" })
     player.reach_beat()
     _ = player.press("j".repeat(stitches))
     for _ in 0..80 { player.wait(250ms) }
@@ -157,8 +160,8 @@ test "a finished scarf is in the drawer, holes and all" {
   expect player.app.drawer.entries[1].scarf.loops == player.app.game.scarf.loops
   first = player.press("o")
   expect first.contains("│││") and first.contains("╞══")
-  expect player.press("\x1b[C") != first and player.press("\x1b[D") == first
-  _ = player.press("\x1b[C\x1b[B")
+  expect player.press(right_arrow) != first and player.press(left_arrow) == first
+  _ = player.press(right_arrow + down_arrow)
   expect player.app.browsing == drawer_screen.Position { selected: 1, first_row: 0 }
 }
 
@@ -184,7 +187,7 @@ test "the drawer lists each pair's scarves from place 1, and opens on the curren
   var player = Player.new(drawer)
   expect player.press("o").lines().map(line => words(line)).has("Freehand Brisk 1 9 9 0")
   expect player.app.browsing == drawer_screen.Position { selected: 31 }
-  expect player.press("\x1b[A".repeat(31)).lines()[..4].map(line => words(line)) == [
+  expect player.press(up_arrow.repeat(31)).lines()[..4].map(line => words(line)) == [
     "Pattern Pace Place Score Rows Holes",
     "Eyelet Gentle 1 5 5 0",
     "Eyelet Wild 1 30 30 0",
@@ -204,11 +207,11 @@ test "the program starts with the latest scarf's pair, or else with Eyelet at Ge
   expect player.screen().contains("Leaf at Wild") and player.press("\r").contains("Leaf at Wild")
 }
 
-table Arrow | keys: Str | rows: Int | columns: Int {
-  up        | "\x1b[A"  | -1        | 0
-  down      | "\x1b[B"  | 1         | 0
-  left      | "\x1b[D"  | 0         | -1
-  right     | "\x1b[C"  | 0         | 1
+table Arrow | keys: Str   | rows: Int | columns: Int {
+  up        | up_arrow    | -1        | 0
+  down      | down_arrow  | 1         | 0
+  left      | left_arrow  | 0         | -1
+  right     | right_arrow | 0         | 1
 }
 
 test "the book's arrows stop at the ends, Esc changes nothing and Enter casts on" (
@@ -232,7 +235,7 @@ test "the book's arrows stop at the ends, Esc changes nothing and Enter casts on
     screen = player.press("\r")
     expect screen.contains(name) and screen.contains("{200 * (column + 1)} beats left")
   } else {
-    expect player.press("\x1b") == at_title and player.press("P") == in_book
+    expect player.press(escape) == at_title and player.press("P") == in_book
     _ = player.press("q")
     expect player.session.has_quit()
   }
@@ -249,20 +252,20 @@ test "P opens the book only once a game is over, and every screen of a game name
   finished = player.screen()
   expect finished.contains("Freehand at Brisk") and finished.contains("ranks 1 of 1")
   expect player.press("p").contains("Freehand at Brisk: Your best is 0 points")
-  expect player.press("\x1b[C").contains("Freehand at Wild: Not knitted yet")
-  expect player.press("\x1b") == finished and player.press("\r").contains("Freehand at Brisk")
+  expect player.press(right_arrow).contains("Freehand at Wild: Not knitted yet")
+  expect player.press(escape) == finished and player.press("\r").contains("Freehand at Brisk")
 }
 
 test "Q or Esc only pauses, even if the game paused itself before it read the key" {
   var player = at_first_beat()
   player.hold_up(1s)
-  expect player.press(each("q", "\x1b")).contains("Paused") and not player.session.has_quit()
+  expect player.press(each("q", escape)).contains("Paused") and not player.session.has_quit()
 }
 
 table Typed | keys: Str {
   q         | "q"
   capital_q | "Q"
-  escape    | "\x1b"
+  escape    | escape
   enter     | "\r"
   stitch    | "j"
   space     | " "
@@ -304,7 +307,7 @@ test "once the player has seen that the game paused itself, Q quits and Esc resu
   var player = at_first_beat()
   player.hold_up(1s)
   player.wait(200ms)
-  key = each("q", "\x1b")
+  key = each("q", escape)
   _ = player.press(key)
   expect if key == "q" { player.session.has_quit() } else { player.app.resume_count() == 3 }
 }
@@ -317,7 +320,7 @@ fn Player.expect_seven_misses(edit self) {
 
 test "a game that's left alone gets away after seven beats, though the machine stutters" {
   var player = Player.new()
-  _ = player.press(brisk_freehand_keys)
+  _ = player.press(keys_to_cast_on(brisk_freehand))
   between_stutters = each(930ms, 0s)
   end = player.now + 25s
   while player.now < end {
@@ -330,7 +333,7 @@ test "a game that's left alone gets away after seven beats, though the machine s
 
 test "a wrong key and then the right one drop a loop, though every frame is slow" {
   var player = Player.new()
-  _ = player.press(brisk_freehand_keys)
+  _ = player.press(keys_to_cast_on(brisk_freehand))
   while not (player.app.game.awaits_key() and player.app.game.tick_in_beat == due_tick) {
     player.hold_up(70ms)
   }
@@ -382,7 +385,7 @@ fn Player.carry_on(edit self) {
 
 test "a game that's left alone gets away after seven beats, however often it's paused" {
   var player = Player.new()
-  _ = player.press(brisk_freehand_keys)
+  _ = player.press(keys_to_cast_on(brisk_freehand))
   for _ in 0..20 {
     player.wait(1.2s)
     if player.app.screen is :finished { break }
@@ -401,8 +404,8 @@ test "the hook and the ladders stand still in the count, which starts again afte
   before = copy player.app.game
   _ = player.press("\r")
   player.wait(1s)
-  expect player.press("\x1b[C \r").contains("┃   2   ┃")
-  expect player.press(each("\x1b", "q")).contains("Paused") and not player.session.has_quit()
+  expect player.press("{right_arrow} \r").contains("┃   2   ┃")
+  expect player.press(each(escape, "q")).contains("Paused") and not player.session.has_quit()
   expect player.press("\r").contains("┃   3   ┃")
   while player.app.screen is :resuming(_) { player.hold_up(frame_time) }
   expect before.hook is not none and player.app.game.hook == before.hook
@@ -508,11 +511,11 @@ test "a first game is Eyelet at Gentle, which rises from 60 to 90 bpm by halfway
 
 test "Leaf at Brisk and Lace at Wild have no small letter, and each ranks 1 of 1" {
   var player = Player.new()
-  for (arrows, points, stitches) in [
-    ("\x1b[B\x1b[B\x1b[C", "1,582", "Stitches 9 = 7 +26 inc -24 dec"),
-    ("\x1b[B\x1b[C", "2,382", "Stitches 8 = 7 +128 inc -127 dec"),
+  for (pair, points, stitches) in [
+    (Pair { pattern: :leaf, pace: :brisk }, "1,582", "Stitches 9 = 7 +26 inc -24 dec"),
+    (Pair { pattern: :lace, pace: :wild }, "2,382", "Stitches 8 = 7 +128 inc -127 dec"),
   ] {
-    _ = player.press("p{arrows}\r")
+    _ = player.press(keys_to_cast_on(pair, from: player.app.pair()))
     seen = player.knit_from_screen()
     expect seen == seen.upper_ascii()
     player.expect_on_screen(["with {points} points. It ranks 1 of 1.", stitches])
@@ -533,7 +536,8 @@ test "an old scarf is ranked apart from two new ones, whose pair the next run st
   io.save("drawer/old.scarf", old_file)
   var player = Player.new(Drawer.load("drawer"))
   expect player.screen().contains("Freehand at Brisk")
-  expect player.press("p{"\x1b[A".repeat(4)}\x1b[D").contains("Eyelet at Gentle: Not knitted yet")
+  page = player.press(keys_to_choose(gentle_eyelet, from: brisk_freehand))
+  expect page.contains("Eyelet at Gentle: Not knitted yet")
   _ = player.press("\r")
   chart = player.knit_from_screen()
   expect player.screen().contains("with 782 points. It ranks 1 of 1.")
@@ -554,14 +558,14 @@ test "an old scarf is ranked apart from two new ones, whose pair the next run st
   expect player.screen().contains("Next scarf: Eyelet at Gentle")
   in_book = player.press("p")
   expect in_book.contains("Your best is 782 points")
-  expect player.press("\x1b[A\x1b[D") == in_book
-  expect player.press("\x1b[B\x1b[C").contains("Zigzag at Brisk")
-  expect player.press("\x1b").contains("Next scarf: Eyelet at Gentle")
+  expect player.press(up_arrow + left_arrow) == in_book
+  expect player.press(down_arrow + right_arrow).contains("Zigzag at Brisk")
+  expect player.press(escape).contains("Next scarf: Eyelet at Gentle")
 }
 
 test "Freehand at Wild gets away after seven beats, if it's left alone" {
   var player = Player.new()
-  screen = player.press("p{"\x1b[B".repeat(4)}\x1b[C\x1b[C\r")
+  screen = player.press(keys_to_cast_on(Pair { pattern: :freehand, pace: :wild }))
   expect screen.contains("Freehand at Wild   140 bpm   600 beats left")
   player.wait(12s)
   player.expect_on_screen(["The scarf got away, with 0 points", "593 beats left"])
@@ -569,7 +573,7 @@ test "Freehand at Wild gets away after seven beats, if it's left alone" {
 
 fn at_gentle(pattern: Pattern = :eyelet) -> Player {
   var player = Player.new()
-  _ = player.press("p{"\x1b[B".repeat(Int(pattern))}\r")
+  _ = player.press(keys_to_cast_on(Pair { pattern, pace: :gentle }))
   player
 }
 
@@ -593,7 +597,7 @@ fn Player.expect_ending(edit self, points: Int, holes: Int) {
   @expect_on_screen(["The scarf is finished, with {points} points. It ranks 1 of 1."])
   listed = words(@press("o").lines()[1]).words().list()
   expect listed[3] == "{points}" and listed[5] == "{holes}"
-  _ = @press("\x1b")
+  _ = @press(escape)
 }
 
 test "F puts a dropped loop back, and the ladder's warning goes" {
@@ -699,7 +703,7 @@ test "each game has one pin, whether or not the last game's was spent" {
 // Leaves one loop, so that beat 11 turns from L to j as it begins, and waits until that's due.
 fn at_turned_decrease() -> Player {
   var player = Player.new()
-  _ = player.press("p\x1b[C\x1b[C\r")
+  _ = player.press(keys_to_cast_on(wild_eyelet))
   _ = player.knit_to(10, missed: [3, 4, 5, 6, 7, 10])
   expect player.screen().lines()[4].starts_with(" decrease  ┃       L ")
   player.expect_on_screen(["+4 on the floor"])

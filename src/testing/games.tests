@@ -1,12 +1,11 @@
-// Ways to play a game, which several files of tests share.
-import ./app { App }
-import ./book { Pair }
-import ./game { Game, due_tick, ticks_per_beat }
+// Ways to play a Game, tick by tick, with no clock or screen.
+import ../app { App }
+import ../book { Pair }
+import ../game { Game, due_tick, ticks_per_beat }
 
 pub const brisk_freehand = Pair { pattern: :freehand, pace: :brisk }
-
-// These keys cast that on, from the title, when the drawer is empty.
-pub const brisk_freehand_keys = "p\x1b[B\x1b[B\x1b[B\x1b[B\x1b[C\r"
+pub const gentle_eyelet = Pair { pattern: :eyelet, pace: :gentle }
+pub const wild_eyelet = Pair { pattern: :eyelet, pace: :wild }
 
 pub fn wait_beats(edit game: Game, beats: Size) {
   for _ in 0..beats * ticks_per_beat { game.tick() }
