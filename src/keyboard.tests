@@ -1,9 +1,8 @@
 // These tests run the whole program, since a Session hands every key over at once.
-import server/scenarios { HostProcess, main_host, start_command, wait }
+import server/scenarios { HostProcess, main_host, wait }
 import ./book { Pace, Pair }
-import ./main as program
 import ./testing/keys { escape, keys_to_choose }
-import ./testing/terminals { press, screen_of, wait_until }
+import ./testing/terminals { on_machine, press, screen_of, start_program, type_at, wait_until }
 
 const no_drop = "Stitches 7 = 7 +0 inc -0 dec -0 dropped +0 rescued"
 const one_drop = "Stitches 6 = 7 +0 inc -0 dec -1 dropped +0 rescued"
@@ -12,7 +11,7 @@ fn beat_length(pace: Pace) -> Duration { 1m / pace.first_tempo }
 
 // Casts on Eyelet, and also returns when the first beat's window will close.
 fn cast_on(pace: Pace) -> (HostProcess, MonotonicTime) {
-  player = start_command("", has_terminal: true)
+  player = start_program()
   expect press(player, keys_to_choose(Pair { pattern: :eyelet, pace }))
     .contains("Eyelet at {pace.title}")
   player.type_text("\r")
@@ -20,7 +19,7 @@ fn cast_on(pace: Pace) -> (HostProcess, MonotonicTime) {
 }
 
 test "Esc, 35 ms before a window closes, pauses with that beat open" with scenarios {
-  scenarios.run(program.main, autostart: false, settings: ["XDG_DATA_HOME=/data"], () => {
+  on_machine(() => {
     (player, closes) = cast_on(:gentle)
     wait_until(closes - 35ms)
     paused = press(player, escape)
@@ -33,7 +32,7 @@ test "Esc, 35 ms before a window closes, pauses with that beat open" with scenar
 }
 
 test "J, 50 ms after a window has closed, knits nothing" with scenarios {
-  scenarios.run(program.main, autostart: false, settings: ["XDG_DATA_HOME=/data"], () => {
+  on_machine(() => {
     (player, closes) = cast_on(:gentle)
     wait_until(closes + 50ms)
     screen = press(player, "j")
@@ -43,7 +42,7 @@ test "J, 50 ms after a window has closed, knits nothing" with scenarios {
 
 test "a pause key isn't overtaken by a second frame that's due just after a stall" with scenarios {
   key = each("q", escape)
-  scenarios.run(program.main, autostart: false, settings: ["XDG_DATA_HOME=/data"], () => {
+  on_machine(() => {
     (player, closes) = cast_on(:gentle)
     type_at(player, closes - 5ms, key)
     main_host().pause(22ms)
@@ -55,7 +54,7 @@ test "a pause key isn't overtaken by a second frame that's due just after a stal
 // The simulated terminal takes 4 ms to draw a frame and read a key, which is when the next is due.
 test "a key that's read just as a frame falls due is still in time" with scenarios {
   key = each("q", "j", escape)
-  scenarios.run(program.main, autostart: false, settings: ["XDG_DATA_HOME=/data"], () => {
+  on_machine(() => {
     (player, closes) = cast_on(:wild)
     type_at(player, closes - 51ms, key)
     main_host().pause(52ms)
@@ -74,7 +73,7 @@ test "no loop drops from a pause key to the end of its count, however the machin
   stall: Stall,
   is_q: Bool,
 ) with scenarios {
-  scenarios.run(program.main, autostart: false, settings: ["XDG_DATA_HOME=/data"], () => {
+  on_machine(() => {
     (player, closes) = cast_on(pace)
     typed_at = closes - Duration.from_ms(before_ms)
     key = if is_q { "q" } else { escape }
@@ -93,15 +92,10 @@ test "no loop drops from a pause key to the end of its count, however the machin
   })
 }
 
-fn type_at(player: HostProcess, time: MonotonicTime, keys: Str) {
-  wait_until(time)
-  player.type_text(keys)
-}
-
 test "no pause reopens a window that has closed" with scenarios {
   delay = each(25ms, 45ms, 70ms)
   keys = each("q", escape, "{escape}\r")
-  scenarios.run(program.main, autostart: false, settings: ["XDG_DATA_HOME=/data"], () => {
+  on_machine(() => {
     (player, closes) = cast_on(:wild)
     type_at(player, closes + delay, keys)
     wait(100ms)
@@ -114,7 +108,7 @@ test "no pause reopens a window that has closed" with scenarios {
 test "an arrow in two pieces works, and neither widens a window nor moves the beat" with scenarios {
   lead = each(0ms, 20ms, 45ms)
   gap = each(1ms, 25ms, 45ms)
-  scenarios.run(program.main, autostart: false, settings: ["XDG_DATA_HOME=/data"], () => {
+  on_machine(() => {
     (player, closes) = cast_on(:wild)
     type_at(player, closes - lead, escape)
     type_at(player, closes - lead + gap, "[C")
@@ -137,7 +131,7 @@ test "an arrow in two pieces works, and neither widens a window nor moves the be
 }
 
 test "a stream of other keys doesn't hold a window open" with scenarios {
-  scenarios.run(program.main, autostart: false, settings: ["XDG_DATA_HOME=/data"], () => {
+  on_machine(() => {
     (player, closes) = cast_on(:wild)
     for ms in -20..50 { type_at(player, closes + Duration.from_ms(ms), "x") }
     screen = press(player, "j")

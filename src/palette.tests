@@ -1,14 +1,15 @@
 import extra/term_ui as ui
 import extra/tui { Color, Frame }
-import server/scenarios { HostProcess, start_command, wait }
+import server/scenarios { HostProcess, wait }
 import ./board
 import ./book { Pair }
 import ./loops { Loop, Origin, Points, State }
-import ./main as program
 import ./yarn
 import ./testing/games { play_beats, started, wait_beats, wild_eyelet }
 import ./testing/keys { down_arrow, escape, keys_to_choose }
-import ./testing/terminals { frame_after, knit_in_steady_time, press }
+import ./testing/terminals {
+  data_home, frame_after, knit_in_steady_time, on_machine, press, start_program,
+}
 
 with Palette = Fixed { supported: :ansi16 }
 
@@ -88,9 +89,8 @@ fn expect_readable(player: HostProcess, keys: Str, shown: [Str]) {
 }
 
 test "with 16 colors, every word and stitch of every screen can be read" with scenarios {
-  settings = ["XDG_DATA_HOME=/data", "TERM=xterm"]
-  scenarios.run(program.main, autostart: false, settings: settings, () => {
-    player = start_command("", has_terminal: true)
+  on_machine([data_home, "TERM=xterm"], () => {
+    player = start_program()
     expect_readable(player, "", ["R U N A W A Y"])
     expect_readable(player, "p", ["[Eyelet]"])
     for name in ["Zigzag", "Leaf", "Lace", "Freehand"] {
@@ -113,17 +113,16 @@ test "with 16 colors, every word and stitch of every screen can be read" with sc
 
 test "the title and the doorstep can be read on each terminal of 16 colors" with scenarios {
   term = each("TERM=linux", "TERM=screen")
-  scenarios.run(program.main, autostart: false, settings: ["XDG_DATA_HOME=/data", term], () => {
-    player = start_command("", has_terminal: true)
+  on_machine([data_home, term], () => {
+    player = start_program()
     expect_readable(player, "", ["R U N A W A Y"])
     expect_readable(player, "\r", ["doorstep"])
   })
 }
 
 test "with more colors, a stitch is still a darker shade of its stripe" with scenarios {
-  settings = ["XDG_DATA_HOME=/data", "TERM=xterm", "COLORTERM=truecolor"]
-  scenarios.run(program.main, autostart: false, settings: settings, () => {
-    player = start_command("", has_terminal: true)
+  on_machine([data_home, "TERM=xterm", "COLORTERM=truecolor"], () => {
+    player = start_program()
     _ = press(player, "")
     teal = Style { color: :rgb(35, 95, 90), background: :rgb(70, 190, 180) }
     expect frame_after(player.terminal_output()).runs()[2].any(run => run.style == teal)

@@ -1,23 +1,22 @@
 // These tests run several copies of the program on one simulated machine.
 import io
-import server/scenarios { HostProcess, becomes_true, set_disk_fault, start_command, wait }
+import server/scenarios { HostProcess, becomes_true, set_disk_fault, wait }
 import ./book { Pair }
 import ./drawer { Drawer }
-import ./main as program
 import ./testing/games { brisk_freehand, wild_eyelet }
 import ./testing/keys { keys_to_cast_on, keys_to_choose }
-import ./testing/terminals { knit_in_steady_time, press, screen_of }
-
-const folder = "/data/runaway-scarf"
+import ./testing/terminals {
+  knit_in_steady_time, on_machine, press, scarf_folder, screen_of, start_program,
+}
 
 fn saved_sizes() -> List<Int> {
-  Drawer.load(folder).entries.map(entry => entry.scarf.loops.size).sorted()
+  Drawer.load(scarf_folder).entries.map(entry => entry.scarf.loops.size).sorted()
 }
 
 test "two games at once each save their rows as they pass, even if one is killed" with scenarios {
-  scenarios.run(program.main, autostart: false, settings: ["XDG_DATA_HOME=/data"], () => {
-    first = start_command("", has_terminal: true)
-    second = start_command("", has_terminal: true)
+  on_machine(() => {
+    first = start_program()
+    second = start_program()
     for player in [first, second] { player.type_text(keys_to_cast_on(brisk_freehand)) }
     wait(17s)
     first.signal(:kill)
@@ -31,7 +30,7 @@ test "two games at once each save their rows as they pass, even if one is killed
 }
 
 fn start_game() -> HostProcess {
-  player = start_command("", has_terminal: true)
+  player = start_program()
   player.type_text(keys_to_cast_on(brisk_freehand))
   wait(1s)
   player
@@ -39,7 +38,7 @@ fn start_game() -> HostProcess {
 
 test "rows that a full disk refused are saved by a retry, or however play ends" with scenarios {
   ending = each("retry", "quit", "Ctrl-C", "SIGTERM", "SIGHUP")
-  scenarios.run(program.main, autostart: false, settings: ["XDG_DATA_HOME=/data"], () => {
+  on_machine(() => {
     player = start_game()
     set_disk_fault(:full)
     wait(16s)
@@ -63,9 +62,9 @@ test "rows that a full disk refused are saved by a retry, or however play ends" 
 }
 
 test "the beat waits for a slow disk, and then goes on by itself" with scenarios {
-  scenarios.run(program.main, autostart: false, settings: ["XDG_DATA_HOME=/data"], () => {
+  on_machine(() => {
     _player = start_game()
-    set_disk_fault(:stalled(folder))
+    set_disk_fault(:stalled(scarf_folder))
     wait(20s)
     set_disk_fault(:ok)
 
@@ -79,8 +78,8 @@ test "the beat waits for a slow disk, and then goes on by itself" with scenarios
 }
 
 test "on a slow disk, the program keeps the time of a player who doesn't look" with scenarios {
-  scenarios.run(program.main, autostart: false, settings: ["XDG_DATA_HOME=/data"], () => {
-    player = start_command("", has_terminal: true)
+  on_machine(() => {
+    player = start_program()
     expect press(player, keys_to_choose(wild_eyelet)).contains("Eyelet at Wild")
 
     // A save has two syncs. The first is at beat 43, and the second at beat 50.
@@ -93,8 +92,8 @@ test "on a slow disk, the program keeps the time of a player who doesn't look" w
 }
 
 test "the next run starts with the pair of a game that was quit part way" with scenarios {
-  scenarios.run(program.main, autostart: false, settings: ["XDG_DATA_HOME=/data"], () => {
-    first = start_command("", has_terminal: true)
+  on_machine(() => {
+    first = start_program()
     keys = keys_to_cast_on(Pair { pattern: :zigzag, pace: :wild })
     expect press(first, keys).contains("Zigzag at Wild")
     wait(9s)
@@ -102,18 +101,18 @@ test "the next run starts with the pair of a game that was quit part way" with s
     first.type_text("q")
     expect first.wait_for_exit(1s) == 0
 
-    second = start_command("", has_terminal: true)
+    second = start_program()
     expect press(second, "").contains("Next scarf: Zigzag at Wild")
     expect press(second, "o").contains("Zigzag")
   })
 }
 
 test "a folder that's removed in a game is made again, with no warning" with scenarios {
-  scenarios.run(program.main, autostart: false, settings: ["XDG_DATA_HOME=/data"], () => {
+  on_machine(() => {
     player = start_game()
     wait(16s)
     expect saved_sizes() == [5 * 7]
-    io.remove_tree(folder)
+    io.remove_tree(scarf_folder)
     wait(10s)
     player.type_text("q")
     expect player.wait_for_exit(1s) == 0 and not player.terminal_output().contains("Not saved")
@@ -122,16 +121,17 @@ test "a folder that's removed in a game is made again, with no warning" with sce
 }
 
 test "a file in the folder's place is left alone, and the save waits for it to go" with scenarios {
-  scenarios.run(program.main, autostart: false, settings: ["XDG_DATA_HOME=/data"], () => {
+  on_machine(() => {
     player = start_game()
-    io.remove_tree(folder)
-    io.save(folder, "socks")
+    io.remove_tree(scarf_folder)
+    io.save(scarf_folder, "socks")
     wait(14s)
     expect screen_of(player).contains("Not saved")
     wait(10s)
-    expect screen_of(player).contains("The scarf got away") and io.read_text(folder) == "socks"
+    expect screen_of(player).contains("The scarf got away")
+      and io.read_text(scarf_folder) == "socks"
 
-    io.remove(folder)
+    io.remove(scarf_folder)
     wait(2s)
     expect not screen_of(player).contains("Not saved") and saved_sizes() == [8 * 7 + 6]
   })

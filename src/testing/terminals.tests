@@ -1,6 +1,18 @@
 // Ways to work the whole program's terminal, which the tests on a simulated machine share.
 import extra/tui
-import server/scenarios { HostProcess, wait }
+import server/scenarios { HostProcess, start_command, wait }
+import ../main as program
+
+// Where the program keeps its scarves, unless a test gives other settings.
+pub const scarf_folder = "/data/runaway-scarf"
+pub const data_home = "XDG_DATA_HOME=/data"
+
+// Runs a scene on a simulated machine that has the program, and these environment variables.
+pub fn on_machine(settings: [Str] = [data_home], scene: fn()) {
+  scenarios.run(program.main, autostart: false, settings: settings, scene)
+}
+
+pub fn start_program() -> HostProcess { start_command("", has_terminal: true) }
 
 // Returns what a terminal shows after this output.
 pub fn frame_after(output: Str) -> tui.Frame {
@@ -31,4 +43,9 @@ pub fn knit_in_steady_time(player: HostProcess, keys: Str) {
     player.type_text("{key}")
     beat_begins += length
   }
+}
+
+pub fn type_at(player: HostProcess, time: MonotonicTime, keys: Str) {
+  wait_until(time)
+  player.type_text(keys)
 }
