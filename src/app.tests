@@ -50,7 +50,7 @@ test "the beat keeps time at any frame rate, until the game falls 0.4 s behind" 
   expect app.screen is :paused
 }
 
-type Move = hit | miss | chase | pause | stall | key(Action)
+type Turn = hit | miss | chase | pause | stall | key(Action)
 
 // A run of the program that checks the drawer after every tick and key.
 type Sitting { app: App, now: MonotonicTime, earlier_scarves: List<Keepsake> = [] }
@@ -100,9 +100,9 @@ fn Sitting.reach_next_beat(edit self) {
   }
 }
 
-fn Sitting.make(edit self, move: Move) {
+fn Sitting.make(edit self, turn: Turn) {
   if @app.screen is :finished { return }
-  match move {
+  match turn {
     :hit => {
       @reach_next_beat()
       @press(:knit(@app.game.stream.upcoming.first() else :plain))
@@ -117,7 +117,7 @@ fn Sitting.make(edit self, move: Move) {
     }
     :pause | :stall => {
       before = copy @app.game
-      if move is :pause { @app.pause() }
+      if turn is :pause { @app.pause() }
       @now += 1m
       @wait(16ms)
       for action in [Action.knit(:plain), :switch_tool, :steer(:to_door), :pin] { @press(action) }
@@ -132,12 +132,12 @@ fn Sitting.make(edit self, move: Move) {
 
 test "the drawer and the disk follow the doorstep through a game with rescues and pauses" {
   var sitting = Sitting.new(1)
-  rescue: List<Move> = [:miss, :hit, :pause, :chase]
-  half_a_rescue: List<Move> = [:miss, :hit, :key(:switch_tool), :stall, :key(:switch_tool)]
+  rescue: List<Turn> = [:miss, :hit, :pause, :chase]
+  half_a_rescue: List<Turn> = [:miss, :hit, :key(:switch_tool), :stall, :key(:switch_tool)]
   while sitting.app.screen is :playing {
-    for moves in [rescue, rescue, half_a_rescue] {
+    for turns in [rescue, rescue, half_a_rescue] {
       for _ in 0..12 { sitting.make(:hit) }
-      for move in moves { sitting.make(move) }
+      for turn in turns { sitting.make(turn) }
       sitting.save()
     }
   }
@@ -147,11 +147,11 @@ test "the drawer and the disk follow the doorstep through a game with rescues an
   expect Drawer.load("drawer").entries.map(entry => entry.score) == [game.scarf.score()]
 }
 
-test "any play keeps each game's rows, even if two games get one name" (moves: List<Move>) {
+test "any play keeps each game's rows, even if two games get one name" (turns: List<Turn>) {
   var sitting = Sitting.new(1)
   for _ in 0..2 {
     while sitting.app.game.scarf.doorstep == 0 { sitting.make(:hit) }
-    for move in moves { sitting.make(move) }
+    for turn in turns { sitting.make(turn) }
     sitting.save()
 
     // The games are alike, and of two with the same score, the older comes first.

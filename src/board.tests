@@ -1,10 +1,7 @@
 import ./book { Pace, Pair, Pattern }
-import ./hook { Direction }
-import ./loops { Stitch }
 import ./stream { max_width }
-import ./testing/games { play_beats, started, wait_beats }
-
-type Move = play(u8) | wait | press(Stitch) | hook | needles | steer(Direction) | pin
+import ./testing/games { Move, make_move, play_beats, started, wait_beats }
+import ./testing/swatches { fully_mended }
 
 // Does as the screen says, and returns false if it has nothing more to mend.
 fn follow_advice(edit game: Game) -> Bool {
@@ -29,27 +26,12 @@ test "any game can be drawn, and its advice mends all that can be" (
   moves: List<Move>,
 ) {
   var game = started(seed, pair), session = ui.Session.new((80, 24))
-  for move in moves {
-    match move {
-      :play(beats) => play_beats(edit game, beats)
-      :wait => wait_beats(edit game, 1)
-      :press(stitch) => game.press(stitch)
-      :hook => game.take_hook()
-      :needles => game.take_needles()
-      :steer(direction) => game.move_hook(direction)
-      :pin => game.use_pin()
-    }
-  }
-
+  for move in moves { make_move(edit game, move) }
   frame = session.render((edit provider) => with ui.View = edit provider { show(game) })
   expect frame.text().contains("Stitches {game.scarf.stitch_count()} = ")
   expect game.scarf.loops.chunks_by(each => each.row).all(row => row.size <= max_width)
 
-  var mended = copy game.scarf
-  for id in 0..mended.loops.size {
-    if mended.can_mend(id) { mended.mend(id) }
-  }
-
+  mended = fully_mended(game.scarf)
   var keys = 0
   while follow_advice(edit game) {
     keys += 1

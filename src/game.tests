@@ -1,6 +1,6 @@
 import ./book { Pace }
 import ./scarf { floor_rows }
-import ./testing/games { brisk_freehand, play_beats, started, wait_beats }
+import ./testing/games { Move, brisk_freehand, make_move, play_beats, started, wait_beats }
 
 test "the right key counts only near the beat, and a miss drops just one loop" {
   var game = started()
@@ -190,21 +190,11 @@ test "the pin keeps the scarf from running away, in the beat that drops its last
   expect game.phase is :knitting and game.last_outcome == :knitted
 }
 
-type Move = play(u8) | wait(Tick) | press(Stitch) | hook | needles | steer(Direction) | pin
-
 test "any game keeps its rules, and comes to an end" (seed: u8, pair: Pair, moves: List<Move>) {
   var game = started(seed, pair)
   for move in moves {
     was = copy game.scarf
-    match move {
-      :play(beats) => play_beats(edit game, beats)
-      :wait(ticks) => for _ in 0..=ticks { game.tick() }
-      :press(stitch) => game.press(stitch)
-      :hook => game.take_hook()
-      :needles => game.take_needles()
-      :steer(direction) => game.move_hook(direction)
-      :pin => game.use_pin()
-    }
+    make_move(edit game, move)
 
     expect game.scarf.outside()[..was.doorstep] == was.outside()
     expect game.scarf.width() <= stream.max_width

@@ -5,7 +5,7 @@ import ./board
 import ./book { Pair }
 import ./loops { Loop, Origin, Points, State }
 import ./yarn
-import ./testing/games { play_beats, started, wait_beats, wild_eyelet }
+import ./testing/games { Move, make_move, started, wild_eyelet }
 import ./testing/keys { down_arrow, escape, keys_to_choose }
 import ./testing/terminals {
   data_home, frame_after, knit_in_steady_time, on_machine, press, start_program,
@@ -66,18 +66,9 @@ test "with 16 colors, a loop of any kind can be read, in any stripe" {
   expect unreadable_in(in_16_colors(frame)) == []
 }
 
-type Move = play(u8) | wait | hook
-
 test "with 16 colors, any game can be read" (pair: Pair, moves: List<Move>) {
   var game = started(pair: pair), session = ui.Session.new((80, 24))
-  for move in moves {
-    match move {
-      :play(beats) => play_beats(edit game, beats)
-      :wait => wait_beats(edit game, 1)
-      :hook => if game.hook is none { game.take_hook() } else { game.take_needles() }
-    }
-  }
-
+  for move in moves { make_move(edit game, move) }
   frame = session.render((edit provider) => with ui.View = edit provider { board.show(game) })
   expect unreadable_in(in_16_colors(frame)) == []
 }

@@ -1,22 +1,4 @@
-// Casts on, and follows a chart: v is a plain stitch, o an increase and A a decrease. Spaces are
-// only there to show the rows.
-fn knitted(width: Size, chart: Str) -> Scarf {
-  var scarf = Scarf.cast_on(width)
-  scarf.follow(chart)
-  scarf
-}
-
-fn Scarf.follow(edit self, chart: Str) {
-  for symbol in chart.chars {
-    match symbol {
-      'v' => @knit(:plain, 1)
-      'o' => @knit(:increase, 1)
-      'A' => @knit(:decrease, 1)
-      ' ' => {}
-      else => panic("a chart has no {symbol}")
-    }
-  }
-}
+import ./testing/swatches { follow, fully_mended, knitted }
 
 fn Scarf.origins(self, row: Size) -> List<Origin> {
   @loops.filter(each => each.row == row).map(each => each.origin)
@@ -85,14 +67,14 @@ test "a ladder ends at an increase, which holds nothing" {
 test "later rows have a gap where the loop was dropped" {
   var scarf = knitted(3, "v")
   scarf.drop_loop()
-  scarf.follow("v vv")
+  follow(edit scarf, "v vv")
   expect scarf.picture_after_runs(1) == "#.# #.# #.#"
 }
 
 test "a decrease reaches across a gap, and doesn't hold it" {
   var scarf = knitted(3, "v")
   scarf.drop_loop()
-  scarf.follow("v A")
+  follow(edit scarf, "v A")
   expect scarf.origins(2) == [:carried(4), :decrease(3, 5)] and scarf.stitch_count() == 1
 }
 
@@ -119,7 +101,7 @@ test "a decrease is mended only after both of its branches, and then it counts a
 test "a whole ladder is mended at once, with its branches and gaps, and another runs on" {
   var scarf = knitted(5, "AAv Av")
   scarf.drop_loop()
-  scarf.follow("v")
+  follow(edit scarf, "v")
   scarf.drop_loop()
   for _ in 0..each(0..4) { scarf.run_ladders() }
   scarf.mend_ladder(12)
@@ -130,7 +112,7 @@ test "a whole ladder is mended at once, with its branches and gaps, and another 
 test "a row is scored when it passes the doorstep, and no sooner" {
   var scarf = knitted(2, "vv".repeat(floor_rows))
   expect scarf.outside().size == 2 and scarf.score() == 0  // Casting on earns nothing.
-  scarf.follow("v")
+  follow(edit scarf, "v")
   expect scarf.outside().size == 4 and scarf.score() == 2
 }
 
@@ -145,7 +127,7 @@ test "once a ladder's foot is outside it can't be mended, and its gap closes" {
   var scarf = knitted(2, "vv".repeat(floor_rows))
   scarf.drop_loop()
   for _ in 0..floor_rows { scarf.run_ladders() }
-  scarf.follow("v v")
+  follow(edit scarf, "v v")
   expect scarf.picture() == "##" + " .#".repeat(floor_rows + 1) + " #"
   for id in 0..scarf.loops.size { expect not scarf.can_mend(id) }
 }
@@ -155,9 +137,9 @@ test "one lost branch puts a decrease past saving" {
   scarf.drop_loop()
   scarf.run_ladders()
   scarf.mend(each(0, 1))
-  scarf.follow("v".repeat(floor_rows - 2))
+  follow(edit scarf, "v".repeat(floor_rows - 2))
   expect not scarf.is_past_saving(3) and scarf.width() == 2
-  scarf.follow("v v")
+  follow(edit scarf, "v v")
   expect scarf.is_past_saving(3) and scarf.width() == 1
 }
 
@@ -177,7 +159,7 @@ fn Scarf.try_step(edit self, step: Step) {
   count = @stitch_count()
   match step {
     :knit(stitch) => if count >= max(stitch.takes, 1) { @knit(stitch, 1) }
-    :knit_row => @follow("v".repeat(count))
+    :knit_row => follow(edit self, "v".repeat(count))
     :drop => if count >= 1 { @drop_loop() }
     :run => @run_ladders()
     :mend => for id in reverse 0..@loops.size {
@@ -204,14 +186,10 @@ test "a gap closes only if no mending could bring its loop back" (steps: List<St
   var scarf = knitted(4, "Avv")
   scarf.drop_loop()
   scarf.run_ladders()
-  scarf.follow("vv".repeat(floor_rows - 2))
+  follow(edit scarf, "vv".repeat(floor_rows - 2))
   for step in steps {
     scarf.try_step(step)
-    var mended = copy scarf
-    for id in 0..mended.loops.size {
-      if mended.can_mend(id) { mended.mend(id) }
-    }
-
+    mended = fully_mended(scarf)
     for id, each in mended.loops {
       expect scarf.is_past_saving(id) == not each.is_knitted()
       expect not each.is_knitted() or (mended.holder(id) is none) == (id >= mended.next)

@@ -2,7 +2,12 @@ import ./book { Pace, Pattern }
 import ./testing/games { brisk_freehand, gentle_eyelet }
 
 // Knits the stitches that `plays` accepts, lets the others go by, and returns the whole stream.
-fn follow(seed: Int, pair: Pair, edit fabric: Scarf, plays: fn(Stitch) -> Bool) -> List<Stitch> {
+fn work_stream(
+  seed: Int,
+  pair: Pair,
+  edit fabric: Scarf,
+  plays: fn(Stitch) -> Bool,
+) -> List<Stitch> {
   var stream = Stream.new(seed, pair, fabric), asked = List<Stitch>()
   while stream.upcoming.first() is some(stitch) {
     if plays(stitch) { fabric.knit(stitch, 1) }
@@ -23,7 +28,7 @@ fn follow(seed: Int, pair: Pair, edit fabric: Scarf, plays: fn(Stitch) -> Bool) 
 test "a pattern has every kind of stitch, and keeps the scarf a sensible width" {
   var fabric = Scarf.cast_on(7)
   pace = each(Pace.all)
-  asked = follow(each(0..10), Pair { pattern: :freehand, pace }, edit fabric, _ => true)
+  asked = work_stream(each(0..10), Pair { pattern: :freehand, pace }, edit fabric, _ => true)
   expect asked.size == pace.beats and 5 <= fabric.stitch_count() <= 10
   for kind in Stitch.all {
     expect asked.count(stitch => stitch == kind) >= pace.beats / 10
@@ -34,7 +39,7 @@ test "playing only one kind of stitch neither bursts the doorway nor ends the sc
   var fabric = Scarf.cast_on(7)
   kind = each(Stitch.all)
   pair = Pair { pattern: each(Pattern.all), pace: each(Pace.all) }
-  _ = follow(each(0..5), pair, edit fabric, stitch => stitch == kind)
+  _ = work_stream(each(0..5), pair, edit fabric, stitch => stitch == kind)
   expect fabric.stitch_count() >= 1
 }
 
@@ -55,7 +60,7 @@ test "the shaping thickens from a quarter to a half over the whole game, at any 
   var early = 0, late = 0
   for seed in 0..20 {
     var fabric = Scarf.cast_on(7)
-    asked = follow(seed, Pair { pattern: :freehand, pace }, edit fabric, _ => true)
+    asked = work_stream(seed, Pair { pattern: :freehand, pace }, edit fabric, _ => true)
     early += asked.first_items(quarter).count(stitch => stitch is not :plain)
     late += asked.last_items(quarter).count(stitch => stitch is not :plain)
   }

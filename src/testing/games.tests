@@ -2,6 +2,8 @@
 import ../app { App }
 import ../book { Pair }
 import ../game { Game, due_tick, ticks_per_beat }
+import ../hook { Direction }
+import ../loops { Stitch }
 
 pub const brisk_freehand = Pair { pattern: :freehand, pace: :brisk }
 pub const gentle_eyelet = Pair { pattern: :eyelet, pace: :gentle }
@@ -34,5 +36,31 @@ pub fn run_frames(edit app: App, edit now: MonotonicTime, time: Duration) {
   while now < end {
     now += min(16ms, end - now)
     app.catch_up(now)
+  }
+}
+
+type Ticks = Int where 1 <= it <= ticks_per_beat
+
+// All that a player can do, for the tests that draw a list of these.
+pub type Move =
+  | play_beats(u8)
+  | wait_ticks(Ticks)
+  | wait_beat
+  | press(Stitch)
+  | take_hook
+  | take_needles
+  | steer(Direction)
+  | use_pin
+
+pub fn make_move(edit game: Game, move: Move) {
+  match move {
+    :play_beats(beats) => play_beats(edit game, beats)
+    :wait_ticks(ticks) => for _ in 0..ticks { game.tick() }
+    :wait_beat => wait_beats(edit game, 1)
+    :press(stitch) => game.press(stitch)
+    :take_hook => game.take_hook()
+    :take_needles => game.take_needles()
+    :steer(direction) => game.move_hook(direction)
+    :use_pin => game.use_pin()
   }
 }
