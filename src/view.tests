@@ -1,4 +1,3 @@
-// A Session runs the view with no terminal.
 import bytes { Bytes }
 import io
 import system { FakeDisk }
@@ -6,53 +5,13 @@ import ./book { Pace, Pattern }
 import ./drawer { Drawer, Keepsake }
 import ./game { due_tick }
 import ./loops { Loop }
-import ./testing/games { brisk_freehand, gentle_eyelet, run_frames, wild_eyelet }
+import ./testing/games { brisk_freehand, gentle_eyelet, wild_eyelet }
 import ./testing/keys {
   down_arrow, escape, keys_to_cast_on, keys_to_choose, left_arrow, right_arrow, up_arrow,
 }
+import ./testing/players { Player, at_first_beat, has_small_letter, playing }
 
 with Fs, Disk, FileInfo, FileControl = FakeDisk.new()
-
-type Player { app: App, session: ui.Session, now: MonotonicTime }
-
-fn Player.new(take drawer: Drawer = Drawer.new()) -> Player {
-  Player { app: App.new(drawer), session: ui.Session.new((80, 24)), now: Clock.monotonic() }
-}
-
-fn Player.screen(edit self) -> Text {
-  frame = @session.render((edit provider) => with ui.View = edit provider { show(edit @app, @now) })
-  frame.text()
-}
-
-fn Player.press(edit self, keys: Str) -> Text {
-  @session.send_keys(keys)
-  @screen()
-}
-
-// The program doesn't run for this long, and then draws a frame.
-fn Player.hold_up(edit self, time: Duration) {
-  @session.advance(time)
-  @now += time
-  _ = @screen()
-}
-
-// Waits at least this long. To be quick, it draws only every other frame.
-fn Player.wait(edit self, time: Duration) {
-  end = @now + time
-  while @now < end { @hold_up(frame_time * 2) }
-}
-
-// Waits until the next beat is due.
-fn Player.reach_beat(edit self) {
-  while not (@app.game.awaits_key() and @app.game.tick_in_beat == due_tick) { @wait(frame_time) }
-}
-
-fn at_first_beat() -> Player {
-  var player = Player.new()
-  _ = player.press(keys_to_cast_on(brisk_freehand))
-  player.reach_beat()
-  player
-}
 
 test "the title screen teaches the keys" {
   var player = Player.new()
@@ -66,7 +25,7 @@ test "each key of the pattern knits its stitch, with or without Caps Lock" {
   keys = each(["j", "k", "l"], ["J", "K", "L"])
   for _ in 0..26 {
     player.reach_beat()
-    _ = player.press(keys[Int(player.app.game.stream.upcoming[0])])
+    _ = player.press(keys[Int(player.game().stream.upcoming[0])])
   }
 
   screen = player.screen()
@@ -89,7 +48,7 @@ test "the screen talks the player through a rescue" {
 test "the hook moves across the scarf, and a key with no job drops nothing" {
   var player = at_first_beat()
   _ = player.press("x\t")
-  expect player.app.game.awaits_key()
+  expect player.game().awaits_key()
 
   (down, up) = each(("s", "w"), (down_arrow, up_arrow))
   _ = player.press("k")
@@ -108,9 +67,9 @@ test "carrying on counts 3, 2, 1 between the bars, and then that beat can drop a
     player.wait(790ms)
   }
 
-  expect player.screen().contains("J K L knit") and player.app.game.tally.drops == 0
+  expect player.screen().contains("J K L knit") and player.game().tally.drops == 0
   player.wait(300ms)
-  expect player.app.game.tally.drops == 1
+  expect player.game().tally.drops == 1
 }
 
 test "a pause, a stall or a small window stops the beat" {
@@ -118,7 +77,7 @@ test "a pause, a stall or a small window stops the beat" {
   cause = each("pause", "stall", "shrink")
   match cause {
     "pause" => _ = player.press("q")
-    "stall" => player.hold_up(1m)
+    "stall" => player.draw_after(1m)
     else => {
       player.session.resize((79, 24))
       expect player.screen().contains("80 by 24")
@@ -132,7 +91,7 @@ test "a pause, a stall or a small window stops the beat" {
   expect player.screen().contains("only what's past the doorstep counts.")
   player.carry_on()
   expect not player.press("j").contains("Paused")
-  expect player.app.game.streak == 1 and player.app.game.tally.drops == 0
+  expect player.game().streak == 1 and player.game().tally.drops == 0
   expect player.press("q").contains("Paused. ")
 }
 
@@ -157,7 +116,7 @@ test "a finished scarf is in the drawer, holes and all" {
   }
 
   expect player.screen().contains("It ranks 2 of 2.")
-  expect player.app.drawer.entries[1].scarf.loops == player.app.game.scarf.loops
+  expect player.drawer().entries[1].scarf.loops == player.game().scarf.loops
   first = player.press("o")
   expect first.contains("│││") and first.contains("╞══")
   expect player.press(right_arrow) != first and player.press(left_arrow) == first
@@ -258,7 +217,7 @@ test "P opens the book only once a game is over, and every screen of a game name
 
 test "Q or Esc only pauses, even if the game paused itself before it read the key" {
   var player = at_first_beat()
-  player.hold_up(1s)
+  player.draw_after(1s)
   expect player.press(each("q", escape)).contains("Paused") and not player.session.has_quit()
 }
 
@@ -279,10 +238,10 @@ test "keys that are typed in a hold-up quit, pause and resume as they would have
   var prompt = Player.new(), held_up = Player.new()
   _ = prompt.press("\r")
   _ = held_up.press("\r")
-  held_up.hold_up(if is_long { 1s } else { 200ms })
+  held_up.draw_after(if is_long { 1s } else { 200ms })
   if then_saves_slowly {
     held_up.app.pass_save(1s)
-    held_up.hold_up(1s)
+    held_up.draw_after(1s)
   }
 
   var is_still_paused = is_long
@@ -291,11 +250,11 @@ test "keys that are typed in a hold-up quit, pause and resume as they would have
     _ = held_up.press(key.keys)
     if key is not :stitch | :space { is_still_paused = false }
     if is_still_paused {
-      expect held_up.app.screen is :paused
-    } else if is_long and prompt.app.screen is :playing {
+      expect held_up.stage() is :paused
+    } else if is_long and prompt.stage() is :playing {
       expect held_up.app.resume_count() == 3
     } else {
-      expect held_up.app.screen == prompt.app.screen
+      expect held_up.stage() == prompt.stage()
     }
 
     expect held_up.session.has_quit() == prompt.session.has_quit()
@@ -305,7 +264,7 @@ test "keys that are typed in a hold-up quit, pause and resume as they would have
 
 test "once the player has seen that the game paused itself, Q quits and Esc resumes" {
   var player = at_first_beat()
-  player.hold_up(1s)
+  player.draw_after(1s)
   player.wait(200ms)
   key = each("q", escape)
   _ = player.press(key)
@@ -319,12 +278,11 @@ fn Player.expect_seven_misses(edit self) {
 }
 
 test "a game that's left alone gets away after seven beats, though the machine stutters" {
-  var player = Player.new()
-  _ = player.press(keys_to_cast_on(brisk_freehand))
+  var player = playing(brisk_freehand)
   between_stutters = each(930ms, 0s)
   end = player.now + 25s
   while player.now < end {
-    player.hold_up(70ms)
+    player.draw_after(70ms)
     player.wait(between_stutters)
   }
 
@@ -332,35 +290,34 @@ test "a game that's left alone gets away after seven beats, though the machine s
 }
 
 test "a wrong key and then the right one drop a loop, though every frame is slow" {
-  var player = Player.new()
-  _ = player.press(keys_to_cast_on(brisk_freehand))
-  while not (player.app.game.awaits_key() and player.app.game.tick_in_beat == due_tick) {
-    player.hold_up(70ms)
+  var player = playing(brisk_freehand)
+  while not (player.game().awaits_key() and player.game().tick_in_beat == due_tick) {
+    player.draw_after(70ms)
   }
 
   player.session.send_keys("kj")
-  player.hold_up(70ms)
+  player.draw_after(70ms)
   expect player.screen().contains("Stitches 6 = 7 +0 inc -0 dec -1 dropped")
-  expect player.app.game.streak == 0
+  expect player.game().streak == 0
 }
 
 test "on a smooth machine, a window isn't kept open for much more than a frame" {
   var player = at_first_beat()
-  player.hold_up(each(0..16) * 1ms)
-  while player.app.game.awaits_key() {
+  player.draw_after(each(0..16) * 1ms)
+  while player.game().awaits_key() {
     was_behind = player.app.is_behind()
     timeout = player.session.next_timeout() else panic("a frame is due")
     expect timeout <= if was_behind { 4ms } else { 16ms }
-    player.hold_up(timeout)
-    expect player.app.game.awaits_key() != was_behind
+    player.draw_after(timeout)
+    expect player.game().awaits_key() != was_behind
   }
 }
 
 test "a hold-up in the grace of another pauses the game, which says why" {
   var player = at_first_beat()
-  player.hold_up(300ms)
+  player.draw_after(300ms)
   player.wait(500ms)
-  player.hold_up(300ms)
+  player.draw_after(300ms)
   screen = player.screen()
   expect screen.contains("Paused") and screen.contains("held up") and screen.contains("Stitches 7")
 }
@@ -368,27 +325,20 @@ test "a hold-up in the grace of another pauses the game, which says why" {
 test "a lone hold-up doesn't pause the game, and the next two beats drop nothing" {
   var player = at_first_beat()
   player.session.send_keys("j")
-  player.hold_up(230ms)
-  while player.app.game.stream.beat < 3 {
-    expect player.app.screen is :playing
-    player.wait(frame_time)
+  player.draw_after(230ms)
+  while player.game().stream.beat < 3 {
+    expect player.stage() is :playing
+    player.wait()
   }
 
-  expect player.app.game.streak == 1 and player.app.game.tally.drops == 0
-}
-
-// Carries on from a pause, and waits until play has begun again.
-fn Player.carry_on(edit self) {
-  _ = @press("\r")
-  while @app.screen is not :playing { @wait(frame_time) }
+  expect player.game().streak == 1 and player.game().tally.drops == 0
 }
 
 test "a game that's left alone gets away after seven beats, however often it's paused" {
-  var player = Player.new()
-  _ = player.press(keys_to_cast_on(brisk_freehand))
+  var player = playing(brisk_freehand)
   for _ in 0..20 {
     player.wait(1.2s)
-    if player.app.screen is :finished { break }
+    if player.stage() is :finished { break }
     _ = player.press("q")
     player.carry_on()
   }
@@ -401,15 +351,15 @@ test "the hook and the ladders stand still in the count, which starts again afte
   _ = player.press("k")
   player.reach_beat()
   _ = player.press(" q")
-  before = copy player.app.game
+  before = copy player.game()
   _ = player.press("\r")
   player.wait(1s)
   expect player.press("{right_arrow} \r").contains("┃   2   ┃")
   expect player.press(each(escape, "q")).contains("Paused") and not player.session.has_quit()
   expect player.press("\r").contains("┃   3   ┃")
-  while player.app.screen is :resuming(_) { player.hold_up(frame_time) }
-  expect before.hook is not none and player.app.game.hook == before.hook
-  expect player.app.screen is :playing and player.app.game.scarf == before.scarf
+  while player.stage() is :resuming(_) { player.draw_after(16ms) }
+  expect before.hook is not none and player.game().hook == before.hook
+  expect player.stage() is :playing and player.game().scarf == before.scarf
 }
 
 test "a long hold-up or a small window pauses the count" {
@@ -417,7 +367,7 @@ test "a long hold-up or a small window pauses the count" {
   _ = player.press("q\r")
   player.wait(1s)
   if each("stall", "shrink") == "stall" {
-    player.hold_up(401ms)
+    player.draw_after(401ms)
     expect player.press("q").contains("held up") and not player.session.has_quit()
   } else {
     player.session.resize((79, 24))
@@ -430,19 +380,19 @@ test "a long hold-up or a small window pauses the count" {
 
 test "in the count, only the right key for the open beat does anything" {
   var player = at_first_beat()
-  while player.app.game.flow() < 4 or player.app.game.stream.upcoming[0] is not :plain {
-    _ = player.press("{player.app.game.stream.upcoming[0].key}")
+  while player.game().flow() < 4 or player.game().stream.upcoming[0] is not :plain {
+    _ = player.press("{player.game().stream.upcoming[0].key}")
     player.reach_beat()
   }
 
-  before = copy player.app.game
+  before = copy player.game()
   _ = player.press("q\rkjj")
-  while player.app.screen is :resuming(_) {
+  while player.stage() is :resuming(_) {
     expect player.screen().contains("{400 - before.stream.beat} beats left")
-    player.wait(frame_time)
+    player.wait()
   }
 
-  game = player.app.game
+  game = player.game()
   expect game.streak == before.streak + 1 and game.tally.drops == 0
   expect loops.score(game.scarf.loops) == loops.score(before.scarf.loops) + 4
 }
@@ -454,57 +404,28 @@ test "a key from the count's last wait is judged as the count would have" {
   player.wait(2.35s)
   expect player.app.resume_count() == 1
   player.session.send_keys("kj")
-  player.hold_up(150ms)
-  expect player.app.game.streak == 1 and player.app.game.tally.drops == 0
+  player.draw_after(150ms)
+  expect player.game().streak == 1 and player.game().tally.drops == 0
 }
 
 test "the right key is kept if a hold-up pauses the game before it's read, but not if it's later" {
   var player = at_first_beat()
-  player.hold_up(1s)
+  player.draw_after(1s)
   (delay, knitted) = each((0s, 1), (200ms, 0))
   player.wait(delay)
-  expect player.press("jk").contains("Paused") and player.app.game.streak == 0
+  expect player.press("jk").contains("Paused") and player.game().streak == 0
   player.carry_on()
   player.wait(400ms)
-  expect player.app.game.streak == knitted and player.app.game.tally.drops == 1 - knitted
-}
-
-// Lets ticks pass without drawing them, until the game has ended or the next beat is due.
-fn Player.hurry_to_beat(edit self) {
-  while @app.screen is :playing {
-    run_frames(edit @app, edit @now, @app.game.tick_length() / 2)
-    if @app.game.awaits_key() and @app.game.tick_in_beat == due_tick { return }
-  }
-}
-
-fn Player.letter_between_bars(edit self) -> Text {
-  @screen().lines()[2..5].map(line => "{line.char_list()[15]}").join("").trim()
-}
-
-// Types the letter that's between the bars, after missing the first few, until this many beats are
-// left or the game is over. Returns all the letters that were seen there.
-fn Player.knit_from_screen(edit self, misses: Size = 0, beats_left: Size = 0) -> Text {
-  var seen = ""
-  loop {
-    @hurry_to_beat()
-    if @app.screen is :finished or @app.game.stream.beats_left() == beats_left { return seen }
-    letter = @letter_between_bars()
-    seen.add(letter)
-    if seen.size > misses { _ = @press(letter) } else { @wait(@app.game.tick_length() * 2) }
-  }
-}
-
-fn Player.expect_on_screen(edit self, texts: [Str]) {
-  screen = @screen()
-  for text in texts { expect screen.contains(text) }
+  expect player.game().streak == knitted and player.game().tally.drops == 1 - knitted
 }
 
 test "a first game is Eyelet at Gentle, which rises from 60 to 90 bpm by halfway" {
   var player = Player.new()
   expect player.press("\r").contains("Eyelet at Gentle   60 bpm   200 beats left")
-  var seen = player.knit_from_screen(beats_left: 100)
+  var seen = player.knit_to(100)
+  player.reach_beat()
   expect player.screen().contains("90 bpm   100 beats left")
-  seen += player.knit_from_screen()
+  seen += player.knit_to_end()
   expect seen == "JJJJJJJJJKLJJJ".repeat(15)[..200]
   player.expect_on_screen(["with 782 points", "Stitches 7 = 7 +14 inc -14 dec"])
 }
@@ -516,8 +437,7 @@ test "Leaf at Brisk and Lace at Wild have no small letter, and each ranks 1 of 1
     (Pair { pattern: :lace, pace: :wild }, "2,382", "Stitches 8 = 7 +128 inc -127 dec"),
   ] {
     _ = player.press(keys_to_cast_on(pair, from: player.app.pair()))
-    seen = player.knit_from_screen()
-    expect seen == seen.upper_ascii()
+    expect not has_small_letter(player.knit_to_end())
     player.expect_on_screen(["with {points} points. It ranks 1 of 1.", stitches])
   }
 }
@@ -539,11 +459,11 @@ test "an old scarf is ranked apart from two new ones, whose pair the next run st
   page = player.press(keys_to_choose(gentle_eyelet, from: brisk_freehand))
   expect page.contains("Eyelet at Gentle: Not knitted yet")
   _ = player.press("\r")
-  chart = player.knit_from_screen()
+  chart = player.knit_to_end()
   expect player.screen().contains("with 782 points. It ranks 1 of 1.")
 
   _ = player.press("\r")
-  expect player.knit_from_screen(misses: 3) == "{chart[..10]}jk{chart[12..24]}j{chart[25..]}"
+  expect player.knit_to_end(missed: [1, 2, 3]) == "{chart[..10]}jk{chart[12..24]}j{chart[25..]}"
   player.expect_on_screen([
     "with 770 points. It ranks 2 of 2.",
     "Stitches 7 = 7 +15 inc -12 dec -3 dropped",
@@ -571,29 +491,8 @@ test "Freehand at Wild gets away after seven beats, if it's left alone" {
   player.expect_on_screen(["The scarf got away, with 0 points", "593 beats left"])
 }
 
-fn at_gentle(pattern: Pattern = :eyelet) -> Player {
-  var player = Player.new()
-  _ = player.press(keys_to_cast_on(Pair { pattern, pace: :gentle }))
-  player
-}
-
-// Knits each beat as it falls due, but for the missed ones, and stops once beat `last` is settled.
-// Beats are numbered from 1. Returns the beats whose letters were small.
-fn Player.knit_to(edit self, last: Int, missed: [Int] = []) -> List<Int> {
-  var small = List<Int>()
-  loop {
-    @hurry_to_beat()
-    beat = @app.game.stream.beat + 1
-    letter = @letter_between_bars()
-    if letter != letter.upper_ascii() { small.push(beat) }
-    if not missed.has(beat) { _ = @press(letter) }
-    while @app.game.awaits_key() { @wait(frame_time) }
-    if beat == last { return small }
-  }
-}
-
 fn Player.expect_ending(edit self, points: Int, holes: Int) {
-  @hurry_to_beat()
+  @reach_beat()
   @expect_on_screen(["The scarf is finished, with {points} points. It ranks 1 of 1."])
   listed = words(@press("o").lines()[1]).words().list()
   expect listed[3] == "{points}" and listed[5] == "{holes}"
@@ -601,25 +500,25 @@ fn Player.expect_ending(edit self, points: Int, holes: Int) {
 }
 
 test "F puts a dropped loop back, and the ladder's warning goes" {
-  var player = at_gentle()
-  expect player.knit_to(2, missed: [1]).is_empty()
+  var player = playing(gentle_eyelet)
+  expect not has_small_letter(player.knit_to(2, missed: [1]))
   player.expect_on_screen(["Ladder!", "J K L knit   Space hook   F pin   Esc pause"])
   screen = player.press("f")
   expect screen.contains("Stitches 7 = 7 +0 inc -0 dec -1 dropped +1 rescued")
   expect screen.contains("Pin used") and not screen.contains("F pin")
   expect not screen.contains("Ladder!")
-  expect player.knit_to(200).is_empty()
+  expect not has_small_letter(player.knit_to(200))
   player.expect_ending(points: 778, holes: 0)
 }
 
 test "F gives a ladder's points back, and leaves the flow and the track as they were" {
-  var player = at_gentle()
+  var player = playing(gentle_eyelet)
   _ = player.knit_to(61, missed: [57])
   player.expect_on_screen(["+202 on the floor"])
   _ = player.press("f")
   player.expect_on_screen(["+222 on the floor", "Flow x4"])
   _ = player.knit_to(66)
-  player.hurry_to_beat()
+  player.reach_beat()
   expect player.letter_between_bars() == "j"
   _ = player.press("j")
   _ = player.knit_to(200)
@@ -628,13 +527,13 @@ test "F gives a ladder's points back, and leaves the flow and the track as they 
 }
 
 test "without F, that ladder leaves 15 holes" {
-  var player = at_gentle()
+  var player = playing(gentle_eyelet)
   _ = player.knit_to(200, missed: [57])
   player.expect_ending(points: 750, holes: 15)
 }
 
 test "a capital F mends a ladder that has branched twice" {
-  var player = at_gentle(:lace)
+  var player = playing(Pair { pattern: :lace, pace: :gentle })
   _ = player.knit_to(48, missed: [45])
   player.expect_on_screen(["+142 on the floor", "Stitches 5 ="])
   _ = player.press("F")
@@ -644,7 +543,7 @@ test "a capital F mends a ladder that has branched twice" {
 }
 
 test "of two dropped loops only the later comes back, and a second F does nothing" {
-  var player = at_gentle()
+  var player = playing(gentle_eyelet)
   _ = player.knit_to(61, missed: [57, 59])
   player.expect_on_screen(["+194 on the floor"])
   _ = player.press("f")
@@ -658,7 +557,7 @@ test "of two dropped loops only the later comes back, and a second F does nothin
 }
 
 test "after F in a beat's window, the right key knits and no key drops a loop" {
-  var player = at_gentle()
+  var player = playing(gentle_eyelet)
   _ = player.knit_to(1, missed: [1])
   player.reach_beat()
   (keys, streak, sum) = each(
@@ -668,20 +567,20 @@ test "after F in a beat's window, the right key knits and no key drops a loop" {
 
   expect player.press(keys).contains("Stitches 7 = 7 +0 inc -0 dec -1 dropped +1 rescued")
   player.wait(500ms)
-  expect player.screen().contains(sum) and player.app.game.streak == streak
+  expect player.screen().contains(sum) and player.game().streak == streak
 }
 
 test "F does nothing before a miss, in a pause, in its count or with the hook in my hand" {
-  var player = at_gentle()
+  var player = playing(gentle_eyelet)
   expect player.press("f").contains("F pin")
   player.reach_beat()
-  expect player.press("f").contains("F pin") and player.app.game.awaits_key()
-  while player.app.game.awaits_key() { player.wait(frame_time) }
+  expect player.press("f").contains("F pin") and player.game().awaits_key()
+  while player.game().awaits_key() { player.wait() }
   _ = player.knit_to(2)
   for (keys, text) in [("q", "Paused"), ("\r", "Get ready"), (" ", "move the hook")] {
-    while player.app.screen is :resuming(_) { player.wait(frame_time) }
+    while player.stage() is :resuming(_) { player.wait() }
     before = player.press(keys)
-    expect before.contains(text) and player.press("f") == before and player.app.game.has_pin
+    expect before.contains(text) and player.press("f") == before and player.game().has_pin
   }
 
   expect player.press(" ").contains("F pin")
@@ -690,10 +589,10 @@ test "F does nothing before a miss, in a pause, in its count or with the hook in
 }
 
 test "each game has one pin, whether or not the last game's was spent" {
-  var player = at_gentle()
+  var player = playing(gentle_eyelet)
   _ = player.knit_to(1, missed: [1])
   _ = player.press(each("f", ""))
-  while player.app.screen is :playing { player.hurry_to_beat() }
+  while player.stage() is :playing { player.run_frames(1s) }
   expect player.screen().contains("The scarf got away") and player.press("\r").contains("F pin")
   _ = player.knit_to(2, missed: [1, 2])
   _ = player.press("ff")
@@ -702,12 +601,11 @@ test "each game has one pin, whether or not the last game's was spent" {
 
 // Leaves one loop, so that beat 11 turns from L to j as it begins, and waits until that's due.
 fn at_turned_decrease() -> Player {
-  var player = Player.new()
-  _ = player.press(keys_to_cast_on(wild_eyelet))
+  var player = playing(wild_eyelet)
   _ = player.knit_to(10, missed: [3, 4, 5, 6, 7, 10])
   expect player.screen().lines()[4].starts_with(" decrease  ┃       L ")
   player.expect_on_screen(["+4 on the floor"])
-  player.hurry_to_beat()
+  player.reach_beat()
   expect player.letter_between_bars() == "j"
   player
 }
@@ -717,7 +615,7 @@ test "L or J knits a decrease that has only just turned plain" {
   _ = player.press(each("l", "j"))
   player.expect_on_screen(["+5 on the floor", "Stitches 1 = 7 +0 inc -0 dec -6 dropped +0 rescued"])
 
-  _ = player.knit_from_screen()
+  _ = player.knit_to_end()
   player.expect_on_screen([
     "The scarf is finished, with 2,356 points",
     "Stitches 7 = 7 +45 inc -39 dec -6 dropped +0 rescued",
@@ -728,12 +626,12 @@ test "K is wrong for that beat, and so is L for one that joined the track as a s
   var player = at_turned_decrease()
   key = each("k", "l")
   if key == "l" {
-    expect player.knit_to(24).has(11)
-    player.hurry_to_beat()
+    expect player.knit_to(24).starts_with("j")
+    player.reach_beat()
     expect player.letter_between_bars() == "j"
   }
 
-  expect player.press(key).contains("wrong") and player.app.game.tally.drops == 7
+  expect player.press(key).contains("wrong") and player.game().tally.drops == 7
 }
 
 test "if the folder is removed, the next run has just the scarf that I was knitting" {
@@ -749,10 +647,10 @@ test "if the folder is removed, the next run has just the scarf that I was knitt
   _ = player.knit_to(60)
   player.app.save("drawer")
   if not is_removed_first { io.remove_tree("drawer") }
-  _ = player.knit_from_screen()
+  _ = player.knit_to_end()
   player.app.save("drawer")
 
   player = Player.new(Drawer.load("drawer"))
-  expect player.app.drawer.entries.map(entry => entry.score) == [2382]
+  expect player.drawer().entries.map(entry => entry.score) == [2382]
   expect words(player.press("o").lines()[1]).starts_with("Eyelet Wild 1 2382")
 }
