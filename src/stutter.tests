@@ -1,140 +1,41 @@
 // These tests type by a timetable of their own, whatever the game has made of the time.
-import ./app { Action, App }
+import ./app { Action }
 import ./book { Pace, Pair, Pattern }
-import ./drawer { Drawer }
 import ./game { Tally }
 import ./loops { Stitch }
-import ./testing/games { brisk_freehand, gentle_eyelet, run_frames, wild_eyelet }
-
-// Times within a beat are in hundredths of a tick.
-type InWindow = Int where 100 <= it < 600
-type AfterWindow = Int where 600 <= it < 800
-
-table tempo(pace: Pace, beat: Int) -> Int {
-  :gentle | _ => 60 + 60 * beat / 200
-  :brisk  | _ => 76 + 134 * beat / 400
-  :wild   | _ => 140 + 70 * beat / 600
-}
-
-// Keys are usually read just after the frame that ends their wait, but the next wait can begin
-// first. If F is typed in a wait, it's read before them.
-data Wait { ms: Size, keeps_keys: Bool = false, has_f: Bool = false } where 1 <= ms <= 150
-
-data Typed { at: MonotonicTime, beat: Int, right: Stitch, is_wrong: Bool }
-
-fn Typed.stitch(self) -> Stitch { Stitch.all[(Int(@right) + Int(@is_wrong)) % Stitch.all.size] }
-
-type Machine { app: App, now: MonotonicTime, began: MonotonicTime, unread: List<Typed> = [] }
-
-fn Machine.tick_length(self, beat: Int) -> Duration { 1m / (8 * tempo(@app.pair().pace, beat)) }
-
-fn Machine.time_of(self, beat: Int, hundredths: Int) -> MonotonicTime {
-  var time = @began + @tick_length(0) * 32
-  for earlier in 0..beat { time += @tick_length(earlier) * 8 }
-  time + @tick_length(beat) * hundredths / 100
-}
-
-fn Machine.run_smoothly_to(edit self, beat: Int, hundredths: Int) {
-  run_frames(edit @app, edit @now, @time_of(beat, hundredths) - @now)
-}
-
-fn Machine.stitch_of(self, beat: Int) -> Stitch {
-  @app.game.stream.upcoming[beat - @app.game.stream.beat]
-}
-
-// Plays perfectly until this beat begins.
-fn at_beat(beat: Int, pair: Pair = brisk_freehand) -> Machine {
-  now = Clock.monotonic()
-  var machine = Machine { app: App.new(Drawer.new()), now, began: now }
-  machine.app.start(1, pair, Moment.epoch(), now)
-  for earlier in 0..beat {
-    machine.run_smoothly_to(earlier, 350)
-    machine.app.act(:knit(machine.stitch_of(earlier)), machine.now)
-  }
-
-  machine.run_smoothly_to(beat, 0)
-  machine
-}
-
-type Play = right(InWindow) | wrong_then_right(InWindow) | late(AfterWindow) | rest
-
-fn Machine.plan_key(edit self, beat: Int, at: MonotonicTime, is_wrong: Bool = false) {
-  @unread.push(Typed { at, beat, right: @stitch_of(beat), is_wrong })
-}
-
-fn Machine.plan(edit self, beat: Int, play: Play) {
-  match play {
-    :right(time) => @plan_key(beat, @time_of(beat, time))
-    :late(time) => @plan_key(beat, @time_of(beat, time))
-    :wrong_then_right(time) => for is_wrong in [true, false] {
-      @plan_key(beat, @time_of(beat, time), is_wrong)
-    }
-    :rest => {}
-  }
-}
-
-// Drops can turn a decrease that's on its way into a plain stitch, until its beat begins.
-fn Machine.reread_track(edit self) {
-  for edit key in @unread {
-    if key.at > @now or key.beat < @app.game.stream.beat { continue }
-    var game = copy @app.game
-    while game.stream.beat < key.beat { game.tick() }
-    key.right = game.stream.upcoming[0]
-  }
-}
-
-fn Machine.read_keys(edit self, typed_by: MonotonicTime) {
-  @reread_track()
-  while @unread.first() is some(next) and next.at <= typed_by {
-    key = @unread.remove(0)
-    @app.act(:knit(key.stitch()), @now)
-    @reread_track()
-  }
-}
-
-fn Machine.stutter(edit self, wait: Wait) {
-  last_frame = @now
-  @now += Duration.from_ms(wait.ms)
-  @read_keys(last_frame)
-  @app.catch_up(@now)
-  if wait.has_f { @app.act(:pin, @now) }
-  if not wait.keeps_keys { @read_keys(@now) }
-}
-
-// How far into a game to start. At Brisk it's a beat, and at any pace it leaves ten or more to go.
-type Progress = Int where 0 <= it <= 390
-
-fn beat_at(progress: Progress, pace: Pace) -> Int { progress * (pace.beats - 10) / 390 }
+import ./testing/games { brisk_freehand, gentle_eyelet, wild_eyelet }
+import ./testing/players { Plan, Player, Wait, at_beat }
+import ./testing/timetable { InWindow, Progress, beat_at }
 
 type Waits = List<Wait> where it.size > 0
 
 test "short waits excuse no miss and cost no hit" (
   pair: Pair,
   progress: Progress,
-  plays: [Play; 4],
+  plans: [Plan; 4],
   waits: Waits,
 ) {
   first = beat_at(progress, pair.pace)
-  var machine = at_beat(first, pair)
-  end = first + plays.size + 2
-  for beat in first..end { machine.plan(beat, plays.get(beat - first) else :right(350)) }
-  looks_late = plays.any(play => play is :late(_)) or machine.unread.any(key => {
+  var player = at_beat(first, pair)
+  end = first + plans.size + 2
+  for beat in first..end { player.plan(beat, plans.get(beat - first) else :right(350)) }
+  looks_late = plans.any(plan => plan is :late(_)) or player.unread.any(key => {
     key.is_wrong
       and key.beat > first
-      and plays[key.beat - first - 1] is not :right(_)
-      and key.stitch() == machine.stitch_of(key.beat - 1)
+      and plans[key.beat - first - 1] is not :right(_)
+      and key.stitch() == player.stitch_of(key.beat - 1)
   })
 
   var turn = 0
-  while machine.now < machine.time_of(end, 0) or not machine.unread.is_empty() {
-    machine.stutter(waits[turn % waits.size])
+  while player.now < player.time_of(end, 0) or not player.unread.is_empty() {
+    player.stutter(waits[turn % waits.size])
     turn += 1
   }
 
-  machine.stutter(Wait { ms: 1 })
-  game = machine.app.game
-  misses = plays.count(play => play is not :right(_))
-  expect machine.app.screen is :playing and game.stream.beat == end
+  player.stutter(Wait { ms: 1 })
+  game = player.game()
+  misses = plans.count(plan => plan is not :right(_))
+  expect player.stage() is :playing and game.stream.beat == end
   expect game.streak + game.tally.drops == end + Int(game.is_settled)
   expect game.tally.drops <= misses
 
@@ -142,131 +43,130 @@ test "short waits excuse no miss and cost no hit" (
   // or was a wrong key that can't be told from a late one.
   longest = waits.map(wait => Duration.from_ms(wait.ms)).max() else panic("there's a wait")
   key_delay = if waits.any(wait => wait.keeps_keys) { longest * 2 } else { longest }
-  if key_delay <= machine.tick_length(end) * 3 and not looks_late {
+  if key_delay <= player.timetable.tick_length(end) * 3 and not looks_late {
     expect game.tally.drops == misses
   }
 }
 
 test "every stitch is knitted at the end of its window, though every frame is slow" {
-  var machine = at_beat(0)
+  var player = at_beat(0)
   for beat in 0..400 {
-    machine.plan_key(beat, machine.time_of(beat, 600) - 10ms)
-    while not machine.unread.is_empty() { machine.stutter(Wait { ms: 70 }) }
+    player.plan_key(beat, player.time_of(beat, 600) - 10ms)
+    while not player.unread.is_empty() { player.stutter(Wait { ms: 70 }) }
   }
 
-  expect machine.app.game.streak == 400 and machine.app.game.tally.drops == 0
+  expect player.game().streak == 400 and player.game().tally.drops == 0
 }
 
 test "the right key is late if its wait began after its window closed" {
-  var machine = at_beat(0)
-  machine.run_smoothly_to(0, 590)
-  machine.stutter(Wait { ms: 70 })
-  machine.plan(0, :late(700))
-  machine.stutter(Wait { ms: 70 })
-  expect machine.app.game.last_outcome == :missed(:late) and machine.app.game.streak == 0
+  var player = at_beat(0)
+  player.run_to(0, 590)
+  player.stutter(Wait { ms: 70 })
+  player.plan(0, :late(700))
+  player.stutter(Wait { ms: 70 })
+  expect player.game().last_outcome == :missed(:late) and player.game().streak == 0
 }
 
 // Plays perfectly until a beat that's so fast that one short wait can reach the next one's window.
-fn at_fast_beat(is_next_alike: Bool) -> (Machine, Int) {
-  var machine = at_beat(380), beat = 380
-  while (machine.stitch_of(beat) == machine.stitch_of(beat + 1)) != is_next_alike {
+fn at_fast_beat(is_next_alike: Bool) -> (Player, Int) {
+  var player = at_beat(380), beat = 380
+  while (player.stitch_of(beat) == player.stitch_of(beat + 1)) != is_next_alike {
     beat += 1
-    machine = at_beat(beat)
+    player = at_beat(beat)
   }
 
-  (machine, beat)
+  (player, beat)
 }
 
 test "a late key doesn't cost the next beat's loop too" {
-  var (machine, beat) = at_fast_beat(is_next_alike: false)
-  machine.run_smoothly_to(beat, 750)
-  machine.plan(beat, :late(760))
-  machine.stutter(Wait { ms: each(30, 150) })
-  expect machine.app.game.tally.drops == 1 and machine.app.game.awaits_key()
+  var (player, beat) = at_fast_beat(is_next_alike: false)
+  player.run_to(beat, 750)
+  player.plan(beat, :late(760))
+  player.stutter(Wait { ms: each(30, 150) })
+  expect player.game().tally.drops == 1 and player.game().awaits_key()
 }
 
 test "a key that's right for two beats of its wait counts for the earlier" {
-  var (machine, beat) = at_fast_beat(is_next_alike: true)
-  machine.run_smoothly_to(beat, 590)
-  machine.plan(beat + 1, :right(150))
-  machine.stutter(Wait { ms: 150 })
-  machine.stutter(Wait { ms: 16 })
-  expect machine.app.game.streak == beat + 1 and machine.app.game.tally.drops == 0
-  expect machine.app.game.stream.beat == beat + 1 and machine.app.game.awaits_key()
+  var (player, beat) = at_fast_beat(is_next_alike: true)
+  player.run_to(beat, 590)
+  player.plan(beat + 1, :right(150))
+  player.stutter(Wait { ms: 150 })
+  player.stutter(Wait { ms: 16 })
+  expect player.game().streak == beat + 1 and player.game().tally.drops == 0
+  expect player.game().stream.beat == beat + 1 and player.game().awaits_key()
 }
 
 test "the first key after a grace isn't spent on the beat before it" {
   first = each(380..388)
-  var machine = at_beat(first)
-  machine.now += 200ms
-  machine.run_smoothly_to(first + 2, 590)
-  machine.plan(first + 3, :right(150))
-  for _ in 0..3 { machine.stutter(Wait { ms: 150 }) }
-  expect machine.app.game.stream.beat == first + 4 and machine.app.game.tally.drops == 0
+  var player = at_beat(first)
+  player.now += 200ms
+  player.run_to(first + 2, 590)
+  player.plan(first + 3, :right(150))
+  for _ in 0..3 { player.stutter(Wait { ms: 150 }) }
+  expect player.game().stream.beat == first + 4 and player.game().tally.drops == 0
 }
 
 test "a key that does nothing doesn't make the right one late" {
-  var machine = at_beat(0)
-  machine.run_smoothly_to(0, 590)
-  now = machine.now + 70ms
-  machine.app.catch_up(now)
-  machine.app.act(each(:switch_tool, :steer(:up), :pin), now)
-  machine.app.act(:knit(:plain), now)
-  expect machine.app.game.streak == 1 and machine.app.game.tally.drops == 0
+  var player = at_beat(0)
+  player.run_to(0, 590)
+  player.frame_after(70ms)
+  player.act(each(:switch_tool, :steer(:up), :pin))
+  player.act(:knit(:plain))
+  expect player.game().streak == 1 and player.game().tally.drops == 0
 }
 
 test "the hook doesn't excuse a beat that went by in a wait" {
-  var machine = at_beat(0)
-  machine.run_smoothly_to(1, 590)
-  machine.stutter(Wait { ms: 70 })
-  machine.app.act(:switch_tool, machine.now)
-  expect machine.app.game.hook is not none and machine.app.game.tally.drops == 2
+  var player = at_beat(0)
+  player.run_to(1, 590)
+  player.stutter(Wait { ms: 70 })
+  player.act(:switch_tool)
+  expect player.game().hook is not none and player.game().tally.drops == 2
 }
 
 test "the pin neither excuses a beat that went by in a wait, nor makes its key late" {
-  var machine = at_beat(0)
-  machine.run_smoothly_to(1, 590)
+  var player = at_beat(0)
+  player.run_to(1, 590)
   knits = each(true, false)
-  if knits { machine.plan(1, :right(595)) }
-  machine.stutter(Wait { ms: 70, has_f: true })
-  machine.run_smoothly_to(2, 0)
-  game = machine.app.game
+  if knits { player.plan(1, :right(595)) }
+  player.stutter(Wait { ms: 70, has_f: true })
+  player.run_to(2, 0)
+  game = player.game()
   expect game.tally.rescues == 1 and not game.has_grace()
   expect game.streak == Int(knits) and game.tally.drops == 2 - Int(knits)
 }
 
 test "F that's typed in a hold-up spends the pin, unless the hold-up paused the game" {
-  var machine = at_beat(0)
-  machine.run_smoothly_to(1, 300)
+  var player = at_beat(0)
+  player.run_to(1, 300)
   (ms, rescues) = each((400, 1), (401, 0))
-  machine.now += Duration.from_ms(ms)
-  machine.app.act(:pin, machine.now)
-  if machine.app.screen is :paused { machine.app.resume(machine.now) }
-  expect machine.app.game.tally.rescues == rescues and machine.app.game.has_pin == (rescues == 0)
+  player.now += Duration.from_ms(ms)
+  player.act(:pin)
+  if player.stage() is :paused { player.resume() }
+  expect player.game().tally.rescues == rescues and player.game().has_pin == (rescues == 0)
 }
 
 test "grace that comes straight after a short wait counts from the end of that wait" {
-  var machine = at_beat(380)
-  machine.run_smoothly_to(380, 590)
-  machine.stutter(Wait { ms: 150 })
-  machine.now += 200ms
-  if each("hold-up", "save") == "save" { machine.app.pass_save(200ms) }
+  var player = at_beat(380)
+  player.run_to(380, 590)
+  player.stutter(Wait { ms: 150 })
+  player.now += 200ms
+  if each("hold-up", "save") == "save" { player.app.pass_save(200ms) }
   for (beat, drops) in [(383, 1), (384, 1), (385, 2)] {
-    machine.run_smoothly_to(beat, 0)
-    expect machine.app.game.tally.drops == drops
+    player.run_to(beat, 0)
+    expect player.game().tally.drops == drops
   }
 }
 
 test "a save gives grace only if it takes over 0.15 s" {
-  var machine = at_beat(0)
+  var player = at_beat(0)
   (time, drops) = each((150ms, 3), (151ms, 0))
-  machine.save(time)
-  machine.run_smoothly_to(3, 0)
-  expect machine.app.game.tally.drops == drops
+  player.save_for(time)
+  player.run_to(3, 0)
+  expect player.game().tally.drops == drops
 }
 
-fn Machine.beat_now(self) -> Int {
-  var beat = @app.game.stream.beat
+fn Player.beat_now(self) -> Int {
+  var beat = @game().stream.beat
   while @time_of(beat + 1, 0) <= @now { beat += 1 }
   beat
 }
@@ -279,26 +179,24 @@ test "only a slow save or a lone hold-up excuses a beat" (
   delays: List<Delay>,
 ) {
   first = beat_at(progress, pair.pace)
-  var machine = at_beat(first, pair), excused = Set<Int>(), after_hold_up = Set<Int>()
+  var player = at_beat(first, pair), excused = Set<Int>(), after_hold_up = Set<Int>()
   for delay in delays {
-    run_frames(edit machine.app, edit machine.now, Duration.from_ms(delay.after_ms))
-    if machine.app.game.scarf.stitch_count() < 3 or machine.beat_now() > pair.pace.beats - 5 {
-      return
-    }
+    player.run_frames(Duration.from_ms(delay.after_ms))
+    if player.game().scarf.stitch_count() < 3 or player.beat_now() > pair.pace.beats - 5 { return }
 
-    beat = machine.beat_now()
-    first_open = beat + Int(machine.time_of(beat, 600) <= machine.now)
+    beat = player.beat_now()
+    first_open = beat + Int(player.time_of(beat, 600) <= player.now)
     time = Duration.from_ms(delay.ms)
-    machine.now += time
+    player.now += time
     if delay.is_saving {
-      machine.app.pass_save(time)
-      if delay.ms > 400 { machine.began += time }
+      player.app.pass_save(time)
+      if delay.ms > 400 { player.timetable.began += time }
     }
 
-    machine.app.catch_up(machine.now)
+    player.frame_after(0s)
     is_hold_up = delay.ms > 150 and not delay.is_saving
     pauses = is_hold_up and (delay.ms > 400 or after_hold_up.has(beat))
-    expect (machine.app.screen is :paused) == pauses
+    expect (player.stage() is :paused) == pauses
     if pauses { return }
     if delay.ms > 150 {
       for spared in first_open..=beat + 2 { excused.add(spared) }
@@ -306,106 +204,95 @@ test "only a slow save or a lone hold-up excuses a beat" (
 
     if is_hold_up { after_hold_up.extend([beat, beat + 1, beat + 2]) }
 
-    var drops = 0, next_frame = copy machine.app
-    for past in first..=machine.beat_now() {
-      if machine.time_of(past, 600) <= machine.now and not excused.has(past) { drops += 1 }
+    var drops = 0, next_frame = copy player.app
+    for past in first..=player.beat_now() {
+      if player.time_of(past, 600) <= player.now and not excused.has(past) { drops += 1 }
     }
 
-    next_frame.catch_up(machine.now)
+    next_frame.catch_up(player.now)
     expect next_frame.game.tally.drops == drops
   }
 }
 
 test "hold-ups in a row don't pause the game in the opening count, a rescue or the run to the door" {
-  var machine = at_beat(0)
+  var player = at_beat(0)
   match each("opening count", "rescue", "run") {
-    "opening count" => machine.app.start(2, brisk_freehand, Moment.epoch(), machine.now)
+    "opening count" => player.cast_on(brisk_freehand, seed: 2)
     "rescue" => {
-      machine.run_smoothly_to(1, 0)
-      machine.app.act(:switch_tool, machine.now)
+      player.run_to(1, 0)
+      player.act(:switch_tool)
     }
-    else => machine.run_smoothly_to(7, 0)
+    else => player.run_to(7, 0)
   }
 
-  for _ in 0..8 {
-    machine.now += 250ms
-    machine.app.catch_up(machine.now)
-  }
+  for _ in 0..8 { player.frame_after(250ms) }
 
   // The beat has kept time: two seconds are two and a half beats.
-  expect machine.app.screen is :playing and machine.app.game.tick_in_beat == 4
+  expect player.stage() is :playing and player.game().tick_in_beat == 4
 }
 
 test "a hold-up doesn't pause the game in a rescue's grace, or in that of an earlier game" {
-  var machine = at_beat(0)
+  var player = at_beat(0)
   if each("rescue", "earlier game") == "rescue" {
-    machine.run_smoothly_to(1, 0)
-    for _ in 0..2 { machine.app.act(:switch_tool, machine.now) }
+    player.run_to(1, 0)
+    for _ in 0..2 { player.act(:switch_tool) }
   } else {
-    machine.now += 200ms
-    machine.app.catch_up(machine.now)
-    machine.app.start(2, brisk_freehand, Moment.epoch(), machine.now)
-    machine.began = machine.now
-    machine.run_smoothly_to(0, 0)
+    player.frame_after(200ms)
+    player.cast_on(brisk_freehand, seed: 2)
+    player.run_to(0, 0)
   }
 
-  machine.app.catch_up(machine.now + 200ms)
-  expect machine.app.screen is :playing
+  player.frame_after(200ms)
+  expect player.stage() is :playing
 }
 
 test "a game that's paused while it's behind the clock goes on without a jump" {
-  var machine = at_beat(380)
-  machine.run_smoothly_to(380, 590)
-  machine.stutter(Wait { ms: 150 })
-  machine.app.pause()
-  machine.app.resume(machine.now)
-  run_frames(edit machine.app, edit machine.now, machine.tick_length(380) * 26)
-  expect machine.app.game.tick_in_beat == 7 and machine.app.game.tally.drops == 1
-}
-
-// No frame is drawn and no key is read while a save lasts.
-fn Machine.save(edit self, time: Duration) {
-  @now += time
-  @app.pass_save(time)
+  var player = at_beat(380)
+  player.run_to(380, 590)
+  player.stutter(Wait { ms: 150 })
+  player.app.pause()
+  player.resume()
+  player.run_frames(player.timetable.tick_length(380) * 26)
+  expect player.game().tick_in_beat == 7 and player.game().tally.drops == 1
 }
 
 // Knits the beat just as it falls due, and saves the row that it sends over the doorstep.
-fn after_save_at_beat_43(time: Duration) -> Machine {
-  var machine = at_beat(42, gentle_eyelet)
-  machine.run_smoothly_to(42, 350)
-  expect machine.app.drawer.is_saved()
-  machine.app.act(:knit(:plain), machine.now)
-  expect not machine.app.drawer.is_saved()
-  machine.save(time)
-  machine
+fn after_save_at_beat_43(time: Duration) -> Player {
+  var player = at_beat(42, gentle_eyelet)
+  player.run_to(42, 350)
+  expect player.drawer().is_saved()
+  player.act(:knit(:plain))
+  expect not player.drawer().is_saved()
+  player.save_for(time)
+  player
 }
 
 test "J knits one beat after a save of a quarter of a second" {
-  var machine = after_save_at_beat_43(250ms)
-  machine.run_smoothly_to(43, 310)
-  machine.app.act(:knit(:plain), machine.now)
-  expect machine.app.game.last_outcome == :knitted and machine.app.game.streak == 44
+  var player = after_save_at_beat_43(250ms)
+  player.run_to(43, 310)
+  player.act(:knit(:plain))
+  expect player.game().last_outcome == :knitted and player.game().streak == 44
 }
 
 test "the beat after a save drops a loop if it's unplayed, unless the save took over 0.15 s" {
   (time, drops) = each((100ms, 1), (250ms, 0))
-  var machine = after_save_at_beat_43(time)
-  machine.run_smoothly_to(44, 300)
-  expect machine.app.game.stream.beat == 44 and machine.app.game.tally.drops == drops
+  var player = after_save_at_beat_43(time)
+  player.run_to(44, 300)
+  expect player.game().stream.beat == 44 and player.game().tally.drops == drops
 }
 
 test "after a save of 0.6 s, a J that's 0.3 s early does nothing, and the next one knits" {
   is_slow = each(true, false)
-  var machine = after_save_at_beat_43(if is_slow { 600ms } else { 0s })
-  if is_slow { machine.began += 600ms }
-  run_frames(edit machine.app, edit machine.now, machine.time_of(43, 350) - 300ms - machine.now)
-  machine.app.act(:knit(:plain), machine.now)
-  expect machine.app.game.awaits_key() == is_slow
+  var player = after_save_at_beat_43(if is_slow { 600ms } else { 0s })
+  if is_slow { player.timetable.began += 600ms }
+  player.run_frames(player.time_of(43, 350) - 300ms - player.now)
+  player.act(:knit(:plain))
+  expect player.game().awaits_key() == is_slow
 
-  machine.run_smoothly_to(43, 350)
-  machine.app.act(:knit(:plain), machine.now)
-  expect machine.app.game.last_outcome == if is_slow { :knitted } else { :missed(:early) }
-  expect machine.app.game.tally.drops == Int(not is_slow)
+  player.run_to(43, 350)
+  player.act(:knit(:plain))
+  expect player.game().last_outcome == if is_slow { :knitted } else { :missed(:early) }
+  expect player.game().tally.drops == Int(not is_slow)
 }
 
 test "a whole game in steady time has its full score, though every save is slow" {
@@ -416,21 +303,21 @@ test "a whole game in steady time has its full score, though every save is slow"
     (Pace.wild, 300ms, 2382),
   )
 
-  var machine = at_beat(0, Pair { pattern: :eyelet, pace }), beat = 0, due = machine.time_of(0, 350)
-  while machine.app.screen is :playing {
-    was_outside = machine.app.game.scarf.doorstep
-    machine.stutter(Wait { ms: 16 })
-    while beat < pace.beats and due <= machine.now {
-      machine.app.act(:knit(Pattern.eyelet.charted(beat) else panic("it has a chart")), machine.now)
+  var player = at_beat(0, Pair { pattern: :eyelet, pace }), beat = 0, due = player.time_of(0, 350)
+  while player.stage() is :playing {
+    was_outside = player.game().scarf.doorstep
+    player.stutter(Wait { ms: 16 })
+    while beat < pace.beats and due <= player.now {
+      player.act(:knit(Pattern.eyelet.charted(beat) else panic("it has a chart")))
       beat += 1
-      due = machine.time_of(beat, 350)
+      due = player.time_of(beat, 350)
     }
 
-    if machine.app.game.scarf.doorstep > was_outside { machine.save(save_time) }
+    if player.game().scarf.doorstep > was_outside { player.save_for(save_time) }
   }
 
-  expect machine.app.screen is :finished and machine.app.game.tally.drops == 0
-  expect machine.app.game.scarf.score() == points
+  expect player.stage() is :finished and player.game().tally.drops == 0
+  expect player.game().scarf.score() == points
 }
 
 // A retry can come at any moment, and on a narrow scarf one save can follow another.
@@ -444,27 +331,28 @@ test "no saves of up to 0.4 s move the beat, and every key in steady time knits"
   saves: ShortSaves,
 ) {
   first = beat_at(progress, pair.pace)
-  var machine = at_beat(first, pair), turn = 0
-  for beat in first..first + 8 { machine.plan(beat, :right(in_window)) }
-  while machine.now < machine.time_of(first + 6, 0) {
+  var player = at_beat(first, pair), turn = 0
+  for beat in first..first + 8 { player.plan(beat, :right(in_window)) }
+  while player.now < player.time_of(first + 6, 0) {
     save = saves[turn % saves.size]
-    for _ in 0..save.after_ms / 16 { machine.stutter(Wait { ms: 16 }) }
-    if machine.now < machine.time_of(first + 6, 0) { machine.save(Duration.from_ms(save.ms)) }
-    machine.stutter(Wait { ms: 1 + save.after_ms % 16 })
-    expect machine.app.screen is :playing
+    for _ in 0..save.after_ms / 16 { player.stutter(Wait { ms: 16 }) }
+    if player.now < player.time_of(first + 6, 0) { player.save_for(Duration.from_ms(save.ms)) }
+    player.stutter(Wait { ms: 1 + save.after_ms % 16 })
+    expect player.stage() is :playing
     turn += 1
   }
 
-  while not machine.unread.is_empty() { machine.stutter(Wait { ms: 16 }) }
-  machine.run_smoothly_to(first + 8, 350)
-  game = machine.app.game
+  while not player.unread.is_empty() { player.stutter(Wait { ms: 16 }) }
+  player.run_to(first + 8, 350)
+  game = player.game()
   expect game.stream.beat == first + 8 and game.tick_in_beat == 3
   expect game.tally.drops == 0
 
   // The next test has the one exception.
   may_span_end_of_grace = saves.any(save => save.ms > 150) and saves.any(save => {
     save.ms <= 150
-      and Duration.from_ms(save.ms + 16) >= machine.tick_length(first + 8) * (900 - in_window) / 100
+      and Duration.from_ms(save.ms + 16)
+        >= player.timetable.tick_length(first + 8) * (900 - in_window) / 100
   })
 
   if not may_span_end_of_grace { expect game.streak == first + 8 }
@@ -472,13 +360,13 @@ test "no saves of up to 0.4 s move the beat, and every key in steady time knits"
 
 // The key might be the later beat's, from a player who rested, and that mustn't cost a loop.
 test "a key in a save that spans a grace's last window and the next one counts for the later" {
-  var machine = at_beat(574, wild_eyelet)
-  machine.save(200ms)
-  machine.run_smoothly_to(576, 570)
-  machine.plan(576, :right(590))
-  machine.save(150ms)
-  machine.stutter(Wait { ms: 1 })
-  game = machine.app.game
+  var player = at_beat(574, wild_eyelet)
+  player.save_for(200ms)
+  player.run_to(576, 570)
+  player.plan(576, :right(590))
+  player.save_for(150ms)
+  player.stutter(Wait { ms: 1 })
+  game = player.game()
   expect game.stream.beat == 577 and game.last_outcome == :knitted and game.tally.drops == 0
 }
 
@@ -492,84 +380,85 @@ test "an early key is forgiven just if it's right, in the grace of a save of ove
   early: EarlyKey,
 ) {
   first = beat_at(progress, pair.pace)
-  var machine = at_beat(first, pair)
+  var player = at_beat(first, pair)
   time = each(400ms, 401ms + Duration.from_ms(save_ms))
-  machine.save(time)
-  if time > 400ms { machine.began += time }
+  player.save_for(time)
+  if time > 400ms { player.timetable.began += time }
 
   // Any key is safe for 0.15 s after a save, so this one comes later.
   beat = first + early.beats_later
-  if machine.time_of(beat, early.hundredths) < machine.now + 150ms { return }
-  machine.run_smoothly_to(beat, early.hundredths)
-  for _ in 0..2 { machine.app.catch_up(machine.now) }
-  drops = machine.app.game.tally.drops
-  machine.plan_key(beat, machine.now, is_wrong: not early.is_right)
-  machine.read_keys(machine.now)
+  if player.time_of(beat, early.hundredths) < player.now + 150ms { return }
+  player.run_to(beat, early.hundredths)
+  for _ in 0..2 { player.frame_after(0s) }
+  drops = player.game().tally.drops
+  player.plan_key(beat, player.now, is_wrong: not early.is_right)
+  player.read_keys(player.now)
 
   is_forgiven = early.is_right and time > 400ms and early.beats_later <= 2
-  expect machine.app.game.awaits_key() == is_forgiven
-  expect machine.app.game.tally.drops == drops + Int(not is_forgiven)
+  expect player.game().awaits_key() == is_forgiven
+  expect player.game().tally.drops == drops + Int(not is_forgiven)
 }
 
 // Misses beats 3 to 7, and types J for beat 10's K. That leaves one loop for beat 11's decrease.
-fn before_turned_decrease() -> Machine {
-  var machine = at_beat(2, wild_eyelet)
+fn before_turned_decrease() -> Player {
+  var player = at_beat(2, wild_eyelet)
   for beat in 7..=9 {
-    machine.run_smoothly_to(beat, 350)
-    machine.app.act(:knit(:plain), machine.now)
+    player.run_to(beat, 350)
+    player.act(:knit(:plain))
   }
 
-  expect machine.app.game.scarf.stitch_count() == 1 and machine.stitch_of(10) is :decrease
-  machine
+  expect player.game().scarf.stitch_count() == 1 and player.stitch_of(10) is :decrease
+  player
 }
 
 test "either key for a decrease that has just turned plain is right, wherever a key can wait" {
-  var machine = before_turned_decrease()
+  var player = before_turned_decrease()
   key = Action.knit(each(Stitch.plain, :decrease))
-  machine.run_smoothly_to(10, 590)
+  player.run_to(10, 590)
   match each("wait", "count", "hold-up") {
     "wait" => {
-      machine.stutter(Wait { ms: 70 })
-      machine.app.act(key, machine.now)
+      player.stutter(Wait { ms: 70 })
+      player.act(key)
     }
     "count" => {
-      machine.app.pause()
-      machine.app.resume(machine.now)
-      machine.app.act(key, machine.now)
+      player.app.pause()
+      player.resume()
+      player.act(key)
     }
     else => {
-      machine.app.act(key, machine.now + 1s)
-      machine.app.resume(machine.now + 2s)
+      player.now += 1s
+      player.act(key)
+      player.now += 1s
+      player.resume()
     }
   }
 
-  game = machine.app.game
+  game = player.game()
   expect game.last_outcome == :knitted and game.tally == Tally { drops: 6 }
 }
 
 test "either of those keys does nothing if a long save made it early, or if it comes too late" {
-  var machine = before_turned_decrease()
-  machine.save(500ms)
-  machine.began += 500ms
+  var player = before_turned_decrease()
+  player.save_for(500ms)
+  player.timetable.began += 500ms
   key = Action.knit(each(Stitch.plain, :decrease))
-  machine.run_smoothly_to(10, 90)
-  machine.app.act(key, machine.now)
-  expect machine.app.game.awaits_key()
+  player.run_to(10, 90)
+  player.act(key)
+  expect player.game().awaits_key()
 
-  machine.run_smoothly_to(10, 790)
-  machine.stutter(Wait { ms: 30 })
-  machine.app.act(key, machine.now)
-  expect machine.app.game.stream.beat == 11 and machine.app.game.awaits_key()
+  player.run_to(10, 790)
+  player.stutter(Wait { ms: 30 })
+  player.act(key)
+  expect player.game().stream.beat == 11 and player.game().awaits_key()
 }
 
 test "a hold-up anywhere in the opening count gives its grace to beats 1 to 3" {
-  var machine = at_beat(0)
-  machine.app.start(1, gentle_eyelet, Moment.epoch(), machine.now)
-  machine.began = machine.now
-  run_frames(edit machine.app, edit machine.now, each(0..4) * 1s + 500ms)
-  machine.now += 250ms
+  var player = at_beat(0)
+  player.cast_on(gentle_eyelet)
+  player.run_frames(each(0..4) * 1s + 500ms)
+  player.now += 250ms
   for (beat, drops) in [(3, 0), (4, 1)] {
-    machine.run_smoothly_to(beat, 0)
-    expect machine.app.game.tally.drops == drops
+    player.run_to(beat, 0)
+    expect player.game().tally.drops == drops
   }
 }

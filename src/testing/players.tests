@@ -1,26 +1,40 @@
-// The one way to play an App, with a clock of its own and no terminal.
+// The one way to play an App, with a clock of its own and no terminal. A Player can go by what the
+// screen shows, or type by a timetable, whatever the game has made of the time.
 import extra/term_ui as ui
-import ../app { App, Screen }
+import ../app { Action, App, Screen }
 import ../book { Pair }
 import ../drawer { Drawer }
 import ../game { Game, due_tick }
+import ../loops { Stitch }
 import ../view
 import ./games { brisk_freehand, run_frames }
 import ./keys { keys_to_cast_on }
+import ./timetable { AfterWindow, InWindow, Timetable }
 
 const frame_time = 16ms
 
-pub data Player { app: App, now: MonotonicTime, session: ui.Session }
+pub data Player {
+  app: App,
+  now: MonotonicTime,
+  session: ui.Session,
+  timetable: Timetable,
+  // The keys that are planned or typed, and that the program has yet to read.
+  unread: List<PlannedKey> = [],
+}
 
 // Starts the program, at its title.
 pub fn Player.new(take drawer: Drawer = Drawer.new()) -> Player {
-  Player { app: App.new(drawer), now: Clock.monotonic(), session: ui.Session.new((80, 24)) }
+  app = App.new(drawer)
+  now = Clock.monotonic()
+  timetable = Timetable { pace: app.pair().pace, began: now }
+  Player { app, now, session: ui.Session.new((80, 24)), timetable }
 }
 
 // Starts the program, and casts on from the book.
 pub fn playing(pair: Pair) -> Player {
   var player = Player.new()
   _ = player.press(keys_to_cast_on(pair))
+  player.timetable.pace = pair.pace
   player
 }
 
@@ -28,6 +42,19 @@ pub fn playing(pair: Pair) -> Player {
 pub fn at_first_beat() -> Player {
   var player = playing(brisk_freehand)
   player.reach_beat()
+  player
+}
+
+// Casts on with a fixed seed, and knits in steady time until this beat, from 0, begins.
+pub fn at_beat(beat: Int, pair: Pair = brisk_freehand) -> Player {
+  var player = Player.new()
+  player.cast_on(pair)
+  for earlier in 0..beat {
+    player.run_to(earlier, 350)
+    player.act(:knit(player.stitch_of(earlier)))
+  }
+
+  player.run_to(beat, 0)
   player
 }
 
@@ -39,6 +66,27 @@ pub fn Player.stage(self) -> Screen { @app.screen }
 
 // These go straight to the App, and draw nothing.
 
+pub fn Player.cast_on(edit self, pair: Pair, seed: Int = 1, started: Moment = Moment.epoch()) {
+  @app.start(seed, pair, started, @now)
+  @timetable = Timetable { pace: pair.pace, began: @now }
+}
+
+pub fn Player.act(edit self, action: Action) { @app.act(action, @now) }
+
+pub fn Player.resume(edit self) { @app.resume(@now) }
+
+// The program doesn't run for this long, and then has a frame.
+pub fn Player.frame_after(edit self, time: Duration) {
+  @now += time
+  @app.catch_up(@now)
+}
+
+// No frame is drawn and no key is read while a save lasts.
+pub fn Player.save_for(edit self, time: Duration) {
+  @now += time
+  @app.pass_save(time)
+}
+
 // Lets time pass a frame at a time, as it does when nothing holds the program up.
 pub fn Player.run_frames(edit self, time: Duration) { run_frames(edit @app, edit @now, time) }
 
@@ -47,6 +95,75 @@ pub fn Player.reach_beat(edit self) {
   while @stage() is :playing and not (@game().awaits_key() and @game().tick_in_beat == due_tick) {
     @run_frames(@game().tick_length() / 2)
   }
+}
+
+// These type by the timetable.
+
+pub fn Player.time_of(self, beat: Int, hundredths: Int) -> MonotonicTime {
+  @timetable.time_of(beat, hundredths)
+}
+
+pub fn Player.run_to(edit self, beat: Int, hundredths: Int) {
+  @run_frames(@time_of(beat, hundredths) - @now)
+}
+
+pub fn Player.stitch_of(self, beat: Int) -> Stitch {
+  @game().stream.upcoming[beat - @game().stream.beat]
+}
+
+pub data PlannedKey { at: MonotonicTime, beat: Int, right: Stitch, is_wrong: Bool }
+
+pub fn PlannedKey.stitch(self) -> Stitch {
+  Stitch.all[(Int(@right) + Int(@is_wrong)) % Stitch.all.size]
+}
+
+pub fn Player.plan_key(edit self, beat: Int, at: MonotonicTime, is_wrong: Bool = false) {
+  @unread.push(PlannedKey { at, beat, right: @stitch_of(beat), is_wrong })
+}
+
+pub type Plan = right(InWindow) | wrong_then_right(InWindow) | late(AfterWindow) | rest
+
+pub fn Player.plan(edit self, beat: Int, plan: Plan) {
+  match plan {
+    :right(time) => @plan_key(beat, @time_of(beat, time))
+    :late(time) => @plan_key(beat, @time_of(beat, time))
+    :wrong_then_right(time) => for is_wrong in [true, false] {
+      @plan_key(beat, @time_of(beat, time), is_wrong)
+    }
+    :rest => {}
+  }
+}
+
+// Drops can turn a decrease that's on its way into a plain stitch, until its beat begins.
+fn Player.reread_track(edit self) {
+  for edit key in @unread {
+    if key.at > @now or key.beat < @app.game.stream.beat { continue }
+    var game = copy @app.game
+    while game.stream.beat < key.beat { game.tick() }
+    key.right = game.stream.upcoming[0]
+  }
+}
+
+pub fn Player.read_keys(edit self, typed_by: MonotonicTime) {
+  @reread_track()
+  while @unread.first() is some(next) and next.at <= typed_by {
+    key = @unread.remove(0)
+    @act(:knit(key.stitch()))
+    @reread_track()
+  }
+}
+
+// Keys are usually read just after the frame that ends their wait, but the next wait can begin
+// first. If F is typed in a wait, it's read before them.
+pub data Wait { ms: Size, keeps_keys: Bool = false, has_f: Bool = false } where 1 <= ms <= 150
+
+pub fn Player.stutter(edit self, wait: Wait) {
+  last_frame = @now
+  @now += Duration.from_ms(wait.ms)
+  @read_keys(last_frame)
+  @app.catch_up(@now)
+  if wait.has_f { @act(:pin) }
+  if not wait.keeps_keys { @read_keys(@now) }
 }
 
 // These go through the view, which a Session runs.
