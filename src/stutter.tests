@@ -4,7 +4,7 @@ import ./book { Pace, Pair, Pattern }
 import ./game { Tally }
 import ./loops { Stitch }
 import ./testing/games { brisk_freehand, gentle_eyelet, wild_eyelet }
-import ./testing/players { Plan, Player, Wait, at_beat }
+import ./testing/players { Plan, Player, Wait, at_beat, in_opening_count }
 import ./testing/timetable { InWindow, Progress, beat_at }
 
 type Waits = List<Wait> where it.size > 0
@@ -453,8 +453,7 @@ test "either of those keys does nothing if a long save made it early, or if it c
 }
 
 test "a hold-up anywhere in the opening count gives its grace to beats 1 to 3" {
-  var player = at_beat(0)
-  player.cast_on(gentle_eyelet)
+  var player = in_opening_count(gentle_eyelet)
   player.run_frames(each(0..4) * 1s + 500ms)
   player.now += 250ms
   for (beat, drops) in [(3, 0), (4, 1)] {

@@ -1,5 +1,4 @@
 // Ways to play a Game, tick by tick, with no clock or screen.
-import ../app { App }
 import ../book { Pair }
 import ../game { Game, due_tick, ticks_per_beat }
 import ../hook { Direction }
@@ -27,15 +26,6 @@ pub fn play_beats(edit game: Game, beats: Size) {
     if game.tick_in_beat == due_tick and game.stream.upcoming.first() is some(stitch) {
       game.press(stitch)
     }
-  }
-}
-
-// Lets time pass a frame at a time, as it does when nothing holds the program up.
-pub fn run_frames(edit app: App, edit now: MonotonicTime, time: Duration) {
-  end = now + time
-  while now < end {
-    now += min(16ms, end - now)
-    app.catch_up(now)
   }
 }
 

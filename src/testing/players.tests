@@ -4,10 +4,10 @@ import extra/term_ui as ui
 import ../app { Action, App, Screen }
 import ../book { Pair }
 import ../drawer { Drawer }
-import ../game { Game, due_tick }
+import ../game { Game, due_tick, last_open_tick }
 import ../loops { Stitch }
 import ../view
-import ./games { brisk_freehand, run_frames }
+import ./games { brisk_freehand }
 import ./keys { keys_to_cast_on }
 import ./timetable { AfterWindow, InWindow, Timetable }
 
@@ -45,16 +45,31 @@ pub fn at_first_beat() -> Player {
   player
 }
 
-// Casts on with a fixed seed, and knits in steady time until this beat, from 0, begins.
-pub fn at_beat(beat: Int, pair: Pair = brisk_freehand) -> Player {
+// Starts the program, and casts on with a fixed seed.
+pub fn in_opening_count(pair: Pair = brisk_freehand) -> Player {
   var player = Player.new()
   player.cast_on(pair)
+  player
+}
+
+// The same, and then knits in steady time until this beat, from 0, begins.
+pub fn at_beat(beat: Int, pair: Pair = brisk_freehand) -> Player {
+  var player = in_opening_count(pair)
   for earlier in 0..beat {
     player.run_to(earlier, 350)
     player.act(:knit(player.stitch_of(earlier)))
   }
 
   player.run_to(beat, 0)
+  player
+}
+
+// Any moment of a game of Freehand at Brisk that has at least ten beats to go.
+pub data When { beat: Size, ms_later: Size } where beat < 400 - 12 and ms_later < 800
+
+pub fn at_moment(when: When) -> Player {
+  var player = at_beat(when.beat)
+  player.knit_for(Duration.from_ms(when.ms_later))
   player
 }
 
@@ -88,12 +103,25 @@ pub fn Player.save_for(edit self, time: Duration) {
 }
 
 // Lets time pass a frame at a time, as it does when nothing holds the program up.
-pub fn Player.run_frames(edit self, time: Duration) { run_frames(edit @app, edit @now, time) }
+pub fn Player.run_frames(edit self, time: Duration) {
+  end = @now + time
+  while @now < end { @frame_after(min(frame_time, end - @now)) }
+}
 
 // Waits until a beat is due, or the game has stopped.
 pub fn Player.reach_beat(edit self) {
   while @stage() is :playing and not (@game().awaits_key() and @game().tick_in_beat == due_tick) {
     @run_frames(@game().tick_length() / 2)
+  }
+}
+
+// Knits each beat as late as it can, with a frame every millisecond.
+pub fn Player.knit_for(edit self, time: Duration) {
+  for _ in 0..time.ms() {
+    @frame_after(1ms)
+    if @game().awaits_key() and @game().tick_in_beat == last_open_tick {
+      @act(:knit(@game().stream.upcoming[0]))
+    }
   }
 }
 
