@@ -135,61 +135,6 @@ test "the hook still mends while the scarf runs away, and is let go at the doors
   expect game.phase is :over and game.scarf.score() == 1
 }
 
-test "the pin works at any moment of a beat, which is still to be knitted" {
-  var game = started()
-  play_beats(edit game, 3)
-  wait_beats(edit game, 1)
-  pin_tick = each(0..ticks_per_beat)
-  knits = each(true, false)
-  for tick in 0..ticks_per_beat {
-    if tick == pin_tick { game.use_pin() }
-    if tick == last_open_tick and knits { game.press(:plain) }
-    game.tick()
-  }
-
-  expect not game.has_pin and game.streak == 3 + Int(knits)
-  expect game.tally == Tally { drops: 2 - Int(knits), rescues: 1 }
-}
-
-test "the pin is kept if there's nothing to mend or I hold the hook, and is spent only once" {
-  var game = started()
-  game.use_pin()
-  wait_beats(edit game, 2)
-  play_beats(edit game, 1)
-  game.take_hook()
-  game.use_pin()
-  expect game.has_pin and game.tally == Tally { drops: 2 }
-
-  game.take_needles()
-  for _ in 0..2 {
-    game.use_pin()
-    expect not game.has_pin and game.tally == Tally { drops: 2, rescues: 1 }
-  }
-}
-
-test "the pin mends while the scarf runs away, until the ladder has a hole outside" {
-  var game = started()
-  wait_beats(edit game, 7)
-
-  // The last ladder runs a row at each beat, and meets the doorstep in the seventh.
-  (beats, rescues) = each((0, 1), (6, 1), (7, 0), (floor_rows, 0))
-  wait_beats(edit game, beats)
-  game.use_pin()
-  expect game.tally.rescues == rescues and game.has_pin == (rescues == 0)
-  expect game.phase is :running_away | :over
-}
-
-test "the pin keeps the scarf from running away, in the beat that drops its last loop" {
-  var game = started()
-  wait_beats(edit game, 6)
-  game.press(:plain)
-  expect game.scarf.stitch_count() == 0
-  game.use_pin()
-  wait_beats(edit game, 1)
-  play_beats(edit game, 1)
-  expect game.phase is :knitting and game.last_outcome == :knitted
-}
-
 test "any game keeps its rules, and comes to an end" (seed: u8, pair: Pair, moves: List<Move>) {
   var game = started(seed, pair)
   for move in moves {

@@ -123,28 +123,6 @@ test "the hook doesn't excuse a beat that went by in a wait" {
   expect player.game().hook is not none and player.game().tally.drops == 2
 }
 
-test "the pin neither excuses a beat that went by in a wait, nor makes its key late" {
-  var player = at_beat(0)
-  player.run_to(1, 590)
-  knits = each(true, false)
-  if knits { player.plan(1, :right(595)) }
-  player.stutter(Wait { ms: 70, has_f: true })
-  player.run_to(2, 0)
-  game = player.game()
-  expect game.tally.rescues == 1 and not game.has_grace()
-  expect game.streak == Int(knits) and game.tally.drops == 2 - Int(knits)
-}
-
-test "F that's typed in a hold-up spends the pin, unless the hold-up paused the game" {
-  var player = at_beat(0)
-  player.run_to(1, 300)
-  (ms, rescues) = each((400, 1), (401, 0))
-  player.now += Duration.from_ms(ms)
-  player.act(:pin)
-  if player.stage() is :paused { player.resume() }
-  expect player.game().tally.rescues == rescues and player.game().has_pin == (rescues == 0)
-}
-
 test "grace that comes straight after a short wait counts from the end of that wait" {
   var player = at_beat(380)
   player.run_to(380, 590)

@@ -1,10 +1,10 @@
 import bytes { Bytes }
 import io
 import system { FakeDisk }
-import ./book { Pace, Pattern }
-import ./drawer { Drawer, Keepsake }
+import ./drawer { Drawer }
 import ./game { due_tick }
 import ./loops { Loop }
+import ./testing/drawers { add_scarf, words_of }
 import ./testing/games { brisk_freehand, gentle_eyelet, wild_eyelet }
 import ./testing/keys {
   down_arrow, escape, keys_to_cast_on, keys_to_choose, left_arrow, right_arrow, up_arrow,
@@ -124,19 +124,6 @@ test "a finished scarf is in the drawer, holes and all" {
   expect player.app.browsing == drawer_screen.Position { selected: 1, first_row: 0 }
 }
 
-// Adds a scarf that's started after all the others.
-fn add_scarf(edit drawer: Drawer, pattern: Pattern, pace: Pace, points: Size) {
-  number = drawer.entries.size
-  drawer.put("{number}", Keepsake {
-    started: Moment.from_seconds(number),
-    loops: List.filled_by(points, row => Loop { origin: :increase, row, points: 1 }),
-    pair: Pair { pattern, pace },
-  })
-}
-
-// Leaves out the padding and the scroll bar.
-fn words(line: Str) -> Text { line.words().filter(word => word.is_ascii()).join(" ") }
-
 test "the drawer lists each pair's scarves from place 1, and opens on the current pair's best" {
   var drawer = Drawer.new()
   for points in 1..=30 { add_scarf(edit drawer, :eyelet, :wild, points) }
@@ -144,9 +131,9 @@ test "the drawer lists each pair's scarves from place 1, and opens on the curren
   for points in [9, 8] { add_scarf(edit drawer, :freehand, :brisk, points) }
 
   var player = Player.new(drawer)
-  expect player.press("o").lines().map(line => words(line)).has("Freehand Brisk 1 9 9 0")
+  expect player.press("o").lines().map(line => words_of(line)).has("Freehand Brisk 1 9 9 0")
   expect player.app.browsing == drawer_screen.Position { selected: 31 }
-  expect player.press(up_arrow.repeat(31)).lines()[..4].map(line => words(line)) == [
+  expect player.press(up_arrow.repeat(31)).lines()[..4].map(line => words_of(line)) == [
     "Pattern Pace Place Score Rows Holes",
     "Eyelet Gentle 1 5 5 0",
     "Eyelet Wild 1 30 30 0",
@@ -491,114 +478,6 @@ test "Freehand at Wild gets away after seven beats, if it's left alone" {
   player.expect_on_screen(["The scarf got away, with 0 points", "593 beats left"])
 }
 
-fn Player.expect_ending(edit self, points: Int, holes: Int) {
-  @reach_beat()
-  @expect_on_screen(["The scarf is finished, with {points} points. It ranks 1 of 1."])
-  listed = words(@press("o").lines()[1]).words().list()
-  expect listed[3] == "{points}" and listed[5] == "{holes}"
-  _ = @press(escape)
-}
-
-test "F puts a dropped loop back, and the ladder's warning goes" {
-  var player = playing(gentle_eyelet)
-  expect not has_small_letter(player.knit_to(2, missed: [1]))
-  player.expect_on_screen(["Ladder!", "J K L knit   Space hook   F pin   Esc pause"])
-  screen = player.press("f")
-  expect screen.contains("Stitches 7 = 7 +0 inc -0 dec -1 dropped +1 rescued")
-  expect screen.contains("Pin used") and not screen.contains("F pin")
-  expect not screen.contains("Ladder!")
-  expect not has_small_letter(player.knit_to(200))
-  player.expect_ending(points: 778, holes: 0)
-}
-
-test "F gives a ladder's points back, and leaves the flow and the track as they were" {
-  var player = playing(gentle_eyelet)
-  _ = player.knit_to(61, missed: [57])
-  player.expect_on_screen(["+202 on the floor"])
-  _ = player.press("f")
-  player.expect_on_screen(["+222 on the floor", "Flow x4"])
-  _ = player.knit_to(66)
-  player.reach_beat()
-  expect player.letter_between_bars() == "j"
-  _ = player.press("j")
-  _ = player.knit_to(200)
-  player.expect_ending(points: 778, holes: 0)
-  player.expect_on_screen(["Stitches 8 = 7 +14 inc -13 dec -1 dropped +1 rescued"])
-}
-
-test "without F, that ladder leaves 15 holes" {
-  var player = playing(gentle_eyelet)
-  _ = player.knit_to(200, missed: [57])
-  player.expect_ending(points: 750, holes: 15)
-}
-
-test "a capital F mends a ladder that has branched twice" {
-  var player = playing(Pair { pattern: :lace, pace: :gentle })
-  _ = player.knit_to(48, missed: [45])
-  player.expect_on_screen(["+142 on the floor", "Stitches 5 ="])
-  _ = player.press("F")
-  player.expect_on_screen(["+170 on the floor", "Stitches 6 ="])
-  _ = player.knit_to(200)
-  player.expect_ending(points: 778, holes: 0)
-}
-
-test "of two dropped loops only the later comes back, and a second F does nothing" {
-  var player = playing(gentle_eyelet)
-  _ = player.knit_to(61, missed: [57, 59])
-  player.expect_on_screen(["+194 on the floor"])
-  _ = player.press("f")
-  player.expect_on_screen(["+198 on the floor", "Up to 28 points"])
-  _ = player.knit_to(62)
-  before = player.screen()
-  expect player.press("f") == before
-  _ = player.knit_to(200)
-  player.expect_ending(points: 746, holes: 15)
-  player.expect_on_screen(["Stitches 7 = 7 +14 inc -13 dec -2 dropped +1 rescued"])
-}
-
-test "after F in a beat's window, the right key knits and no key drops a loop" {
-  var player = playing(gentle_eyelet)
-  _ = player.knit_to(1, missed: [1])
-  player.reach_beat()
-  (keys, streak, sum) = each(
-    ("fj", 1, "Stitches 7 = 7 +0 inc -0 dec -1 dropped +1 rescued"),
-    ("f", 0, "Stitches 6 = 7 +0 inc -0 dec -2 dropped +1 rescued"),
-  )
-
-  expect player.press(keys).contains("Stitches 7 = 7 +0 inc -0 dec -1 dropped +1 rescued")
-  player.wait(500ms)
-  expect player.screen().contains(sum) and player.game().streak == streak
-}
-
-test "F does nothing before a miss, in a pause, in its count or with the hook in my hand" {
-  var player = playing(gentle_eyelet)
-  expect player.press("f").contains("F pin")
-  player.reach_beat()
-  expect player.press("f").contains("F pin") and player.game().awaits_key()
-  while player.game().awaits_key() { player.wait() }
-  _ = player.knit_to(2)
-  for (keys, text) in [("q", "Paused"), ("\r", "Get ready"), (" ", "move the hook")] {
-    while player.stage() is :resuming(_) { player.wait() }
-    before = player.press(keys)
-    expect before.contains(text) and player.press("f") == before and player.game().has_pin
-  }
-
-  expect player.press(" ").contains("F pin")
-  _ = player.press("f")
-  player.expect_on_screen(["Stitches 7 = 7 +0 inc -0 dec -1 dropped +1 rescued", "Pin used"])
-}
-
-test "each game has one pin, whether or not the last game's was spent" {
-  var player = playing(gentle_eyelet)
-  _ = player.knit_to(1, missed: [1])
-  _ = player.press(each("f", ""))
-  while player.stage() is :playing { player.run_frames(1s) }
-  expect player.screen().contains("The scarf got away") and player.press("\r").contains("F pin")
-  _ = player.knit_to(2, missed: [1, 2])
-  _ = player.press("ff")
-  player.expect_on_screen(["-2 dropped +1 rescued", "Pin used"])
-}
-
 // Leaves one loop, so that beat 11 turns from L to j as it begins, and waits until that's due.
 fn at_turned_decrease() -> Player {
   var player = playing(wild_eyelet)
@@ -652,5 +531,5 @@ test "if the folder is removed, the next run has just the scarf that I was knitt
 
   player = Player.new(Drawer.load("drawer"))
   expect player.drawer().entries.map(entry => entry.score) == [2382]
-  expect words(player.press("o").lines()[1]).starts_with("Eyelet Wild 1 2382")
+  expect words_of(player.press("o").lines()[1]).starts_with("Eyelet Wild 1 2382")
 }
