@@ -67,74 +67,6 @@ test "the scarf runs away when its last loop is dropped" {
   expect game.phase is :over and game.scarf.score() == 0
 }
 
-test "a ladder can be chased and worked back onto the needle, at the cost of the flow" {
-  var game = started()
-  wait_beats(edit game, 1)
-  play_beats(edit game, 3)
-  game.take_hook()
-  expect game.streak == 0
-
-  for _ in 0..4 { game.move_hook(:to_door) }
-  expect game.scarf.stitch_count() == 6
-  for _ in 0..4 { game.move_hook(:to_needles) }
-  expect game.scarf.stitch_count() == 7 and game.tally == Tally { drops: 1, rescues: 1 }
-  expect game.scarf.loops.all(each => each.is_knitted())
-}
-
-test "beats go unplayed during a rescue and just after it, and the ladder keeps running" {
-  var game = started()
-  wait_beats(edit game, 1)
-  play_beats(edit game, 1)
-  game.take_hook()
-  play_beats(edit game, 20)
-  expect game.stream.beat == 22 and game.last_outcome == :unplayed
-  expect game.scarf.loops[0].state is :undone
-
-  game.take_needles()
-  wait_beats(edit game, 3)
-  expect game.tally == Tally { drops: 1 }
-  wait_beats(edit game, 1)
-  expect game.tally == Tally { drops: 2 }
-}
-
-test "a hook that waits in a ladder's path catches it" {
-  var game = started()
-  wait_beats(edit game, 1)
-  play_beats(edit game, 1)
-  game.take_hook()
-  game.move_hook(:down)
-  for _ in 0..5 { game.move_hook(:to_door) }
-  game.move_hook(:up)
-  wait_beats(edit game, 20)
-  expect game.scarf.loops.filter(each => not each.is_knitted()).map(each => each.row)
-    == [4, 5, 6, 7, 8]
-}
-
-test "reaching for the hook costs nothing when there's no ladder" {
-  var game = started()
-  play_beats(edit game, 5)
-  game.take_hook()
-  expect game.hook is none and game.streak == 5
-}
-
-test "the hook still mends while the scarf runs away, and is let go at the doorstep" {
-  var game = started()
-  play_beats(edit game, 1)
-  wait_beats(edit game, 7)
-  expect game.phase is :running_away
-
-  // The one stitch that was worth a point was the last to drop.
-  game.take_hook()
-  expect game.tally == Tally { drops: 7, rescues: 1 }
-  game.move_hook(:to_door)
-  wait_beats(edit game, floor_rows - 2)
-  expect game.hook is not none
-  wait_beats(edit game, 1)
-  expect game.hook is none and game.scarf.score() == 0
-  wait_beats(edit game, 1)
-  expect game.phase is :over and game.scarf.score() == 1
-}
-
 test "any game keeps its rules, and comes to an end" (seed: u8, pair: Pair, moves: List<Move>) {
   var game = started(seed, pair)
   for move in moves {

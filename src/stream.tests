@@ -43,17 +43,6 @@ test "playing only one kind of stitch neither bursts the doorway nor ends the sc
   expect fabric.stitch_count() >= 1
 }
 
-test "a decrease becomes a plain stitch if only one loop will be left for it" {
-  var stream = Stream {
-    pair: brisk_freehand,
-    rng: random.new(0),
-    upcoming: [:plain, :decrease, :increase, :decrease],
-  }
-
-  stream.advance(Scarf.cast_on(1))
-  expect stream.upcoming[..3] == [:plain, :increase, :decrease]
-}
-
 test "the shaping thickens from a quarter to a half over the whole game, at any pace" {
   pace = each(Pace.all)
   quarter = pace.beats / 4
@@ -89,4 +78,9 @@ test "a chart's stitch is altered by the first rule that fits, and then needs ro
   var stream = Stream { pair: gentle_eyelet, rng: random.new(0), beat: beat - 1 }
 
   expect fabric.width() == width and stream.choose(fabric) == stitch
+}
+
+// It's here since only this file can build a Stream, though turned_decrease.tests uses it.
+pub fn stream_of(upcoming: [Stitch]) -> Stream {
+  Stream { pair: brisk_freehand, rng: random.new(0), upcoming: copy upcoming }
 }

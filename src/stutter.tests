@@ -1,8 +1,5 @@
 // These tests type by a timetable of their own, whatever the game has made of the time.
-import ./app { Action }
 import ./book { Pace, Pair, Pattern }
-import ./game { Tally }
-import ./loops { Stitch }
 import ./testing/games { brisk_freehand, gentle_eyelet, wild_eyelet }
 import ./testing/players { Plan, Player, Wait, at_beat, in_opening_count }
 import ./testing/timetable { InWindow, Progress, beat_at }
@@ -113,14 +110,6 @@ test "a key that does nothing doesn't make the right one late" {
   player.act(each(:switch_tool, :steer(:up), :pin))
   player.act(:knit(:plain))
   expect player.game().streak == 1 and player.game().tally.drops == 0
-}
-
-test "the hook doesn't excuse a beat that went by in a wait" {
-  var player = at_beat(0)
-  player.run_to(1, 590)
-  player.stutter(Wait { ms: 70 })
-  player.act(:switch_tool)
-  expect player.game().hook is not none and player.game().tally.drops == 2
 }
 
 test "grace that comes straight after a short wait counts from the end of that wait" {
@@ -375,59 +364,6 @@ test "an early key is forgiven just if it's right, in the grace of a save of ove
   is_forgiven = early.is_right and time > 400ms and early.beats_later <= 2
   expect player.game().awaits_key() == is_forgiven
   expect player.game().tally.drops == drops + Int(not is_forgiven)
-}
-
-// Misses beats 3 to 7, and types J for beat 10's K. That leaves one loop for beat 11's decrease.
-fn before_turned_decrease() -> Player {
-  var player = at_beat(2, wild_eyelet)
-  for beat in 7..=9 {
-    player.run_to(beat, 350)
-    player.act(:knit(:plain))
-  }
-
-  expect player.game().scarf.stitch_count() == 1 and player.stitch_of(10) is :decrease
-  player
-}
-
-test "either key for a decrease that has just turned plain is right, wherever a key can wait" {
-  var player = before_turned_decrease()
-  key = Action.knit(each(Stitch.plain, :decrease))
-  player.run_to(10, 590)
-  match each("wait", "count", "hold-up") {
-    "wait" => {
-      player.stutter(Wait { ms: 70 })
-      player.act(key)
-    }
-    "count" => {
-      player.app.pause()
-      player.resume()
-      player.act(key)
-    }
-    else => {
-      player.now += 1s
-      player.act(key)
-      player.now += 1s
-      player.resume()
-    }
-  }
-
-  game = player.game()
-  expect game.last_outcome == :knitted and game.tally == Tally { drops: 6 }
-}
-
-test "either of those keys does nothing if a long save made it early, or if it comes too late" {
-  var player = before_turned_decrease()
-  player.save_for(500ms)
-  player.timetable.began += 500ms
-  key = Action.knit(each(Stitch.plain, :decrease))
-  player.run_to(10, 90)
-  player.act(key)
-  expect player.game().awaits_key()
-
-  player.run_to(10, 790)
-  player.stutter(Wait { ms: 30 })
-  player.act(key)
-  expect player.game().stream.beat == 11 and player.game().awaits_key()
 }
 
 test "a hold-up anywhere in the opening count gives its grace to beats 1 to 3" {

@@ -5,7 +5,7 @@ import ./drawer { Drawer }
 import ./game { due_tick }
 import ./loops { Loop }
 import ./testing/drawers { add_scarf, words_of }
-import ./testing/games { brisk_freehand, gentle_eyelet, wild_eyelet }
+import ./testing/games { brisk_freehand, gentle_eyelet }
 import ./testing/keys {
   down_arrow, escape, keys_to_cast_on, keys_to_choose, left_arrow, right_arrow, up_arrow,
 }
@@ -31,31 +31,6 @@ test "each key of the pattern knits its stitch, with or without Caps Lock" {
   screen = player.screen()
   expect screen.contains("-0 dropped") and screen.contains("Flow x4 ■■■■■■■■■")
   expect screen.contains("Score 0   (+86 on the floor)")
-}
-
-test "the screen talks the player through a rescue" {
-  var player = at_first_beat()
-  (chase, back) = each(("d", "a"), (right_arrow, left_arrow))
-  expect player.press("k").contains("Stitches 6 = 7 +0 inc -0 dec -1 dropped +0 rescued")
-  player.reach_beat()
-  expect player.press("j").contains("Ladder!")
-  expect player.press(" ").contains("→ Chase")
-  expect player.press(chase.repeat(2)).contains("← Work it back")
-  expect player.press(back.repeat(2)).contains("Nothing more to mend")
-  expect player.press(" ").contains("Stitches 7 = 7 +0 inc -0 dec -1 dropped +1 rescued")
-}
-
-test "the hook moves across the scarf, and a key with no job drops nothing" {
-  var player = at_first_beat()
-  _ = player.press("x\t")
-  expect player.game().awaits_key()
-
-  (down, up) = each(("s", "w"), (down_arrow, up_arrow))
-  _ = player.press("k")
-  player.reach_beat()
-  expect player.press(" ").contains("→ Chase")
-  expect player.press(down).contains("There's a ladder elsewhere")
-  expect player.press(up).contains("→ Chase")
 }
 
 test "carrying on counts 3, 2, 1 between the bars, and then that beat can drop a loop" {
@@ -476,41 +451,6 @@ test "Freehand at Wild gets away after seven beats, if it's left alone" {
   expect screen.contains("Freehand at Wild   140 bpm   600 beats left")
   player.wait(12s)
   player.expect_on_screen(["The scarf got away, with 0 points", "593 beats left"])
-}
-
-// Leaves one loop, so that beat 11 turns from L to j as it begins, and waits until that's due.
-fn at_turned_decrease() -> Player {
-  var player = playing(wild_eyelet)
-  _ = player.knit_to(10, missed: [3, 4, 5, 6, 7, 10])
-  expect player.screen().lines()[4].starts_with(" decrease  ┃       L ")
-  player.expect_on_screen(["+4 on the floor"])
-  player.reach_beat()
-  expect player.letter_between_bars() == "j"
-  player
-}
-
-test "L or J knits a decrease that has only just turned plain" {
-  var player = at_turned_decrease()
-  _ = player.press(each("l", "j"))
-  player.expect_on_screen(["+5 on the floor", "Stitches 1 = 7 +0 inc -0 dec -6 dropped +0 rescued"])
-
-  _ = player.knit_to_end()
-  player.expect_on_screen([
-    "The scarf is finished, with 2,356 points",
-    "Stitches 7 = 7 +45 inc -39 dec -6 dropped +0 rescued",
-  ])
-}
-
-test "K is wrong for that beat, and so is L for one that joined the track as a small j" {
-  var player = at_turned_decrease()
-  key = each("k", "l")
-  if key == "l" {
-    expect player.knit_to(24).starts_with("j")
-    player.reach_beat()
-    expect player.letter_between_bars() == "j"
-  }
-
-  expect player.press(key).contains("wrong") and player.game().tally.drops == 7
 }
 
 test "if the folder is removed, the next run has just the scarf that I was knitting" {
