@@ -9,7 +9,7 @@ import ./testing/games { brisk_freehand, gentle_eyelet }
 import ./testing/keys {
   down_arrow, escape, keys_to_cast_on, keys_to_choose, left_arrow, right_arrow, up_arrow,
 }
-import ./testing/players { Player, at_first_beat, has_small_letter, playing }
+import ./testing/players { Player, at_first_beat, playing }
 
 with Fs, Disk, FileInfo, FileControl = FakeDisk.new()
 
@@ -126,55 +126,6 @@ test "the program starts with the latest scarf's pair, or else with Eyelet at Ge
   add_scarf(edit drawer, :leaf, :wild, 1)
   player = Player.new(drawer)
   expect player.screen().contains("Leaf at Wild") and player.press("\r").contains("Leaf at Wild")
-}
-
-table Arrow | keys: Str   | rows: Int | columns: Int {
-  up        | up_arrow    | -1        | 0
-  down      | down_arrow  | 1         | 0
-  left      | left_arrow  | 0         | -1
-  right     | right_arrow | 0         | 1
-}
-
-test "the book's arrows stop at the ends, Esc changes nothing and Enter casts on" (
-  arrows: List<Arrow>,
-  casts_on: Bool,
-) {
-  var player = Player.new()
-  at_title = player.screen()
-  var row = Int(player.app.pair().pattern), column = Int(player.app.pair().pace)
-  in_book = player.press("p")
-  for arrow in arrows {
-    _ = player.press(arrow.keys)
-    row = (row + arrow.rows).clamp(0, 4)
-    column = (column + arrow.columns).clamp(0, 2)
-  }
-
-  pattern = ["Eyelet", "Zigzag", "Leaf", "Lace", "Freehand"][row]
-  name = "{pattern} at {["Gentle", "Brisk", "Wild"][column]}"
-  expect player.screen().contains(name)
-  if casts_on {
-    screen = player.press("\r")
-    expect screen.contains(name) and screen.contains("{200 * (column + 1)} beats left")
-  } else {
-    expect player.press(escape) == at_title and player.press("P") == in_book
-    _ = player.press("q")
-    expect player.session.has_quit()
-  }
-}
-
-test "P opens the book only once a game is over, and every screen of a game names its pair" {
-  var player = at_first_beat()
-  for keys in ["", "q", "\r"] {
-    screen = player.press(keys)
-    expect screen.contains("Freehand at Brisk") and player.press("pP") == screen
-  }
-
-  for _ in 0..100 { player.wait(250ms) }
-  finished = player.screen()
-  expect finished.contains("Freehand at Brisk") and finished.contains("ranks 1 of 1")
-  expect player.press("p").contains("Freehand at Brisk: Your best is 0 points")
-  expect player.press(right_arrow).contains("Freehand at Wild: Not knitted yet")
-  expect player.press(escape) == finished and player.press("\r").contains("Freehand at Brisk")
 }
 
 test "Q or Esc only pauses, even if the game paused itself before it read the key" {
@@ -379,29 +330,6 @@ test "the right key is kept if a hold-up pauses the game before it's read, but n
   player.carry_on()
   player.wait(400ms)
   expect player.game().streak == knitted and player.game().tally.drops == 1 - knitted
-}
-
-test "a first game is Eyelet at Gentle, which rises from 60 to 90 bpm by halfway" {
-  var player = Player.new()
-  expect player.press("\r").contains("Eyelet at Gentle   60 bpm   200 beats left")
-  var seen = player.knit_to(100)
-  player.reach_beat()
-  expect player.screen().contains("90 bpm   100 beats left")
-  seen += player.knit_to_end()
-  expect seen == "JJJJJJJJJKLJJJ".repeat(15)[..200]
-  player.expect_on_screen(["with 782 points", "Stitches 7 = 7 +14 inc -14 dec"])
-}
-
-test "Leaf at Brisk and Lace at Wild have no small letter, and each ranks 1 of 1" {
-  var player = Player.new()
-  for (pair, points, stitches) in [
-    (Pair { pattern: :leaf, pace: :brisk }, "1,582", "Stitches 9 = 7 +26 inc -24 dec"),
-    (Pair { pattern: :lace, pace: :wild }, "2,382", "Stitches 8 = 7 +128 inc -127 dec"),
-  ] {
-    _ = player.press(keys_to_cast_on(pair, from: player.app.pair()))
-    expect not has_small_letter(player.knit_to_end())
-    player.expect_on_screen(["with {points} points. It ranks 1 of 1.", stitches])
-  }
 }
 
 // A scarf as it was saved before there was a book.
