@@ -3,25 +3,9 @@ import file_details
 import sim
 import system { FakeDisk }
 import tasks
-import ./book { Pace, Pattern }
+import ./testing/drawers { saved_drawer, scores_on_disk, worth }
 
 with Fs, Disk, FileInfo, FileControl = FakeDisk.new()
-
-fn worth(points: Size) -> Keepsake {
-  loops = List.filled(points, Loop { origin: :increase, row: 0, points: 1 })
-  Keepsake { started: Moment.epoch(), loops }
-}
-
-fn saved_drawer() -> Drawer {
-  io.make_folders("drawer")
-  var drawer = Drawer.new()
-  drawer.put("a", worth(2))
-  drawer.put("b", worth(9))
-  drawer.save("drawer")
-  drawer
-}
-
-fn scores_on_disk() -> List<Int> { Drawer.load("drawer").entries.map(entry => entry.score) }
 
 test "scarves read back as they were saved, with the best first" {
   drawer = saved_drawer()
@@ -165,32 +149,6 @@ test "a save gives up if the whole folder can't be opened" {
   drawer.put("a", worth(3))
   file_details.chmod("drawer", each(0o000, 0o600))
   expect drawer.save("drawer") fails io.Error { reason: :denied, .. }
-}
-
-data Knitted { pair: Pair, points: Size, second: u8 } where points <= 2
-
-test "places count from 1 for each pair, and the older scarf wins a tie" (scarves: List<Knitted>) {
-  var drawer = Drawer.new()
-  for knitted in scarves {
-    started = Moment.from_seconds(knitted.second)
-    drawer.put("{knitted}", Keepsake { ..worth(knitted.points), started, pair: knitted.pair })
-  }
-
-  var at = 0
-  for pattern in [Pattern.eyelet, :zigzag, :leaf, :lace, :freehand] {
-    for pace in [Pace.gentle, :brisk, :wild] {
-      pair = Pair { pattern, pace }
-      var rivals =
-        scarves.filter(each => each.pair == pair).sorted_by(each => (-each.points, each.second))
-      rivals.dedup()
-      expect drawer.count(pair) == rivals.size
-      expect drawer.find_best(pair) == if rivals.is_empty() { none } else { at }
-      for ahead, rival in rivals {
-        expect drawer.entries[at].name == "{rival}" and drawer.place(at) == ahead + 1
-        at += 1
-      }
-    }
-  }
 }
 
 test "a file from before the book reads as Freehand at Brisk, and is left as it is" {

@@ -1,6 +1,9 @@
+// How the drawer shows a scarf, and its keys.
 import ./game { Game }
 import ./room
-import ./testing/games { play_beats, started, wait_beats }
+import ./testing/games { brisk_freehand, play_beats, started, wait_beats }
+import ./testing/keys { down_arrow, escape, keys_to_cast_on, left_arrow, right_arrow }
+import ./testing/players { Player }
 
 // Returns the lines on which this column has a loop or a hole, counted from the middle one.
 fn lanes(frame: Frame, x: Size) -> List<Int> {
@@ -54,4 +57,26 @@ test "the loops of a damaged file can be drawn, whatever they hold" (scarf: List
   var frame = Frame.new((80, max_width))
   draw_flat(edit frame, scarf, 0)
   expect frame.text().is_blank() == scarf.is_empty()
+}
+
+test "a finished scarf is in the drawer, holes and all" {
+  var player = Player.new()
+  expect player.press("o").contains("The drawer is empty")
+  expect player.press(escape).contains("R U N A W A Y")
+
+  // The first game is left alone, and the second knits one stitch and later drops it.
+  for stitches in 0..=1 {
+    _ = player.press(if stitches == 0 { keys_to_cast_on(brisk_freehand) } else { "\r" })
+    player.reach_beat()
+    _ = player.press("j".repeat(stitches))
+    for _ in 0..80 { player.wait(250ms) }
+  }
+
+  expect player.screen().contains("It ranks 2 of 2.")
+  expect player.drawer().entries[1].scarf.loops == player.game().scarf.loops
+  first = player.press("o")
+  expect first.contains("│││") and first.contains("╞══")
+  expect player.press(right_arrow) != first and player.press(left_arrow) == first
+  _ = player.press(right_arrow + down_arrow)
+  expect player.app.browsing == Position { selected: 1, first_row: 0 }
 }

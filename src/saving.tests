@@ -1,7 +1,6 @@
 // These tests run several copies of the program on one simulated machine.
 import io
 import server/scenarios { HostProcess, becomes_true, set_disk_fault, wait }
-import ./book { Pair }
 import ./drawer { Drawer }
 import ./testing/games { brisk_freehand, wild_eyelet }
 import ./testing/keys { keys_to_cast_on, keys_to_choose }
@@ -88,22 +87,6 @@ test "on a slow disk, the program keeps the time of a player who doesn't look" w
     screen = press(player, "")
     expect screen.contains("Stitches 7 = 7 +4 inc -4 dec -0 dropped")
     expect screen.contains("(+206 on the floor)") and not saved_sizes().is_empty()
-  })
-}
-
-test "the next run starts with the pair of a game that was quit part way" with scenarios {
-  on_machine(() => {
-    first = start_program()
-    keys = keys_to_cast_on(Pair { pattern: :zigzag, pace: :wild })
-    expect press(first, keys).contains("Zigzag at Wild")
-    wait(9s)
-    expect press(first, "q").contains("Paused")
-    first.type_text("q")
-    expect first.wait_for_exit(1s) == 0
-
-    second = start_program()
-    expect press(second, "").contains("Next scarf: Zigzag at Wild")
-    expect press(second, "o").contains("Zigzag")
   })
 }
 

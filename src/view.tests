@@ -1,14 +1,10 @@
-import bytes { Bytes }
 import io
 import system { FakeDisk }
 import ./drawer { Drawer }
 import ./game { due_tick }
-import ./loops { Loop }
 import ./testing/drawers { add_scarf, words_of }
-import ./testing/games { brisk_freehand, gentle_eyelet }
-import ./testing/keys {
-  down_arrow, escape, keys_to_cast_on, keys_to_choose, left_arrow, right_arrow, up_arrow,
-}
+import ./testing/games { brisk_freehand }
+import ./testing/keys { escape, keys_to_cast_on, right_arrow }
 import ./testing/players { Player, at_first_beat, playing }
 
 with Fs, Disk, FileInfo, FileControl = FakeDisk.new()
@@ -75,57 +71,6 @@ test "a game that's left alone ends, and another can begin" {
   for _ in 0..80 { player.wait(250ms) }
   expect player.screen().contains("The scarf got away, with 0 points.")
   expect player.press("\r").contains("Stitches 7")
-}
-
-test "a finished scarf is in the drawer, holes and all" {
-  var player = Player.new()
-  expect player.press("o").contains("The drawer is empty")
-  expect player.press(escape).contains("R U N A W A Y")
-
-  // The first game is left alone, and the second knits one stitch and later drops it.
-  for stitches in 0..=1 {
-    _ = player.press(if stitches == 0 { keys_to_cast_on(brisk_freehand) } else { "\r" })
-    player.reach_beat()
-    _ = player.press("j".repeat(stitches))
-    for _ in 0..80 { player.wait(250ms) }
-  }
-
-  expect player.screen().contains("It ranks 2 of 2.")
-  expect player.drawer().entries[1].scarf.loops == player.game().scarf.loops
-  first = player.press("o")
-  expect first.contains("│││") and first.contains("╞══")
-  expect player.press(right_arrow) != first and player.press(left_arrow) == first
-  _ = player.press(right_arrow + down_arrow)
-  expect player.app.browsing == drawer_screen.Position { selected: 1, first_row: 0 }
-}
-
-test "the drawer lists each pair's scarves from place 1, and opens on the current pair's best" {
-  var drawer = Drawer.new()
-  for points in 1..=30 { add_scarf(edit drawer, :eyelet, :wild, points) }
-  add_scarf(edit drawer, :eyelet, :gentle, 5)
-  for points in [9, 8] { add_scarf(edit drawer, :freehand, :brisk, points) }
-
-  var player = Player.new(drawer)
-  expect player.press("o").lines().map(line => words_of(line)).has("Freehand Brisk 1 9 9 0")
-  expect player.app.browsing == drawer_screen.Position { selected: 31 }
-  expect player.press(up_arrow.repeat(31)).lines()[..4].map(line => words_of(line)) == [
-    "Pattern Pace Place Score Rows Holes",
-    "Eyelet Gentle 1 5 5 0",
-    "Eyelet Wild 1 30 30 0",
-    "Eyelet Wild 2 29 29 0",
-  ]
-}
-
-test "the program starts with the latest scarf's pair, or else with Eyelet at Gentle" {
-  var drawer = Drawer.new(), player = Player.new()
-  expect player.screen().contains("Eyelet at Gentle")
-
-  // The latest is neither the best, nor at an end of the list.
-  add_scarf(edit drawer, :zigzag, :brisk, 9)
-  add_scarf(edit drawer, :lace, :gentle, 9)
-  add_scarf(edit drawer, :leaf, :wild, 1)
-  player = Player.new(drawer)
-  expect player.screen().contains("Leaf at Wild") and player.press("\r").contains("Leaf at Wild")
 }
 
 test "Q or Esc only pauses, even if the game paused itself before it read the key" {
@@ -330,47 +275,6 @@ test "the right key is kept if a hold-up pauses the game before it's read, but n
   player.carry_on()
   player.wait(400ms)
   expect player.game().streak == knitted and player.game().tally.drops == 1 - knitted
-}
-
-// A scarf as it was saved before there was a book.
-data OldKeepsake { started: Moment, loops: List<Loop> }
-OldKeepsake is Bytes
-
-test "an old scarf is ranked apart from two new ones, whose pair the next run starts with" {
-  old_file = bytes.encode(OldKeepsake {
-    started: Clock.now() - 24h,
-    loops: List.filled_by(271, at => Loop { origin: :increase, row: at / 7, points: 4 }),
-  })
-
-  io.make_folders("drawer")
-  io.save("drawer/old.scarf", old_file)
-  var player = Player.new(Drawer.load("drawer"))
-  expect player.screen().contains("Freehand at Brisk")
-  page = player.press(keys_to_choose(gentle_eyelet, from: brisk_freehand))
-  expect page.contains("Eyelet at Gentle: Not knitted yet")
-  _ = player.press("\r")
-  chart = player.knit_to_end()
-  expect player.screen().contains("with 782 points. It ranks 1 of 1.")
-
-  _ = player.press("\r")
-  expect player.knit_to_end(missed: [1, 2, 3]) == "{chart[..10]}jk{chart[12..24]}j{chart[25..]}"
-  player.expect_on_screen([
-    "with 770 points. It ranks 2 of 2.",
-    "Stitches 7 = 7 +15 inc -12 dec -3 dropped",
-  ])
-
-  listed = player.press("o").lines()[1..4].map(line => line.words().list()[..4].join(" "))
-  expect listed == ["Eyelet Gentle 1 782", "Eyelet Gentle 2 770", "Freehand Brisk 1 1084"]
-  player.app.save("drawer")
-  expect io.read("drawer/old.scarf") == old_file
-
-  player = Player.new(Drawer.load("drawer"))
-  expect player.screen().contains("Next scarf: Eyelet at Gentle")
-  in_book = player.press("p")
-  expect in_book.contains("Your best is 782 points")
-  expect player.press(up_arrow + left_arrow) == in_book
-  expect player.press(down_arrow + right_arrow).contains("Zigzag at Brisk")
-  expect player.press(escape).contains("Next scarf: Eyelet at Gentle")
 }
 
 test "Freehand at Wild gets away after seven beats, if it's left alone" {

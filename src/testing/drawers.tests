@@ -1,4 +1,5 @@
 // Scarves to put in a drawer, and ways to read it back.
+import io
 import ../book { Pace, Pair, Pattern }
 import ../drawer { Drawer, Keepsake }
 import ../loops { Loop }
@@ -15,3 +16,21 @@ pub fn add_scarf(edit drawer: Drawer, pattern: Pattern, pace: Pace, points: Size
 
 // Leaves out the padding and the scroll bar.
 pub fn words_of(line: Str) -> Text { line.words().filter(word => word.is_ascii()).join(" ") }
+
+// Returns a scarf with this score.
+pub fn worth(points: Size) -> Keepsake {
+  loops = List.filled(points, Loop { origin: :increase, row: 0, points: 1 })
+  Keepsake { started: Moment.epoch(), loops }
+}
+
+// Saves two scarves in the folder "drawer".
+pub fn saved_drawer() -> Drawer {
+  io.make_folders("drawer")
+  var drawer = Drawer.new()
+  drawer.put("a", worth(2))
+  drawer.put("b", worth(9))
+  drawer.save("drawer")
+  drawer
+}
+
+pub fn scores_on_disk() -> List<Int> { Drawer.load("drawer").entries.map(entry => entry.score) }
