@@ -1,28 +1,5 @@
-import io
-import system { FakeDisk }
 import ./game { due_tick }
-import ./testing/games { brisk_freehand }
-import ./testing/players { Player, When, at_moment, in_opening_count }
-
-with Fs, Disk, FileInfo, FileControl = FakeDisk.new()
-
-test "at every moment of a game, the drawer holds just what has passed the doorstep" {
-  var player = in_opening_count()
-  while player.stage() is :playing {
-    player.run_frames(player.game().tick_length())
-    is_due = player.game().awaits_key() and player.game().tick_in_beat == due_tick
-    if is_due and player.game().stream.beat % 50 != 49 {
-      player.act(:knit(player.game().stream.upcoming[0]))
-    }
-
-    expect player.drawer().entries.flat_map(entry => entry.scarf.loops)
-      == player.game().scarf.outside()
-  }
-
-  expect player.stage() is :finished and player.game().tally.drops == 8
-  expect player.drawer().entries[0].score == player.game().scarf.score()
-    and player.game().scarf.score() > 0
-}
+import ./testing/players { When, at_moment, in_opening_count }
 
 test "the time that a save of over 0.4 s takes is left out of the game" {
   var player = in_opening_count()
@@ -47,142 +24,6 @@ test "the beat keeps time at any frame rate, until the game falls 0.4 s behind" 
   expect player.game().last_outcome == :knitted
   player.frame_after(401ms)
   expect player.stage() is :paused
-}
-
-type Turn = hit | miss | chase | pause | stall | key(Action)
-
-// A model of what the drawer should hold, which is checked after every tick and key.
-type Audit {
-  player: Player,
-  started: Moment = Moment.epoch(),
-  earlier_scarves: List<Keepsake> = [],
-}
-
-fn Audit.new(pair: Pair = brisk_freehand) -> Audit {
-  io.make_folders("drawer")
-  Audit { player: in_opening_count(pair) }
-}
-
-fn Audit.scarves(self) -> List<Keepsake> {
-  latest = Keepsake {
-    started: @started,
-    loops: @player.game().scarf.outside(),
-    pair: @player.app.pair(),
-  }
-
-  (@earlier_scarves + [latest]).filter(scarf => not scarf.loops.is_empty())
-}
-
-fn Audit.expect_scarves_in(self, drawer: Drawer) {
-  found = drawer.entries.map(entry => copy entry.scarf.value)
-  expect found.sorted_by(scarf => scarf.started) == @scarves()
-}
-
-fn Audit.save(edit self) {
-  @player.app.save("drawer")
-  @expect_scarves_in(Drawer.load("drawer"))
-}
-
-// Every game has the same seed, and so the same name.
-fn Audit.cast_on(edit self, pair: Pair = brisk_freehand) {
-  @earlier_scarves = @scarves()
-  @started += 1s
-  @player.cast_on(pair, started: @started)
-}
-
-fn Audit.wait(edit self, time: Duration) {
-  @player.run_frames(time)
-  @expect_scarves_in(@player.drawer())
-}
-
-fn Audit.press(edit self, action: Action) {
-  @player.act(action)
-  @expect_scarves_in(@player.drawer())
-}
-
-fn Audit.reach_next_beat(edit self) {
-  while @player.stage() is :playing {
-    @wait(@player.game().tick_length())
-    if @player.game().tick_in_beat == due_tick { return }
-  }
-}
-
-fn Audit.make(edit self, turn: Turn) {
-  if @player.stage() is :finished { return }
-  match turn {
-    :hit => {
-      @reach_next_beat()
-      @press(:knit(@player.game().stream.upcoming.first() else :plain))
-    }
-    :miss => @reach_next_beat()
-    :chase => {
-      @press(:switch_tool)
-      for _ in 0..5 { @press(:steer(:to_door)) }
-      @reach_next_beat()
-      for _ in 0..5 { @press(:steer(:to_needles)) }
-      @press(:switch_tool)
-    }
-    :pause | :stall => {
-      before = copy @player.game()
-      if turn is :pause { @player.app.pause() }
-      @player.now += 1m
-      @wait(16ms)
-      for action in [Action.knit(:plain), :switch_tool, :steer(:to_door), :pin] { @press(action) }
-      expect @player.stage() is :paused and @player.game().scarf == before.scarf
-      expect @player.game().hook == before.hook
-        and @player.game().tick_in_beat == before.tick_in_beat
-      @player.resume()
-      while @player.stage() is :resuming(_) { @wait(@player.game().tick_length()) }
-    }
-    :key(action) => @press(action)
-  }
-}
-
-test "the drawer and the disk follow the doorstep through a game with rescues and pauses" {
-  var audit = Audit.new()
-  rescue: List<Turn> = [:miss, :hit, :pause, :chase]
-  half_a_rescue: List<Turn> = [:miss, :hit, :key(:switch_tool), :stall, :key(:switch_tool)]
-  while audit.player.stage() is :playing {
-    for turns in [rescue, rescue, half_a_rescue] {
-      for _ in 0..12 { audit.make(:hit) }
-      for turn in turns { audit.make(turn) }
-      audit.save()
-    }
-  }
-
-  game = audit.player.game()
-  expect game.stream.is_finished() and 10 <= game.tally.rescues < game.tally.drops
-  expect Drawer.load("drawer").entries.map(entry => entry.score) == [game.scarf.score()]
-}
-
-test "any play keeps each game's rows, even if two games get one name" (turns: List<Turn>) {
-  var audit = Audit.new()
-  for _ in 0..2 {
-    while audit.player.game().scarf.doorstep == 0 { audit.make(:hit) }
-    for turn in turns { audit.make(turn) }
-    audit.save()
-
-    // The games are alike, and of two with the same score, the older comes first.
-    expect audit.player.app.place() == audit.earlier_scarves.size + 1
-    audit.cast_on()
-  }
-}
-
-test "each scarf keeps its pair, and is ranked only against those that share it" (
-  pairs: [Pair; 3],
-) {
-  var audit = Audit.new(pairs[0])
-  for at, pair in pairs {
-    if at > 0 { audit.cast_on(pair) }
-    while audit.player.game().scarf.doorstep == 0 { audit.make(:miss) }
-    audit.save()
-
-    // None of them scores, so the newest comes last.
-    expect audit.player.app.place() == pairs[..at + 1].count(other => other == pair)
-  }
-
-  saved = Drawer.load("drawer").entries.sorted_by(entry => entry.scarf.started)
-  expect saved.map(entry => entry.scarf.pair) == pairs
 }
 
 test "a hold-up of a third of a second doesn't pause the game" {

@@ -1,16 +1,10 @@
+// The drawer's files: which one a scarf goes to, and which can be read.
 import codec
-import file_details
-import sim
-import system { FakeDisk }
 import tasks
+import ./drawer
 import ./testing/drawers { saved_drawer, scores_on_disk, worth }
 
-with Fs, Disk, FileInfo, FileControl = FakeDisk.new()
-
-test "scarves read back as they were saved, with the best first" {
-  drawer = saved_drawer()
-  expect Drawer.load("drawer") == drawer and scores_on_disk() == [9, 2]
-}
+with drawer
 
 // Returns each kind of scarf that isn't `worth(2)` with more rows.
 fn each_other_scarf() -> Keepsake {
@@ -24,6 +18,14 @@ fn each_other_scarf() -> Keepsake {
   }
 
   other
+}
+
+type Obstacle = other_scarf | damaged | denied | folder
+type Obstacles = List<Obstacle> where it.size <= 4
+
+test "scarves read back as they were saved, with the best first" {
+  drawer = saved_drawer()
+  expect Drawer.load("drawer") == drawer and scores_on_disk() == [9, 2]
 }
 
 test "a scarf is replaced only by a longer version of itself" {
@@ -80,32 +82,6 @@ test "a file that can't be opened doesn't hide the others" {
   expect Drawer.load("drawer").unreadable == ["a.scarf"] and scores_on_disk() == [9]
 }
 
-test "a save that fails is made good by the next" {
-  var drawer = saved_drawer()
-  drawer.put("a", worth(3))
-  Fs.free_bytes = 0
-  expect drawer.save("drawer") fails io.Error { reason: :full, .. }
-  expect not drawer.is_saved() and scores_on_disk() == [9, 2]
-
-  Fs.free_bytes = 1_000_000
-  drawer.save("drawer")
-  expect drawer.is_saved() and scores_on_disk() == [9, 3]
-}
-
-test "no crash or power cut loses a row that was saved" {
-  before = saved_drawer()
-  confirmed = simulate(() => sim.with_crashes(() => {
-    var drawer = copy before
-    drawer.put("a", worth(3))
-    drawer.save("drawer") catch _ { return 2 }
-    3
-  }))
-
-  Disk.restart(Sim.below(9))
-  expect scores_on_disk() is [9, score] and confirmed <= score <= 3
-  expect Drawer.load("drawer").unreadable.is_empty()
-}
-
 test "a file that can no longer be opened doesn't stop the next game from being saved" {
   var drawer = saved_drawer()
   Fs.denied.push("drawer/b.scarf")
@@ -114,9 +90,6 @@ test "a file that can no longer be opened doesn't stop the next game from being 
   drawer.save("drawer") catch _ {}
   expect scores_on_disk() == [10, 5, 2]
 }
-
-type Obstacle = other_scarf | damaged | denied | folder
-type Obstacles = List<Obstacle> where it.size <= 4
 
 test "every scarf is saved, whatever has its file names" (obstacles: Obstacles) {
   io.make_folders("drawer")
@@ -142,13 +115,6 @@ test "every scarf is saved, whatever has its file names" (obstacles: Obstacles) 
   others = obstacles.count(obstacle => obstacle is :other_scarf | :denied)
   expect scores_on_disk() == List.filled(others, 9) + [4, 2]
   expect io.list_names("drawer").size == obstacles.size + 2
-}
-
-test "a save gives up if the whole folder can't be opened" {
-  var drawer = saved_drawer()
-  drawer.put("a", worth(3))
-  file_details.chmod("drawer", each(0o000, 0o600))
-  expect drawer.save("drawer") fails io.Error { reason: :denied, .. }
 }
 
 test "a file from before the book reads as Freehand at Brisk, and is left as it is" {
@@ -177,49 +143,4 @@ test "a file from when a pattern was called a design has the same pair, and the 
   scarf = copy Drawer.load("drawer").entries[0].scarf.value
   expect scarf.pair == Pair { pattern: :lace, pace: :wild } and scarf.score() == 3
   expect bytes.encode(scarf) == contents
-}
-
-type Chore = knit | cast_on | save | remove_files | remove_folder | remove_parent | put_file_there
-
-test "whatever I remove, a save writes just the scarves that have grown" (chores: List<Chore>) {
-  folder: Path = "home/drawer"
-  io.make_private_folders(folder)
-
-  // Each game is known by its number, and these give its size.
-  var drawer = Drawer.new(), game = 0, size = 0
-  var unsaved = Map<Int, Int>(), on_disk = Map<Int, Int>(), is_blocked = false
-  for chore in chores + [:knit, :save] {
-    match chore {
-      :knit => {
-        size += 1
-        drawer.put("{game}", Keepsake { ..worth(size), started: Moment.from_seconds(game) })
-        unsaved[game] = size
-      }
-      :cast_on => (game, size) = (game + 1, 0)
-      :save if is_blocked and unsaved.size > 0 => {
-        expect drawer.save(folder) fails io.Error { .. }
-        expect io.read_text(folder) == "socks" and not drawer.is_saved()
-      }
-      :save => {
-        drawer.save(folder)
-        if unsaved.size == 0 { continue }
-        for number, grown in replace(edit unsaved, Map()) { on_disk[number] = grown }
-        found = Drawer.load(folder).entries
-        expect Map.of(found, entry => (entry.scarf.started.seconds(), entry.score)) == on_disk
-        expect found.size == on_disk.size
-        expect file_details.metadata(folder, follow: true)?.mode == 0o700
-      }
-      :remove_files | :remove_folder | :remove_parent | :put_file_there => {
-        if chore is :remove_parent { io.remove_tree("home") } else { io.remove_tree(folder) }
-        if chore is :remove_files { io.make_private_folders(folder) }
-        is_blocked = chore is :put_file_there
-        if is_blocked {
-          io.make_folders("home")
-          io.save(folder, "socks")
-        }
-
-        on_disk.clear()
-      }
-    }
-  }
 }

@@ -1,15 +1,275 @@
-// These tests run several copies of the program on one simulated machine.
+// That rows are saved as they pass the doorstep, whatever happens to the game or the disk.
+import file_details
 import io
-import server/scenarios { HostProcess, becomes_true, set_disk_fault, wait }
-import ./drawer { Drawer }
+import sim
+import server/scenarios { becomes_true, set_disk_fault, wait }
+import ./app { Action }
+import ./book { Pair }
+import ./drawer { Drawer, Keepsake }
+import ./game { due_tick }
+import ./testing/drawers { add_scarf, saved_drawer, scores_on_disk, words_of, worth }
 import ./testing/games { brisk_freehand, wild_eyelet }
 import ./testing/keys { keys_to_cast_on, keys_to_choose }
+import ./testing/players { Player, in_opening_count }
 import ./testing/terminals {
-  knit_in_steady_time, on_machine, press, scarf_folder, screen_of, start_program,
+  knit_in_steady_time, on_machine, press, saved_sizes, scarf_folder, screen_of, start_game,
+  start_program,
 }
 
-fn saved_sizes() -> List<Int> {
-  Drawer.load(scarf_folder).entries.map(entry => entry.scarf.loops.size).sorted()
+// One turn of a player whose game is audited.
+type Turn = hit | miss | chase | pause | stall | key(Action)
+
+// A model of what the drawer should hold, which is checked after every tick and key.
+type Audit {
+  player: Player,
+  started: Moment = Moment.epoch(),
+  earlier_scarves: List<Keepsake> = [],
+}
+
+fn Audit.new(pair: Pair = brisk_freehand) -> Audit {
+  io.make_folders("drawer")
+  Audit { player: in_opening_count(pair) }
+}
+
+fn Audit.scarves(self) -> List<Keepsake> {
+  latest = Keepsake {
+    started: @started,
+    loops: @player.game().scarf.outside(),
+    pair: @player.app.pair(),
+  }
+
+  (@earlier_scarves + [latest]).filter(scarf => not scarf.loops.is_empty())
+}
+
+fn Audit.expect_scarves_in(self, drawer: Drawer) {
+  found = drawer.entries.map(entry => copy entry.scarf.value)
+  expect found.sorted_by(scarf => scarf.started) == @scarves()
+}
+
+fn Audit.save(edit self) {
+  @player.app.save("drawer")
+  @expect_scarves_in(Drawer.load("drawer"))
+}
+
+// Every game has the same seed, and so the same name.
+fn Audit.cast_on(edit self, pair: Pair = brisk_freehand) {
+  @earlier_scarves = @scarves()
+  @started += 1s
+  @player.cast_on(pair, started: @started)
+}
+
+fn Audit.wait(edit self, time: Duration) {
+  @player.run_frames(time)
+  @expect_scarves_in(@player.drawer())
+}
+
+fn Audit.press(edit self, action: Action) {
+  @player.act(action)
+  @expect_scarves_in(@player.drawer())
+}
+
+fn Audit.reach_next_beat(edit self) {
+  while @player.stage() is :playing {
+    @wait(@player.game().tick_length())
+    if @player.game().tick_in_beat == due_tick { return }
+  }
+}
+
+fn Audit.make(edit self, turn: Turn) {
+  if @player.stage() is :finished { return }
+  match turn {
+    :hit => {
+      @reach_next_beat()
+      @press(:knit(@player.game().stream.upcoming.first() else :plain))
+    }
+    :miss => @reach_next_beat()
+    :chase => {
+      @press(:switch_tool)
+      for _ in 0..5 { @press(:steer(:to_door)) }
+      @reach_next_beat()
+      for _ in 0..5 { @press(:steer(:to_needles)) }
+      @press(:switch_tool)
+    }
+    :pause | :stall => {
+      before = copy @player.game()
+      if turn is :pause { @player.app.pause() }
+      @player.now += 1m
+      @wait(16ms)
+      for action in [Action.knit(:plain), :switch_tool, :steer(:to_door), :pin] { @press(action) }
+      expect @player.stage() is :paused and @player.game().scarf == before.scarf
+      expect @player.game().hook == before.hook
+        and @player.game().tick_in_beat == before.tick_in_beat
+      @player.resume()
+      while @player.stage() is :resuming(_) { @wait(@player.game().tick_length()) }
+    }
+    :key(action) => @press(action)
+  }
+}
+
+type Chore = knit | cast_on | save | remove_files | remove_folder | remove_parent | put_file_there
+
+test "at every moment of a game, the drawer holds just what has passed the doorstep" {
+  var player = in_opening_count()
+  while player.stage() is :playing {
+    player.run_frames(player.game().tick_length())
+    is_due = player.game().awaits_key() and player.game().tick_in_beat == due_tick
+    if is_due and player.game().stream.beat % 50 != 49 {
+      player.act(:knit(player.game().stream.upcoming[0]))
+    }
+
+    expect player.drawer().entries.flat_map(entry => entry.scarf.loops)
+      == player.game().scarf.outside()
+  }
+
+  expect player.stage() is :finished and player.game().tally.drops == 8
+  expect player.drawer().entries[0].score == player.game().scarf.score()
+    and player.game().scarf.score() > 0
+}
+
+test "the drawer and the disk follow the doorstep through a game with rescues and pauses"
+    with drawer {
+  var audit = Audit.new()
+  rescue: List<Turn> = [:miss, :hit, :pause, :chase]
+  half_a_rescue: List<Turn> = [:miss, :hit, :key(:switch_tool), :stall, :key(:switch_tool)]
+  while audit.player.stage() is :playing {
+    for turns in [rescue, rescue, half_a_rescue] {
+      for _ in 0..12 { audit.make(:hit) }
+      for turn in turns { audit.make(turn) }
+      audit.save()
+    }
+  }
+
+  game = audit.player.game()
+  expect game.stream.is_finished() and 10 <= game.tally.rescues < game.tally.drops
+  expect Drawer.load("drawer").entries.map(entry => entry.score) == [game.scarf.score()]
+}
+
+test "any play keeps each game's rows, even if two games get one name" (turns: List<Turn>)
+    with drawer {
+  var audit = Audit.new()
+  for _ in 0..2 {
+    while audit.player.game().scarf.doorstep == 0 { audit.make(:hit) }
+    for turn in turns { audit.make(turn) }
+    audit.save()
+
+    // The games are alike, and of two with the same score, the older comes first.
+    expect audit.player.app.place() == audit.earlier_scarves.size + 1
+    audit.cast_on()
+  }
+}
+
+test "each scarf keeps its pair, and is ranked only against those that share it" (pairs: [Pair; 3])
+    with drawer {
+  var audit = Audit.new(pairs[0])
+  for at, pair in pairs {
+    if at > 0 { audit.cast_on(pair) }
+    while audit.player.game().scarf.doorstep == 0 { audit.make(:miss) }
+    audit.save()
+
+    // None of them scores, so the newest comes last.
+    expect audit.player.app.place() == pairs[..at + 1].count(other => other == pair)
+  }
+
+  saved = Drawer.load("drawer").entries.sorted_by(entry => entry.scarf.started)
+  expect saved.map(entry => entry.scarf.pair) == pairs
+}
+
+test "a save that fails is made good by the next" with drawer {
+  var drawer = saved_drawer()
+  drawer.put("a", worth(3))
+  Fs.free_bytes = 0
+  expect drawer.save("drawer") fails io.Error { reason: :full, .. }
+  expect not drawer.is_saved() and scores_on_disk() == [9, 2]
+
+  Fs.free_bytes = 1_000_000
+  drawer.save("drawer")
+  expect drawer.is_saved() and scores_on_disk() == [9, 3]
+}
+
+test "no crash or power cut loses a row that was saved" with drawer {
+  before = saved_drawer()
+  confirmed = simulate(() => sim.with_crashes(() => {
+    var drawer = copy before
+    drawer.put("a", worth(3))
+    drawer.save("drawer") catch _ { return 2 }
+    3
+  }))
+
+  Disk.restart(Sim.below(9))
+  expect scores_on_disk() is [9, score] and confirmed <= score <= 3
+  expect Drawer.load("drawer").unreadable.is_empty()
+}
+
+test "a save gives up if the whole folder can't be opened" with drawer {
+  var drawer = saved_drawer()
+  drawer.put("a", worth(3))
+  file_details.chmod("drawer", each(0o000, 0o600))
+  expect drawer.save("drawer") fails io.Error { reason: :denied, .. }
+}
+
+test "whatever I remove, a save writes just the scarves that have grown" (chores: List<Chore>)
+    with drawer {
+  folder: Path = "home/drawer"
+  io.make_private_folders(folder)
+
+  // Each game is known by its number, and these give its size.
+  var drawer = Drawer.new(), game = 0, size = 0
+  var unsaved = Map<Int, Int>(), on_disk = Map<Int, Int>(), is_blocked = false
+  for chore in chores + [:knit, :save] {
+    match chore {
+      :knit => {
+        size += 1
+        drawer.put("{game}", Keepsake { ..worth(size), started: Moment.from_seconds(game) })
+        unsaved[game] = size
+      }
+      :cast_on => (game, size) = (game + 1, 0)
+      :save if is_blocked and unsaved.size > 0 => {
+        expect drawer.save(folder) fails io.Error { .. }
+        expect io.read_text(folder) == "socks" and not drawer.is_saved()
+      }
+      :save => {
+        drawer.save(folder)
+        if unsaved.size == 0 { continue }
+        for number, grown in replace(edit unsaved, Map()) { on_disk[number] = grown }
+        found = Drawer.load(folder).entries
+        expect Map.of(found, entry => (entry.scarf.started.seconds(), entry.score)) == on_disk
+        expect found.size == on_disk.size
+        expect file_details.metadata(folder, follow: true)?.mode == 0o700
+      }
+      :remove_files | :remove_folder | :remove_parent | :put_file_there => {
+        if chore is :remove_parent { io.remove_tree("home") } else { io.remove_tree(folder) }
+        if chore is :remove_files { io.make_private_folders(folder) }
+        is_blocked = chore is :put_file_there
+        if is_blocked {
+          io.make_folders("home")
+          io.save(folder, "socks")
+        }
+
+        on_disk.clear()
+      }
+    }
+  }
+}
+
+test "if the folder is removed, the next run has just the scarf that I was knitting" with drawer {
+  io.make_folders("drawer")
+  var drawer = Drawer.new()
+  for points in [5, 9] { add_scarf(edit drawer, :eyelet, :wild, points) }
+  drawer.save("drawer")
+
+  var player = Player.new(Drawer.load("drawer"))
+  is_removed_first = each(false, true)
+  if is_removed_first { io.remove_tree("drawer") }
+  _ = player.press("\r")
+  _ = player.knit_to(60)
+  player.app.save("drawer")
+  if not is_removed_first { io.remove_tree("drawer") }
+  _ = player.knit_to_end()
+  player.app.save("drawer")
+
+  player = Player.new(Drawer.load("drawer"))
+  expect player.drawer().entries.map(entry => entry.score) == [2382]
+  expect words_of(player.press("o").lines()[1]).starts_with("Eyelet Wild 1 2382")
 }
 
 test "two games at once each save their rows as they pass, even if one is killed" with scenarios {
@@ -26,13 +286,6 @@ test "two games at once each save their rows as they pass, even if one is killed
     // Five rows had passed by the kill, and the other game ran to its end.
     expect saved_sizes() == [5 * 7, 8 * 7 + 6]
   })
-}
-
-fn start_game() -> HostProcess {
-  player = start_program()
-  player.type_text(keys_to_cast_on(brisk_freehand))
-  wait(1s)
-  player
 }
 
 test "rows that a full disk refused are saved by a retry, or however play ends" with scenarios {

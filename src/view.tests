@@ -1,13 +1,7 @@
-import io
-import system { FakeDisk }
-import ./drawer { Drawer }
 import ./game { due_tick }
-import ./testing/drawers { add_scarf, words_of }
 import ./testing/games { brisk_freehand }
 import ./testing/keys { escape, keys_to_cast_on, right_arrow }
 import ./testing/players { Player, at_first_beat, playing }
-
-with Fs, Disk, FileInfo, FileControl = FakeDisk.new()
 
 test "the title screen teaches the keys" {
   var player = Player.new()
@@ -283,25 +277,4 @@ test "Freehand at Wild gets away after seven beats, if it's left alone" {
   expect screen.contains("Freehand at Wild   140 bpm   600 beats left")
   player.wait(12s)
   player.expect_on_screen(["The scarf got away, with 0 points", "593 beats left"])
-}
-
-test "if the folder is removed, the next run has just the scarf that I was knitting" {
-  io.make_folders("drawer")
-  var drawer = Drawer.new()
-  for points in [5, 9] { add_scarf(edit drawer, :eyelet, :wild, points) }
-  drawer.save("drawer")
-
-  var player = Player.new(Drawer.load("drawer"))
-  is_removed_first = each(false, true)
-  if is_removed_first { io.remove_tree("drawer") }
-  _ = player.press("\r")
-  _ = player.knit_to(60)
-  player.app.save("drawer")
-  if not is_removed_first { io.remove_tree("drawer") }
-  _ = player.knit_to_end()
-  player.app.save("drawer")
-
-  player = Player.new(Drawer.load("drawer"))
-  expect player.drawer().entries.map(entry => entry.score) == [2382]
-  expect words_of(player.press("o").lines()[1]).starts_with("Eyelet Wild 1 2382")
 }

@@ -1,7 +1,10 @@
 // Ways to work the whole program's terminal, which the tests on a simulated machine share.
 import extra/tui
 import server/scenarios { HostProcess, start_command, wait }
+import ../drawer { Drawer }
 import ../main as program
+import ./games { brisk_freehand }
+import ./keys { keys_to_cast_on }
 
 // Where the program keeps its scarves, unless a test gives other settings.
 pub const scarf_folder = "/data/runaway-scarf"
@@ -48,4 +51,17 @@ pub fn knit_in_steady_time(player: HostProcess, keys: Str) {
 pub fn type_at(player: HostProcess, time: MonotonicTime, keys: Str) {
   wait_until(time)
   player.type_text(keys)
+}
+
+// Returns how many loops each saved scarf has.
+pub fn saved_sizes() -> List<Int> {
+  Drawer.load(scarf_folder).entries.map(entry => entry.scarf.loops.size).sorted()
+}
+
+// Casts on Freehand at Brisk, and waits a second.
+pub fn start_game() -> HostProcess {
+  player = start_program()
+  player.type_text(keys_to_cast_on(brisk_freehand))
+  wait(1s)
+  player
 }
