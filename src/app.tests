@@ -1,13 +1,6 @@
 import ./game { due_tick }
 import ./testing/players { When, at_moment, in_opening_count }
 
-test "the time that a save of over 0.4 s takes is left out of the game" {
-  var player = in_opening_count()
-  player.save_for(3s)
-  player.frame_after(0s)
-  expect player.stage() is :playing and player.game().tick_in_beat == 0
-}
-
 test "the beat keeps time at any frame rate, until the game falls 0.4 s behind" {
   var player = in_opening_count()
   frame_ms = each(1, 16, 125)

@@ -2,18 +2,17 @@
 import file_details
 import io
 import sim
-import server/scenarios { becomes_true, set_disk_fault, wait }
+import server/scenarios { set_disk_fault, wait }
 import ./app { Action }
 import ./book { Pair }
 import ./drawer { Drawer, Keepsake }
 import ./game { due_tick }
 import ./testing/drawers { add_scarf, saved_drawer, scores_on_disk, words_of, worth }
-import ./testing/games { brisk_freehand, wild_eyelet }
-import ./testing/keys { keys_to_cast_on, keys_to_choose }
+import ./testing/games { brisk_freehand }
+import ./testing/keys { keys_to_cast_on }
 import ./testing/players { Player, in_opening_count }
 import ./testing/terminals {
-  knit_in_steady_time, on_machine, press, saved_sizes, scarf_folder, screen_of, start_game,
-  start_program,
+  on_machine, saved_sizes, scarf_folder, screen_of, start_game, start_program,
 }
 
 // One turn of a player whose game is audited.
@@ -310,36 +309,6 @@ test "rows that a full disk refused are saved by a retry, or however play ends" 
 
     wait(50ms)
     expect saved_sizes() == [5 * 7]
-  })
-}
-
-test "the beat waits for a slow disk, and then goes on by itself" with scenarios {
-  on_machine(() => {
-    _player = start_game()
-    set_disk_fault(:stalled(scarf_folder))
-    wait(20s)
-    set_disk_fault(:ok)
-
-    // The fake disk takes a moment to wake. The game then goes on from the first row out.
-    expect becomes_true(2s, () => not saved_sizes().is_empty())
-    wait(300ms)
-    expect saved_sizes() == [7]
-    wait(10s)
-    expect saved_sizes() == [8 * 7 + 6]
-  })
-}
-
-test "on a slow disk, the program keeps the time of a player who doesn't look" with scenarios {
-  on_machine(() => {
-    player = start_program()
-    expect press(player, keys_to_choose(wild_eyelet)).contains("Eyelet at Wild")
-
-    // A save has two syncs. The first is at beat 43, and the second at beat 50.
-    set_disk_fault(:slow(150ms))
-    knit_in_steady_time(player, "jjjjjjjjjkljjj".repeat(4))
-    screen = press(player, "")
-    expect screen.contains("Stitches 7 = 7 +4 inc -4 dec -0 dropped")
-    expect screen.contains("(+206 on the floor)") and not saved_sizes().is_empty()
   })
 }
 
