@@ -66,55 +66,3 @@ test "no hold-up costs a loop, whatever is typed in it" (
   player.run_frames(beat * 2)
   expect player.game().tally.drops > 0
 }
-
-fn expect_same_game(a: Game, b: Game) {
-  expect a.stream.beat == b.stream.beat and a.tick_in_beat == b.tick_in_beat
-  expect a.scarf == b.scarf and a.hook == b.hook and a.streak == b.streak and a.has_pin == b.has_pin
-  expect a.grace_ends_at_beat == b.grace_ends_at_beat
-}
-
-test "after a count of three beats, play goes on as if there had been no pause" (
-  when: When,
-  before_pause: List<Action>,
-  in_count: List<Action>,
-) {
-  var player = at_moment(when)
-  for action in before_pause { player.act(action) }
-  var unpaused = copy player
-  player.app.pause()
-  player.now += 1m
-  player.resume()
-
-  // Of all the keys in the count, only the right one in an open window does anything.
-  for action in in_count { player.act(action) }
-  right = Action.knit(unpaused.game().stream.upcoming[0])
-  if in_count.has(right) and 1 <= unpaused.game().tick_in_beat <= 5 { unpaused.act(right) }
-
-  beat = player.game().tick_length() * 8
-  for number in [3, 2, 1] {
-    for time in [beat - 1us, 1us] {
-      expect player.app.resume_count() == number
-      player.run_frames(time)
-      expect_same_game(player.game(), unpaused.game())
-    }
-  }
-
-  expect player.stage() is :playing
-  for _ in 0..beat * 4 / 16ms {
-    player.run_frames(16ms)
-    unpaused.run_frames(16ms)
-    expect_same_game(player.game(), unpaused.game())
-  }
-}
-
-test "a hold-up in the count gives grace only if it runs into play, and a save there gives none" {
-  var player = at_moment(When { beat: 0, ms_later: 300 })
-  player.app.pause()
-  player.resume()
-  player.save_for(1s)
-  for _ in 0..5 { player.frame_after(400ms) }
-
-  expect player.app.resume_count() == 1 and not player.game().has_grace()
-  player.frame_after(400ms)
-  expect player.stage() is :playing and player.game().has_grace()
-}

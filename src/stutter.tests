@@ -205,16 +205,6 @@ test "a hold-up doesn't pause the game in a rescue's grace, or in that of an ear
   expect player.stage() is :playing
 }
 
-test "a game that's paused while it's behind the clock goes on without a jump" {
-  var player = at_beat(380)
-  player.run_to(380, 590)
-  player.stutter(Wait { ms: 150 })
-  player.app.pause()
-  player.resume()
-  player.run_frames(player.timetable.tick_length(380) * 26)
-  expect player.game().tick_in_beat == 7 and player.game().tally.drops == 1
-}
-
 test "a hold-up anywhere in the opening count gives its grace to beats 1 to 3" {
   var player = in_opening_count(gentle_eyelet)
   player.run_frames(each(0..4) * 1s + 500ms)

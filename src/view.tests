@@ -1,6 +1,6 @@
 import ./game { due_tick }
 import ./testing/games { brisk_freehand }
-import ./testing/keys { escape, keys_to_cast_on, right_arrow }
+import ./testing/keys { escape, keys_to_cast_on }
 import ./testing/players { Player, at_first_beat, playing }
 
 test "the title screen teaches the keys" {
@@ -21,43 +21,6 @@ test "each key of the pattern knits its stitch, with or without Caps Lock" {
   screen = player.screen()
   expect screen.contains("-0 dropped") and screen.contains("Flow x4 ■■■■■■■■■")
   expect screen.contains("Score 0   (+86 on the floor)")
-}
-
-test "carrying on counts 3, 2, 1 between the bars, and then that beat can drop a loop" {
-  var player = at_first_beat()
-  _ = player.press("q\r")
-  for number in [3, 2, 1] {
-    screen = player.screen()
-    expect screen.contains("┃   J   ┃") and screen.contains("┃   {number}   ┃")
-    player.wait(790ms)
-  }
-
-  expect player.screen().contains("J K L knit") and player.game().tally.drops == 0
-  player.wait(300ms)
-  expect player.game().tally.drops == 1
-}
-
-test "a pause, a stall or a small window stops the beat" {
-  var player = at_first_beat()
-  cause = each("pause", "stall", "shrink")
-  match cause {
-    "pause" => _ = player.press("q")
-    "stall" => player.draw_after(1m)
-    else => {
-      player.session.resize((79, 24))
-      expect player.screen().contains("80 by 24")
-    }
-  }
-
-  for _ in 0..20 { player.wait(200ms) }
-  player.session.resize((80, 24))
-  expect player.press("k").contains("Paused") and not player.session.has_quit()
-  expect player.screen().contains("held up") == (cause == "stall")
-  expect player.screen().contains("only what's past the doorstep counts.")
-  player.carry_on()
-  expect not player.press("j").contains("Paused")
-  expect player.game().streak == 1 and player.game().tally.drops == 0
-  expect player.press("q").contains("Paused. ")
 }
 
 test "a game that's left alone ends, and another can begin" {
@@ -123,12 +86,6 @@ test "once the player has seen that the game paused itself, Q quits and Esc resu
   expect if key == "q" { player.session.has_quit() } else { player.app.resume_count() == 3 }
 }
 
-fn Player.expect_seven_misses(edit self) {
-  screen = @screen()
-  expect screen.contains("The scarf got away, with 0 points") and screen.contains("-7 dropped")
-  expect screen.contains("393 beats left")
-}
-
 test "a game that's left alone gets away after seven beats, though the machine stutters" {
   var player = playing(brisk_freehand)
   between_stutters = each(930ms, 0s)
@@ -183,80 +140,6 @@ test "a lone hold-up doesn't pause the game, and the next two beats drop nothing
     player.wait()
   }
 
-  expect player.game().streak == 1 and player.game().tally.drops == 0
-}
-
-test "a game that's left alone gets away after seven beats, however often it's paused" {
-  var player = playing(brisk_freehand)
-  for _ in 0..20 {
-    player.wait(1.2s)
-    if player.stage() is :finished { break }
-    _ = player.press("q")
-    player.carry_on()
-  }
-
-  player.expect_seven_misses()
-}
-
-test "the hook and the ladders stand still in the count, which starts again after another pause" {
-  var player = at_first_beat()
-  _ = player.press("k")
-  player.reach_beat()
-  _ = player.press(" q")
-  before = copy player.game()
-  _ = player.press("\r")
-  player.wait(1s)
-  expect player.press("{right_arrow} \r").contains("┃   2   ┃")
-  expect player.press(each(escape, "q")).contains("Paused") and not player.session.has_quit()
-  expect player.press("\r").contains("┃   3   ┃")
-  while player.stage() is :resuming(_) { player.draw_after(16ms) }
-  expect before.hook is not none and player.game().hook == before.hook
-  expect player.stage() is :playing and player.game().scarf == before.scarf
-}
-
-test "a long hold-up or a small window pauses the count" {
-  var player = at_first_beat()
-  _ = player.press("q\r")
-  player.wait(1s)
-  if each("stall", "shrink") == "stall" {
-    player.draw_after(401ms)
-    expect player.press("q").contains("held up") and not player.session.has_quit()
-  } else {
-    player.session.resize((79, 24))
-    player.wait(100ms)
-    player.session.resize((80, 24))
-  }
-
-  expect player.screen().contains("Paused") and player.press("\r").contains("┃   3   ┃")
-}
-
-test "in the count, only the right key for the open beat does anything" {
-  var player = at_first_beat()
-  while player.game().flow() < 4 or player.game().stream.upcoming[0] is not :plain {
-    _ = player.press("{player.game().stream.upcoming[0].key}")
-    player.reach_beat()
-  }
-
-  before = copy player.game()
-  _ = player.press("q\rkjj")
-  while player.stage() is :resuming(_) {
-    expect player.screen().contains("{400 - before.stream.beat} beats left")
-    player.wait()
-  }
-
-  game = player.game()
-  expect game.streak == before.streak + 1 and game.tally.drops == 0
-  expect loops.score(game.scarf.loops) == loops.score(before.scarf.loops) + 4
-}
-
-test "a key from the count's last wait is judged as the count would have" {
-  var player = at_first_beat()
-  player.wait(200ms)
-  _ = player.press("q\r")
-  player.wait(2.35s)
-  expect player.app.resume_count() == 1
-  player.session.send_keys("kj")
-  player.draw_after(150ms)
   expect player.game().streak == 1 and player.game().tally.drops == 0
 }
 

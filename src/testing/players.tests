@@ -258,3 +258,10 @@ pub fn Player.knit_to(edit self, last: Int? = none, missed: [Int] = []) -> Text 
 pub fn Player.knit_to_end(edit self, missed: [Int] = []) -> Text { @knit_to(none, missed) }
 
 pub fn has_small_letter(seen: Str) -> Bool { seen != seen.upper_ascii() }
+
+// Freehand at Brisk has got away with no beat excused.
+pub fn Player.expect_seven_misses(edit self) {
+  screen = @screen()
+  expect screen.contains("The scarf got away, with 0 points") and screen.contains("-7 dropped")
+  expect screen.contains("393 beats left")
+}

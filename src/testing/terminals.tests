@@ -1,10 +1,11 @@
 // Ways to work the whole program's terminal, which the tests on a simulated machine share.
 import extra/tui
 import server/scenarios { HostProcess, start_command, wait }
+import ../book { Pace, Pair }
 import ../drawer { Drawer }
 import ../main as program
 import ./games { brisk_freehand }
-import ./keys { keys_to_cast_on }
+import ./keys { keys_to_cast_on, keys_to_choose }
 
 // Where the program keeps its scarves, unless a test gives other settings.
 pub const scarf_folder = "/data/runaway-scarf"
@@ -64,4 +65,18 @@ pub fn start_game() -> HostProcess {
   player.type_text(keys_to_cast_on(brisk_freehand))
   wait(1s)
   player
+}
+
+pub const no_drop = "Stitches 7 = 7 +0 inc -0 dec -0 dropped +0 rescued"
+pub const one_drop = "Stitches 6 = 7 +0 inc -0 dec -1 dropped +0 rescued"
+
+pub fn first_beat_length(pace: Pace) -> Duration { 1m / pace.first_tempo }
+
+// Casts on Eyelet, and also returns when the first beat's window will close.
+pub fn start_eyelet(pace: Pace) -> (HostProcess, MonotonicTime) {
+  player = start_program()
+  page = press(player, keys_to_choose(Pair { pattern: :eyelet, pace }))
+  expect page.contains("Eyelet at {pace.title}")
+  player.type_text("\r")
+  (player, Clock.monotonic() + first_beat_length(pace) * (4 * 8 + 6) / 8)
 }
