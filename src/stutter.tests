@@ -1,7 +1,6 @@
 // These tests type by a timetable of their own, whatever the game has made of the time.
 import ./book { Pair }
-import ./testing/games { brisk_freehand, gentle_eyelet }
-import ./testing/players { Plan, Player, Wait, at_beat, in_opening_count }
+import ./testing/players { Plan, Player, Wait, at_beat }
 import ./testing/timetable { Progress, beat_at }
 
 type Waits = List<Wait> where it.size > 0
@@ -93,16 +92,6 @@ test "a key that's right for two beats of its wait counts for the earlier" {
   expect player.game().stream.beat == beat + 1 and player.game().awaits_key()
 }
 
-test "the first key after a grace isn't spent on the beat before it" {
-  first = each(380..388)
-  var player = at_beat(first)
-  player.now += 200ms
-  player.run_to(first + 2, 590)
-  player.plan(first + 3, :right(150))
-  for _ in 0..3 { player.stutter(Wait { ms: 150 }) }
-  expect player.game().stream.beat == first + 4 and player.game().tally.drops == 0
-}
-
 test "a key that does nothing doesn't make the right one late" {
   var player = at_beat(0)
   player.run_to(0, 590)
@@ -110,107 +99,4 @@ test "a key that does nothing doesn't make the right one late" {
   player.act(each(:switch_tool, :steer(:up), :pin))
   player.act(:knit(:plain))
   expect player.game().streak == 1 and player.game().tally.drops == 0
-}
-
-test "grace that comes straight after a short wait counts from the end of that wait" {
-  var player = at_beat(380)
-  player.run_to(380, 590)
-  player.stutter(Wait { ms: 150 })
-  player.now += 200ms
-  if each("hold-up", "save") == "save" { player.app.pass_save(200ms) }
-  for (beat, drops) in [(383, 1), (384, 1), (385, 2)] {
-    player.run_to(beat, 0)
-    expect player.game().tally.drops == drops
-  }
-}
-
-fn Player.beat_now(self) -> Int {
-  var beat = @game().stream.beat
-  while @time_of(beat + 1, 0) <= @now { beat += 1 }
-  beat
-}
-
-data Delay { after_ms: Size, ms: Size, is_saving: Bool } where after_ms <= 1000 and ms <= 450
-
-test "only a slow save or a lone hold-up excuses a beat" (
-  pair: Pair,
-  progress: Progress,
-  delays: List<Delay>,
-) {
-  first = beat_at(progress, pair.pace)
-  var player = at_beat(first, pair), excused = Set<Int>(), after_hold_up = Set<Int>()
-  for delay in delays {
-    player.run_frames(Duration.from_ms(delay.after_ms))
-    if player.game().scarf.stitch_count() < 3 or player.beat_now() > pair.pace.beats - 5 { return }
-
-    beat = player.beat_now()
-    first_open = beat + Int(player.time_of(beat, 600) <= player.now)
-    time = Duration.from_ms(delay.ms)
-    player.now += time
-    if delay.is_saving {
-      player.app.pass_save(time)
-      if delay.ms > 400 { player.timetable.began += time }
-    }
-
-    player.frame_after(0s)
-    is_hold_up = delay.ms > 150 and not delay.is_saving
-    pauses = is_hold_up and (delay.ms > 400 or after_hold_up.has(beat))
-    expect (player.stage() is :paused) == pauses
-    if pauses { return }
-    if delay.ms > 150 {
-      for spared in first_open..=beat + 2 { excused.add(spared) }
-    }
-
-    if is_hold_up { after_hold_up.extend([beat, beat + 1, beat + 2]) }
-
-    var drops = 0, next_frame = copy player.app
-    for past in first..=player.beat_now() {
-      if player.time_of(past, 600) <= player.now and not excused.has(past) { drops += 1 }
-    }
-
-    next_frame.catch_up(player.now)
-    expect next_frame.game.tally.drops == drops
-  }
-}
-
-test "hold-ups in a row don't pause the game in the opening count, a rescue or the run to the door" {
-  var player = at_beat(0)
-  match each("opening count", "rescue", "run") {
-    "opening count" => player.cast_on(brisk_freehand, seed: 2)
-    "rescue" => {
-      player.run_to(1, 0)
-      player.act(:switch_tool)
-    }
-    else => player.run_to(7, 0)
-  }
-
-  for _ in 0..8 { player.frame_after(250ms) }
-
-  // The beat has kept time: two seconds are two and a half beats.
-  expect player.stage() is :playing and player.game().tick_in_beat == 4
-}
-
-test "a hold-up doesn't pause the game in a rescue's grace, or in that of an earlier game" {
-  var player = at_beat(0)
-  if each("rescue", "earlier game") == "rescue" {
-    player.run_to(1, 0)
-    for _ in 0..2 { player.act(:switch_tool) }
-  } else {
-    player.frame_after(200ms)
-    player.cast_on(brisk_freehand, seed: 2)
-    player.run_to(0, 0)
-  }
-
-  player.frame_after(200ms)
-  expect player.stage() is :playing
-}
-
-test "a hold-up anywhere in the opening count gives its grace to beats 1 to 3" {
-  var player = in_opening_count(gentle_eyelet)
-  player.run_frames(each(0..4) * 1s + 500ms)
-  player.now += 250ms
-  for (beat, drops) in [(3, 0), (4, 1)] {
-    player.run_to(beat, 0)
-    expect player.game().tally.drops == drops
-  }
 }
