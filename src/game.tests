@@ -1,6 +1,9 @@
+// Beats, misses and the flow, and how a game ends.
 import ./book { Pace }
 import ./scarf { floor_rows }
 import ./testing/games { Move, brisk_freehand, make_move, play_beats, started, wait_beats }
+import ./testing/keys { keys_to_cast_on }
+import ./testing/players { Player, at_first_beat }
 
 test "the right key counts only near the beat, and a miss drops just one loop" {
   var game = started()
@@ -81,4 +84,19 @@ test "any game keeps its rules, and comes to an end" (seed: u8, pair: Pair, move
   game.take_needles()
   wait_beats(edit game, 1 + grace_beats + stream.max_width + floor_rows)
   expect game.phase is :over
+}
+
+test "a game that's left alone ends, and another can begin" {
+  var player = at_first_beat()
+  for _ in 0..80 { player.wait(250ms) }
+  expect player.screen().contains("The scarf got away, with 0 points.")
+  expect player.press("\r").contains("Stitches 7")
+}
+
+test "Freehand at Wild gets away after seven beats, if it's left alone" {
+  var player = Player.new()
+  screen = player.press(keys_to_cast_on(Pair { pattern: :freehand, pace: :wild }))
+  expect screen.contains("Freehand at Wild   140 bpm   600 beats left")
+  player.wait(12s)
+  player.expect_on_screen(["The scarf got away, with 0 points", "593 beats left"])
 }

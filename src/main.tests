@@ -1,4 +1,5 @@
-// These tests run the real main on a fake terminal. Time is simulated, so waiting takes no time.
+// How the program starts and ends, and what it reports. These tests run the real main on a fake
+// terminal. Time is simulated, so waiting takes no time.
 import sockets { FakeSignals }
 import system { FakeDisk, FakeEnv, FakeLog, FakeStdin, FakeStdout }
 import unix { FakeTerminal }
@@ -35,7 +36,7 @@ test "the terminal is put back after SIGTERM" {
   expect Terminal.mode is :normal and Signals.exit_signal == :term
 }
 
-test "it says so if there's no terminal" {
+test "the program says so if there's no terminal" {
   Terminal.attached = false
   expect main() == 1 and Log.lines.any(line => line.contains("can't use the terminal"))
 }
@@ -58,7 +59,7 @@ test "the drawer names a file that it can't read" {
   expect main() == 0 and Stdout.out.contains("Couldn't read old.scarf")
 }
 
-test "it says so if there's nowhere to save" {
+test "the program says so if there's nowhere to save" {
   Env.vars.clear()
   expect main() == 1 and Log.lines.any(line => line.contains("nowhere to save"))
 }

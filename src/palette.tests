@@ -1,3 +1,4 @@
+// Terminals with fewer colors.
 import extra/term_ui as ui
 import extra/tui { Color, Frame }
 import server/scenarios { HostProcess, wait }
@@ -52,6 +53,12 @@ fn in_16_colors(frame: Frame) -> Frame {
   frame_after(frame.runs().map(row => tui.format_runs(row, :ansi16)).join("\r\n"))
 }
 
+fn expect_readable(player: HostProcess, keys: Str, shown: [Str]) {
+  screen = press(player, keys)
+  for text in shown { expect screen.contains(text) }
+  expect unreadable_in(frame_after(player.terminal_output())) == []
+}
+
 test "with 16 colors, a loop of any kind can be read, in any stripe" {
   origin = each(Origin.cast_on, :plain(0), :increase, :decrease(0, 1), :carried(0))
   points: Points = each(0..=loops.max_points)
@@ -71,12 +78,6 @@ test "with 16 colors, any game can be read" (pair: Pair, moves: List<Move>) {
   for move in moves { make_move(edit game, move) }
   frame = session.render((edit provider) => with ui.View = edit provider { board.show(game) })
   expect unreadable_in(in_16_colors(frame)) == []
-}
-
-fn expect_readable(player: HostProcess, keys: Str, shown: [Str]) {
-  screen = press(player, keys)
-  for text in shown { expect screen.contains(text) }
-  expect unreadable_in(frame_after(player.terminal_output())) == []
 }
 
 test "with 16 colors, every word and stitch of every screen can be read" with scenarios {
@@ -111,7 +112,7 @@ test "the title and the doorstep can be read on each terminal of 16 colors" with
   })
 }
 
-test "with more colors, a stitch is still a darker shade of its stripe" with scenarios {
+test "with true color, a stitch is a darker shade of its stripe" with scenarios {
   on_machine([data_home, "TERM=xterm", "COLORTERM=truecolor"], () => {
     player = start_program()
     _ = press(player, "")

@@ -1,25 +1,8 @@
+// The fabric: stitches, ladders, mending and the doorstep.
 import ./testing/swatches { follow, fully_mended, knitted }
 
 fn Scarf.origins(self, row: Size) -> List<Origin> {
   @loops.filter(each => each.row == row).map(each => each.origin)
-}
-
-test "each stitch holds the loops that it took from the needle" {
-  scarf = knitted(4, "voAv")
-  expect scarf.origins(1) == [:plain(0), :increase, :decrease(1, 2), :plain(3)]
-}
-
-test "increases and decreases change the stitch count at once" {
-  expect knitted(4, "v").stitch_count() == 4
-  expect knitted(4, "voo").stitch_count() == 6
-  expect knitted(4, "AA A").stitch_count() == 1
-}
-
-test "a decrease at a row's last loop slips it, and begins the next row" {
-  scarf = knitted(3, "vv A")
-  expect scarf.origins(1) == [:plain(0), :plain(1), :carried(2)]
-  expect scarf.origins(2) == [:decrease(3, 4)]
-  expect scarf.stitch_count() == 2
 }
 
 // Returns a word for each row, in which # is a knitted loop, ! a loose one and . an undone one.
@@ -40,6 +23,39 @@ fn Scarf.picture(self) -> Text {
 fn Scarf.picture_after_runs(edit self, runs: Size) -> Text {
   for _ in 0..runs { @run_ladders() }
   @picture()
+}
+
+type Step = knit(Stitch) | knit_row | drop | run | mend
+
+fn Scarf.try_step(edit self, step: Step) {
+  count = @stitch_count()
+  match step {
+    :knit(stitch) => if count >= max(stitch.takes, 1) { @knit(stitch, 1) }
+    :knit_row => follow(edit self, "v".repeat(count))
+    :drop => if count >= 1 { @drop_loop() }
+    :run => @run_ladders()
+    :mend => for id in reverse 0..@loops.size {
+      if @can_mend(id) { @mend(id) }
+    }
+  }
+}
+
+test "each stitch holds the loops that it took from the needle" {
+  scarf = knitted(4, "voAv")
+  expect scarf.origins(1) == [:plain(0), :increase, :decrease(1, 2), :plain(3)]
+}
+
+test "increases and decreases change the stitch count at once" {
+  expect knitted(4, "v").stitch_count() == 4
+  expect knitted(4, "voo").stitch_count() == 6
+  expect knitted(4, "AA A").stitch_count() == 1
+}
+
+test "a decrease at a row's last loop slips it, and begins the next row" {
+  scarf = knitted(3, "vv A")
+  expect scarf.origins(1) == [:plain(0), :plain(1), :carried(2)]
+  expect scarf.origins(2) == [:decrease(3, 4)]
+  expect scarf.stitch_count() == 2
 }
 
 test "a dropped loop runs down its own column, a row at a time" {
@@ -151,21 +167,6 @@ test "a scarf that slides away is scored without its holes" {
   scarf.slide()
   expect scarf.is_all_outside() and scarf.score() == 3
   expect scarf.picture_after_runs(1) == "## ## !#"
-}
-
-type Step = knit(Stitch) | knit_row | drop | run | mend
-
-fn Scarf.try_step(edit self, step: Step) {
-  count = @stitch_count()
-  match step {
-    :knit(stitch) => if count >= max(stitch.takes, 1) { @knit(stitch, 1) }
-    :knit_row => follow(edit self, "v".repeat(count))
-    :drop => if count >= 1 { @drop_loop() }
-    :run => @run_ladders()
-    :mend => for id in reverse 0..@loops.size {
-      if @can_mend(id) { @mend(id) }
-    }
-  }
 }
 
 test "loops hold only the row beneath, and go out in whole rows" (steps: List<Step>) {

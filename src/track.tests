@@ -13,7 +13,7 @@ test "a key is wholly inside the target just while it can be played" {
   expect frame.text().starts_with(" plain     {targets[tick]}")
 }
 
-test "the count hides no key" {
+test "the count after a pause hides no key" {
   var game = started(), frame = Frame.new((80, height))
   stitch = each(Stitch.all)
   while game.stream.upcoming[0] != stitch { play_beats(edit game, 1) }

@@ -1,9 +1,22 @@
-// These tests type by a timetable of their own, whatever the game has made of the time.
+// Waits of up to 0.15 s, which neither excuse a miss nor cost a stitch.
 import ./book { Pair }
-import ./testing/players { Plan, Player, Wait, at_beat }
+import ./game { due_tick }
+import ./testing/games { brisk_freehand }
+import ./testing/players { Plan, Player, Wait, at_beat, at_first_beat, in_opening_count, playing }
 import ./testing/timetable { Progress, beat_at }
 
 type Waits = List<Wait> where it.size > 0
+
+// Plays perfectly until a beat that's so fast that one short wait can reach the next one's window.
+fn at_fast_beat(is_next_alike: Bool) -> (Player, Int) {
+  var player = at_beat(380), beat = 380
+  while (player.stitch_of(beat) == player.stitch_of(beat + 1)) != is_next_alike {
+    beat += 1
+    player = at_beat(beat)
+  }
+
+  (player, beat)
+}
 
 test "short waits excuse no miss and cost no hit" (
   pair: Pair,
@@ -63,17 +76,6 @@ test "the right key is late if its wait began after its window closed" {
   expect player.game().last_outcome == :missed(:late) and player.game().streak == 0
 }
 
-// Plays perfectly until a beat that's so fast that one short wait can reach the next one's window.
-fn at_fast_beat(is_next_alike: Bool) -> (Player, Int) {
-  var player = at_beat(380), beat = 380
-  while (player.stitch_of(beat) == player.stitch_of(beat + 1)) != is_next_alike {
-    beat += 1
-    player = at_beat(beat)
-  }
-
-  (player, beat)
-}
-
 test "a late key doesn't cost the next beat's loop too" {
   var (player, beat) = at_fast_beat(is_next_alike: false)
   player.run_to(beat, 750)
@@ -99,4 +101,58 @@ test "a key that does nothing doesn't make the right one late" {
   player.act(each(:switch_tool, :steer(:up), :pin))
   player.act(:knit(:plain))
   expect player.game().streak == 1 and player.game().tally.drops == 0
+}
+
+test "the beat keeps time at any frame rate, until the game falls 0.4 s behind" {
+  var player = in_opening_count()
+  frame_ms = each(1, 16, 125)
+  for _ in 0..4000 / frame_ms { player.frame_after(Duration.from_ms(frame_ms)) }
+
+  // At 76 a minute, four seconds are just over five beats, of which four are the opening count.
+  expect player.stage() is :playing
+    and player.game().stream.beat == 1
+    and player.game().tick_in_beat == 0
+
+  // As of the last frame this key would be early.
+  player.now += 100ms
+  player.act(:knit(:plain))
+  expect player.game().last_outcome == :knitted
+  player.frame_after(401ms)
+  expect player.stage() is :paused
+}
+
+test "a game that's left alone gets away after seven beats, though the machine stutters" {
+  var player = playing(brisk_freehand)
+  between_stutters = each(930ms, 0s)
+  end = player.now + 25s
+  while player.now < end {
+    player.draw_after(70ms)
+    player.wait(between_stutters)
+  }
+
+  player.expect_seven_misses()
+}
+
+test "a wrong key and then the right one drop a loop, though every frame is slow" {
+  var player = playing(brisk_freehand)
+  while not (player.game().awaits_key() and player.game().tick_in_beat == due_tick) {
+    player.draw_after(70ms)
+  }
+
+  player.session.send_keys("kj")
+  player.draw_after(70ms)
+  expect player.screen().contains("Stitches 6 = 7 +0 inc -0 dec -1 dropped")
+  expect player.game().streak == 0
+}
+
+test "on a smooth machine, a window isn't kept open for much more than a frame" {
+  var player = at_first_beat()
+  player.draw_after(each(0..16) * 1ms)
+  while player.game().awaits_key() {
+    was_behind = player.app.is_behind()
+    timeout = player.session.next_timeout() else panic("a frame is due")
+    expect timeout <= if was_behind { 4ms } else { 16ms }
+    player.draw_after(timeout)
+    expect player.game().awaits_key() != was_behind
+  }
 }
