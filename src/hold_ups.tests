@@ -255,3 +255,20 @@ test "a hold-up anywhere in the opening count gives its grace to beats 1 to 3" {
     expect player.game().tally.drops == drops
   }
 }
+
+test "after a hold-up in the opening count, another pauses the game in beat 3, but not in beat 4" {
+  var player = in_opening_count(gentle_eyelet)
+  player.run_frames(500ms)
+  expect player.screen().contains("┃   4   ┃")
+  player.frame_after(250ms)
+
+  beat = each(3, 4)
+  player.run_to(beat - 1, 110)
+  player.frame_after(250ms)
+  expect player.screen().contains("Paused: play was held up") == (beat == 3)
+  if beat == 3 { return }
+  for (beats_over, drops) in [(6, 0), (7, 1)] {
+    player.run_to(beats_over, 0)
+    expect player.stage() is :playing and player.game().tally.drops == drops
+  }
+}

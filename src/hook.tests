@@ -1,9 +1,9 @@
 // The hook: where it goes, what it mends, and what a rescue costs.
 import ./game { Tally }
 import ./scarf { floor_rows }
-import ./testing/games { play_beats, started, wait_beats }
+import ./testing/games { gentle_eyelet, play_beats, started, wait_beats }
 import ./testing/keys { down_arrow, left_arrow, right_arrow, up_arrow }
-import ./testing/players { Wait, at_beat, at_first_beat }
+import ./testing/players { Wait, at_beat, at_first_beat, playing }
 
 // Loop 3 is a decrease of loops 0 and 1, and has been dropped. Both of those are loose.
 fn forked() -> Scarf {
@@ -142,4 +142,22 @@ test "the hook doesn't excuse a beat that went by in a wait" {
   player.stutter(Wait { ms: 70 })
   player.act(:switch_tool)
   expect player.game().hook is not none and player.game().tally.drops == 2
+}
+
+test "W, A, S and D move the hook, with or without Caps Lock" {
+  var player = playing(gentle_eyelet)
+  _ = player.knit_to(2, missed: [1])
+  _ = player.press(" ")
+  has_caps_lock = each(true, false)
+  for (keys, advice) in [
+    ("s", "There's a ladder elsewhere"),
+    ("w", "→ Chase"),
+    ("dd", "← Work it back"),
+    ("aa", "Nothing more to mend"),
+  ] {
+    typed: Text = if has_caps_lock { keys.upper_ascii() } else { keys }
+    expect player.press(typed).contains(advice)
+  }
+
+  player.expect_on_screen(["Stitches 7 = 7 +0 inc -0 dec -1 dropped +1 rescued"])
 }

@@ -59,6 +59,26 @@ fn expect_readable(player: HostProcess, keys: Str, shown: [Str]) {
   expect unreadable_in(frame_after(player.terminal_output())) == []
 }
 
+// Returns the title, the book's first page and the room of a paused game that has a ladder.
+fn three_screens(player: HostProcess) -> List<Text> {
+  screens = [press(player, ""), press(player, "p")]
+  player.type_text("\r")
+  wait(5.7s)
+  paused = press(player, "q")
+  expect paused.contains("Paused") and paused.contains(" @ ")
+  screens + [paused.lines()[6..21].join("\n")]
+}
+
+// Looks at every style that was sent, even for a screen that has since been drawn over.
+fn has_color(output: Str) -> Bool {
+  output.split_text("\x1b[").list()[1..].any(code => {
+    end = code.skip(0, ascii_set("0123456789;:"))
+    code[end..].starts_with("m") and code[..end].split(';').any(part => {
+      part.cut(':').0.to_int() is some(30..=38 | 40..=48 | 90..=107)
+    })
+  })
+}
+
 test "with 16 colors, a loop of any kind can be read, in any stripe" {
   origin = each(Origin.cast_on, :plain(0), :increase, :decrease(0, 1), :carried(0))
   points: Points = each(0..=loops.max_points)
@@ -119,4 +139,17 @@ test "with true color, a stitch is a darker shade of its stripe" with scenarios 
     teal = Style { color: :rgb(35, 95, 90), background: :rgb(70, 190, 180) }
     expect frame_after(player.terminal_output()).runs()[2].any(run => run.style == teal)
   })
+}
+
+test "with NO_COLOR, no color is sent, and the screens have the same characters" with scenarios {
+  var runs = List<List<Text>>()
+  for is_in_color in [true, false] {
+    on_machine([data_home, if is_in_color { "COLORTERM=truecolor" } else { "NO_COLOR=1" }], () => {
+      player = start_program()
+      runs.push(three_screens(player))
+      expect has_color(player.terminal_output()) == is_in_color
+    })
+  }
+
+  expect runs[0] == runs[1]
 }

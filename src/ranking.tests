@@ -7,12 +7,12 @@ import ./drawer { Drawer, Keepsake }
 import ./drawer_screen
 import ./loops { Loop }
 import ./testing/drawers { add_scarf, words_of, worth }
-import ./testing/games { brisk_freehand, gentle_eyelet }
+import ./testing/games { brisk_freehand, gentle_eyelet, wild_eyelet }
 import ./testing/keys {
   down_arrow, escape, keys_to_cast_on, keys_to_choose, left_arrow, right_arrow, up_arrow,
 }
 import ./testing/players { Player }
-import ./testing/terminals { on_machine, press, start_program }
+import ./testing/terminals { on_machine, press, screen_of, start_program }
 
 data Knitted { pair: Pair, points: Size, second: u8 } where points <= 2
 
@@ -124,5 +124,20 @@ test "the next run starts with the pair of a game that was quit part way" with s
     second = start_program()
     expect press(second, "").contains("Next scarf: Zigzag at Wild")
     expect press(second, "o").contains("Zigzag")
+  })
+}
+
+test "a second copy ranks only the scarves it knows of, and the next run has all" with scenarios {
+  on_machine(() => {
+    for player in [start_program(), start_program()] {
+      _ = press(player, keys_to_cast_on(wild_eyelet))
+      wait(12s)
+      expect screen_of(player).contains("The scarf got away, with 0 points. It ranks 1 of 1.")
+      player.type_text("q")
+      expect player.wait_for_exit(1s) == 0
+    }
+
+    listed = press(start_program(), "o").lines()[1..3].map(line => words_of(line))
+    expect listed[0].starts_with("Eyelet Wild 1 0") and listed[1].starts_with("Eyelet Wild 2 0")
   })
 }

@@ -341,3 +341,17 @@ test "a file in the folder's place is left alone, and the save waits for it to g
     expect not screen_of(player).contains("Not saved") and saved_sizes() == [8 * 7 + 6]
   })
 }
+
+test "scarves go under XDG_DATA_HOME, or else LOCALAPPDATA, or else HOME" with scenarios {
+  settings = ["XDG_DATA_HOME=/xdg", "LOCALAPPDATA=/local", "HOME=/me"]
+  folders: List<Path> = [
+    "/xdg/runaway-scarf", "/local/runaway-scarf", "/me/.local/share/runaway-scarf",
+  ]
+  first_set = each(0..3)
+  on_machine(settings[first_set..], () => {
+    _player = start_game()
+    wait(16s)
+    for at, folder in folders { expect io.exists(folder) == (at == first_set) }
+    expect Drawer.load(folders[first_set]).entries.size == 1
+  })
+}
