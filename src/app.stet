@@ -3,7 +3,7 @@
 import ./book { Pair }
 import ./drawer { Drawer, Keepsake, loses_nothing }
 import ./drawer_screen
-import ./game { Game, grace_beats, last_open_tick, ticks_per_beat }
+import ./game { Game, last_open_tick, ticks_per_beat }
 import ./hook { Direction }
 import ./loops { Stitch }
 import ./scarf { keeps_outside }
@@ -226,7 +226,7 @@ fn App.wake_from_hold_up(edit self, waited: Duration) {
     @screen = :paused
     @was_held_up = true
   } else {
-    @hold_up_grace_end = at_start.stream.beat + 1 + grace_beats
+    @hold_up_grace_end = at_start.end_of_new_grace()
     @give_grace()
   }
 }
@@ -430,7 +430,7 @@ pub fn App.pass_save(edit self, time: Duration) {
   }
 
   if time > longest_stall {
-    @long_save_grace_end = @game_by_clock().stream.beat + 1 + grace_beats
+    @long_save_grace_end = @game_by_clock().end_of_new_grace()
   } else {
     @time.now += time
   }

@@ -19,7 +19,7 @@ pub const last_open_tick = 5
 const opening_count_beats = 4
 
 // After a rescue or a hold-up, these beats may be played, but drop nothing if they aren't.
-pub const grace_beats = 2
+const grace_beats = 2
 
 pub const starting_stitches = 7
 const starting_rows = 7
@@ -358,8 +358,11 @@ pub fn Game.take_needles(edit self) {
   @give_grace()
 }
 
+// Returns the first beat that a grace wouldn't cover, if it began now.
+pub fn Game.end_of_new_grace(self) -> Size { @stream.beat + 1 + grace_beats }
+
 // Gives the player a moment to find the beat.
-pub fn Game.give_grace(edit self) { @grace_ends_at_beat = @stream.beat + 1 + grace_beats }
+pub fn Game.give_grace(edit self) { @grace_ends_at_beat = @end_of_new_grace() }
 
 pub fn Game.has_grace(self) -> Bool { @stream.beat < @grace_ends_at_beat }
 
