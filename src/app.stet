@@ -1,10 +1,11 @@
 // The program's state: which screen is showing, and how the clock drives the game. Only `save`
 // uses ports, so the caller says what time it is.
 import ./book { Pair }
-import ./drawer { Drawer, Keepsake, loses_nothing }
+import ./drawer { Drawer, loses_nothing }
 import ./drawer_screen
 import ./game { Game, last_open_tick, ticks_per_beat }
 import ./hook { Direction }
+import ./keeper { Keeper, has_kept }
 import ./loops { Stitch }
 import ./scarf { keeps_outside }
 
@@ -50,15 +51,12 @@ pub type App {
   // Whether it was a hold-up that paused the game.
   pub readonly was_held_up: Bool = false,
   pub readonly game: Game,
-  pub readonly drawer: Drawer,
+  pub readonly keeper: Keeper,
   pub save_problem: Text? = none,
   // This is set while the drawer is open, in front of the screen.
   pub browsing: drawer_screen.Position? = none,
   // The pair that the book is open at, while it's in front of the screen.
   pub choosing: Pair? = none,
-  // What the drawer calls this game's scarf.
-  scarf_name: Text = "",
-  started: Moment = Moment.epoch(),
   time: Timeline = Timeline {},
   // The right keys for the beat whose window closed last.
   last_keys: List<Stitch> = [],
@@ -73,14 +71,10 @@ pub type App {
   // When the last hold-up ended, unless the player has paused since.
   woke_at: MonotonicTime? = none,
 }
-  // All that has passed the doorstep is in the drawer.
-  claim @game.scarf.doorstep == 0 or any entry in @drawer.entries {
-    entry.name == @scarf_name
-      and entry.scarf.started == @started
-      and entry.scarf.pair == @game.stream.pair
-      and entry.scarf.loops == @game.scarf.loops[..@game.scarf.doorstep]
+  claim has_kept(@keeper, @game)
+  claim every method {
+    loses_nothing(old @keeper.drawer.entries, @keeper.drawer.entries)
   }
-  claim every method { loses_nothing(old @drawer.entries, @drawer.entries) }
   claim every method except [start] { keeps_outside(old @game.scarf, @game.scarf) }
   // Only casting on changes the current pair.
   claim every method except [start] { @game.stream.pair == old @game.stream.pair }
@@ -145,7 +139,7 @@ spec fn has_only_played(was: App, now: App) -> Bool {
 }
 
 pub fn App.new(take drawer: Drawer) -> App {
-  App { game: Game.new(0, drawer.latest_pair() else beginners_pair), drawer }
+  App { game: Game.new(0, drawer.latest_pair() else beginners_pair), keeper: Keeper.new(drawer) }
 }
 
 // The current pair, which Enter casts on.
@@ -156,8 +150,7 @@ pub fn App.start(edit self, seed: Int, pair: Pair, started: Moment, now: Monoton
   claim @game.stream.pair == pair and @game.has_pin
 
   @game = Game.new(seed, pair)
-  @scarf_name = seed.hex(16)
-  @started = started
+  @keeper.begin_scarf(seed, started)
   @screen = :playing
   @time = Timeline {}
   @hold_up_grace_end = 0
@@ -273,13 +266,12 @@ fn App.tick(edit self) {
     @last_keys = Stitch.all.filter(key => @game.stream.accepts(key))
   }
 
-  was_outside = @game.scarf.doorstep
   @game.tick()
   if @time.grace_owed is some(owed_at) {
     if @time.last_tick <= owed_at { @game.give_grace() } else { @time.grace_owed = none }
   }
 
-  keep_new_rows(edit @drawer, @scarf_name, @started, @game, was_outside)
+  @keeper.keep_new_rows(@game)
   if @game.phase is :over { @screen = :finished }
 }
 
@@ -373,9 +365,8 @@ fn App.is_early_after_long_save(self, stitch: Stitch) -> Bool {
 fn App.press(edit self, stitch: Stitch) {
   require @is_running()
 
-  was_outside = @game.scarf.doorstep
   @game.press(stitch)
-  keep_new_rows(edit @drawer, @scarf_name, @started, @game, was_outside)
+  @keeper.keep_new_rows(@game)
 }
 
 fn App.press_if_due(edit self, stitch: Stitch) {
@@ -394,25 +385,10 @@ fn App.take_hook(edit self) {
   @game.take_hook()
 }
 
-fn keep_new_rows(edit drawer: Drawer, name: Str, started: Moment, game: Game, was_outside: Size) {
-  if game.scarf.doorstep == was_outside { return }
-  drawer.put(name, Keepsake { started, loops: game.scarf.outside(), pair: game.stream.pair })
-}
-
 pub fn App.save(edit self, folder: Path) {
-  claim if succeeds { @drawer.is_saved() }
+  claim if succeeds { @keeper.drawer.is_saved() }
 
-  @drawer.save(folder)
-}
-
-// Returns how this game's scarf ranks among those of its pair, from 1, once some of it is in the
-// drawer.
-pub fn App.place(self) -> Int? {
-  at = try @drawer.entries.find_where(entry => {
-    entry.name == @scarf_name and entry.scarf.started == @started and entry.scarf.pair == @pair()
-  })
-
-  @drawer.place(at)
+  @keeper.save(folder)
 }
 
 // Call this after a save, with the time that it took. That's never part of a hold-up, so it can't

@@ -65,7 +65,7 @@ fn drawer_folder() -> Path {
 
 // Play goes on after a failure, and the save is tried again.
 fn autosave(edit app: App, folder: Path) {
-  if app.drawer.is_saved() { return }
+  if app.keeper.drawer.is_saved() { return }
   is_due = if app.save_problem is none {
     ui.every("save", 1ms)
   } else {

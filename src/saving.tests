@@ -45,6 +45,8 @@ fn Audit.expect_scarves_in(self, drawer: Drawer) {
   expect found.sorted_by(scarf => scarf.started) == @scarves()
 }
 
+fn Audit.place(self) -> Int? { @player.app.keeper.place(@player.app.pair()) }
+
 fn Audit.save(edit self) {
   @player.app.save("drawer")
   @expect_scarves_in(Drawer.load("drawer"))
@@ -152,7 +154,7 @@ test "any play keeps each game's rows, even if two games get one name" (turns: L
     audit.save()
 
     // The games are alike, and of two with the same score, the older comes first.
-    expect audit.player.app.place() == audit.earlier_scarves.size + 1
+    expect audit.place() == audit.earlier_scarves.size + 1
     audit.cast_on()
   }
 }
@@ -166,7 +168,7 @@ test "each scarf keeps its pair, and is ranked only against those that share it"
     audit.save()
 
     // None of them scores, so the newest comes last.
-    expect audit.player.app.place() == pairs[..at + 1].count(other => other == pair)
+    expect audit.place() == pairs[..at + 1].count(other => other == pair)
   }
 
   saved = Drawer.load("drawer").entries.sorted_by(entry => entry.scarf.started)

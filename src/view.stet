@@ -50,14 +50,14 @@ fn show_title(edit app: App, now: MonotonicTime) {
 }
 
 fn show_drawer(edit app: App) {
-  if edit app.browsing is some(position) { drawer_screen.show(app.drawer, edit position) }
+  if edit app.browsing is some(position) { drawer_screen.show(app.keeper.drawer, edit position) }
   if ui.is_pressed(:escape, help: "back") { app.browsing = none }
   quit_key()
   ui.key_help()
 }
 
 fn show_book(edit app: App, now: MonotonicTime) {
-  if edit app.choosing is some(pair) { book_screen.show(app.drawer, edit pair) }
+  if edit app.choosing is some(pair) { book_screen.show(app.keeper.drawer, edit pair) }
   if ui.is_pressed(:enter, help: "cast on") and app.choosing.take() is some(chosen) {
     cast_on(edit app, chosen, now)
   }
@@ -139,8 +139,10 @@ fn show_finished(edit app: App, now: MonotonicTime) {
   board.show(app.game)
   ending = if app.game.stream.is_finished() { "is finished" } else { "got away" }
   points = app.game.scarf.score().with_noun("point", "points")
-  place = app.place() else panic("a finished scarf is in the drawer")
-  banner("The scarf {ending}, with {points}. It ranks {place} of {app.drawer.count(app.pair())}.")
+  place = app.keeper.place(app.pair()) else panic("a finished scarf is in the drawer")
+  banner(
+    "The scarf {ending}, with {points}. It ranks {place} of {app.keeper.drawer.count(app.pair())}."
+  )
   menu_keys(edit app, now)
 }
 
@@ -155,7 +157,9 @@ fn menu_keys(edit app: App, now: MonotonicTime) {
   }
 
   if ui.is_pressed(:char('o'), help: "open the drawer") or ui.is_pressed(:char('O')) {
-    app.browsing = drawer_screen.Position { selected: app.drawer.find_best(app.pair()) else 0 }
+    app.browsing = drawer_screen.Position {
+      selected: app.keeper.drawer.find_best(app.pair()) else 0,
+    }
   }
 
   quit_key()

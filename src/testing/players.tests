@@ -75,7 +75,7 @@ pub fn at_moment(when: When) -> Player {
 
 pub fn Player.game(self) -> read Game { @app.game }
 
-pub fn Player.drawer(self) -> read Drawer { @app.drawer }
+pub fn Player.drawer(self) -> read Drawer { @app.keeper.drawer }
 
 pub fn Player.stage(self) -> Screen { @app.screen }
 
