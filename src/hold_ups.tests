@@ -39,7 +39,7 @@ test "at any moment, a hold-up pauses the game just if it's over 0.4 s" (when: W
   for time in [100ms, 400ms, 401ms, 24h] {
     var player = copy before
     player.frame_after(time)
-    expect player.stage() == if time > 400ms { :paused } else { :playing }
+    expect player.stage() == if time > 400ms { :paused(:hold_up) } else { :playing }
   }
 }
 
@@ -118,10 +118,10 @@ test "keys that are typed in a hold-up quit, pause and resume as they would have
     _ = prompt.press(key.keys)
     _ = held_up.press(key.keys)
     if key is not :stitch | :space { is_still_paused = false }
-    if is_still_paused {
-      expect held_up.stage() is :paused
+    if is_still_paused or prompt.stage() is :paused(_) {
+      expect held_up.stage() is :paused(_)
     } else if is_long and prompt.stage() is :playing {
-      expect held_up.app.resume_count() == 3
+      expect held_up.app.play.resume_count() == 3
     } else {
       expect held_up.stage() == prompt.stage()
     }
@@ -137,7 +137,7 @@ test "once the player has seen that the game paused itself, Q quits and Esc resu
   player.wait(200ms)
   key = each("q", escape)
   _ = player.press(key)
-  expect if key == "q" { player.session.has_quit() } else { player.app.resume_count() == 3 }
+  expect if key == "q" { player.session.has_quit() } else { player.app.play.resume_count() == 3 }
 }
 
 test "the right key is kept if a hold-up pauses the game before it's read, but not if it's later" {
@@ -174,7 +174,7 @@ test "only a slow save or a lone hold-up excuses a beat" (
     player.frame_after(0s)
     is_hold_up = delay.ms > 150 and not delay.is_saving
     pauses = is_hold_up and (delay.ms > 400 or after_hold_up.has(beat))
-    expect (player.stage() is :paused) == pauses
+    expect (player.stage() is :paused(_)) == pauses
     if pauses { return }
     if delay.ms > 150 {
       for spared in first_open..=beat + 2 { excused.add(spared) }
@@ -188,7 +188,7 @@ test "only a slow save or a lone hold-up excuses a beat" (
     }
 
     next_frame.catch_up(player.now)
-    expect next_frame.game.tally.drops == drops
+    expect next_frame.play.game.tally.drops == drops
   }
 }
 

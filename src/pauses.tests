@@ -1,10 +1,10 @@
 // Pausing, and the count that follows. The tests of Esc's timing run the whole program, since a
 // Session hands every key over at once.
 import server/scenarios { main_host, wait }
-import ./app { Action }
 import ./book { Pace }
 import ./game { Game }
 import ./loops
+import ./timing { Action }
 import ./testing/games { brisk_freehand }
 import ./testing/keys { escape, right_arrow }
 import ./testing/players { Wait, When, at_beat, at_first_beat, at_moment, playing }
@@ -64,7 +64,7 @@ test "a game that's left alone gets away after seven beats, however often it's p
   var player = playing(brisk_freehand)
   for _ in 0..20 {
     player.wait(1.2s)
-    if player.stage() is :finished { break }
+    if player.stage() is :between_games { break }
     _ = player.press("q")
     player.carry_on()
   }
@@ -128,7 +128,7 @@ test "a key from the last wait of a count is judged as if it were read in the co
   player.wait(200ms)
   _ = player.press("q\r")
   player.wait(2.35s)
-  expect player.app.resume_count() == 1
+  expect player.app.play.resume_count() == 1
   player.session.send_keys("kj")
   player.draw_after(150ms)
   expect player.game().streak == 1 and player.game().tally.drops == 0
@@ -154,7 +154,7 @@ test "after a count of three beats, play goes on as if there had been no pause" 
   beat = player.game().tick_length() * 8
   for number in [3, 2, 1] {
     for time in [beat - 1us, 1us] {
-      expect player.app.resume_count() == number
+      expect player.app.play.resume_count() == number
       player.run_frames(time)
       expect_same_game(player.game(), unpaused.game())
     }
@@ -175,7 +175,7 @@ test "a hold-up in the count gives grace only if it runs into play, and a save t
   player.save_for(1s)
   for _ in 0..5 { player.frame_after(400ms) }
 
-  expect player.app.resume_count() == 1 and not player.game().has_grace()
+  expect player.app.play.resume_count() == 1 and not player.game().has_grace()
   player.frame_after(400ms)
   expect player.stage() is :playing and player.game().has_grace()
 }

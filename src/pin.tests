@@ -287,6 +287,6 @@ test "F that's typed in a hold-up spends the pin, unless the hold-up paused the 
   (ms, rescues) = each((400, 1), (401, 0))
   player.now += Duration.from_ms(ms)
   player.act(:pin)
-  if player.stage() is :paused { player.resume() }
+  if player.stage() is :paused(_) { player.resume() }
   expect player.game().tally.rescues == rescues and player.game().has_pin == (rescues == 0)
 }

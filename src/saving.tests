@@ -3,10 +3,10 @@ import file_details
 import io
 import sim
 import server/scenarios { set_disk_fault, wait }
-import ./app { Action }
 import ./book { Pair }
 import ./drawer { Drawer, Keepsake }
 import ./game { due_tick }
+import ./timing { Action }
 import ./testing/drawers { add_scarf, saved_drawer, scores_on_disk, words_of, worth }
 import ./testing/games { brisk_freehand }
 import ./testing/keys { keys_to_cast_on }
@@ -77,7 +77,7 @@ fn Audit.reach_next_beat(edit self) {
 }
 
 fn Audit.make(edit self, turn: Turn) {
-  if @player.stage() is :finished { return }
+  if @player.stage() is :between_games { return }
   match turn {
     :hit => {
       @reach_next_beat()
@@ -97,7 +97,7 @@ fn Audit.make(edit self, turn: Turn) {
       @player.now += 1m
       @wait(16ms)
       for action in [Action.knit(:plain), :switch_tool, :steer(:to_door), :pin] { @press(action) }
-      expect @player.stage() is :paused and @player.game().scarf == before.scarf
+      expect @player.stage() is :paused(_) and @player.game().scarf == before.scarf
       expect @player.game().hook == before.hook
         and @player.game().tick_in_beat == before.tick_in_beat
       @player.resume()
@@ -122,7 +122,7 @@ test "at every moment of a game, the drawer holds just what has passed the doors
       == player.game().scarf.outside()
   }
 
-  expect player.stage() is :finished and player.game().tally.drops == 8
+  expect player.stage() is :between_games and player.game().tally.drops == 8
   expect player.drawer().entries[0].score == player.game().scarf.score()
     and player.game().scarf.score() > 0
 }

@@ -118,7 +118,7 @@ test "the beat keeps time at any frame rate, until the game falls 0.4 s behind" 
   player.act(:knit(:plain))
   expect player.game().last_outcome == :knitted
   player.frame_after(401ms)
-  expect player.stage() is :paused
+  expect player.stage() is :paused(_)
 }
 
 test "a game that's left alone gets away after seven beats, though the machine stutters" {
@@ -149,7 +149,7 @@ test "on a smooth machine, a window isn't kept open for much more than a frame" 
   var player = at_first_beat()
   player.draw_after(each(0..16) * 1ms)
   while player.game().awaits_key() {
-    was_behind = player.app.is_behind()
+    was_behind = player.app.play.is_behind()
     timeout = player.session.next_timeout() else panic("a frame is due")
     expect timeout <= if was_behind { 4ms } else { 16ms }
     player.draw_after(timeout)

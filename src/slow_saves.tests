@@ -84,7 +84,7 @@ test "a whole game in steady time has its full score, though every save is slow"
     if player.game().scarf.doorstep > was_outside { player.save_for(save_time) }
   }
 
-  expect player.stage() is :finished and player.game().tally.drops == 0
+  expect player.stage() is :between_games and player.game().tally.drops == 0
   expect player.game().scarf.score() == points
 }
 

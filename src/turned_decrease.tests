@@ -1,9 +1,9 @@
 // A decrease that turns plain on the track, because only one loop is left for it.
-import ./app { Action }
 import ./game { Tally }
 import ./loops { Stitch }
 import ./scarf { Scarf }
 import ./stream
+import ./timing { Action }
 import ./testing/games { wild_eyelet }
 import ./testing/players { Player, Wait, at_beat, playing }
 

@@ -1,13 +1,14 @@
 // What each screen shows, and what each key does.
 import extra/term_ui as ui
 import extra/tui { Key, Style }
-import ./app { Action, App }
+import ./app { App }
 import ./board
 import ./book { Pair }
 import ./book_screen
 import ./drawer_screen
 import ./keyboard { Keyboard }
 import ./loops { Stitch }
+import ./timing { Action, PauseCause, Play }
 import ./title_screen
 
 const min_columns = 80
@@ -22,11 +23,11 @@ pub fn show(edit app: App, now: MonotonicTime) {
     if columns < min_columns or rows < min_rows { return show_too_small(edit app) }
     if app.browsing is not none { return show_drawer(edit app) }
     if app.choosing is not none { return show_book(edit app, now) }
-    match app.screen {
-      :title => show_title(edit app, now)
+    match app.play.stage {
+      :between_games if app.play.game.phase is not :over => show_title(edit app, now)
       :playing | :resuming(_) => show_playing(edit app, now)
-      :paused => show_paused(edit app, now)
-      :finished => show_finished(edit app, now)
+      :paused(cause) => show_paused(edit app, cause, now)
+      :between_games => show_finished(edit app, now)
     }
   })
 
@@ -68,7 +69,7 @@ fn show_book(edit app: App, now: MonotonicTime) {
 }
 
 fn show_playing(edit app: App, now: MonotonicTime) {
-  if is_frame_due(app) { app.catch_up(now, may_be_pausing: Keyboard.begin_frame(now)) }
+  if is_frame_due(app.play) { app.catch_up(now, may_be_pausing: Keyboard.begin_frame(now)) }
   ui.intercept_keys(event => {
     :key(key, :plain) = event else return false
     if pauses(key) { app.pause() } else if action_for(key) is some(action) { app.act(action, now) }
@@ -76,12 +77,12 @@ fn show_playing(edit app: App, now: MonotonicTime) {
     true
   })
 
-  board.show(app.game, app.resume_count())
-  ui.label(" {board.advice(app.game)}", style: Style { color: :yellow })
-  keys = if app.screen is :resuming(_) {
+  board.show(app.play.game, app.play.resume_count())
+  ui.label(" {board.advice(app.play.game)}", style: Style { color: :yellow })
+  keys = if app.play.stage is :resuming(_) {
     "Get ready"
-  } else if app.game.hook is none {
-    "J K L knit   Space hook   {if app.game.has_pin { "F pin" } else { "Pin used" }}"
+  } else if app.play.game.hook is none {
+    "J K L knit   Space hook   {if app.play.game.has_pin { "F pin" } else { "Pin used" }}"
   } else {
     "Arrows or W A S D move the hook   Space needles"
   }
@@ -91,9 +92,9 @@ fn show_playing(edit app: App, now: MonotonicTime) {
 
 // A timer keeps its own beat, so it may fire again just after a late frame. The time for keys has
 // to be whole, so it has a new timer after each frame.
-fn is_frame_due(app: App) -> Bool {
-  if app.is_behind() {
-    ui.every("keys after {app.last_frame()}", key_time) and not Keyboard.asks_for_time()
+fn is_frame_due(play: Play) -> Bool {
+  if play.is_behind() {
+    ui.every("keys after {play.last_frame()}", key_time) and not Keyboard.asks_for_time()
   } else {
     ui.every("frame", frame_time)
   }
@@ -116,19 +117,19 @@ fn action_for(key: Key) -> Action? {
   }
 }
 
-fn show_paused(edit app: App, now: MonotonicTime) {
+fn show_paused(edit app: App, cause: PauseCause, now: MonotonicTime) {
   // If a hold-up has paused the game, the keys that were typed in it were meant for play. So a
   // stitch is kept, and a key that was meant to pause the game mustn't quit or resume.
   ui.intercept_keys(event => {
     :key(key, :plain) = event else return false
     if action_for(key) is some(action) { app.act(action, now) }
-    meant_pause = pauses(key) and app.has_just_woken(now)
+    meant_pause = pauses(key) and app.play.has_just_woken(now)
     if meant_pause { app.pause() }
     meant_pause
   })
 
-  board.show(app.game)
-  reason = if app.was_held_up { ": play was held up" } else { "" }
+  board.show(app.play.game)
+  reason = if cause is :hold_up { ": play was held up" } else { "" }
   banner("Paused{reason}. If you quit, only what's past the doorstep counts.")
   if ui.is_pressed(:enter, help: "carry on") or ui.is_pressed(:escape) { app.resume(now) }
   quit_key()
@@ -136,9 +137,9 @@ fn show_paused(edit app: App, now: MonotonicTime) {
 }
 
 fn show_finished(edit app: App, now: MonotonicTime) {
-  board.show(app.game)
-  ending = if app.game.stream.is_finished() { "is finished" } else { "got away" }
-  points = app.game.scarf.score().with_noun("point", "points")
+  board.show(app.play.game)
+  ending = if app.play.game.stream.is_finished() { "is finished" } else { "got away" }
+  points = app.play.game.scarf.score().with_noun("point", "points")
   place = app.keeper.place(app.pair()) else panic("a finished scarf is in the drawer")
   banner(
     "The scarf {ending}, with {points}. It ranks {place} of {app.keeper.drawer.count(app.pair())}."

@@ -1,11 +1,12 @@
 // The one way to play an App, with a clock of its own and no terminal. A Player can go by what the
 // screen shows, or type by a timetable, whatever the game has made of the time.
 import extra/term_ui as ui
-import ../app { Action, App, Screen }
+import ../app { App }
 import ../book { Pair }
 import ../drawer { Drawer }
 import ../game { Game, due_tick, last_open_tick }
 import ../loops { Stitch }
+import ../timing { Action, Stage }
 import ../view
 import ./games { brisk_freehand }
 import ./keys { keys_to_cast_on }
@@ -73,11 +74,11 @@ pub fn at_moment(when: When) -> Player {
   player
 }
 
-pub fn Player.game(self) -> read Game { @app.game }
+pub fn Player.game(self) -> read Game { @app.play.game }
 
 pub fn Player.drawer(self) -> read Drawer { @app.keeper.drawer }
 
-pub fn Player.stage(self) -> Screen { @app.screen }
+pub fn Player.stage(self) -> Stage { @app.play.stage }
 
 // These go straight to the App, and draw nothing.
 
@@ -165,8 +166,8 @@ pub fn Player.plan(edit self, beat: Int, plan: Plan) {
 // Drops can turn a decrease that's on its way into a plain stitch, until its beat begins.
 fn Player.reread_track(edit self) {
   for edit key in @unread {
-    if key.at > @now or key.beat < @app.game.stream.beat { continue }
-    var game = copy @app.game
+    if key.at > @now or key.beat < @app.play.game.stream.beat { continue }
+    var game = copy @app.play.game
     while game.stream.beat < key.beat { game.tick() }
     key.right = game.stream.upcoming[0]
   }
@@ -244,7 +245,7 @@ pub fn Player.knit_to(edit self, last: Int? = none, missed: [Int] = []) -> Text 
   var seen = ""
   loop {
     @reach_beat()
-    if last is none and @stage() is :finished { return seen }
+    if last is none and @stage() is :between_games { return seen }
     expect @stage() is :playing
     beat = @game().stream.beat + 1
     letter = @letter_between_bars()
