@@ -275,10 +275,6 @@ fn Play.look_ahead(self) -> List<Game> {
 // Returns the game as it will be once it has ticked as far as the clock.
 fn Play.game_by_clock(self) -> Game { @look_ahead().pop() else panic("it has the game as it is") }
 
-pub fn Play.has_just_woken(self, now: MonotonicTime) -> Bool {
-  @time.woke_at is some(woke_at) and now - woke_at < reaction_time
-}
-
 pub fn Play.act(edit self, action: Action, now: MonotonicTime) {
   claim if old is_resuming_at(self, now) { is_stopped(@stage) }
   spec leaves_hook = action is :switch_tool and old @game.hook is not none
@@ -307,8 +303,7 @@ pub fn Play.act(edit self, action: Action, now: MonotonicTime) {
   }
 }
 
-// A key knits if it was right at any moment of its wait. Otherwise it's a miss, unless it may have
-// been meant for the last beat, or typed in a count or a hold-up, or a long save made it early.
+// A key knits if it was right at any moment of its wait. Any other is a miss, unless it's excused.
 fn Play.judge(edit self, stitch: Stitch, now: MonotonicTime) {
   require @stage is :playing
 
@@ -317,14 +312,9 @@ fn Play.judge(edit self, stitch: Stitch, now: MonotonicTime) {
   if @ticks_until_due(stitch) is some(ticks) {
     for _ in 0..ticks { @tick() }
     @game.press(stitch)
-    return
+  } else if not @is_excused(stitch, now) {
+    @game.press(stitch)
   }
-
-  is_excused = @may_be_for_last_beat(stitch)
-    or @time.wait_began <= @time.resume_count_ended
-    or @has_just_woken(now)
-    or @is_early_after_long_save(stitch)
-  if not is_excused { @game.press(stitch) }
 }
 
 // A key that's right for two beats counts for the earlier, unless only the later could drop a loop.
@@ -334,11 +324,30 @@ fn Play.ticks_until_due(self, stitch: Stitch) -> Size? {
     else games.find_where(game => game.is_due(stitch))
 }
 
-// It may have been a second key in that beat's window, or its own key, too late.
-fn Play.may_be_for_last_beat(self, stitch: Stitch) -> Bool {
+// Returns whether a key that can't knit should do nothing, since it may not be the player's fault.
+fn Play.is_excused(self, stitch: Stitch, now: MonotonicTime) -> Bool {
+  @may_be_second_key()
+    or @may_be_late_key(stitch)
+    or @may_be_from_resume_count()
+    or @has_just_woken(now)
+    or @is_early_after_long_save(stitch)
+}
+
+// It may have been typed in the last beat's window, where only the first key counts.
+fn Play.may_be_second_key(self) -> Bool { @time.wait_began < @time.window_closed }
+
+// It may be the last beat's own key, typed too late to knit but before this beat began.
+fn Play.may_be_late_key(self, stitch: Stitch) -> Bool {
   beat_began = @time.last_tick - @game.tick_length() * @game.tick_in_beat
-  is_overdue = @time.last_keys.has(stitch) and @game.last_outcome != :knitted
-  @time.wait_began < if is_overdue { beat_began } else { @time.window_closed }
+  @time.last_keys.has(stitch) and @game.last_outcome != :knitted and @time.wait_began < beat_began
+}
+
+// It may have been typed in the count after a pause, where a wrong key does nothing.
+fn Play.may_be_from_resume_count(self) -> Bool { @time.wait_began <= @time.resume_count_ended }
+
+// A key that's read now was typed while the screen stood still, in a hold-up or a slow save.
+pub fn Play.has_just_woken(self, now: MonotonicTime) -> Bool {
+  @time.woke_at is some(woke_at) and now - woke_at < reaction_time
 }
 
 // The beat has waited, so a player who kept steady time is ahead of it.
