@@ -147,33 +147,7 @@ pub fn Play.idle(take game: Game) -> Play {
   }
 }
 
-pub fn Play.pause(edit self) {
-  if @is_running() { @stage = :paused(:request) }
-  @time.woke_at = none
-}
-
-pub fn Play.resume(edit self, now: MonotonicTime) {
-  claim if old @time.kept_key is none { identical(@game, old @game) }
-  claim @stage == :resuming(@game.tick_length() * 24)
-
-  @stage = :resuming(@beat_length() * resume_count_beats)
-  @time.caught_up_at = now
-
-  // If the game was behind the clock, it goes on from what the screen showed, without a jump.
-  if @next_tick() <= @time.now { @time.now = @time.last_tick }
-  @time.resume_count_ended = @time.now
-  if @time.kept_key.take() is some(stitch) { @press_if_due(stitch) }
-}
-
-fn Play.is_running(self) -> Bool { @stage is :playing | :resuming(_) }
-
-fn Play.beat_length(self) -> Duration { @game.tick_length() * ticks_per_beat }
-
-// Returns the number that's showing, during the count.
-pub fn Play.resume_count(self) -> Int? {
-  :resuming(left) = @stage else return none
-  left.micros().ceil_div(@beat_length().micros())
-}
+// ## Frames and ticks
 
 // Call this once for each frame. While a key that pauses may be on its way, the clock runs but the
 // game stands still. If that turns out to be another key, the game catches up.
@@ -196,28 +170,6 @@ fn Play.pass_time(edit self, now: MonotonicTime) {
   if @stage is :playing { @time.now += waited - count_left }
 }
 
-fn Play.wake_from_hold_up(edit self, waited: Duration) {
-  require @is_running()
-
-  @time.woke_at = @time.caught_up_at
-  if @stage is :resuming(_) and waited <= longest_stall { return }  // It held up no play.
-  at_start = @game_by_clock()
-  is_repeat = at_start.is_working_needles() and at_start.stream.beat < @time.hold_up_grace_end
-  if waited > longest_stall or is_repeat {
-    @stage = :paused(:hold_up)
-  } else {
-    @time.hold_up_grace_end = at_start.end_of_new_grace()
-    @give_grace()
-  }
-}
-
-// Grace begins where the clock stands, so a game that's behind gets it once it has ticked that far.
-fn Play.give_grace(edit self) {
-  require @stage is :playing
-
-  if @is_behind() { @time.grace_owed = @time.now } else { @game.give_grace() }
-}
-
 // Ticks as far as the clock, but keeps a window open while its key may still be waiting to be read.
 fn Play.play_on(edit self) {
   claim if old @stage is :playing {
@@ -235,12 +187,6 @@ fn Play.play_on(edit self) {
     @tick()
   }
 }
-
-pub fn Play.last_frame(self) -> Duration { @time.last_frame }
-
-fn Play.next_tick(self) -> Duration { @time.last_tick + @game.tick_length() }
-
-pub fn Play.is_behind(self) -> Bool { @stage is :playing and @next_tick() <= @time.now }
 
 fn Play.tick(edit self) {
   require @stage is :playing
@@ -261,6 +207,14 @@ fn Play.tick(edit self) {
   if @game.phase is :over { @stage = :between_games }
 }
 
+fn Play.is_running(self) -> Bool { @stage is :playing | :resuming(_) }
+
+fn Play.next_tick(self) -> Duration { @time.last_tick + @game.tick_length() }
+
+pub fn Play.is_behind(self) -> Bool { @stage is :playing and @next_tick() <= @time.now }
+
+pub fn Play.last_frame(self) -> Duration { @time.last_frame }
+
 // Returns the game as it is, and as it will be after each tick that it's behind by.
 fn Play.look_ahead(self) -> List<Game> {
   var games = List<Game>(), game = copy @game, time = @time.last_tick
@@ -274,6 +228,81 @@ fn Play.look_ahead(self) -> List<Game> {
 
 // Returns the game as it will be once it has ticked as far as the clock.
 fn Play.game_by_clock(self) -> Game { @look_ahead().pop() else panic("it has the game as it is") }
+
+// ## Hold-ups and saves
+
+fn Play.wake_from_hold_up(edit self, waited: Duration) {
+  require @is_running()
+
+  @time.woke_at = @time.caught_up_at
+  if @stage is :resuming(_) and waited <= longest_stall { return }  // It held up no play.
+  at_start = @game_by_clock()
+  is_repeat = at_start.is_working_needles() and at_start.stream.beat < @time.hold_up_grace_end
+  if waited > longest_stall or is_repeat {
+    @stage = :paused(:hold_up)
+  } else {
+    @time.hold_up_grace_end = at_start.end_of_new_grace()
+    @give_grace()
+  }
+}
+
+// Call this after a save, with the time that it took. That's never part of a hold-up, so it can't
+// pause the game.
+pub fn Play.pass_save(edit self, time: Duration) {
+  claim @stage == old @stage
+  claim if time <= 150ms { has_given_no_grace(old self, self) }
+
+  @time.caught_up_at += time
+  @time.woke_at = @time.woke_at.map(woke_at => woke_at + time)
+  if @stage is not :playing { return }
+  if time > longest_frame {
+    @time.woke_at = @time.caught_up_at
+    @give_grace()
+  }
+
+  if time > longest_stall {
+    @time.long_save_grace_end = @game_by_clock().end_of_new_grace()
+  } else {
+    @time.now += time
+  }
+}
+
+// Grace begins where the clock stands, so a game that's behind gets it once it has ticked that far.
+fn Play.give_grace(edit self) {
+  require @stage is :playing
+
+  if @is_behind() { @time.grace_owed = @time.now } else { @game.give_grace() }
+}
+
+// ## Pauses
+
+pub fn Play.pause(edit self) {
+  if @is_running() { @stage = :paused(:request) }
+  @time.woke_at = none
+}
+
+pub fn Play.resume(edit self, now: MonotonicTime) {
+  claim if old @time.kept_key is none { identical(@game, old @game) }
+  claim @stage == :resuming(@game.tick_length() * 24)
+
+  @stage = :resuming(@beat_length() * resume_count_beats)
+  @time.caught_up_at = now
+
+  // If the game was behind the clock, it goes on from what the screen showed, without a jump.
+  if @next_tick() <= @time.now { @time.now = @time.last_tick }
+  @time.resume_count_ended = @time.now
+  if @time.kept_key.take() is some(stitch) { @press_if_due(stitch) }
+}
+
+// Returns the number that's showing, during the count.
+pub fn Play.resume_count(self) -> Int? {
+  :resuming(left) = @stage else return none
+  left.micros().ceil_div(@beat_length().micros())
+}
+
+fn Play.beat_length(self) -> Duration { @game.tick_length() * ticks_per_beat }
+
+// ## Keys
 
 pub fn Play.act(edit self, action: Action, now: MonotonicTime) {
   claim if old is_resuming_at(self, now) { is_stopped(@stage) }
@@ -301,6 +330,24 @@ pub fn Play.act(edit self, action: Action, now: MonotonicTime) {
       @time.kept_key = stitch
     else => {}
   }
+}
+
+fn Play.take_hook(edit self) {
+  require @stage is :playing
+
+  claim has_only_played(old self, self)
+
+  if hook.start(@game.scarf) is none { return }
+
+  // The hook mustn't excuse a beat whose window is only open because of a wait.
+  while @is_behind() { @tick() }
+  @game.take_hook()
+}
+
+fn Play.press_if_due(edit self, stitch: Stitch) {
+  require @is_running()
+
+  if @game.is_due(stitch) { @game.press(stitch) }
 }
 
 // A key knits if it was right at any moment of its wait. Any other is a miss, unless it's excused.
@@ -354,43 +401,4 @@ pub fn Play.has_just_woken(self, now: MonotonicTime) -> Bool {
 fn Play.is_early_after_long_save(self, stitch: Stitch) -> Bool {
   game = @game_by_clock()
   game.stream.beat < @time.long_save_grace_end and game.stream.accepts(stitch)
-}
-
-fn Play.press_if_due(edit self, stitch: Stitch) {
-  require @is_running()
-
-  if @game.is_due(stitch) { @game.press(stitch) }
-}
-
-fn Play.take_hook(edit self) {
-  require @stage is :playing
-
-  claim has_only_played(old self, self)
-
-  if hook.start(@game.scarf) is none { return }
-
-  // The hook mustn't excuse a beat whose window is only open because of a wait.
-  while @is_behind() { @tick() }
-  @game.take_hook()
-}
-
-// Call this after a save, with the time that it took. That's never part of a hold-up, so it can't
-// pause the game.
-pub fn Play.pass_save(edit self, time: Duration) {
-  claim @stage == old @stage
-  claim if time <= 150ms { has_given_no_grace(old self, self) }
-
-  @time.caught_up_at += time
-  @time.woke_at = @time.woke_at.map(woke_at => woke_at + time)
-  if @stage is not :playing { return }
-  if time > longest_frame {
-    @time.woke_at = @time.caught_up_at
-    @give_grace()
-  }
-
-  if time > longest_stall {
-    @time.long_save_grace_end = @game_by_clock().end_of_new_grace()
-  } else {
-    @time.now += time
-  }
 }
