@@ -1,5 +1,5 @@
-// The program's state. It passes frames and keys to the game in play, and that game's new rows to
-// the drawer. Only `save` uses ports, so the caller says what time it is.
+// The program's state, and which screen is showing. It passes frames and keys on to timing.stet,
+// and the game's new rows to keeper.stet. Only `save` uses ports.
 import ./book { Pair }
 import ./drawer { Drawer, loses_nothing }
 import ./drawer_screen
@@ -10,14 +10,17 @@ import ./timing { Action, Play }
 
 const beginners_pair = Pair { pattern: :eyelet, pace: :gentle }
 
+pub type Screen =
+  | title
+  | game        // It may be running, paused or over, as its Stage says.
+  | book(Pair)  // The pair that it's open at.
+  | drawer(drawer_screen.Position)
+
 pub type App {
+  pub readonly screen: Screen = :title,
   pub readonly play: Play,
   pub readonly keeper: Keeper,
   pub save_problem: Text? = none,
-  // This is set while the drawer is open, in front of the screen.
-  pub browsing: drawer_screen.Position? = none,
-  // The pair that the book is open at, while it's in front of the screen.
-  pub choosing: Pair? = none,
 }
   claim has_kept(@keeper, @play.game)
   claim every method {
@@ -26,8 +29,9 @@ pub type App {
   claim every method except [start] { keeps_outside(old @play.game.scarf, @play.game.scarf) }
   // Only casting on changes the current pair.
   claim every method except [start] { @play.game.stream.pair == old @play.game.stream.pair }
-  // Each of these others is one call of the Play's own method, so all that timing.stet claims of
-  // that method holds here too.
+  claim every method except [start, open_book, open_drawer, go_back] { @screen == old @screen }
+  // Only these touch the game. Each after `start` claims that it just passes its call on, so all
+  // that timing.stet claims of that call holds here too.
   claim every method except [start, pause, resume, catch_up, act, pass_save] {
     identical(@play, old @play)
   }
@@ -60,9 +64,20 @@ pub fn App.new(take drawer: Drawer) -> App {
 // The current pair, which Enter casts on.
 pub fn App.pair(self) -> Pair { @play.game.stream.pair }
 
+// These two also move within a book or a drawer that's already open.
+pub fn App.open_book(edit self, pair: Pair) { @screen = :book(pair) }
+
+pub fn App.open_drawer(edit self, position: drawer_screen.Position) { @screen = :drawer(position) }
+
+// The book and the drawer only open between games: from the title, or from a game that's over.
+pub fn App.go_back(edit self) {
+  @screen = if @play.game.phase is :over { :game } else { :title }
+}
+
 pub fn App.start(edit self, seed: Int, pair: Pair, started: Moment, now: MonotonicTime) {
   claim @play.game.stream.pair == pair and @play.game.has_pin
 
+  @screen = :game
   @play = Play.new(Game.new(seed, pair), now)
   @keeper.begin_scarf(seed, started)
 }

@@ -15,7 +15,9 @@ const swatch_rows = 24
 const details_x = 18
 const pace_columns = 10
 
-pub fn show(drawer: Drawer, edit pair: Pair) {
+// Returns the pair that it's open at after any arrow key.
+pub fn show(drawer: Drawer, open_at: Pair) -> Pair {
+  var pair = open_at
   if ui.is_pressed(:up) { pair.pattern = neighbor(Pattern.all, Int(pair.pattern), -1) }
   if ui.is_pressed(:down) { pair.pattern = neighbor(Pattern.all, Int(pair.pattern), 1) }
   if ui.is_pressed(:left) { pair.pace = neighbor(Pace.all, Int(pair.pace), -1) }
@@ -43,6 +45,8 @@ pub fn show(drawer: Drawer, edit pair: Pair) {
       ui.label("No chart: the stitches come at random, and are new each game.")
     }
   })
+
+  pair
 }
 
 // The choice stops at the ends.

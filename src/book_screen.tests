@@ -4,8 +4,8 @@ import ./testing/keys { down_arrow, escape, left_arrow, right_arrow, up_arrow }
 import ./testing/players { Player, at_first_beat }
 
 fn frame_of(pair: Pair) -> Frame {
-  var session = ui.Session.new((80, 23)), shown = pair
-  session.render((edit provider) => with ui.View = edit provider { show(Drawer.new(), edit shown) })
+  var session = ui.Session.new((80, 23))
+  session.render((edit provider) => with ui.View = edit provider { _ = show(Drawer.new(), pair) })
 }
 
 table Arrow | keys: Str   | rows: Int | columns: Int {

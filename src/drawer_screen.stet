@@ -19,7 +19,9 @@ const columns = [
 
 pub data Position { selected: Size = 0, first_row: Size = 0 }
 
-pub fn show(drawer: Drawer, edit position: Position) {
+// Returns the position after any key that moves it.
+pub fn show(drawer: Drawer, open_at: Position) -> Position {
+  var position = open_at
   if drawer.entries.is_empty() {
     ui.text(" The drawer is empty. Whatever passes the doorstep is kept here.")
     ui.spacer()
@@ -32,6 +34,8 @@ pub fn show(drawer: Drawer, edit position: Position) {
   if not drawer.unreadable.is_empty() {
     ui.label(" Couldn't read {drawer.unreadable.join(", ")}", style: Style { color: :red })
   }
+
+  position
 }
 
 fn scarf_list(drawer: Drawer, edit position: Position) {

@@ -78,5 +78,5 @@ test "a finished scarf is in the drawer, holes and all" {
   expect first.contains("│││") and first.contains("╞══")
   expect player.press(right_arrow) != first and player.press(left_arrow) == first
   _ = player.press(right_arrow + down_arrow)
-  expect player.app.browsing == Position { selected: 1, first_row: 0 }
+  expect player.app.screen == :drawer(Position { selected: 1, first_row: 0 })
 }

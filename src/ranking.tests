@@ -52,7 +52,7 @@ test "the drawer lists each pair's scarves from place 1, and opens on the curren
 
   var player = Player.new(drawer)
   expect player.press("o").lines().map(line => words_of(line)).has("Freehand Brisk 1 9 9 0")
-  expect player.app.browsing == drawer_screen.Position { selected: 31 }
+  expect player.app.screen == :drawer(drawer_screen.Position { selected: 31 })
   expect player.press(up_arrow.repeat(31)).lines()[..4].map(line => words_of(line)) == [
     "Pattern Pace Place Score Rows Holes",
     "Eyelet Gentle 1 5 5 0",

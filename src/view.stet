@@ -21,13 +21,11 @@ const key_time = 4ms
 pub fn show(edit app: App, now: MonotonicTime) {
   ui.with_size((columns, rows) => {
     if columns < min_columns or rows < min_rows { return show_too_small(edit app) }
-    if app.browsing is not none { return show_drawer(edit app) }
-    if app.choosing is not none { return show_book(edit app, now) }
-    match app.play.stage {
-      :between_games if app.play.game.phase is not :over => show_title(edit app, now)
-      :playing | :resuming(_) => show_playing(edit app, now)
-      :paused(cause) => show_paused(edit app, cause, now)
-      :between_games => show_finished(edit app, now)
+    match app.screen {
+      :title => show_title(edit app, now)
+      :game => show_game(edit app, now)
+      :book(pair) => show_book(edit app, pair, now)
+      :drawer(position) => show_drawer(edit app, position)
     }
   })
 
@@ -50,22 +48,27 @@ fn show_title(edit app: App, now: MonotonicTime) {
   menu_keys(edit app, now)
 }
 
-fn show_drawer(edit app: App) {
-  if edit app.browsing is some(position) { drawer_screen.show(app.keeper.drawer, edit position) }
-  if ui.is_pressed(:escape, help: "back") { app.browsing = none }
+fn show_drawer(edit app: App, position: drawer_screen.Position) {
+  app.open_drawer(drawer_screen.show(app.keeper.drawer, position))
+  if ui.is_pressed(:escape, help: "back") { app.go_back() }
   quit_key()
   ui.key_help()
 }
 
-fn show_book(edit app: App, now: MonotonicTime) {
-  if edit app.choosing is some(pair) { book_screen.show(app.keeper.drawer, edit pair) }
-  if ui.is_pressed(:enter, help: "cast on") and app.choosing.take() is some(chosen) {
-    cast_on(edit app, chosen, now)
-  }
-
-  if ui.is_pressed(:escape, help: "back") { app.choosing = none }
+fn show_book(edit app: App, pair: Pair, now: MonotonicTime) {
+  app.open_book(book_screen.show(app.keeper.drawer, pair))
+  if ui.is_pressed(:enter, help: "cast on") { cast_on(edit app, pair, now) }
+  if ui.is_pressed(:escape, help: "back") { app.go_back() }
   quit_key()
   ui.key_help()
+}
+
+fn show_game(edit app: App, now: MonotonicTime) {
+  match app.play.stage {
+    :playing | :resuming(_) => show_playing(edit app, now)
+    :paused(cause) => show_paused(edit app, cause, now)
+    :between_games => show_finished(edit app, now)
+  }
 }
 
 fn show_playing(edit app: App, now: MonotonicTime) {
@@ -154,13 +157,13 @@ fn banner(message: Str) {
 fn menu_keys(edit app: App, now: MonotonicTime) {
   if ui.is_pressed(:enter, help: "cast on") { cast_on(edit app, app.pair(), now) }
   if ui.is_pressed(:char('p'), help: "pattern book") or ui.is_pressed(:char('P')) {
-    app.choosing = app.pair()
+    app.open_book(app.pair())
   }
 
   if ui.is_pressed(:char('o'), help: "open the drawer") or ui.is_pressed(:char('O')) {
-    app.browsing = drawer_screen.Position {
+    app.open_drawer(drawer_screen.Position {
       selected: app.keeper.drawer.find_best(app.pair()) else 0,
-    }
+    })
   }
 
   quit_key()
