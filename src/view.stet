@@ -1,14 +1,14 @@
 // What each screen shows, and what each key does.
 import extra/term_ui as ui
-import extra/tui { Key, Style }
+import extra/tui { Style }
 import ./app { App }
 import ./board
 import ./book { Pair }
 import ./book_screen
+import ./controls { action_for, is_letter_pressed, pauses }
 import ./drawer_screen
 import ./keyboard { Keyboard }
-import ./loops { Stitch }
-import ./timing { Action, PauseCause, Play }
+import ./timing { PauseCause, Play }
 import ./title_screen
 
 const min_columns = 80
@@ -56,8 +56,9 @@ fn show_drawer(edit app: App, position: drawer_screen.Position) {
 }
 
 fn show_book(edit app: App, pair: Pair, now: MonotonicTime) {
-  app.open_book(book_screen.show(app.keeper.drawer, pair))
-  if ui.is_pressed(:enter, help: "cast on") { cast_on(edit app, pair, now) }
+  turned_to = book_screen.show(app.keeper.drawer, pair)
+  app.open_book(turned_to)
+  if ui.is_pressed(:enter, help: "cast on") { cast_on(edit app, turned_to, now) }
   if ui.is_pressed(:escape, help: "back") { app.go_back() }
   quit_key()
   ui.key_help()
@@ -73,19 +74,19 @@ fn show_game(edit app: App, now: MonotonicTime) {
 
 fn show_playing(edit app: App, now: MonotonicTime) {
   if is_frame_due(app.play) { app.catch_up(now, may_be_pausing: Keyboard.begin_frame(now)) }
-  ui.intercept_keys(event => {
-    :key(key, :plain) = event else return false
+  controls.intercept(key => {
     if pauses(key) { app.pause() } else if action_for(key) is some(action) { app.act(action, now) }
 
     true
   })
 
-  board.show(app.play.game, app.play.resume_count())
-  ui.label(" {board.advice(app.play.game)}", style: Style { color: :yellow })
+  game = app.play.game
+  board.show(game, app.play.resume_count())
+  ui.label(" {board.advice(game)}", style: Style { color: :yellow })
   keys = if app.play.stage is :resuming(_) {
     "Get ready"
-  } else if app.play.game.hook is none {
-    "J K L knit   Space hook   {if app.play.game.has_pin { "F pin" } else { "Pin used" }}"
+  } else if game.hook is none {
+    "J K L knit   Space hook   {if game.has_pin { "F pin" } else { "Pin used" }}"
   } else {
     "Arrows or W A S D move the hook   Space needles"
   }
@@ -103,28 +104,10 @@ fn is_frame_due(play: Play) -> Bool {
   }
 }
 
-// Q is beside the hook's keys, so it takes a second press to quit.
-fn pauses(key: Key) -> Bool { key is :escape | :char('q' | 'Q') }
-
-fn action_for(key: Key) -> Action? {
-  lower: Key = if key is :char(letter) { :char(letter.lower_ascii()) } else { key }
-  match lower {
-    :char(' ') => :switch_tool
-    :char('f') => :pin
-    :right | :char('d') => :steer(:to_door)
-    :left | :char('a') => :steer(:to_needles)
-    :up | :char('w') => :steer(:up)
-    :down | :char('s') => :steer(:down)
-    :char(letter) => :knit(try Stitch.for_key(letter))
-    else => none
-  }
-}
-
 fn show_paused(edit app: App, cause: PauseCause, now: MonotonicTime) {
   // If a hold-up has paused the game, the keys that were typed in it were meant for play. So a
   // stitch is kept, and a key that was meant to pause the game mustn't quit or resume.
-  ui.intercept_keys(event => {
-    :key(key, :plain) = event else return false
+  controls.intercept(key => {
     if action_for(key) is some(action) { app.act(action, now) }
     meant_pause = pauses(key) and app.play.has_just_woken(now)
     if meant_pause { app.pause() }
@@ -144,9 +127,8 @@ fn show_finished(edit app: App, now: MonotonicTime) {
   ending = if app.play.game.stream.is_finished() { "is finished" } else { "got away" }
   points = app.play.game.scarf.score().with_noun("point", "points")
   place = app.keeper.place(app.pair()) else panic("a finished scarf is in the drawer")
-  banner(
-    "The scarf {ending}, with {points}. It ranks {place} of {app.keeper.drawer.count(app.pair())}."
-  )
+  total = app.keeper.drawer.count(app.pair())
+  banner("The scarf {ending}, with {points}. It ranks {place} of {total}.")
   menu_keys(edit app, now)
 }
 
@@ -156,14 +138,10 @@ fn banner(message: Str) {
 
 fn menu_keys(edit app: App, now: MonotonicTime) {
   if ui.is_pressed(:enter, help: "cast on") { cast_on(edit app, app.pair(), now) }
-  if ui.is_pressed(:char('p'), help: "pattern book") or ui.is_pressed(:char('P')) {
-    app.open_book(app.pair())
-  }
-
-  if ui.is_pressed(:char('o'), help: "open the drawer") or ui.is_pressed(:char('O')) {
-    app.open_drawer(drawer_screen.Position {
-      selected: app.keeper.drawer.find_best(app.pair()) else 0,
-    })
+  if is_letter_pressed('p', help: "pattern book") { app.open_book(app.pair()) }
+  if is_letter_pressed('o', help: "open the drawer") {
+    selected = app.keeper.drawer.find_best(app.pair()) else 0
+    app.open_drawer(drawer_screen.Position { selected })
   }
 
   quit_key()
@@ -175,5 +153,5 @@ fn cast_on(edit app: App, pair: Pair, now: MonotonicTime) {
 }
 
 fn quit_key() {
-  if ui.is_pressed(:char('q'), help: "quit") or ui.is_pressed(:char('Q')) { ui.quit() }
+  if is_letter_pressed('q', help: "quit") { ui.quit() }
 }
