@@ -36,6 +36,7 @@ pub type App {
     identical(@play, old @play)
   }
 
+// Only claims use this, to name a call of one of Play's methods.
 spec type Call =
   | pause
   | resume(MonotonicTime)

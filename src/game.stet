@@ -71,6 +71,7 @@ pub type Game {
     is_playable(@stream, @scarf.stitch_count())
   }
   // No row is wider than the doorway, and there's room for every increase that's still to come.
+  // These say 11, and not `max_width`, so that they check that constant too.
   claim has_rows_within(@scarf.loops, 11)
   claim widest_after(@scarf, @stream.upcoming)
       - Int(@is_settled and @stream.upcoming.first() == :increase)

@@ -34,6 +34,10 @@ data Options is cli.Cli {}
 // How long the program has to finish after a signal such as SIGTERM.
 const time_to_stop = 5s
 
+// The view runs several times for each event, so it may only save in a handler, which runs once.
+// No key goes with a save, so that's a timer's, with the shortest period that term_ui has.
+const save_delay = 1ms
+
 // How long to wait after a save has failed.
 const retry_time = 2s
 
@@ -67,7 +71,7 @@ fn drawer_folder() -> Path {
 fn autosave(edit app: App, folder: Path) {
   if app.keeper.drawer.is_saved() { return }
   is_due = if app.save_problem is none {
-    ui.every("save", 1ms)
+    ui.every("save", save_delay)
   } else {
     ui.every("retry", retry_time)
   }

@@ -190,6 +190,8 @@ pub spec fn keeps_rows_within(was: Scarf, now: Scarf, width: Int) -> Bool {
 
 // Works one stitch, whose loop is worth `points`.
 pub fn Scarf.knit(edit self, stitch: Stitch, points: Points) {
+  // This is stated twice. The plain form lets the compiler rely on it in the body, and is tested if
+  // need be. The proved form makes every caller prove it, so no game asks for an impossible stitch.
   require @rows_slid == 0 and @stitch_count() >= max(stitch.takes, 1)
   proved require @rows_slid == 0 and @stitch_count() >= max(stitch.takes, 1)
 
@@ -298,6 +300,7 @@ pub spec fn has_dropped(was: Scarf, now: Scarf) -> Bool {
 
 // Lets the next loop fall off the needle, which starts a ladder.
 pub fn Scarf.drop_loop(edit self) {
+  // This is stated twice for the same reason as in `knit`.
   require @rows_slid == 0 and @stitch_count() >= 1
   proved require @rows_slid == 0 and @stitch_count() >= 1
 
@@ -420,7 +423,7 @@ pub fn Scarf.mend_ladder(edit self, top: LoopId) {
 
   if @loops[top].is_knitted() { return }
   for held in @loops[top].held() { @mend_ladder(held) }
-  @mend(top)
+  @mend(top)  // allow(slow-guard): it looks only at the one or two loops that `top` holds.
 }
 
 // A ladder is mended from the bottom up, so a hole beyond the doorstep dooms all that's above it.

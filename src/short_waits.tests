@@ -149,7 +149,7 @@ test "on a smooth machine, a window isn't kept open for much more than a frame" 
   var player = at_first_beat()
   player.draw_after(each(0..16) * 1ms)
   while player.game().awaits_key() {
-    was_behind = player.app.play.is_behind()
+    was_behind = player.app.play.frame_if_behind() is not none
     timeout = player.session.next_timeout() else panic("a frame is due")
     expect timeout <= if was_behind { 4ms } else { 16ms }
     player.draw_after(timeout)

@@ -5,7 +5,8 @@ import ./book { Pair }
 import ./loops { Stitch }
 import ./scarf { Scarf }
 
-// The most loops and gaps in one row, which is what fits in the doorway.
+// The most loops and gaps in one row, which is what fits in the doorway. The claims here and in
+// game.stet write out 11 in its place, so that they check this constant too.
 pub const max_width = 11
 
 const beats_ahead = 9
@@ -46,7 +47,8 @@ pub spec fn widest_after(fabric: Scarf, stitches: [Stitch]) -> Int {
   fabric.width() + stitches.count(stitch => stitch is :increase)
 }
 
-// The three rules for altering a chart, in order.
+// The three rules for altering a chart, in order. They're written out from NOTES.md, numbers and
+// all, so that they check `keep_width` and `choose`.
 spec fn as_altered(charted: Stitch, count: Int, widest: Int) -> Stitch {
   first: Stitch = if count < 6 { :increase } else { charted }
   second: Stitch = if first is :decrease and count - 1 < 7 { :plain } else { first }

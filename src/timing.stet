@@ -16,6 +16,9 @@ import ./hook { Direction }
 import ./loops { Stitch }
 import ./scarf { keeps_outside }
 
+// The claims write out 150ms and the length of the count, and don't name these constants. That way
+// they check the constants too.
+
 // A longer wait between frames is a hold-up, which gives grace. So does a longer save.
 const longest_frame = 150ms
 
@@ -211,9 +214,13 @@ fn Play.is_running(self) -> Bool { @stage is :playing | :resuming(_) }
 
 fn Play.next_tick(self) -> Duration { @time.last_tick + @game.tick_length() }
 
-pub fn Play.is_behind(self) -> Bool { @stage is :playing and @next_tick() <= @time.now }
+fn Play.is_behind(self) -> Bool { @stage is :playing and @next_tick() <= @time.now }
 
-pub fn Play.last_frame(self) -> Duration { @time.last_frame }
+// Returns the time of the last frame, if the game is behind. The view then allows a moment from
+// that frame for keys to be read, before it runs the next.
+pub fn Play.frame_if_behind(self) -> Duration? {
+  if @is_behind() { @time.last_frame } else { none }
+}
 
 // Returns the game as it is, and as it will be after each tick that it's behind by.
 fn Play.look_ahead(self) -> List<Game> {
@@ -283,7 +290,9 @@ pub fn Play.pause(edit self) {
 
 pub fn Play.resume(edit self, now: MonotonicTime) {
   claim if old @time.kept_key is none { identical(@game, old @game) }
-  claim @stage == :resuming(@game.tick_length() * 24)
+
+  // That's three beats of eight ticks.
+  claim @stage == :resuming(@game.tick_length() * 3 * 8)
 
   @stage = :resuming(@beat_length() * resume_count_beats)
   @time.caught_up_at = now

@@ -95,10 +95,10 @@ fn show_playing(edit app: App, now: MonotonicTime) {
 }
 
 // A timer keeps its own beat, so it may fire again just after a late frame. The time for keys has
-// to be whole, so it has a new timer after each frame.
+// to be whole, so it needs a new timer after each frame, and term_ui starts one for each new name.
 fn is_frame_due(play: Play) -> Bool {
-  if play.is_behind() {
-    ui.every("keys after {play.last_frame()}", key_time) and not Keyboard.asks_for_time()
+  if play.frame_if_behind() is some(frame) {
+    ui.every("keys after {frame}", key_time) and not Keyboard.asks_for_time()
   } else {
     ui.every("frame", frame_time)
   }
