@@ -1,30 +1,55 @@
 # The Runaway Scarf
 
-A game for the terminal. Knit to a quickening beat while dropped stitches run down the scarf, and decide when a rescue is worth leaving the needles. A game takes two to four minutes, and needs 80 columns and 24 rows. It can be played with 16 colors, or none.
+This is a rhythm game for the terminal. You knit to a quickening beat, while the scarf grows across the floor and out of the front door. A miss drops a loop, which runs down the scarf as a *ladder*, and you have to decide whether a rescue is worth leaving the needles. Whatever passes the doorstep is final, and is scored and saved.
+
+A game takes two to four minutes. It needs 80 columns and 24 rows, and can be played with 16 colors or with none.
+
+## A first game
+Build the program with Stet, and run it:
 
     stet build
     tmp/main
 
-## Playing
+1. Press Enter to cast on. Your first scarf is the pattern Eyelet, at the pace Gentle. The game counts down from 4, while letters slide toward the two bars at the top left.
+2. Let the first J go by, to see what a miss does. Press J when the second is between the bars. If you're right on the beat, the screen then has these lines, among others:
+
+   ```text
+    plain     ┃   *   ┃┄┄ J ┄┄┄┄┄ J ┄┄┄┄┄ J ┄┄┄┄┄ J ┄┄┄┄┄ J ┄┄┄┄┄ J ┄┄┄┄┄ J ┄┄┄┄┄┄┄
+
+   __________|__││││││ @ ~~~~~~~~~~~~~~~~~~________|______░░░
+   ___|_________>>>>>>>>>>>>>>>>>>>>>>>>╞══_|_____________░░░
+   _ .---. _╭──────>>>>>>>>>>>>>>>>>>>>>╞══_____________|_░░░             ,
+
+    Stitches 6 = 7 +0 inc -0 dec -1 dropped +0 rescued           Flow x1 ■········
+    Ladder! No points at stake. Space takes the hook.
+   ```
+
+   The scarf lies on its side, with the doorstep on the right. The `@` is the running foot of the ladder, and the `~~~` are the loops in its path.
+3. Press Space at once, to take the hook. You drop nothing more while you hold it. Press → until the advice says "← Work it back up to the needles", and then ← until it says "Nothing more to mend". The count is back to `Stitches 7`, with `+1 rescued`.
+4. Press Space to go back to the needles, and press each letter when it's between the bars. J is a plain stitch, K an increase and L a decrease.
+5. After 200 beats, the rest of the scarf runs out of the door, and you're told its score. Press O to see it in the drawer, and Q to quit.
+
+## The keys
+A capital does the same as its small letter.
+
 | Key | What it does |
 |-|-|
-| Enter | Casts on the pattern and pace that the title names |
-| P | Opens the pattern book, between games. ↑ ↓ choose the pattern, ← → the pace, Enter casts on and Esc goes back |
-| J, K, L | Knit a plain stitch, an increase or a decrease. Press each when it's between the bars |
-| Space | Takes the hook, or goes back to the needles |
-| Arrows, or W A S D | Move the hook. → chases a ladder to its foot, and ← works it back up |
-| F | Spends your safety pin, once a game |
-| Esc | Pauses, which is free, and leaves an open beat open. Carrying on counts 3, 2, 1, and then play goes on from where it stopped |
-| O | Opens the drawer of saved scarves, between games |
-| Q | Quits. If a game is running, the first press pauses it |
+| J, K, L | These knit a plain stitch, an increase and a decrease. |
+| Space | It takes the hook, or goes back to the needles. |
+| Arrows, or W A S D | These move the hook. |
+| F | It spends your safety pin. |
+| Esc | It pauses the game. Enter or Esc carries on, after a count of 3, 2, 1. |
+| Enter | Between games, it casts on. |
+| P | Between games, it opens the pattern book. There ↑ and ↓ choose the pattern, ← and → choose the pace, Enter casts on and Esc goes back. |
+| O | Between games, it opens the drawer of saved scarves. |
+| Q | It quits. If a game is running, the first press only pauses it. |
 
-A miss drops a loop. Its ladder runs a row at each beat, branches at decreases and ends at increases. The loops in its path turn red, and you're told the most that they can cost.
+## Playing well
+A stitch is worth from one to four points, by your *flow*, which rises after every three stitches. A ladder runs a row at each beat, branches at decreases and ends at increases, and the stitches that it undoes lose their points. Taking the hook ends your flow, and the beats that pass meanwhile are lost, so a small ladder may be best left alone. But if you drop every loop, the scarf runs away.
 
-A stitch is worth from one to four points, by your *flow*, which builds as you knit. Taking the hook ends the flow, and the beats that pass meanwhile are lost, so a small ladder may be best left alone. But if you drop every loop, the scarf runs away.
+You have one *safety pin* for each game. It mends the whole ladder of your latest dropped loop at once, gives its points back and puts the loop back on the needle. You keep your flow, and still have the beat to knit.
 
-You have one *safety pin* for each game. F spends it on your most recently dropped loop that's still off the needle. That loop's whole ladder is mended at once, its stitches have their points back, and the loop is back on the needle. You keep your flow, and still have the beat to knit. F works while the scarf runs out of the door too, but not while you hold the hook, or in a pause or its count. A loop whose ladder has a hole beyond the doorstep can't be saved, so the pin passes over it. If there's nothing to mend you keep the pin, though it's worth nothing at the end.
-
-The book has four charts to learn, Eyelet, Zigzag, Leaf and Lace, and also Freehand, which is random and new each game. Each can be knitted at three paces:
+The book has four charts to learn, which are Eyelet, Zigzag, Leaf and Lace. It also has Freehand, which is random and new each game. After a miss or a rescue, some of a chart's stitches may be altered to keep the scarf's width, and those come as small letters. Each pattern can be knitted at three paces:
 
 | Pace | Beats | Beats a minute |
 |-|-|-|
@@ -32,71 +57,37 @@ The book has four charts to learn, Eyelet, Zigzag, Leaf and Lace, and also Freeh
 | Brisk | 400 | 76 to 210 |
 | Wild | 600 | 140 to 210 |
 
-Knit every beat, and you're asked for exactly the chart. After a miss or a rescue, some stitches may be altered to keep the scarf's width, and those come as small letters. If an L turns into a j just as its own beat begins, either key knits it. The program starts with the pattern and pace of your latest scarf, or with Eyelet at Gentle.
+After a rescue you have *grace*: that beat and the next two drop nothing if they go unplayed. If your machine stalls, the game gives you grace or pauses itself. NOTES.md has the exact rules.
 
-On a machine that stutters, a wait of up to 0.15 s excuses nothing, and the right key still knits if its window was open at any moment of the wait. A longer hold-up gives grace: that beat and the next two drop nothing if they go unplayed. In the opening count, those are beats 1 to 3. The game pauses itself instead if the hold-up is over 0.4 s, or if you're knitting and it begins in the grace of another.
+A scarf is ranked only against those of the same pattern and pace. Scarves are kept in a folder called runaway-scarf, under the first of `$XDG_DATA_HOME`, `%LOCALAPPDATA%` and `$HOME/.local/share` whose variable is set.
 
-The beat goes on through a save of up to 0.4 s, and waits for a longer one. A save of over 0.15 s gives grace, and none pauses the game. In the grace of a save that the beat waited for, the right key does nothing if it's early, so you can press it again.
-
-There's no telling when in a wait a key was typed, so:
-- A key that's right for two beats of its wait knits the earlier, unless only the later could drop a loop. So if you skip a stitch and play the next, the game may take it the other way round, for the same one loop. A wait of 0.15 s can only reach two windows above 150 beats a minute.
-- A key that's right for none is a miss, unless it may have been a second key in the last beat's window, that beat's own key come too late, or typed in the count after a pause. Then it does nothing.
-- Space and F count from when they're read. F doesn't close a window that's being kept open for its key, so it only mends a loop that has already fallen.
-- A key's wait is taken to begin at the frame before last. If the terminal holds a key back for longer, as a slow connection may, it's judged as if you had typed it later.
-
-Each row is scored and saved as it passes the doorstep. A scarf is ranked only against those of the same pattern and pace, and one that was saved before there was a book counts as Freehand at Brisk. Scarves are kept in a folder called runaway-scarf, under `$XDG_DATA_HOME`, `%LOCALAPPDATA%` or `~/.local/share`. If you remove it with the program open, the next save makes it again.
+## Limits
+- In a window that's too small, one Q quits with no warning.
+- A second copy of the program doesn't see scarves that were saved since it started, so its place and best can be wrong.
+- A damaged file can read as a sound scarf with another score.
+- Space and F count from when they're read, and a key that's delayed on its way is judged late.
+- F after the beat that drops the last loop is spent, and doesn't save the game.
 
 ## What's proved
-The proofs are about calls that return. They don't rule out a panic or a hang.
+`stet prove` proves these for every input. The game divides each beat into eight *ticks*, and the proofs say what a tick does, and what a key does once the game acts on it. They're about calls that return, so they don't rule out a panic or a hang.
 
-The game divides each beat into eight *ticks*. The proofs say what a tick does, and what a key does once the game acts on it. That ticks keep time with the clock, which key does what, and when the game acts on a key, if at all, are only tested. So it's only tested that a stutter never makes the right key cost a loop, and that Esc, Space and F work whenever they should. REVIEWS.md lists the gaps in timing that reviews have found.
-
-**Stitches**
-- A new stitch lies one row up, and holds the next knitted loops on the needles: one for a plain stitch, none for an increase and two for a decrease. A decrease first passes over a loop if, and only if, that's the last of its row. Each knitted loop that leaves the needles is held by a new one, and no loop is held twice.
-- The stitch count is the knitted loops on the needles. It's always the seven that were cast on, plus increases and rescues, less decreases and drops.
-- There are always loops enough for the stitch that's due. Knitting ends just when the pace's beats or the loops have run out.
-- No row has more than 11 loops and gaps, with any pattern and pace.
-
-**Charts**
-- A stitch that joins the track is its chart's stitch for that beat, altered only by the three rules in NOTES.md. After that it stays the same, except that a decrease becomes plain if it would find only one loop.
-- That a chart's letters are read rightly, that knitting every beat alters none, and which letters are small, are only tested. The tests knit every chart at every pace.
-
-**Beats**
-- Each beat stays open until its first key, or until its window has passed. At the needles, the right key in that window makes its stitch, worth the flow of that moment, and drops nothing.
-- A beat's right keys are the one that it had on the track as the beat before it ended, and the one that it has now. Either makes the stitch that it has now, and no other key is right.
-- A wrong or early key that the game acts on drops the next loop. So does a beat that you leave unplayed, unless you hold the hook or have grace. A beat drops at most one loop, and only its first stitch key counts.
-- Leaving the hook gives grace for that beat and the next two. A stitch or a miss gives none. Nor does a wait or a save of 0.15 s or less, unless the game is still catching up after a longer one.
-- That a longer wait or save gives grace, that this grace ever ends, that a key typed in such a wait can't miss, that the beat goes on through a save of up to 0.4 s, and that an early key is forgiven after a longer one, are only tested.
-- While you hold the hook, no loop is added or dropped.
-
-**Pauses**
-- While the game is paused, nothing in it changes.
-- Carrying on starts a count of three beats. While that lasts, no beat passes, no loop drops or changes, the hook and any grace stay as they were, and the flow is kept.
-- That no loop drops between pressing Esc and the pause, that the count runs down in time with the clock, that the right key knits in it, that play goes on from the same instant, and that a slow save never pauses the game, are only tested.
-
-**Ladders**
-- Every ladder runs by one row, once a beat. It runs into exactly the indoor loops that its loose ends held, which is two at a decrease. The only exception is a loop that the hook catches.
-- No other tick or key undoes a knitted loop, apart from the one that a miss drops. None comes undone while a knitted one holds it.
-- Apart from the pin's ladder, only the loop under the hook is ever mended. The hook mends a loop that it moves to if, and only if, that loop is indoors and the loops that it held are whole. That a waiting hook catches a ladder is only tested.
-
-**The pin**
-- A game starts with one pin, and only casting on gives another. Only its own key spends it, and never while the game is paused or counting. But an F that's typed at the very end of a count may be read after it, and then does spend it.
-- When the game acts on that key, the pin is spent if you still have it, you aren't holding the hook, and a dropped loop can still be saved. Otherwise nothing changes.
-- Spending it puts one loop back on the needle, and counts one rescue. That loop's whole ladder is mended, with its points, and no other loop changes.
-- It drops no loop, passes no beat, keeps the flow and gives no grace, and a beat that was open stays open.
-- That F works at any moment of a beat and in the run to the door, that it goes to the most recent drop, which loops can still be saved, and that F doesn't make the beat's key late after a wait, are only tested.
-
-**The doorstep and the drawer**
-- The rows beyond the doorstep are exactly those that are 14 or more from the needles. When a game is over, that's all of them. No key or beat changes anything there. The score is the points of the knitted loops there, and never falls.
-- After every tick and key, the drawer in memory has what has passed the doorstep, with that score. A scarf there is only ever replaced by a later version of itself, which has all of its loops. That the earlier version then goes is only tested.
-- Only casting on changes the current pattern and pace. A scarf in the drawer has the pattern and pace of its game, and keeps them.
-- A scarf is ranked only against those of its pattern and pace. The higher score comes first, and in a tie the older scarf. Your best is one that none of them beats. That the screens show those numbers is only tested.
-- A saved file is only ever replaced by a later version of the scarf that was just read from it. The program has no other way to change or remove one.
-- A scarf counts as saved only once it has been written, in a form that gives the same scarf when it's read. When play ends the drawer is saved, or else the exit code is 1, unless a signal stopped the program. That a save succeeds on a working disk is only tested. These proofs stop at the calls to Stet's file library, which is trusted to replace a file whole, and only if it hasn't changed since it was read.
+- **Stitches.** A new stitch holds the next loops on the needles: one for a plain stitch, none for an increase and two for a decrease, which first slips a row's last loop. No loop is held twice. The stitch count is always the seven that were cast on, plus increases and rescues, less decreases and drops.
+- **The track.** There are always loops enough for the stitch that's due, and no row has more than 11 loops and gaps. A chart's stitch is altered only by the three rules in NOTES.md, or by turning a decrease plain if it would find one loop. Knitting ends just when the beats or the loops run out.
+- **Beats.** A beat's right keys are the one that it has now, and the one that it had as the beat before it ended. At the needles, a right key in the beat's window makes its stitch, worth the flow of that moment. A wrong or early key drops the next loop, and so does an unplayed beat, unless you hold the hook or have grace. Only a beat's first stitch key counts, and a beat drops at most one loop.
+- **Grace.** Leaving the hook gives grace. A stitch, a miss or a pause gives none. Nor does a wait or a save of 0.15 s or less, unless the game is still catching up after a longer one.
+- **Ladders.** Each ladder runs by one row a beat, into exactly the indoor loops that its loose ends held, unless the hook catches one. Nothing else undoes a loop, apart from a miss.
+- **The hook.** While you hold it, no loop is added or dropped. It mends a loop that it moves to just if that loop is indoors and those that it held are whole. Only the hook and the pin mend anything.
+- **The pin.** A game has one, which only its own key spends, and never while the game is paused or counting after a pause. It's spent just if you aren't holding the hook and a dropped loop can still be saved. It then mends one whole ladder, with its points, and changes no other loop. It drops no loop, passes no beat, keeps the flow and gives no grace.
+- **Pauses.** Nothing in a paused game changes. Carrying on starts a count of three beats, in which no beat passes, no loop drops or changes, and the hook, any grace and the flow are kept.
+- **The doorstep.** The rows beyond it are those that are 14 or more from the needles, which is all of them once the game is over. Nothing there ever changes. The score is the points of the knitted loops there, and never falls.
+- **The drawer.** After every frame and key, the drawer in memory has what has passed the doorstep, with its game's pattern and pace. A scarf is ranked only against those that share both, by score and then with the older first.
+- **Saving.** A scarf, in memory or in a file, is only ever replaced by a later version of itself. It counts as saved only once it has been written in a form that reads back the same. When play ends the drawer is saved, or else the exit code is 1, unless a signal stopped the program. These proofs trust Stet's file library to replace a file whole, and only if it hasn't changed since it was read.
 
 ## What's only tested
-Besides what's named above:
-- Freehand's choice of stitches, and the tempo.
-- The book's keys, which pattern and pace the program starts with, the order of the pairs in the drawer, and reading scarves from before the book.
-- When a gap closes, the points at stake, where the hook moves, when the game pauses itself, what keys do after a wait or a hold-up, and the screens, with their contrast in 16 colors. That following the screen's advice mends all that can be, and that a scarf keeps its shape in the drawer.
-- That rows are saved during play, which file they go to, and that the next run finds them. The tests have rescues, pauses, signals, crashes, power cuts, a full disk, a slow one, a folder that's removed, and several games at once, even under one name.
+`stet test --scripts` checks the rest on chosen and generated games.
+
+- **Time.** It's only tested that ticks and counts keep time with the clock, and when the game acts on a key, if at all. That includes the promises that no stutter makes the right key cost a loop, that no loop drops between Esc and the pause, and that Space and F work whenever they should. It also includes the tempo, when grace ends, when the game pauses itself, and what a wait or a save of over 0.15 s does.
+- **Patterns.** The tests knit every chart at every pace, to check that its letters are read rightly and that knitting every beat alters none. They also check Freehand's choice of stitches.
+- **Rescues.** The tests check where the hook moves, that a waiting hook catches a ladder, which loops can still be saved, that the pin goes to the latest drop, when a gap closes and how many points are at stake.
+- **Screens.** The tests check which key does what, and all that the screens show, including ranks, small letters and contrast in 16 colors. They also check that following the advice mends all that can be mended.
+- **Files.** The tests check that rows are saved during play, which file they go to, that the drawer lists each scarf once and in order, and that the next run finds old and new scarves and starts with the latest one's pattern and pace. They try signals, crashes, power cuts, a full or slow disk, a removed folder and several games at once.

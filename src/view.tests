@@ -1,8 +1,8 @@
-// The title, and the keys and window size that all screens share.
+// The title, a first game, and the keys and window size that all screens share.
 import server/scenarios
 import ./testing/drawers { words_of }
 import ./testing/games { gentle_eyelet, wild_eyelet }
-import ./testing/keys { down_arrow, escape, keys_to_choose }
+import ./testing/keys { down_arrow, escape, keys_to_choose, left_arrow, right_arrow }
 import ./testing/players { Player, at_first_beat, playing }
 import ./testing/terminals { knit_in_steady_time, on_machine, press, start_program }
 
@@ -60,4 +60,42 @@ test "the book and the drawer outlast a small window, and go back to a finished 
   player.session.resize((80, 24))
   expect player.screen() == page and player.press(idle_keys) == page
   expect player.press(escape) == finished
+}
+
+test "the first game in README.md goes as it says" {
+  var player = Player.new()
+  expect player.press("\r").contains("Eyelet at Gentle") and player.screen().contains("┃   4   ┃")
+  _ = player.knit_to(2, missed: [1])
+  player.expect_on_screen([
+    " plain     ┃   *   ┃┄┄ J ┄┄┄┄┄ J ┄┄┄┄┄ J ┄┄┄┄┄ J ┄┄┄┄┄ J ┄┄┄┄┄ J ┄┄┄┄┄ J ┄┄┄┄┄┄┄",
+    "__________|__││││││ @ ~~~~~~~~~~~~~~~~~~________|______░░░",
+    "___|_________>>>>>>>>>>>>>>>>>>>>>>>>╞══_|_____________░░░",
+    "_ .---. _╭──────>>>>>>>>>>>>>>>>>>>>>╞══_____________|_░░░             ,",
+    " Stitches 6 = 7 +0 inc -0 dec -1 dropped +0 rescued           Flow x1 ■········",
+    " Ladder! No points at stake. Space takes the hook.",
+  ])
+
+  // A beginner takes a while over each key, and the ladder runs on meanwhile.
+  _ = player.press(" ")
+  time_for_key = each(100ms, 500ms, 2s)
+  for (key, advice) in [
+    (right_arrow, "← Work it back up to the needles"),
+    (left_arrow, "Nothing more to mend"),
+  ] {
+    for _ in 0..20 {
+      if player.screen().contains(advice) { break }
+      player.run_frames(time_for_key)
+      _ = player.press(key)
+    }
+
+    player.expect_on_screen([advice])
+  }
+
+  player.expect_on_screen(["Stitches 7", "+1 rescued"])
+  _ = player.press(" ")
+  _ = player.knit_to_end()
+  player.expect_on_screen(["The scarf is finished"])
+  expect player.press("o").contains("Holes")
+  _ = player.press("q")
+  expect player.session.has_quit()
 }
